@@ -1,0 +1,44 @@
+# Notes
+
+## Open questions for the owner
+- **Is making or breaking a tie a change of the lead?** We say yes. The lead is the set of trees with
+  the lowest score, and any change to that set needs two reviewers.
+- **How many reviewers does any other correction need?** We say one, who isn't its author.
+- **May the lead edit the table directly?** Only while it's a draft, since a later edit would go round
+  the reviewers. Once the lead opens it for review, they propose corrections like everyone else.
+- **Should a change to the candidate trees be reviewed too?** Today it isn't. So a lead could remove a
+  rival tree, have a correction accepted with one reviewer, and put the tree back. Each of those steps
+  is in the history for everyone to see.
+- **Should an objection block a correction?** Today it doesn't, since the brief gives nobody a veto.
+  Whoever accepts the correction is warned first.
+
+## Rules that always hold
+Who may see and do what:
+- A **visitor** sees only the sign-in screens. Nobody joins without a lead's invitation, because an
+  author who could make accounts could be their own reviewers. Leads are trusted not to.
+- A **researcher** sees the table, the trees, every correction and the history. They propose
+  corrections, withdraw their own, review and accept other people's, and comment on open ones.
+- A **lead** is a researcher who also enters the table and the trees, declines corrections, and
+  invites people. Only a lead sees email addresses.
+
+Scores:
+- A tree's score is exactly the fewest changes that could explain the table on that tree.
+- An unknown trait is never treated as absent. It counts as whichever of present and absent needs
+  fewer changes.
+- Every tree names each species in the table exactly once, in nested pairs.
+
+Corrections:
+- Every correction cites a specimen, and changes one mark.
+- No correction is accepted until someone other than its author has approved it.
+- A correction that changes which tree leads isn't accepted until two people other than its author
+  have approved it. That's judged on the table and the trees as they stand when it's accepted.
+- Accepting a correction changes just the mark that it names, and only from the mark that its author
+  saw.
+- Once review is open it stays open, no species or trait is removed, and no mark changes except by an
+  accepted correction.
+- Nobody proposes, reviews or comments in someone else's name, or reviews their own correction.
+- What a correction proposes never changes, and nor does a correction that's closed.
+- Every change to the study since review opened is in the history. Neither the history nor a
+  discussion is ever rewritten.
+
+## Other rules
