@@ -1,0 +1,51 @@
+// The table of species and their traits.
+
+// `code` is how a mark is written in a spreadsheet or a NEXUS file.
+pub table Mark | code: Str {
+  present      | "1"
+  absent       | "0"
+  unknown      | "?"
+}
+
+// One trait's marks, by species.
+pub data Column { marks: Map<Text, Mark> = Map() }
+
+pub fn Column.mark(self, species: Str) -> Mark {
+  // A mark that nobody has entered is unknown, and not absent.
+  claim if @marks.get(species) is some(entered) { result == entered } else { result == :unknown }
+
+  @marks.get(species) else :unknown
+}
+
+pub data Cell { species: Text, trait_name: Text }
+
+// The lists give the order in which things are shown. A trait has no column until one of its marks
+// is entered, so adding a species or a trait leaves `columns` as it was.
+pub data Matrix {
+  species: List<Text> = [],
+  traits: List<Text> = [],
+  columns: Map<Text, Column> = Map(),
+}
+
+pub fn Matrix.mark(self, cell: Cell) -> Mark {
+  column = @columns.get(cell.trait_name) else return :unknown
+  column.mark(cell.species)
+}
+
+pub fn Matrix.set(edit self, cell: Cell, mark: Mark) {
+  claim @mark(cell) == mark
+  claim every other: Cell { other == cell or @mark(other) == (old self).mark(other) }
+
+  var column = @column(cell.trait_name)
+  column.marks[cell.species] = mark
+  @columns[cell.trait_name] = column
+}
+
+pub fn Matrix.column(self, trait_name: Str) -> Column { @columns.get(trait_name) else Column {} }
+
+test "a mark is unknown until it's entered" {
+  var matrix = Matrix { species: ["Mei", "Yi"], traits: ["Beak"] }
+  matrix.set(Cell { species: "Mei", trait_name: "Beak" }, :absent)
+  expect matrix.mark(Cell { species: "Mei", trait_name: "Beak" }) == :absent
+  expect matrix.mark(Cell { species: "Yi", trait_name: "Beak" }) == :unknown
+}

@@ -1,0 +1,14 @@
+// What every screen starts from.
+import server/backend { User }
+import ../share/study { Study }
+import ./state { State }
+
+pub data Overview { study: Study, my_name: Text, is_lead: Bool }
+
+export query get(user: User, db: State) -> Overview {
+  Overview {
+    study: db.study_for(user),
+    my_name: db.name_of(user, user.id),
+    is_lead: state.is_lead(user),
+  }
+}
