@@ -5,6 +5,10 @@
 
 :root { --font-heading: "Iowan Old Style", Charter, "Palatino Linotype", Georgia, serif }
 
+.with-aside { display: grid; gap: 2rem; grid-template-columns: minmax(0, 1fr); align-items: start }
+@media (min-width: 60rem) { .with-aside { grid-template-columns: minmax(0, 1fr) 24rem } }
+
+.account { max-width: 50rem; align-items: start }
 .me { color: inherit; text-decoration: none; --gap: 0.5rem }
 
 .sign-in { width: 100%; max-width: 24rem; margin-inline: auto }
@@ -13,4 +17,4 @@
 .sign-in-again[open] { display: grid; gap: 1rem }
 .sign-in-again > .row { order: -1 }
 .sign-in-again::backdrop { background: var(--background) }
-fieldset[name=code] { display: contents }
+.emblem { width: 2.5rem; height: 2.5rem; color: var(--primary-text) }

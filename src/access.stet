@@ -2,9 +2,20 @@
 // takes a User. A visitor doesn't have one, so an export that's open to visitors can't leak them.
 part of state
 
-pub fn is_lead(user: User) -> Bool { user.role >= Role.admin.rank() }
+pub fn is_lead(user: User) -> Bool { user.role >= Role.lead.rank() }
 
-pub fn State.name_of(self, _reader: User, person_id: Str) -> Text { @names.get(person_id) else "" }
+pub fn State.name_of(self, _reader: User, person_id: Str) -> UserName {
+  @names.get(person_id) else panic("every account is given a name")
+}
+
+// Reviews are shown under people's names, so nobody may pass for a colleague.
+pub fn State.check_name_is_free(self, _reader: User, name: Str, person_id: Str) {
+  for row in @names.all() {
+    if row.key() != person_id and unicode.name_key(row.value()) == unicode.name_key(name) {
+      fail calls.invalid("Someone on the team already has that name. Add an initial.")
+    }
+  }
+}
 
 pub fn State.study_for(self, _reader: User) -> read Study {
   from self

@@ -1,14 +1,12 @@
 import server/access_test { Customer }
 import server/scenarios { anonymous }
 import server/two_worlds
-import ./account { joined, signed_in }
+import ./account { signed_in }
 import ./main { play }
-import ./people { invited }
+import ./people { invited, researcher }
 
-// This fails if a user can see or change what's another's, or use what's only for staff. It finds
-// each export by itself, so keep it when you replace the example. If the app is meant to share
-// something, list that here.
-test "each route keeps users apart" with scenarios {
+// This finds each export by itself, so it also covers those that are added later.
+test "each route refuses those who may not use it" with scenarios {
   set_time_limit(5m)
 
   // The whole team works on one study, so this tests only the roles.
@@ -16,39 +14,39 @@ test "each route keeps users apart" with scenarios {
 }
 
 // The test above lets a `:shared` route send anything. This one plays a scene twice, changing only
-// a secret, and fails if any route then sends an outsider something different. Copy it for each
-// thing that your app hides, such as a private title or a bid.
-test "only staff can tell what a member's email address is" with scenarios {
+// a secret, and fails if any route then sends an outsider something different.
+test "only a lead can tell what a member's email address is" with scenarios {
   set_time_limit(5m)
   two_worlds.run(play, worlds => {
-    (admin, (bo, _)) = (signed_in("admin"), invited("bo"))
+    (lead, (bo, _)) = (signed_in("lead"), invited("bo"))
     _ = worlds.secretly_either(
-      owner: admin,
+      owner: lead,
       outsiders: [bo, anonymous()],
-      () => admin.post_call(Server.people.invite("Ann", "ann@example.com", :member)),
-      () => admin.post_call(Server.people.invite("Ann", "amy@example.com", :member)),
+      () => lead.post_call(Server.people.invite("Ann", "ann@example.com", :researcher)),
+      () => lead.post_call(Server.people.invite("Ann", "amy@example.com", :researcher)),
     )
   })
 }
 
-// List what a lower role may use after `except`, so that a route that's added later is refused too.
-const only_for_admins = """
-  /_calls/people/* except /_calls/people/list /_calls/people/invite /_calls/people/withdraw
-  /_calls/people/set_disabled
+// These list what's allowed after `except`, so that a route that's added later is refused too.
+const only_for_members =
+  "/_calls/* except /_calls/account/sign_in /_calls/reset/* /_calls/session /_calls/sign_out"
+
+const only_for_leads = """
+  /_calls/* except /_calls/account/* /_calls/reset/* /_calls/session /_calls/sign_out
+  /_calls/overview/*
   """
 
-// This is called for each of two users, on one server. If the test can't make an export work, it
-// prints a line to add here, and a release waits for that.
+// This is called for each of two users, on one server.
 fn set_up_users(name: Str) -> Customer {
-  (user, signed_out, admin) = (joined(name), joined("old-{name}"), signed_in("admin"))
+  (user, signed_out, lead) = (researcher(name), researcher("old-{name}"), signed_in("lead"))
   expect signed_out.post("/_calls/sign_out", "").status() == 204
-  ((clerk, _), (leaver, leaver_id)) =
-    (invited("clerk-{name}", :staff), invited("left-{name}", :staff))
+  (leaver, leaver_id) = invited("left-{name}", :lead)
+  lead.send(Server.people.set_disabled(leaver_id, true))
   Customer {
-    people: [user],
-    staff: [copy admin, copy clerk],  // They may see every user's data.
+    people: [copy user],
+    staff: [lead],
     staff_only: ["/_calls/people/*"],
-    refused: [(signed_out, "/_calls/account/my_name"), (clerk, only_for_admins)],
-    leavers: [(leaver, admin.new_call(Server.people.set_disabled(leaver_id, true)))],
+    refused: [(signed_out, only_for_members), (leaver, only_for_members), (user, only_for_leads)],
   }
 }

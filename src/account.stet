@@ -1,36 +1,17 @@
-// Joining, signing in, and a user's own account.
-import calls
+// Signing in, and a user's own account. People join only by a lead's invitation (people.stet).
+import calls { Edit }
 import server/backend { Password, Session, User }
-import ../share/joining { anyone_may_join }
-import ./account_mail
-import ./roles { Role }
 import ./state { database, State }
 
 pub type UserName = state.UserName
 
-export query my_name(user: User, db: State) -> Text { db.name_of(user, user.id) }
+export query my_name(user: User, db: State) -> UserName { db.name_of(user, user.id) }
 
-export query is_staff(user: User) -> Bool { user.role >= Role.staff.rank() }
-export query is_admin(user: User) -> Bool { user.role >= Role.admin.rank() }
-
-// The page calls this twice: the first call mails a code, and the second brings it. Without that, a
-// stranger could take someone's address, and be given their records by staff who go by it. The
-// function that's passed last runs in the transaction that adds the user. It can refuse them or
-// save rows.
-export mutation join(
-  edit session: Session,
-  name: UserName,
-  email: Text,
-  password: Password,
-  code: Text?,
-) by anyone {
-  safe to repeat
-
-  if not anyone_may_join { fail calls.forbidden("You need an invitation to join.") }
-  account_mail.check_can_send()
-  backend.sign_up_with_code(edit session, email, password, code, database, (draft, user) => {
-    draft.state.put_name(user.id, name)
-  })
+export mutation rename(user: User, edit db: State, name: Edit<UserName>) -> UserName {
+  new_name = name.over(db.name_of(user, user.id))
+  db.check_name_is_free(user, new_name, user.id)
+  db.put_name(user.id, new_name)
+  new_name
 }
 
 export mutation sign_in(edit session: Session, email: Text, password: Password) by anyone {

@@ -30,9 +30,10 @@ pub view Shell(children: view()) in Layout {
     <header>
       <a class="brand" href="/"><Icon name={icons.feather}/>"Fossil Trait Review"</a>
       <nav>
-        <a href="/" aria-current={if is_in("") { "page" }}>
-          <Icon name={icons.grid_3x3}/>"Table"
-        </a>
+        <SectionLink section=""><Icon name={icons.grid_3x3}/>"Table"</SectionLink>
+        if @team.is_lead {
+          <SectionLink section="people"><Icon name={icons.users}/>"People"</SectionLink>
+        }
       </nav>
       <div class="row">
         <a class="row me" href="/account" aria-label="Your account">
@@ -53,7 +54,13 @@ pub view Shell(children: view()) in Layout {
   </div>
 }
 
-fn is_in(section: Str) -> Bool { (router.segments().first() else "") == section }
+view SectionLink(section: Str, children: view()) {
+  live is_current = (router.segments().first() else "") == section
+
+  <a href="/{section}" aria-current={if @is_current { "page" }}>
+    children()
+  </a>
+}
 
 // An input and its label. If what's typed is refused, Stet puts the reason after the label, inside
 // the div.
