@@ -1,0 +1,32 @@
+// The names that a lead gives to species, traits and trees. A form shows each `where`'s message.
+import unicode
+
+// These characters have a meaning in a written tree.
+pub const tree_punctuation = ascii_set("(),:;")
+
+pub type SpeciesName = Text
+  where is_one_line(it, 40) and it.bytes.find_in(tree_punctuation) is none,
+    "Enter a name of up to 40 characters, with no brackets, commas, colons or semicolons."
+
+pub type Title = Text where is_one_line(it, 80), "Enter a name of up to 80 characters."
+
+fn is_one_line(name: Str, max_length: Int) -> Bool {
+  not key(name).is_empty()
+    and name.char_count() <= max_length
+    and name.bytes.all(byte => byte >= ' ')
+}
+
+// Two names are the same if their keys are. Programs that write trees put an underscore for a
+// space, or put the name in quotes.
+pub fn key(name: Str) -> Text { unicode.name_key(name.replace("_", " ").replace("'", "")) }
+
+// Returns `typed` as it's spelled in `names`, or none if it isn't there.
+pub fn find(names: [Text], typed: Str) -> Text? {
+  wanted = key(typed)
+  names.first_where(name => key(name) == wanted)
+}
+
+expect find(["Mei", "Yi qi"], " YI_QI") == "Yi qi"
+expect find(["Mei", "Yi qi"], "Yi") is none
+expect SpeciesName.of("Mei (juvenile)") is none
+expect Title.of("_") is none
