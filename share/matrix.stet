@@ -27,21 +27,24 @@ pub data Matrix {
   columns: Map<Text, Column> = Map(),
 }
 
-pub fn Matrix.mark(self, cell: Cell) -> Mark {
-  column = @columns.get(cell.trait_name) else return :unknown
-  column.mark(cell.species)
-}
+pub fn Matrix.mark(self, cell: Cell) -> Mark { @column(cell.trait_name).mark(cell.species) }
 
 pub fn Matrix.set(edit self, cell: Cell, mark: Mark) {
   claim @mark(cell) == mark
   claim every other: Cell { other == cell or @mark(other) == (old self).mark(other) }
 
-  var column = @column(cell.trait_name)
+  var column = copy @column(cell.trait_name)
   column.marks[cell.species] = mark
   @columns[cell.trait_name] = column
 }
 
-pub fn Matrix.column(self, trait_name: Str) -> Column { @columns.get(trait_name) else Column {} }
+const no_marks = Column {}
+
+pub fn Matrix.column(self, trait_name: Str) -> read Column {
+  from self
+
+  @columns.get(trait_name) else no_marks
+}
 
 test "a mark is unknown until it's entered" {
   var matrix = Matrix { species: ["Mei", "Yi"], traits: ["Beak"] }

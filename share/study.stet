@@ -1,8 +1,17 @@
 // All that the team is working on.
 import json { Json }
-import ./matrix { Matrix }
+import ./matrix { Cell, Mark, Matrix }
+import ./tree { Tree }
 
-pub data Study { matrix: Matrix = Matrix {} }
+pub data Candidate { key id: Text, name: Text, tree: Tree }
+
+pub data Study { matrix: Matrix = Matrix {}, candidates: List<Candidate> = [] }
 
 // Every member may see the whole study, so the page gets it as it's saved.
 pub Study is Json
+
+pub fn Study.with_mark(self, cell: Cell, mark: Mark) -> Study {
+  var changed = self
+  changed.matrix.set(cell, mark)
+  changed
+}

@@ -1,0 +1,60 @@
+// Which tree leads, and what a change to one mark would do to that. The page shows these answers,
+// and the server works them out again when it decides.
+import ./fitch
+import ./matrix { Cell, Mark, Matrix }
+import ./study { Study }
+import ./tree { Tree }
+
+// The fewest changes that explain every trait on this tree. Lower is better.
+pub fn score(tree: Tree, matrix: Matrix) -> Int {
+  matrix.traits.sum(name => fitch.fewest_changes(tree, matrix.column(name)))
+}
+
+pub data Standing { key name: Text, score: Int, is_leading: Bool }
+
+// Returns a standing for each candidate, in the study's order.
+pub fn standings(study: Study) -> List<Standing> {
+  claim result.size == study.candidates.size
+  claim every i in 0..result.size {
+    result[i].name == study.candidates[i].name
+      and result[i].score == score(study.candidates[i].tree, study.matrix)
+  }
+
+  // A tree leads unless another needs fewer changes, so trees that tie share the lead.
+  claim every standing in result {
+    standing.is_leading == (every rival in result { rival.score >= standing.score })
+  }
+
+  scores = study.candidates.map(candidate => score(candidate.tree, study.matrix))
+  List.filled_by(scores.size, i => Standing {
+    name: study.candidates[i].name,
+    score: scores[i],
+    is_leading: scores.min() == scores[i],
+  })
+}
+
+pub fn leaders(among: [Standing]) -> List<Text> {
+  among.filter(standing => standing.is_leading).map(standing => standing.name)
+}
+
+// The standings on either side of a change.
+pub data Effect { before: List<Standing>, after: List<Standing> } where before.size == after.size
+
+pub fn effect(study: Study, cell: Cell, mark: Mark) -> Effect {
+  Effect { before: standings(study), after: standings(study.with_mark(cell, mark)) }
+}
+
+// Making or breaking a tie for the lead counts too.
+pub fn Effect.changes_lead(self) -> Bool {
+  claim result == (any i in 0..@before.size { @before[i].is_leading != @after[i].is_leading })
+
+  for i, standing in @before {
+    if standing.is_leading != @after[i].is_leading { return true }
+  }
+
+  false
+}
+
+pub fn Effect.reviewers_needed(self) -> Int {
+  if @changes_lead() { 2 } else { 1 }
+}
