@@ -1,5 +1,9 @@
 // The table of species and their traits.
 
+// The whole table is sent to every screen and scored there, so it has to stay small.
+pub const max_species = 50
+pub const max_traits = 100
+
 // `code` is how a mark is written in a spreadsheet or a NEXUS file.
 pub table Mark | code: Str {
   present      | "1"

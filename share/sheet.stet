@@ -1,0 +1,87 @@
+// Reads a table that's pasted from a spreadsheet. Its first row names the traits, and each later
+// row is a species.
+import csv
+import ./matrix { Cell, Mark, Matrix, max_species, max_traits }
+import ./names { SpeciesName, Title }
+
+pub data Unreadable { message: Text }
+
+pub fn read(text: Str) -> Matrix {
+  rows = rows_of(text)
+  if rows.size < 3 or rows[0].size < 2 {
+    fail Unreadable {
+      message: "Enter a row of trait names, and a row for each of two or more species.",
+    }
+  }
+
+  if rows.size - 1 > max_species or rows[0].size - 1 > max_traits {
+    fail Unreadable {
+      message: "A table can have up to {max_species} species and {max_traits} traits.",
+    }
+  }
+
+  var matrix = Matrix { traits: read_traits(rows[0][1..]) }
+  for row in rows[1..] { add_row(edit matrix, row) }
+  matrix
+}
+
+fn rows_of(text: Str) -> List<List<Text>> {
+  separator: csv.Separator = if text.has('\t') { '\t' } else { csv.guess_separator(text) }
+  rows = csv.rows(text, separator) catch e {
+    fail Unreadable { message: "Line {e.line} can't be read: {e.kind.message()}." }
+  }
+
+  rows.filter(row => row.any(cell => not cell.is_blank()))
+}
+
+fn read_traits(headings: [Text]) -> List<Text> {
+  var traits = List<Text>()
+  for i, heading in headings {
+    name = Title.of(heading.trim()) else fail Unreadable {
+      message: "Column {i + 2} needs a trait's name, of up to 80 characters.",
+    }
+
+    check_is_new(traits, name)
+    traits.push(name)
+  }
+
+  traits
+}
+
+fn add_row(edit matrix: Matrix, row: [Text]) {
+  species = SpeciesName.of(row[0].trim()) else fail Unreadable {
+    message: "“{row[0].first_bytes(80)}” can't name a species. Use up to 40 characters, with no brackets, commas, colons or semicolons.",
+  }
+
+  check_is_new(matrix.species, species)
+  codes = row[1..]
+  if codes.size != matrix.traits.size {
+    fail Unreadable {
+      message: "{species} has {codes.size.with_noun("mark", "marks")}, but needs {matrix.traits.size}.",
+    }
+  }
+
+  matrix.species.push(species)
+  for i, code in codes {
+    cell = Cell { species, trait_name: matrix.traits[i] }
+    mark = mark_for(code.trim().lower_ascii()) else fail Unreadable {
+      message: "{species} has “{code.first_bytes(20)}” for {cell.trait_name}. Use 1, 0 or ?.",
+    }
+
+    matrix.set(cell, mark)
+  }
+}
+
+// A dash is refused, since some people write it for absent and others for not applicable.
+table mark_for(code: Str) -> Mark? {
+  "1" or "present"       => :present
+  "0" or "absent"        => :absent
+  "?" or "unknown" or "" => :unknown
+  else                   => none
+}
+
+fn check_is_new(earlier: [Text], name: Str) {
+  if names.find(earlier, name) is not none {
+    fail Unreadable { message: "“{name}” is in the table twice." }
+  }
+}

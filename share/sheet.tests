@@ -1,0 +1,36 @@
+import ./study { cell }
+
+fn refusal(text: Str) -> Text {
+  _ = read(text) catch e { return e.message }
+  "accepted"
+}
+
+test "a table is read from CSV or from a spreadsheet's tabs, and a blank cell is unknown" {
+  matrix = read(
+    each(
+      "Species,Wings,Beak\nMei,1,?\nYi qi,0,1",
+      "\tWings\tBeak\r\nMei\tPresent\t\r\n\r\n Yi qi \tabsent\t1\r\n\t\t\r\n",
+      "Species;Wings;Beak\nMei;1;unknown\nYi qi;0;1\n",
+    )
+  )
+
+  expect matrix.species == ["Mei", "Yi qi"] and matrix.traits == ["Wings", "Beak"]
+  expect matrix.mark(cell("Mei", "Wings")) == :present
+  expect matrix.mark(cell("Mei", "Beak")) == :unknown
+  expect matrix.mark(cell("Yi qi", "Wings")) == :absent
+}
+
+test "a mistake is pointed out" {
+  expect refusal("").starts_with("Enter a row of trait names")
+  expect refusal(",Wings\nMei,-\nYi,1") == "Mei has “-” for Wings. Use 1, 0 or ?."
+  expect refusal(",Wings,Beak\nMei,1\nYi,1,0") == "Mei has 1 mark, but needs 2."
+  expect refusal(",Wings,wings\nMei,1,1\nYi,1,0") == "“wings” is in the table twice."
+  expect refusal(",Wings\nYi qi,1\nYi_qi,0") == "“Yi_qi” is in the table twice."
+  expect refusal(",Wings,\nMei,1,1\nYi,1,0")
+    == "Column 3 needs a trait's name, of up to 80 characters."
+  expect refusal(",Wings\nMei (young),1\nYi,0").starts_with("“Mei (young)” can't name a species.")
+  expect refusal(",Wings\n" + "Mei,1\n".repeat(51))
+    == "A table can have up to 50 species and 100 traits."
+}
+
+test "no text makes the reader panic" (text: Text) { _ = refusal(",Wings\nMei,1\n{text}") }
