@@ -31,6 +31,10 @@ pub data Matrix {
   columns: Map<Text, Column> = Map(),
 }
 
+pub fn Matrix.has(self, cell: Cell) -> Bool {
+  @species.has(cell.species) and @traits.has(cell.trait_name)
+}
+
 pub fn Matrix.mark(self, cell: Cell) -> Mark { @column(cell.trait_name).mark(cell.species) }
 
 pub fn Matrix.set(edit self, cell: Cell, mark: Mark) {

@@ -5,7 +5,12 @@ import ./tree { Tree }
 
 pub data Candidate { key id: Text, name: Text, tree: Tree }
 
-pub data Study { matrix: Matrix = Matrix {}, candidates: List<Candidate> = [] }
+// The table is the lead's draft until it `is_open` for review.
+pub data Study {
+  matrix: Matrix = Matrix {},
+  candidates: List<Candidate> = [],
+  is_open: Bool = false,
+}
 
 // Every member may see the whole study, so the page gets it as it's saved.
 pub Study is Json
@@ -14,4 +19,9 @@ pub fn Study.with_mark(self, cell: Cell, mark: Mark) -> Study {
   var changed = self
   changed.matrix.set(cell, mark)
   changed
+}
+
+pub fn Study.trees_fit_table(self) -> Bool {
+  species = @matrix.species.sorted()
+  @candidates.all(candidate => candidate.tree.species().sorted() == species)
 }

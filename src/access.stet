@@ -2,7 +2,7 @@
 // takes a User. A visitor doesn't have one, so an export that's open to visitors can't leak them.
 part of state
 
-pub fn is_lead(user: User) -> Bool { user.role >= Role.lead.rank() }
+pub fn is_lead(rank: Int) -> Bool { rank >= Role.lead.rank() }
 
 pub fn State.name_of(self, _reader: User, person_id: Str) -> UserName {
   @names.get(person_id) else panic("every account is given a name")
@@ -21,4 +21,20 @@ pub fn State.study_for(self, _reader: User) -> read Study {
   from self
 
   @study
+}
+
+pub fn State.study_to_edit(self, tx: saved_state.Tx) -> Study {
+  if not is_lead(tx.role) { fail calls.forbidden("Only the team's lead can do that.") }
+  @study
+}
+
+pub fn State.draft_to_edit(self, tx: saved_state.Tx) -> Study {
+  study = @study_to_edit(tx)
+  if study.is_open {
+    fail calls.forbidden(
+      "The table is open for review, so what's in it changes only by a correction."
+    )
+  }
+
+  study
 }

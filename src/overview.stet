@@ -3,12 +3,13 @@ import server/backend { User }
 import ../share/study { Study }
 import ./state { State }
 
-pub data Overview { study: Study, my_name: Text, is_lead: Bool }
+pub data Overview { study: Study, revision: Int, my_name: Text, is_lead: Bool }
 
 export query get(user: User, db: State) -> Overview {
   Overview {
     study: db.study_for(user),
+    revision: db.revision,
     my_name: db.name_of(user, user.id),
-    is_lead: state.is_lead(user),
+    is_lead: state.is_lead(user.role),
   }
 }

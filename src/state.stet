@@ -1,6 +1,7 @@
 // What the server saves, and the rules that it follows. Rows are held in memory, and each change is
 // synced to a log on disk before the reply is sent.
 part access
+part rules
 
 import calls
 import unicode
@@ -19,6 +20,7 @@ pub type State {
   // By user id. Show these to others, and not email addresses.
   names: store.Table<Text, UserName> = store.Table(),
   study: Study = Study {},
+  pub readonly revision: Int = 0,  // This goes up whenever the study changes.
 }
 
 pub State is store.Tables
@@ -44,13 +46,24 @@ pub State is saved_state.Stored {
   // nothing is saved. To add a rule, copy one of these, and test it in state.tests.
   fn rules(before: State, after: State, edit tx: saved_state.Tx) {
     // A new table won't compile until it's listed here. Give it a rule, or write `name: _`.
-    State { names, study: _ } = after
+    State { names, study, revision: _ } = after
 
     only_own_name = names.all_changes(before.names, (member_id, _, _) => member_id == tx.user_id)
     tx.guard_rule(
       "only a lead can set someone else's name",
       only_own_name or tx.role >= Role.lead.rank(),
     )
+
+    by_lead = not is_leads_work(before.study, study) or is_lead(tx.role)
+    kept_lead = tx.keeps_rule("only a lead enters the table and the trees", by_lead)
+    proved require kept_lead
+
+    kept_open = tx.keeps_rule("an open table stays open and whole", stays_open(before.study, study))
+    proved require kept_open
+  }
+
+  fn invariants(_before: State, after: State, edit checks: saved_state.Checks) {
+    checks.guard_rule("every tree names each species once", after.study.trees_fit_table())
   }
 }
 
@@ -58,3 +71,8 @@ pub State is saved_state.Stored {
 
 pub fn State.put_name(edit self, person_id: Str, name: UserName) { @names.put(person_id, name) }
 pub fn State.remove_name(edit self, person_id: Str) { @names.remove(person_id) }
+
+pub fn State.put_study(edit self, take study: Study) {
+  @study = study
+  @revision += 1
+}
