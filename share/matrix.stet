@@ -31,6 +31,10 @@ pub data Matrix {
   columns: Map<Text, Column> = Map(),
 }
 
+pub fn Matrix.cells(self) -> List<Cell> {
+  @traits.flat_map(trait_name => @species.map(species => Cell { species, trait_name }))
+}
+
 pub fn Matrix.has(self, cell: Cell) -> Bool {
   @species.has(cell.species) and @traits.has(cell.trait_name)
 }

@@ -1,3 +1,4 @@
+import test_tabs { css }
 import server/scenarios { TestClient }
 import ../share/study { cell }
 import ./account { signed_in }
@@ -68,5 +69,44 @@ test "once review is open, not even a lead can edit the marks" with scenarios {
     ] {
       expect lead.send(call) fails e and e.message.contains("open for review")
     }
+  })
+}
+
+// ## Through the page
+
+test "a pasted table is shown, and a click moves a mark on" with scenarios, test_tabs {
+  play(() => {
+    tab = signed_in("lead").open_tab("/")
+    tab.click("Paste a table")
+    tab.type("Cells from a spreadsheet, or CSV", small_sheet.replace("Yi,1", "Yi,x"))
+    tab.click("Save the table")
+    expect tab.is_visible("Yi has “x” for Wings. Use 1, 0 or ?.")
+    tab.type("Cells from a spreadsheet, or CSV", small_sheet)
+    tab.click("Save the table")
+    expect tab.is_visible("4 species, 4 traits, 3 unknown")
+    expect tab.texts(css("thead th")) == ["Trait", "Mei", "Yi", "Dilong", "Zuolong"]
+    expect tab.count(css("td .mark-present")) == 4 and tab.count(css("td .mark-absent")) == 9
+
+    tab.click("Dilong, Crest: unknown")
+    tab.click("Dilong, Crest: present")
+    expect tab.is_visible("Dilong, Crest: absent")
+      and tab.is_visible("4 species, 4 traits, 2 unknown")
+  })
+}
+
+test "a lead loads the sample and opens it, and a researcher sees that happen"
+    with scenarios, test_tabs {
+  play(() => {
+    (lead, ann) = (signed_in("lead").open_tab("/"), researcher("ann").open_tab("/"))
+    expect not ann.is_visible("Load the sample")
+    lead.click("Load the sample")
+    expect scenarios.becomes_true(15s, () => ann.has_text(css("main"), "This is a draft."))
+    expect not ann.is_visible("Open for review")
+    expect ann.texts(css(".standings dd"))
+      == ["20 changes", "Leads", "22 changes", "2 behind", "21 changes", "1 behind"]
+
+    lead.click("Open for review")
+    lead.click("Open it")
+    expect scenarios.becomes_true(15s, () => not ann.has_text(css("main"), "This is a draft."))
   })
 }

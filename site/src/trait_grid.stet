@@ -1,0 +1,64 @@
+// The table itself, with a row for each trait and a column for each species.
+import fields
+import extra/data_table
+import extra/data_table/grid
+import ../../share/matrix { Cell, Mark, Matrix }
+import ./marks { MarkIcon, MarkLabel }
+
+data TraitRow { name: Text }
+TraitRow is fields.Fields
+
+// A species' column has its position as its field.
+fn columns_for(species: [Text]) -> List<data_table.Column> {
+  var columns: List<data_table.Column> = [data_table.column("name", "Trait")]
+  for i, name in species {
+    columns.push(data_table.column("{i}", name, cell_class: "mark-cell", has_data: false))
+  }
+
+  columns
+}
+
+fn cell_at(matrix: Matrix, row: TraitRow, position: Int?) -> Cell? {
+  Cell { species: try matrix.species.get(try position), trait_name: row.name }
+}
+
+pub view TraitGrid(matrix: Matrix, on.pick: Cell) {
+  live rows = matrix.traits.map(name => TraitRow { name })
+  live columns = columns_for(matrix.species)
+  live table = data_table.table(@rows, row => row.name, @columns, is_paged: false)
+  live cursor = grid.cursor(@table, can_edit: (_, _) => false, on.open: pick_current(value))
+
+  fn pick_current(row: TraitRow) {
+    if cell_at(matrix, row, @cursor.cell.map(it => it.column - 1)) is some(cell) { on.pick(cell) }
+  }
+
+  <div class="row">
+    <data_table.Search table={@table} label="Find a trait"/>
+    <div class="row end muted">
+      for mark in Mark.all key mark { <MarkLabel mark={mark}/> }
+    </div>
+  </div>
+  <grid.Grid
+    table={@table}
+    cursor={@cursor}
+    label="Traits"
+    class="trait-grid pin-first"
+    style.max-height="75vh"
+  >
+    view cell(row, field) {
+      if cell_at(matrix, row, field.to_int()) is some(cell) {
+        mark = matrix.mark(cell)
+        <button
+          class="plain"
+          tabindex="-1"
+          aria-label="{cell.species}, {cell.trait_name}: {mark.name}"
+          on.click={on.pick(cell)}
+        >
+          <MarkIcon mark={mark}/>
+        </button>
+      } else {
+        {row.name}
+      }
+    }
+  </grid.Grid>
+}
