@@ -18,11 +18,13 @@
 .sign-in-again > .row { order: -1 }
 .sign-in-again::backdrop { background: var(--background) }
 .emblem { width: 2.5rem; height: 2.5rem; color: var(--primary-text) }
+.empty .row { margin-top: 1rem }
+.standings { margin-bottom: 1rem }
 .notice { display: flex; flex-wrap: wrap; align-items: center; justify-content: space-between; gap: 0.75rem }
 dialog.roomy { width: 40rem }
 textarea.code { min-height: 6rem; max-height: 40vh; font-family: ui-monospace, monospace; font-size: 0.9em }
 
-.trait-grid th:not(:first-child) { padding-inline: 0.5rem; text-align: center; font-style: italic }
+.trait-grid th:not(:first-child) { padding-inline: 0.25rem; text-align: center; font-style: italic }
 .trait-grid td.mark-cell { padding: 0 }
-.mark-cell button { position: relative; display: grid; place-items: center; width: 100%; min-width: 4.5rem; height: 2.25rem; cursor: pointer }
+.mark-cell button { position: relative; display: grid; place-items: center; width: 100%; height: 2.25rem; cursor: pointer }
 .mark-cell button:hover { background: var(--selected) }

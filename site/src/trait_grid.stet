@@ -9,14 +9,18 @@ data TraitRow { name: Text }
 TraitRow is fields.Fields
 
 // A species' column has its position as its field.
-fn columns_for(species: [Text]) -> List<data_table.Column> {
-  var columns: List<data_table.Column> = [data_table.column("name", "Trait")]
-  for i, name in species {
-    columns.push(data_table.column("{i}", name, cell_class: "mark-cell", has_data: false))
+fn columns_for(matrix: Matrix) -> List<data_table.Column> {
+  widest = matrix.traits.map(name => width_for(name)).max() else 64
+  var columns: List<data_table.Column> = [data_table.column("name", "Trait", width: widest + 16, cell_class: "wrap")]
+  for i, name in matrix.species {
+    columns.push(data_table.column("{i}", name, width: width_for(name), cell_class: "mark-cell", has_data: false))
   }
 
   columns
 }
+
+// A grid's columns don't fit themselves to their text, so this guesses how many pixels it takes.
+fn width_for(name: Str) -> data_table.Width { (name.size * 6 + 24).clamp(64, 300) }
 
 fn cell_at(matrix: Matrix, row: TraitRow, position: Int?) -> Cell? {
   Cell { species: try matrix.species.get(try position), trait_name: row.name }
@@ -24,7 +28,7 @@ fn cell_at(matrix: Matrix, row: TraitRow, position: Int?) -> Cell? {
 
 pub view TraitGrid(matrix: Matrix, on.pick: Cell) {
   live rows = matrix.traits.map(name => TraitRow { name })
-  live columns = columns_for(matrix.species)
+  live columns = columns_for(matrix)
   live table = data_table.table(@rows, row => row.name, @columns, is_paged: false)
   live cursor = grid.cursor(@table, can_edit: (_, _) => false, on.open: pick_current(value))
 
