@@ -11,7 +11,7 @@ pub type SpeciesName = Text
 pub type Title = Text where is_one_line(it, 80), "Enter a name of up to 80 characters."
 
 fn is_one_line(name: Str, max_length: Int) -> Bool {
-  not key(name).is_empty()
+  not unicode.trim(name).is_empty()
     and name.char_count() <= max_length
     and name.bytes.all(byte => byte >= ' ')
 }
@@ -29,4 +29,4 @@ pub fn find(names: [Text], typed: Str) -> Text? {
 expect find(["Mei", "Yi qi"], " YI_QI") == "Yi qi"
 expect find(["Mei", "Yi qi"], "Yi") is none
 expect SpeciesName.of("Mei (juvenile)") is none
-expect Title.of("_") is none
+expect Title.of("\u{3000}") is none

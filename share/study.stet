@@ -1,9 +1,18 @@
 // All that the team is working on.
 import json { Json }
 import ./matrix { Cell, Mark, Matrix }
+import ./names { Title }
+import ./newick
 import ./tree { Tree }
 
-pub data Candidate { key id: Text, name: Text, tree: Tree }
+pub data Candidate { key id: Text, name: Title, tree: Tree }
+
+// A candidate as the lead types it.
+pub data WrittenTree { name: Title, pairs: Text }
+
+pub fn Candidate.written(self) -> WrittenTree {
+  WrittenTree { name: @name, pairs: newick.write(@tree) }
+}
 
 // The table is the lead's draft until it `is_open` for review.
 pub data Study {

@@ -1,5 +1,3 @@
-import ./newick
-
 // A study that's small enough to score by hand, which many tests share.
 //
 //            Mei  Yi  Dilong  Zuolong   Changes on North   on South

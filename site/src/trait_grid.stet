@@ -11,9 +11,19 @@ TraitRow is fields.Fields
 // A species' column has its position as its field.
 fn columns_for(matrix: Matrix) -> List<data_table.Column> {
   widest = matrix.traits.map(name => width_for(name)).max() else 64
-  var columns: List<data_table.Column> = [data_table.column("name", "Trait", width: widest + 16, cell_class: "wrap")]
+  var columns: List<data_table.Column> = [
+    data_table.column("name", "Trait", width: widest + 16, cell_class: "wrap"),
+  ]
   for i, name in matrix.species {
-    columns.push(data_table.column("{i}", name, width: width_for(name), cell_class: "mark-cell", has_data: false))
+    columns.push(
+      data_table.column(
+        "{i}",
+        name,
+        width: width_for(name),
+        cell_class: "mark-cell",
+        has_data: false,
+      )
+    )
   }
 
   columns

@@ -1,0 +1,69 @@
+// The lead adds, rewrites and removes the candidate trees, both before and after review opens.
+import calls { Edit, Seen }
+import server/backend { Tx }
+import ../share/names
+import ../share/newick
+import ../share/study { Candidate, Study, WrittenTree }
+import ./state { State }
+
+const max_trees = 10
+
+export mutation add(edit db: State, edit tx: Tx, written: WrittenTree) {
+  var study = db.study_to_edit(tx)
+  if study.matrix.species.is_empty() { fail calls.invalid("Enter the table before its trees.") }
+  if study.candidates.size >= max_trees {
+    fail calls.invalid("A study can compare up to {max_trees} trees. Remove one first.")
+  }
+
+  study.candidates.push(checked(study, tx.new_id(), written))
+  db.put_study(study)
+}
+
+export mutation update(
+  edit db: State,
+  edit tx: Tx,
+  id: Text,
+  change: Edit<WrittenTree>,
+) -> WrittenTree {
+  var study = db.study_to_edit(tx)
+  at = position_of(study, id)
+  edited = checked(study, id, change.over(study.candidates[at].written()))
+  if edited != study.candidates[at] {
+    study.candidates[at] = edited
+    db.put_study(study)
+  }
+
+  edited.written()
+}
+
+export mutation remove(edit db: State, edit tx: Tx, id: Text, seen: Seen<WrittenTree>) {
+  var study = db.study_to_edit(tx)
+  at = position_of(study, id)
+  seen.check_unchanged(study.candidates[at].written())
+
+  // A tree with no rival always leads, so no correction would ever need a second reviewer.
+  if study.is_open and study.candidates.size <= 2 {
+    fail calls.invalid("A table that's open for review needs at least two trees to compare.")
+  }
+
+  _ = study.candidates.remove(at)
+  db.put_study(study)
+}
+
+fn position_of(study: Study, id: Str) -> Int {
+  study.candidates.find_where(it => it.id == id)
+    else fail calls.not_found("That tree has been removed.")
+}
+
+fn checked(study: Study, id: Str, written: WrittenTree) -> Candidate {
+  other_names = study.candidates.filter(it => it.id != id).map(it => it.name)
+  if names.find(other_names, written.name) is not none {
+    fail calls.invalid("Another tree already has that name.", field: "name")
+  }
+
+  tree = newick.read(written.pairs, study.matrix.species) catch e {
+    fail calls.invalid(e.message, field: "pairs")
+  }
+
+  Candidate { id, name: written.name.trim(), tree }
+}
