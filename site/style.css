@@ -28,3 +28,8 @@ textarea.code { min-height: 6rem; max-height: 40vh; font-family: ui-monospace, m
 .trait-grid td.mark-cell { padding: 0 }
 .mark-cell button { position: relative; display: grid; place-items: center; width: 100%; height: 2.25rem; cursor: pointer }
 .mark-cell button:hover { background: var(--selected) }
+
+.tracing select { flex: none; width: 17rem }
+.tree-cards { display: grid; gap: 1rem; grid-template-columns: repeat(auto-fill, minmax(min(100%, 21rem), 1fr)) }
+.tree-cards .leading { outline: 2px solid var(--success-mark); outline-offset: -1px }
+.score { font-family: var(--font-heading); font-size: 1.5rem }

@@ -1,3 +1,4 @@
+import test_tabs { css }
 import server/scenarios { TestClient }
 import ./account { signed_in }
 import ./draft { small_sheet }
@@ -64,5 +65,39 @@ test "an open study has from two to ten trees" with scenarios {
     }
 
     expect lead.send(Server.trees.add(east)) fails e and e.message.contains("up to 10")
+  })
+}
+
+// ## Through the page
+
+test "each tree is drawn with its score, and the traits' counts add up to that"
+    with scenarios, test_tabs {
+  play(() => {
+    expect signed_in("lead").open_tab("/trees").is_visible("There are no trees yet")
+    _ = enter_small_study()
+    tab = researcher("ann").open_tab("/trees")
+    expect tab.texts(css(".score")) == ["3 changes", "4 changes"]
+    expect tab.texts(css(".leading h2")) == ["North"]
+    expect tab.texts(css(".cladogram li"))
+      == ["Mei", "Yi", "Dilong", "Zuolong", "Mei", "Dilong", "Yi", "Zuolong"]
+    expect tab.texts(css("tbody td")).join(" ") == "Wings 1 2 1 Crest 1 1 0 Claws 1 1 0 Beak 0 0 0"
+    expect tab.texts(css("tbody .badge")) == ["1"]
+    expect tab.count(css(".change")) == 0
+  })
+}
+
+test "tracing a trait marks each branch where it changes" with scenarios, test_tabs {
+  play(() => {
+    tab = enter_small_study().open_tab("/trees")
+    tab.type("Trace a trait", "Wings")
+    expect tab.texts(css("article p")) == ["1 change for this trait", "2 changes for this trait"]
+    expect tab.texts(css(".change")) == ["+", "+", "+"]
+
+    // On North, wings arise between the rows of Mei and Yi, whose middles are at 14 and 42.
+    expect tab.attribute(css(".leading .change circle"), "cy")?.to_float() == 28.0
+
+    tab.type("Trace a trait", "Beak")
+    expect tab.count(css(".change")) == 0
+    expect tab.texts(css(".leading .sr-only")) == ["absent", "absent", "absent", "unknown"]
   })
 }

@@ -8,6 +8,7 @@ import ./people_screen
 import ./reset_screens
 import ./sign_in { SignInForm }
 import ./table_screen
+import ./trees_screen
 
 // The page's settings, which an ordinary app leaves as they are.
 const config = site.Config {}

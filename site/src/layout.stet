@@ -32,6 +32,7 @@ pub view Shell(children: view()) in Layout {
       <a class="brand" href="/"><Icon name={icons.feather}/>"Fossil Trait Review"</a>
       <nav>
         <SectionLink section=""><Icon name={icons.grid_3x3}/>"Table"</SectionLink>
+        <SectionLink section="trees"><Icon name={icons.git_fork}/>"Trees"</SectionLink>
         if @team.is_lead {
           <SectionLink section="people"><Icon name={icons.users}/>"People"</SectionLink>
         }
