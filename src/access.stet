@@ -38,3 +38,48 @@ pub fn State.draft_to_edit(self, tx: saved_state.Tx) -> Study {
 
   study
 }
+
+// ## Corrections
+
+pub fn State.check_may_propose(self, change: Change) {
+  if not @study.is_open {
+    fail calls.forbidden("The table is still a draft, so it can't be corrected yet.")
+  }
+
+  if not @study.matrix.has(change.cell) { fail calls.not_found("That cell isn't in the table.") }
+  mark = @study.matrix.mark(change.cell)
+  if mark != change.from {
+    fail calls.invalid("That mark has just been changed to {mark.name}. Look again.")
+  }
+
+  if mark == change.to { fail calls.invalid("That's already marked {mark.name}.") }
+}
+
+// Returns the correction if the caller may do `action` to it. Otherwise they're told why not.
+pub fn State.correction_to(self, tx: saved_state.Tx, number: Int, action: Action) -> Correction {
+  saved = @corrections.get(number) else fail no_such_correction()
+  if refusal(saved, tx.user_id, tx.role, action) is some(reason) { fail calls.forbidden(reason) }
+  saved
+}
+
+fn no_such_correction() -> calls.CallError {
+  calls.not_found("There's no correction with that number.")
+}
+
+// The page is told these answers too, so that it offers only what the server would allow.
+pub fn refusal(saved: Correction, user_id: Str, rank: Int, action: Action) -> Text? {
+  if saved.status != :open {
+    return "This correction has already been {saved.status.name}."
+  }
+
+  refusal_while_open(action, saved.proposal.author_id == user_id, is_lead(rank))
+}
+
+table refusal_while_open(action: Action, is_author: Bool, by_lead: Bool) -> Str? {
+  :review   | true  | _     => "You can't review your own correction."
+  :accept   | true  | _     => "You can't accept your own correction."
+  :withdraw | false | _     => "Only its author can withdraw a correction."
+  :decline  | _     | false => "Only the team's lead can decline a correction."
+  :decline  | true  | _     => "This is your own correction, so withdraw it instead."
+  _         | _     | _     => none
+}

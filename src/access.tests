@@ -34,7 +34,8 @@ const only_for_members =
 
 const only_for_leads = """
   /_calls/* except /_calls/account/* /_calls/reset/* /_calls/session /_calls/sign_out
-  /_calls/overview/*
+  /_calls/overview/* /_calls/reviewing/propose /_calls/reviewing/give_verdict
+  /_calls/reviewing/comment /_calls/reviewing/withdraw
   """
 
 // This is called for each of two users, on one server.

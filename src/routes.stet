@@ -7,6 +7,7 @@ import ./draft
 import ./overview
 import ./people
 import ./reset
+import ./reviewing
 import ./state { database }
 import ./trees
 
@@ -24,6 +25,7 @@ pub fn add(edit router: backend.Router) {
   overview.add_routes(edit router)
   people.add_routes(edit router)
   reset.add_routes(edit router)
+  reviewing.add_routes(edit router)
   trees.add_routes(edit router)
   backend.add_sign_out(edit router, database)
   router.background(() => account_mail.send_links(database))

@@ -17,3 +17,20 @@ fn stays_open(before: Study, after: Study) -> Bool {
     and before.matrix.species.all(name => after.matrix.species.has(name))
     and before.matrix.traits.all(name => after.matrix.traits.has(name))
 }
+
+// `was` is none for a correction that's being added, and `now` for one that's being removed.
+fn stays_fixed(was: Correction?, now: Correction?) -> Bool {
+  earlier = was else return true
+  later = now else return false
+  earlier.status == :open and later.proposal == earlier.proposal
+}
+
+fn is_own_work(was: Correction?, now: Correction?, user_id: Str) -> Bool {
+  later = now else return true
+  is_author = later.proposal.author_id == user_id
+  earlier = was else return is_author and later.verdicts.is_empty()
+  earlier.verdicts.all((id, _) => later.verdicts.has(id))
+    and later.verdicts.all(
+      (id, verdict) => earlier.verdicts.get(id) == verdict or (id == user_id and not is_author)
+    )
+}

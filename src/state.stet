@@ -9,7 +9,9 @@ import server/backend { User }
 import server/members
 import server/saved_state
 import server/store
+import ../share/review { Action, Change, Deed, Note }
 import ../share/study { Study }
+import ./correction { Correction, Remark }
 import ./roles { Role }
 
 // A form shows the message that follows each `where`.
@@ -21,6 +23,8 @@ pub type State {
   names: store.Table<Text, UserName> = store.Table(),
   study: Study = Study {},
   pub readonly revision: Int = 0,  // This goes up whenever the study changes.
+  corrections: store.Table<Int, Correction> = store.Table(),  // They're numbered from 1.
+  remarks: store.Table<(Int, Text), Remark> = store.Table(),  // by correction, and then in order
 }
 
 pub State is store.Tables
@@ -46,7 +50,7 @@ pub State is saved_state.Stored {
   // nothing is saved. To add a rule, copy one of these, and test it in state.tests.
   fn rules(before: State, after: State, edit tx: saved_state.Tx) {
     // A new table won't compile until it's listed here. Give it a rule, or write `name: _`.
-    State { names, study, revision: _ } = after
+    State { names, study, revision: _, corrections, remarks } = after
 
     only_own_name = names.all_changes(before.names, (member_id, _, _) => member_id == tx.user_id)
     tx.guard_rule(
@@ -60,6 +64,24 @@ pub State is saved_state.Stored {
 
     kept_open = tx.keeps_rule("an open table stays open and whole", stays_open(before.study, study))
     proved require kept_open
+
+    is_final = corrections.all_changes(before.corrections, (_, was, now) => stays_fixed(was, now))
+    kept_final = tx.keeps_rule("a proposal never changes, nor does a closed correction", is_final)
+    proved require kept_final
+
+    is_own = corrections.all_changes(
+      before.corrections,
+      (_, was, now) => is_own_work(was, now, tx.user_id),
+    )
+    kept_own = tx.keeps_rule("people propose and review only as themselves, and never both", is_own)
+    proved require kept_own
+
+    is_fair_record = remarks.all_changes(
+      before.remarks,
+      (_, was, now) => was is none and now?.person_id == tx.user_id,
+    )
+    kept_record = tx.keeps_rule("a remark is its writer's own, and never changes", is_fair_record)
+    proved require kept_record
   }
 
   fn invariants(_before: State, after: State, edit checks: saved_state.Checks) {
@@ -75,4 +97,19 @@ pub fn State.remove_name(edit self, person_id: Str) { @names.remove(person_id) }
 pub fn State.put_study(edit self, take study: Study) {
   @study = study
   @revision += 1
+}
+
+pub fn State.add_correction(edit self, take proposed: Correction) -> Int {
+  number = @corrections.size() + 1
+  @corrections.insert(number, proposed)
+  number
+}
+
+pub fn State.put_correction(edit self, number: Int, take changed: Correction) {
+  @corrections.put(number, changed)
+}
+
+pub fn State.add_remark(edit self, edit tx: saved_state.Tx, number: Int, deed: Deed, note: Note) {
+  remark = Remark { person_id: tx.user_id, at: tx.now, deed, note }
+  @remarks.insert((number, tx.new_id()), remark)
 }

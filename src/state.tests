@@ -1,6 +1,8 @@
 // These tests break each rule in `State.rules` on purpose. The mutations never do, so nothing else
 // would notice if a rule were weakened or removed.
 import ../share/study { cell, small_study }
+import ./correction { Proposal }
+import ./reviewing { crest }
 
 fn draft_state() -> State { State { study: small_study() } }
 fn open_state() -> State { State { study: Study { ..small_study(), is_open: true } } }
@@ -45,4 +47,55 @@ test "every tree names each species once" {
   changed.candidates[0].tree = :pair(:tip("Mei"), copy changed.candidates[0].tree)
   expect broken_by(draft_state(), "lead", db => db.put_study(changed))
     == "every tree names each species once"
+}
+
+// ## Corrections
+
+fn anns(change: Change, approvers: [Text]) -> Correction {
+  proposal = Proposal {
+    author_id: "ann",
+    at: Moment.epoch(),
+    change,
+    specimen: "V1",
+    reasoning: "",
+  }
+
+  Correction { proposal, verdicts: Map.of(approvers, id => (id, :approve)) }
+}
+
+// Ann has proposed `change` as correction 1.
+fn with_proposal(change: Change, approvers: [Text]) -> State {
+  var db = open_state()
+  db.put_correction(1, anns(change, approvers))
+  db
+}
+
+test "a proposal never changes, nor does a closed correction" {
+  rule = "a proposal never changes, nor does a closed correction"
+  var before = with_proposal(crest(), ["bo"])
+  swapped = anns(Change { ..crest(), to: :absent }, ["bo"])
+  expect broken_by(before, "ann", db => db.put_correction(1, swapped)) == rule
+  expect broken_by(before, "ann", db => db.corrections.remove(1)) == rule
+
+  before.put_correction(1, Correction { ..anns(crest(), []), status: :declined })
+  expect broken_by(before, "ann", db => db.put_correction(1, anns(crest(), []))) == rule
+}
+
+test "people propose and review only as themselves, and never both" {
+  rule = "people propose and review only as themselves, and never both"
+  before = with_proposal(crest(), ["bo"])
+  expect broken_by(before, "cy", db => db.put_correction(1, anns(crest(), ["bo", "cy"]))) is none
+  expect broken_by(before, "bo", db => db.put_correction(1, anns(crest(), ["bo", "cy"]))) == rule
+  expect broken_by(before, "ann", db => db.put_correction(1, anns(crest(), ["bo", "ann"]))) == rule
+  expect broken_by(before, "cy", db => db.put_correction(each(1, 2), anns(crest(), []))) == rule
+  expect broken_by(before, "ann", db => db.put_correction(2, anns(crest(), ["bo"]))) == rule
+}
+
+test "a remark is its writer's own, and never changes" {
+  rule = "a remark is its writer's own, and never changes"
+  remark = Remark { person_id: "ann", at: Moment.epoch(), deed: :commented, note: "Look again." }
+  var before = open_state()
+  before.remarks.put((1, "a"), remark)
+  expect broken_by(before, "bo", db => db.remarks.put((1, "b"), remark)) == rule
+  expect broken_by(before, "ann", db => db.remarks.remove((1, "a"))) == rule
 }

@@ -1,0 +1,19 @@
+// The words that the page and the server both use about corrections.
+import ./matrix { Cell, Mark }
+
+pub type Specimen = Text
+  where not it.is_blank() and it.char_count() <= 80, "Cite a specimen, in up to 80 characters."
+
+pub type Note = Text where it.char_count() <= 2_000, "Keep this to 2,000 characters."
+
+pub data Change { cell: Cell, from: Mark, to: Mark }
+
+// A correction is superseded when another for the same mark is accepted.
+pub type Status = open | accepted | withdrawn | declined | superseded
+
+pub type Verdict = approve | object
+
+// What someone did in a correction's discussion.
+pub type Deed = commented | reviewed(Verdict) | closed(Status)
+
+pub type Action = comment | review | accept | withdraw | decline

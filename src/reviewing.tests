@@ -1,0 +1,78 @@
+import server/scenarios { TestClient }
+import ../share/study { cell }
+import ./main { play }
+import ./people { researcher }
+import ./trees { enter_small_study, open_small_study }
+
+// In `small_study`, a beak leaves North in the lead. A crest or claws makes a tie, and the two
+// together put South ahead.
+pub fn beak() -> Change {
+  Change { cell: cell("Zuolong", "Beak"), from: :unknown, to: :present }
+}
+
+pub fn crest() -> Change { Change { ..beak(), cell: cell("Dilong", "Crest") } }
+pub fn claws() -> Change { Change { ..beak(), cell: cell("Dilong", "Claws") } }
+
+pub fn proposed(author: TestClient, change: Change) -> Int {
+  author.send(Server.reviewing.propose(change, "IVPP V14243", ""))
+}
+
+pub fn approve(reviewer: TestClient, number: Int) {
+  reviewer.send(Server.reviewing.give_verdict(number, :approve, ""))
+}
+
+test "a draft can't be corrected" with scenarios {
+  play(() => {
+    expect proposed(enter_small_study(), beak()) fails e and e.message.contains("still a draft")
+  })
+}
+
+test "a correction cites a specimen, and changes a mark from what it is now" with scenarios {
+  play(() => {
+    lead = open_small_study()
+    expect proposed(lead, Change { ..beak(), to: :unknown }) fails e
+      and e.message == "That's already marked unknown."
+    expect proposed(lead, Change { ..beak(), from: :absent }) fails e
+      and e.message.contains("Look again")
+    expect proposed(lead, Change { ..beak(), cell: cell("Rex", "Beak") }) fails e
+      and e.kind is :not_found
+
+    change = `{"cell":{"species":"Mei","trait_name":"Beak"},"from":"absent","to":"present"}`
+    uncited = lead.post(
+      "/_calls/reviewing/propose",
+      `{"specimen":" ","reasoning":"","change":` + change + `}`,
+    )
+    expect uncited.contains("Cite a specimen")
+    expect proposed(lead, beak()) == 1
+  })
+}
+
+test "each person can do only their own part" with scenarios {
+  play(() => {
+    (lead, ann, bo) = (open_small_study(), researcher("ann"), researcher("bo"))
+    number = proposed(ann, beak())
+    expect approve(ann, number) fails e and e.message == "You can't review your own correction."
+    expect approve(lead, proposed(lead, claws())) fails e and e.kind is :forbidden
+    expect lead.send(Server.reviewing.withdraw(number)) fails e and e.kind is :forbidden
+    expect bo.send(Server.reviewing.decline(number, "No.")) fails e and e.kind is :forbidden
+    expect approve(bo, 99) fails e and e.kind is :not_found
+
+    ann.send(Server.reviewing.withdraw(number))
+    expect approve(bo, number) fails e
+      and e.message == "This correction has already been withdrawn."
+  })
+}
+
+test "objecting, declining and commenting all need some words" with scenarios {
+  play(() => {
+    lead = open_small_study()
+    number = proposed(researcher("ann"), beak())
+    for call in [
+      Server.reviewing.give_verdict(number, :object, " "),
+      Server.reviewing.decline(number, ""),
+      Server.reviewing.comment(number, ""),
+    ] {
+      expect lead.send(call) fails e and e.field == "note"
+    }
+  })
+}
