@@ -17,3 +17,6 @@ pub type Verdict = approve | object
 pub type Deed = commented | reviewed(Verdict) | closed(Status)
 
 pub type Action = comment | review | accept | withdraw | decline
+
+// What someone has weighed when they accept a correction. If it has changed, they're asked again.
+pub data Stakes { leaders_before: List<Text>, leaders_after: List<Text>, objections: Int }

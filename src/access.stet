@@ -1,5 +1,5 @@
-// Who may see and do what. State's fields are private to this module, and each way of reading them
-// takes a User. A visitor doesn't have one, so an export that's open to visitors can't leak them.
+// Who may see and do what. State's tables are private to this module, and a query needs a User to
+// read a row. A visitor doesn't have one, so a query that's open to visitors can't leak them.
 part of state
 
 pub fn is_lead(rank: Int) -> Bool { rank >= Role.lead.rank() }
@@ -23,6 +23,9 @@ pub fn State.study_for(self, _reader: User) -> read Study {
   @study
 }
 
+// The study as it stands in this transaction.
+pub fn State.study_in(self, _tx: saved_state.Tx) -> Study { @study }
+
 pub fn State.study_to_edit(self, tx: saved_state.Tx) -> Study {
   if not is_lead(tx.role) { fail calls.forbidden("Only the team's lead can do that.") }
   @study
@@ -40,6 +43,20 @@ pub fn State.draft_to_edit(self, tx: saved_state.Tx) -> Study {
 }
 
 // ## Corrections
+
+pub fn State.corrections_for(self, _reader: User) -> List<(Int, Correction)> {
+  @corrections.all().map(row => (row.key(), row.value()))
+}
+
+pub fn State.correction_for(self, _reader: User, number: Int) -> Correction {
+  @corrections.get(number) else fail no_such_correction()
+}
+
+pub fn State.remarks_for(self, _reader: User, number: Int) -> List<Remark> {
+  @remarks.all().under(number).values()
+}
+
+pub fn State.open_numbers(self) -> List<Int> { @corrections.all_by(it => it.open).keys() }
 
 pub fn State.check_may_propose(self, change: Change) {
   if not @study.is_open {
@@ -66,8 +83,16 @@ fn no_such_correction() -> calls.CallError {
   calls.not_found("There's no correction with that number.")
 }
 
-// The page is told these answers too, so that it offers only what the server would allow.
-pub fn refusal(saved: Correction, user_id: Str, rank: Int, action: Action) -> Text? {
+// The page is told this, so that it offers only what the server would allow.
+pub fn may(user: User, action: Action, saved: Correction) -> Bool {
+  refusal(saved, user.id, user.role, action) is none
+}
+
+pub fn awaits_review_by(user: User, saved: Correction) -> Bool {
+  may(user, :review, saved) and not saved.verdicts.has(user.id)
+}
+
+fn refusal(saved: Correction, user_id: Str, rank: Int, action: Action) -> Text? {
   if saved.status != :open {
     return "This correction has already been {saved.status.name}."
   }

@@ -35,7 +35,7 @@ const only_for_members =
 const only_for_leads = """
   /_calls/* except /_calls/account/* /_calls/reset/* /_calls/session /_calls/sign_out
   /_calls/overview/* /_calls/reviewing/propose /_calls/reviewing/give_verdict
-  /_calls/reviewing/comment /_calls/reviewing/withdraw
+  /_calls/reviewing/comment /_calls/reviewing/withdraw /_calls/accepting/* /_calls/corrections/*
   """
 
 // This is called for each of two users, on one server.

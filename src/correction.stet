@@ -1,5 +1,6 @@
 // What's saved about a correction and its discussion.
-import ../share/review { Change, Deed, Note, Specimen, Status, Verdict }
+import calls
+import ../share/review { Change, Deed, Note, Specimen, Stakes, Status, Verdict }
 import ../share/scoring { Effect }
 import ../share/study { Study }
 
@@ -35,4 +36,38 @@ pub fn Correction.objections(self) -> Int { @verdicts.count((_, verdict) => verd
 
 pub fn Correction.effect_on(self, study: Study) -> Effect {
   scoring.effect(study, @proposal.change.cell, @proposal.change.to)
+}
+
+// Returns what accepting this would do, or fails if it can't be accepted as the study stands.
+pub fn Correction.judge(self, study: Study) -> Effect {
+  // The rules would all hold if every correction were refused, so this says just when one passes.
+  claim succeeds
+    == (study.matrix.mark(@proposal.change.cell) == @proposal.change.from
+      and @approvals() >= (if @effect_on(study).changes_lead() { 2 } else { 1 }))
+
+  // On one reviewer's word, no tree gains the lead, loses it, or comes to share it.
+  claim if succeeds and @approvals() < 2 {
+    every i in 0..study.candidates.size {
+      result.before[i].is_leading == result.after[i].is_leading
+    }
+  }
+
+  effect = @effect_on(study)
+  if study.matrix.mark(@proposal.change.cell) != @proposal.change.from {
+    fail calls.invalid("That mark has changed since this was proposed.")
+  }
+
+  if @approvals() >= effect.reviewers_needed() { return effect }
+  if not effect.changes_lead() { fail calls.invalid("A reviewer has to approve this first.") }
+  fail calls.invalid(
+    "As the table stands now, this changes which tree leads, so two reviewers have to approve it."
+  )
+}
+
+pub fn Correction.stakes(self, effect: Effect) -> Stakes {
+  Stakes {
+    leaders_before: scoring.leaders(effect.before),
+    leaders_after: scoring.leaders(effect.after),
+    objections: @objections(),
+  }
 }

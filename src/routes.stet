@@ -1,8 +1,10 @@
 // The server's routes.
 import server/backend
 import server/http
+import ./accepting
 import ./account
 import ./account_mail
+import ./corrections
 import ./draft
 import ./overview
 import ./people
@@ -20,7 +22,9 @@ pub fn config() -> http.Config {
 
 // A file's add_routes serves its queries and mutations.
 pub fn add(edit router: backend.Router) {
+  accepting.add_routes(edit router)
   account.add_routes(edit router)
+  corrections.add_routes(edit router)
   draft.add_routes(edit router)
   overview.add_routes(edit router)
   people.add_routes(edit router)

@@ -34,3 +34,20 @@ fn is_own_work(was: Correction?, now: Correction?, user_id: Str) -> Bool {
       (id, verdict) => earlier.verdicts.get(id) == verdict or (id == user_id and not is_author)
     )
 }
+
+// A closed correction never changes, so a changed one that's accepted has only just been.
+fn has_its_reviewers(now: Correction?, before: Study) -> Bool {
+  later = now else return true
+  if later.status != :accepted { return true }
+  Proposal { author_id, change, .. } = later.proposal
+  reviewers = later.verdicts.count((id, verdict) => verdict == :approve and id != author_id)
+  reviewers >= (if scoring.effect(before, change.cell, change.to).changes_lead() { 2 } else { 1 })
+}
+
+fn is_carried_out(now: Correction?, before: Study, after: Study) -> Bool {
+  later = now else return true
+  if later.status != :accepted { return true }
+  change = later.proposal.change
+  before.matrix.mark(change.cell) == change.from
+    and after == before.with_mark(change.cell, change.to)
+}

@@ -10,20 +10,29 @@ import server/members
 import server/saved_state
 import server/store
 import ../share/review { Action, Change, Deed, Note }
+import ../share/scoring
 import ../share/study { Study }
-import ./correction { Correction, Remark }
+import ./correction { Correction, Proposal, Remark }
 import ./roles { Role }
 
 // A form shows the message that follows each `where`.
 pub type UserName = Text
   where not it.is_blank() and it.char_count() <= 100, "Enter a name of up to 100 characters."
 
+pub data CorrectionIndexes { open: store.Index<Int> }
+
+pub CorrectionIndexes is store.Indexes<Int, Correction> {
+  fn add_keys(edit self, number: Int, saved: Correction) {
+    if saved.status is :open { @open.add(number) }
+  }
+}
+
 pub type State {
   // By user id. Show these to others, and not email addresses.
   names: store.Table<Text, UserName> = store.Table(),
   study: Study = Study {},
   pub readonly revision: Int = 0,  // This goes up whenever the study changes.
-  corrections: store.Table<Int, Correction> = store.Table(),  // They're numbered from 1.
+  corrections: store.Table<Int, Correction, store.InMemory, CorrectionIndexes> = store.Table(),
   remarks: store.Table<(Int, Text), Remark> = store.Table(),  // by correction, and then in order
 }
 
@@ -64,6 +73,29 @@ pub State is saved_state.Stored {
 
     kept_open = tx.keeps_rule("an open table stays open and whole", stays_open(before.study, study))
     proved require kept_open
+
+    is_reviewed = corrections.all_changes(
+      before.corrections,
+      (_, _, now) => has_its_reviewers(now, before.study),
+    )
+    kept_reviewed =
+      tx.keeps_rule("a correction needs a reviewer, or two to change the lead", is_reviewed)
+    proved require kept_reviewed
+
+    is_faithful = corrections.all_changes(
+      before.corrections,
+      (_, _, now) => is_carried_out(now, before.study, study),
+    )
+    kept_faithful = tx.keeps_rule("an accepted correction does just what it proposed", is_faithful)
+    proved require kept_faithful
+
+    accepts_none =
+      corrections.all_changes(before.corrections, (_, _, now) => now?.status != :accepted)
+    skips_review =
+      before.study.is_open and accepts_none and study.matrix.columns != before.study.matrix.columns
+    kept_marks =
+      tx.keeps_rule("an open table's marks change only by a correction", not skips_review)
+    proved require kept_marks
 
     is_final = corrections.all_changes(before.corrections, (_, was, now) => stays_fixed(was, now))
     kept_final = tx.keeps_rule("a proposal never changes, nor does a closed correction", is_final)

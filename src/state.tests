@@ -1,8 +1,7 @@
 // These tests break each rule in `State.rules` on purpose. The mutations never do, so nothing else
 // would notice if a rule were weakened or removed.
 import ../share/study { cell, small_study }
-import ./correction { Proposal }
-import ./reviewing { crest }
+import ./reviewing { beak, crest }
 
 fn draft_state() -> State { State { study: small_study() } }
 fn open_state() -> State { State { study: Study { ..small_study(), is_open: true } } }
@@ -98,4 +97,39 @@ test "a remark is its writer's own, and never changes" {
   before.remarks.put((1, "a"), remark)
   expect broken_by(before, "bo", db => db.remarks.put((1, "b"), remark)) == rule
   expect broken_by(before, "ann", db => db.remarks.remove((1, "a"))) == rule
+}
+
+// Accepts correction 1 with none of the mutation's checks.
+fn force_acceptance(edit db: State) {
+  pending = db.corrections.get(1) else never
+  db.study.matrix.set(pending.proposal.change.cell, pending.proposal.change.to)
+  db.put_correction(1, Correction { ..pending, status: :accepted })
+}
+
+test "a correction needs a reviewer, or two to change the lead" {
+  rule = "a correction needs a reviewer, or two to change the lead"
+  expect broken_by(with_proposal(beak(), ["bo"]), "bo", force_acceptance) is none
+  expect broken_by(with_proposal(crest(), ["bo", "cy"]), "bo", force_acceptance) is none
+  expect broken_by(with_proposal(beak(), []), "lead", force_acceptance) == rule
+  expect broken_by(with_proposal(crest(), ["bo"]), "lead", force_acceptance) == rule
+  expect broken_by(with_proposal(crest(), ["bo", "ann"]), "bo", force_acceptance) == rule
+}
+
+test "an accepted correction does just what it proposed" {
+  broken = broken_by(with_proposal(beak(), ["bo"]), "bo", db => {
+    force_acceptance(edit db)
+    db.study.matrix.set(crest().cell, :present)
+  })
+
+  expect broken == "an accepted correction does just what it proposed"
+  expect broken_by(
+    with_proposal(Change { ..beak(), from: :absent }, ["bo"]),
+    "bo",
+    force_acceptance,
+  ) == broken
+}
+
+test "an open table's marks change only by a correction" {
+  expect broken_by(open_state(), "lead", db => db.study.matrix.set(beak().cell, :present))
+    == "an open table's marks change only by a correction"
 }

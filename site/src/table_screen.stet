@@ -19,6 +19,8 @@ view TableScreen() at "/" in Shell {
 
     if @team.is_lead and not @study.is_open {
       mark = @matrix.mark(cell)
+
+      // allow(unchecked-edit): The mark is the button itself, and is meant to change as they click.
       await Server.draft.set_mark(cell, Seen.of(mark), next_mark(mark))
     }
   }

@@ -1,0 +1,177 @@
+import tasks
+import server/scenarios { TestClient, kill, start }
+import ../share/review { Change }
+import ../share/scoring
+import ../share/study { WrittenTree }
+import ./corrections { Details }
+import ./main { play }
+import ./overview { study_seen_by }
+import ./people { researcher }
+import ./reviewing { approve, beak, claws, crest, proposed }
+import ./trees { open_small_study }
+
+// Opens `small_study`, and returns its lead and the researchers Ann and Bo.
+pub fn small_team() -> (TestClient, TestClient, TestClient) {
+  (open_small_study(), researcher("ann"), researcher("bo"))
+}
+
+pub fn details(reader: TestClient, number: Int) -> Details {
+  reader.send(Server.corrections.get(number))
+}
+
+// The call that this person's screen would make, as things stand now.
+fn acceptance(person: TestClient, number: Int) -> calls.ExportCall<()> {
+  Server.accepting.accept(number, Seen.of(details(person, number).stakes else never))
+}
+
+pub fn accept_as(person: TestClient, number: Int) { person.send(acceptance(person, number)) }
+
+pub fn approved(author: TestClient, change: Change, reviewers: [TestClient]) -> Int {
+  number = proposed(author, change)
+  for reviewer in reviewers { approve(reviewer, number) }
+  number
+}
+
+fn scores(reader: TestClient) -> List<Int> {
+  scoring.standings(study_seen_by(reader)).map(it => it.score)
+}
+
+const needs_two =
+  "As the table stands now, this changes which tree leads, so two reviewers have to approve it."
+
+test "a correction that leaves the lead alone needs one reviewer" with scenarios {
+  play(() => {
+    (lead, ann, bo) = small_team()
+    number = proposed(ann, beak())
+    expect accept_as(lead, number) fails e and e.message == "A reviewer has to approve this first."
+    approve(bo, number)
+    expect scores(ann) == [3, 4]
+    expect accept_as(ann, number) fails e and e.message == "You can't accept your own correction."
+    accept_as(bo, number)
+    expect scores(ann) == [4, 5]
+    expect accept_as(lead, number) fails e and e.message.contains("already been accepted")
+  })
+}
+
+test "a correction that changes the lead needs two different reviewers, who still approve"
+    with scenarios {
+  play(() => {
+    (lead, ann, bo) = small_team()
+    number = approved(ann, crest(), [bo, bo])
+    expect accept_as(lead, number) fails e and e.message == needs_two
+    approve(lead, number)
+    bo.send(Server.reviewing.give_verdict(number, :object, "I misread the slab."))
+    expect accept_as(lead, number) fails e and e.message == needs_two
+    approve(bo, number)
+    accept_as(lead, number)
+    expect scores(ann) == [4, 4]
+  })
+}
+
+// Without Mei's claws, Dilong's cost both trees the same.
+fn forget_claws() -> Change {
+  Change { cell: Cell { species: "Mei", trait_name: "Claws" }, from: :present, to: :unknown }
+}
+
+test "the reviewers that are needed follow the table, down and up again" with scenarios {
+  play(() => {
+    (lead, ann, bo) = small_team()
+    number = approved(ann, claws(), [bo])
+    expect details(ann, number).effect?.reviewers_needed() == 2
+    accept_as(lead, approved(ann, forget_claws(), [bo]))
+    from_old_screen = acceptance(bo, number)
+
+    if each(true, false) {
+      accept_as(lead, approved(ann, Change { ..forget_claws(), from: :unknown, to: :present }, [
+        bo,
+      ]))
+      expect bo.send(from_old_screen) fails e and e.message == needs_two
+    } else {
+      bo.send(from_old_screen)
+      expect details(ann, number).summary.status == :accepted
+    }
+  })
+}
+
+test "a tree that's added after the review counts too" with scenarios {
+  play(() => {
+    (lead, ann, bo) = small_team()
+    change = Change {
+      ..crest(),
+      cell: Cell { species: "Zuolong", trait_name: "Crest" },
+      from: :absent,
+    }
+
+    number = approved(ann, change, [bo])
+    from_old_screen = acceptance(bo, number)
+    expect details(ann, number).effect?.reviewers_needed() == 1
+
+    // This is North with another root, so it ties with North whatever the marks are.
+    lead.send(Server.trees.add(WrittenTree {
+      name: "West",
+      pairs: "(Zuolong, (Dilong, (Mei, Yi)))",
+    }))
+
+    expect bo.send(from_old_screen) fails e and e.code == "changed_elsewhere"
+    accept_as(bo, number)
+    expect scores(ann) == [3, 4, 3]
+  })
+}
+
+test "of two corrections that only change the lead together, one waits, even in a race"
+    with scenarios {
+  play(() => {
+    (lead, ann, bo) = small_team()
+    accept_as(lead, approved(ann, forget_claws(), [bo]))
+    first = approved(ann, claws(), [bo])
+    second = approved(ann, Change { ..forget_claws(), from: :unknown, to: :present }, [lead])
+    racing = [(bo, acceptance(bo, first)), (lead, acceptance(lead, second))]
+    simulate(only: [], () => {
+      replies = tasks.map_index(2, i => racing[i].0.post_call(racing[i].1))
+      expect replies.count(reply => reply.status() == 200) == 1
+      expect replies.count(reply => reply.contains(needs_two)) == 1
+    })
+
+    expect scores(ann) == [3, 4]
+  })
+}
+
+test "nobody accepts over an objection that they haven't seen" with scenarios {
+  play(() => {
+    (lead, ann, bo) = small_team()
+    number = approved(ann, beak(), [bo])
+    from_old_screen = acceptance(bo, number)
+    lead.send(Server.reviewing.give_verdict(number, :object, "That's a cast."))
+    expect bo.send(from_old_screen) fails e and e.code == "changed_elsewhere"
+    accept_as(bo, number)
+  })
+}
+
+test "accepting a correction supersedes the others for that mark, and no more" with scenarios {
+  play(() => {
+    (lead, ann, bo) = small_team()
+    (winner, unrelated) = (approved(ann, beak(), [bo]), proposed(ann, crest()))
+    rival = approved(bo, Change { ..beak(), to: :absent }, [ann])
+    from_old_screen = acceptance(ann, rival)
+    accept_as(lead, winner)
+    expect ann.send(from_old_screen) fails e and e.message.contains("already been superseded")
+    expect details(ann, unrelated).summary.status == :open
+  })
+}
+
+test "an acceptance is saved whole and once, even if the server crashes or its disk fails"
+    with scenarios {
+  set_time_limit(5m)
+  play(() => {
+    (_, ann, bo) = small_team()
+    number = approved(ann, beak(), [bo])
+    (same_call, call) = (bo.with_header("idempotency-key", "once"), acceptance(bo, number))
+    _ = simulate(() => same_call.post_call(call))
+    same_call.send(call)
+    kill()
+    start([])
+    expect scores(ann) == [4, 5]
+    expect details(ann, number).remarks.map(it => it.deed)
+      == [:reviewed(:approve), :closed(:accepted)]
+  })
+}
