@@ -9,6 +9,7 @@ import ./overview { study_seen_by }
 import ./people { researcher }
 import ./reviewing { approve, beak, claws, crest, proposed }
 import ./trees { open_small_study }
+import ../share/matrix { Cell }
 
 // Opens `small_study`, and returns its lead and the researchers Ann and Bo.
 pub fn small_team() -> (TestClient, TestClient, TestClient) {

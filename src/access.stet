@@ -23,8 +23,17 @@ pub fn State.study_for(self, _reader: User) -> read Study {
   @study
 }
 
-// The study as it stands in this transaction.
-pub fn State.study_in(self, _tx: saved_state.Tx) -> Study { @study }
+pub fn State.history_for(self, _reader: User) -> List<(Int, HistoryEntry)> {
+  @history.all().map(row => (row.key(), row.value()))
+}
+
+pub fn State.study_to_correct(self, _tx: saved_state.Tx) -> Study {
+  if not @study.is_open {
+    fail calls.forbidden("The table is still a draft, so it can't be corrected yet.")
+  }
+
+  @study
+}
 
 pub fn State.study_to_edit(self, tx: saved_state.Tx) -> Study {
   if not is_lead(tx.role) { fail calls.forbidden("Only the team's lead can do that.") }
@@ -54,22 +63,6 @@ pub fn State.correction_for(self, _reader: User, number: Int) -> Correction {
 
 pub fn State.remarks_for(self, _reader: User, number: Int) -> List<Remark> {
   @remarks.all().under(number).values()
-}
-
-pub fn State.open_numbers(self) -> List<Int> { @corrections.all_by(it => it.open).keys() }
-
-pub fn State.check_may_propose(self, change: Change) {
-  if not @study.is_open {
-    fail calls.forbidden("The table is still a draft, so it can't be corrected yet.")
-  }
-
-  if not @study.matrix.has(change.cell) { fail calls.not_found("That cell isn't in the table.") }
-  mark = @study.matrix.mark(change.cell)
-  if mark != change.from {
-    fail calls.invalid("That mark has just been changed to {mark.name}. Look again.")
-  }
-
-  if mark == change.to { fail calls.invalid("That's already marked {mark.name}.") }
 }
 
 // Returns the correction if the caller may do `action` to it. Otherwise they're told why not.

@@ -4,13 +4,15 @@ import server/two_worlds
 import ./account { signed_in }
 import ./main { play }
 import ./people { invited, researcher }
+import ./reviewing { beak, proposed }
+import ./trees { open_small_study }
 
 // This finds each export by itself, so it also covers those that are added later.
 test "each route refuses those who may not use it" with scenarios {
   set_time_limit(5m)
 
   // The whole team works on one study, so this tests only the roles.
-  access_test.run(play, set_up_users, [:shared("/*")])
+  access_test.run(with_open_study, set_up_users, [:shared("/*")])
 }
 
 // The test above lets a `:shared` route send anything. This one plays a scene twice, changing only
@@ -34,9 +36,16 @@ const only_for_members =
 
 const only_for_leads = """
   /_calls/* except /_calls/account/* /_calls/reset/* /_calls/session /_calls/sign_out
-  /_calls/overview/* /_calls/reviewing/propose /_calls/reviewing/give_verdict
+  /_calls/overview/* /_calls/history/* /_calls/reviewing/propose /_calls/reviewing/give_verdict
   /_calls/reviewing/comment /_calls/reviewing/withdraw /_calls/accepting/* /_calls/corrections/*
   """
+
+fn with_open_study(scene: fn()) {
+  play(() => {
+    _ = open_small_study()
+    scene()
+  })
+}
 
 // This is called for each of two users, on one server.
 fn set_up_users(name: Str) -> Customer {
@@ -44,6 +53,8 @@ fn set_up_users(name: Str) -> Customer {
   expect signed_out.post("/_calls/sign_out", "").status() == 204
   (leaver, leaver_id) = invited("left-{name}", :lead)
   lead.send(Server.people.set_disabled(leaver_id, true))
+  lead.send(Server.reviewing.decline(proposed(user, beak()), "Not from that slab."))
+  _ = proposed(user, beak())
   Customer {
     people: [copy user],
     staff: [lead],

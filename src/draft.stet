@@ -12,7 +12,7 @@ export mutation load_sample(edit db: State, edit tx: Tx) {
     fail calls.invalid("The sample can only be loaded while the table is empty.")
   }
 
-  db.put_study(sample.study())
+  db.put_draft(sample.study())
 }
 
 // `seen` is the study's revision, so that a paste can't replace work that the lead hasn't seen.
@@ -27,14 +27,14 @@ export mutation paste_table(edit db: State, edit tx: Tx, seen: Seen<Int>, text: 
     )
   }
 
-  db.put_study(study)
+  db.put_draft(study)
 }
 
 export mutation set_mark(edit db: State, edit tx: Tx, cell: Cell, seen: Seen<Mark>, mark: Mark) {
   study = db.draft_to_edit(tx)
   if not study.matrix.has(cell) { fail calls.not_found("That cell isn't in the table.") }
   seen.check_unchanged(study.matrix.mark(cell))
-  db.put_study(study.with_mark(cell, mark))
+  db.put_draft(study.with_mark(cell, mark))
 }
 
 export mutation open_review(edit db: State, edit tx: Tx, seen: Seen<Int>) {
@@ -45,5 +45,5 @@ export mutation open_review(edit db: State, edit tx: Tx, seen: Seen<Int>) {
   }
 
   study.is_open = true
-  db.put_study(study)
+  db.put_study(tx, study, :opened)
 }

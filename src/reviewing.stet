@@ -1,6 +1,7 @@
 // Proposing a correction, reviewing it, and closing it one way or another.
 import calls
 import server/backend { Tx }
+import ../share/matrix { Matrix }
 import ../share/review { Change, Note, Specimen, Status, Verdict }
 import ./correction { Correction, Proposal }
 import ./state { State }
@@ -13,7 +14,7 @@ export mutation propose(
   specimen: Specimen,
   reasoning: Note,
 ) -> Int {
-  db.check_may_propose(change)
+  check_applies(change, db.study_to_correct(tx).matrix)
   proposal = Proposal {
     author_id: tx.user_id,
     at: tx.now,
@@ -23,6 +24,16 @@ export mutation propose(
   }
 
   db.add_correction(Correction { proposal })
+}
+
+fn check_applies(change: Change, matrix: Matrix) {
+  if not matrix.has(change.cell) { fail calls.not_found("That cell isn't in the table.") }
+  mark = matrix.mark(change.cell)
+  if mark != change.from {
+    fail calls.invalid("That mark has just been changed to {mark.name}. Look again.")
+  }
+
+  if mark == change.to { fail calls.invalid("That's already marked {mark.name}.") }
 }
 
 // A second review takes the place of the person's first, though both stay in the discussion.

@@ -6,6 +6,7 @@ import ./account
 import ./account_mail
 import ./corrections
 import ./draft
+import ./history
 import ./overview
 import ./people
 import ./reset
@@ -26,6 +27,7 @@ pub fn add(edit router: backend.Router) {
   account.add_routes(edit router)
   corrections.add_routes(edit router)
   draft.add_routes(edit router)
+  history.add_routes(edit router)
   overview.add_routes(edit router)
   people.add_routes(edit router)
   reset.add_routes(edit router)

@@ -51,3 +51,11 @@ fn is_carried_out(now: Correction?, before: Study, after: Study) -> Bool {
   before.matrix.mark(change.cell) == change.from
     and after == before.with_mark(change.cell, change.to)
 }
+
+// Whether the history's newest entry names a correction that this very change accepted.
+fn records_an_acceptance(before: State, after: State) -> Bool {
+  after.history.get(after.revision) is some(entry)
+    and entry.event is :corrected(number, _)
+    and before.corrections.get(number)?.status == :open
+    and after.corrections.get(number)?.status == :accepted
+}

@@ -9,8 +9,10 @@ import server/backend { User }
 import server/members
 import server/saved_state
 import server/store
-import ../share/review { Action, Change, Deed, Note }
-import ../share/scoring
+import ../share/event { Event }
+import ../share/matrix { Cell }
+import ../share/review { Action, Deed, Note }
+import ../share/scoring { Standing }
 import ../share/study { Study }
 import ./correction { Correction, Proposal, Remark }
 import ./roles { Role }
@@ -27,6 +29,9 @@ pub CorrectionIndexes is store.Indexes<Int, Correction> {
   }
 }
 
+// `standings` are as the event left them.
+pub data HistoryEntry { person_id: Text, at: Moment, event: Event, standings: List<Standing> }
+
 pub type State {
   // By user id. Show these to others, and not email addresses.
   names: store.Table<Text, UserName> = store.Table(),
@@ -34,6 +39,7 @@ pub type State {
   pub readonly revision: Int = 0,  // This goes up whenever the study changes.
   corrections: store.Table<Int, Correction, store.InMemory, CorrectionIndexes> = store.Table(),
   remarks: store.Table<(Int, Text), Remark> = store.Table(),  // by correction, and then in order
+  history: store.Table<Int, HistoryEntry> = store.Table(),    // by revision
 }
 
 pub State is store.Tables
@@ -59,7 +65,7 @@ pub State is saved_state.Stored {
   // nothing is saved. To add a rule, copy one of these, and test it in state.tests.
   fn rules(before: State, after: State, edit tx: saved_state.Tx) {
     // A new table won't compile until it's listed here. Give it a rule, or write `name: _`.
-    State { names, study, revision: _, corrections, remarks } = after
+    State { names, study, revision, corrections, remarks, history } = after
 
     only_own_name = names.all_changes(before.names, (member_id, _, _) => member_id == tx.user_id)
     tx.guard_rule(
@@ -89,12 +95,11 @@ pub State is saved_state.Stored {
     kept_faithful = tx.keeps_rule("an accepted correction does just what it proposed", is_faithful)
     proved require kept_faithful
 
-    accepts_none =
-      corrections.all_changes(before.corrections, (_, _, now) => now?.status != :accepted)
-    skips_review =
-      before.study.is_open and accepts_none and study.matrix.columns != before.study.matrix.columns
-    kept_marks =
-      tx.keeps_rule("an open table's marks change only by a correction", not skips_review)
+    is_marked = before.study.is_open and study.matrix.columns != before.study.matrix.columns
+    kept_marks = tx.keeps_rule(
+      "an open table's marks change only by a correction",
+      not is_marked or records_an_acceptance(before, after),
+    )
     proved require kept_marks
 
     is_final = corrections.all_changes(before.corrections, (_, was, now) => stays_fixed(was, now))
@@ -114,6 +119,17 @@ pub State is saved_state.Stored {
     )
     kept_record = tx.keeps_rule("a remark is its writer's own, and never changes", is_fair_record)
     proved require kept_record
+
+    is_recorded = not before.study.is_open
+      or study == before.study
+      or (history.has(revision) and not before.history.has(revision))
+    only_grows = history.all_changes(
+      before.history,
+      (_, was, now) => was is none and now?.person_id == tx.user_id,
+    )
+    kept_history =
+      tx.keeps_rule("the history is complete, and never rewritten", is_recorded and only_grows)
+    proved require kept_history
   }
 
   fn invariants(_before: State, after: State, edit checks: saved_state.Checks) {
@@ -126,9 +142,17 @@ pub State is saved_state.Stored {
 pub fn State.put_name(edit self, person_id: Str, name: UserName) { @names.put(person_id, name) }
 pub fn State.remove_name(edit self, person_id: Str) { @names.remove(person_id) }
 
-pub fn State.put_study(edit self, take study: Study) {
+pub fn State.put_draft(edit self, take study: Study) {
   @study = study
   @revision += 1
+}
+
+// The history starts when review opens, so a draft's events are left out.
+pub fn State.put_study(edit self, tx: saved_state.Tx, take study: Study, take event: Event) {
+  @put_draft(study)
+  if not @study.is_open { return }
+  standings = scoring.standings(@study)
+  @history.insert(@revision, HistoryEntry { person_id: tx.user_id, at: tx.now, event, standings })
 }
 
 pub fn State.add_correction(edit self, take proposed: Correction) -> Int {
@@ -144,4 +168,21 @@ pub fn State.put_correction(edit self, number: Int, take changed: Correction) {
 pub fn State.add_remark(edit self, edit tx: saved_state.Tx, number: Int, deed: Deed, note: Note) {
   remark = Remark { person_id: tx.user_id, at: tx.now, deed, note }
   @remarks.insert((number, tx.new_id()), remark)
+}
+
+// The other open corrections to this cell were argued against a mark that's no longer there.
+pub fn State.supersede_rivals(edit self, edit tx: saved_state.Tx, cell: Cell, winner: Int) {
+  for number in @corrections.all_by(it => it.open).keys() {
+    rival = @corrections.get(number) else panic("the index has just listed it")
+    if number == winner or rival.status != :open or rival.proposal.change.cell != cell { continue }
+    @corrections.put(number, Correction { ..rival, status: :superseded })
+    remark = Remark {
+      person_id: tx.user_id,
+      at: tx.now,
+      deed: :closed(:superseded),
+      note: "See correction {winner}.",
+    }
+
+    @remarks.insert((number, tx.new_id()), remark)
+  }
 }

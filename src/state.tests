@@ -1,5 +1,6 @@
 // These tests break each rule in `State.rules` on purpose. The mutations never do, so nothing else
 // would notice if a rule were weakened or removed.
+import ../share/review { Change }
 import ../share/study { cell, small_study }
 import ./reviewing { beak, crest }
 
@@ -30,8 +31,8 @@ test "only a lead enters the table and the trees" {
     else => changed.is_open = true
   }
 
-  expect broken_by(draft_state(), "lead", db => db.put_study(changed)) is none
-  expect broken_by(draft_state(), "ann", db => db.put_study(changed))
+  expect broken_by(draft_state(), "lead", db => db.put_draft(changed)) is none
+  expect broken_by(draft_state(), "ann", db => db.put_draft(changed))
     == "only a lead enters the table and the trees"
 }
 
@@ -44,7 +45,7 @@ test "an open table stays open and whole" {
 test "every tree names each species once" {
   var changed = small_study()
   changed.candidates[0].tree = :pair(:tip("Mei"), copy changed.candidates[0].tree)
-  expect broken_by(draft_state(), "lead", db => db.put_study(changed))
+  expect broken_by(draft_state(), "lead", db => db.put_draft(changed))
     == "every tree names each species once"
 }
 
@@ -99,10 +100,12 @@ test "a remark is its writer's own, and never changes" {
   expect broken_by(before, "ann", db => db.remarks.remove((1, "a"))) == rule
 }
 
-// Accepts correction 1 with none of the mutation's checks.
+// Has Bo accept correction 1 with none of the mutation's checks.
 fn force_acceptance(edit db: State) {
   pending = db.corrections.get(1) else never
-  db.study.matrix.set(pending.proposal.change.cell, pending.proposal.change.to)
+  change = pending.proposal.change
+  corrected = db.study.with_mark(change.cell, change.to)
+  db.put_study(saved_state.fake_tx("bo", Moment.epoch()), corrected, :corrected(1, change))
   db.put_correction(1, Correction { ..pending, status: :accepted })
 }
 
@@ -132,4 +135,12 @@ test "an accepted correction does just what it proposed" {
 test "an open table's marks change only by a correction" {
   expect broken_by(open_state(), "lead", db => db.study.matrix.set(beak().cell, :present))
     == "an open table's marks change only by a correction"
+}
+
+test "the history is complete, and never rewritten" {
+  rule = "the history is complete, and never rewritten"
+  var before = open_state()
+  before.put_study(saved_state.fake_tx("lead", Moment.epoch()), open_state().study, :opened)
+  expect broken_by(before, "lead", db => db.study.candidates.truncate(1)) == rule
+  expect broken_by(before, "lead", db => db.history.remove(1)) == rule
 }

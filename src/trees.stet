@@ -15,8 +15,9 @@ export mutation add(edit db: State, edit tx: Tx, written: WrittenTree) {
     fail calls.invalid("A study can compare up to {max_trees} trees. Remove one first.")
   }
 
-  study.candidates.push(checked(study, tx.new_id(), written))
-  db.put_study(study)
+  added = checked(study, tx.new_id(), written)
+  study.candidates.push(added)
+  db.put_study(tx, study, :added_tree(added.written()))
 }
 
 export mutation update(
@@ -27,10 +28,11 @@ export mutation update(
 ) -> WrittenTree {
   var study = db.study_to_edit(tx)
   at = position_of(study, id)
-  edited = checked(study, id, change.over(study.candidates[at].written()))
+  was = study.candidates[at].written()
+  edited = checked(study, id, change.over(was))
   if edited != study.candidates[at] {
     study.candidates[at] = edited
-    db.put_study(study)
+    db.put_study(tx, study, :edited_tree(was, edited.written()))
   }
 
   edited.written()
@@ -46,8 +48,8 @@ export mutation remove(edit db: State, edit tx: Tx, id: Text, seen: Seen<Written
     fail calls.invalid("A table that's open for review needs at least two trees to compare.")
   }
 
-  _ = study.candidates.remove(at)
-  db.put_study(study)
+  removed = study.candidates.remove(at)
+  db.put_study(tx, study, :removed_tree(removed.written()))
 }
 
 fn position_of(study: Study, id: Str) -> Int {
