@@ -33,3 +33,14 @@ textarea.code { min-height: 6rem; max-height: 40vh; font-family: ui-monospace, m
 .tree-cards { display: grid; gap: 1rem; grid-template-columns: repeat(auto-fill, minmax(min(100%, 21rem), 1fr)) }
 .tree-cards .leading { outline: 2px solid var(--success-mark); outline-offset: -1px }
 .score { font-family: var(--font-heading); font-size: 1.5rem }
+
+.shift { white-space: nowrap }
+.thread { display: grid; gap: 1.5rem; margin: 0 0 0.5rem; padding: 0; list-style: none }
+.thread > li { display: flex; gap: 0.75rem; margin: 0 }
+.thread > li > div { display: grid; flex: 1; gap: 0.5rem; min-width: 0; padding-top: 0.3rem; overflow-wrap: anywhere }
+.thread time { margin-left: 0.35rem; white-space: nowrap }
+.note { max-width: 42rem; white-space: pre-wrap }
+.specimen { display: flex; align-items: center; justify-self: start; gap: 0.5rem; padding: 0.4rem 0.75rem; border-radius: var(--radius); background: var(--selected) }
+
+/* On a phone, a correction's effect comes before the buttons that review it. */
+@media (max-width: 59.99rem) { .with-aside > aside { order: -1 } }

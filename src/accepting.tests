@@ -70,7 +70,7 @@ test "a correction that changes the lead needs two different reviewers, who stil
 }
 
 // Without Mei's claws, Dilong's cost both trees the same.
-fn forget_claws() -> Change {
+pub fn forget_claws() -> Change {
   Change { cell: Cell { species: "Mei", trait_name: "Claws" }, from: :present, to: :unknown }
 }
 

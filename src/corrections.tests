@@ -1,0 +1,101 @@
+import test_tabs { css }
+import server/scenarios { becomes_true, wait }
+import ./accepting { accept_as, approved, details, forget_claws, small_team }
+import ./main { play }
+import ./reviewing { beak, claws, crest, proposed }
+
+with scenarios, test_tabs
+
+test "two people review a correction that makes a tie, and one of them accepts it" {
+  play(() => {
+    (lead, ann, bo) = small_team()
+    _ = proposed(ann, crest())
+    first = bo.open_tab("/corrections/1")
+    expect first.is_visible("Dilong: Crest") and first.is_visible("Specimen IVPP V14243")
+    expect first.texts(css(".shift")) == ["3 → 4", "stays 4"]
+    expect first.is_visible(
+      "Two reviewers. The lead goes from “North” to a tie between “North” and “South”."
+    )
+    first.click("Approve")
+    expect first.is_visible("1 of 2 approvals")
+    for hidden in ["Accept into the table", "Approve", "Decline", "Withdraw"] {
+      expect not first.is_visible(hidden)
+    }
+
+    second = lead.open_tab("/corrections/1")
+    second.click("Approve")
+    author = ann.open_tab("/corrections/1")
+    expect author.texts(css(".reviews p"))
+      == ["bo approves", "Team lead approves", "It's ready for one of your colleagues to accept."]
+    expect not author.is_visible("Approve")
+    second.click("Accept into the table")
+    expect becomes_true(15s, () => author.is_visible("Accepted"))
+
+    // Later changes don't alter what it's shown to have done.
+    accept_as(bo, approved(ann, beak(), [bo]))
+    author.reload()
+    expect author.texts(css(".shift")) == ["3 → 4", "stays 4"]
+  })
+}
+
+test "someone whose Accept is overtaken is told that it now takes two reviewers" {
+  play(() => {
+    (lead, ann, bo) = small_team()
+    accept_as(lead, approved(ann, forget_claws(), [bo]))
+    restoring = approved(ann, Change { ..forget_claws(), from: :unknown, to: :present }, [bo])
+    tab = bo.open_tab("/corrections/{approved(ann, claws(), [bo])}")
+    expect tab.is_visible("One reviewer. The lead doesn't change.")
+    tab.set_network(:late_request(2s))
+    tab.click("Accept into the table")
+    accept_as(lead, restoring)
+    expect becomes_true(15s, () => tab.has_text(css("body"), "two reviewers have to approve it"))
+    expect becomes_true(15s, () => tab.is_visible("1 of 2 approvals"))
+  })
+}
+
+test "an objection needs a reason, and whoever accepts is asked about it" {
+  play(() => {
+    (lead, ann, bo) = small_team()
+    tab = bo.open_tab("/corrections/{approved(ann, beak(), [lead])}")
+    tab.click("Object")
+    expect tab.is_visible("Say why you object.")
+    tab.type("Your note", "The snout is crushed.")
+    tab.click("Object")
+    expect tab.is_visible("1 objection") and tab.is_visible("The snout is crushed.")
+    tab.click("Accept into the table")
+    expect details(ann, 1).summary.status == :open
+    tab.click("Accept anyway")
+    expect tab.texts(css(".deed"))
+      == ["ann proposed this", "Team lead approved", "bo objected", "bo accepted this"]
+  })
+}
+
+test "an author withdraws one correction, and the lead declines another" {
+  play(() => {
+    (lead, ann, _) = small_team()
+    author = ann.open_tab("/corrections/{proposed(ann, beak())}")
+    author.click("Withdraw")
+    author.click("Withdraw it")
+    expect author.is_visible("Withdrawn") and not author.is_visible("Comment")
+
+    tab = lead.open_tab("/corrections/{proposed(ann, crest())}")
+    tab.type("Your note", "That specimen is a Guanlong.")
+    tab.click("Decline")
+    tab.click("Decline it")
+    expect tab.is_visible("Declined") and tab.is_visible("That specimen is a Guanlong.")
+    tab.visit("/corrections/3")
+    expect tab.is_visible("There's no correction with that number.")
+  })
+}
+
+test "a comment is saved once, whatever the network does" {
+  play(() => {
+    (_, ann, _) = small_team()
+    tab = ann.open_tab("/corrections/{proposed(ann, beak())}")
+    tab.type("Your note", "See the counterslab too.")
+    tab.set_network(each(:lost_request(1), :lost_reply(1)))
+    tab.click("Comment")
+    wait(45s)
+    expect tab.texts(css(".note")) == ["See the counterslab too."] and tab.value("Your note") == ""
+  })
+}
