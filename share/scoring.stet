@@ -2,7 +2,7 @@
 // and the server works them out again when it decides.
 import ./fitch
 import ./matrix { Cell, Mark, Matrix }
-import ./study { Study }
+import ./study { Candidate, Study }
 import ./tree { Tree }
 
 // The fewest changes that explain every trait on this tree. Lower is better.
@@ -25,9 +25,12 @@ pub fn standings(study: Study) -> List<Standing> {
     standing.is_leading == (every rival in result { rival.score >= standing.score })
   }
 
-  scores = study.candidates.map(candidate => score(candidate.tree, study.matrix))
+  ranked(study.candidates, study.candidates.map(candidate => score(candidate.tree, study.matrix)))
+}
+
+pub fn ranked(candidates: [Candidate], scores: [Int]) -> List<Standing> {
   List.filled_by(scores.size, i => Standing {
-    name: study.candidates[i].name,
+    name: candidates[i].name,
     score: scores[i],
     is_leading: scores.min() == scores[i],
   })

@@ -22,11 +22,16 @@
 .standings { margin-bottom: 1rem }
 .notice { display: flex; flex-wrap: wrap; align-items: center; justify-content: space-between; gap: 0.75rem }
 dialog.roomy { width: 40rem }
+dialog.two-sided { width: 54rem }
 textarea.code { min-height: 6rem; max-height: 40vh; font-family: ui-monospace, monospace; font-size: 0.9em }
 
 .trait-grid th:not(:first-child) { padding-inline: 0.25rem; text-align: center; font-style: italic }
 .trait-grid td.mark-cell { padding: 0 }
 .mark-cell button { position: relative; display: grid; place-items: center; width: 100%; height: 2.25rem; cursor: pointer }
+.mark-cell .decisive { background: color-mix(in oklab, var(--warning-mark) 24%, transparent) }
+.mark-cell .flag { position: absolute; top: 0.4rem; left: calc(50% + 0.7rem) }
+.flag { display: inline-block; width: 0.5rem; height: 0.5rem; background: light-dark(#1f6fb5, #7db8f0); rotate: 45deg }
+.grid-tools { --gap: 1rem }
 .mark-cell button:hover { background: var(--selected) }
 
 .tracing select { flex: none; width: 17rem }

@@ -99,3 +99,51 @@ test "a comment is saved once, whatever the network does" {
     expect tab.texts(css(".note")) == ["See the counterslab too."] and tab.value("Your note") == ""
   })
 }
+
+// ## From the table
+
+test "a researcher sees a correction's effect before proposing it" {
+  play(() => {
+    (_, ann, _) = small_team()
+    tab = ann.open_tab("/")
+    tab.click("Dilong, Crest: unknown")
+    expect tab.texts(css(".shift")) == ["3 → 4", "stays 4"] and tab.is_visible("Two reviewers.")
+    tab.click("Mark absent")
+    expect tab.texts(css(".shift")) == ["stays 3", "stays 4"] and tab.is_visible("One reviewer.")
+
+    tab.type("Specimen", " ")
+    tab.click("Propose")
+    expect tab.is_visible("Cite a specimen, in up to 80 characters.")
+    tab.type("Specimen", "IVPP V14243")
+    tab.type("What it shows (optional)", "The nasals are flat.")
+    tab.click("Propose")
+    expect tab.address() == "/corrections/1" and tab.is_visible("The nasals are flat.")
+    expect details(ann, 1).summary.change == Change { ..crest(), to: :absent }
+
+    tab.click("Table")
+    expect tab.count(css("td .flag")) == 1
+    tab.click("Dilong, Crest: unknown, under review")
+    expect tab.is_visible("Correction 1 to absent, by ann, citing IVPP V14243")
+  })
+}
+
+test "the keys reach a mark too" {
+  play(() => {
+    tab = small_team().1.open_tab("/")
+    tab.press_in(css("[role=grid]"), "enter")
+    for key in ["arrowright", "arrowright", "arrowdown", "enter"] { tab.press(key) }
+    expect tab.texts(css("dialog h2")) == ["Yi: Crest"]
+  })
+}
+
+test "the shaded marks are those where a correction could change the lead" {
+  play(() => {
+    tab = small_team().1.open_tab("/")
+    tab.click("Shade marks that could change the lead")
+
+    // Wings are North's only advantage, so each of those four counts, as do Dilong's two gaps.
+    expect tab.count(css(".decisive")) == 6
+    expect tab.count(css(`.decisive[aria-label*="Wings"]`)) == 4
+    expect tab.count(css(`.decisive[aria-label^="Dilong"][aria-label$="unknown"]`)) == 2
+  })
+}

@@ -32,10 +32,10 @@ pub view Shell(children: view()) in Layout {
     <header>
       <a class="brand" href="/"><Icon name={icons.feather}/>"Fossil Trait Review"</a>
       <nav>
-        <SectionLink section=""><Icon name={icons.grid_3x3}/>"Table"</SectionLink>
-        <SectionLink section="trees"><Icon name={icons.git_fork}/>"Trees"</SectionLink>
+        <SectionLink href="/"><Icon name={icons.grid_3x3}/>"Table"</SectionLink>
+        <SectionLink href="/trees"><Icon name={icons.git_fork}/>"Trees"</SectionLink>
         if @team.is_lead {
-          <SectionLink section="people"><Icon name={icons.users}/>"People"</SectionLink>
+          <SectionLink href="/people"><Icon name={icons.users}/>"People"</SectionLink>
         }
       </nav>
       <div class="row">
@@ -59,10 +59,11 @@ pub view Shell(children: view()) in Layout {
   <toasts.ToastList/>
 }
 
-view SectionLink(section: Str, children: view()) {
-  live is_current = (router.segments().first() else "") == section
+view SectionLink(href: Href, children: view()) {
+  live section = router.segments().first() else ""
+  live path: Text = "/{@section}"
 
-  <a href="/{section}" aria-current={if @is_current { "page" }}>
+  <a href={href} aria-current={if "{href}" == @path { "page" }}>
     children()
   </a>
 }

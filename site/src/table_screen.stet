@@ -2,8 +2,10 @@
 import calls { Seen }
 import ../../share/matrix { Cell, Mark }
 import ../../share/scoring
+import ../../src/corrections
 import ../../src/draft
 import ../../src/overview
+import ./cell_dialog { CellDialog }
 import ./draft_tools { DraftNotice, EmptyTable, PasteButton }
 import ./layout { Shell }
 import ./standings { Standings }
@@ -11,13 +13,19 @@ import ./trait_grid { TraitGrid }
 
 view TableScreen() at "/" in Shell {
   live team = await Server.overview.get()
+  live summaries = await Server.corrections.list()
   live study = @team.study
   live matrix = @study.matrix
+  live standings = scoring.standings(@study)
+  live disputed = @summaries.filter(it => it.status is :open).map(it => it.change.cell)
+  var picked: Cell? = none
 
   action pick(cell: Cell) {
     queue if running
 
-    if @team.is_lead and not @study.is_open {
+    if @study.is_open {
+      @picked = cell
+    } else if @team.is_lead {
       mark = @matrix.mark(cell)
 
       // allow(unchecked-edit): The mark is the button itself, and is meant to change as they click.
@@ -38,13 +46,22 @@ view TableScreen() at "/" in Shell {
       <p>
         "{@matrix.species.size} species, {@matrix.traits.size.with_noun("trait", "traits")}, "
         "{@matrix.cells().count(cell => @matrix.mark(cell) == :unknown)} unknown"
+        if @study.is_open { ". Choose a mark to propose a correction." }
       </p>
     </hgroup>
     if @team.is_lead and not @study.is_open { <PasteButton revision={@team.revision}/> }
   </header>
   if not @study.is_open { <DraftNotice team={@team}/> }
-  if not @study.candidates.is_empty() { <Standings standings={scoring.standings(@study)}/> }
-  <TraitGrid matrix={@matrix} on.pick={pick(value)}/>
+  if not @standings.is_empty() { <Standings standings={@standings}/> }
+  <TraitGrid study={@study} standings={@standings} disputed={@disputed} on.pick={pick(value)}/>
+  if @picked is some(cell) {
+    <CellDialog
+      study={@study}
+      cell={cell}
+      earlier={@summaries.filter(it => it.change.cell == cell)}
+      on.close={@picked = none}
+    />
+  }
 }
 
 table next_mark(mark: Mark) -> Mark {

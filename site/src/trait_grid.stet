@@ -2,7 +2,10 @@
 import fields
 import extra/data_table
 import extra/data_table/grid
+import ../../share/forecast
 import ../../share/matrix { Cell, Mark, Matrix }
+import ../../share/scoring { Standing }
+import ../../share/study { Study }
 import ./marks { MarkIcon, MarkLabel }
 
 data TraitRow { name: Text }
@@ -36,20 +39,29 @@ fn cell_at(matrix: Matrix, row: TraitRow, position: Int?) -> Cell? {
   Cell { species: try matrix.species.get(try position), trait_name: row.name }
 }
 
-pub view TraitGrid(matrix: Matrix, on.pick: Cell) {
-  live rows = matrix.traits.map(name => TraitRow { name })
-  live columns = columns_for(matrix)
+// `disputed` has the cells that have an open correction.
+pub view TraitGrid(study: Study, standings: [Standing], disputed: [Cell], on.pick: Cell) {
+  live rows = study.matrix.traits.map(name => TraitRow { name })
+  live columns = columns_for(study.matrix)
   live table = data_table.table(@rows, row => row.name, @columns, is_paged: false)
   live cursor = grid.cursor(@table, can_edit: (_, _) => false, on.open: pick_current(value))
+  var shows_decisive = false
 
   fn pick_current(row: TraitRow) {
-    if cell_at(matrix, row, @cursor.cell.map(it => it.column - 1)) is some(cell) { on.pick(cell) }
+    if cell_at(study.matrix, row, @cursor.cell.map(it => Int(it.column) - 1)) is some(cell) {
+      on.pick(cell)
+    }
   }
 
-  <div class="row">
+  <div class="row grid-tools">
     <data_table.Search table={@table} label="Find a trait"/>
+    <label>
+      <input type="checkbox" role="switch" checked={edit @shows_decisive}/>
+      "Shade marks that could change the lead"
+    </label>
     <div class="row end muted">
       for mark in Mark.all key mark { <MarkLabel mark={mark}/> }
+      if not disputed.is_empty() { <span><span class="flag"></span>" under review"</span> }
     </div>
   </div>
   <grid.Grid
@@ -60,19 +72,33 @@ pub view TraitGrid(matrix: Matrix, on.pick: Cell) {
     style.max-height="75vh"
   >
     view cell(row, field) {
-      if cell_at(matrix, row, field.to_int()) is some(cell) {
-        mark = matrix.mark(cell)
-        <button
-          class="plain"
-          tabindex="-1"
-          aria-label="{cell.species}, {cell.trait_name}: {mark.name}"
+      if cell_at(study.matrix, row, field.to_int()) is some(cell) {
+        <MarkButton
+          cell={cell}
+          mark={study.matrix.mark(cell)}
+          is_disputed={disputed.has(cell)}
+          is_decisive={@shows_decisive and forecast.is_decisive(study, standings, cell)}
           on.click={on.pick(cell)}
-        >
-          <MarkIcon mark={mark}/>
-        </button>
+        />
       } else {
         {row.name}
       }
     }
   </grid.Grid>
+}
+
+// The grid has the keyboard, so these stay out of the Tab order.
+view MarkButton(cell: Cell, mark: Mark, is_disputed: Bool, is_decisive: Bool, ...button) {
+  live ending = if is_disputed { ", under review" } else { "" }
+
+  <button
+    class="plain"
+    class.decisive={is_decisive}
+    tabindex="-1"
+    aria-label="{cell.species}, {cell.trait_name}: {mark.name}{@ending}"
+    ...
+  >
+    <MarkIcon mark={mark}/>
+    if is_disputed { <span class="flag"></span> }
+  </button>
 }
