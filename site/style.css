@@ -49,3 +49,6 @@ textarea.code { min-height: 6rem; max-height: 40vh; font-family: ui-monospace, m
 
 /* On a phone, a correction's effect comes before the buttons that review it. */
 @media (max-width: 59.99rem) { .with-aside > aside { order: -1 } }
+
+.subject { display: grid; padding-block: 0.25rem }
+.progress-badges { --gap: 0.35rem }

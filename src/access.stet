@@ -65,6 +65,10 @@ pub fn State.remarks_for(self, _reader: User, number: Int) -> List<Remark> {
   @remarks.all().under(number).values()
 }
 
+pub fn State.count_to_review(self, user: User) -> Int {
+  @corrections.all_by(it => it.open).values().count(saved => awaits_review_by(user, saved))
+}
+
 // Returns the correction if the caller may do `action` to it. Otherwise they're told why not.
 pub fn State.correction_to(self, tx: saved_state.Tx, number: Int, action: Action) -> Correction {
   saved = @corrections.get(number) else fail no_such_correction()

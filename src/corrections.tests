@@ -147,3 +147,31 @@ test "the shaded marks are those where a correction could change the lead" {
     expect tab.count(css(`.decisive[aria-label^="Dilong"][aria-label$="unknown"]`)) == 2
   })
 }
+
+// ## The list
+
+test "the list says what each correction needs today, and who has yet to review it" {
+  play(() => {
+    (lead, ann, bo) = small_team()
+    expect bo.open_tab("/corrections").has_text(css("main"), "Nothing is open.")
+    tying = approved(ann, crest(), [bo, lead])
+    _ = (approved(ann, claws(), [lead]), proposed(bo, beak()))
+    tab = bo.open_tab("/corrections")
+    expect tab.texts(css("[role=tab]")) == ["Open (3)", "For you to review (1)", "Closed (0)"]
+    expect tab.texts(css("nav .badge")) == ["1"]
+    expect tab.texts(css(".row-link")) == ["Zuolong: Beak", "Dilong: Claws", "Dilong: Crest"]
+    expect tab.texts(css("td .badge")) == [
+      "0 of 1 approval", "1 of 2 approvals", "Changes the lead", "Ready to accept",
+      "Changes the lead",
+    ]
+
+    accept_as(lead, approved(ann, forget_claws(), [lead]))
+    accept_as(lead, tying)
+    expect becomes_true(15s, () => tab.is_visible("Closed (2)"))
+    tab.click("For you to review (1)")
+    expect tab.texts(css(".row-link")) == ["Dilong: Claws"]
+    expect tab.texts(css("td .badge")) == ["Ready to accept"]
+    tab.click("Closed (2)")
+    expect tab.texts(css("td .badge")) == ["Accepted", "Accepted", "Changed the lead"]
+  })
+}

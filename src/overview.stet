@@ -3,7 +3,7 @@ import server/backend { User }
 import ../share/study { Study }
 import ./state { State }
 
-pub data Overview { study: Study, revision: Int, my_name: Text, is_lead: Bool }
+pub data Overview { study: Study, revision: Int, my_name: Text, is_lead: Bool, to_review: Int }
 
 export query get(user: User, db: State) -> Overview {
   Overview {
@@ -11,5 +11,6 @@ export query get(user: User, db: State) -> Overview {
     revision: db.revision,
     my_name: db.name_of(user, user.id),
     is_lead: state.is_lead(user.role),
+    to_review: db.count_to_review(user),
   }
 }

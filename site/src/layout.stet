@@ -34,6 +34,15 @@ pub view Shell(children: view()) in Layout {
       <nav>
         <SectionLink href="/"><Icon name={icons.grid_3x3}/>"Table"</SectionLink>
         <SectionLink href="/trees"><Icon name={icons.git_fork}/>"Trees"</SectionLink>
+        <SectionLink href="/corrections">
+          <Icon name={icons.microscope}/>
+          <span>
+            "Corrections"
+            if @team.to_review > 0 {
+              " " <span class="badge primary" title="For you to review">"{@team.to_review}"</span>
+            }
+          </span>
+        </SectionLink>
         if @team.is_lead {
           <SectionLink href="/people"><Icon name={icons.users}/>"People"</SectionLink>
         }
