@@ -83,6 +83,7 @@ test "each tree is drawn with its score, and the traits' counts add up to that"
     expect tab.texts(css("tbody td")).join(" ") == "Wings 1 2 1 Crest 1 1 0 Claws 1 1 0 Beak 0 0 0"
     expect tab.texts(css("tbody .badge")) == ["1"]
     expect tab.count(css(".change")) == 0
+    expect not tab.is_visible("Add a tree") and not tab.is_visible("Edit North")
   })
 }
 
@@ -99,5 +100,30 @@ test "tracing a trait marks each branch where it changes" with scenarios, test_t
     tab.type("Trace a trait", "Beak")
     expect tab.count(css(".change")) == 0
     expect tab.texts(css(".leading .sr-only")) == ["absent", "absent", "absent", "unknown"]
+  })
+}
+
+test "the lead sees a tree as they type it, and then edits and removes it"
+    with scenarios, test_tabs {
+  play(() => {
+    tab = enter_small_study().open_tab("/trees")
+    tab.click("Add a tree")
+    tab.type("Name", "East")
+    tab.type("Nested pairs", "(Yi, (Dilong, Mei))")
+    expect tab.texts(css(".preview")) == ["The tree leaves out Zuolong."]
+    tab.type("Nested pairs", east.pairs)
+    expect tab.texts(css(".preview .score")) == ["4 changes"]
+    tab.click("Save the tree")
+
+    tab.click("Edit East")
+    tab.type("Nested pairs", "(zuolong,(dilong,(mei,yi)));")
+    tab.click("Save the tree")
+    expect tab.texts(css(".score")) == ["3 changes", "4 changes", "3 changes"]
+    expect tab.texts(css("article .badge"))
+      == ["Tied for the lead", "1 behind", "Tied for the lead"]
+
+    tab.click("Remove North")
+    tab.click("Remove it")
+    expect tab.texts(css("article h2")) == ["South", "East"]
   })
 }

@@ -9,6 +9,7 @@ import ./changes_table { ChangesTable }
 import ./cladogram { Cladogram }
 import ./layout { Shell }
 import ./standings { Place, changes }
+import ./tree_forms { AddTreeButton, TreeButtons }
 
 // `tracing` is the name of a trait. It's kept in the address, so a link can point to one.
 view TreesScreen(edit tracing: Text = "") at "/trees" in Shell {
@@ -29,6 +30,9 @@ view TreesScreen(edit tracing: Text = "") at "/trees" in Shell {
         "Fitch's method counts the fewest gains and losses that each tree needs. The lowest count leads."
       </p>
     </hgroup>
+    if @team.is_lead and not @study.matrix.species.is_empty() {
+      <AddTreeButton matrix={@study.matrix}/>
+    }
   </header>
   if @study.candidates.is_empty() {
     <div class="empty">
@@ -52,7 +56,11 @@ view TreesScreen(edit tracing: Text = "") at "/trees" in Shell {
   </div>
   <div class="tree-cards">
     for i, candidate in @study.candidates {
-      <TreeCard candidate={candidate} standing={@standings[i]} among={@standings} traced={@traced}/>
+      <TreeCard candidate={candidate} standing={@standings[i]} among={@standings} traced={@traced}>
+        if @team.is_lead {
+          <TreeButtons candidate={candidate} matrix={@study.matrix}/>
+        }
+      </TreeCard>
     }
   </div>
   <section>
