@@ -52,3 +52,8 @@ textarea.code { min-height: 6rem; max-height: 40vh; font-family: ui-monospace, m
 
 .subject { display: grid; padding-block: 0.25rem }
 .progress-badges { --gap: 0.35rem }
+
+.history > li { padding-top: 1.25rem; border-top: 1px solid var(--border) }
+.scores { --gap: 0.35rem }
+.scores .badge { height: auto; white-space: normal }
+.pairs { color: var(--muted-foreground); font-family: ui-monospace, monospace; font-size: 0.85em }

@@ -6,6 +6,7 @@ import ./layout { Layout }
 import ./account_screen
 import ./correction_screen
 import ./corrections_screen
+import ./history_screen
 import ./people_screen
 import ./reset_screens
 import ./sign_in { SignInForm }

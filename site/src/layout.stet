@@ -43,6 +43,7 @@ pub view Shell(children: view()) in Layout {
             }
           </span>
         </SectionLink>
+        <SectionLink href="/history"><Icon name={icons.layers}/>"History"</SectionLink>
         if @team.is_lead {
           <SectionLink href="/people"><Icon name={icons.users}/>"People"</SectionLink>
         }

@@ -1,0 +1,76 @@
+// Every change since review opened, with the scores that it left.
+import icons { Icon }
+import ../../share/event { Event }
+import ../../share/scoring
+import ../../src/history { Step }
+import ./discussion { Post }
+import ./layout { Shell }
+import ./marks { MarkChange }
+
+view HistoryScreen() at "/history" in Shell {
+  live steps = await Server.history.list()
+
+  <title>"History"</title>
+  <header>
+    <hgroup>
+      <h1>"History"</h1>
+      <p>"Every change to the table and the trees since review opened, and the scores after it."</p>
+    </hgroup>
+  </header>
+  if @steps.is_empty() {
+    <div class="empty">
+      <Icon name={icons.layers}/>
+      <p>"The history starts when the lead opens the table for review."</p>
+    </div>
+  }
+  <ol class="thread history">
+    for i in reverse 0..@steps.size {
+      <HistoryStep step={@steps[i]} previous={if i > 0 { copy @steps[i - 1] } else { none }}/>
+    }
+  </ol>
+}
+
+view HistoryStep(step: Step, previous: Step?) {
+  <Post person={step.person} did={describe(step.event)} at={step.at}>
+    match step.event {
+      :corrected(number, change) => <p class="row">
+        <a href="/corrections/{number}"><i>{change.cell.species}</i>": {change.cell.trait_name}"</a>
+        <MarkChange change={change}/>
+      </p>
+      :added_tree(tree) | :removed_tree(tree) => <p class="pairs">{tree.pairs}</p>
+      :edited_tree(was, now) => {
+        <p class="pairs"><del>"{was.name}: {was.pairs}"</del></p>
+        <p class="pairs">"{now.name}: {now.pairs}"</p>
+      }
+      else => {}
+    }
+    <p class="row scores">
+      for standing in step.standings {
+        <span class="badge" class.success={standing.is_leading}>
+          "{standing.name}: {standing.score}"
+        </span>
+      }
+      if previous is some(earlier) and has_new_lead(earlier, step) {
+        <span class="badge warning">"The lead changed"</span>
+      }
+    </p>
+  </Post>
+}
+
+fn has_new_lead(earlier: Step, step: Step) -> Bool {
+  (before, after) = (earlier.standings, step.standings)
+
+  // A tree keeps its position when it's renamed, and its name when another is added or removed.
+  if before.size == after.size { return scoring.Effect { before, after }.changes_lead() }
+  scoring.leaders(before) != scoring.leaders(after)
+}
+
+fn describe(happened: Event) -> Text {
+  match happened {
+    :opened => "opened the table for review"
+    :corrected(number, _) => "accepted correction {number}"
+    :added_tree(tree) => "added the tree “{tree.name}”"
+    :edited_tree(_, tree) => "edited the tree “{tree.name}”"
+    :removed_tree(tree) => "removed the tree “{tree.name}”"
+  }
+}
