@@ -8,3 +8,5 @@ pub type Event =
   | added_tree(WrittenTree)
   | edited_tree(was: WrittenTree, now: WrittenTree)
   | removed_tree(WrittenTree)
+  | added_species(name: Text, sister: Text)
+  | added_trait(Text)

@@ -4,6 +4,7 @@ import calls { Seen }
 import server/backend { Tx }
 import ../share/matrix { Cell, Mark }
 import ../share/sheet
+import ../share/study { Study }
 import ./sample
 import ./state { State }
 
@@ -28,6 +29,12 @@ export mutation paste_table(edit db: State, edit tx: Tx, seen: Seen<Int>, text: 
   }
 
   db.put_draft(study)
+}
+
+export mutation start_over(edit db: State, edit tx: Tx, seen: Seen<Int>) {
+  _ = db.draft_to_edit(tx)
+  seen.check_unchanged(db.revision)
+  db.put_draft(Study {})
 }
 
 export mutation set_mark(edit db: State, edit tx: Tx, cell: Cell, seen: Seen<Mark>, mark: Mark) {

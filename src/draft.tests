@@ -110,3 +110,16 @@ test "a lead loads the sample and opens it, and a researcher sees that happen"
     expect scenarios.becomes_true(15s, () => not ann.has_text(css("main"), "This is a draft."))
   })
 }
+
+test "a lead can throw a draft away, but not an open study" with scenarios, test_tabs {
+  play(() => {
+    lead = signed_in("lead")
+    tab = lead.open_tab("/")
+    for button in ["Load the sample", "Start over", "Delete them", "Load the sample"] {
+      tab.click(button)
+    }
+
+    lead.send(Server.draft.open_review(revision(lead)))
+    expect lead.send(Server.draft.start_over(revision(lead))) fails e and e.kind is :forbidden
+  })
+}

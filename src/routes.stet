@@ -7,6 +7,7 @@ import ./account_mail
 import ./corrections
 import ./draft
 import ./history
+import ./outline
 import ./overview
 import ./people
 import ./reset
@@ -28,6 +29,7 @@ pub fn add(edit router: backend.Router) {
   corrections.add_routes(edit router)
   draft.add_routes(edit router)
   history.add_routes(edit router)
+  outline.add_routes(edit router)
   overview.add_routes(edit router)
   people.add_routes(edit router)
   reset.add_routes(edit router)

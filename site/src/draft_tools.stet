@@ -33,6 +33,20 @@ pub view DraftNotice(team: Overview) {
         "Click a mark to change it, and add the trees to compare. Then open it for review."
       </p>
       <button
+        class="ghost end"
+        on.click={
+          if await dialog.confirm(
+            "Delete the draft table and its trees?",
+            accept: "Delete them",
+            is_destructive: true,
+          ) {
+            await Server.draft.start_over(@decision.seen)
+          }
+        }
+      >
+        "Start over"
+      </button>
+      <button
         class="primary"
         on.click={
           detail = "This can't be undone. From then on, a mark changes only by a reviewed correction, even for you, and no species or trait can be removed."

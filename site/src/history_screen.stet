@@ -72,5 +72,7 @@ fn describe(happened: Event) -> Text {
     :added_tree(tree) => "added the tree “{tree.name}”"
     :edited_tree(_, tree) => "edited the tree “{tree.name}”"
     :removed_tree(tree) => "removed the tree “{tree.name}”"
+    :added_species(name, sister) => "added {name}, beside {sister}"
+    :added_trait(name) => "added the trait “{name}”"
   }
 }

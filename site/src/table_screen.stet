@@ -50,6 +50,7 @@ view TableScreen() at "/" in Shell {
       </p>
     </hgroup>
     if @team.is_lead and not @study.is_open { <PasteButton revision={@team.revision}/> }
+    if @team.is_lead { <a class="button" href="/outline">"Species and traits"</a> }
   </header>
   if not @study.is_open { <DraftNotice team={@team}/> }
   if not @standings.is_empty() { <Standings standings={@standings}/> }

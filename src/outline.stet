@@ -1,0 +1,66 @@
+// The lead adds and removes species and traits. A new one's marks are all unknown, so it changes no
+// score, and can be added while review is open. Removing one could, so that's only for a draft.
+import calls { Seen }
+import server/backend { Tx }
+import ../share/matrix { max_species, max_traits }
+import ../share/names { SpeciesName, Title }
+import ./state { State }
+
+export mutation add_trait(edit db: State, edit tx: Tx, name: Title) {
+  var study = db.study_to_edit(tx)
+  if study.matrix.species.is_empty() { fail calls.invalid("Paste a table first.") }
+  check_has_room(study.matrix.traits, name, max_traits)
+  study.matrix.traits.push(name.trim())
+  db.put_study(tx, study, :added_trait(name.trim()))
+}
+
+// Every tree has to have every species, so the new one starts out paired with `sister` in each.
+export mutation add_species(edit db: State, edit tx: Tx, name: SpeciesName, sister: Text) {
+  var study = db.study_to_edit(tx)
+  check_has_room(study.matrix.species, name, max_species)
+  check_is_listed(study.matrix.species, sister)
+  study.matrix.species.push(name.trim())
+  for edit candidate in study.candidates {
+    candidate.tree = candidate.tree.with_sister(sister, name.trim())
+  }
+
+  db.put_study(tx, study, :added_species(name.trim(), sister))
+}
+
+export mutation remove_trait(edit db: State, edit tx: Tx, name: Text, seen: Seen<Int>) {
+  var study = db.draft_to_edit(tx)
+  seen.check_unchanged(db.revision)
+  check_is_listed(study.matrix.traits, name)
+  if study.matrix.traits.size <= 1 { fail calls.invalid("A table needs at least one trait.") }
+  study.matrix.traits.retain(it => it != name)
+  study.matrix.columns.swap_remove(name)
+  db.put_draft(study)
+}
+
+export mutation remove_species(edit db: State, edit tx: Tx, name: Text, seen: Seen<Int>) {
+  var study = db.draft_to_edit(tx)
+  seen.check_unchanged(db.revision)
+  check_is_listed(study.matrix.species, name)
+  if study.matrix.species.size <= 2 { fail calls.invalid("A table needs at least two species.") }
+  study.matrix.species.retain(it => it != name)
+  for _, edit column in study.matrix.columns { column.marks.swap_remove(name) }
+  for edit candidate in study.candidates {
+    candidate.tree = candidate.tree.without(name) else panic("two species are left")
+  }
+
+  db.put_draft(study)
+}
+
+fn check_has_room(listed: [Text], name: Str, limit: Int) {
+  if names.find(listed, name) is some(taken) {
+    fail calls.invalid("“{taken}” is already in the table.", field: "name")
+  }
+
+  if listed.size >= limit {
+    fail calls.invalid("The table already has {limit} of those, which is its limit.")
+  }
+}
+
+fn check_is_listed(listed: [Text], name: Str) {
+  if not listed.has(name) { fail calls.not_found("That's no longer in the table.") }
+}
