@@ -13,7 +13,7 @@ pub fn Tree.species(self) -> List<Text> {
 // Returns the tree with a new species paired with one that's in it.
 pub fn Tree.with_sister(self, of: Str, added: Str) -> Tree {
   match self {
-    :tip(name) => if name == of { :pair(self, :tip(added)) } else { self }
+    :tip(name) => if name == of { :pair(:tip(name), :tip(added)) } else { :tip(name) }
     :pair(upper, lower) => :pair(upper.with_sister(of, added), lower.with_sister(of, added))
   }
 }

@@ -18,6 +18,9 @@
 .sign-in-again > .row { order: -1 }
 .sign-in-again::backdrop { background: var(--background) }
 .emblem { width: 2.5rem; height: 2.5rem; color: var(--primary-text) }
+.stack > p, .row > p, form > p, .thread p { margin: 0 }
+nav .badge { background: var(--primary); color: var(--primary-foreground) }
+.outline form { max-width: none }
 .empty .row { margin-top: 1rem }
 .standings { margin-bottom: 1rem }
 .notice { display: flex; flex-wrap: wrap; align-items: center; justify-content: space-between; gap: 0.75rem }
@@ -26,6 +29,7 @@ dialog.two-sided { width: 54rem }
 textarea.code { min-height: 6rem; max-height: 40vh; font-family: ui-monospace, monospace; font-size: 0.9em }
 
 .trait-grid th:not(:first-child) { padding-inline: 0.25rem; text-align: center; font-style: italic }
+.trait-grid tr > :first-child { padding-inline-start: 0.5rem }
 .trait-grid td.mark-cell { padding: 0 }
 .mark-cell button { position: relative; display: grid; place-items: center; width: 100%; height: 2.25rem; cursor: pointer }
 .mark-cell .decisive { background: color-mix(in oklab, var(--warning-mark) 24%, transparent) }
@@ -39,7 +43,7 @@ textarea.code { min-height: 6rem; max-height: 40vh; font-family: ui-monospace, m
 .tree-cards .leading { outline: 2px solid var(--success-mark); outline-offset: -1px }
 .score { font-family: var(--font-heading); font-size: 1.5rem }
 
-.shift { white-space: nowrap }
+.shift { min-width: 3.75rem; text-align: end; white-space: nowrap }
 .thread { display: grid; gap: 1.5rem; margin: 0 0 0.5rem; padding: 0; list-style: none }
 .thread > li { display: flex; gap: 0.75rem; margin: 0 }
 .thread > li > div { display: grid; flex: 1; gap: 0.5rem; min-width: 0; padding-top: 0.3rem; overflow-wrap: anywhere }

@@ -1,6 +1,5 @@
 // What a correction does to the scores, and how many reviewers that calls for.
 import ../../share/scoring { Effect, Standing }
-import ./standings { Place }
 
 pub view EffectPanel(effect: Effect) {
   <div class="stack effect">
@@ -9,6 +8,7 @@ pub view EffectPanel(effect: Effect) {
         before = effect.before[i]
         <li>
           <div>{after.name}</div>
+          if after.is_leading { <span class="badge success">"Leads"</span> }
           <span class="number shift">
             if before.score == after.score {
               <span class="muted">"stays {after.score}"</span>
@@ -17,7 +17,6 @@ pub view EffectPanel(effect: Effect) {
               <strong>"{after.score}"</strong>
             }
           </span>
-          <Place standing={after} among={effect.after}/>
         </li>
       }
     </ul>

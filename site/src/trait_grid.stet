@@ -13,9 +13,9 @@ TraitRow is fields.Fields
 
 // A species' column has its position as its field.
 fn columns_for(matrix: Matrix) -> List<data_table.Column> {
-  widest = matrix.traits.map(name => width_for(name)).max() else 64
+  widest = matrix.traits.map(name => width_for(name)).max() else 96
   var columns: List<data_table.Column> = [
-    data_table.column("name", "Trait", width: widest + 16, cell_class: "wrap"),
+    data_table.column("name", "Trait", width: widest + 24, cell_class: "wrap"),
   ]
   for i, name in matrix.species {
     columns.push(
@@ -33,7 +33,7 @@ fn columns_for(matrix: Matrix) -> List<data_table.Column> {
 }
 
 // A grid's columns don't fit themselves to their text, so this guesses how many pixels it takes.
-fn width_for(name: Str) -> data_table.Width { (name.size * 6 + 24).clamp(64, 300) }
+fn width_for(name: Str) -> data_table.Width { (name.size * 6 + 24).clamp(96, 300) }
 
 fn cell_at(matrix: Matrix, row: TraitRow, position: Int?) -> Cell? {
   Cell { species: try matrix.species.get(try position), trait_name: row.name }
