@@ -42,3 +42,16 @@ Corrections:
   discussion is ever rewritten.
 
 ## Other rules
+- Accepting is a step of its own, which anyone but the author can take once there are enough
+  approvals. They're asked again if the leaders or the number of objections have changed meanwhile.
+- A reviewer can change their verdict while the correction is open, and only the latest counts.
+- An approval still counts after the table changes, and after its reviewer's account is disabled.
+- Objecting and declining each need a reason.
+- Accepting a correction closes the other open ones for the same mark, as superseded.
+- A study has up to 50 species, 100 traits and 10 trees. One that's open has at least two trees.
+- A species or a trait that's added later starts with every mark unknown. A new species is paired in
+  every tree with a relative that the lead picks. Neither can be renamed once review is open.
+- In a pasted table a blank cell is unknown, and a dash is refused.
+- Names of species, traits and trees are compared without regard to case, single quotes, or
+  underscores for spaces. A tree's branch lengths are ignored.
+- Nobody can take, or be invited under, a name that a colleague has.
