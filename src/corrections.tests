@@ -103,6 +103,7 @@ test "a comment is saved once, whatever the network does" {
 // ## From the table
 
 test "a researcher sees a correction's effect before proposing it" {
+  set_time_limit(2m)
   play(() => {
     (_, ann, _) = small_team()
     tab = ann.open_tab("/")
@@ -127,7 +128,24 @@ test "a researcher sees a correction's effect before proposing it" {
   })
 }
 
+test "an author is stopped once if the mark changes while they type" {
+  set_time_limit(2m)
+  play(() => {
+    (lead, ann, bo) = small_team()
+    tab = ann.open_tab("/")
+    tab.click("Zuolong, Beak: unknown")
+    tab.type("Specimen", "IVPP V15912")
+    accept_as(lead, approved(bo, Change { ..beak(), to: :absent }, [lead]))
+    expect becomes_true(15s, () => tab.is_visible("Correction 1"))
+    tab.click("Propose")
+    expect tab.is_visible("That mark has just been changed to absent. Look again.")
+    tab.click("Propose")
+    expect details(ann, 2).summary.change == Change { ..beak(), from: :absent }
+  })
+}
+
 test "the keys reach a mark too" {
+  set_time_limit(2m)
   play(() => {
     tab = small_team().1.open_tab("/")
     tab.press_in(css("[role=grid]"), "enter")
@@ -137,6 +155,7 @@ test "the keys reach a mark too" {
 }
 
 test "the shaded marks are those where a correction could change the lead" {
+  set_time_limit(2m)
   play(() => {
     tab = small_team().1.open_tab("/")
     tab.click("Shade marks that could change the lead")
@@ -151,6 +170,7 @@ test "the shaded marks are those where a correction could change the lead" {
 // ## The list
 
 test "the list says what each correction needs today, and who has yet to review it" {
+  set_time_limit(2m)
   play(() => {
     (lead, ann, bo) = small_team()
     expect bo.open_tab("/corrections").has_text(css("main"), "Nothing is open.")

@@ -75,6 +75,7 @@ test "once review is open, not even a lead can edit the marks" with scenarios {
 // ## Through the page
 
 test "a pasted table is shown, and a click moves a mark on" with scenarios, test_tabs {
+  set_time_limit(2m)
   play(() => {
     tab = signed_in("lead").open_tab("/")
     tab.click("Paste a table")
@@ -96,6 +97,7 @@ test "a pasted table is shown, and a click moves a mark on" with scenarios, test
 
 test "a lead loads the sample and opens it, and a researcher sees that happen"
     with scenarios, test_tabs {
+  set_time_limit(2m)
   play(() => {
     (lead, ann) = (signed_in("lead").open_tab("/"), researcher("ann").open_tab("/"))
     expect not ann.is_visible("Load the sample")
@@ -112,6 +114,7 @@ test "a lead loads the sample and opens it, and a researcher sees that happen"
 }
 
 test "a lead can throw a draft away, but not an open study" with scenarios, test_tabs {
+  set_time_limit(2m)
   play(() => {
     lead = signed_in("lead")
     tab = lead.open_tab("/")

@@ -2,7 +2,7 @@
 import router
 import widgets/dialog
 import ../../share/matrix { Cell, Mark }
-import ../../share/review { Change }
+import ../../share/review { Change, Note, Specimen }
 import ../../share/scoring
 import ../../share/study { Study }
 import ../../src/corrections { Summary }
@@ -40,12 +40,17 @@ view ProposalForm(study: Study, cell: Cell, on.cancel) {
   live current = study.matrix.mark(cell)
   var chosen: Mark = if @current is :present { :absent } else { :present }
 
-  <form
-    on.submit={
-      number = await Server.reviewing.propose(Change { cell, from: @current, to: @chosen }, form)
-      router.push("/corrections/{number}")
-    }
-  >
+  // This doesn't follow the table, so the server stops an author whose mark changed as they typed.
+  var seen = @current
+
+  fn propose(specimen: Specimen, reasoning: Note) {
+    change = Change { cell, from: @seen, to: @chosen }
+    @seen = @current
+    number = await Server.reviewing.propose(change, specimen, reasoning)
+    router.push("/corrections/{number}")
+  }
+
+  <form on.submit={await propose(form)}>
     <div class="with-aside">
       <div class="stack">
         <div class="row">
