@@ -1,18 +1,43 @@
+import calls { Seen }
 import server/access_test { Customer }
 import server/scenarios { anonymous }
 import server/two_worlds
+import ../share/matrix { Mark }
+import ../share/review { Change }
+import ../share/study { cell }
+import ./accepting { accept_as, approved }
 import ./account { signed_in }
+import ./draft { small_sheet }
 import ./main { play }
+import ./overview { revision }
 import ./people { invited, researcher }
-import ./reviewing { beak, proposed }
-import ./trees { open_small_study }
+import ./reviewing { approve, beak, proposed }
+import ./trees { east, open_small_study }
+import ./outline
 
 // This finds each export by itself, so it also covers those that are added later.
 test "each route refuses those who may not use it" with scenarios {
   set_time_limit(5m)
 
   // The whole team works on one study, so this tests only the roles.
-  access_test.run(with_open_study, set_up_users, [:shared("/*")])
+  access_test.run(with_open_study, set_up_reviews, [
+    :shared("/*"),
+    :untested("/_calls/draft/*"),
+    :untested("/_calls/outline/remove_species"),
+    :untested("/_calls/outline/remove_trait"),
+  ])
+}
+
+// A draft's routes never work on an open study, and the reverse, so each kind has a test.
+test "each of a draft's routes refuses those who may not use it" with scenarios {
+  set_time_limit(5m)
+  access_test.run(play, set_up_draft, [
+    :shared("/*"),
+    :untested("/_calls/accepting/*"),
+    :untested("/_calls/corrections/*"),
+    :untested("/_calls/history/*"),
+    :untested("/_calls/reviewing/*"),
+  ])
 }
 
 // The test above lets a `:shared` route send anything. This one plays a scene twice, changing only
@@ -53,12 +78,35 @@ fn set_up_users(name: Str) -> Customer {
   expect signed_out.post("/_calls/sign_out", "").status() == 204
   (leaver, leaver_id) = invited("left-{name}", :lead)
   lead.send(Server.people.set_disabled(leaver_id, true))
-  lead.send(Server.reviewing.decline(proposed(user, beak()), "Not from that slab."))
-  _ = proposed(user, beak())
   Customer {
     people: [copy user],
     staff: [lead],
     staff_only: ["/_calls/people/*"],
     refused: [(signed_out, only_for_members), (leaver, only_for_members), (user, only_for_leads)],
   }
+}
+
+fn set_up_reviews(name: Str) -> Customer {
+  customer = set_up_users(name)
+  (user, lead) = (customer.people[0], customer.staff[0])
+  lead.send(Server.outline.add_trait(name))
+  accept_as(lead, approved(user, Change { ..beak(), cell: cell("Mei", name) }, [lead]))
+  lead.send(Server.reviewing.decline(proposed(user, beak()), "Not from that slab."))
+  approve(lead, proposed(user, beak()))
+  customer
+}
+
+fn set_up_draft(name: Str) -> Customer {
+  customer = set_up_users(name)
+  lead = customer.staff[0]
+  lead.send(Server.draft.start_over(revision(lead)))
+  lead.send(Server.draft.paste_table(revision(lead), small_sheet))
+  lead.send(Server.trees.add(east))
+  lead.send(Server.draft.set_mark(beak().cell, Seen.of(Mark.unknown), :absent))
+  lead.send(Server.outline.add_trait(name))
+  lead.send(Server.outline.remove_species("Yi", revision(lead)))
+  lead.send(Server.outline.remove_trait("Beak", revision(lead)))
+  lead.send(Server.draft.start_over(revision(lead)))
+  lead.send(Server.draft.load_sample())
+  customer
 }
