@@ -61,3 +61,11 @@ textarea.code { min-height: 6rem; max-height: 40vh; font-family: ui-monospace, m
 .scores { --gap: 0.35rem }
 .scores .badge { height: auto; white-space: normal }
 .pairs { color: var(--muted-foreground); font-family: ui-monospace, monospace; font-size: 0.85em }
+
+/* On a phone, the scores take a line each, which leaves the screen to the table. */
+@media (max-width: 40rem) {
+  .standings { display: grid; grid-template-columns: 1fr; gap: 0 }
+  .standings > div { display: flex; flex-direction: row; align-items: center; gap: 0.5rem; padding-block: 0.5rem }
+  .standings dt { flex: 1 }
+  .standings dd { font-size: 1rem; white-space: nowrap }
+}
