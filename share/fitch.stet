@@ -3,6 +3,7 @@
 part fitch_proofs
 
 import ./matrix { Column }
+import ./sankoff
 import ./tree { Tree }
 
 // The fewest changes that a tree needs, and the states that its root can have with just that many.
@@ -13,9 +14,18 @@ fn Fit.allows(self, is_present: Bool) -> Bool {
   if is_present { @may_be_present } else { @may_be_absent }
 }
 
-pub fn fewest_changes(tree: Tree, column: Column) -> Size { fit(tree, column).changes }
+pub fn fewest_changes(tree: Tree, column: Column) -> Size {
+  claim result == sankoff.count(tree, column)
+
+  fit(tree, column).changes
+}
 
 fn fit(tree: Tree, column: Column) -> Fit {
+  claim every inherited: Bool {
+    sankoff.cost(tree, column, inherited)
+      == result.changes + (if result.allows(inherited) { 0 } else { 1 })
+  }
+
   match tree {
     :tip(species) => {
       mark = column.mark(species)

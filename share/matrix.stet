@@ -39,7 +39,16 @@ pub fn Matrix.has(self, cell: Cell) -> Bool {
   @species.has(cell.species) and @traits.has(cell.trait_name)
 }
 
-pub fn Matrix.mark(self, cell: Cell) -> Mark { @column(cell.trait_name).mark(cell.species) }
+pub fn Matrix.mark(self, cell: Cell) -> Mark {
+  // Every other claim reads the table through this, so this one is about what's saved.
+  claim if @columns.get(cell.trait_name) is some(column) {
+    result == column.mark(cell.species)
+  } else {
+    result == :unknown
+  }
+
+  @column(cell.trait_name).mark(cell.species)
+}
 
 pub fn Matrix.set(edit self, cell: Cell, mark: Mark) {
   claim @mark(cell) == mark
@@ -54,6 +63,8 @@ const no_marks = Column {}
 
 pub fn Matrix.column(self, trait_name: Str) -> read Column {
   from self
+
+  claim every species: Text { result.mark(species) == @mark(Cell { species, trait_name }) }
 
   @columns.get(trait_name) else no_marks
 }

@@ -1,29 +1,34 @@
 // Which tree leads, and what a change to one mark would do to that. The page shows these answers,
 // and the server works them out again when it decides.
+part scoring_proofs
+
 import ./fitch
 import ./matrix { Cell, Mark, Matrix }
+import ./sankoff
 import ./study { Candidate, Study }
 import ./tree { Tree }
 
 // The fewest changes that explain every trait on this tree. Lower is better.
 pub fn score(tree: Tree, matrix: Matrix) -> Int {
+  claim result == sankoff.score(tree, matrix)
+
   matrix.traits.sum(name => fitch.fewest_changes(tree, matrix.column(name)))
 }
 
 pub data Standing { key name: Text, score: Int, is_leading: Bool }
 
-// Returns a standing for each candidate, in the study's order.
-pub fn standings(study: Study) -> List<Standing> {
-  claim result.size == study.candidates.size
-  claim every i in 0..result.size {
-    result[i].name == study.candidates[i].name
-      and result[i].score == score(study.candidates[i].tree, study.matrix)
+// There's a standing for each candidate, in the study's order, with its exact score. A tree leads
+// unless another needs fewer changes, so trees that tie share the lead.
+pub spec fn are_standings_of(listed: [Standing], study: Study) -> Bool {
+  listed.size == study.candidates.size and every i, standing in listed {
+    standing.name == study.candidates[i].name
+      and standing.score == sankoff.score(study.candidates[i].tree, study.matrix)
+      and standing.is_leading == (every rival in listed { rival.score >= standing.score })
   }
+}
 
-  // A tree leads unless another needs fewer changes, so trees that tie share the lead.
-  claim every standing in result {
-    standing.is_leading == (every rival in result { rival.score >= standing.score })
-  }
+pub fn standings(study: Study) -> List<Standing> {
+  claim are_standings_of(result, study)
 
   ranked(study.candidates, study.candidates.map(candidate => score(candidate.tree, study.matrix)))
 }
@@ -44,6 +49,9 @@ pub fn leaders(among: [Standing]) -> List<Text> {
 pub data Effect { before: List<Standing>, after: List<Standing> } where before.size == after.size
 
 pub fn effect(study: Study, cell: Cell, mark: Mark) -> Effect {
+  claim are_standings_of(result.before, study)
+  claim are_standings_of(result.after, study.with_mark(cell, mark))
+
   Effect { before: standings(study), after: standings(study.with_mark(cell, mark)) }
 }
 

@@ -23,6 +23,15 @@ test "making a tie needs two reviewers, and so does breaking one either way" {
   expect leaders(for_north.after) == ["North"] and for_north.reviewers_needed() == 2
 }
 
+// Every species has wings here, so they cost nothing until one is marked absent.
+test "a correction to unknown isn't scored as one to absent" {
+  var study = small_study()
+  study.matrix.set(cell("Dilong", "Wings"), :present)
+  study.matrix.set(cell("Zuolong", "Wings"), :present)
+  expect effect(study, cell("Yi", "Wings"), :unknown).after.map(it => it.score) == [2, 2]
+  expect effect(study, cell("Yi", "Wings"), :absent).after.map(it => it.score) == [3, 3]
+}
+
 test "with one tree or none, nothing changes the lead" {
   var study = small_study()
   study.candidates.truncate(each(0, 1))

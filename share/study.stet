@@ -25,6 +25,14 @@ pub data Study {
 pub Study is Json
 
 pub fn Study.with_mark(self, cell: Cell, mark: Mark) -> Study {
+  claim result.matrix.mark(cell) == mark
+  claim every other: Cell {
+    other == cell or result.matrix.mark(other) == @matrix.mark(other)
+  }
+
+  claim result.matrix.species == @matrix.species and result.matrix.traits == @matrix.traits
+  claim result.candidates == @candidates and result.is_open == @is_open
+
   var changed = self
   changed.matrix.set(cell, mark)
   changed

@@ -35,18 +35,26 @@ pub fn Correction.approvals(self) -> Int {
 pub fn Correction.objections(self) -> Int { @verdicts.count((_, verdict) => verdict == :object) }
 
 pub fn Correction.effect_on(self, study: Study) -> Effect {
+  spec change = @proposal.change
+  claim scoring.are_standings_of(result.before, study)
+  claim scoring.are_standings_of(result.after, study.with_mark(change.cell, change.to))
+
   scoring.effect(study, @proposal.change.cell, @proposal.change.to)
 }
 
 // Returns what accepting this would do, or fails if it can't be accepted as the study stands.
 pub fn Correction.judge(self, study: Study) -> Effect {
+  spec approvers =
+    @verdicts.count((id, verdict) => id != @proposal.author_id and verdict == :approve)
+
   // The rules would all hold if every correction were refused, so this says just when one passes.
   claim succeeds
     == (study.matrix.mark(@proposal.change.cell) == @proposal.change.from
-      and @approvals() >= (if @effect_on(study).changes_lead() { 2 } else { 1 }))
+      and approvers >= (if @effect_on(study).changes_lead() { 2 } else { 1 }))
+  claim if succeeds { result == @effect_on(study) }
 
   // On one reviewer's word, no tree gains the lead, loses it, or comes to share it.
-  claim if succeeds and @approvals() < 2 {
+  claim if succeeds and approvers < 2 {
     every i in 0..study.candidates.size {
       result.before[i].is_leading == result.after[i].is_leading
     }
