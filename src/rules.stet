@@ -1,5 +1,6 @@
 // What `State.rules` tests after every change. These look only at the saved data before and after,
-// so they hold whichever mutation made the change.
+// so they hold whichever mutation made the change. They don't call the functions that carry a
+// change out, such as `with_mark` and `effect`, since a slip in one would then be in its rule too.
 part of state
 
 // Whether the change is anything other than to the marks of an open table.
@@ -36,21 +37,38 @@ fn is_own_work(was: Correction?, now: Correction?, user_id: Str) -> Bool {
 }
 
 // A closed correction never changes, so a changed one that's accepted has only just been.
-fn has_its_reviewers(now: Correction?, before: Study) -> Bool {
-  later = now else return true
-  if later.status != :accepted { return true }
-  Proposal { author_id, change, .. } = later.proposal
-  reviewers = later.verdicts.count((id, verdict) => verdict == :approve and id != author_id)
-  reviewers >= (if scoring.effect(before, change.cell, change.to).changes_lead() { 2 } else { 1 })
-}
-
 fn is_carried_out(now: Correction?, before: Study, after: Study) -> Bool {
   later = now else return true
   if later.status != :accepted { return true }
-  change = later.proposal.change
-  before.matrix.mark(change.cell) == change.from
-    and after == before.with_mark(change.cell, change.to)
+  Change { cell, from, to } = later.proposal.change
+  before.matrix.mark(cell) == from
+    and after.matrix.mark(cell) == to
+    and has_same_outline(before, after)
+    and after.candidates == before.candidates
+    and after.is_open == before.is_open
+    and before.matrix.traits.all(trait_name => {
+      (was, is_now) = (before.matrix.column(trait_name), after.matrix.column(trait_name))
+      before.matrix.species.all(
+        species => was.mark(species) == is_now.mark(species)
+          or (species == cell.species and trait_name == cell.trait_name)
+      )
+    })
 }
+
+fn has_same_outline(before: Study, after: Study) -> Bool {
+  after.matrix.species == before.matrix.species and after.matrix.traits == before.matrix.traits
+}
+
+// This scores the study that's about to be saved, and doesn't ask what the effect should have been.
+fn has_its_reviewers(now: Correction?, before: Study, after: Study) -> Bool {
+  later = now else return true
+  if later.status != :accepted { return true }
+  author_id = later.proposal.author_id
+  reviewers = later.verdicts.count((id, verdict) => verdict == :approve and id != author_id)
+  reviewers >= 2 or (reviewers == 1 and which_lead(before) == which_lead(after))
+}
+
+fn which_lead(study: Study) -> List<Bool> { scoring.standings(study).map(it => it.is_leading) }
 
 // Whether the history's newest entry names a correction that this very change accepted.
 fn records_an_acceptance(before: State, after: State) -> Bool {

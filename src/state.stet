@@ -11,7 +11,7 @@ import server/saved_state
 import server/store
 import ../share/event { Event }
 import ../share/matrix { Cell }
-import ../share/review { Action, Deed, Note }
+import ../share/review { Action, Change, Deed, Note }
 import ../share/scoring { Standing }
 import ../share/study { Study }
 import ./correction { Correction, Proposal, Remark }
@@ -80,20 +80,20 @@ pub State is saved_state.Stored {
     kept_open = tx.keeps_rule("an open table stays open and whole", stays_open(before.study, study))
     proved require kept_open
 
-    is_reviewed = corrections.all_changes(
-      before.corrections,
-      (_, _, now) => has_its_reviewers(now, before.study),
-    )
-    kept_reviewed =
-      tx.keeps_rule("a correction needs a reviewer, or two to change the lead", is_reviewed)
-    proved require kept_reviewed
-
     is_faithful = corrections.all_changes(
       before.corrections,
       (_, _, now) => is_carried_out(now, before.study, study),
     )
     kept_faithful = tx.keeps_rule("an accepted correction does just what it proposed", is_faithful)
     proved require kept_faithful
+
+    is_reviewed = corrections.all_changes(
+      before.corrections,
+      (_, _, now) => has_its_reviewers(now, before.study, study),
+    )
+    kept_reviewed =
+      tx.keeps_rule("a correction needs a reviewer, or two to change the lead", is_reviewed)
+    proved require kept_reviewed
 
     is_marked = before.study.is_open and study.matrix.columns != before.study.matrix.columns
     kept_marks = tx.keeps_rule(

@@ -1,6 +1,6 @@
 // These tests break each rule in `State.rules` on purpose. The mutations never do, so nothing else
 // would notice if a rule were weakened or removed.
-import ../share/review { Change }
+import ../share/matrix { Mark }
 import ../share/study { cell, small_study }
 import ./reviewing { beak, crest }
 
@@ -130,6 +130,20 @@ test "an accepted correction does just what it proposed" {
     "bo",
     force_acceptance,
   ) == broken
+}
+
+test "a correction to unknown can't leave its mark absent, or as it was" {
+  change = Change { cell: cell("Mei", "Claws"), from: :present, to: :unknown }
+  before = with_proposal(change, ["bo", "cy"])
+  expect broken_by(before, "bo", force_acceptance) is none
+
+  left: Mark = each(:absent, :present)
+  broken = broken_by(before, "bo", db => {
+    force_acceptance(edit db)
+    db.study.matrix.set(change.cell, left)
+  })
+
+  expect broken == "an accepted correction does just what it proposed"
 }
 
 test "an open table's marks change only by a correction" {
