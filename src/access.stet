@@ -71,6 +71,7 @@ pub fn State.count_to_review(self, user: User) -> Int {
 
 // Returns the correction if the caller may do `action` to it. Otherwise they're told why not.
 pub fn State.correction_to(self, tx: saved_state.Tx, number: Int, action: Action) -> Correction {
+  if tx.user_id == "" { fail calls.forbidden("Sign in first.") }
   saved = @corrections.get(number) else fail no_such_correction()
   if refusal(saved, tx.user_id, tx.role, action) is some(reason) { fail calls.forbidden(reason) }
   saved

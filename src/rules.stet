@@ -36,6 +36,31 @@ fn is_own_work(was: Correction?, now: Correction?, user_id: Str) -> Bool {
     )
 }
 
+// The type of a specimen already rules out a blank one.
+fn starts_properly(was: Correction?, now: Correction?, study: Study) -> Bool {
+  if was is not none { return true }
+  added = now else return true
+  Change { cell, from, to } = added.proposal.change
+  added.status == :open
+    and study.is_open
+    and study.matrix.has(cell)
+    and study.matrix.mark(cell) == from
+    and to != from
+}
+
+// `corrected` is the cell that this save has accepted a correction to, if any.
+fn is_closed_by_right(now: Correction?, user_id: Str, role: Role, corrected: Cell?) -> Bool {
+  later = now else return true
+  is_author = later.proposal.author_id == user_id
+  match later.status {
+    :open => true
+    :accepted => user_id != "" and not is_author
+    :withdrawn => is_author
+    :declined => role == :lead and not is_author
+    :superseded => corrected == later.proposal.change.cell
+  }
+}
+
 // A closed correction never changes, so a changed one that's accepted has only just been.
 fn is_carried_out(now: Correction?, before: Study, after: Study) -> Bool {
   later = now else return true
@@ -70,10 +95,18 @@ fn has_its_reviewers(now: Correction?, before: Study, after: Study) -> Bool {
 
 fn which_lead(study: Study) -> List<Bool> { scoring.standings(study).map(it => it.is_leading) }
 
-// Whether the history's newest entry names a correction that this very change accepted.
-fn records_an_acceptance(before: State, after: State) -> Bool {
-  after.history.get(after.revision) is some(entry)
-    and entry.event is :corrected(number, _)
-    and before.corrections.get(number)?.status == :open
-    and after.corrections.get(number)?.status == :accepted
+// The change that the history's newest entry names, if this very save accepted its correction.
+fn accepted_change(before: State, after: State) -> Change? {
+  entry = try after.history.get(after.revision)
+  :corrected(number, _) = entry.event else return none
+  (earlier, later) = (try before.corrections.get(number), try after.corrections.get(number))
+  if earlier.status == :open and later.status == :accepted { later.proposal.change } else { none }
+}
+
+fn State.is_disputed(self, cell: Cell) -> Bool {
+  claim result == any number: Int {
+    @corrections.row(number) is some(it) and it.status == :open and it.proposal.change.cell == cell
+  }
+
+  @corrections.all_by(it => it.open).values().any(it => it.proposal.change.cell == cell)
 }

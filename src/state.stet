@@ -73,7 +73,8 @@ pub State is saved_state.Stored {
       only_own_name or tx.role >= Role.lead.rank(),
     )
 
-    by_lead = not is_leads_work(before.study, study) or is_lead(tx.role)
+    role = roles.with_rank(tx.role)
+    by_lead = not is_leads_work(before.study, study) or role == :lead
     kept_lead = tx.keeps_rule("only a lead enters the table and the trees", by_lead)
     proved require kept_lead
 
@@ -95,10 +96,11 @@ pub State is saved_state.Stored {
       tx.keeps_rule("a correction needs a reviewer, or two to change the lead", is_reviewed)
     proved require kept_reviewed
 
+    corrected = accepted_change(before, after).map(change => change.cell)
     is_marked = before.study.is_open and study.matrix.columns != before.study.matrix.columns
     kept_marks = tx.keeps_rule(
       "an open table's marks change only by a correction",
-      not is_marked or records_an_acceptance(before, after),
+      not is_marked or corrected is not none,
     )
     proved require kept_marks
 
@@ -112,6 +114,25 @@ pub State is saved_state.Stored {
     )
     kept_own = tx.keeps_rule("people propose and review only as themselves, and never both", is_own)
     proved require kept_own
+
+    is_proper = corrections.all_changes(
+      before.corrections,
+      (_, was, now) => starts_properly(was, now, before.study),
+    )
+    kept_proper =
+      tx.keeps_rule("a new correction would change one mark of an open table", is_proper)
+    proved require kept_proper
+
+    is_entitled = corrections.all_changes(
+      before.corrections,
+      (_, _, now) => is_closed_by_right(now, tx.user_id, role, corrected),
+    )
+    kept_entitled = tx.keeps_rule("a correction is closed only by someone who may", is_entitled)
+    proved require kept_entitled
+
+    has_no_rival = corrected.map(cell => after.is_disputed(cell)) != true
+    kept_no_rival = tx.keeps_rule("accepting a correction closes its rivals", has_no_rival)
+    proved require kept_no_rival
 
     is_fair_record = remarks.all_changes(
       before.remarks,
@@ -172,7 +193,14 @@ pub fn State.add_remark(edit self, edit tx: saved_state.Tx, number: Int, deed: D
 
 // The other open corrections to this cell were argued against a mark that's no longer there.
 pub fn State.supersede_rivals(edit self, edit tx: saved_state.Tx, cell: Cell, winner: Int) {
-  for number in @corrections.all_by(it => it.open).keys() {
+  numbers = @corrections.all_by(it => it.open).keys()
+  for done, number in numbers {
+    invariant every other: Int {
+      if @corrections.row(other) is some(left) and left.status == :open and other != winner {
+        left.proposal.change.cell != cell or numbers[done..].has(other)
+      }
+    }
+
     rival = @corrections.get(number) else panic("the index has just listed it")
     if number == winner or rival.status != :open or rival.proposal.change.cell != cell { continue }
     @corrections.put(number, Correction { ..rival, status: :superseded })

@@ -1,6 +1,7 @@
 // These tests break each rule in `State.rules` on purpose. The mutations never do, so nothing else
 // would notice if a rule were weakened or removed.
 import ../share/matrix { Mark }
+import ../share/review { Status }
 import ../share/study { cell, small_study }
 import ./reviewing { beak, crest }
 
@@ -100,12 +101,14 @@ test "a remark is its writer's own, and never changes" {
   expect broken_by(before, "ann", db => db.remarks.remove((1, "a"))) == rule
 }
 
-// Has Bo accept correction 1 with none of the mutation's checks.
-fn force_acceptance(edit db: State) {
+fn force_acceptance(edit db: State) { accept_by(edit db, "bo") }
+
+// Accepts correction 1 with none of the mutation's checks.
+fn accept_by(edit db: State, user_id: Str) {
   pending = db.corrections.get(1) else never
   change = pending.proposal.change
   corrected = db.study.with_mark(change.cell, change.to)
-  db.put_study(saved_state.fake_tx("bo", Moment.epoch()), corrected, :corrected(1, change))
+  db.put_study(saved_state.fake_tx(user_id, Moment.epoch()), corrected, :corrected(1, change))
   db.put_correction(1, Correction { ..pending, status: :accepted })
 }
 
@@ -149,6 +152,67 @@ test "a correction to unknown can't leave its mark absent, or as it was" {
 test "an open table's marks change only by a correction" {
   expect broken_by(open_state(), "lead", db => db.study.matrix.set(beak().cell, :present))
     == "an open table's marks change only by a correction"
+}
+
+test "a new correction would change one mark of an open table" {
+  rule = "a new correction would change one mark of an open table"
+  expect broken_by(open_state(), "ann", db => db.put_correction(1, anns(beak(), []))) is none
+  expect broken_by(draft_state(), "ann", db => db.put_correction(1, anns(beak(), []))) == rule
+  for added in [
+    anns(Change { ..beak(), to: :unknown }, []),
+    anns(Change { ..beak(), from: :absent }, []),
+    anns(Change { ..beak(), cell: cell("Rex", "Beak") }, []),
+    Correction { ..anns(beak(), []), status: :withdrawn },
+  ] {
+    expect broken_by(open_state(), "ann", db => db.put_correction(1, added)) == rule
+  }
+}
+
+fn close(edit db: State, status: Status) {
+  _ = db.corrections.update(1, it => { it.status = status })
+}
+
+// Lists who can give a correction of Ann's this status. A visitor or a job has no id.
+fn who_may_close(status: Status) -> List<Text> {
+  people: List<Text> = ["ann", "bo", "lead", ""]
+  people.filter(user_id => {
+    broken = broken_by(with_proposal(beak(), ["bo"]), user_id, db => {
+      if status is :accepted { accept_by(edit db, user_id) } else { close(edit db, status) }
+    })
+
+    expect broken is none or broken == "a correction is closed only by someone who may"
+    broken is none
+  })
+}
+
+test "a correction is closed only by someone who may" {
+  expect who_may_close(:accepted) == ["bo", "lead"]
+  expect who_may_close(:withdrawn) == ["ann"]
+  expect who_may_close(:declined) == ["lead"]
+  expect who_may_close(:superseded) == []
+
+  var before = with_proposal(beak(), [])
+  _ = before.corrections.update(1, it => { it.proposal.author_id = "lead" })
+  expect broken_by(before, "lead", db => close(edit db, :declined))
+    == "a correction is closed only by someone who may"
+}
+
+// Has Bo accept correction 1, which is for a beak, and leave correction 2 with this status.
+fn broken_by_leaving(other: Change, status: Status) -> Text? {
+  var before = with_proposal(beak(), ["bo"])
+  before.put_correction(2, anns(other, []))
+  broken_by(before, "bo", db => {
+    force_acceptance(edit db)
+    db.put_correction(2, Correction { ..anns(other, []), status })
+  })
+}
+
+test "accepting a correction closes its rivals, and no others" {
+  rival = Change { ..beak(), to: :absent }
+  expect broken_by_leaving(rival, :superseded) is none
+  expect broken_by_leaving(rival, :open) == "accepting a correction closes its rivals"
+  expect broken_by_leaving(crest(), :open) is none
+  expect broken_by_leaving(crest(), :superseded) == "a correction is closed only by someone who may"
 }
 
 test "the history is complete, and never rewritten" {
