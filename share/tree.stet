@@ -12,9 +12,23 @@ pub fn Tree.species(self) -> List<Text> {
 
 // Returns the tree with a new species paired with one that's in it.
 pub fn Tree.with_sister(self, of: Str, added: Str) -> Tree {
+  claim gains_sister(self, result, of, added)
+
   match self {
     :tip(name) => if name == of { :pair(:tip(name), :tip(added)) } else { :tip(name) }
     :pair(upper, lower) => :pair(upper.with_sister(of, added), lower.with_sister(of, added))
+  }
+}
+
+// Whether the only difference is that `added` is now paired with `sister`.
+pub fn gains_sister(was: Tree, now: Tree, sister: Str, added: Str) -> Bool {
+  match (was, now) {
+    (:tip(name), :tip(kept)) => name != sister and kept == name
+    (:tip(name), :pair(:tip(kept), :tip(new))) => name == sister and kept == name and new == added
+    (:pair(upper, lower), :pair(new_upper, new_lower)) => gains_sister(
+      upper, new_upper, sister, added,
+    ) and gains_sister(lower, new_lower, sister, added)
+    else => false
   }
 }
 

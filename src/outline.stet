@@ -4,6 +4,7 @@ import calls { Seen }
 import server/backend { Tx }
 import ../share/matrix { max_species, max_traits }
 import ../share/names { SpeciesName, Title }
+import ../share/study { Candidate }
 import ./state { State }
 
 export mutation add_trait(edit db: State, edit tx: Tx, name: Title) {
@@ -20,10 +21,8 @@ export mutation add_species(edit db: State, edit tx: Tx, name: SpeciesName, sist
   check_has_room(study.matrix.species, name, max_species)
   check_is_listed(study.matrix.species, sister)
   study.matrix.species.push(name.trim())
-  for edit candidate in study.candidates {
-    candidate.tree = candidate.tree.with_sister(sister, name.trim())
-  }
-
+  study.candidates =
+    study.candidates.map(it => Candidate { ..it, tree: it.tree.with_sister(sister, name.trim()) })
   db.put_study(tx, study, :added_species(name.trim(), sister))
 }
 

@@ -1,6 +1,7 @@
 // What the server saves, and the rules that it follows. Rows are held in memory, and each change is
 // synced to a log on disk before the reply is sent.
 part access
+part history_rules
 part rules
 
 import calls
@@ -13,7 +14,8 @@ import ../share/event { Event }
 import ../share/matrix { Cell }
 import ../share/review { Action, Change, Deed, Note }
 import ../share/scoring { Standing }
-import ../share/study { Study }
+import ../share/study { Candidate, Study, WrittenTree }
+import ../share/tree
 import ./correction { Correction, Proposal, Remark }
 import ./roles { Role }
 
@@ -141,7 +143,7 @@ pub State is saved_state.Stored {
     kept_record = tx.keeps_rule("a remark is its writer's own, and never changes", is_fair_record)
     proved require kept_record
 
-    is_recorded = not before.study.is_open
+    is_recorded = not study.is_open
       or study == before.study
       or (history.has(revision) and not before.history.has(revision))
     only_grows = history.all_changes(
@@ -151,6 +153,22 @@ pub State is saved_state.Stored {
     kept_history =
       tx.keeps_rule("the history is complete, and never rewritten", is_recorded and only_grows)
     proved require kept_history
+
+    is_true = history.all_changes(
+      before.history,
+      (key, _, now) => key == revision
+        and now is some(entry)
+        and entry.at == tx.now
+        and is_true_entry(entry, before, after),
+    )
+    kept_true = tx.keeps_rule("an entry has the change that was made, and its scores", is_true)
+    proved require kept_true
+
+    // This keeps the history in order, and lets a mutation tell that a screen is behind.
+    is_counted =
+      revision > before.revision or (revision == before.revision and study == before.study)
+    kept_count = tx.keeps_rule("each change to the study has a higher revision", is_counted)
+    proved require kept_count
   }
 
   fn invariants(_before: State, after: State, edit checks: saved_state.Checks) {

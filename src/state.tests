@@ -2,8 +2,10 @@
 // would notice if a rule were weakened or removed.
 import ../share/matrix { Mark }
 import ../share/review { Status }
+import ../share/newick
 import ../share/study { cell, small_study }
 import ./reviewing { beak, crest }
+import ./trees { east }
 
 fn draft_state() -> State { State { study: small_study() } }
 fn open_state() -> State { State { study: Study { ..small_study(), is_open: true } } }
@@ -32,8 +34,8 @@ test "only a lead enters the table and the trees" {
     else => changed.is_open = true
   }
 
-  expect broken_by(draft_state(), "lead", db => db.put_draft(changed)) is none
-  expect broken_by(draft_state(), "ann", db => db.put_draft(changed))
+  expect broken_by(draft_state(), "lead", db => record(edit db, changed, :opened)) is none
+  expect broken_by(draft_state(), "ann", db => record(edit db, changed, :opened))
     == "only a lead enters the table and the trees"
 }
 
@@ -108,8 +110,9 @@ fn accept_by(edit db: State, user_id: Str) {
   pending = db.corrections.get(1) else never
   change = pending.proposal.change
   corrected = db.study.with_mark(change.cell, change.to)
+  final_effect = pending.effect_on(db.study)
   db.put_study(saved_state.fake_tx(user_id, Moment.epoch()), corrected, :corrected(1, change))
-  db.put_correction(1, Correction { ..pending, status: :accepted })
+  db.put_correction(1, Correction { ..pending, status: :accepted, final_effect })
 }
 
 test "a correction needs a reviewer, or two to change the lead" {
@@ -221,4 +224,105 @@ test "the history is complete, and never rewritten" {
   before.put_study(saved_state.fake_tx("lead", Moment.epoch()), open_state().study, :opened)
   expect broken_by(before, "lead", db => db.study.candidates.truncate(1)) == rule
   expect broken_by(before, "lead", db => db.history.remove(1)) == rule
+  expect broken_by(draft_state(), "lead", db => db.put_draft(open_state().study)) == rule
+}
+
+// ## What the history says
+
+const true_entry = "an entry has the change that was made, and its scores"
+
+fn record(edit db: State, changed: Study, event: Event) {
+  db.put_study(saved_state.fake_tx("lead", Moment.epoch()), changed, event)
+}
+
+fn three_trees() -> Study {
+  var study = open_state().study
+  shape = newick.read(east.pairs, study.matrix.species) catch _ { never }
+  study.candidates.push(Candidate { id: "3", name: east.name, tree: shape })
+  study
+}
+
+fn with_species(study: Study, name: Str, sister: Str) -> Study {
+  var changed = copy study
+  changed.matrix.species.push(name)
+  for edit it in changed.candidates { it.tree = it.tree.with_sister(sister, name) }
+  changed
+}
+
+fn with_trait(study: Study, name: Str) -> Study {
+  var changed = copy study
+  changed.matrix.traits.push(name)
+  changed
+}
+
+// Each has the study before and after a change, and the event that's true of it.
+fn leads_changes() -> List<(Study, Study, Event)> {
+  (two, three) = (open_state().study, three_trees())
+  (north, south) = (two.candidates[0].written(), two.candidates[1].written())
+  var without_north = copy three, new_north = copy two, new_south = copy two
+  _ = without_north.candidates.remove(0)
+  new_north.candidates[0].tree = three.candidates[2].tree
+  new_south.candidates[1].name = "Southern"
+  [
+    (small_study(), two, :opened),
+    (two, three, :added_tree(east)),
+    (three, two, :removed_tree(east)),
+    (three, without_north, :removed_tree(north)),
+    (two, new_north, :edited_tree(north, WrittenTree { ..east, name: "North" })),
+    (two, new_south, :edited_tree(south, WrittenTree { ..south, name: "Southern" })),
+    (two, with_species(two, "Rex", "Yi"), :added_species("Rex", "Yi")),
+    (two, with_species(two, "Rex", "Mei"), :added_species("Rex", "Mei")),
+    (two, with_species(two, "Tom", "Mei"), :added_species("Tom", "Mei")),
+    (two, with_trait(two, "Tail"), :added_trait("Tail")),
+    (two, with_trait(two, "Horn"), :added_trait("Horn")),
+  ]
+}
+
+test "an entry names the change that was made, and no other" {
+  changes = leads_changes()
+  for (was, now, made) in changes {
+    for (_, _, named) in changes {
+      broken = broken_by(State { study: was }, "lead", db => record(edit db, now, named))
+      expect broken == if named == made { none } else { some(true_entry) }
+    }
+  }
+}
+
+test "an entry can't cover for a second change, or for none" {
+  for (was, now, event) in leads_changes() {
+    var renamed = copy now
+    renamed.candidates[0].name = "Best"
+    for saved in [renamed, with_trait(now, "Hidden"), was] {
+      if not saved.is_open { continue }  // A draft has no history.
+      expect broken_by(State { study: was }, "lead", db => record(edit db, saved, event))
+        == true_entry
+    }
+  }
+}
+
+test "an entry has the true scores, time and correction" {
+  slip = each(0..6)
+  broken = broken_by(with_proposal(crest(), ["bo", "cy"]), "bo", db => {
+    force_acceptance(edit db)
+    var entry = db.history.get(1) else never, accepted = db.corrections.get(1) else never
+    match slip {
+      0 => entry.standings = scoring.standings(small_study())
+      1 => entry.standings[1].is_leading = false
+      2 => entry.at += 1s
+      3 => entry.event = :corrected(1, Change { ..crest(), to: :absent })
+      4 => accepted.final_effect = none
+      else => accepted.final_effect = accepted.effect_on(db.study)
+    }
+
+    db.history.put(1, entry)
+    db.put_correction(1, accepted)
+  })
+
+  expect broken == true_entry
+}
+
+test "each change to the study has a higher revision" {
+  rule = "each change to the study has a higher revision"
+  expect broken_by(draft_state(), "lead", db => db.study.candidates.truncate(1)) == rule
+  expect broken_by(draft_state(), "lead", db => { db.revision -= 1 }) == rule
 }
