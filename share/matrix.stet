@@ -39,6 +39,26 @@ pub fn Matrix.has(self, cell: Cell) -> Bool {
   @species.has(cell.species) and @traits.has(cell.trait_name)
 }
 
+// A mark that outlived its species or trait would come back if that name were added again.
+pub fn Matrix.has_no_stray_marks(self) -> Bool {
+  claim if result { @is_blank_outside() }
+
+  @columns.all(
+    (name, column) => @traits.has(name) and column.marks.all((species, _) => @species.has(species))
+  )
+}
+
+pub spec fn Matrix.is_blank_outside(self) -> Bool {
+  opaque
+
+  every cell: Cell { @has(cell) or @mark(cell) == :unknown }
+}
+
+// A trait that's listed twice would count twice in a score.
+pub fn Matrix.has_no_repeats(self) -> Bool { are_distinct(@species) and are_distinct(@traits) }
+
+fn are_distinct(names: [Text]) -> Bool { names.all(name => names.count(it => it == name) == 1) }
+
 pub fn Matrix.mark(self, cell: Cell) -> Mark {
   // Every other claim reads the table through this, so this one is about what's saved.
   claim if @columns.get(cell.trait_name) is some(column) {

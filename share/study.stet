@@ -3,6 +3,7 @@ import json { Json }
 import ./matrix { Cell, Mark, Matrix }
 import ./names { Title }
 import ./newick
+import ./sankoff
 import ./tree { Tree }
 
 pub data Candidate { key id: Text, name: Title, tree: Tree }
@@ -36,6 +37,59 @@ pub fn Study.with_mark(self, cell: Cell, mark: Mark) -> Study {
   var changed = self
   changed.matrix.set(cell, mark)
   changed
+}
+
+pub fn Study.with_trait(self, name: Str) -> Study {
+  claim if @matrix.is_blank_outside() and not @matrix.traits.has(name) {
+    have_same_scores(self, result)
+  }
+
+  var changed = self
+  changed.matrix.traits.push(name)
+  prove every it in @candidates {
+    if @matrix.is_blank_outside() and not @matrix.traits.has(name) {
+      sankoff.score(it.tree, changed.matrix) == sankoff.score(it.tree, @matrix)
+    }
+  } by {
+    sankoff.new_trait_adds_nothing(it.tree, @matrix, changed.matrix, name)
+  }
+
+  changed
+}
+
+// Every tree has to have every species, so the new one starts out paired with `sister` in each.
+pub fn Study.with_species(self, name: Str, sister: Str) -> Study {
+  claim if @matrix.is_blank_outside() and not @matrix.species.has(name) {
+    have_same_scores(self, result)
+  }
+
+  var changed = self
+  changed.matrix.species.push(name)
+  changed.candidates =
+    @candidates.map(it => Candidate { ..it, tree: it.tree.with_sister(sister, name) })
+  prove every i, it in @candidates {
+    if @matrix.is_blank_outside() and not @matrix.species.has(name) {
+      sankoff.score(changed.candidates[i].tree, changed.matrix) == sankoff.score(it.tree, @matrix)
+    }
+  } by {
+    sankoff.new_species_adds_nothing(
+      it.tree,
+      changed.candidates[i].tree,
+      @matrix,
+      changed.matrix,
+      sister,
+      name,
+    )
+  }
+
+  changed
+}
+
+spec fn have_same_scores(was: Study, now: Study) -> Bool {
+  now.candidates.size == was.candidates.size and every i in 0..was.candidates.size {
+    sankoff.score(now.candidates[i].tree, now.matrix)
+      == sankoff.score(was.candidates[i].tree, was.matrix)
+  }
 }
 
 pub fn Study.trees_fit_table(self) -> Bool {

@@ -4,26 +4,20 @@ import calls { Seen }
 import server/backend { Tx }
 import ../share/matrix { max_species, max_traits }
 import ../share/names { SpeciesName, Title }
-import ../share/study { Candidate }
 import ./state { State }
 
 export mutation add_trait(edit db: State, edit tx: Tx, name: Title) {
-  var study = db.study_to_edit(tx)
+  (study, added) = (db.study_to_edit(tx), name.trim())
   if study.matrix.species.is_empty() { fail calls.invalid("Paste a table first.") }
-  check_has_room(study.matrix.traits, name, max_traits)
-  study.matrix.traits.push(name.trim())
-  db.put_study(tx, study, :added_trait(name.trim()))
+  check_has_room(study.matrix.traits, added, max_traits)
+  db.put_study(tx, study.with_trait(added), :added_trait(added))
 }
 
-// Every tree has to have every species, so the new one starts out paired with `sister` in each.
 export mutation add_species(edit db: State, edit tx: Tx, name: SpeciesName, sister: Text) {
-  var study = db.study_to_edit(tx)
-  check_has_room(study.matrix.species, name, max_species)
+  (study, added) = (db.study_to_edit(tx), name.trim())
+  check_has_room(study.matrix.species, added, max_species)
   check_is_listed(study.matrix.species, sister)
-  study.matrix.species.push(name.trim())
-  study.candidates =
-    study.candidates.map(it => Candidate { ..it, tree: it.tree.with_sister(sister, name.trim()) })
-  db.put_study(tx, study, :added_species(name.trim(), sister))
+  db.put_study(tx, study.with_species(added, sister), :added_species(added, sister))
 }
 
 export mutation remove_trait(edit db: State, edit tx: Tx, name: Text, seen: Seen<Int>) {

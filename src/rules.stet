@@ -110,3 +110,23 @@ fn State.is_disputed(self, cell: Cell) -> Bool {
 
   @corrections.all_by(it => it.open).values().any(it => it.proposal.change.cell == cell)
 }
+
+fn scores_of(study: Study) -> List<Int> { scoring.standings(study).map(it => it.score) }
+
+// A tree with no rival always leads, so no correction would ever need a second reviewer.
+fn has_enough_trees(study: Study) -> Bool { not study.is_open or study.candidates.size >= 2 }
+
+fn check_study(study: Study, edit checks: saved_state.Checks) {
+  claim if checks.have_passed() { is_well_formed(study) }
+
+  checks.guard_rule("every tree names each species once", study.trees_fit_table())
+  checks.guard_rule("an open study has at least two trees", has_enough_trees(study))
+  checks.guard_rule("the table lists each name once", study.matrix.has_no_repeats())
+  checks.guard_rule("every mark is in the table", study.matrix.has_no_stray_marks())
+}
+
+spec fn is_well_formed(study: Study) -> Bool {
+  has_enough_trees(study) and study.matrix.has_no_repeats() and study.matrix.is_blank_outside()
+}
+
+pub proof fn new_study_is_well_formed() { claim is_well_formed(State {}.study) }

@@ -169,10 +169,23 @@ pub State is saved_state.Stored {
       revision > before.revision or (revision == before.revision and study == before.study)
     kept_count = tx.keeps_rule("each change to the study has a higher revision", is_counted)
     proved require kept_count
+
+    keeps_scores = not before.study.is_open
+      or has_same_outline(before.study, study)
+      or scores_of(study) == scores_of(before.study)
+    tx.guard_rule("adding a species or a trait changes no score", keeps_scores)
+
+    // These proofs start from a study that has passed the invariants.
+    if not tx.skips_proof {
+      proved require if is_well_formed(before.study) { keeps_scores }
+      proved require if is_well_formed(before.study) { has_enough_trees(study) }
+    }
   }
 
+  // These run after every change too, and on all that's saved when a new release starts.
   fn invariants(_before: State, after: State, edit checks: saved_state.Checks) {
-    checks.guard_rule("every tree names each species once", after.study.trees_fit_table())
+    check_study(after.study, edit checks)
+    proved require if checks.have_passed() { is_well_formed(after.study) }
   }
 }
 

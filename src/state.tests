@@ -52,6 +52,49 @@ test "every tree names each species once" {
     == "every tree names each species once"
 }
 
+test "an open study has at least two trees" {
+  var study = open_state().study
+  removed = study.candidates.remove(1).written()
+  expect broken_by(open_state(), "lead", db => record(edit db, study, :removed_tree(removed)))
+    == "an open study has at least two trees"
+
+  study.is_open = false
+  expect broken_by(draft_state(), "lead", db => db.put_draft(study)) is none
+  expect broken_by(
+    State { study },
+    "lead",
+    db => record(edit db, Study { ..study, is_open: true }, :opened),
+  ) == "an open study has at least two trees"
+}
+
+test "the table lists each name once" {
+  twice = each(small_study().with_trait("Wings"), small_study().with_species("Mei", "Yi"))
+  expect broken_by(draft_state(), "lead", db => db.put_draft(twice))
+    == "the table lists each name once"
+}
+
+test "every mark is in the table" {
+  stray = small_study().with_mark(each(cell("Rex", "Wings"), cell("Mei", "Tail")), :present)
+  expect broken_by(draft_state(), "lead", db => db.put_draft(stray)) == "every mark is in the table"
+}
+
+// It takes a stray mark to break this, which the rule above wouldn't have let anyone save.
+test "adding a species or a trait changes no score" {
+  was = open_state().study
+    .with_mark(cell("Rex", "Beak"), :present)
+    .with_mark(cell("Mei", "Tail"), :present)
+    .with_mark(cell("Yi", "Tail"), :absent)
+  additions: List<(Study, Event)> = [
+    (was.with_species("Rex", "Yi"), :added_species("Rex", "Yi")),
+    (was.with_trait("Tail"), :added_trait("Tail")),
+  ]
+
+  for (now, event) in additions {
+    expect broken_by(State { study: was }, "lead", db => record(edit db, now, event))
+      == "adding a species or a trait changes no score"
+  }
+}
+
 // ## Corrections
 
 fn anns(change: Change, approvers: [Text]) -> Correction {
@@ -242,19 +285,6 @@ fn three_trees() -> Study {
   study
 }
 
-fn with_species(study: Study, name: Str, sister: Str) -> Study {
-  var changed = copy study
-  changed.matrix.species.push(name)
-  for edit it in changed.candidates { it.tree = it.tree.with_sister(sister, name) }
-  changed
-}
-
-fn with_trait(study: Study, name: Str) -> Study {
-  var changed = copy study
-  changed.matrix.traits.push(name)
-  changed
-}
-
 // Each has the study before and after a change, and the event that's true of it.
 fn leads_changes() -> List<(Study, Study, Event)> {
   (two, three) = (open_state().study, three_trees())
@@ -270,11 +300,11 @@ fn leads_changes() -> List<(Study, Study, Event)> {
     (three, without_north, :removed_tree(north)),
     (two, new_north, :edited_tree(north, WrittenTree { ..east, name: "North" })),
     (two, new_south, :edited_tree(south, WrittenTree { ..south, name: "Southern" })),
-    (two, with_species(two, "Rex", "Yi"), :added_species("Rex", "Yi")),
-    (two, with_species(two, "Rex", "Mei"), :added_species("Rex", "Mei")),
-    (two, with_species(two, "Tom", "Mei"), :added_species("Tom", "Mei")),
-    (two, with_trait(two, "Tail"), :added_trait("Tail")),
-    (two, with_trait(two, "Horn"), :added_trait("Horn")),
+    (two, two.with_species("Rex", "Yi"), :added_species("Rex", "Yi")),
+    (two, two.with_species("Rex", "Mei"), :added_species("Rex", "Mei")),
+    (two, two.with_species("Tom", "Mei"), :added_species("Tom", "Mei")),
+    (two, two.with_trait("Tail"), :added_trait("Tail")),
+    (two, two.with_trait("Horn"), :added_trait("Horn")),
   ]
 }
 
@@ -292,7 +322,7 @@ test "an entry can't cover for a second change, or for none" {
   for (was, now, event) in leads_changes() {
     var renamed = copy now
     renamed.candidates[0].name = "Best"
-    for saved in [renamed, with_trait(now, "Hidden"), was] {
+    for saved in [renamed, now.with_trait("Hidden"), was] {
       if not saved.is_open { continue }  // A draft has no history.
       expect broken_by(State { study: was }, "lead", db => record(edit db, saved, event))
         == true_entry
