@@ -1,12 +1,25 @@
 // A quicker way to find a change's effect, for a screen that weighs many changes at once. It counts
 // only the one trait again. The server never decides by this.
+part forecast_proofs
+
 import ./fitch
-import ./matrix { Cell, Mark }
+import ./matrix { Cell, Column, Mark }
+import ./sankoff
 import ./scoring { Effect, Standing }
 import ./study { Study }
 
 // `before` has to be the study's standings, and the cell has to be in its table.
+spec fn can_forecast(study: Study, before: [Standing], cell: Cell) -> Bool {
+  scoring.are_standings_of(before, study)
+    and study.matrix.has(cell)
+    and study.matrix.has_no_repeats()
+}
+
 pub fn effect(study: Study, before: [Standing], cell: Cell, mark: Mark) -> Effect {
+  claim if can_forecast(study, before, cell) and scoring.effect(study, cell, mark) returns in_full {
+    result == in_full
+  }
+
   column = study.matrix.column(cell.trait_name)
   var changed = copy column
   changed.marks[cell.species] = mark
@@ -15,11 +28,37 @@ pub fn effect(study: Study, before: [Standing], cell: Cell, mark: Mark) -> Effec
     before[i].score - fitch.fewest_changes(tree, column) + fitch.fewest_changes(tree, changed)
   })
 
-  Effect { before, after: scoring.ranked(study.candidates, scores) }
+  after = scoring.ranked(study.candidates, scores)
+  prove if can_forecast(study, before, cell) and study.with_mark(cell, mark) returns corrected {
+    scoring.are_standings_of(after, corrected)
+  } by {
+    if study.with_mark(cell, mark) returns corrected {
+      recounts_one_trait(study, corrected, cell.trait_name, changed)
+    }
+  }
+
+  prove if can_forecast(study, before, cell) and scoring.effect(study, cell, mark) returns in_full {
+    before == in_full.before and after == in_full.after
+  } by {
+    if scoring.effect(study, cell, mark) returns in_full
+        and study.with_mark(cell, mark) returns corrected {
+      standings_are_unique(before, in_full.before, study)
+      standings_are_unique(after, in_full.after, corrected)
+    }
+  }
+
+  Effect { before, after }
 }
 
 // Whether some correction to this one cell would change the lead.
 pub fn is_decisive(study: Study, standings: [Standing], cell: Cell) -> Bool {
+  spec can_score = every mark in Mark.all { scoring.effect(study, cell, mark) returns _ }
+  claim if can_forecast(study, standings, cell) and can_score {
+    result == any mark in Mark.all {
+      mark != study.matrix.mark(cell) and scoring.effect(study, cell, mark).changes_lead()
+    }
+  }
+
   current = study.matrix.mark(cell)
   Mark.all.any(mark => mark != current and effect(study, standings, cell, mark).changes_lead())
 }

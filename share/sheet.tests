@@ -1,4 +1,4 @@
-import ./study { cell }
+import ./study { Sketch, cell }
 
 fn refusal(text: Str) -> Text {
   _ = read(text) catch e { return e.message }
@@ -34,3 +34,19 @@ test "a mistake is pointed out" {
 }
 
 test "no text makes the reader panic" (text: Text) { _ = refusal(",Wings\nMei,1\n{text}") }
+
+test "any table reads back with each mark in its place" (sketch: Sketch, writes_gaps: Bool) {
+  matrix = sketch.study().matrix
+  var text = "Species\t{matrix.traits.join("\t")}"
+  for species in matrix.species {
+    text.add("\n{species}")
+    for trait_name in matrix.traits {
+      mark = matrix.mark(cell(species, trait_name))
+      text.add(if mark is :unknown and not writes_gaps { "\t" } else { "\t{mark.code}" })
+    }
+  }
+
+  pasted = read(text)
+  expect pasted.species == matrix.species and pasted.traits == matrix.traits
+  expect matrix.cells().all(it => pasted.mark(it) == matrix.mark(it))
+}
