@@ -1,14 +1,15 @@
+import calls { Edit }
 import tasks
 import server/scenarios { TestClient, kill, start }
 import ../share/review { Change }
 import ../share/scoring
-import ../share/study { WrittenTree }
+import ../share/study { WrittenTree, cell }
 import ./corrections { Details }
 import ./main { play }
 import ./overview { study_seen_by }
-import ./people { researcher }
+import ./people { invited, researcher }
 import ./reviewing { approve, beak, claws, crest, proposed }
-import ./trees { open_small_study }
+import ./trees { east, open_small_study }
 import ../share/matrix { Cell }
 
 // Opens `small_study`, and returns its lead and the researchers Ann and Bo.
@@ -35,6 +36,10 @@ pub fn approved(author: TestClient, change: Change, reviewers: [TestClient]) -> 
 
 fn scores(reader: TestClient) -> List<Int> {
   scoring.standings(study_seen_by(reader)).map(it => it.score)
+}
+
+fn leaders(reader: TestClient) -> List<Text> {
+  scoring.leaders(scoring.standings(study_seen_by(reader)))
 }
 
 const needs_two =
@@ -116,6 +121,47 @@ test "a tree that's added after the review counts too" with scenarios {
     expect bo.send(from_old_screen) fails e and e.code == "changed_elsewhere"
     accept_as(bo, number)
     expect scores(ann) == [3, 4, 3]
+  })
+}
+
+test "a tree that's added or edited after the review can call for a second reviewer"
+    with scenarios {
+  play(() => {
+    (lead, ann, bo) = small_team()
+    crested = Change { cell: cell("Zuolong", "Crest"), from: :absent, to: :present }
+    accept_as(lead, approved(ann, crested, [bo]))
+
+    // This leaves a crest on just Mei and Zuolong, which only East pairs.
+    number = approved(ann, Change { ..crest(), to: :absent }, [bo])
+    from_old_screen = acceptance(bo, number)
+    expect details(ann, number).effect?.reviewers_needed() == 1
+
+    if each(true, false) {
+      lead.send(Server.trees.add(east))
+    } else {
+      south = study_seen_by(lead).candidates[1]
+      _ = lead.send(Server.trees.update(south.id, Edit.of(south.written(), east)))
+    }
+
+    expect details(ann, number).effect?.reviewers_needed() == 2
+    expect bo.send(from_old_screen) fails e and e.message == needs_two
+    expect accept_as(bo, number) fails e and e.message == needs_two
+    expect leaders(ann) == ["North"]
+
+    approve(lead, number)
+    accept_as(bo, number)
+    expect leaders(ann) == ["North", "East"]
+  })
+}
+
+test "an approval still counts after its reviewer's account is disabled" with scenarios {
+  play(() => {
+    (lead, ann, bo) = small_team()
+    (leaver, leaver_id) = invited("cy")
+    number = approved(ann, crest(), [bo, leaver])
+    lead.send(Server.people.set_disabled(leaver_id, true))
+    accept_as(bo, number)
+    expect details(ann, number).reviews.map(it => it.reviewer) == ["bo", "cy"]
   })
 }
 

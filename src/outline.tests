@@ -2,9 +2,11 @@ import test_tabs { css }
 import server/scenarios
 import ../share/study { cell }
 import ./accepting { small_team }
+import ./account { signed_in }
 import ./main { play }
 import ./overview { revision, study_seen_by }
 import ./trees { enter_small_study }
+import ./draft
 
 test "a species and a trait can join an open table, and change no score" with scenarios, test_tabs {
   play(() => {
@@ -64,5 +66,28 @@ test "what's removed from a draft leaves the trees, and its marks don't come bac
     for restored in [cell("Mei", "Wings"), cell("Yi", "Crest")] {
       expect study_seen_by(lead).matrix.mark(restored) == :unknown
     }
+  })
+}
+
+test "a table takes up to 50 species and 100 traits" with scenarios {
+  play(() => {
+    lead = signed_in("lead")
+    headings = List.filled_by(99, i => ",Trait {i}").join("")
+    rows = List.filled_by(49, i => "\nSpecies {i}" + ",?".repeat(99)).join("")
+    lead.send(Server.draft.paste_table(revision(lead), headings + rows))
+    lead.send(Server.outline.add_species("Mei", "Species 0"))
+    lead.send(Server.outline.add_trait("Beak"))
+    expect lead.send(Server.outline.add_species("Yi", "Mei")) fails e
+      and e.message.contains("already has 50")
+    expect lead.send(Server.outline.add_trait("Crest")) fails e
+      and e.message.contains("already has 100")
+  })
+}
+
+test "a new species needs a name of its own, and a relative in the table" with scenarios {
+  play(() => {
+    lead = enter_small_study()
+    expect lead.send(Server.outline.add_species(" 'mei' ", "Yi")) fails e and e.field == "name"
+    expect lead.send(Server.outline.add_species("Rex", "Tom")) fails e and e.kind is :not_found
   })
 }
