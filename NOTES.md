@@ -54,4 +54,5 @@ Corrections:
 - In a pasted table a blank cell is unknown, and a dash is refused.
 - Names of species, traits and trees are compared without regard to case, single quotes, or
   underscores for spaces. A tree's branch lengths are ignored.
-- Nobody can take, or be invited under, a name that a colleague has.
+- Nobody can take, or be invited under, a name that a colleague has. A lead who's added by the
+  server's settings is called “Team lead”, with a number if that's taken.

@@ -10,11 +10,30 @@ pub fn State.name_of(self, _reader: User, person_id: Str) -> UserName {
 
 // Reviews are shown under people's names, so nobody may pass for a colleague.
 pub fn State.check_name_is_free(self, _reader: User, name: Str, person_id: Str) {
+  if @is_anothers_name(name, person_id) {
+    fail calls.invalid("Someone on the team already has that name. Add an initial.")
+  }
+}
+
+// A lead who's added by the server's settings has no chance to choose a name.
+pub fn State.name_new_lead(edit self, person_id: Str) {
+  var name: UserName = "Team lead", number = 1
+  while @is_anothers_name(name, person_id) {
+    number += 1
+    name = "Team lead {number}"
+  }
+
+  @put_name(person_id, name)
+}
+
+fn State.is_anothers_name(self, name: Str, person_id: Str) -> Bool {
   for row in @names.all() {
     if row.key() != person_id and unicode.name_key(row.value()) == unicode.name_key(name) {
-      fail calls.invalid("Someone on the team already has that name. Add an initial.")
+      return true
     }
   }
+
+  false
 }
 
 pub fn State.study_for(self, _reader: User) -> read Study {

@@ -20,7 +20,7 @@ pub fn add_first_lead() {
     "ADMIN_PASSWORD",
     database,
     Role.lead.rank(),
-    (draft, lead) => { draft.state.put_name(lead.id, "Team lead") },
+    (draft, lead) => { draft.state.name_new_lead(lead.id) },
   )
 }
 

@@ -1,5 +1,5 @@
 import test_tabs { open_tab }
-import server/scenarios { TestClient, anonymous, checkpoint }
+import server/scenarios { TestClient, anonymous, checkpoint, start }
 import ./account { mailed_code, signed_in }
 import ./main { play }
 import ./people
@@ -57,5 +57,22 @@ test "a lead can disable another, even the first, but not themselves" with scena
     ann.send(Server.people.set_disabled(id_of(ann, "lead"), true))
     expect first.send(Server.people.list()) fails e and e.kind is :signed_out
     expect ann.send(Server.people.set_disabled(ann_id, true)) fails e and e.kind is :forbidden
+  })
+}
+
+test "nobody is invited under a colleague's name" with scenarios {
+  play(() => {
+    (lead, _) = (signed_in("lead"), researcher("ann"))
+    expect lead.send(Server.people.invite(" ANN", "amy@example.com", :researcher)) fails e
+      and e.message.contains("already has that name")
+    expect lead.send(Server.people.list()).size == 2
+  })
+}
+
+test "a lead who's added by the settings doesn't get a colleague's name" with scenarios {
+  play(() => {
+    for name in ["second", "third"] { start(["ADMIN_EMAIL={name}@example.com"]) }
+    expect signed_in("third").send(Server.people.list()).map(it => it.name).sorted()
+      == ["Team lead", "Team lead 2", "Team lead 3"]
   })
 }
