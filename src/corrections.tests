@@ -138,9 +138,39 @@ test "an author is stopped once if the mark changes while they type" {
     accept_as(lead, approved(bo, Change { ..beak(), to: :absent }, [lead]))
     expect becomes_true(15s, () => tab.is_visible("Correction 1"))
     tab.click("Propose")
-    expect tab.is_visible("That mark has just been changed to absent. Look again.")
+    expect tab.has_text(css("dialog form"), "this has changed since you opened it")
+    expect ann.send(Server.corrections.list()).size == 1
     tab.click("Propose")
     expect details(ann, 2).summary.change == Change { ..beak(), from: :absent }
+  })
+}
+
+test "an author is stopped if the mark changes while their proposal is on its way" {
+  set_time_limit(2m)
+  play(() => {
+    (lead, ann, bo) = small_team()
+    rival = approved(bo, Change { ..beak(), to: :absent }, [lead])
+    tab = ann.open_tab("/")
+    tab.click("Zuolong, Beak: unknown, under review")
+    tab.type("Specimen", "IVPP V15912")
+    tab.set_network(:late_request(2s))
+    tab.click("Propose")
+    accept_as(lead, rival)
+    refusal = "That mark has just been changed to absent. Look again."
+    expect becomes_true(15s, () => tab.is_visible(refusal))
+    expect ann.send(Server.corrections.list()).size == 1 and tab.value("Specimen") == "IVPP V15912"
+  })
+}
+
+test "a specimen that was typed for one mark isn't offered for another" {
+  set_time_limit(2m)
+  play(() => {
+    tab = small_team().1.open_tab("/")
+    tab.click("Zuolong, Beak: unknown")
+    tab.type("Specimen", "IVPP V15912")
+    if each(true, false) { tab.click("Cancel") } else { tab.reload() }
+    tab.click("Dilong, Crest: unknown")
+    expect tab.value("Specimen") == ""
   })
 }
 

@@ -1,39 +1,36 @@
 // Proposing a correction, reviewing it, and closing it one way or another.
-import calls
+import calls { Seen }
 import server/backend { Tx }
-import ../share/matrix { Matrix }
+import ../share/matrix { Cell, Mark }
 import ../share/review { Change, Note, Specimen, Status, Verdict }
 import ./correction { Correction, Proposal }
 import ./state { State }
 
-// Returns the correction's number.
+// `seen` is the mark as its author saw it. Returns the correction's number.
 export mutation propose(
   edit db: State,
   edit tx: Tx,
-  change: Change,
+  cell: Cell,
+  seen: Seen<Mark>,
+  to: Mark,
   specimen: Specimen,
   reasoning: Note,
 ) -> Int {
-  check_applies(change, db.study_to_correct(tx).matrix)
+  matrix = db.study_to_correct(tx).matrix
+  if not matrix.has(cell) { fail calls.not_found("That cell isn't in the table.") }
+  from = matrix.mark(cell)
+  seen.check_unchanged(from, message: "That mark has just been changed to {from.name}. Look again.")
+  if from == to { fail calls.invalid("That's already marked {from.name}.") }
+
   proposal = Proposal {
     author_id: tx.user_id,
     at: tx.now,
-    change,
+    change: Change { cell, from, to },
     specimen: specimen.trim(),
     reasoning,
   }
 
   db.add_correction(Correction { proposal })
-}
-
-fn check_applies(change: Change, matrix: Matrix) {
-  if not matrix.has(change.cell) { fail calls.not_found("That cell isn't in the table.") }
-  mark = matrix.mark(change.cell)
-  if mark != change.from {
-    fail calls.invalid("That mark has just been changed to {mark.name}. Look again.")
-  }
-
-  if mark == change.to { fail calls.invalid("That's already marked {mark.name}.") }
 }
 
 // A second review takes the place of the person's first, though both stay in the discussion.

@@ -14,7 +14,9 @@ pub fn crest() -> Change { Change { ..beak(), cell: cell("Dilong", "Crest") } }
 pub fn claws() -> Change { Change { ..beak(), cell: cell("Dilong", "Claws") } }
 
 pub fn proposed(author: TestClient, change: Change) -> Int {
-  author.send(Server.reviewing.propose(change, "IVPP V14243", ""))
+  author.send(
+    Server.reviewing.propose(change.cell, Seen.of(change.from), change.to, "IVPP V14243", "")
+  )
 }
 
 pub fn approve(reviewer: TestClient, number: Int) {
@@ -37,11 +39,9 @@ test "a correction cites a specimen, and changes a mark from what it is now" wit
     expect proposed(lead, Change { ..beak(), cell: cell("Rex", "Beak") }) fails e
       and e.kind is :not_found
 
-    change = `{"cell":{"species":"Mei","trait_name":"Beak"},"from":"absent","to":"present"}`
-    uncited = lead.post(
-      "/_calls/reviewing/propose",
-      `{"specimen":" ","reasoning":"","change":` + change + `}`,
-    )
+    change = `"cell":{"species":"Mei","trait_name":"Beak"},"seen":"absent","to":"present"`
+    uncited =
+      lead.post("/_calls/reviewing/propose", `{"specimen":" ","reasoning":"",` + change + `}`)
     expect uncited.contains("Cite a specimen")
     expect proposed(lead, beak()) == 1
   })

@@ -1,8 +1,8 @@
 // Opens from a mark in the table, to show its corrections so far and to propose another.
+import calls
 import router
 import widgets/dialog
 import ../../share/matrix { Cell, Mark }
-import ../../share/review { Change, Note, Specimen }
 import ../../share/scoring
 import ../../share/study { Study }
 import ../../src/corrections { Summary }
@@ -39,18 +39,15 @@ pub view CellDialog(study: Study, cell: Cell, earlier: [Summary], on.close) {
 view ProposalForm(study: Study, cell: Cell, on.cancel) {
   live current = study.matrix.mark(cell)
   var chosen: Mark = if @current is :present { :absent } else { :present }
+  live decision = calls.deciding_on(@current)
 
-  // This doesn't follow the table, so the server stops an author whose mark changed as they typed.
-  var seen = @current
-
-  fn propose(specimen: Specimen, reasoning: Note) {
-    change = Change { cell, from: @seen, to: @chosen }
-    @seen = @current
-    number = await Server.reviewing.propose(change, specimen, reasoning)
-    router.push("/corrections/{number}")
-  }
-
-  <form on.submit={await propose(form)}>
+  <form
+    key={cell}
+    on.submit={
+      number = await Server.reviewing.propose(cell, @decision.seen, @chosen, form)
+      router.push("/corrections/{number}")
+    }
+  >
     <div class="with-aside">
       <div class="stack">
         <div class="row">
