@@ -1,19 +1,20 @@
 import calls { Seen }
 import server/access_test { Customer }
-import server/scenarios { anonymous }
+import server/scenarios { Reply, TestClient, anonymous, checkpoint }
 import server/two_worlds
 import ../share/matrix { Mark }
 import ../share/review { Change }
-import ../share/study { cell }
+import ../share/study { WrittenTree, cell }
 import ./accepting { accept_as, approved }
-import ./account { signed_in }
+import ./account { mailed_code, signed_in }
 import ./draft { small_sheet }
 import ./main { play }
 import ./overview { revision }
 import ./people { invited, researcher }
-import ./reviewing { approve, beak, proposed }
+import ./reviewing { approve, beak, claws, crest, proposed }
 import ./trees { east, open_small_study }
 import ./outline
+import ./reset
 
 // This finds each export by itself, so it also covers those that are added later.
 test "each route refuses those who may not use it" with scenarios {
@@ -52,7 +53,55 @@ test "only a lead can tell what a member's email address is" with scenarios {
       () => lead.post_call(Server.people.invite("Ann", "ann@example.com", :researcher)),
       () => lead.post_call(Server.people.invite("Ann", "amy@example.com", :researcher)),
     )
+
+    for outsider in [bo, anonymous()] { guess_address(outsider, revision(bo)) }
   })
+}
+
+// Someone who has only been invited is on no other screen, so here Ann also takes part.
+test "nor does a member's work give their address away" with scenarios {
+  set_time_limit(5m)
+
+  // The outsiders would be handed Ann's own password. `guess_address` tries a wrong one instead.
+  two_worlds.run(play, except: ["POST /_calls/account/sign_in"], worlds => {
+    (lead, bo) = (open_small_study(), researcher("bo"))
+    _ = (proposed(bo, crest()), approved(bo, beak(), [lead]))
+    _ = worlds.secretly_either(
+      owner: lead,
+      outsiders: [bo, anonymous()],
+      () => take_part_as(lead, "ann"),
+      () => take_part_as(lead, "amy"),
+    )
+
+    for outsider in [bo, anonymous()] { guess_address(outsider, revision(bo)) }
+  })
+}
+
+// Ann joins with this address, and then reviews, accepts and proposes a correction.
+fn take_part_as(lead: TestClient, mailbox: Str) -> Reply {
+  since = checkpoint()
+  reply = lead.post_call(Server.people.invite("Ann", "{mailbox}@example.com", :researcher))
+  anonymous().send(Server.reset.set_password(mailed_code(mailbox, since), "a-password"))
+  ann = signed_in(mailbox)
+  approve(ann, 1)
+  accept_as(ann, 2)
+  _ = proposed(ann, claws())
+  reply
+}
+
+// The test can't make up arguments for these, so each is sent the address that's in one world.
+fn guess_address(outsider: TestClient, seen: Seen<Int>) {
+  guess = "ann@example.com"
+  for call in [
+    Server.draft.paste_table(seen, small_sheet.replace("Wings", guess)),
+    Server.draft.open_review(seen),
+    Server.outline.add_trait(guess),
+    Server.trees.add(WrittenTree { ..east, name: guess }),
+    Server.account.sign_in(guess, "a-wrong-one"),
+    Server.reset.send_link(guess),
+  ] {
+    _ = outsider.post_call(call)
+  }
 }
 
 // These list what's allowed after `except`, so that a route that's added later is refused too.
@@ -92,6 +141,7 @@ fn set_up_reviews(name: Str) -> Customer {
   lead.send(Server.outline.add_trait(name))
   accept_as(lead, approved(user, Change { ..beak(), cell: cell("Mei", name) }, [lead]))
   lead.send(Server.reviewing.decline(proposed(user, beak()), "Not from that slab."))
+  lead.send(Server.reviewing.give_verdict(proposed(user, crest()), :object, "That's a cast."))
   approve(lead, proposed(user, beak()))
   customer
 }
