@@ -60,6 +60,20 @@ test "a lead can disable another, even the first, but not themselves" with scena
   })
 }
 
+test "an invitation can be deleted, but not a member whose name the history needs" with scenarios {
+  play(() => {
+    (lead, (_, ann_id), since) = (signed_in("lead"), invited("ann"), checkpoint())
+    lead.send(Server.people.invite("bo", "bo@example.com", :researcher))
+    code = mailed_code("bo", since)
+    lead.send(Server.people.withdraw(id_of(lead, "bo")))
+    expect anonymous().send(Server.reset.set_password(code, "a-password")) fails _
+    expect lead.send(Server.people.withdraw(ann_id)) fails _
+
+    lead.send(Server.people.invite("bo", "bob@example.com", :researcher))
+    expect lead.send(Server.people.list()).map(it => it.name).sorted() == ["Team lead", "ann", "bo"]
+  })
+}
+
 test "nobody is invited under a colleague's name" with scenarios {
   play(() => {
     (lead, _) = (signed_in("lead"), researcher("ann"))

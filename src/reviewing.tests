@@ -55,6 +55,8 @@ test "each person can do only their own part" with scenarios {
     expect approve(lead, proposed(lead, claws())) fails e and e.kind is :forbidden
     expect lead.send(Server.reviewing.withdraw(number)) fails e and e.kind is :forbidden
     expect bo.send(Server.reviewing.decline(number, "No.")) fails e and e.kind is :forbidden
+    expect lead.send(Server.reviewing.decline(proposed(lead, crest()), "No.")) fails e
+      and e.message.contains("withdraw it instead")
     expect approve(bo, 99) fails e and e.kind is :not_found
 
     ann.send(Server.reviewing.withdraw(number))
