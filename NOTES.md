@@ -26,6 +26,9 @@ Scores:
 - An unknown trait is never treated as absent. It counts as whichever of present and absent needs
   fewer changes.
 - Every tree names each species in the table exactly once, in nested pairs.
+- The table lists each species and each trait once, and has marks for no others.
+- Adding a species or a trait changes no score.
+- A study that's open has at least two trees.
 
 Corrections:
 - Every correction cites a specimen, and changes one mark.
@@ -37,18 +40,21 @@ Corrections:
 - Once review is open it stays open, no species or trait is removed, and no mark changes except by an
   accepted correction.
 - Nobody proposes, reviews or comments in someone else's name, or reviews their own correction.
+- A correction's author can't accept or decline it. Only they can withdraw it, and only a lead can
+  decline it.
+- Accepting a correction closes the other open ones for the same mark, as superseded.
 - What a correction proposes never changes, and nor does a correction that's closed.
-- Every change to the study since review opened is in the history. Neither the history nor a
-  discussion is ever rewritten.
+- Every change to the study since review opened is in the history, with who made it and the scores
+  that it left. Neither the history nor a discussion is ever rewritten.
 
 ## Other rules
 - Accepting is a step of its own, which anyone but the author can take once there are enough
   approvals. They're asked again if the leaders or the number of objections have changed meanwhile.
+- An author is stopped once if the mark changes while they write their proposal.
 - A reviewer can change their verdict while the correction is open, and only the latest counts.
 - An approval still counts after the table changes, and after its reviewer's account is disabled.
 - Objecting and declining each need a reason.
-- Accepting a correction closes the other open ones for the same mark, as superseded.
-- A study has up to 50 species, 100 traits and 10 trees. One that's open has at least two trees.
+- A study has up to 50 species, 100 traits and 10 trees.
 - A species or a trait that's added later starts with every mark unknown. A new species is paired in
   every tree with a relative that the lead picks. Neither can be renamed once review is open.
 - In a pasted table a blank cell is unknown, and a dash is refused.

@@ -8,24 +8,36 @@ Open http://127.0.0.1:8081, and sign in with those details, as the team's lead. 
 
 ## What's proved
 - A trait's count on a tree is exact. The gains and losses that Fitch's method finds explain the marks with just that many changes, and nothing explains them with fewer. A tree's score is the sum of those counts, and it leads unless another's is lower.
-- An unknown mark is never read as absent. It allows either state, and making marks unknown never raises a count.
+- Scoring never reads an unknown mark as absent. It allows either state, and a correction to unknown never raises a score. A mark that nobody has entered is unknown.
+- A correction's effect has the exact scores of the table as it is, and with just that mark changed.
+- The page's quick forecast gives the same effect as scoring the whole table again, and calls a mark decisive exactly when some correction to it would change the lead. That's if it's given the study's own standings and a cell of its table. That the screens pass it those is only tested.
 - An open correction passes the test for acceptance exactly when its mark is still the one that its author saw and it has enough approvals. With only one approval, no tree gains, loses or comes to share the lead.
 
 These are proved for every mutation, and also checked on every save:
-- No correction is accepted without an approval from someone other than its author, or two if it changes the lead of the study as it then stands. Accepting it changes only its own mark.
-- Once review is open, it stays open, loses no species or trait, and has no mark changed in any other way. Each change to the study adds an entry to the history.
+- No correction is accepted without an approval from someone other than its author, or two if the study that's saved has different leaders from the one before.
+- Accepting a correction changes its mark from what its author saw to what they proposed. It changes no other mark in the table, and no species, trait or tree. It closes the other open corrections to that mark, and nothing else supersedes one.
+- A correction starts out open, in an open study, and would change one mark of the table. Its author can't accept or decline it, only its author can withdraw it, and only a lead can decline it.
+- Once review is open, it stays open, keeps at least two trees, loses no species or trait, and has no mark changed except by a correction. Adding a species or a trait then changes no score.
+- Opening review and each later change to the study add an entry to the history. The entry names all that changed, who saved it and when, and has the exact scores that it left. An accepted correction keeps its true effect. An entry has a tree as text, and writing that text is only tested.
 - Only a lead changes a draft, the species, the traits or the trees.
 - Nobody proposes, reviews or comments in another's name, or reviews their own correction.
 - A proposal, a closed correction, a remark and an entry in the history never change.
 
-The proofs are about calls that return, and take Stet's store on trust. That every tree names each species once is checked on every save, and isn't proved.
+The proofs are about calls that return. They take Stet's store on trust, and that sign-in has found the right person and role. A rule on saved data can't see a request or a reply, so it's only tested that a fair call works, saves what was asked for, and is shown rightly.
+
+## What's checked on every save, and isn't proved
+- Every tree names each species once, the table lists each name once, and it has marks for no other names. A new release checks those as it starts, too. The proofs about adding a species or a trait, and about the forecast, rest on the last two.
+- Only a lead sets someone else's name.
 
 ## What's only tested
-Reading pasted tables and trees, everything on the page (including the quick forecast behind its list and its shading), what the history's entries say, accounts and who may see what, who may accept, withdraw or decline, and superseding. The tests include races, stale screens, lost replies and crashes. test/largest.sh runs the largest study through the built server.
+Reading pasted tables and trees, everything that the page draws, accounts and who may see what, that an objection or a declining has a reason, and the limits on a study's size.
+- src/model.tests compares the server with a plain model, on generated reviews and restarts. Other tests have races, stale screens, lost replies and crashes.
+- src/access.tests plays two worlds that differ only in a member's email address, and expects a researcher and a visitor to be sent the same in both. It doesn't compare timing.
+- src/largest.tests opens the largest study on the page, and test/largest.sh runs it through the built server.
 
 ## Reading the code
-- share/ is used by both sides. Start at fitch.stet, fitch_proofs.stet and scoring.stet.
-- src/ is the server. state.stet and rules.stet have the data and its rules, and access.stet says who may do what. The tables are private to that module. They aren't `Private` rows, since every member may read every row.
+- share/ is used by both sides. Start at fitch.stet, fitch_proofs.stet and scoring.stet. sankoff.stet defines a score a second way, for the proofs.
+- src/ is the server. state.stet, rules.stet and history_rules.stet have the data and its rules, and access.stet says who may do what. The tables are private to that module. They aren't `Private` rows, since every member may read every row.
 - site/src/ is the page. It uses Stet's look, data_table and its grid, dialogs, tabs, toasts and icons. It doesn't use tree_view, which draws an outline to fold and not a family tree, or zoomable, since each tree is drawn whole at a size that can be read. Traits and species are picked with a plain select and not a combobox, since there are few.
 
 ## Putting it online
