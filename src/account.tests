@@ -52,3 +52,12 @@ test "people can change their name, but not to a colleague's" with scenarios, te
     expect ann.send(Server.account.my_name()) == "Ann Li"
   })
 }
+
+test "a name that only adds a space to a colleague's is still theirs" with scenarios {
+  play(() => {
+    (ann, bo) = (researcher("ann"), researcher("bo"))
+    _ = ann.send(Server.account.rename(Edit.of("ann", "Ann Li")))
+    expect bo.send(Server.account.rename(Edit.of("bo", "Ann  Li"))) fails e
+      and e.message.contains("already has that name")
+  })
+}
