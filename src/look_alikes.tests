@@ -1,0 +1,95 @@
+// Text that people type is judged by what a reader would see of it. These tests draw characters
+// from Unicode's own lists, and try them wherever such text comes in.
+import calls { Edit }
+import unicode
+import server/scenarios { TestClient }
+import ../share/study { WrittenTree }
+import ./main { play }
+import ./overview { revision, study_seen_by }
+import ./people { researcher }
+import ./trees { east, enter_small_study }
+import ./account
+import ./draft
+import ./outline
+
+// Picks one of a property's ranges, and then a character in it.
+data Pick { range: u8, offset: u16 }
+
+fn Pick.among(self, property: Str) -> Text {
+  ends = unicode.property_ranges(property) else never
+  at = Int(@range) % (ends.size / 2) * 2
+  "{Char.of(u32(ends[at] + Int(@offset) % (ends[at + 1] - ends[at] + 1))) else never}"
+}
+
+fn Pick.space(self) -> Text { @among("Space_Separator") }
+fn Pick.unseen(self) -> Text { @among("Default_Ignorable_Code_Point") }
+
+// Another way to write a name of two words, which reads the same.
+data Disguise { spaces: (Pick, Pick?), unseen: Pick?, is_at_end: Bool }
+
+fn Disguise.of(self, first: Str, second: Str) -> Text {
+  gap = @spaces.0.space() + (@spaces.1?.space() else "")
+  unseen = @unseen?.unseen() else ""
+  if @is_at_end { "{first}{gap}{second}{unseen}" } else { "{first}{unseen}{gap}{second}" }
+}
+
+fn takes(person: TestClient, call: calls.ExportCall<()>) -> Bool {
+  status = person.post_call(call).status()
+  expect status < 500
+  status < 300
+}
+
+// Tries the name for a person, a trait, a species and a tree, and counts how many took it.
+fn uses_of(lead: TestClient, name: Str, mailbox: Str) -> Int {
+  calls_with_name = [
+    Server.people.invite(name, "{mailbox}@example.com", :researcher),
+    Server.outline.add_trait(name),
+    Server.outline.add_species(name, "Yi"),
+  ]
+
+  count = calls_with_name.count(call => takes(lead, call))
+  pairs = study_seen_by(lead).candidates[0].written().pairs
+  count + (if takes(lead, Server.trees.add(WrittenTree { name, pairs })) { 1 } else { 0 })
+}
+
+test "a name that reads like another is taken, and one that reads differently is free" (
+  disguises: [Disguise; 4],
+) with scenarios {
+  set_time_limit(2m)
+  play(() => {
+    (lead, bo) = (enter_small_study(), researcher("bo"))
+    expect uses_of(lead, "Ann Li", "ann") == 4
+    for disguise in disguises {
+      name = disguise.of("Ann", "Li")
+      expect uses_of(lead, name, "amy") == 0
+      expect bo.send(Server.account.rename(Edit.of("bo", name))) fails e and e.kind is :invalid
+
+      // A tree may spell a species either way.
+      tree = study_seen_by(lead).candidates[0]
+      respelled = WrittenTree {
+        name: tree.name,
+        pairs: tree.written().pairs.replace("Ann Li", name),
+      }
+
+      expect lead.send(Server.trees.update(tree.id, Edit.of(tree.written(), respelled)))
+        == tree.written()
+
+      for table in [",Ann Li,{name}\nMei,1,1\nYi,0,0", ",Wings\nAnn Li,1\n{name},0"] {
+        expect lead.send(Server.draft.paste_table(revision(lead), table)) fails e
+          and e.message.ends_with("is in the table twice.")
+      }
+    }
+
+    // An upper and a lower molar differ only in where the digit sits.
+    others: List<Text> = ["AnnLi", "Ann Lì", "M¹ cusp", "M₁ cusp", "李娜"]
+    for i, name in others { expect uses_of(lead, name, "other{i}") == 4 }
+  })
+}
+
+test "nobody spells a colleague's name backward and has it turned round" with scenarios {
+  play(() => {
+    (_, bo) = (researcher("ann"), researcher("bo"))
+    expect bo.send(Server.account.rename(Edit.of("bo", "\u{202e}nna"))) fails e
+      and e.kind is :invalid
+  })
+}
