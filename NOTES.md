@@ -58,7 +58,9 @@ Corrections:
 - A species or a trait that's added later starts with every mark unknown. A new species is paired in
   every tree with a relative that the lead picks. Neither can be renamed once review is open.
 - In a pasted table a blank cell is unknown, and a dash is refused.
-- Names of species, traits and trees are compared without regard to case, single quotes, or
-  underscores for spaces. A tree's branch lengths are ignored.
-- Nobody can take, or be invited under, a name that a colleague has. A lead who's added by the
+- Names are compared without regard to case, the kind or number of spaces, or characters that aren't
+  drawn. Those of species, traits and trees also ignore single quotes, and take an underscore for a
+  space. A tree's branch lengths are ignored.
+- Nobody can take, or be invited under, a name that a colleague has, or one with a mark that reorders
+  its letters. A lead who's added by the
   server's settings is called “Team lead”, with a number if that's taken.

@@ -1,5 +1,6 @@
 // The names that a lead gives to species, traits and trees. A form shows each `where`'s message.
 import unicode
+import ./visible
 
 // These characters have a meaning in a written tree.
 pub const tree_punctuation = ascii_set("(),:;")
@@ -16,17 +17,23 @@ fn is_one_line(name: Str, max_length: Int) -> Bool {
     and name.bytes.all(byte => byte >= ' ')
 }
 
-// Two names are the same if their keys are. Programs that write trees put an underscore for a
-// space, or put the name in quotes.
-pub fn key(name: Str) -> Text { unicode.name_key(name.replace("_", " ").replace("'", "")) }
+// Two people's names are the same if they read the same, in any case.
+pub fn reading(name: Str) -> Text { unicode.name_key(visible.words(name)) }
+
+// Two names in a study are the same if their keys are. Programs that write trees put an underscore
+// for a space, or put the name in quotes.
+pub fn key(name: Str) -> Text { reading(name.replace("_", " ").replace("'", "")) }
 
 // Returns `typed` as it's spelled in `names`, or none if it isn't there.
 pub fn find(names: [Text], typed: Str) -> Text? {
+  // An older study may have two names with one key, and its trees have to tell them apart.
+  if names.has(typed) { return typed }
   wanted = key(typed)
   names.first_where(name => key(name) == wanted)
 }
 
 expect find(["Mei", "Yi qi"], " YI_QI") == "Yi qi"
 expect find(["Mei", "Yi qi"], "Yi") is none
+expect find(["Yi qi", "Yi  qi"], "Yi  qi") == "Yi  qi"
 expect SpeciesName.of("Mei (juvenile)") is none
 expect Title.of("\u{3000}") is none

@@ -10,6 +10,10 @@ pub fn State.name_of(self, _reader: User, person_id: Str) -> UserName {
 
 // Reviews are shown under people's names, so nobody may pass for a colleague.
 pub fn State.check_name_is_free(self, _reader: User, name: Str, person_id: Str) {
+  if visible.is_reordered(name) {
+    fail calls.invalid("That name has a hidden mark that reorders its letters. Type it afresh.")
+  }
+
   if @is_anothers_name(name, person_id) {
     fail calls.invalid("Someone on the team already has that name. Add an initial.")
   }
@@ -28,7 +32,7 @@ pub fn State.name_new_lead(edit self, person_id: Str) {
 
 fn State.is_anothers_name(self, name: Str, person_id: Str) -> Bool {
   for row in @names.all() {
-    if row.key() != person_id and unicode.name_key(row.value()) == unicode.name_key(name) {
+    if row.key() != person_id and reading(row.value()) == reading(name) {
       return true
     }
   }

@@ -5,17 +5,18 @@ part history_rules
 part rules
 
 import calls
-import unicode
 import server/backend { User }
 import server/members
 import server/saved_state
 import server/store
 import ../share/event { Event }
 import ../share/matrix { Cell }
+import ../share/names { reading }
 import ../share/review { Action, Change, Deed, Note }
 import ../share/scoring { Standing }
 import ../share/study { Candidate, Study, WrittenTree }
 import ../share/tree
+import ../share/visible
 import ./correction { Correction, Proposal, Remark }
 import ./roles { Role }
 
