@@ -78,3 +78,11 @@ test "objecting, declining and commenting all need some words" with scenarios {
     }
   })
 }
+
+test "a specimen that can't be seen isn't a citation" with scenarios {
+  play(() => {
+    proposing =
+      Server.reviewing.propose(beak().cell, Seen.of(Mark.unknown), :present, "\u{200e}", "")
+    expect open_small_study().send(proposing) fails e and e.field == "specimen"
+  })
+}
