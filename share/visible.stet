@@ -12,6 +12,8 @@ pub fn words(text: Str) -> Text {
   unicode.words(drawn).join(" ")
 }
 
+pub fn shows_anything(text: Str) -> Bool { text.chars.any(c => not is_gap(c) and not is_unseen(c)) }
+
 // The Braille blank and the two Hangul fillers are drawn as spaces, though Unicode doesn't list
 // them.
 fn is_gap(c: Char) -> Bool { c.is_space() or c is '\u{2800}' | '\u{3164}' | '\u{ffa0}' }

@@ -32,9 +32,7 @@ pub fn State.name_new_lead(edit self, person_id: Str) {
 
 fn State.is_anothers_name(self, name: Str, person_id: Str) -> Bool {
   for row in @names.all() {
-    if row.key() != person_id and reading(row.value()) == reading(name) {
-      return true
-    }
+    if row.key() != person_id and reading(row.value()) == reading(name) { return true }
   }
 
   false

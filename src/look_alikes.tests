@@ -1,12 +1,16 @@
 // Text that people type is judged by what a reader would see of it. These tests draw characters
 // from Unicode's own lists, and try them wherever such text comes in.
-import calls { Edit }
+import calls { Edit, Seen }
 import unicode
 import server/scenarios { TestClient }
+import ../share/matrix { Mark }
+import ../share/sheet
 import ../share/study { WrittenTree }
+import ./accepting { small_team }
 import ./main { play }
 import ./overview { revision, study_seen_by }
 import ./people { researcher }
+import ./reviewing { beak, proposed }
 import ./trees { east, enter_small_study }
 import ./account
 import ./draft
@@ -92,4 +96,36 @@ test "nobody spells a colleague's name backward and has it turned round" with sc
     expect bo.send(Server.account.rename(Edit.of("bo", "\u{202e}nna"))) fails e
       and e.kind is :invalid
   })
+}
+
+test "where words are needed, some have to be seen" (picks: [Pick; 4]) with scenarios {
+  set_time_limit(2m)
+  play(() => {
+    (lead, ann, bo) = small_team()
+    number = proposed(ann, beak())
+    for pick in picks {
+      // Types refuse blank text before it's sent, and they don't count this direction mark as
+      // blank.
+      nothing = "\u{200e}{pick.space()}{pick.unseen()}"
+      expect uses_of(lead, nothing, "amy") == 0
+      expect bo.send(Server.account.rename(Edit.of("bo", nothing))) fails e and e.kind is :invalid
+      for call in [
+        Server.reviewing.comment(number, nothing),
+        Server.reviewing.give_verdict(number, :object, nothing),
+        Server.reviewing.decline(number, nothing),
+      ] {
+        expect lead.send(call) fails e and e.field == "note"
+      }
+
+      (at, seen) = (beak().cell, Seen.of(Mark.unknown))
+      expect bo.send(Server.reviewing.propose(at, seen, :present, nothing, "")) fails e
+        and e.field == "specimen"
+      _ = bo.send(Server.reviewing.propose(at, seen, :present, "{nothing}V1", ""))
+    }
+  })
+}
+
+test "a pasted table's names have to be seen too" (pick: Pick) {
+  nothing = pick.unseen()
+  expect sheet.read(each(",{nothing}\nMei,1\nYi,0", ",Wings\nMei,1\n{nothing},0")) fails _
 }

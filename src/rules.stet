@@ -36,7 +36,6 @@ fn is_own_work(was: Correction?, now: Correction?, user_id: Str) -> Bool {
     )
 }
 
-// The type of a specimen already rules out a blank one.
 fn starts_properly(was: Correction?, now: Correction?, study: Study) -> Bool {
   if was is not none { return true }
   added = now else return true
@@ -46,6 +45,17 @@ fn starts_properly(was: Correction?, now: Correction?, study: Study) -> Bool {
     and study.matrix.has(cell)
     and study.matrix.mark(cell) == from
     and to != from
+}
+
+// A specimen's type lets through some text that draws as nothing.
+fn cites_specimen(was: Correction?, now: Correction?) -> Bool {
+  added = now else return true
+  was is not none or visible.shows_anything(added.proposal.specimen)
+}
+
+fn gives_its_reason(now: Remark?) -> Bool {
+  added = now else return true
+  added.deed is not (:reviewed(:object) | :closed(:declined)) or visible.shows_anything(added.note)
 }
 
 // `corrected` is the cell that this save has accepted a correction to, if any.

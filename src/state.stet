@@ -126,6 +126,11 @@ pub State is saved_state.Stored {
       tx.keeps_rule("a new correction would change one mark of an open table", is_proper)
     proved require kept_proper
 
+    is_cited =
+      corrections.all_changes(before.corrections, (_, was, now) => cites_specimen(was, now))
+    kept_cited = tx.keeps_rule("a new correction cites a specimen", is_cited)
+    proved require kept_cited
+
     is_entitled = corrections.all_changes(
       before.corrections,
       (_, _, now) => is_closed_by_right(now, tx.user_id, role, corrected),
@@ -143,6 +148,10 @@ pub State is saved_state.Stored {
     )
     kept_record = tx.keeps_rule("a remark is its writer's own, and never changes", is_fair_record)
     proved require kept_record
+
+    is_explained = remarks.all_changes(before.remarks, (_, _, now) => gives_its_reason(now))
+    kept_explained = tx.keeps_rule("a remark that objects or declines says why", is_explained)
+    proved require kept_explained
 
     is_recorded = not study.is_open
       or study == before.study

@@ -214,6 +214,20 @@ test "a new correction would change one mark of an open table" {
   }
 }
 
+test "a new correction cites a specimen" {
+  var uncited = anns(beak(), [])
+  uncited.proposal.specimen = "\u{200e}"
+  expect broken_by(open_state(), "ann", db => db.put_correction(1, uncited))
+    == "a new correction cites a specimen"
+}
+
+test "a remark that objects or declines says why" {
+  deed: Deed = each(:reviewed(:object), :closed(:declined))
+  remark = Remark { person_id: "lead", at: Moment.epoch(), deed, note: each("", "\u{200e}") }
+  expect broken_by(open_state(), "lead", db => db.remarks.put((1, "a"), remark))
+    == "a remark that objects or declines says why"
+}
+
 fn close(edit db: State, status: Status) {
   _ = db.corrections.update(1, it => { it.status = status })
 }
