@@ -3,6 +3,7 @@
 import csv
 import ./matrix { Cell, Mark, Matrix, max_species, max_traits }
 import ./names { SpeciesName, Title }
+import ./visible
 
 pub data Unreadable { message: Text }
 
@@ -41,7 +42,7 @@ fn read_traits(headings: [Text]) -> List<Text> {
       message: "Column {i + 2} needs a trait's name, of up to 80 characters.",
     }
 
-    check_is_new(traits, name)
+    check_name(traits, name)
     traits.push(name)
   }
 
@@ -53,7 +54,7 @@ fn add_row(edit matrix: Matrix, row: [Text]) {
     message: "“{row[0].first_bytes(80)}” can't name a species. Use up to 40 characters, with no brackets, commas, colons or semicolons.",
   }
 
-  check_is_new(matrix.species, species)
+  check_name(matrix.species, species)
   codes = row[1..]
   if codes.size != matrix.traits.size {
     fail Unreadable {
@@ -80,7 +81,11 @@ table mark_for(code: Str) -> Mark? {
   else                   => none
 }
 
-fn check_is_new(earlier: [Text], name: Str) {
+fn check_name(earlier: [Text], name: Str) {
+  if not visible.shows_anything(name) {
+    fail Unreadable { message: "A species or a trait has a name that can't be seen." }
+  }
+
   if names.find(earlier, name) is not none {
     fail Unreadable { message: "“{name}” is in the table twice." }
   }

@@ -10,6 +10,7 @@ pub fn State.name_of(self, _reader: User, person_id: Str) -> UserName {
 
 // Reviews are shown under people's names, so nobody may pass for a colleague.
 pub fn State.check_name_is_free(self, _reader: User, name: Str, person_id: Str) {
+  if not visible.shows_anything(name) { fail calls.invalid("Enter a name.") }
   if visible.is_reordered(name) {
     fail calls.invalid("That name has a hidden mark that reorders its letters. Type it afresh.")
   }

@@ -4,6 +4,7 @@ import calls { Seen }
 import server/backend { Tx }
 import ../share/matrix { max_species, max_traits }
 import ../share/names { SpeciesName, Title }
+import ../share/visible
 import ./state { State }
 
 export mutation add_trait(edit db: State, edit tx: Tx, name: Title) {
@@ -45,6 +46,7 @@ export mutation remove_species(edit db: State, edit tx: Tx, name: Text, seen: Se
 }
 
 fn check_has_room(listed: [Text], name: Str, limit: Int) {
+  if not visible.shows_anything(name) { fail calls.invalid("Enter a name.", field: "name") }
   if names.find(listed, name) is some(taken) {
     fail calls.invalid("“{taken}” is already in the table.", field: "name")
   }

@@ -3,6 +3,7 @@ import calls { Seen }
 import server/backend { Tx }
 import ../share/matrix { Cell, Mark }
 import ../share/review { Change, Note, Specimen, Status, Verdict }
+import ../share/visible
 import ./correction { Correction, Proposal }
 import ./state { State }
 
@@ -22,11 +23,14 @@ export mutation propose(
   seen.check_unchanged(from, message: "That mark has just been changed to {from.name}. Look again.")
   if from == to { fail calls.invalid("That's already marked {from.name}.") }
 
+  cited: Specimen = specimen.trim()
+  if not visible.shows_anything(cited) { fail calls.invalid("Cite a specimen.", field: "specimen") }
+
   proposal = Proposal {
     author_id: tx.user_id,
     at: tx.now,
     change: Change { cell, from, to },
-    specimen: specimen.trim(),
+    specimen: cited,
     reasoning,
   }
 
@@ -42,7 +46,7 @@ export mutation give_verdict(
   note: Note,
 ) {
   var reviewed = db.correction_to(tx, number, :review)
-  if verdict is :object and note.is_blank() {
+  if verdict is :object and not visible.shows_anything(note) {
     fail calls.invalid("Say why you object.", field: "note")
   }
 
@@ -53,7 +57,7 @@ export mutation give_verdict(
 
 export mutation comment(edit db: State, edit tx: Tx, number: Int, note: Note) {
   _ = db.correction_to(tx, number, :comment)
-  if note.is_blank() {
+  if not visible.shows_anything(note) {
     fail calls.invalid("Write your comment first.", field: "note")
   }
 
@@ -66,7 +70,7 @@ export mutation withdraw(edit db: State, edit tx: Tx, number: Int) {
 
 export mutation decline(edit db: State, edit tx: Tx, number: Int, note: Note) {
   declined = db.correction_to(tx, number, :decline)
-  if note.is_blank() {
+  if not visible.shows_anything(note) {
     fail calls.invalid("Say why you're declining it.", field: "note")
   }
 

@@ -4,6 +4,7 @@ import server/backend { Tx }
 import ../share/names
 import ../share/newick
 import ../share/study { Candidate, Study, WrittenTree }
+import ../share/visible
 import ./state { State }
 
 const max_trees = 10
@@ -58,6 +59,7 @@ fn position_of(study: Study, id: Str) -> Int {
 }
 
 fn checked(study: Study, id: Str, written: WrittenTree) -> Candidate {
+  if not visible.shows_anything(written.name) { fail calls.invalid("Enter a name.", field: "name") }
   other_names = study.candidates.filter(it => it.id != id).map(it => it.name)
   if names.find(other_names, written.name) is not none {
     fail calls.invalid("Another tree already has that name.", field: "name")
