@@ -50,3 +50,9 @@ test "any table reads back with each mark in its place" (sketch: Sketch, writes_
   expect pasted.species == matrix.species and pasted.traits == matrix.traits
   expect matrix.cells().all(it => pasted.mark(it) == matrix.mark(it))
 }
+
+test "a spreadsheet's cells may have quotes, or a space that isn't ASCII" {
+  (trait_name, gap) = each((`Propatagium ("wing skin")`, ""), ("Wings", "\u{3000}"))
+  matrix = read("Species\t{trait_name}\nMei\t1\nYi\t{gap}")
+  expect matrix.traits == [trait_name] and matrix.mark(cell("Yi", trait_name)) == :unknown
+}
