@@ -51,6 +51,35 @@ test "any table reads back with each mark in its place" (sketch: Sketch, writes_
   expect matrix.cells().all(it => pasted.mark(it) == matrix.mark(it))
 }
 
+// A spreadsheet copies a cell of one line just as it is, whatever punctuation it has.
+table Word | text: Str {
+  plain    | "tail"
+  inches   | `5"`
+  quoted   | `"sickle"`
+  comma    | "long,"
+  list     | "a;b|c"
+  chinese  | "“羽”"
+}
+
+table Padding | text: Str {
+  nothing     | ""
+  space       | " "
+  no_break    | "\u{a0}"
+  wide        | "\u{3000}"
+  zero_width  | "\u{200b}"
+}
+
+test "any cells that are copied from a spreadsheet read as they're shown" (
+  words: [Word; 2],
+  mark: Mark,
+  padding: Padding,
+) {
+  trait_name = "{words[0].text} {words[1].text} claw"
+  code = if mark is :unknown { "" } else { mark.code }
+  matrix = read("Species\t{trait_name}\nMei\t1\nYi\t{padding.text}{code}{padding.text}")
+  expect matrix.traits == [trait_name] and matrix.mark(cell("Yi", trait_name)) == mark
+}
+
 test "a spreadsheet's cells may have quotes, or a space that isn't ASCII" {
   (trait_name, gap) = each((`Propatagium ("wing skin")`, ""), ("Wings", "\u{3000}"))
   matrix = read("Species\t{trait_name}\nMei\t1\nYi\t{gap}")
