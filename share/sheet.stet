@@ -28,7 +28,10 @@ pub fn read(text: Str) -> Matrix {
 
 fn rows_of(text: Str) -> List<List<Text>> {
   separator: csv.Separator = if text.has('\t') { '\t' } else { csv.guess_separator(text) }
-  rows = csv.rows(text, separator) catch e {
+
+  // A spreadsheet copies a cell that has quotes just as it is, and doesn't escape them as CSV does.
+  leniency = csv.Leniency { quotes: if separator == '\t' { :allow_stray } else { :strict } }
+  rows = csv.rows(csv.repair(text, separator, leniency), separator) catch e {
     fail Unreadable { message: "Line {e.line} can't be read: {e.kind.message()}." }
   }
 
@@ -65,7 +68,7 @@ fn add_row(edit matrix: Matrix, row: [Text]) {
   matrix.species.push(species)
   for i, code in codes {
     cell = Cell { species, trait_name: matrix.traits[i] }
-    mark = mark_for(code.trim().lower_ascii()) else fail Unreadable {
+    mark = mark_for(visible.words(code).lower_ascii()) else fail Unreadable {
       message: "{species} has “{code.first_bytes(20)}” for {cell.trait_name}. Use 1, 0 or ?.",
     }
 
