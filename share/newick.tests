@@ -44,3 +44,9 @@ test "whatever is accepted has each species once, and reads back the same" (
   expect tree.species().sorted() == three
   expect read(write(tree), three) == tree
 }
+
+test "a huge tree is refused at its first repeated name, and the rest isn't read" {
+  var huge = "mei"
+  for _ in 0..18 { huge = "({huge},{huge})" }
+  expect refusal("({huge}, Rex)") == "Mei is in the tree more than once."
+}
