@@ -50,3 +50,15 @@ test "a huge tree is refused at its first repeated name, and the rest isn't read
   for _ in 0..18 { huge = "({huge},{huge})" }
   expect refusal("({huge}, Rex)") == "Mei is in the tree more than once."
 }
+
+// So no text has more of its names looked up than the table has species, plus one.
+test "nothing after a repeated name is read" (picks: [u8; 4], leans_left: Bool, rest: Text) {
+  listed = picks.map(it => copy three[Int(it) % three.size])
+  at = [1, 2, 3].first_where(i => listed[..i].has(listed[i])) else never
+  var text = if leans_left { "(".repeat(at) } else { "" }
+  for i, name in listed[..at] {
+    text.add(if not leans_left { "({name}," } else if i == 0 { "{name}," } else { "{name})," })
+  }
+
+  expect refusal("{text}{listed[at]},{rest}") == "{listed[at]} is in the tree more than once."
+}
