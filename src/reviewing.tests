@@ -86,3 +86,13 @@ test "a specimen that can't be seen isn't a citation" with scenarios {
     expect open_small_study().send(proposing) fails e and e.field == "specimen"
   })
 }
+
+test "one account can't bury a discussion in comments" with scenarios {
+  set_time_limit(5m)
+  play(() => {
+    (_, ann) = (open_small_study(), researcher("ann"))
+    commenting = Server.reviewing.comment(proposed(ann, beak()), "Again.")
+    for _ in 0..999 { ann.send(commenting) }
+    expect ann.send(commenting) fails e and e.message.contains("Try again later")
+  })
+}
