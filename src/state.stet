@@ -24,12 +24,32 @@ import ./roles { Role }
 pub type UserName = Text
   where not it.is_blank() and it.char_count() <= 100, "Enter a name of up to 100 characters."
 
-pub data CorrectionIndexes { open: store.Index<Int> }
+pub data CorrectionIndexes { open: store.Index<Int>, posted: store.Index<(Text, Moment)> }
 
 pub CorrectionIndexes is store.Indexes<Int, Correction> {
   fn add_keys(edit self, number: Int, saved: Correction) {
     if saved.status is :open { @open.add(number) }
+    @posted.add((saved.proposal.author_id, saved.proposal.at))
   }
+}
+
+pub data RemarkIndexes { posted: store.Index<(Text, Moment)> }
+
+pub RemarkIndexes is store.Indexes<(Int, Text), Remark> {
+  fn add_keys(edit self, _key: (Int, Text), remark: Remark) {
+    // A correction closes only once, so those remarks can't pile up.
+    if remark.deed is not :closed(_) { @posted.add((remark.person_id, remark.at)) }
+  }
+}
+
+// Corrections, reviews and comments are never deleted, and a screen loads all of its own. So one
+// person can add only this many in 24 hours, which gives a lead time to disable a runaway account.
+const daily_posts = 1_000
+
+fn State.recent_posts(self, tx: saved_state.Tx) -> Int {
+  since = (tx.user_id, tx.now - 24h)
+  @corrections.all_by(it => it.posted).under(tx.user_id).after(since).count()
+    + @remarks.all_by(it => it.posted).under(tx.user_id).after(since).count()
 }
 
 // `standings` are as the event left them.
@@ -41,8 +61,10 @@ pub type State {
   study: Study = Study {},
   pub readonly revision: Int = 0,  // This goes up whenever the study changes.
   corrections: store.Table<Int, Correction, store.InMemory, CorrectionIndexes> = store.Table(),
-  remarks: store.Table<(Int, Text), Remark> = store.Table(),  // by correction, and then in order
-  history: store.Table<Int, HistoryEntry> = store.Table(),    // by revision
+
+  // By correction, and then in order.
+  remarks: store.Table<(Int, Text), Remark, store.InMemory, RemarkIndexes> = store.Table(),
+  history: store.Table<Int, HistoryEntry> = store.Table(),  // by revision
 }
 
 pub State is store.Tables
@@ -152,6 +174,9 @@ pub State is saved_state.Stored {
     is_explained = remarks.all_changes(before.remarks, (_, _, now) => gives_its_reason(now))
     kept_explained = tx.keeps_rule("a remark that objects or declines says why", is_explained)
     proved require kept_explained
+
+    is_sparing = after.recent_posts(tx) <= max(daily_posts, before.recent_posts(tx))
+    tx.guard_rule("nobody posts more than a day's allowance", is_sparing)
 
     is_recorded = not study.is_open
       or study == before.study

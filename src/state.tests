@@ -146,6 +146,17 @@ test "a remark is its writer's own, and never changes" {
   expect broken_by(before, "ann", db => db.remarks.remove((1, "a"))) == rule
 }
 
+test "nobody posts more than a day's allowance" {
+  remark = Remark { person_id: "ann", at: Moment.epoch(), deed: :commented, note: "Again." }
+  var before = with_proposal(beak(), [])
+  for i in 0..each(999, 1_500) { before.remarks.put((1, "{i}"), remark) }
+
+  rule = "nobody posts more than a day's allowance"
+  expect broken_by(before, "ann", db => db.remarks.put((1, "more"), remark)) == rule
+  expect broken_by(before, "ann", db => db.put_correction(2, anns(crest(), []))) == rule
+  expect broken_by(before, "ann", db => close(edit db, :withdrawn)) is none
+}
+
 fn force_acceptance(edit db: State) { accept_by(edit db, "bo") }
 
 // Accepts correction 1 with none of the mutation's checks.
