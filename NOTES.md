@@ -55,6 +55,8 @@ Corrections:
 - An approval still counts after the table changes, and after its reviewer's account is disabled.
 - Objecting and declining each need a reason. A reason, a comment, a specimen or a name has to have
   a character that can be seen.
+- A person can propose, review or comment 1,000 times in any 24 hours. Closing a correction is never
+  limited.
 - A study has up to 50 species, 100 traits and 10 trees.
 - A species or a trait that's added later starts with every mark unknown. A new species is paired in
   every tree with a relative that the lead picks. Neither can be renamed once review is open.

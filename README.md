@@ -29,6 +29,7 @@ The proofs are about calls that return. They take Stet's store on trust, and tha
 ## What's checked on every save, and isn't proved
 - Every tree names each species once, the table lists each name once, and it has marks for no other names. A new release checks those as it starts, too. The proofs about adding a species or a trait, and about the forecast, rest on the last two.
 - Only a lead sets someone else's name.
+- Nobody proposes, reviews or comments more than 1,000 times in 24 hours.
 
 ## What's only tested
 Reading pasted tables and trees, everything that the page draws, accounts and who may see what, telling names apart, and the limits on a study's size.

@@ -99,6 +99,14 @@ pub fn State.correction_to(self, tx: saved_state.Tx, number: Int, action: Action
   saved
 }
 
+pub fn State.check_may_post(self, tx: saved_state.Tx) {
+  if @recent_posts(tx) >= daily_posts {
+    fail calls.forbidden(
+      "You've proposed, reviewed or commented {daily_posts.with_commas()} times in 24 hours, which is the limit. Try again later."
+    )
+  }
+}
+
 fn no_such_correction() -> calls.CallError {
   calls.not_found("There's no correction with that number.")
 }

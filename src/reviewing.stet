@@ -25,6 +25,7 @@ export mutation propose(
 
   cited: Specimen = specimen.trim()
   if not visible.shows_anything(cited) { fail calls.invalid("Cite a specimen.", field: "specimen") }
+  db.check_may_post(tx)
 
   proposal = Proposal {
     author_id: tx.user_id,
@@ -50,6 +51,7 @@ export mutation give_verdict(
     fail calls.invalid("Say why you object.", field: "note")
   }
 
+  db.check_may_post(tx)
   reviewed.verdicts[tx.user_id] = verdict
   db.put_correction(number, reviewed)
   db.add_remark(edit tx, number, :reviewed(verdict), note)
@@ -61,6 +63,7 @@ export mutation comment(edit db: State, edit tx: Tx, number: Int, note: Note) {
     fail calls.invalid("Write your comment first.", field: "note")
   }
 
+  db.check_may_post(tx)
   db.add_remark(edit tx, number, :commented, note)
 }
 

@@ -1,4 +1,4 @@
-import server/scenarios { TestClient }
+import server/scenarios { TestClient, wait }
 import ../share/study { cell }
 import ./main { play }
 import ./people { researcher }
@@ -87,12 +87,26 @@ test "a specimen that can't be seen isn't a citation" with scenarios {
   })
 }
 
-test "one account can't bury a discussion in comments" with scenarios {
+test "a person can post 1,000 times in a day, and then only they have to wait" with scenarios {
   set_time_limit(5m)
   play(() => {
-    (_, ann) = (open_small_study(), researcher("ann"))
-    commenting = Server.reviewing.comment(proposed(ann, beak()), "Again.")
-    for _ in 0..999 { ann.send(commenting) }
+    (lead, ann, bo) = (open_small_study(), researcher("ann"), researcher("bo"))
+    (bos, anns) = (proposed(bo, beak()), proposed(ann, crest()))
+    commenting = Server.reviewing.comment(bos, "Again.")
+    for _ in 0..333 {
+      _ = proposed(ann, claws())
+      approve(ann, bos)
+      ann.send(commenting)
+    }
+
+    wait(23h)
+    expect proposed(ann, claws()) fails e and e.message.contains("Try again later")
+    expect approve(ann, bos) fails e and e.message.contains("Try again later")
     expect ann.send(commenting) fails e and e.message.contains("Try again later")
+    lead.send(commenting)
+    ann.send(Server.reviewing.withdraw(anns))
+
+    wait(61m)
+    ann.send(commenting)
   })
 }
