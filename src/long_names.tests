@@ -39,3 +39,38 @@ test "a long trait leaves room for the marks on a phone" {
     expect mark.x + mark.width < 374.0
   })
 }
+
+// Names are made by repeating these, which have wide or narrow letters, and may have no spaces.
+const syllables: List<Text> = ["Mei long ", "W", "龙"]
+
+fn longest(syllable: Str, length: Int) -> Text {
+  syllable.repeat(length / syllable.char_count()).trim()
+}
+
+fn expect_whole(tab: BrowserTab, names: Str) {
+  expect tab.count(css(names)) > 0
+  expect not tab.overflows_horizontally(css(names)) and not tab.overflows_horizontally(css("html"))
+}
+
+test "the longest names are shown whole, beside their marks and their branches" {
+  set_time_limit(5m)
+  (syllable, width) = (syllables[each(0..3)], each(390, 1_280))
+  play(() => {
+    trait_name = longest(syllable, 80)
+    tab = enter_study(longest(syllable, 39), trait_name).open_tab("/")
+    tab.resize(width, 800)
+    expect_whole(tab, ".trait-grid th, .trait-grid td")
+    cells = tab.bounding_boxes(css(".trait-grid td"))
+    expect cells[1].x + cells[1].width <= F64(width)
+
+    tab.click("Trees")
+    tab.type("Trace a trait", trait_name)
+    expect_whole(tab, ".cladogram li, .cladogram i")
+
+    // The one change is the loss on the branch to the second species, which is in the third row.
+    (loss, rows) =
+      (tab.bounding_box(css(".change circle")), tab.bounding_boxes(css(".cladogram li")))
+    expect (loss.y + loss.height / 2.0 - (rows[2].y + rows[2].height / 2.0)).abs() < 1.0
+    for i, name in tab.bounding_boxes(css(".cladogram i")) { expect name.height <= rows[i].height }
+  })
+}
