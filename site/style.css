@@ -29,6 +29,7 @@ dialog.two-sided { width: 54rem }
 textarea.code { min-height: 6rem; max-height: 40vh; font-family: ui-monospace, monospace; font-size: 0.9em }
 
 .trait-grid th:not(:first-child) { padding-inline: 0.25rem; text-align: center; font-style: italic }
+.trait-grid th, .trait-grid th *, .trait-grid td:first-child { white-space: normal; overflow-wrap: anywhere }
 .trait-grid tr > :first-child { padding-inline-start: 0.5rem }
 .trait-grid td.mark-cell { padding: 0 }
 .mark-cell button { position: relative; display: grid; place-items: center; width: 100%; height: 2.25rem; cursor: pointer }
@@ -69,3 +70,6 @@ textarea.code { min-height: 6rem; max-height: 40vh; font-family: ui-monospace, m
   .standings dt { flex: 1 }
   .standings dd { font-size: 1rem; white-space: nowrap }
 }
+
+/* The traits' names stay in view as the table scrolls, so on a phone they have to leave room for the marks. */
+@media (max-width: 40rem) { .trait-grid th:first-child { width: 9rem } }

@@ -14,7 +14,7 @@ with scenarios, test_tabs
 // The two species' names differ only at their ends.
 fn enter_study(species: Str, trait_name: Str) -> TestClient {
   lead = signed_in("lead")
-  sheet = "\t{trait_name}\n{species}1\t1\n{species}2\t0\nYi\t1\nMei\t?"
+  sheet = "\t{trait_name}\n{species}1\t1\n{species}2\t0\nYi\t1\nMei\t1"
   lead.send(Server.draft.paste_table(revision(lead), sheet))
   pairs = "(({species}1, Yi), ({species}2, Mei))"
   lead.send(Server.trees.add(WrittenTree { name: "North", pairs }))

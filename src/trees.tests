@@ -94,8 +94,9 @@ test "tracing a trait marks each branch where it changes" with scenarios, test_t
     expect tab.texts(css("article p")) == ["1 change for this trait", "2 changes for this trait"]
     expect tab.texts(css(".change")) == ["+", "+", "+"]
 
-    // On North, wings arise between the rows of Mei and Yi, whose middles are at 14 and 42.
-    expect tab.attribute(css(".leading .change circle"), "cy")?.to_float() == 28.0
+    // On North, wings arise between the rows of Mei and Yi, which are the top two of four.
+    expect tab.attribute(css(".leading .change circle"), "cy")?.strip_suffix("%")?.to_float()
+      == 25.0
 
     tab.type("Trace a trait", "Beak")
     expect tab.count(css(".change")) == 0

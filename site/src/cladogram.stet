@@ -6,29 +6,31 @@ import ../../share/tree { Tree }
 import ./marks { MarkIcon }
 import ./tree_layout { Branch, Node }
 
-const row_height = 28
-
 pub view Cladogram(tree: Tree, traced: Column? = none) {
   live species = tree.species()
   live drawing = tree_layout.lay_out(fitch.shortest_story(tree, traced else Column {}))
 
   <div class="cladogram" class.traced={traced is not none}>
-    <svg height="{@species.size * row_height}" role="img" aria-label={newick.write(tree)}>
-      root = @drawing.root
-      <line
-        class.present={root.is_present}
-        x1="0"
-        x2="{across(root, root)}%"
-        y1="{down(root)}"
-        y2="{down(root)}"
-      />
-      for i, branch in @drawing.branches key i { <BranchLines branch={branch} root={root}/> }
-    </svg>
+    <div class="branches">
+      <svg role="img" aria-label={newick.write(tree)}>
+        (root, rows) = (@drawing.root, @species.size)
+        <line
+          class.present={root.is_present}
+          x1="0"
+          x2="{across(root, root)}%"
+          y1="{down(root, rows)}%"
+          y2="{down(root, rows)}%"
+        />
+        for i, branch in @drawing.branches key i {
+          <BranchLines branch={branch} root={root} rows={rows}/>
+        }
+      </svg>
+    </div>
     <ol>
       for name in @species {
-        <li style.height="{row_height}px">
+        <li>
           if traced is some(column) { <MarkIcon mark={column.mark(name)}/> }
-          <i title={name}>{name}</i>
+          <i>{name}</i>
           if traced is some(column) { <span class="sr-only">{column.mark(name).name}</span> }
         </li>
       }
@@ -36,28 +38,28 @@ pub view Cladogram(tree: Tree, traced: Column? = none) {
   </div>
 }
 
-view BranchLines(branch: Branch, root: Node) {
-  (start, end, y) = (across(branch.parent, root), across(branch.child, root), down(branch.child))
-  middle = (start + end) / 2.0
+view BranchLines(branch: Branch, root: Node, rows: Int) {
+  (start, end) = (across(branch.parent, root), across(branch.child, root))
+  (middle, y) = ((start + end) / 2.0, down(branch.child, rows))
 
   <g class.present={branch.parent.is_present}>
-    <line x1="{start}%" x2="{start}%" y1="{down(branch.parent)}" y2="{y}"/>
-    <line x1="{start}%" x2="{middle}%" y1="{y}" y2="{y}"/>
+    <line x1="{start}%" x2="{start}%" y1="{down(branch.parent, rows)}%" y2="{y}%"/>
+    <line x1="{start}%" x2="{middle}%" y1="{y}%" y2="{y}%"/>
   </g>
-  <line class.present={branch.child.is_present} x1="{middle}%" x2="{end}%" y1="{y}" y2="{y}"/>
+  <line class.present={branch.child.is_present} x1="{middle}%" x2="{end}%" y1="{y}%" y2="{y}%"/>
   if branch.is_change() {
     <g class="change">
-      <circle cx="{middle}%" cy="{y}" r="8"/>
-      <text x="{middle}%" y="{y}">
+      <circle cx="{middle}%" cy="{y}%" r="8"/>
+      <text x="{middle}%" y="{y}%">
         if branch.child.is_present { "+" } else { "−" }
       </text>
     </g>
   }
 }
 
-// This is a percentage, so that the branches stretch to fit while the names keep their size.
+// These are percentages, so that the branches stretch to fit while the names keep their size.
 fn across(node: Node, root: Node) -> F64 {
   100.0 - 100.0 * F64(node.level) / (F64(root.level) + 0.4)
 }
 
-fn down(node: Node) -> F64 { (node.row + 0.5) * F64(row_height) }
+fn down(node: Node, rows: Int) -> F64 { 100.0 * (node.row + 0.5) / F64(rows) }

@@ -13,7 +13,7 @@ TraitRow is fields.Fields
 
 // A species' column has its position as its field.
 fn columns_for(matrix: Matrix) -> List<data_table.Column> {
-  widest = matrix.traits.map(name => width_for(name)).max() else 96
+  widest = matrix.traits.map(name => width_for(name, 300)).max() else 96
   var columns: List<data_table.Column> = [
     data_table.column("name", "Trait", width: widest + 24, cell_class: "wrap"),
   ]
@@ -22,7 +22,7 @@ fn columns_for(matrix: Matrix) -> List<data_table.Column> {
       data_table.column(
         "{i}",
         name,
-        width: width_for(name),
+        width: width_for(name, 168),
         cell_class: "mark-cell",
         has_data: false,
       )
@@ -33,7 +33,8 @@ fn columns_for(matrix: Matrix) -> List<data_table.Column> {
 }
 
 // A grid's columns don't fit themselves to their text, so this guesses how many pixels it takes.
-fn width_for(name: Str) -> data_table.Width { (name.size * 6 + 24).clamp(96, 300) }
+// A name that needs more wraps.
+fn width_for(name: Str, most: Int) -> data_table.Width { (name.size * 6 + 24).clamp(96, most) }
 
 fn cell_at(matrix: Matrix, row: TraitRow, position: Int?) -> Cell? {
   Cell { species: try matrix.species.get(try position), trait_name: row.name }
