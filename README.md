@@ -21,7 +21,7 @@ These are proved for every mutation, and also checked on every save:
 - Once review is open, it stays open, keeps at least two trees, loses no species or trait, and has no mark changed except by a correction. Adding a species or a trait then changes no score.
 - Opening review and each later change to the study add an entry to the history. The entry names all that changed, who saved it and when, and has the exact scores that it left. An accepted correction keeps its true effect. An entry has a tree as text, and writing that text is only tested.
 - Only a lead changes a draft, the species, the traits or the trees.
-- Nobody proposes, reviews or comments in another's name, or reviews their own correction.
+- Nobody proposes, reviews or comments in another's name, or reviews their own correction, or reviews without signing in.
 - A proposal, a closed correction, a remark and an entry in the history never change.
 
 The proofs are about calls that return. They take Stet's store on trust, and that sign-in has found the right person and role. A rule on saved data can't see a request or a reply, so it's only tested that a fair call works, saves what was asked for, and is shown rightly.

@@ -30,9 +30,12 @@ fn is_own_work(was: Correction?, now: Correction?, user_id: Str) -> Bool {
   later = now else return true
   is_author = later.proposal.author_id == user_id
   earlier = was else return is_author and later.verdicts.is_empty()
+
+  // A visitor has no id, and could be the author signed out.
+  may_review = user_id != "" and not is_author
   earlier.verdicts.all((id, _) => later.verdicts.has(id))
     and later.verdicts.all(
-      (id, verdict) => earlier.verdicts.get(id) == verdict or (id == user_id and not is_author)
+      (id, verdict) => earlier.verdicts.get(id) == verdict or (id == user_id and may_review)
     )
 }
 

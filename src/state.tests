@@ -135,6 +135,9 @@ test "people propose and review only as themselves, and never both" {
   expect broken_by(before, "ann", db => db.put_correction(1, anns(crest(), ["bo", "ann"]))) == rule
   expect broken_by(before, "cy", db => db.put_correction(each(1, 2), anns(crest(), []))) == rule
   expect broken_by(before, "ann", db => db.put_correction(2, anns(crest(), ["bo"]))) == rule
+
+  // A visitor or a job has no id.
+  expect broken_by(before, "", db => db.put_correction(1, anns(crest(), ["bo", ""]))) == rule
 }
 
 test "a remark is its writer's own, and never changes" {
