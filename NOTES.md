@@ -1,21 +1,35 @@
 # Notes
 
 ## Open questions for the owner
+The first three let a lead round the rule of two reviewers, so please settle them before a release.
+- **Should a change to the candidate trees be reviewed too?** Today it isn't. So a lead can remove a
+  rival tree, have their own correction accepted with one reviewer, and put the tree back. Having to
+  keep two trees doesn't stop that, since one may be a copy of the other. Each step is in the history.
+  The alternatives are to freeze the trees when review opens, or to have two people approve a change.
+- **Is a lead trusted to invite each person once?** We say yes. A lead who invites two addresses of
+  their own can accept any correction alone, and researchers don't see the addresses. The alternative
+  is to have a second person confirm each invitation.
+- **Should a disabled account's approval still count?** Today it does, so that a colleague's leaving
+  undoes nothing. But disabling a false or stolen account doesn't take its approvals back either, and
+  a lead has to decline those corrections. The alternative is to count only current members.
 - **Is making or breaking a tie a change of the lead?** We say yes. The lead is the set of trees with
   the lowest score, and any change to that set needs two reviewers.
 - **How many reviewers does any other correction need?** We say one, who isn't its author.
 - **May the lead edit the table directly?** Only while it's a draft, since a later edit would go round
   the reviewers. Once the lead opens it for review, they propose corrections like everyone else.
-- **Should a change to the candidate trees be reviewed too?** Today it isn't. So a lead could remove a
-  rival tree, have a correction accepted with one reviewer, and put the tree back. Each of those steps
-  is in the history for everyone to see.
 - **Should an objection block a correction?** Today it doesn't, since the brief gives nobody a veto.
   Whoever accepts the correction is warned first.
+- **Is 1,000 corrections, reviews and comments a day enough for one person?** We say yes. The limit
+  only slows a flood, as nothing is deleted and the lists aren't paged. A discussion of some tens of
+  thousands of long comments would no longer load.
+- **May people choose their own names?** Today they may. A name can't read as a colleague's by its
+  spaces or hidden characters, but can by a letter from another alphabet, such as a Cyrillic А. The
+  alternative is that only a lead sets names.
 
 ## Rules that always hold
 Who may see and do what:
 - A **visitor** sees only the sign-in screens. Nobody joins without a lead's invitation, because an
-  author who could make accounts could be their own reviewers. Leads are trusted not to.
+  author who could make accounts could be their own reviewers.
 - A **researcher** sees the table, the trees, every correction and the history. They propose
   corrections, withdraw their own, review and accept other people's, and comment on open ones.
 - A **lead** is a researcher who also enters the table and the trees, declines corrections, and
@@ -52,7 +66,7 @@ Corrections:
   approvals. They're asked again if the leaders or the number of objections have changed meanwhile.
 - An author is stopped once if the mark changes while they write their proposal.
 - A reviewer can change their verdict while the correction is open, and only the latest counts.
-- An approval still counts after the table changes, and after its reviewer's account is disabled.
+- An approval still counts after the table changes.
 - Objecting and declining each need a reason. A reason, a comment, a specimen or a name has to have
   a character that can be seen.
 - A person can propose, review or comment 1,000 times in any 24 hours. Closing a correction is never
@@ -65,5 +79,5 @@ Corrections:
   drawn. Those of species, traits and trees also ignore single quotes, and take an underscore for a
   space. A tree's branch lengths are ignored.
 - Nobody can take, or be invited under, a name that a colleague has, or one with a mark that reorders
-  its letters. A lead who's added by the
-  server's settings is called “Team lead”, with a number if that's taken.
+  its letters. A lead who's added by the server's settings is called “Team lead”, with a number if
+  that's taken.

@@ -14,11 +14,11 @@ Open http://127.0.0.1:8081, and sign in with those details, as the team's lead. 
 - An open correction passes the test for acceptance exactly when its mark is still the one that its author saw and it has enough approvals. With only one approval, no tree gains, loses or comes to share the lead.
 
 These are proved for every mutation, and also checked on every save:
-- No correction is accepted without an approval from someone other than its author, or two if the study that's saved has different leaders from the one before.
+- No correction is accepted without an approval from someone other than its author, or two if the study that's saved has different leaders from the one before. That counts accounts and not people, and the trees that are in the study at that moment. A lead controls both, as NOTES.md explains.
 - Accepting a correction changes its mark from what its author saw to what they proposed. It changes no other mark in the table, and no species, trait or tree. It closes the other open corrections to that mark, and nothing else supersedes one.
 - A new correction has some text as its specimen, and a remark that objects or declines has some as its reason. Telling which characters can be seen is only tested, and so is that each objection and declining gets its remark.
 - A correction starts out open, in an open study, and would change one mark of the table. Its author can't accept or decline it, only its author can withdraw it, and only a lead can decline it.
-- Once review is open, it stays open, keeps at least two trees, loses no species or trait, and has no mark changed except by a correction. Adding a species or a trait then changes no score.
+- Once review is open, it stays open, keeps at least two trees (which may be alike), loses no species or trait, and has no mark changed except by a correction. Adding a species or a trait then changes no score.
 - Opening review and each later change to the study add an entry to the history. The entry names all that changed, who saved it and when, and has the exact scores that it left. An accepted correction keeps its true effect. An entry has a tree as text, and writing that text is only tested.
 - Only a lead changes a draft, the species, the traits or the trees.
 - Nobody proposes, reviews or comments in another's name, or reviews their own correction, or reviews without signing in.
@@ -35,6 +35,7 @@ The proofs are about calls that return. They take Stet's store on trust, and tha
 Reading pasted tables and trees, everything that the page draws, accounts and who may see what, telling names apart, and the limits on a study's size.
 - src/model.tests compares the server with a plain model, on generated reviews and restarts. Other tests have races, stale screens, lost replies and crashes.
 - src/access.tests plays two worlds that differ only in a member's email address, and expects a researcher and a visitor to be sent the same in both. It doesn't compare timing.
+- src/look_alikes.tests tries invisible and look-alike text wherever it can be entered, and src/long_names.tests measures the longest names in the table and the trees.
 - src/largest.tests opens the largest study on the page, and test/largest.sh runs it through the built server.
 
 ## Reading the code
