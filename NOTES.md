@@ -1,30 +1,7 @@
 # Notes
 
 ## Open questions for the owner
-The first three let a lead round the rule of two reviewers, so please settle them before a release.
-- **Should a change to the candidate trees be reviewed too?** Today it isn't. So a lead can remove a
-  rival tree, have their own correction accepted with one reviewer, and put the tree back. Having to
-  keep two trees doesn't stop that, since one may be a copy of the other. Each step is in the history.
-  The alternatives are to freeze the trees when review opens, or to have two people approve a change.
-- **Is a lead trusted to invite each person once?** We say yes. A lead who invites two addresses of
-  their own can accept any correction alone, and researchers don't see the addresses. The alternative
-  is to have a second person confirm each invitation.
-- **Should a disabled account's approval still count?** Today it does, so that a colleague's leaving
-  undoes nothing. But disabling a false or stolen account doesn't take its approvals back either, and
-  a lead has to decline those corrections. The alternative is to count only current members.
-- **Is making or breaking a tie a change of the lead?** We say yes. The lead is the set of trees with
-  the lowest score, and any change to that set needs two reviewers.
-- **How many reviewers does any other correction need?** We say one, who isn't its author.
-- **May the lead edit the table directly?** Only while it's a draft, since a later edit would go round
-  the reviewers. Once the lead opens it for review, they propose corrections like everyone else.
-- **Should an objection block a correction?** Today it doesn't, since the brief gives nobody a veto.
-  Whoever accepts the correction is warned first.
-- **Is 1,000 corrections, reviews and comments a day enough for one person?** We say yes. The limit
-  only slows a flood, as nothing is deleted and the lists aren't paged. A discussion of some tens of
-  thousands of long comments would no longer load.
-- **May people choose their own names?** Today they may. A name can't read as a colleague's by its
-  spaces or hidden characters, but can by a letter from another alphabet, such as a Cyrillic А. The
-  alternative is that only a lead sets names.
+None.
 
 ## Rules that always hold
 Who may see and do what:
@@ -34,11 +11,13 @@ Who may see and do what:
   corrections, withdraw their own, review and accept other people's, and comment on open ones.
 - A **lead** is a researcher who also enters the table and the trees, declines corrections, and
   invites people. Only a lead sees email addresses.
+- A lead is trusted to invite each person once, since reviewers are counted by their accounts.
 
 Scores:
 - A tree's score is exactly the fewest changes that could explain the table on that tree.
 - An unknown trait is never treated as absent. It counts as whichever of present and absent needs
   fewer changes.
+- The lead is the set of trees with the lowest score, so making or breaking a tie changes it.
 - Every tree names each species in the table exactly once, in nested pairs.
 - The table lists each species and each trait once, and has marks for no others.
 - Adding a species or a trait changes no score.
@@ -46,13 +25,14 @@ Scores:
 
 Corrections:
 - Every correction cites a specimen, and changes one mark.
-- No correction is accepted until someone other than its author has approved it.
+- No correction is accepted until someone other than its author has approved it. One approval is
+  enough if it leaves the lead alone.
 - A correction that changes which tree leads isn't accepted until two people other than its author
   have approved it. That's judged on the table and the trees as they stand when it's accepted.
 - Accepting a correction changes just the mark that it names, and only from the mark that its author
   saw.
 - Once review is open it stays open, no species or trait is removed, and no mark changes except by an
-  accepted correction.
+  accepted correction. Even a lead edits marks directly only in a draft.
 - Nobody proposes, reviews or comments in someone else's name, or reviews their own correction.
 - A correction's author can't accept or decline it. Only they can withdraw it, and only a lead can
   decline it.
@@ -65,6 +45,7 @@ Corrections:
 - Accepting is a step of its own, which anyone but the author can take once there are enough
   approvals. They're asked again if the leaders or the number of objections have changed meanwhile.
 - An author is stopped once if the mark changes while they write their proposal.
+- An objection doesn't block a proposal. Whoever accepts it is warned first.
 - A reviewer can change their verdict while the correction is open, and only the latest counts.
 - An approval still counts after the table changes.
 - Objecting and declining each need a reason. A reason, a comment, a specimen or a name has to have
@@ -78,6 +59,6 @@ Corrections:
 - Names are compared without regard to case, the kind or number of spaces, or characters that aren't
   drawn. Those of species, traits and trees also ignore single quotes, and take an underscore for a
   space. A tree's branch lengths are ignored.
-- Nobody can take, or be invited under, a name that a colleague has, or one with a mark that reorders
-  its letters. A lead who's added by the server's settings is called “Team lead”, with a number if
-  that's taken.
+- People choose their own names. Nobody can take, or be invited under, a name that a colleague has,
+  or one with a mark that reorders its letters. A lead who's added by the server's settings is called
+  “Team lead”, with a number if that's taken.

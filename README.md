@@ -1,10 +1,15 @@
 # Fossil Trait Review
 
-A research team shares one table of fossil traits and a few candidate family trees. The app draws the trees and scores them by Fitch's method. Researchers propose corrections that cite a specimen, see what each would do to the scores, and review one another's. A correction that would change which tree leads needs two reviewers. NOTES.md has the rules and the open questions.
+A research team shares one table of fossil traits and a few candidate family trees. The app draws the trees and scores them by Fitch's method. Researchers propose corrections that cite a specimen, see what each would do to the scores, and review one another's. A correction that would change which tree leads needs two reviewers. NOTES.md has the rules.
 
     ADMIN_EMAIL=you@example.com ADMIN_PASSWORD=a-long-password stet run --watch
 
 Open http://127.0.0.1:8081, and sign in with those details, as the team's lead. Paste a table or load the sample, add the trees, and open it for review. Invite your colleagues at People: with no mail settings, each invitation's link is printed. A server holds one study, and opening it is final, so try the sample with a DATA folder that you can throw away. `stet test` runs the tests, which need Node 22.15 or later and Chromium.
+
+## Limits
+- A lead is trusted to invite each person once. Reviewers are counted by their accounts, so a lead who invites two addresses of their own can accept anything alone.
+- People choose their own names. A name can't read as a colleague's by its spaces or hidden characters, but a letter from another alphabet, such as a Cyrillic А, can imitate one.
+- Each person can propose, review or comment 1,000 times in 24 hours. That only slows a flood, since nothing is deleted and the lists aren't paged.
 
 ## What's proved
 - A trait's count on a tree is exact. The gains and losses that Fitch's method finds explain the marks with just that many changes, and nothing explains them with fewer. A tree's score is the sum of those counts, and it leads unless another's is lower.
