@@ -31,6 +31,20 @@ test "a lead enters a table and changes a mark, which a researcher can't" with s
   })
 }
 
+test "a table without headings is refused, and doesn't lose its first species" with scenarios {
+  play(() => {
+    lead = signed_in("lead")
+    for rows in ["Mei,1,0\nYi,0,1\nDilong,1,1", "Mei,1,0,1,?\nYi,0,1,1,1\nDilong,1,1,0,0"] {
+      expect lead.send(Server.draft.paste_table(revision(lead), rows)) fails e
+        and e.message == "The first row must name the traits, but it has only marks or blanks."
+    }
+
+    lead.send(Server.draft.paste_table(revision(lead), "Species,1,2\nMei,1,0\nYi,0,1"))
+    matrix = study_seen_by(lead).matrix
+    expect matrix.species == ["Mei", "Yi"] and matrix.traits == ["1", "2"]
+  })
+}
+
 test "a lead whose screen is behind can't overwrite or open another's work" with scenarios {
   play(() => {
     (lead, (other, _)) = (signed_in("lead"), invited("bo", :lead))
