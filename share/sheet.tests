@@ -85,3 +85,31 @@ test "a spreadsheet's cells may have quotes, or a space that isn't ASCII" {
   matrix = read("Species\t{trait_name}\nMei\t1\nYi\t{gap}")
   expect matrix.traits == [trait_name] and matrix.mark(cell("Yi", trait_name)) == :unknown
 }
+
+table Spelling | text: Str {
+  one          | "1"
+  zero         | "0"
+  query        | "?"
+  blank        | ""
+  present      | "Present"
+  absent       | "absent"
+  unknown      | "UNKNOWN"
+}
+
+// Whatever passes for a species' row further down mustn't pass for the headings at the top.
+test "a species' row is never taken for the headings, and one real name is enough" (
+  cells: [(Spelling, Padding); 4],
+) {
+  (width, separator) = (each(1..5), each(",", "\t", ";"))
+  codes = cells[..width].map(((code, padding)) => "{separator}{padding.text}{code.text}").join("")
+  rows = "Mei{codes}\nYi{codes}"
+  for headless in ["{rows}\nDilong{codes}", rows] {
+    expect refusal(headless).starts_with("The first row must name the traits")
+  }
+
+  var headings: List<Text> = ["1", "0", "?"]
+  headings.truncate(width - 1)
+  headings.insert(width / 2, "Wings")
+  matrix = read("Species{separator}{headings.join(separator)}\n{rows}")
+  expect matrix.species == ["Mei", "Yi"] and matrix.traits == headings
+}
