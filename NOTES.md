@@ -55,7 +55,8 @@ Corrections:
 - A study has up to 50 species, 100 traits and 10 trees.
 - A species or a trait that's added later starts with every mark unknown. A new species is paired in
   every tree with a relative that the lead picks. Neither can be renamed once review is open.
-- In a pasted table a blank cell is unknown, and a dash is refused.
+- In a pasted table a blank cell is unknown, and a dash is refused. Its first row must name the
+  traits, so it's refused if every trait's heading would read as a mark, blanks included.
 - Names are compared without regard to case, the kind or number of spaces, or characters that aren't
   drawn. Those of species, traits and trees also ignore single quotes, and take an underscore for a
   space. A tree's branch lengths are ignored.

@@ -9,6 +9,12 @@ pub data Unreadable { message: Text }
 
 pub fn read(text: Str) -> Matrix {
   rows = rows_of(text)
+  if rows.first() is some(top) and top.size > 1 and top[1..].all(it => read_mark(it) is not none) {
+    fail Unreadable {
+      message: "The first row must name the traits, but it has only marks or blanks.",
+    }
+  }
+
   if rows.size < 3 or rows[0].size < 2 {
     fail Unreadable {
       message: "Enter a row of trait names, and a row for each of two or more species.",
@@ -68,13 +74,15 @@ fn add_row(edit matrix: Matrix, row: [Text]) {
   matrix.species.push(species)
   for i, code in codes {
     cell = Cell { species, trait_name: matrix.traits[i] }
-    mark = mark_for(visible.words(code).lower_ascii()) else fail Unreadable {
+    mark = read_mark(code) else fail Unreadable {
       message: "{species} has “{code.first_bytes(20)}” for {cell.trait_name}. Use 1, 0 or ?.",
     }
 
     matrix.set(cell, mark)
   }
 }
+
+fn read_mark(cell: Str) -> Mark? { mark_for(visible.words(cell).lower_ascii()) }
 
 // A dash is refused, since some people write it for absent and others for not applicable.
 table mark_for(code: Str) -> Mark? {
