@@ -19,6 +19,7 @@ Scores:
   fewer changes.
 - The lead is the set of trees with the lowest score, so making or breaking a tie changes it.
 - Every tree names each species in the table exactly once, in nested pairs.
+- No change gives two trees the same name.
 - The table lists each species and each trait once, and has marks for no others.
 - Adding a species or a trait changes no score.
 - A study that's open has at least two trees.

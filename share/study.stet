@@ -25,6 +25,11 @@ pub data Study {
 // Every member may see the whole study, so the page gets it as it's saved.
 pub Study is Json
 
+// Whether a tree other than the one with this id is already called `name`.
+pub fn Study.is_rivals_name(self, id: Str, name: Str) -> Bool {
+  @candidates.any(it => it.id != id and names.key(it.name) == names.key(name))
+}
+
 pub fn Study.with_mark(self, cell: Cell, mark: Mark) -> Study {
   claim result.matrix.mark(cell) == mark
   claim every other: Cell {

@@ -78,6 +78,9 @@ test "a name that reads like another is taken, and one that reads differently is
       expect lead.send(Server.trees.update(tree.id, Edit.of(tree.written(), respelled)))
         == tree.written()
 
+      renamed = Edit.of(tree.written(), WrittenTree { ..tree.written(), name })
+      expect lead.send(Server.trees.update(tree.id, renamed)) fails e and e.field == "name"
+
       for table in [",Ann Li,{name}\nMei,1,1\nYi,0,0", ",Wings\nAnn Li,1\n{name},0"] {
         expect lead.send(Server.draft.paste_table(revision(lead), table)) fails e
           and e.message.ends_with("is in the table twice.")

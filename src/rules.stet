@@ -19,6 +19,16 @@ fn stays_open(before: Study, after: Study) -> Bool {
     and before.matrix.traits.all(name => after.matrix.traits.has(name))
 }
 
+// An older study may have two names that now read the same, so this tests only a name that's new.
+fn keeps_names_apart(before: Study, after: Study) -> Bool {
+  after.candidates.all(
+    named => before.candidates.any(it => it.id == named.id and it.name == named.name)
+      or after.candidates.all(
+        it => it.id == named.id or names.key(it.name) != names.key(named.name)
+      )
+  )
+}
+
 // `was` is none for a correction that's being added, and `now` for one that's being removed.
 fn stays_fixed(was: Correction?, now: Correction?) -> Bool {
   earlier = was else return true

@@ -51,12 +51,13 @@ pub fn study() -> Study {
     }
   }
 
-  var candidates = List<Candidate>()
+  var sample = Study { matrix }
   for i, row in trees {
-    (name, text) = row
+    (id, (name, text)) = ("sample-{i}", row)
+    if sample.is_rivals_name(id, name) { panic("the sample's trees have different names") }
     tree = newick.read(text, species) catch _ { panic("the sample's trees are well formed") }
-    candidates.push(Candidate { id: "sample-{i}", name, tree })
+    sample.candidates.push(Candidate { id, name, tree })
   }
 
-  Study { matrix, candidates }
+  sample
 }

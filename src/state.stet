@@ -106,6 +106,10 @@ pub State is saved_state.Stored {
     kept_open = tx.keeps_rule("an open table stays open and whole", stays_open(before.study, study))
     proved require kept_open
 
+    is_distinct = keeps_names_apart(before.study, study)
+    kept_distinct = tx.keeps_rule("no change gives two trees the same name", is_distinct)
+    proved require kept_distinct
+
     is_faithful = corrections.all_changes(
       before.corrections,
       (_, _, now) => is_carried_out(now, before.study, study),

@@ -45,6 +45,21 @@ test "an open table stays open and whole" {
   expect broken_by(open_state(), "lead", db => db.study.matrix.traits.truncate(3)) == rule
 }
 
+test "no change gives two trees the same name" {
+  (rule, name) = ("no change gives two trees the same name", each("North", " 'NORTH'\u{200b}"))
+  var renamed = small_study(), added = small_study()
+  renamed.candidates[1].name = name
+  added.candidates.push(Candidate { ..renamed.candidates[1], id: "3" })
+  for twins in [renamed, added] {
+    expect broken_by(draft_state(), "lead", db => db.put_draft(twins)) == rule
+    expect broken_by(State {}, "lead", db => db.put_draft(twins)) == rule
+
+    // A study that already has such a pair can still be worked on.
+    expect broken_by(State { study: twins }, "lead", db => db.put_draft(twins.with_trait("Tail")))
+      is none
+  }
+}
+
 test "every tree names each species once" {
   var changed = small_study()
   changed.candidates[0].tree = :pair(:tip("Mei"), copy changed.candidates[0].tree)

@@ -1,7 +1,7 @@
 // The lead adds, rewrites and removes the candidate trees, both before and after review opens.
 import calls { Edit, Seen }
 import server/backend { Tx }
-import ../share/names
+import ../share/names { Title }
 import ../share/newick
 import ../share/study { Candidate, Study, WrittenTree }
 import ../share/visible
@@ -60,8 +60,8 @@ fn position_of(study: Study, id: Str) -> Int {
 
 fn checked(study: Study, id: Str, written: WrittenTree) -> Candidate {
   if not visible.shows_anything(written.name) { fail calls.invalid("Enter a name.", field: "name") }
-  other_names = study.candidates.filter(it => it.id != id).map(it => it.name)
-  if names.find(other_names, written.name) is not none {
+  name: Title = written.name.trim()
+  if study.is_rivals_name(id, name) {
     fail calls.invalid("Another tree already has that name.", field: "name")
   }
 
@@ -69,5 +69,5 @@ fn checked(study: Study, id: Str, written: WrittenTree) -> Candidate {
     fail calls.invalid(e.message, field: "pairs")
   }
 
-  Candidate { id, name: written.name.trim(), tree }
+  Candidate { id, name, tree }
 }

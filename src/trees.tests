@@ -54,6 +54,23 @@ test "a tree needs a table, every species and a name of its own" with scenarios 
   })
 }
 
+test "a draft's tree can't be renamed to its rival's name, but can respell its own" with scenarios {
+  play(() => {
+    lead = signed_in("lead")
+    lead.send(Server.draft.load_sample())
+    second = study_seen_by(lead).candidates[1]
+    was = second.written()
+    taken = WrittenTree { ..was, name: "anchiornis_as a Troodontid" }
+    expect lead.send(Server.trees.update(second.id, Edit.of(was, taken))) fails e
+      and e.message == "Another tree already has that name."
+      and e.field == "name"
+    expect study_seen_by(lead).candidates[1] == second
+
+    own = WrittenTree { ..was, name: "Anchiornis as an Early Bird" }
+    expect lead.send(Server.trees.update(second.id, Edit.of(was, own))) == own
+  })
+}
+
 test "an open study has from two to ten trees" with scenarios {
   play(() => {
     lead = open_small_study()
