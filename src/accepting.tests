@@ -7,8 +7,9 @@ import ../share/study { WrittenTree, cell }
 import ./corrections { Details }
 import ./main { play }
 import ./overview { study_seen_by }
-import ./people { invited, researcher }
+import ./people { researcher }
 import ./reviewing { approve, beak, claws, crest, proposed }
+import ./sample { Team, foot, sample_team }
 import ./trees { east, open_small_study }
 import ../share/matrix { Cell }
 
@@ -40,6 +41,12 @@ fn scores(reader: TestClient) -> List<Int> {
 
 fn leaders(reader: TestClient) -> List<Text> {
   scoring.leaders(scoring.standings(study_seen_by(reader)))
+}
+
+// As the list counts them, and as the proposal's own page does.
+fn approvals_shown(reader: TestClient, number: Int) -> (Int, Int) {
+  listed = reader.send(Server.corrections.list()).first_where(it => it.number == number) else never
+  (listed.approvals, details(reader, number).summary.approvals)
 }
 
 const needs_two =
@@ -154,14 +161,25 @@ test "a tree that's added or edited after the review can call for a second revie
   })
 }
 
-test "an approval still counts after its reviewer's account is disabled" with scenarios {
+test "an approval counts only while its account is enabled, until the correction closes"
+    with scenarios {
   play(() => {
-    (lead, ann, bo) = small_team()
-    (leaver, leaver_id) = invited("cy")
-    number = approved(ann, crest(), [bo, leaver])
-    lead.send(Server.people.set_disabled(leaver_id, true))
+    Team { lead, ann, bo, cy, cy_id } = sample_team()
+    number = approved(ann, foot(), [bo, cy])
+    from_old_screen = acceptance(bo, number)
+    lead.send(Server.people.set_disabled(cy_id, true))
+    expect bo.send(from_old_screen) fails e and e.message == needs_two
+    expect approvals_shown(bo, number) == (1, 1)
+
+    lead.send(Server.people.set_disabled(cy_id, false))
     accept_as(bo, number)
-    expect details(ann, number).reviews.map(it => it.reviewer) == ["bo", "cy"]
+    expect scores(ann) == [20, 21, 20]
+
+    lead.send(Server.people.set_disabled(cy_id, true))
+    kill()
+    start([])
+    expect details(ann, number).summary.status == :accepted
+    expect approvals_shown(bo, number) == (2, 2)
   })
 }
 

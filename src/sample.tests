@@ -1,0 +1,22 @@
+import server/scenarios { TestClient }
+import ../share/review { Change }
+import ../share/study { cell }
+import ./account { signed_in }
+import ./overview { revision }
+import ./people { invited, researcher }
+import ./draft
+
+pub data Team { lead: TestClient, ann: TestClient, bo: TestClient, cy: TestClient, cy_id: Text }
+
+// Opens the sample for review. Its trees score 20, 22 and 21.
+pub fn sample_team() -> Team {
+  (lead, (cy, cy_id)) = (signed_in("lead"), invited("cy"))
+  lead.send(Server.draft.load_sample())
+  lead.send(Server.draft.open_review(revision(lead)))
+  Team { lead, ann: researcher("ann"), bo: researcher("bo"), cy, cy_id }
+}
+
+// This leaves 20, 21 and 20, so the third tree comes to share the lead.
+pub fn foot() -> Change {
+  Change { cell: cell("Anchiornis", "Long feathers on the foot"), from: :present, to: :absent }
+}
