@@ -108,12 +108,19 @@ fn has_same_outline(before: Study, after: Study) -> Bool {
 }
 
 // This scores the study that's about to be saved, and doesn't ask what the effect should have been.
-fn has_its_reviewers(now: Correction?, before: Study, after: Study) -> Bool {
+fn has_its_reviewers(now: Correction?, before: Study, after: Study, accounts: Members) -> Bool {
   later = now else return true
   if later.status != :accepted { return true }
-  author_id = later.proposal.author_id
-  reviewers = later.verdicts.count((id, verdict) => verdict == :approve and id != author_id)
+  reviewers = enabled_approvers(later, accounts)
   reviewers >= 2 or (reviewers == 1 and which_lead(before) == which_lead(after))
+}
+
+fn enabled_approvers(saved: Correction, accounts: Members) -> Int {
+  saved.verdicts.count(
+    (id, verdict) => verdict == :approve
+      and id != saved.proposal.author_id
+      and accounts.get(id)?.disabled != true
+  )
 }
 
 fn which_lead(study: Study) -> List<Bool> { scoring.standings(study).map(it => it.is_leading) }

@@ -6,7 +6,7 @@ part rules
 
 import calls
 import server/backend { User }
-import server/members
+import server/members { Members }
 import server/saved_state
 import server/store
 import ../share/event { Event }
@@ -119,7 +119,7 @@ pub State is saved_state.Stored {
 
     is_reviewed = corrections.all_changes(
       before.corrections,
-      (_, _, now) => has_its_reviewers(now, before.study, study),
+      (_, _, now) => has_its_reviewers(now, before.study, study, tx.members),
     )
     kept_reviewed =
       tx.keeps_rule("a correction needs a reviewer, or two to change the lead", is_reviewed)

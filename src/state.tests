@@ -12,8 +12,28 @@ fn open_state() -> State { State { study: Study { ..small_study(), is_open: true
 
 // Returns the name of the first rule that this edit breaks, if any.
 fn broken_by(before: State, user_id: Str, make_edit: fn(edit State)) -> Text? {
+  broken_among(no_accounts(), before, user_id, make_edit)
+}
+
+fn no_accounts() -> Members { saved_state.fake_tx("", Moment.epoch()).members }
+
+// Returns accounts of which one is disabled, and that one's id.
+fn one_disabled() -> (Members, Text) {
+  var tx = saved_state.fake_tx("lead", Moment.epoch())
+  member = members.add_account(edit tx, "cy@example.com", members.no_password(), database)
+  members.disable(edit tx, member.id, members.allowed_by_app(), database)
+  (tx.members, member.id)
+}
+
+fn broken_among(
+  accounts: Members,
+  before: State,
+  user_id: Str,
+  make_edit: fn(edit State),
+) -> Text? {
   role: Role = if user_id == "lead" { :lead } else { :researcher }
   var after = copy before, tx = saved_state.fake_tx(user_id, Moment.epoch(), role.rank())
+  tx.members = copy accounts
   make_edit(edit after)
   saved_state.run_rules(before, after, edit tx)
   tx.broken_rule.map(rule => "{rule.text()}")
@@ -194,6 +214,15 @@ test "a correction needs a reviewer, or two to change the lead" {
   expect broken_by(with_proposal(beak(), []), "lead", force_acceptance) == rule
   expect broken_by(with_proposal(crest(), ["bo"]), "lead", force_acceptance) == rule
   expect broken_by(with_proposal(crest(), ["bo", "ann"]), "bo", force_acceptance) == rule
+}
+
+test "a disabled account isn't a reviewer" {
+  (accounts, cy) = one_disabled()
+  for before in [with_proposal(beak(), [cy]), with_proposal(crest(), ["bo", cy])] {
+    expect broken_by(before, "bo", force_acceptance) is none
+    expect broken_among(accounts, before, "bo", force_acceptance)
+      == "a correction needs a reviewer, or two to change the lead"
+  }
 }
 
 test "an accepted correction does just what it proposed" {
