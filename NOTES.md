@@ -30,6 +30,9 @@ Corrections:
   enough if it leaves the lead alone.
 - A correction that changes which tree leads isn't accepted until two people other than its author
   have approved it. That's judged on the table and the trees as they stand when it's accepted.
+- An approval counts only if its account isn't disabled at the moment of acceptance, so enabling the
+  account restores it. An objection always counts, so that a lead can't silence one.
+- A closed proposal keeps the counts that it closed with.
 - Accepting a correction changes just the mark that it names, and only from the mark that its author
   saw.
 - Once review is open it stays open, no species or trait is removed, and no mark changes except by an

@@ -9,12 +9,13 @@ import ./state { State }
 export mutation accept(edit db: State, edit tx: Tx, number: Int, seen: Seen<Stakes>) {
   pending = db.correction_to(tx, number, :accept)
   study = db.study_to_correct(tx)
-  effect = pending.judge(study)
+  effect = pending.judge(study, tx.members)
   seen.check_unchanged(pending.stakes(effect))
 
   change = pending.proposal.change
   db.supersede_rivals(edit tx, change.cell, number)
   db.put_study(tx, study.with_mark(change.cell, change.to), :corrected(number, change))
-  db.put_correction(number, Correction { ..pending, status: :accepted, final_effect: effect })
+  accepted = Correction { ..pending.closed_as(:accepted, tx.members), final_effect: effect }
+  db.put_correction(number, accepted)
   db.add_remark(edit tx, number, :closed(:accepted), "")
 }

@@ -183,6 +183,41 @@ test "an approval counts only while its account is enabled, until the correction
   })
 }
 
+test "however a correction closes, it keeps the count that it closed with" with scenarios {
+  play(() => {
+    Team { lead, ann, bo, cy, cy_id } = sample_team()
+    number = approved(ann, foot(), [lead, bo, cy])
+    lead.send(Server.people.set_disabled(cy_id, true))
+    match each(0..4) {
+      0 => accept_as(bo, number)
+      1 => ann.send(Server.reviewing.withdraw(number))
+      2 => lead.send(Server.reviewing.decline(number, "That's a cast."))
+      else => accept_as(bo, approved(ann, foot(), [lead, bo]))
+    }
+
+    lead.send(Server.people.set_disabled(cy_id, false))
+    expect approvals_shown(bo, number) == (2, 2)
+    expect details(bo, number).reviews.map(it => it.is_discounted) == [false, false, true]
+  })
+}
+
+test "an acceptance that races a disabling counts the approval, or is refused" with scenarios {
+  play(() => {
+    Team { lead, ann, bo, cy, cy_id } = sample_team()
+    number = approved(ann, foot(), [bo, cy])
+    racing = [(bo, acceptance(bo, number)), (lead, Server.people.set_disabled(cy_id, true))]
+    simulate(only: [], () => {
+      replies = tasks.map_index(2, i => racing[i].0.post_call(racing[i].1))
+      if replies[0].status() == 200 {
+        expect approvals_shown(ann, number) == (2, 2) and scores(ann) == [20, 21, 20]
+      } else {
+        expect replies[0].contains(needs_two)
+        expect approvals_shown(ann, number) == (1, 1) and scores(ann) == [20, 22, 21]
+      }
+    })
+  })
+}
+
 test "of two corrections that only change the lead together, one waits, even in a race"
     with scenarios {
   play(() => {

@@ -1,5 +1,6 @@
 // What's saved about a correction and its discussion.
 import calls
+import server/members { Members }
 import ../share/review { Change, Deed, Note, Specimen, Stakes, Status, Verdict }
 import ../share/scoring { Effect }
 import ../share/study { Study }
@@ -21,17 +22,34 @@ pub data Correction {
 
   // What it did to the scores when it was accepted. Until then, that's worked out afresh each time.
   final_effect: Effect? = none,
+
+  // The reviewers whose approvals didn't count when it closed. Until then, their accounts say.
+  final_discounted: List<Text> = [],
 }
 
 // A line in a correction's discussion.
 pub data Remark { person_id: Text, at: Moment, deed: Deed, note: Note }
 
-pub fn Correction.approvals(self) -> Int {
+// Disabling an account takes its approvals back, except from what has already closed.
+pub fn Correction.is_discounted(self, reviewer_id: Str, accounts: Members) -> Bool {
+  if @status != :open { return @final_discounted.has(reviewer_id) }
+  @verdicts.get(reviewer_id) == :approve and accounts.get(reviewer_id)?.disabled == true
+}
+
+pub fn Correction.approvals(self, accounts: Members) -> Int {
   @verdicts.count(
-    (reviewer_id, verdict) => verdict == :approve and reviewer_id != @proposal.author_id
+    (id, verdict) => verdict == :approve
+      and id != @proposal.author_id
+      and not @is_discounted(id, accounts)
   )
 }
 
+pub fn Correction.closed_as(self, status: Status, accounts: Members) -> Correction {
+  final_discounted = @verdicts.keys().filter(id => @is_discounted(id, accounts))
+  Correction { ..self, status, final_discounted }
+}
+
+// A disabled account's objection still counts, so that a lead can't silence one.
 pub fn Correction.objections(self) -> Int { @verdicts.count((_, verdict) => verdict == :object) }
 
 pub fn Correction.effect_on(self, study: Study) -> Effect {
@@ -43,9 +61,13 @@ pub fn Correction.effect_on(self, study: Study) -> Effect {
 }
 
 // Returns what accepting this would do, or fails if it can't be accepted as the study stands.
-pub fn Correction.judge(self, study: Study) -> Effect {
-  spec approvers =
-    @verdicts.count((id, verdict) => id != @proposal.author_id and verdict == :approve)
+pub fn Correction.judge(self, study: Study, accounts: Members) -> Effect {
+  proved require @status == :open
+  spec approvers = @verdicts.count(
+    (id, verdict) => id != @proposal.author_id
+      and verdict == :approve
+      and accounts.get(id)?.disabled != true
+  )
 
   // The rules would all hold if every correction were refused, so this says just when one passes.
   claim succeeds
@@ -65,7 +87,7 @@ pub fn Correction.judge(self, study: Study) -> Effect {
     fail calls.invalid("That mark has changed since this was proposed.")
   }
 
-  if @approvals() >= effect.reviewers_needed() { return effect }
+  if @approvals(accounts) >= effect.reviewers_needed() { return effect }
   if not effect.changes_lead() { fail calls.invalid("A reviewer has to approve this first.") }
   fail calls.invalid(
     "As the table stands now, this changes which tree leads, so two reviewers have to approve it."

@@ -1,9 +1,11 @@
-// Corrections as the page shows them.
+// Corrections as the page shows them. Their counts depend on the accounts, which a query that takes
+// `db` can't read, so these get both from `database`.
 import server/backend { User }
+import server/members { Members }
 import ../share/review { Action, Change, Deed, Stakes, Status, Verdict }
 import ../share/scoring { Effect }
 import ./correction { Correction }
-import ./state { State }
+import ./state { database, State }
 
 pub data Summary {
   key number: Int,
@@ -18,7 +20,7 @@ pub data Summary {
   changed_lead: Bool,  // This is only true once it's accepted.
 }
 
-pub data Review { reviewer: Text, verdict: Verdict }
+pub data Review { reviewer: Text, verdict: Verdict, is_discounted: Bool }
 
 pub data Remark { person: Text, at: Moment, deed: Deed, note: Text }
 
@@ -36,11 +38,15 @@ pub data Details {
 }
 
 // The newest come first.
-export query list(user: User, db: State) -> List<Summary> {
-  db.corrections_for(user).reversed().map(((number, saved)) => summary(db, user, number, saved))
+export query list(user: User) -> List<Summary> {
+  (db, accounts) = (database.state(), database.members())
+  db.corrections_for(user)
+    .reversed()
+    .map(((number, saved)) => summary(db, accounts, user, number, saved))
 }
 
-export query get(user: User, db: State, number: Int) -> Details {
+export query get(user: User, number: Int) -> Details {
+  (db, accounts) = (database.state(), database.members())
   saved = db.correction_for(user, number)
   effect: Effect? = if saved.status is :open {
     saved.effect_on(db.study_for(user))
@@ -49,11 +55,12 @@ export query get(user: User, db: State, number: Int) -> Details {
   }
 
   Details {
-    summary: summary(db, user, number, saved),
+    summary: summary(db, accounts, user, number, saved),
     reasoning: saved.proposal.reasoning,
     reviews: saved.verdicts.map((id, verdict) => Review {
       reviewer: db.name_of(user, id),
       verdict,
+      is_discounted: saved.is_discounted(id, accounts),
     }),
     remarks: db.remarks_for(user, number).map(it => Remark {
       person: db.name_of(user, it.person_id),
@@ -68,7 +75,7 @@ export query get(user: User, db: State, number: Int) -> Details {
   }
 }
 
-fn summary(db: State, user: User, number: Int, saved: Correction) -> Summary {
+fn summary(db: State, accounts: Members, user: User, number: Int, saved: Correction) -> Summary {
   Summary {
     number,
     author: db.name_of(user, saved.proposal.author_id),
@@ -76,7 +83,7 @@ fn summary(db: State, user: User, number: Int, saved: Correction) -> Summary {
     change: saved.proposal.change,
     specimen: saved.proposal.specimen,
     status: saved.status,
-    approvals: saved.approvals(),
+    approvals: saved.approvals(accounts),
     objections: saved.objections(),
     awaits_my_review: state.awaits_review_by(user, saved),
     changed_lead: saved.final_effect is some(effect) and effect.changes_lead(),

@@ -3,6 +3,8 @@ import server/scenarios { becomes_true, wait }
 import ./accepting { accept_as, approved, details, forget_claws, small_team }
 import ./main { play }
 import ./reviewing { beak, claws, crest, proposed }
+import ./sample { Team, foot, sample_team }
+import ./people
 
 with scenarios, test_tabs
 
@@ -67,6 +69,48 @@ test "an objection needs a reason, and whoever accepts is asked about it" {
     tab.click("Accept anyway")
     expect tab.texts(css(".deed"))
       == ["ann proposed this", "Team lead approved", "bo objected", "bo accepted this"]
+  })
+}
+
+test "open screens drop a disabled account's approval, and say why" {
+  set_time_limit(2m)
+  play(() => {
+    Team { lead, ann, bo, cy, cy_id } = sample_team()
+    page = bo.open_tab("/corrections/{approved(ann, foot(), [bo, cy])}")
+    list = ann.open_tab("/corrections")
+    lead.send(Server.people.set_disabled(cy_id, true))
+    for tab in [page, list] {
+      expect becomes_true(15s, () => tab.is_visible("1 of 2 approvals"))
+    }
+
+    expect page.texts(css(".reviews p")) == [
+      "bo approves",
+      "cy's approval doesn't count, since their account is disabled",
+      "It needs 1 more to approve before it can be accepted.",
+    ]
+    expect not page.is_visible("Accept into the table")
+
+    lead.send(Server.people.set_disabled(cy_id, false))
+    expect becomes_true(15s, () => page.is_visible("Accept into the table"))
+    page.click("Accept into the table")
+    lead.send(Server.people.set_disabled(cy_id, true))
+    page.reload()
+    expect page.texts(css(".reviews p")) == ["bo approves", "cy approves"]
+  })
+}
+
+test "disabling an account doesn't silence its objection" {
+  play(() => {
+    Team { lead, ann, bo, cy, cy_id } = sample_team()
+    number = approved(ann, foot(), [lead, bo])
+    cy.send(Server.reviewing.give_verdict(number, :object, "Those are scales."))
+    lead.send(Server.people.set_disabled(cy_id, true))
+    tab = bo.open_tab("/corrections/{number}")
+    expect tab.is_visible("1 objection") and tab.is_visible("cy objects")
+    tab.click("Accept into the table")
+    expect tab.is_visible("Accept this over an objection?")
+    tab.click("Accept anyway")
+    expect tab.is_visible("Accepted") and tab.is_visible("1 objection")
   })
 }
 

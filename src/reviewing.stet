@@ -88,6 +88,6 @@ fn close(
   status: Status,
   note: Note,
 ) {
-  db.put_correction(number, Correction { ..closing, status })
+  db.put_correction(number, closing.closed_as(status, tx.members))
   db.add_remark(edit tx, number, :closed(status), note)
 }

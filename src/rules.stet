@@ -123,6 +123,15 @@ fn enabled_approvers(saved: Correction, accounts: Members) -> Int {
   )
 }
 
+fn has_its_count(now: Correction?, accounts: Members) -> Bool {
+  later = now else return true
+  later.status == :open
+    or later.verdicts.all(
+      (id, verdict) => later.final_discounted.has(id)
+        == (verdict == :approve and accounts.get(id)?.disabled == true)
+    )
+}
+
 fn which_lead(study: Study) -> List<Bool> { scoring.standings(study).map(it => it.is_leading) }
 
 // The change that the history's newest entry names, if this very save accepted its correction.

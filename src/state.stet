@@ -137,6 +137,11 @@ pub State is saved_state.Stored {
     kept_final = tx.keeps_rule("a proposal never changes, nor does a closed correction", is_final)
     proved require kept_final
 
+    is_tallied =
+      corrections.all_changes(before.corrections, (_, _, now) => has_its_count(now, tx.members))
+    kept_tally = tx.keeps_rule("a correction closes with the approvals that counted", is_tallied)
+    proved require kept_tally
+
     is_own = corrections.all_changes(
       before.corrections,
       (_, was, now) => is_own_work(was, now, tx.user_id),
@@ -273,7 +278,7 @@ pub fn State.supersede_rivals(edit self, edit tx: saved_state.Tx, cell: Cell, wi
 
     rival = @corrections.get(number) else panic("the index has just listed it")
     if number == winner or rival.status != :open or rival.proposal.change.cell != cell { continue }
-    @corrections.put(number, Correction { ..rival, status: :superseded })
+    @corrections.put(number, rival.closed_as(:superseded, tx.members))
     remark = Remark {
       person_id: tx.user_id,
       at: tx.now,

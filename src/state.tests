@@ -286,6 +286,24 @@ test "a remark that objects or declines says why" {
     == "a remark that objects or declines says why"
 }
 
+test "a correction closes with the approvals that counted" {
+  (accounts, cy) = one_disabled()
+  choices: List<List<Text>> = [[cy], [], [cy, "bo"]]
+  for discounted in choices {
+    broken = broken_among(accounts, with_proposal(beak(), ["bo", cy]), "ann", db => {
+      close(edit db, :withdrawn)
+      _ = db.corrections.update(1, it => { it.final_discounted = discounted })
+    })
+
+    expect broken
+      == if discounted == [cy] {
+        none
+      } else {
+        some("a correction closes with the approvals that counted")
+      }
+  }
+}
+
 fn close(edit db: State, status: Status) {
   _ = db.corrections.update(1, it => { it.status = status })
 }

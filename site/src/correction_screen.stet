@@ -59,6 +59,13 @@ view Reviews(details: Details, needed: Int) {
     if details.reviews.is_empty() { <p class="muted">"Nobody has reviewed this."</p> }
     for i, review in details.reviews key i {
       match review.verdict {
+        :approve if review.is_discounted => <p class="status">
+          if details.summary.status is :open {
+            "{review.reviewer}'s approval doesn't count, since their account is disabled"
+          } else {
+            "{review.reviewer}'s approval didn't count, since their account was disabled"
+          }
+        </p>
         :approve => <p class="status success">"{review.reviewer} approves"</p>
         :object => <p class="status danger">"{review.reviewer} objects"</p>
       }
