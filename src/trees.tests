@@ -1,10 +1,12 @@
 import test_tabs { css }
 import server/scenarios { TestClient }
+import ./accepting { accept_as, approved }
 import ./account { signed_in }
 import ./draft { small_sheet }
 import ./main { play }
 import ./overview { revision, study_seen_by }
 import ./people { researcher }
+import ./sample { Team, foot, sample_team }
 
 const north = WrittenTree { name: "North", pairs: "((Mei, Yi), (Dilong, Zuolong))" }
 const south = WrittenTree { name: "South", pairs: "((Mei, Dilong), (Yi, Zuolong))" }
@@ -82,6 +84,16 @@ test "an open study has from two to ten trees" with scenarios {
     }
 
     expect lead.send(Server.trees.add(east)) fails e and e.message.contains("up to 10")
+  })
+}
+
+test "a lead can't hide a rival tree while their correction is accepted" with scenarios {
+  play(() => {
+    Team { lead, ann, .. } = sample_team()
+    (number, rival) = (approved(lead, foot(), [ann]), study_seen_by(lead).candidates[2])
+    expect lead.send(Server.trees.remove(rival.id, Seen.of(rival.written()))) fails e
+      and e.kind is :forbidden
+    expect accept_as(ann, number) fails e and e.message.contains("two reviewers")
   })
 }
 
