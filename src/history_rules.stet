@@ -10,7 +10,7 @@ fn is_true_entry(entry: HistoryEntry, before: State, after: State) -> Bool {
     :opened => now.matrix == was.matrix and now.candidates == was.candidates
 
     // Another rule sees that an accepted correction does just what it proposed.
-    :corrected(number, change) => accepted_change(before, after) == change
+    :corrected(number, change) => just_accepted(before, after)?.proposal.change == change
       and after.corrections.get(number)?.final_effect is some(effect)
       and effect.before == scoring.standings(was)
       and effect.after == entry.standings

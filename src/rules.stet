@@ -134,12 +134,17 @@ fn has_its_count(now: Correction?, accounts: Members) -> Bool {
 
 fn which_lead(study: Study) -> List<Bool> { scoring.standings(study).map(it => it.is_leading) }
 
-// The change that the history's newest entry names, if this very save accepted its correction.
-fn accepted_change(before: State, after: State) -> Change? {
+fn leading_ids(study: Study) -> List<Text> {
+  leads = which_lead(study)
+  List.filled_by(leads.size, i => i).filter(i => leads[i]).map(i => study.candidates[i].id)
+}
+
+// The correction that the history's newest entry names, if this very save accepted it.
+fn just_accepted(before: State, after: State) -> Correction? {
   entry = try after.history.get(after.revision)
   :corrected(number, _) = entry.event else return none
   (earlier, later) = (try before.corrections.get(number), try after.corrections.get(number))
-  if earlier.status == :open and later.status == :accepted { later.proposal.change } else { none }
+  if earlier.status == :open and later.status == :accepted { later } else { none }
 }
 
 fn State.is_disputed(self, cell: Cell) -> Bool {

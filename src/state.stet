@@ -125,7 +125,8 @@ pub State is saved_state.Stored {
       tx.keeps_rule("a correction needs a reviewer, or two to change the lead", is_reviewed)
     proved require kept_reviewed
 
-    corrected = accepted_change(before, after).map(change => change.cell)
+    accepted = just_accepted(before, after)
+    corrected = accepted.map(it => it.proposal.change.cell)
     is_marked = before.study.is_open and study.matrix.columns != before.study.matrix.columns
     kept_marks = tx.keeps_rule(
       "an open table's marks change only by a correction",
@@ -219,9 +220,16 @@ pub State is saved_state.Stored {
       or scores_of(study) == scores_of(before.study)
     tx.guard_rule("adding a species or a trait changes no score", keeps_scores)
 
+    // This is the harm that review is there to stop, whichever kind of change would do it.
+    is_seconded = not before.study.is_open
+      or leading_ids(study) == leading_ids(before.study)
+      or (accepted is some(it) and enabled_approvers(it, tx.members) >= 2)
+    tx.guard_rule("the lead never changes without two approvals", is_seconded)
+
     // These proofs start from a study that has passed the invariants.
     if not tx.skips_proof {
       proved require if is_well_formed(before.study) { keeps_scores }
+      proved require if is_well_formed(before.study) { is_seconded }
       proved require if is_well_formed(before.study) { has_enough_trees(study) }
     }
   }
