@@ -1,5 +1,5 @@
 // A quicker way to find a change's effect, for a screen that weighs many changes at once. It counts
-// only the one trait again. The server never decides by this.
+// only the one trait or tree again. The server never decides by this.
 part forecast_proofs
 
 import ./fitch
@@ -7,6 +7,7 @@ import ./matrix { Cell, Column, Mark }
 import ./sankoff
 import ./scoring { Effect, Standing }
 import ./study { Study }
+import ./tree_change { TreeChange }
 
 // `before` has to be the study's standings, and the cell has to be in its table.
 spec fn can_forecast(study: Study, before: [Standing], cell: Cell) -> Bool {
@@ -48,6 +49,16 @@ pub fn effect(study: Study, before: [Standing], cell: Cell, mark: Mark) -> Effec
   }
 
   Effect { before, after }
+}
+
+pub fn tree_effect(study: Study, before: [Standing], change: TreeChange) -> Effect {
+  candidates = change.applied_to(study.candidates)
+  scores = candidates.map(candidate => match study.candidates.find(candidate) {
+    some(at) => before[at].score
+    none => scoring.score(candidate.tree, study.matrix)
+  })
+
+  Effect { before, after: scoring.ranked(candidates, scores) }
 }
 
 // Whether some correction to this one cell would change the lead.

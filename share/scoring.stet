@@ -1,5 +1,5 @@
-// Which tree leads, and what a change to one mark would do to that. The page shows these answers,
-// and the server works them out again when it decides.
+// Which tree leads, and what a change to a mark or a tree would do to that. The page shows these
+// answers, and the server works them out again when it decides.
 part scoring_proofs
 
 import ./fitch
@@ -7,6 +7,7 @@ import ./matrix { Cell, Mark, Matrix }
 import ./sankoff
 import ./study { Candidate, Study }
 import ./tree { Tree }
+import ./tree_change { TreeChange }
 
 // The fewest changes that explain every trait on this tree. Lower is better.
 pub fn score(tree: Tree, matrix: Matrix) -> Int {
@@ -46,7 +47,7 @@ pub fn leaders(among: [Standing]) -> List<Text> {
 }
 
 // The standings on either side of a change.
-pub data Effect { before: List<Standing>, after: List<Standing> } where before.size == after.size
+pub data Effect { before: List<Standing>, after: List<Standing> }
 
 pub fn effect(study: Study, cell: Cell, mark: Mark) -> Effect {
   claim are_standings_of(result.before, study)
@@ -55,10 +56,21 @@ pub fn effect(study: Study, cell: Cell, mark: Mark) -> Effect {
   Effect { before: standings(study), after: standings(study.with_mark(cell, mark)) }
 }
 
+pub fn tree_effect(study: Study, change: TreeChange) -> Effect {
+  claim are_standings_of(result.before, study)
+  claim are_standings_of(result.after, change.made_in(study))
+
+  Effect { before: standings(study), after: standings(change.made_in(study)) }
+}
+
 // Making or breaking a tie for the lead counts too.
 pub fn Effect.changes_lead(self) -> Bool {
-  claim result == (any i in 0..@before.size { @before[i].is_leading != @after[i].is_leading })
+  claim if @before.size == @after.size {
+    result == (any i in 0..@before.size { @before[i].is_leading != @after[i].is_leading })
+  }
 
+  // A tree keeps its position when it's renamed, and its name when another is added or removed.
+  if @before.size != @after.size { return leaders(@before) != leaders(@after) }
   for i, standing in @before {
     if standing.is_leading != @after[i].is_leading { return true }
   }

@@ -6,6 +6,8 @@ import ./newick
 import ./sankoff
 import ./tree { Tree }
 
+pub const max_trees = 10
+
 pub data Candidate { key id: Text, name: Title, tree: Tree }
 
 // A candidate as the lead types it.

@@ -3,11 +3,9 @@ import calls { Edit, Seen }
 import server/backend { Tx }
 import ../share/names { Title }
 import ../share/newick
-import ../share/study { Candidate, Study, WrittenTree }
+import ../share/study { Candidate, Study, WrittenTree, max_trees }
 import ../share/visible
 import ./state { State }
-
-const max_trees = 10
 
 export mutation add(edit db: State, edit tx: Tx, written: WrittenTree) {
   var study = db.study_to_edit(tx)

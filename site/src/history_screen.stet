@@ -58,11 +58,7 @@ view HistoryStep(step: Step, previous: Step?) {
 }
 
 fn has_new_lead(earlier: Step, step: Step) -> Bool {
-  (before, after) = (earlier.standings, step.standings)
-
-  // A tree keeps its position when it's renamed, and its name when another is added or removed.
-  if before.size == after.size { return scoring.Effect { before, after }.changes_lead() }
-  scoring.leaders(before) != scoring.leaders(after)
+  scoring.Effect { before: earlier.standings, after: step.standings }.changes_lead()
 }
 
 fn describe(happened: Event) -> Text {
