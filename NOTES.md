@@ -8,9 +8,10 @@ Who may see and do what:
 - A **visitor** sees only the sign-in screens. Nobody joins without a lead's invitation, because an
   author who could make accounts could be their own reviewers.
 - A **researcher** sees the table, the trees, every correction and the history. They propose
-  corrections, withdraw their own, review and accept other people's, and comment on open ones.
-- A **lead** is a researcher who also enters the table and the trees, declines corrections, and
-  invites people. Only a lead sees email addresses.
+  corrections, withdraw their own, review and accept other people's proposals, and comment on open
+  ones.
+- A **lead** is a researcher who also enters the draft's table and trees, proposes changes to the
+  trees, declines proposals, and invites people. Only a lead sees email addresses.
 - A lead is trusted to invite each person once, since reviewers are counted by their accounts.
 
 Scores:
@@ -23,6 +24,8 @@ Scores:
 - The table lists each species and each trait once, and has marks for no others.
 - Adding a species or a trait changes no score.
 - A study that's open has at least two trees.
+- Once review is open, which trees lead never changes without two approvals from accounts other than
+  the author's, neither disabled at that moment.
 
 Corrections:
 - Every correction cites a specimen, and changes one mark.
@@ -45,11 +48,31 @@ Corrections:
 - Every change to the study since review opened is in the history, with who made it and the scores
   that it left. Neither the history nor a discussion is ever rewritten.
 
+Trees:
+- Once review is open, no tree is added, rewritten, renamed or removed except exactly as an accepted
+  proposal says. A new species joining every tree is the one exception.
+- Only a lead proposes a change to a tree, with a reason in place of a specimen. One that changes
+  nothing is refused.
+- It always needs two approvals from people other than its author, whatever it does to the scores.
+  Otherwise it's numbered, listed, discussed, closed and limited by day as a correction is.
+- Two to ten trees, each with its own name, is checked on proposing and again on accepting. A refusal
+  on accepting says why, and leaves the proposal open.
+- Accepting it supersedes the other open proposals to rewrite, rename or remove that tree. Adding a
+  species needs no review, and supersedes the open proposals whose new tree lacks it.
+
 ## Other rules
 - Accepting is a step of its own, which anyone but the author can take once there are enough
   approvals. They're asked again if the leaders or the number of objections have changed meanwhile.
 - An author is stopped once if the mark changes while they write their proposal.
 - An objection doesn't block a proposal. Whoever accepts it is warned first.
+- If a tree's proposal would break the limits on trees today, its page says why in place of offering
+  to accept it.
+- Swapping the two branches of a pair counts as rewriting a tree, and changing a name's case as
+  renaming it. Changing only a name's spaces or hidden characters changes nothing.
+- A tree that's added goes last, and one that's rewritten keeps its place. A removal takes the tree as
+  it is when it's accepted, with any species that have joined it since.
+- An older study may have two trees whose names read the same. They stay, but rewriting either means
+  giving it a name of its own.
 - A reviewer can change their verdict while the correction is open, and only the latest counts.
 - An approval still counts after the table changes.
 - Objecting and declining each need a reason. A reason, a comment, a specimen or a name has to have

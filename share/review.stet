@@ -8,7 +8,8 @@ pub type Note = Text where it.char_count() <= 2_000, "Keep this to 2,000 charact
 
 pub data Change { cell: Cell, from: Mark, to: Mark }
 
-// A correction is superseded when another for the same mark is accepted.
+// A proposal is superseded when another for the same mark or tree is accepted, or when a species is
+// added that its new tree lacks.
 pub type Status = open | accepted | withdrawn | declined | superseded
 
 pub type Verdict = approve | object

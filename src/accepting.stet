@@ -1,6 +1,7 @@
-// Accepting a correction, which is the only way that a mark changes once review is open.
+// Accepting a proposal, which is how a mark or a tree changes once review is open.
 import calls { Seen }
 import server/backend { Tx }
+import ../share/event { Event }
 import ../share/review { Stakes }
 import ./correction { Correction }
 import ./state { State }
@@ -12,10 +13,15 @@ export mutation accept(edit db: State, edit tx: Tx, number: Int, seen: Seen<Stak
   effect = pending.judge(study, tx.members)
   seen.check_unchanged(pending.stakes(effect))
 
-  change = pending.proposal.change
-  db.supersede_rivals(edit tx, change.cell, number)
-  db.put_study(tx, study.with_mark(change.cell, change.to), :corrected(number, change))
+  subject = pending.proposal.subject
+  event: Event = match subject {
+    :mark(change, _) => :corrected(number, change)
+    :trees(change) => :changed_trees(number, change.as_of(study))
+  }
+
+  db.put_study(tx, subject.made_in(study), event)
   accepted = Correction { ..pending.closed_as(:accepted, tx.members), final_effect: effect }
   db.put_correction(number, accepted)
   db.add_remark(edit tx, number, :closed(:accepted), "")
+  db.supersede(edit tx, event, "See {subject.noun()} {number}.")
 }

@@ -1,4 +1,3 @@
-import calls { Edit }
 import tasks
 import server/scenarios { TestClient, kill, start }
 import ../share/review { Change }
@@ -10,7 +9,7 @@ import ./overview { study_seen_by }
 import ./people { researcher }
 import ./reviewing { approve, beak, claws, crest, proposed }
 import ./sample { Team, foot, sample_team }
-import ./trees { east, open_small_study }
+import ./trees { addition, carry, east, open_small_study, rewriting }
 import ../share/matrix { Cell }
 
 // Opens `small_study`, and returns its lead and the researchers Ann and Bo.
@@ -23,7 +22,7 @@ pub fn details(reader: TestClient, number: Int) -> Details {
 }
 
 // The call that this person's screen would make, as things stand now.
-fn acceptance(person: TestClient, number: Int) -> calls.ExportCall<()> {
+pub fn acceptance(person: TestClient, number: Int) -> calls.ExportCall<()> {
   Server.accepting.accept(number, Seen.of(details(person, number).stakes else never))
 }
 
@@ -35,7 +34,7 @@ pub fn approved(author: TestClient, change: Change, reviewers: [TestClient]) -> 
   number
 }
 
-fn scores(reader: TestClient) -> List<Int> {
+pub fn scores(reader: TestClient) -> List<Int> {
   scoring.standings(study_seen_by(reader)).map(it => it.score)
 }
 
@@ -120,10 +119,8 @@ test "a tree that's added after the review counts too" with scenarios {
     expect details(ann, number).effect?.reviewers_needed() == 1
 
     // This is North with another root, so it ties with North whatever the marks are.
-    lead.send(Server.trees.add(WrittenTree {
-      name: "West",
-      pairs: "(Zuolong, (Dilong, (Mei, Yi)))",
-    }))
+    west = WrittenTree { name: "West", pairs: "(Zuolong, (Dilong, (Mei, Yi)))" }
+    carry(lead.send(addition(west)), [ann, bo])
 
     expect bo.send(from_old_screen) fails e and e.code == "changed_elsewhere"
     accept_as(bo, number)
@@ -143,12 +140,10 @@ test "a tree that's added or edited after the review can call for a second revie
     from_old_screen = acceptance(bo, number)
     expect details(ann, number).effect?.reviewers_needed() == 1
 
-    if each(true, false) {
-      lead.send(Server.trees.add(east))
-    } else {
-      south = study_seen_by(lead).candidates[1]
-      _ = lead.send(Server.trees.update(south.id, Edit.of(south.written(), east)))
-    }
+    carry(lead.send(if each(true, false) { addition(east) } else { rewriting(lead, 1, east) }), [
+      ann,
+      bo,
+    ])
 
     expect details(ann, number).effect?.reviewers_needed() == 2
     expect bo.send(from_old_screen) fails e and e.message == needs_two

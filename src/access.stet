@@ -73,6 +73,24 @@ pub fn State.draft_to_edit(self, tx: saved_state.Tx) -> Study {
   study
 }
 
+pub fn State.trees_to_edit(self, tx: saved_state.Tx) -> Study {
+  study = @study_to_edit(tx)
+  if study.is_open {
+    fail calls.forbidden("The table is open for review, so its trees change only by a proposal.")
+  }
+
+  study
+}
+
+pub fn State.trees_to_propose_for(self, tx: saved_state.Tx) -> Study {
+  study = @study_to_edit(tx)
+  if not study.is_open {
+    fail calls.forbidden("The table is still a draft, so change its trees directly.")
+  }
+
+  study
+}
+
 // ## Corrections
 
 pub fn State.corrections_for(self, _reader: User) -> List<(Int, Correction)> {
@@ -85,6 +103,15 @@ pub fn State.correction_for(self, _reader: User, number: Int) -> Correction {
 
 pub fn State.remarks_for(self, _reader: User, number: Int) -> List<Remark> {
   @remarks.all().under(number).values()
+}
+
+// The change to the trees that was made by accepting this proposal, if any was.
+pub fn State.change_made_by(self, _reader: User, number: Int) -> TreeChange? {
+  for row in @history.all() {
+    if row.value().event is :changed_trees(named, change) and named == number { return change }
+  }
+
+  none
 }
 
 pub fn State.count_to_review(self, user: User) -> Int {
@@ -121,18 +148,16 @@ pub fn awaits_review_by(user: User, saved: Correction) -> Bool {
 }
 
 fn refusal(saved: Correction, user_id: Str, rank: Int, action: Action) -> Text? {
-  if saved.status != :open {
-    return "This correction has already been {saved.status.name}."
-  }
-
-  refusal_while_open(action, saved.proposal.author_id == user_id, is_lead(rank))
+  noun = saved.proposal.subject.noun()
+  if saved.status != :open { return "This {noun} has already been {saved.status.name}." }
+  refusal_while_open(action, saved.proposal.author_id == user_id, is_lead(rank), noun)
 }
 
-table refusal_while_open(action: Action, is_author: Bool, by_lead: Bool) -> Str? {
-  :review   | true  | _     => "You can't review your own correction."
-  :accept   | true  | _     => "You can't accept your own correction."
-  :withdraw | false | _     => "Only its author can withdraw a correction."
-  :decline  | _     | false => "Only the team's lead can decline a correction."
-  :decline  | true  | _     => "This is your own correction, so withdraw it instead."
-  _         | _     | _     => none
+table refusal_while_open(action: Action, is_author: Bool, by_lead: Bool, noun: Str) -> Text? {
+  :review   | true  | _     | _ => "You can't review your own {noun}."
+  :accept   | true  | _     | _ => "You can't accept your own {noun}."
+  :withdraw | false | _     | _ => "Only its author can withdraw a {noun}."
+  :decline  | _     | false | _ => "Only the team's lead can decline a {noun}."
+  :decline  | true  | _     | _ => "This is your own {noun}, so withdraw it instead."
+  _         | _     | _     | _ => none
 }

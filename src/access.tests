@@ -9,10 +9,10 @@ import ./accepting { accept_as, approved }
 import ./account { mailed_code, signed_in }
 import ./draft { small_sheet }
 import ./main { play }
-import ./overview { revision }
+import ./overview { revision, study_seen_by }
 import ./people { invited, researcher }
 import ./reviewing { approve, beak, claws, crest, proposed }
-import ./trees { east, open_small_study }
+import ./trees { addition, carry, east, open_small_study, removal, renaming }
 import ./outline
 import ./reset
 
@@ -26,6 +26,9 @@ test "each route refuses those who may not use it" with scenarios {
     :untested("/_calls/draft/*"),
     :untested("/_calls/outline/remove_species"),
     :untested("/_calls/outline/remove_trait"),
+    :untested("/_calls/trees/add"),
+    :untested("/_calls/trees/update"),
+    :untested("/_calls/trees/remove"),
   ])
 }
 
@@ -38,6 +41,9 @@ test "each of a draft's routes refuses those who may not use it" with scenarios 
     :untested("/_calls/corrections/*"),
     :untested("/_calls/history/*"),
     :untested("/_calls/reviewing/*"),
+    :untested("/_calls/trees/propose_addition"),
+    :untested("/_calls/trees/propose_rewrite"),
+    :untested("/_calls/trees/propose_removal"),
   ])
 }
 
@@ -102,6 +108,8 @@ fn guess_address(outsider: TestClient, seen: Seen<Int>) {
   ] {
     _ = outsider.post_call(call)
   }
+
+  _ = outsider.post_call(addition(WrittenTree { ..east, name: guess }))
 }
 
 // These list what's allowed after `except`, so that a route that's added later is refused too.
@@ -143,6 +151,9 @@ fn set_up_reviews(name: Str) -> Customer {
   lead.send(Server.reviewing.decline(proposed(user, beak()), "Not from that slab."))
   lead.send(Server.reviewing.give_verdict(proposed(user, crest()), :object, "That's a cast."))
   approve(lead, proposed(user, beak()))
+  pairs = study_seen_by(lead).candidates[1].written().pairs
+  carry(lead.send(addition(WrittenTree { name, pairs })), [user, researcher("second-{name}")])
+  _ = (lead.send(renaming(lead, 0, "West")), lead.send(removal(lead, 0)))
   customer
 }
 

@@ -1,17 +1,58 @@
-// What's saved about a correction and its discussion.
+// What's saved about a correction and its discussion. A proposal to change the trees is saved,
+// numbered and reviewed as a correction too.
 import calls
 import server/members { Members }
+import server/store
+import ../share/event { Event }
 import ../share/review { Change, Deed, Note, Specimen, Stakes, Status, Verdict }
 import ../share/scoring { Effect }
 import ../share/study { Study }
+import ../share/tree_change { TreeChange }
 
-pub data Proposal {
-  author_id: Text,
-  at: Moment,
-  change: Change,
-  specimen: Specimen,
-  reasoning: Note,
+pub type Subject = mark(change: Change, specimen: Specimen) | trees(TreeChange)
+
+// What people call a proposal of this kind.
+pub fn Subject.noun(self) -> Text {
+  if self is :mark(_, _) { "correction" } else { "proposal" }
 }
+
+pub fn Subject.made_in(self, study: Study) -> Study {
+  match self {
+    :mark(change, _) => study.with_mark(change.cell, change.to)
+    :trees(change) => change.made_in(study)
+  }
+}
+
+// Whether it was argued against a mark, a tree or a set of species that `event` has replaced.
+pub fn Subject.is_outdated_by(self, event: Event) -> Bool {
+  match (self, event) {
+    (:mark(change, _), :corrected(_, made)) => change.cell == made.cell
+    (:trees(change), :changed_trees(_, made)) => change.target().id == made.target().id
+    (:trees(change), :added_species(name, _)) =>
+      change.after() is some(now) and not now.tree.species().has(name)
+    else => false
+  }
+}
+
+pub data Proposal { author_id: Text, at: Moment, subject: Subject, reasoning: Note }
+
+pub Proposal is store.Row {
+  version = 2
+
+  fn upgrade(take old: ProposalV1) -> Proposal {
+    Proposal {
+      author_id: old.author_id,
+      at: old.at,
+      subject: :mark(old.change, old.specimen),
+      reasoning: old.reasoning,
+    }
+  }
+}
+
+// A proposal as it was saved when only a mark could have one.
+data ProposalV1 { author_id: Text, at: Moment, change: Change, specimen: Specimen, reasoning: Note }
+
+pub ProposalV1 is store.Row
 
 pub data Correction {
   proposal: Proposal,
@@ -53,11 +94,13 @@ pub fn Correction.closed_as(self, status: Status, accounts: Members) -> Correcti
 pub fn Correction.objections(self) -> Int { @verdicts.count((_, verdict) => verdict == :object) }
 
 pub fn Correction.effect_on(self, study: Study) -> Effect {
-  spec change = @proposal.change
   claim scoring.are_standings_of(result.before, study)
-  claim scoring.are_standings_of(result.after, study.with_mark(change.cell, change.to))
+  claim scoring.are_standings_of(result.after, @proposal.subject.made_in(study))
 
-  scoring.effect(study, @proposal.change.cell, @proposal.change.to)
+  match @proposal.subject {
+    :mark(change, _) => scoring.effect(study, change.cell, change.to)
+    :trees(change) => scoring.tree_effect(study, change)
+  }
 }
 
 // Returns what accepting this would do, or fails if it can't be accepted as the study stands.
@@ -70,28 +113,40 @@ pub fn Correction.judge(self, study: Study, accounts: Members) -> Effect {
   )
 
   // The rules would all hold if every correction were refused, so this says just when one passes.
-  claim succeeds
-    == (study.matrix.mark(@proposal.change.cell) == @proposal.change.from
-      and approvers >= (if @effect_on(study).changes_lead() { 2 } else { 1 }))
+  claim succeeds == match @proposal.subject {
+    :mark(change, _) => study.matrix.mark(change.cell) == change.from
+      and approvers >= (if @effect_on(study).changes_lead() { 2 } else { 1 })
+    :trees(change) => change.obstacle(study) is none and approvers >= 2
+  }
+
   claim if succeeds { result == @effect_on(study) }
 
   // On one reviewer's word, no tree gains the lead, loses it, or comes to share it.
   claim if succeeds and approvers < 2 {
-    every i in 0..study.candidates.size {
+    result.after.size == study.candidates.size and every i in 0..study.candidates.size {
       result.before[i].is_leading == result.after[i].is_leading
     }
   }
 
-  effect = @effect_on(study)
-  if study.matrix.mark(@proposal.change.cell) != @proposal.change.from {
-    fail calls.invalid("That mark has changed since this was proposed.")
-  }
+  (effect, approvals) = (@effect_on(study), @approvals(accounts))
+  match @proposal.subject {
+    :mark(change, _) => {
+      if study.matrix.mark(change.cell) != change.from {
+        fail calls.invalid("That mark has changed since this was proposed.")
+      }
 
-  if @approvals(accounts) >= effect.reviewers_needed() { return effect }
-  if not effect.changes_lead() { fail calls.invalid("A reviewer has to approve this first.") }
-  fail calls.invalid(
-    "As the table stands now, this changes which tree leads, so two reviewers have to approve it."
-  )
+      if approvals >= effect.reviewers_needed() { return effect }
+      if not effect.changes_lead() { fail calls.invalid("A reviewer has to approve this first.") }
+      fail calls.invalid(
+        "As the table stands now, this changes which tree leads, so two reviewers have to approve it."
+      )
+    }
+    :trees(change) => {
+      if change.obstacle(study) is some(reason) { fail calls.invalid(reason) }
+      if approvals >= tree_change.reviewers_needed { return effect }
+      fail calls.invalid("Two reviewers have to approve any change to the trees.")
+    }
+  }
 }
 
 pub fn Correction.stakes(self, effect: Effect) -> Stakes {

@@ -2,17 +2,31 @@
 // `db` can't read, so these get both from `database`.
 import server/backend { User }
 import server/members { Members }
+import ../share/forecast
 import ../share/review { Action, Change, Deed, Stakes, Status, Verdict }
-import ../share/scoring { Effect }
+import ../share/scoring { Effect, Standing }
+import ../share/study { Study }
+import ../share/tree_change { TreeChange }
 import ./correction { Correction }
 import ./state { database, State }
+
+pub type Topic = mark(change: Change, specimen: Text) | tree(TreeTopic)
+
+// A list may be long, so it has this in place of the trees themselves.
+pub data TreeTopic {
+  name: Text,
+  description: Text,
+
+  // These are as the study stands today, and only while the proposal is open.
+  changes_lead: Bool = false,
+  obstacle: Text? = none,
+}
 
 pub data Summary {
   key number: Int,
   author: Text,
   proposed_at: Moment,
-  change: Change,
-  specimen: Text,
+  topic: Topic,
   status: Status,
   approvals: Int,
   objections: Int,
@@ -35,14 +49,16 @@ pub data Details {
   // What it would do today if it's open, or what it did if it was accepted.
   effect: Effect?,
   stakes: Stakes?,
+  tree_change: TreeChange?,
 }
 
 // The newest come first.
 export query list(user: User) -> List<Summary> {
   (db, accounts) = (database.state(), database.members())
-  db.corrections_for(user)
-    .reversed()
-    .map(((number, saved)) => summary(db, accounts, user, number, saved))
+  all = db.corrections_for(user)
+  has_open_tree = all.any(((_, it)) => it.status is :open and it.proposal.subject is :trees(_))
+  standings = if has_open_tree { scoring.standings(db.study_for(user)) } else { [] }
+  all.reversed().map(((number, saved)) => summary(db, accounts, standings, user, number, saved))
 }
 
 export query get(user: User, number: Int) -> Details {
@@ -55,7 +71,7 @@ export query get(user: User, number: Int) -> Details {
   }
 
   Details {
-    summary: summary(db, accounts, user, number, saved),
+    summary: summary(db, accounts, effect?.before else [], user, number, saved),
     reasoning: saved.proposal.reasoning,
     reviews: saved.verdicts.map((id, verdict) => Review {
       reviewer: db.name_of(user, id),
@@ -72,20 +88,51 @@ export query get(user: User, number: Int) -> Details {
     allowed: Action.all.filter(action => state.may(user, action, saved)),
     stakes: effect.map(it => saved.stakes(it)),
     effect,
+    tree_change: match (saved.proposal.subject, saved.status) {
+      (:mark(_, _), _) => none
+      (:trees(change), :open) => change.as_of(db.study_for(user))
+      (:trees(_), :accepted) => db.change_made_by(user, number)
+      (:trees(change), _) => change
+    },
   }
 }
 
-fn summary(db: State, accounts: Members, user: User, number: Int, saved: Correction) -> Summary {
+// `standings` have to be today's if it's an open proposal about a tree, and are otherwise unused.
+fn summary(
+  db: State,
+  accounts: Members,
+  standings: [Standing],
+  user: User,
+  number: Int,
+  saved: Correction,
+) -> Summary {
   Summary {
     number,
     author: db.name_of(user, saved.proposal.author_id),
     proposed_at: saved.proposal.at,
-    change: saved.proposal.change,
-    specimen: saved.proposal.specimen,
+    topic: match saved.proposal.subject {
+      :mark(change, specimen) => :mark(change, specimen)
+      :trees(change) => :tree(tree_topic(change, saved.status, db.study_for(user), standings))
+    },
     status: saved.status,
     approvals: saved.approvals(accounts),
     objections: saved.objections(),
     awaits_my_review: state.awaits_review_by(user, saved),
     changed_lead: saved.final_effect is some(effect) and effect.changes_lead(),
+  }
+}
+
+fn tree_topic(
+  change: TreeChange,
+  status: Status,
+  study: Study,
+  standings: [Standing],
+) -> TreeTopic {
+  topic = TreeTopic { name: change.target().name, description: change.describe() }
+  if status != :open { return topic }
+  TreeTopic {
+    ..topic,
+    changes_lead: forecast.tree_effect(study, standings, change).changes_lead(),
+    obstacle: change.obstacle(study),
   }
 }

@@ -163,7 +163,7 @@ test "a researcher sees a correction's effect before proposing it" {
     tab.type("What it shows (optional)", "The nasals are flat.")
     tab.click("Propose")
     expect tab.address() == "/corrections/1" and tab.is_visible("The nasals are flat.")
-    expect details(ann, 1).summary.change == Change { ..crest(), to: :absent }
+    expect details(ann, 1).summary.topic == :mark(Change { ..crest(), to: :absent }, "IVPP V14243")
 
     tab.click("Table")
     expect tab.count(css("td .flag")) == 1
@@ -185,7 +185,7 @@ test "an author is stopped once if the mark changes while they type" {
     expect tab.has_text(css("dialog form"), "this has changed since you opened it")
     expect ann.send(Server.corrections.list()).size == 1
     tab.click("Propose")
-    expect details(ann, 2).summary.change == Change { ..beak(), from: :absent }
+    expect details(ann, 2).summary.topic == :mark(Change { ..beak(), from: :absent }, "IVPP V15912")
   })
 }
 

@@ -1,23 +1,28 @@
-import calls { Seen }
 import test_tabs { css }
 import server/scenarios
 import ./accepting { accept_as, approved, small_team }
 import ./main { play }
 import ./overview { study_seen_by }
 import ./reviewing { beak, claws, crest }
-import ./trees { east }
+import ./trees { addition, carry, east, removal }
 
 test "the history has who changed what, and the scores after it" with scenarios {
   play(() => {
     (lead, ann, bo) = small_team()
-    lead.send(Server.trees.add(east))
+    carry(lead.send(addition(east)), [ann, bo])
+    added = study_seen_by(lead).candidates[2]
     accept_as(bo, approved(ann, beak(), [lead]))
-    lead.send(Server.trees.remove(study_seen_by(lead).candidates[2].id, Seen.of(east)))
+    carry(lead.send(removal(lead, 2)), [ann, bo])
 
     steps = ann.send(Server.history.list())
-    expect steps.map(it => it.event)
-      == [:opened, :added_tree(east), :corrected(1, beak()), :removed_tree(east)]
-    expect steps.map(it => it.person) == ["Team lead", "Team lead", "bo", "Team lead"]
+    expect steps.map(it => it.event) == [
+      :opened,
+      :changed_trees(1, :add(added)),
+      :corrected(2, beak()),
+      :changed_trees(3, :remove(added)),
+    ]
+    expect added.written() == east
+    expect steps.map(it => it.person) == ["Team lead", "ann", "bo", "ann"]
     expect steps.map(step => step.standings.map(it => "{it.score}").join(" "))
       == ["3 4", "3 4 4", "4 5 5", "4 5"]
   })

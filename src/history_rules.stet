@@ -10,19 +10,17 @@ fn is_true_entry(entry: HistoryEntry, before: State, after: State) -> Bool {
     :opened => now.matrix == was.matrix and now.candidates == was.candidates
 
     // Another rule sees that an accepted correction does just what it proposed.
-    :corrected(number, change) => just_accepted(before, after)?.proposal.change == change
-      and after.corrections.get(number)?.final_effect is some(effect)
-      and effect.before == scoring.standings(was)
-      and effect.after == entry.standings
+    :corrected(_, change) => just_accepted(before, after) is some(accepted)
+      and accepted.proposal.subject is :mark(proposed, _)
+      and proposed == change
+      and has_its_effect(accepted, was, entry)
 
-    :added_tree(written) =>
-      now.matrix == was.matrix and has_one_more(now.candidates, was.candidates, written)
+    :changed_trees(_, change) => just_accepted(before, after) is some(accepted)
+      and accepted.proposal.subject is :trees(_)
+      and differ_by(was.candidates, now.candidates, change)
+      and has_its_effect(accepted, was, entry)
 
-    :removed_tree(written) =>
-      now.matrix == was.matrix and has_one_more(was.candidates, now.candidates, written)
-
-    :edited_tree(written_before, written_after) => now.matrix == was.matrix
-      and has_one_edit(was.candidates, now.candidates, written_before, written_after)
+    :added_tree(_) | :edited_tree(_, _) | :removed_tree(_) => false
 
     :added_species(name, sister) => now.matrix.species == was.matrix.species + [name]
       and now.matrix.traits == was.matrix.traits
@@ -37,22 +35,10 @@ fn is_true_entry(entry: HistoryEntry, before: State, after: State) -> Bool {
   }
 }
 
-fn has_one_more(longer: [Candidate], shorter: [Candidate], extra: WrittenTree) -> Bool {
-  longer.size == shorter.size + 1 and any at in 0..longer.size {
-    longer[at].written() == extra
-      and longer[..at] == shorter[..at]
-      and longer[at + 1..] == shorter[at..]
-  }
-}
-
-fn has_one_edit(was: [Candidate], now: [Candidate], from: WrittenTree, to: WrittenTree) -> Bool {
-  now.size == was.size and any at in 0..was.size {
-    now[at] != was[at]
-      and was[at].written() == from
-      and now[at].written() == to
-      and now[..at] == was[..at]
-      and now[at + 1..] == was[at + 1..]
-  }
+fn has_its_effect(accepted: Correction, was: Study, entry: HistoryEntry) -> Bool {
+  accepted.final_effect is some(effect)
+    and effect.before == scoring.standings(was)
+    and effect.after == entry.standings
 }
 
 fn all_gain_sister(was: [Candidate], now: [Candidate], sister: Str, added: Str) -> Bool {

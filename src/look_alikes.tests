@@ -11,7 +11,7 @@ import ./main { play }
 import ./overview { revision, study_seen_by }
 import ./people { researcher }
 import ./reviewing { beak, proposed }
-import ./trees { east, enter_small_study }
+import ./trees { addition, east, enter_small_study, renaming }
 import ./account
 import ./draft
 import ./outline
@@ -37,7 +37,7 @@ fn Disguise.of(self, first: Str, second: Str) -> Text {
   if @is_at_end { "{first}{gap}{second}{unseen}" } else { "{first}{unseen}{gap}{second}" }
 }
 
-fn takes(person: TestClient, call: calls.ExportCall<()>) -> Bool {
+fn takes<T: Owned>(person: TestClient, call: calls.ExportCall<T>) -> Bool {
   status = person.post_call(call).status()
   expect status < 500
   status < 300
@@ -52,8 +52,15 @@ fn uses_of(lead: TestClient, name: Str, mailbox: Str) -> Int {
   ]
 
   count = calls_with_name.count(call => takes(lead, call))
-  pairs = study_seen_by(lead).candidates[0].written().pairs
-  count + (if takes(lead, Server.trees.add(WrittenTree { name, pairs })) { 1 } else { 0 })
+  study = study_seen_by(lead)
+  tree = WrittenTree { name, pairs: study.candidates[0].written().pairs }
+  is_taken = if study.is_open {
+    takes(lead, addition(tree))
+  } else {
+    takes(lead, Server.trees.add(tree))
+  }
+
+  count + (if is_taken { 1 } else { 0 })
 }
 
 test "a name that reads like another is taken, and one that reads differently is free" (
@@ -119,6 +126,11 @@ test "where words are needed, some have to be seen" (picks: [Pick; 4]) with scen
       ] {
         expect lead.send(call) fails e and e.field == "note"
       }
+
+      expect lead.send(Server.trees.propose_addition(east, nothing)) fails e and e.field == "reason"
+      expect lead.send(renaming(lead, 0, nothing)) fails e and e.field == "name"
+      expect lead.send(renaming(lead, 0, "North{nothing}")) fails e
+        and e.message.contains("change nothing")
 
       (at, seen) = (beak().cell, Seen.of(Mark.unknown))
       expect bo.send(Server.reviewing.propose(at, seen, :present, nothing, "")) fails e

@@ -125,19 +125,14 @@ fn Run.act(edit self, person: Person, age: Int, act: Act) {
   @expect_call(person, call, is_allowed)
 }
 
-fn Run.add_or_remove(edit self, shape: Shape) {
+fn Run.add_or_remove(self, shape: Shape) {
   written = WrittenTree { name: shape.title, pairs: shape.pairs }
   if @model.shapes.find(shape) is some(at) {
     id = study_seen_by(@team[0]).candidates[at].id
-    @expect_call(:lead, Server.trees.remove(id, Seen.of(written)), @model.shapes.size > 2)
-    if @model.shapes.size <= 2 { return }
-    _ = @model.shapes.remove(at)
+    @expect_call(:lead, Server.trees.remove(id, Seen.of(written)), false)
   } else {
-    @expect_call(:lead, Server.trees.add(written), true)
-    @model.shapes.push(shape)
+    @expect_call(:lead, Server.trees.add(written), false)
   }
-
-  @model.add_to_history()
 }
 
 fn Run.expect_agreement(self) {

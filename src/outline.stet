@@ -2,6 +2,7 @@
 // score, and can be added while review is open. Removing one could, so that's only for a draft.
 import calls { Seen }
 import server/backend { Tx }
+import ../share/event { Event }
 import ../share/matrix { max_species, max_traits }
 import ../share/names { SpeciesName, Title }
 import ../share/visible
@@ -18,7 +19,9 @@ export mutation add_species(edit db: State, edit tx: Tx, name: SpeciesName, sist
   (study, added) = (db.study_to_edit(tx), name.trim())
   check_has_room(study.matrix.species, added, max_species)
   check_is_listed(study.matrix.species, sister)
-  db.put_study(tx, study.with_species(added, sister), :added_species(added, sister))
+  event = Event.added_species(added, sister)
+  db.put_study(tx, study.with_species(added, sister), event)
+  db.supersede(edit tx, event, "Its tree lacks {added}, which has been added to the table.")
 }
 
 export mutation remove_trait(edit db: State, edit tx: Tx, name: Text, seen: Seen<Int>) {

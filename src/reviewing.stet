@@ -30,8 +30,7 @@ export mutation propose(
   proposal = Proposal {
     author_id: tx.user_id,
     at: tx.now,
-    change: Change { cell, from, to },
-    specimen: cited,
+    subject: :mark(Change { cell, from, to }, cited),
     reasoning,
   }
 

@@ -3,13 +3,13 @@
 // change out, such as `with_mark` and `effect`, since a slip in one would then be in its rule too.
 part of state
 
-// Whether the change is anything other than to the marks of an open table.
+// Whether the change is anything other than to the marks or the trees of an open study.
 fn is_leads_work(before: Study, after: Study) -> Bool {
   before.matrix.species != after.matrix.species
     or before.matrix.traits != after.matrix.traits
-    or before.candidates != after.candidates
     or before.is_open != after.is_open
     or (not before.is_open and before.matrix.columns != after.matrix.columns)
+    or (not before.is_open and before.candidates != after.candidates)
 }
 
 fn stays_open(before: Study, after: Study) -> Bool {
@@ -17,6 +17,16 @@ fn stays_open(before: Study, after: Study) -> Bool {
   after.is_open
     and before.matrix.species.all(name => after.matrix.species.has(name))
     and before.matrix.traits.all(name => after.matrix.traits.has(name))
+}
+
+// Whether an open study's trees are as they were, unless one new species has joined them all.
+fn keeps_its_trees(before: Study, after: Study) -> Bool {
+  if not before.is_open or after.candidates == before.candidates { return true }
+  added = after.matrix.species.last() else return false
+  after.matrix.species == before.matrix.species + [added]
+    and before.matrix.species.any(
+      sister => all_gain_sister(before.candidates, after.candidates, sister, added)
+    )
 }
 
 // An older study may have two names that now read the same, so this tests only a name that's new.
@@ -52,18 +62,22 @@ fn is_own_work(was: Correction?, now: Correction?, user_id: Str) -> Bool {
 fn starts_properly(was: Correction?, now: Correction?, study: Study) -> Bool {
   if was is not none { return true }
   added = now else return true
-  Change { cell, from, to } = added.proposal.change
-  added.status == :open
-    and study.is_open
-    and study.matrix.has(cell)
-    and study.matrix.mark(cell) == from
-    and to != from
+  added.status == :open and study.is_open and match added.proposal.subject {
+    :mark(Change { cell, from, to }, _) =>
+      study.matrix.has(cell) and study.matrix.mark(cell) == from and to != from
+    :trees(:add(_)) => true
+    :trees(:rewrite(from, to)) => study.candidates.has(from) and to.id == from.id and to != from
+    :trees(:remove(removed)) => study.candidates.has(removed)
+  }
 }
 
 // A specimen's type lets through some text that draws as nothing.
-fn cites_specimen(was: Correction?, now: Correction?) -> Bool {
+fn gives_its_grounds(was: Correction?, now: Correction?) -> Bool {
   added = now else return true
-  was is not none or visible.shows_anything(added.proposal.specimen)
+  was is not none or match added.proposal.subject {
+    :mark(_, specimen) => visible.shows_anything(specimen)
+    :trees(_) => visible.shows_anything(added.proposal.reasoning)
+  }
 }
 
 fn gives_its_reason(now: Remark?) -> Bool {
@@ -71,8 +85,15 @@ fn gives_its_reason(now: Remark?) -> Bool {
   added.deed is not (:reviewed(:object) | :closed(:declined)) or visible.shows_anything(added.note)
 }
 
-// `corrected` is the cell that this save has accepted a correction to, if any.
-fn is_closed_by_right(now: Correction?, user_id: Str, role: Role, corrected: Cell?) -> Bool {
+// `made` is what this save has accepted, if anything.
+fn is_closed_by_right(
+  now: Correction?,
+  user_id: Str,
+  role: Role,
+  made: Subject?,
+  before: Study,
+  after: Study,
+) -> Bool {
   later = now else return true
   is_author = later.proposal.author_id == user_id
   match later.status {
@@ -80,20 +101,62 @@ fn is_closed_by_right(now: Correction?, user_id: Str, role: Role, corrected: Cel
     :accepted => user_id != "" and not is_author
     :withdrawn => is_author
     :declined => role == :lead and not is_author
-    :superseded => corrected == later.proposal.change.cell
+    :superseded => is_overtaken(later.proposal.subject, made, before, after)
   }
+}
+
+fn is_overtaken(subject: Subject, made: Subject?, before: Study, after: Study) -> Bool {
+  match subject {
+    :mark(change, _) => made is some(:mark(winner, _)) and winner.cell == change.cell
+    :trees(change) => (made is some(:trees(winner)) and winner.target().id == change.target().id)
+      or (change.after() is some(now) and lacks_new_species(now, before, after))
+  }
+}
+
+fn lacks_new_species(candidate: Candidate, before: Study, after: Study) -> Bool {
+  after.matrix.species.any(
+    name => not before.matrix.species.has(name) and not candidate.tree.species().has(name)
+  )
 }
 
 // A closed correction never changes, so a changed one that's accepted has only just been.
 fn is_carried_out(now: Correction?, before: Study, after: Study) -> Bool {
   later = now else return true
   if later.status != :accepted { return true }
-  Change { cell, from, to } = later.proposal.change
+  after.is_open == before.is_open and match later.proposal.subject {
+    :mark(change, _) => has_one_new_mark(before, after, change)
+
+    // A species may have joined the tree since its removal was proposed.
+    :trees(:remove(named)) => after.matrix == before.matrix
+      and before.candidates.any(
+        it => it.id == named.id and differ_by(before.candidates, after.candidates, :remove(it))
+      )
+    :trees(change) =>
+      after.matrix == before.matrix and differ_by(before.candidates, after.candidates, change)
+  }
+}
+
+fn differ_by(was: [Candidate], now: [Candidate], change: TreeChange) -> Bool {
+  match change {
+    :add(added) => now == was + [added]
+    :rewrite(from, to) => now.size == was.size and any at in 0..was.size {
+      was[at] == from
+        and now[at] == to
+        and now[..at] == was[..at]
+        and now[at + 1..] == was[at + 1..]
+    }
+    :remove(removed) => now.size == was.size - 1 and any at in 0..was.size {
+      was[at] == removed and now[..at] == was[..at] and now[at..] == was[at + 1..]
+    }
+  }
+}
+
+fn has_one_new_mark(before: Study, after: Study, change: Change) -> Bool {
+  Change { cell, from, to } = change
   before.matrix.mark(cell) == from
     and after.matrix.mark(cell) == to
     and has_same_outline(before, after)
     and after.candidates == before.candidates
-    and after.is_open == before.is_open
     and before.matrix.traits.all(trait_name => {
       (was, is_now) = (before.matrix.column(trait_name), after.matrix.column(trait_name))
       before.matrix.species.all(
@@ -112,6 +175,7 @@ fn has_its_reviewers(now: Correction?, before: Study, after: Study, accounts: Me
   later = now else return true
   if later.status != :accepted { return true }
   reviewers = enabled_approvers(later, accounts)
+  if later.proposal.subject is :trees(_) { return reviewers >= 2 }
   reviewers >= 2 or (reviewers == 1 and which_lead(before) == which_lead(after))
 }
 
@@ -134,6 +198,13 @@ fn has_its_count(now: Correction?, accounts: Members) -> Bool {
 
 fn which_lead(study: Study) -> List<Bool> { scoring.standings(study).map(it => it.is_leading) }
 
+// This is the harm that review is there to stop, whichever kind of change would do it.
+fn keeps_its_lead(before: Study, after: Study, accepted: Correction?, accounts: Members) -> Bool {
+  not before.is_open
+    or (accepted is some(it) and enabled_approvers(it, accounts) >= 2)
+    or leading_ids(after) == leading_ids(before)
+}
+
 fn leading_ids(study: Study) -> List<Text> {
   leads = which_lead(study)
   List.filled_by(leads.size, i => i).filter(i => leads[i]).map(i => study.candidates[i].id)
@@ -142,17 +213,27 @@ fn leading_ids(study: Study) -> List<Text> {
 // The correction that the history's newest entry names, if this very save accepted it.
 fn just_accepted(before: State, after: State) -> Correction? {
   entry = try after.history.get(after.revision)
-  :corrected(number, _) = entry.event else return none
+  number = match entry.event {
+    :corrected(named, _) | :changed_trees(named, _) => named
+    else => return none
+  }
+
   (earlier, later) = (try before.corrections.get(number), try after.corrections.get(number))
   if earlier.status == :open and later.status == :accepted { later } else { none }
 }
 
-fn State.is_disputed(self, cell: Cell) -> Bool {
+// Whether a proposal is still open that this save has overtaken.
+fn State.has_overtaken(self, made: Subject?, before: Study) -> Bool {
   claim result == any number: Int {
-    @corrections.row(number) is some(it) and it.status == :open and it.proposal.change.cell == cell
+    @corrections.row(number) is some(it)
+      and it.status == :open
+      and is_overtaken(it.proposal.subject, made, before, @study)
   }
 
-  @corrections.all_by(it => it.open).values().any(it => it.proposal.change.cell == cell)
+  @corrections
+    .all_by(it => it.open)
+    .values()
+    .any(it => is_overtaken(it.proposal.subject, made, before, @study))
 }
 
 fn scores_of(study: Study) -> List<Int> { scoring.standings(study).map(it => it.score) }

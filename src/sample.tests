@@ -1,6 +1,6 @@
 import server/scenarios { TestClient }
 import ../share/review { Change }
-import ../share/study { cell }
+import ../share/study { WrittenTree, cell }
 import ./account { signed_in }
 import ./overview { revision }
 import ./people { invited, researcher }
@@ -14,6 +14,12 @@ pub fn sample_team() -> Team {
   lead.send(Server.draft.load_sample())
   lead.send(Server.draft.open_review(revision(lead)))
   Team { lead, ann: researcher("ann"), bo: researcher("bo"), cy, cy_id }
+}
+
+// This scores 21.
+pub const mei_first = WrittenTree {
+  name: "Mei first",
+  pairs: "(Sinosauropteryx, (Beipiaosaurus, ((Caudipteryx, Epidexipteryx), (Mei, ((Microraptor, Anchiornis), (Jeholornis, Confuciusornis))))))",
 }
 
 // This leaves 20, 21 and 20, so the third tree comes to share the lead.

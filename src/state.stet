@@ -10,14 +10,14 @@ import server/members { Members }
 import server/saved_state
 import server/store
 import ../share/event { Event }
-import ../share/matrix { Cell }
 import ../share/names { reading }
 import ../share/review { Action, Change, Deed, Note }
 import ../share/scoring { Standing }
-import ../share/study { Candidate, Study, WrittenTree }
+import ../share/study { Candidate, Study }
 import ../share/tree
+import ../share/tree_change { TreeChange }
 import ../share/visible
-import ./correction { Correction, Proposal, Remark }
+import ./correction { Correction, Proposal, Remark, Subject }
 import ./roles { Role }
 
 // A form shows the message that follows each `where`.
@@ -121,18 +121,26 @@ pub State is saved_state.Stored {
       before.corrections,
       (_, _, now) => has_its_reviewers(now, before.study, study, tx.members),
     )
-    kept_reviewed =
-      tx.keeps_rule("a correction needs a reviewer, or two to change the lead", is_reviewed)
+    kept_reviewed = tx.keeps_rule(
+      "a correction needs a reviewer, or two to change the lead or a tree",
+      is_reviewed,
+    )
     proved require kept_reviewed
 
     accepted = just_accepted(before, after)
-    corrected = accepted.map(it => it.proposal.change.cell)
+    made = accepted.map(it => it.proposal.subject)
     is_marked = before.study.is_open and study.matrix.columns != before.study.matrix.columns
     kept_marks = tx.keeps_rule(
       "an open table's marks change only by a correction",
-      not is_marked or corrected is not none,
+      not is_marked or made is some(:mark(_, _)),
     )
     proved require kept_marks
+
+    kept_trees = tx.keeps_rule(
+      "an open study's trees change only by a proposal or a new species",
+      keeps_its_trees(before.study, study) or made is some(:trees(_)),
+    )
+    proved require kept_trees
 
     is_final = corrections.all_changes(before.corrections, (_, was, now) => stays_fixed(was, now))
     kept_final = tx.keeps_rule("a proposal never changes, nor does a closed correction", is_final)
@@ -155,23 +163,34 @@ pub State is saved_state.Stored {
       (_, was, now) => starts_properly(was, now, before.study),
     )
     kept_proper =
-      tx.keeps_rule("a new correction would change one mark of an open table", is_proper)
+      tx.keeps_rule("a new proposal would change one mark or tree of an open study", is_proper)
     proved require kept_proper
 
+    is_leads = corrections.all_changes(
+      before.corrections,
+      (_, was, now) => was is not none
+        or now?.proposal.subject is not some(:trees(_))
+        or role == :lead,
+    )
+    kept_leads = tx.keeps_rule("only a lead proposes a change to the trees", is_leads)
+    proved require kept_leads
+
     is_cited =
-      corrections.all_changes(before.corrections, (_, was, now) => cites_specimen(was, now))
-    kept_cited = tx.keeps_rule("a new correction cites a specimen", is_cited)
+      corrections.all_changes(before.corrections, (_, was, now) => gives_its_grounds(was, now))
+    kept_cited = tx.keeps_rule("a new proposal has a specimen or a reason", is_cited)
     proved require kept_cited
 
     is_entitled = corrections.all_changes(
       before.corrections,
-      (_, _, now) => is_closed_by_right(now, tx.user_id, role, corrected),
+      (_, _, now) => is_closed_by_right(now, tx.user_id, role, made, before.study, study),
     )
     kept_entitled = tx.keeps_rule("a correction is closed only by someone who may", is_entitled)
     proved require kept_entitled
 
-    has_no_rival = corrected.map(cell => after.is_disputed(cell)) != true
-    kept_no_rival = tx.keeps_rule("accepting a correction closes its rivals", has_no_rival)
+    can_overtake = made is not none or study.matrix.species != before.study.matrix.species
+    has_no_rival =
+      not before.study.is_open or not can_overtake or not after.has_overtaken(made, before.study)
+    kept_no_rival = tx.keeps_rule("a change closes the proposals that it overtakes", has_no_rival)
     proved require kept_no_rival
 
     is_fair_record = remarks.all_changes(
@@ -220,10 +239,7 @@ pub State is saved_state.Stored {
       or scores_of(study) == scores_of(before.study)
     tx.guard_rule("adding a species or a trait changes no score", keeps_scores)
 
-    // This is the harm that review is there to stop, whichever kind of change would do it.
-    is_seconded = not before.study.is_open
-      or leading_ids(study) == leading_ids(before.study)
-      or (accepted is some(it) and enabled_approvers(it, tx.members) >= 2)
+    is_seconded = keeps_its_lead(before.study, study, accepted, tx.members)
     tx.guard_rule("the lead never changes without two approvals", is_seconded)
 
     // These proofs start from a study that has passed the invariants.
@@ -274,26 +290,19 @@ pub fn State.add_remark(edit self, edit tx: saved_state.Tx, number: Int, deed: D
   @remarks.insert((number, tx.new_id()), remark)
 }
 
-// The other open corrections to this cell were argued against a mark that's no longer there.
-pub fn State.supersede_rivals(edit self, edit tx: saved_state.Tx, cell: Cell, winner: Int) {
+// Closes the open proposals that `event` has outdated. `note` tells their readers why.
+pub fn State.supersede(edit self, edit tx: saved_state.Tx, event: Event, note: Note) {
   numbers = @corrections.all_by(it => it.open).keys()
   for done, number in numbers {
     invariant every other: Int {
-      if @corrections.row(other) is some(left) and left.status == :open and other != winner {
-        left.proposal.change.cell != cell or numbers[done..].has(other)
+      if @corrections.row(other) is some(left) and left.status == :open {
+        not left.proposal.subject.is_outdated_by(event) or numbers[done..].has(other)
       }
     }
 
     rival = @corrections.get(number) else panic("the index has just listed it")
-    if number == winner or rival.status != :open or rival.proposal.change.cell != cell { continue }
+    if rival.status != :open or not rival.proposal.subject.is_outdated_by(event) { continue }
     @corrections.put(number, rival.closed_as(:superseded, tx.members))
-    remark = Remark {
-      person_id: tx.user_id,
-      at: tx.now,
-      deed: :closed(:superseded),
-      note: "See correction {winner}.",
-    }
-
-    @remarks.insert((number, tx.new_id()), remark)
+    @add_remark(edit tx, number, :closed(:superseded), note)
   }
 }

@@ -3,7 +3,7 @@
 import ../share/matrix { Mark }
 import ../share/review { Status }
 import ../share/newick
-import ../share/study { cell, small_study }
+import ../share/study { WrittenTree, cell, small_study }
 import ./reviewing { beak, crest }
 import ./trees { east }
 
@@ -89,8 +89,8 @@ test "every tree names each species once" {
 
 test "an open study has at least two trees" {
   var study = open_state().study
-  removed = study.candidates.remove(1).written()
-  expect broken_by(open_state(), "lead", db => record(edit db, study, :removed_tree(removed)))
+  removal = TreeChange.remove(study.candidates.remove(1))
+  expect broken_by(with_leads(open_state().study, removal, ["bo", "cy"]), "bo", force_acceptance)
     == "an open study has at least two trees"
 
   study.is_open = false
@@ -136,8 +136,7 @@ fn anns(change: Change, approvers: [Text]) -> Correction {
   proposal = Proposal {
     author_id: "ann",
     at: Moment.epoch(),
-    change,
-    specimen: "V1",
+    subject: :mark(change, "V1"),
     reasoning: "",
   }
 
@@ -200,15 +199,19 @@ fn force_acceptance(edit db: State) { accept_by(edit db, "bo") }
 // Accepts correction 1 with none of the mutation's checks.
 fn accept_by(edit db: State, user_id: Str) {
   pending = db.corrections.get(1) else never
-  change = pending.proposal.change
-  corrected = db.study.with_mark(change.cell, change.to)
+  subject = pending.proposal.subject
+  event: Event = match subject {
+    :mark(change, _) => :corrected(1, change)
+    :trees(change) => :changed_trees(1, change.as_of(db.study))
+  }
+
   final_effect = pending.effect_on(db.study)
-  db.put_study(saved_state.fake_tx(user_id, Moment.epoch()), corrected, :corrected(1, change))
+  db.put_study(saved_state.fake_tx(user_id, Moment.epoch()), subject.made_in(db.study), event)
   db.put_correction(1, Correction { ..pending, status: :accepted, final_effect })
 }
 
-test "a correction needs a reviewer, or two to change the lead" {
-  rule = "a correction needs a reviewer, or two to change the lead"
+test "a correction needs a reviewer, or two to change the lead or a tree" {
+  rule = "a correction needs a reviewer, or two to change the lead or a tree"
   expect broken_by(with_proposal(beak(), ["bo"]), "bo", force_acceptance) is none
   expect broken_by(with_proposal(crest(), ["bo", "cy"]), "bo", force_acceptance) is none
   expect broken_by(with_proposal(beak(), []), "lead", force_acceptance) == rule
@@ -221,7 +224,7 @@ test "a disabled account isn't a reviewer" {
   for before in [with_proposal(beak(), [cy]), with_proposal(crest(), ["bo", cy])] {
     expect broken_by(before, "bo", force_acceptance) is none
     expect broken_among(accounts, before, "bo", force_acceptance)
-      == "a correction needs a reviewer, or two to change the lead"
+      == "a correction needs a reviewer, or two to change the lead or a tree"
   }
 }
 
@@ -258,8 +261,8 @@ test "an open table's marks change only by a correction" {
     == "an open table's marks change only by a correction"
 }
 
-test "a new correction would change one mark of an open table" {
-  rule = "a new correction would change one mark of an open table"
+test "a new proposal would change one mark or tree of an open study" {
+  rule = "a new proposal would change one mark or tree of an open study"
   expect broken_by(open_state(), "ann", db => db.put_correction(1, anns(beak(), []))) is none
   expect broken_by(draft_state(), "ann", db => db.put_correction(1, anns(beak(), []))) == rule
   for added in [
@@ -272,11 +275,15 @@ test "a new correction would change one mark of an open table" {
   }
 }
 
-test "a new correction cites a specimen" {
+test "a new proposal has a specimen or a reason" {
   var uncited = anns(beak(), [])
-  uncited.proposal.specimen = "\u{200e}"
-  expect broken_by(open_state(), "ann", db => db.put_correction(1, uncited))
-    == "a new correction cites a specimen"
+  uncited.proposal.subject = :mark(beak(), "\u{200e}")
+  rule = "a new proposal has a specimen or a reason"
+  expect broken_by(open_state(), "ann", db => db.put_correction(1, uncited)) == rule
+
+  var unexplained = leads(tree_changes()[0], [])
+  unexplained.proposal.reasoning = "\u{200e}"
+  expect broken_by(three_tree_state(), "lead", db => db.put_correction(1, unexplained)) == rule
 }
 
 test "a remark that objects or declines says why" {
@@ -346,7 +353,7 @@ fn broken_by_leaving(other: Change, status: Status) -> Text? {
 test "accepting a correction closes its rivals, and no others" {
   rival = Change { ..beak(), to: :absent }
   expect broken_by_leaving(rival, :superseded) is none
-  expect broken_by_leaving(rival, :open) == "accepting a correction closes its rivals"
+  expect broken_by_leaving(rival, :open) == "a change closes the proposals that it overtakes"
   expect broken_by_leaving(crest(), :open) is none
   expect broken_by_leaving(crest(), :superseded) == "a correction is closed only by someone who may"
 }
@@ -355,9 +362,177 @@ test "the history is complete, and never rewritten" {
   rule = "the history is complete, and never rewritten"
   var before = open_state()
   before.put_study(saved_state.fake_tx("lead", Moment.epoch()), open_state().study, :opened)
-  expect broken_by(before, "lead", db => db.study.candidates.truncate(1)) == rule
+  expect broken_by(before, "lead", db => db.study.matrix.traits.push("Tail")) == rule
   expect broken_by(before, "lead", db => db.history.remove(1)) == rule
   expect broken_by(draft_state(), "lead", db => db.put_draft(open_state().study)) == rule
+}
+
+// ## Proposals about the trees
+
+fn three_trees() -> Study {
+  var study = open_state().study
+  shape = newick.read(east.pairs, study.matrix.species) catch _ { never }
+  study.candidates.push(Candidate { id: "3", name: east.name, tree: shape })
+  study
+}
+
+fn three_tree_state() -> State { State { study: three_trees() } }
+
+// These are changes to `three_trees`. Only the last two are about the same tree.
+fn tree_changes() -> List<TreeChange> {
+  [north, south, third] = three_trees().candidates[..] else never
+  [
+    :add(Candidate { ..south, id: "4", name: "West" }),
+    :rewrite(south, Candidate { ..south, name: "Southern" }),
+    :remove(third),
+    :rewrite(north, Candidate { ..north, tree: third.tree }),
+    :remove(north),
+  ]
+}
+
+fn leads(change: TreeChange, approvers: [Text]) -> Correction {
+  proposal = Proposal {
+    author_id: "lead",
+    at: Moment.epoch(),
+    subject: :trees(change),
+    reasoning: "Why.",
+  }
+
+  Correction { proposal, verdicts: Map.of(approvers, id => (id, :approve)) }
+}
+
+// The lead has proposed `change` as number 1.
+fn with_leads(study: Study, change: TreeChange, approvers: [Text]) -> State {
+  var db = State { study }
+  db.put_correction(1, leads(change, approvers))
+  db
+}
+
+test "only a lead proposes a change to the trees" {
+  var proposed = leads(tree_changes()[each(0..5)], [])
+  expect broken_by(three_tree_state(), "lead", db => db.put_correction(1, proposed)) is none
+  proposed.proposal.author_id = "ann"
+  expect broken_by(three_tree_state(), "ann", db => db.put_correction(1, proposed))
+    == "only a lead proposes a change to the trees"
+}
+
+test "a new proposal about a tree names one that's there, and would change it" {
+  north = three_trees().candidates[0]
+  west = Candidate { ..north, id: "4", name: "West" }
+  changes: List<TreeChange> = [
+    :rewrite(north, north),
+    :rewrite(north, west),
+    :rewrite(Candidate { ..north, name: "Old" }, north),
+    :remove(west),
+  ]
+  for change in changes {
+    expect broken_by(three_tree_state(), "lead", db => db.put_correction(1, leads(change, [])))
+      == "a new proposal would change one mark or tree of an open study"
+  }
+}
+
+test "an open study's trees change only by a proposal or a new species" {
+  changed = tree_changes()[each(0..5)].made_in(three_trees())
+  for saved in [changed, changed.with_species("Rex", "Yi")] {
+    expect broken_by(
+      three_tree_state(),
+      "lead",
+      db => record(edit db, saved, :added_species("Rex", "Yi")),
+    ) == "an open study's trees change only by a proposal or a new species"
+  }
+}
+
+test "any change to the trees needs two reviewers who are enabled, and aren't its author" {
+  (change, (accounts, cy)) = (tree_changes()[each(0..5)], one_disabled())
+  expect broken_by(with_leads(three_trees(), change, ["bo", cy]), "bo", force_acceptance) is none
+  for other in ["bo", "lead", cy] {
+    expect broken_among(
+      accounts,
+      with_leads(three_trees(), change, ["bo", other]),
+      "bo",
+      force_acceptance,
+    ) == "a correction needs a reviewer, or two to change the lead or a tree"
+  }
+}
+
+// Another rule always refuses these first, so this asks the rule's own function.
+test "the lead never changes without two approvals" {
+  (was, (accounts, cy)) = (three_trees(), one_disabled())
+  swapped = Study {
+    ..was,
+    candidates: was.candidates.map(it => Candidate { ..it, id: "new-{it.id}" }),
+  }
+
+  for now in [was.with_mark(crest().cell, :present), tree_changes()[4].made_in(was), swapped] {
+    expect keeps_its_lead(was, now, anns(crest(), ["bo", "lead"]), accounts)
+    expect not keeps_its_lead(was, now, none, accounts)
+    expect not keeps_its_lead(was, now, anns(crest(), ["bo", "ann", cy]), accounts)
+  }
+}
+
+test "an accepted proposal makes its own change to the trees, and no other" {
+  for proposed in tree_changes() {
+    own = proposed.made_in(three_trees())
+    var results = tree_changes().filter(it => it != proposed).map(it => it.made_in(three_trees()))
+    results.extend([
+      three_trees(),
+      own.with_mark(beak().cell, :present),
+      Study { ..own, candidates: own.candidates.reversed() },
+    ])
+    for saved in results {
+      broken = broken_by(with_leads(three_trees(), proposed, ["bo", "cy"]), "bo", db => {
+        force_acceptance(edit db)
+        db.study = saved
+      })
+
+      expect broken == "an accepted correction does just what it proposed"
+    }
+  }
+}
+
+// Expects the rules to allow `make_edit` to leave number 2 open or superseded, but not both.
+fn expect_overtaken(before: State, user_id: Str, is_overtaken: Bool, make_edit: fn(edit State)) {
+  left_open = broken_by(before, user_id, make_edit)
+  superseded = broken_by(before, user_id, db => {
+    make_edit(edit db)
+    _ = db.corrections.update(2, it => { it.status = :superseded })
+  })
+
+  if is_overtaken {
+    expect left_open == "a change closes the proposals that it overtakes" and superseded is none
+  } else {
+    expect left_open is none and superseded == "a correction is closed only by someone who may"
+  }
+}
+
+test "a proposal is superseded by another about its tree, or a species that its new tree lacks" {
+  at = each(0..5)
+  var before = with_leads(three_trees(), tree_changes()[4], ["bo", "cy"])
+  before.put_correction(2, leads(tree_changes()[at], []))
+  expect_overtaken(before, "bo", at >= 3, force_acceptance)
+
+  grown = three_trees().with_species("Rex", "Yi")
+  expect_overtaken(
+    before,
+    "lead",
+    at is 0 | 1 | 3,
+    db => record(edit db, grown, :added_species("Rex", "Yi")),
+  )
+}
+
+test "an entry has the change to the trees that was made" {
+  for made in tree_changes() {
+    var events = tree_changes().filter(it => it != made).map(it => Event.changed_trees(1, it))
+    events.push(:corrected(1, beak()))
+    for event in events {
+      broken = broken_by(with_leads(three_trees(), made, ["bo", "cy"]), "bo", db => {
+        force_acceptance(edit db)
+        _ = db.history.update(1, entry => { entry.event = event })
+      })
+
+      expect broken == true_entry
+    }
+  }
 }
 
 // ## What the history says
@@ -368,28 +543,11 @@ fn record(edit db: State, changed: Study, event: Event) {
   db.put_study(saved_state.fake_tx("lead", Moment.epoch()), changed, event)
 }
 
-fn three_trees() -> Study {
-  var study = open_state().study
-  shape = newick.read(east.pairs, study.matrix.species) catch _ { never }
-  study.candidates.push(Candidate { id: "3", name: east.name, tree: shape })
-  study
-}
-
 // Each has the study before and after a change, and the event that's true of it.
 fn leads_changes() -> List<(Study, Study, Event)> {
-  (two, three) = (open_state().study, three_trees())
-  (north, south) = (two.candidates[0].written(), two.candidates[1].written())
-  var without_north = copy three, new_north = copy two, new_south = copy two
-  _ = without_north.candidates.remove(0)
-  new_north.candidates[0].tree = three.candidates[2].tree
-  new_south.candidates[1].name = "Southern"
+  two = open_state().study
   [
     (small_study(), two, :opened),
-    (two, three, :added_tree(east)),
-    (three, two, :removed_tree(east)),
-    (three, without_north, :removed_tree(north)),
-    (two, new_north, :edited_tree(north, WrittenTree { ..east, name: "North" })),
-    (two, new_south, :edited_tree(south, WrittenTree { ..south, name: "Southern" })),
     (two, two.with_species("Rex", "Yi"), :added_species("Rex", "Yi")),
     (two, two.with_species("Rex", "Mei"), :added_species("Rex", "Mei")),
     (two, two.with_species("Tom", "Mei"), :added_species("Tom", "Mei")),
@@ -414,8 +572,13 @@ test "an entry can't cover for a second change, or for none" {
     renamed.candidates[0].name = "Best"
     for saved in [renamed, now.with_trait("Hidden"), was] {
       if not saved.is_open { continue }  // A draft has no history.
+      is_renamed = was.is_open and saved == renamed
       expect broken_by(State { study: was }, "lead", db => record(edit db, saved, event))
-        == true_entry
+        == if is_renamed {
+          "an open study's trees change only by a proposal or a new species"
+        } else {
+          true_entry
+        }
     }
   }
 }

@@ -1,14 +1,18 @@
-// The lead adds, rewrites and removes the candidate trees, both before and after review opens.
+// The lead adds, rewrites and removes a draft's candidate trees. Once review is open, they can only
+// propose to.
 import calls { Edit, Seen }
 import server/backend { Tx }
 import ../share/names { Title }
 import ../share/newick
+import ../share/review { Note }
 import ../share/study { Candidate, Study, WrittenTree, max_trees }
+import ../share/tree_change { TreeChange }
 import ../share/visible
+import ./correction { Correction, Proposal }
 import ./state { State }
 
 export mutation add(edit db: State, edit tx: Tx, written: WrittenTree) {
-  var study = db.study_to_edit(tx)
+  var study = db.trees_to_edit(tx)
   if study.matrix.species.is_empty() { fail calls.invalid("Enter the table before its trees.") }
   if study.candidates.size >= max_trees {
     fail calls.invalid("A study can compare up to {max_trees} trees. Remove one first.")
@@ -16,7 +20,7 @@ export mutation add(edit db: State, edit tx: Tx, written: WrittenTree) {
 
   added = checked(study, tx.new_id(), written)
   study.candidates.push(added)
-  db.put_study(tx, study, :added_tree(added.written()))
+  db.put_draft(study)
 }
 
 export mutation update(
@@ -25,30 +29,83 @@ export mutation update(
   id: Text,
   change: Edit<WrittenTree>,
 ) -> WrittenTree {
-  var study = db.study_to_edit(tx)
+  var study = db.trees_to_edit(tx)
   at = position_of(study, id)
-  was = study.candidates[at].written()
-  edited = checked(study, id, change.over(was))
+  edited = checked(study, id, change.over(study.candidates[at].written()))
   if edited != study.candidates[at] {
     study.candidates[at] = edited
-    db.put_study(tx, study, :edited_tree(was, edited.written()))
+    db.put_draft(study)
   }
 
   edited.written()
 }
 
 export mutation remove(edit db: State, edit tx: Tx, id: Text, seen: Seen<WrittenTree>) {
-  var study = db.study_to_edit(tx)
+  var study = db.trees_to_edit(tx)
   at = position_of(study, id)
   seen.check_unchanged(study.candidates[at].written())
+  _ = study.candidates.remove(at)
+  db.put_draft(study)
+}
 
-  // A tree with no rival always leads, so no correction would ever need a second reviewer.
-  if study.is_open and study.candidates.size <= 2 {
-    fail calls.invalid("A table that's open for review needs at least two trees to compare.")
+// ## Once review is open
+// Each of these returns the proposal's number.
+
+export mutation propose_addition(
+  edit db: State,
+  edit tx: Tx,
+  written: WrittenTree,
+  reason: Note,
+) -> Int {
+  study = db.trees_to_propose_for(tx)
+  added = checked(study, tx.new_id(), written)
+  propose(edit db, tx, study, :add(added), reason)
+}
+
+export mutation propose_rewrite(
+  edit db: State,
+  edit tx: Tx,
+  id: Text,
+  seen: Seen<WrittenTree>,
+  written: WrittenTree,
+  reason: Note,
+) -> Int {
+  study = db.trees_to_propose_for(tx)
+  was = study.candidates[position_of(study, id)]
+  seen.check_unchanged(was.written())
+  now = checked(study, id, written)
+  if now.tree == was.tree and visible.words(now.name) == visible.words(was.name) {
+    fail calls.invalid("That would change nothing. Give the tree a new name or new pairs.")
   }
 
-  removed = study.candidates.remove(at)
-  db.put_study(tx, study, :removed_tree(removed.written()))
+  propose(edit db, tx, study, :rewrite(was, now), reason)
+}
+
+export mutation propose_removal(
+  edit db: State,
+  edit tx: Tx,
+  id: Text,
+  seen: Seen<WrittenTree>,
+  reason: Note,
+) -> Int {
+  study = db.trees_to_propose_for(tx)
+  was = study.candidates[position_of(study, id)]
+  seen.check_unchanged(was.written())
+  propose(edit db, tx, study, :remove(was), reason)
+}
+
+fn propose(edit db: State, tx: Tx, study: Study, change: TreeChange, reason: Note) -> Int {
+  if change.obstacle(study) is some(obstacle) { fail calls.invalid(obstacle) }
+  if not visible.shows_anything(reason) { fail calls.invalid("Give a reason.", field: "reason") }
+  db.check_may_post(tx)
+  proposal = Proposal {
+    author_id: tx.user_id,
+    at: tx.now,
+    subject: :trees(change),
+    reasoning: reason,
+  }
+
+  db.add_correction(Correction { proposal })
 }
 
 fn position_of(study: Study, id: Str) -> Int {

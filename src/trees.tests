@@ -1,11 +1,12 @@
 import test_tabs { css }
 import server/scenarios { TestClient }
-import ./accepting { accept_as, approved }
+import ./accepting { accept_as, approved, small_team }
 import ./account { signed_in }
 import ./draft { small_sheet }
 import ./main { play }
 import ./overview { revision, study_seen_by }
 import ./people { researcher }
+import ./reviewing { approve }
 import ./sample { Team, foot, sample_team }
 
 const north = WrittenTree { name: "North", pairs: "((Mei, Yi), (Dilong, Zuolong))" }
@@ -26,6 +27,31 @@ pub fn open_small_study() -> TestClient {
   lead = enter_small_study()
   lead.send(Server.draft.open_review(revision(lead)))
   lead
+}
+
+// These are the calls that propose a change. `at` is a tree's position as things stand now.
+pub fn addition(written: WrittenTree) -> calls.ExportCall<Int> {
+  Server.trees.propose_addition(written, "It's in the new paper.")
+}
+
+pub fn rewriting(reader: TestClient, at: Int, written: WrittenTree) -> calls.ExportCall<Int> {
+  was = study_seen_by(reader).candidates[at]
+  Server.trees.propose_rewrite(was.id, Seen.of(was.written()), written, "It was miscopied.")
+}
+
+pub fn renaming(reader: TestClient, at: Int, name: Str) -> calls.ExportCall<Int> {
+  rewriting(reader, at, WrittenTree { ..study_seen_by(reader).candidates[at].written(), name })
+}
+
+pub fn removal(reader: TestClient, at: Int) -> calls.ExportCall<Int> {
+  was = study_seen_by(reader).candidates[at]
+  Server.trees.propose_removal(was.id, Seen.of(was.written()), "Nobody argues for it.")
+}
+
+// Has them all approve a proposal, and the first of them accept it.
+pub fn carry(number: Int, reviewers: [TestClient]) {
+  for reviewer in reviewers { approve(reviewer, number) }
+  accept_as(reviewers[0], number)
 }
 
 test "only a lead adds, edits or removes a tree" with scenarios {
@@ -73,17 +99,51 @@ test "a draft's tree can't be renamed to its rival's name, but can respell its o
   })
 }
 
-test "an open study has from two to ten trees" with scenarios {
+test "a draft has up to ten trees" with scenarios {
   play(() => {
-    lead = open_small_study()
-    id = study_seen_by(lead).candidates[0].id
-    expect lead.send(Server.trees.remove(id, Seen.of(north))) fails e
-      and e.message.contains("at least two")
+    lead = enter_small_study()
     for number in 3..=10 {
       lead.send(Server.trees.add(WrittenTree { ..east, name: "{number}" }))
     }
 
     expect lead.send(Server.trees.add(east)) fails e and e.message.contains("up to 10")
+  })
+}
+
+test "an open study has from two to ten trees, both on proposing and on accepting" with scenarios {
+  play(() => {
+    (lead, ann, bo) = small_team()
+    expect lead.send(removal(lead, 0)) fails e and e.message.contains("two trees must be left")
+    late = lead.send(addition(east))
+    for number in 3..=10 {
+      carry(lead.send(addition(WrittenTree { ..east, name: "{number}" })), [ann, bo])
+    }
+
+    expect lead.send(addition(east)) fails e and e.message.contains("up to 10")
+    expect carry(late, [ann, bo]) fails e and e.message.contains("up to 10")
+    carry(lead.send(removal(lead, 0)), [ann, bo])
+    accept_as(ann, late)
+  })
+}
+
+test "a draft's trees are changed directly, and an open study's only by a proposal" with scenarios {
+  play(() => {
+    lead = enter_small_study()
+    lead.send(Server.trees.add(east))
+    for call in [
+      addition(WrittenTree { ..east, name: "West" }),
+      renaming(lead, 0, "West"),
+      removal(lead, 0),
+    ] {
+      expect lead.send(call) fails e and e.message.contains("still a draft")
+    }
+
+    lead.send(Server.draft.open_review(revision(lead)))
+    (id, west) = (study_seen_by(lead).candidates[0].id, WrittenTree { ..north, name: "West" })
+    refusal = "The table is open for review, so its trees change only by a proposal."
+    expect lead.send(Server.trees.add(west)) fails e and e.message == refusal
+    expect lead.send(Server.trees.update(id, Edit.of(north, west))) fails e and e.message == refusal
+    expect lead.send(Server.trees.remove(id, Seen.of(north))) fails e and e.message == refusal
   })
 }
 

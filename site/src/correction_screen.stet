@@ -3,37 +3,45 @@ import calls
 import widgets/dialog
 import widgets/toasts
 import ../../share/review { Stakes }
+import ../../share/tree_change
 import ../../src/accepting
-import ../../src/corrections { Details }
+import ../../src/corrections { Details, Summary }
 import ../../src/reviewing
 import ./discussion { Discussion }
 import ./effect_panel { EffectPanel }
 import ./layout { Shell }
-import ./marks { MarkChange }
 import ./status_badge { StatusBadge }
+import ./topics { TopicChange, TopicTitle, cell_of, noun_for, obstacle_to }
 
 view CorrectionScreen(number: Int) at "/corrections/{number}" in Shell {
   live details = await Server.corrections.get(number)
   live summary = @details.summary
-  live cell = @summary.change.cell
-  live needed = @details.effect?.reviewers_needed() else 1
+  live is_about_tree = @summary.topic is :tree(_)
+  live label = if @is_about_tree { "Proposal {number}" } else { "Correction {number}" }
+  live needed = if @is_about_tree {
+    tree_change.reviewers_needed
+  } else {
+    @details.effect?.reviewers_needed() else 1
+  }
 
-  <title>"Correction {number}"</title>
+  <title>{@label}</title>
   <header>
     <hgroup>
-      <h1><i>{@cell.species}</i>": {@cell.trait_name}"</h1>
+      <h1><TopicTitle topic={@summary.topic}/></h1>
       <p class="row">
-        "Correction {number}"
-        <MarkChange change={@summary.change}/>
+        <span>{@label}</span>
+        <TopicChange topic={@summary.topic}/>
         <StatusBadge summary={@summary} needed={@needed}/>
       </p>
     </hgroup>
-    if @details.allowed.has(:withdraw) { <WithdrawButton number={number}/> }
+    if @details.allowed.has(:withdraw) {
+      <WithdrawButton number={number} noun={noun_for(@summary.topic)}/>
+    }
   </header>
   <div class="with-aside">
     <Discussion details={@details}/>
     <aside class="stack">
-      if @details.effect is some(effect) {
+      if @details.effect is some(effect) and cell_of(@summary.topic) is some(cell) {
         <div class="card stack">
           <h2>
             if @summary.status is :open {
@@ -43,7 +51,7 @@ view CorrectionScreen(number: Int) at "/corrections/{number}" in Shell {
             }
           </h2>
           <EffectPanel effect={effect}/>
-          <a href="/trees?tracing={@cell.trait_name}">"Trace this trait on the trees"</a>
+          <a href="/trees?tracing={cell.trait_name}">"Trace this trait on the trees"</a>
         </div>
       }
       <Reviews details={@details} needed={@needed}/>
@@ -71,10 +79,12 @@ view Reviews(details: Details, needed: Int) {
       }
     }
     if details.summary.status is :open and details.stakes is some(stakes) {
-      if @missing > 0 {
+      if obstacle_to(details.summary.topic) is some(obstacle) {
+        <div class="alert warning"><p>"It can't be accepted yet. {obstacle}"</p></div>
+      } else if @missing > 0 {
         <p>"It needs {@missing} more to approve before it can be accepted."</p>
       } else if details.allowed.has(:accept) {
-        <AcceptButton number={details.summary.number} stakes={stakes}/>
+        <AcceptButton summary={details.summary} stakes={stakes}/>
       } else {
         <p>"It's ready for one of your colleagues to accept."</p>
       }
@@ -82,7 +92,8 @@ view Reviews(details: Details, needed: Int) {
   </div>
 }
 
-view AcceptButton(number: Int, stakes: Stakes) {
+view AcceptButton(summary: Summary, stakes: Stakes) {
+  live is_about_tree = summary.topic is :tree(_)
   live decision = calls.deciding_on(stakes)
 
   <button
@@ -93,19 +104,24 @@ view AcceptButton(number: Int, stakes: Stakes) {
         if not is_sure { return }
       }
 
-      await Server.accepting.accept(number, @decision.seen)
-      toasts.show("The table has been corrected.", kind: :success)
+      await Server.accepting.accept(summary.number, @decision.seen)
+      done = if @is_about_tree {
+        "The trees have been changed."
+      } else {
+        "The table has been corrected."
+      }
+      toasts.show(done, kind: :success)
     }
   >
-    "Accept into the table"
+    if @is_about_tree { "Accept this change" } else { "Accept into the table" }
   </button>
 }
 
-view WithdrawButton(number: Int) {
+view WithdrawButton(number: Int, noun: Str) {
   <button
     on.click={
       if await dialog.confirm(
-        "Withdraw this correction?",
+        "Withdraw this {noun}?",
         accept: "Withdraw it",
         is_destructive: true,
       ) {

@@ -6,11 +6,12 @@ import widgets/tabs
 import ../../share/forecast
 import ../../share/scoring { Standing }
 import ../../share/study { Study }
-import ../../src/corrections { Summary }
+import ../../share/tree_change
+import ../../src/corrections { Summary, Topic }
 import ../../src/overview
 import ./layout { Shell }
-import ./marks { MarkChange }
 import ./status_badge { StatusBadge }
+import ./topics { TopicChange, TopicTitle }
 
 table Shelf | label: Str          | when_empty: Str {
   open      | "Open"              | "Nothing is open. To propose a correction, choose a mark in the table."
@@ -35,7 +36,8 @@ view CorrectionsScreen(edit shelf: Shelf = :open) at "/corrections" in Shell {
     <hgroup>
       <h1>"Corrections"</h1>
       <p>
-        "Each needs one reviewer other than its author, or two if it would change which tree leads."
+        "Each needs one reviewer other than its author, or two if it would change which tree leads. "
+        "A change to the trees always needs two."
       </p>
     </hgroup>
   </header>
@@ -60,28 +62,34 @@ view CorrectionsScreen(edit shelf: Shelf = :open) at "/corrections" in Shell {
   </tabs.Panel>
 }
 
-data Row { summary: Summary }
+// `name` is the species or the tree, which the first column sorts by.
+data Row { summary: Summary, name: Text }
 Row is fields.Fields
+
+fn row_for(summary: Summary) -> Row {
+  match summary.topic {
+    :mark(change, _) => Row { summary, name: change.cell.species }
+    :tree(tree) => Row { summary, name: tree.name }
+  }
+}
 
 view CorrectionsTable(summaries: [Summary], study: Study, empty: Str) {
   live standings = scoring.standings(study)
   live columns = [
-    data_table.column("summary.change.cell.species", "Mark", cell_class: "wrap", also_shows: [
-      "summary.change.cell.trait_name", "summary.specimen",
-    ]),
-    data_table.column("change", "Change", has_data: false),
+    data_table.column("name", "Mark or tree", cell_class: "wrap"),
+    data_table.column("change", "Change", cell_class: "wrap", has_data: false),
     data_table.column("summary.author", "Author"),
     data_table.column("summary.proposed_at", "Proposed"),
     data_table.column("summary.status", "Status"),
   ]
-  live rows = summaries.map(summary => Row { summary })
+  live rows = summaries.map(row_for)
   live table = data_table.table(@rows, row => "{row.summary.number}", @columns)
 
   <data_table.DataTable table={@table} label="List of corrections" empty={empty}>
     view cell(row, field) {
       summary = row.summary
       match field {
-        "change" => <MarkChange change={summary.change}/>
+        "change" => <TopicChange topic={summary.topic}/>
         "summary.author" => "{summary.author}"
         "summary.proposed_at" => <RelativeTime at={summary.proposed_at} is_past={true}/>
         "summary.status" => <Progress summary={summary} study={study} standings={@standings}/>
@@ -93,19 +101,33 @@ view CorrectionsTable(summaries: [Summary], study: Study, empty: Str) {
 
 view Subject(summary: Summary) {
   <div class="subject">
-    <a class="row-link" href="/corrections/{summary.number}">
-      <i>{summary.change.cell.species}</i>": {summary.change.cell.trait_name}"
-    </a>
-    <small class="muted">"No. {summary.number} · {summary.specimen}"</small>
+    <a class="row-link" href="/corrections/{summary.number}"><TopicTitle topic={summary.topic}/></a>
+    <small class="muted">
+      match summary.topic {
+        :mark(_, specimen) => "No. {summary.number} · {specimen}"
+        :tree(_) => "No. {summary.number} · Family tree"
+      }
+    </small>
   </div>
 }
 
+// How many reviewers a proposal takes today, and whether it would change the lead.
+fn outlook(topic: Topic, study: Study, standings: [Standing]) -> (Int, Bool) {
+  match topic {
+    :mark(change, _) => {
+      effect = forecast.effect(study, standings, change.cell, change.to)
+      (effect.reviewers_needed(), effect.changes_lead())
+    }
+    :tree(tree) => (tree_change.reviewers_needed, tree.changes_lead)
+  }
+}
+
 view Progress(summary: Summary, study: Study, standings: [Standing]) {
-  live effect = forecast.effect(study, standings, summary.change.cell, summary.change.to)
+  (needed, changes_lead) = outlook(summary.topic, study, standings)
 
   <div class="row progress-badges">
-    <StatusBadge summary={summary} needed={@effect.reviewers_needed()}/>
-    if summary.status is :open and @effect.changes_lead() {
+    <StatusBadge summary={summary} needed={needed}/>
+    if summary.status is :open and changes_lead {
       <span class="badge warning">"Changes the lead"</span>
     } else if summary.changed_lead {
       <span class="badge warning">"Changed the lead"</span>

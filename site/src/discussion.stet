@@ -4,8 +4,9 @@ import icons { Icon }
 import widgets/dialog
 import widgets/relative_time { RelativeTime }
 import ../../share/review { Deed, Note }
-import ../../src/corrections { Details }
+import ../../src/corrections { Details, Topic }
 import ../../src/reviewing
+import ./topics { noun_for }
 
 pub view Discussion(details: Details) {
   live summary = details.summary
@@ -13,13 +14,15 @@ pub view Discussion(details: Details) {
   <div class="stack">
     <ol class="thread">
       <Post person={@summary.author} did="proposed this" at={@summary.proposed_at}>
-        <p class="specimen">
-          <Icon name={icons.bone}/><span>"Specimen "<strong>{@summary.specimen}</strong></span>
-        </p>
+        if @summary.topic is :mark(_, specimen) {
+          <p class="specimen">
+            <Icon name={icons.bone}/><span>"Specimen "<strong>{specimen}</strong></span>
+          </p>
+        }
         if not details.reasoning.is_blank() { <p class="note">{details.reasoning}</p> }
       </Post>
       for i, remark in details.remarks key i {
-        <Post person={remark.person} did={describe(remark.deed)} at={remark.at}>
+        <Post person={remark.person} did={describe(remark.deed, @summary.topic)} at={remark.at}>
           if not remark.note.is_blank() { <p class="note">{remark.note}</p> }
         </Post>
       }
@@ -28,12 +31,12 @@ pub view Discussion(details: Details) {
   </div>
 }
 
-fn describe(deed: Deed) -> Text {
+fn describe(deed: Deed, topic: Topic) -> Text {
   match deed {
     :commented => "commented"
     :reviewed(:approve) => "approved"
     :reviewed(:object) => "objected"
-    :closed(:superseded) => "accepted another correction to this mark"
+    :closed(:superseded) if topic is :mark(_, _) => "accepted another correction to this mark"
     :closed(:withdrawn) => "withdrew this"
     :closed(status) => "{status.name} this"
   }
@@ -56,6 +59,7 @@ type Reply = comment | approve | object | decline
 
 view ReplyForm(details: Details) {
   live number = details.summary.number
+  live hint = if details.summary.topic is :mark(_, _) { "What does the specimen show?" } else { "" }
 
   // Returns false if the person thought better of it.
   fn send(reply: Reply, note: Note) -> Bool {
@@ -65,7 +69,7 @@ view ReplyForm(details: Details) {
       :object => await Server.reviewing.give_verdict(@number, :object, note)
       :decline => {
         is_sure = await dialog.confirm(
-          "Decline this correction?",
+          "Decline this {noun_for(details.summary.topic)}?",
           accept: "Decline it",
           is_destructive: true,
         )
@@ -80,7 +84,7 @@ view ReplyForm(details: Details) {
   <form class="card" on.submit={if await send(form) { form.reset() }}>
     <label>
       "Your note"
-      <textarea name="note" rows="3" placeholder="What does the specimen show?"></textarea>
+      <textarea name="note" rows="3" placeholder={@hint}></textarea>
     </label>
     <div class="row">
       if details.allowed.has(:review) {

@@ -37,6 +37,13 @@ view HistoryStep(step: Step, previous: Step?) {
         <a href="/corrections/{number}"><i>{change.cell.species}</i>": {change.cell.trait_name}"</a>
         <MarkChange change={change}/>
       </p>
+      :changed_trees(number, change) => {
+        <p class="row">
+          <a href="/corrections/{number}">{change.target().name}</a>{change.describe()}
+        </p>
+        if change.before() is some(was) { <p class="pairs"><del>{was.written().pairs}</del></p> }
+        if change.after() is some(now) { <p class="pairs">{now.written().pairs}</p> }
+      }
       :added_tree(tree) | :removed_tree(tree) => <p class="pairs">{tree.pairs}</p>
       :edited_tree(was, now) => {
         <p class="pairs"><del>"{was.name}: {was.pairs}"</del></p>
@@ -65,6 +72,7 @@ fn describe(happened: Event) -> Text {
   match happened {
     :opened => "opened the table for review"
     :corrected(number, _) => "accepted correction {number}"
+    :changed_trees(number, _) => "accepted proposal {number}"
     :added_tree(tree) => "added the tree “{tree.name}”"
     :edited_tree(_, tree) => "edited the tree “{tree.name}”"
     :removed_tree(tree) => "removed the tree “{tree.name}”"

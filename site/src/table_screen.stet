@@ -9,6 +9,7 @@ import ./cell_dialog { CellDialog }
 import ./draft_tools { DraftNotice, EmptyTable, PasteButton }
 import ./layout { Shell }
 import ./standings { Standings }
+import ./topics { cell_of }
 import ./trait_grid { TraitGrid }
 
 view TableScreen() at "/" in Shell {
@@ -17,7 +18,7 @@ view TableScreen() at "/" in Shell {
   live study = @team.study
   live matrix = @study.matrix
   live standings = scoring.standings(@study)
-  live disputed = @summaries.filter(it => it.status is :open).map(it => it.change.cell)
+  live disputed = @summaries.filter(it => it.status is :open).filter_map(it => cell_of(it.topic))
   var picked: Cell? = none
 
   action pick(cell: Cell) {
@@ -59,7 +60,7 @@ view TableScreen() at "/" in Shell {
     <CellDialog
       study={@study}
       cell={cell}
-      earlier={@summaries.filter(it => it.change.cell == cell)}
+      earlier={@summaries.filter(it => cell_of(it.topic) == cell)}
       on.close={@picked = none}
     />
   }
