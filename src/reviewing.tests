@@ -2,7 +2,7 @@ import server/scenarios { TestClient, wait }
 import ../share/study { cell }
 import ./main { play }
 import ./people { researcher }
-import ./trees { enter_small_study, open_small_study }
+import ./trees { addition, east, enter_small_study, open_small_study }
 
 // In `small_study`, a beak leaves North in the lead. A crest or claws makes a tie, and the two
 // together put South ahead.
@@ -108,5 +108,17 @@ test "a person can post 1,000 times in a day, and then only they have to wait" w
 
     wait(61m)
     ann.send(commenting)
+  })
+}
+
+test "proposals about the trees come out of the same allowance" with scenarios {
+  set_time_limit(5m)
+  play(() => {
+    lead = open_small_study()
+    first = lead.send(addition(east))
+    for _ in 0..999 { lead.send(Server.reviewing.comment(first, "Again.")) }
+    expect lead.send(addition(east)) fails e and e.message.contains("Try again later")
+    expect proposed(lead, beak()) fails e and e.message.contains("Try again later")
+    lead.send(Server.reviewing.withdraw(first))
   })
 }
