@@ -42,6 +42,9 @@ textarea.code { min-height: 6rem; max-height: 40vh; font-family: ui-monospace, m
 .tracing select { flex: none; width: 17rem }
 .tree-cards { display: grid; gap: 1rem; grid-template-columns: repeat(auto-fill, minmax(min(100%, 21rem), 1fr)) }
 .tree-cards .leading { outline: 2px solid var(--success-mark); outline-offset: -1px }
+.tree-sides { display: grid; gap: 1rem; grid-template-columns: repeat(auto-fit, minmax(min(100%, 21rem), 1fr)); overflow-wrap: anywhere }
+.tree-sides > .card { align-content: start }
+.tree-change { overflow-wrap: anywhere }
 .score { font-family: var(--font-heading); font-size: 1.5rem }
 
 .shift { min-width: 3.75rem; text-align: end; white-space: nowrap }

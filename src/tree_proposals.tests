@@ -2,21 +2,22 @@
 // 20, 22 and 21.
 import calls { Seen }
 import tasks
+import test_tabs { BrowserTab, css }
 import server/scenarios { TestClient, kill, start }
 import ../share/review { Status }
 import ../share/study { WrittenTree }
 import ./accepting { accept_as, acceptance, approved, details, scores }
 import ./main { play }
 import ./overview { study_seen_by }
+import ./people { invited }
 import ./reviewing { approve }
 import ./sample { Team, foot, mei_first, sample_team }
 import ./trees { addition, carry, removal, renaming, rewriting }
 import ./corrections
 import ./history
 import ./outline
-import ./people
 
-with scenarios
+with scenarios, test_tabs
 
 const needs_two = "Two reviewers have to approve any change to the trees."
 
@@ -196,5 +197,100 @@ test "of two acceptances that can't both stand, just one wins a race" {
     })
 
     expect ann.send(Server.history.list()).size == 2
+  })
+}
+
+// ## Through the page
+
+// Each tree's place and score on one side of a proposal's page, and then the tree that's drawn.
+fn side(tab: BrowserTab, position: Int) -> (List<Text>, Text?) {
+  card = ".tree-sides > :nth-child({position})"
+  drawing = css("{card} svg[role=img]")
+  pairs = if tab.count(drawing) > 0 { tab.attribute(drawing, "aria-label") } else { none }
+  (tab.texts(css("{card} .list .badge, {card} .shift")), pairs)
+}
+
+test "a proposal's page draws the tree before and after, with the scores and the leaders" {
+  set_time_limit(2m)
+  play(() => {
+    Team { lead, ann, bo, .. } = sample_team()
+    third = study_seen_by(lead).candidates[2].written()
+    tab = ann.open_tab("/corrections/{lead.send(removal(lead, 2))}")
+    first_two: List<Text> = ["Leads", "20 changes", "2 behind", "22 changes"]
+    expect tab.texts(css(".tree-sides h2")) == ["Now", "If it's accepted"]
+    expect side(tab, 1) == (first_two + ["1 behind", "21 changes"], some(third.pairs))
+    expect side(tab, 2) == (first_two, none)
+    expect tab.is_visible("Nobody argues for it.") and not tab.has_text(css("main"), "Specimen")
+
+    tab.click("Approve")
+    expect tab.is_visible("1 of 2 approvals") and not tab.is_visible("Accept this change")
+    approve(bo, 1)
+    tab.reload()
+    tab.click("Accept this change")
+    carry(approved(lead, foot(), []), [ann])
+
+    // The correction doesn't alter what the removal is shown to have done.
+    tab.reload()
+    expect tab.is_visible("Accepted") and side(tab, 2) == (first_two, none)
+
+    tab.visit("/corrections/{lead.send(addition(third))}")
+    expect side(tab, 1) == (["Leads", "20 changes", "1 behind", "21 changes"], none)
+    tied = "Tied for the lead"
+    expect side(tab, 2)
+      == ([tied, "20 changes", "1 behind", "21 changes", tied, "20 changes"], some(third.pairs))
+  })
+}
+
+test "the list counts a tree's proposal as awaiting review, and the history links to it" {
+  set_time_limit(2m)
+  play(() => {
+    Team { lead, ann, bo, .. } = sample_team()
+    second = study_seen_by(lead).candidates[1].written()
+    _ = (lead.send(removal(lead, 0)), lead.send(rewriting(lead, 1, mei_first)))
+    for reviewer in [ann, bo] { approve(reviewer, 2) }
+    tab = ann.open_tab("/corrections")
+    expect tab.texts(css("nav .badge")) == ["1"]
+    expect tab.texts(css("[role=tab]")) == ["Open (2)", "For you to review (1)", "Closed (0)"]
+    expect tab.texts(css(".row-link")) == [second.name, "Anchiornis as a troodontid"]
+    expect tab.texts(css(".tree-change"))
+      == ["Rewrite this tree, and rename it to “Mei first”", "Remove this tree"]
+    expect tab.texts(css("td .badge"))
+      == ["Ready to accept", "0 of 2 approvals", "Changes the lead"]
+
+    accept_as(bo, 2)
+    tab.visit("/history")
+    expect tab.texts(css(".deed"))[0] == "bo accepted proposal 2"
+    expect tab.texts(css(".pairs")) == [second.pairs, mei_first.pairs]
+    tab.click(css(".history a"))
+    expect tab.address() == "/corrections/2"
+    expect side(tab, 1).1 == second.pairs and side(tab, 2).1 == mei_first.pairs
+  })
+}
+
+test "a proposal that can't be accepted says why, and can still be closed" {
+  set_time_limit(2m)
+  play(() => {
+    Team { lead, ann, bo, .. } = sample_team()
+    late = lead.send(addition(mei_first))
+    for reviewer in [ann, bo] { approve(reviewer, late) }
+    carry(lead.send(renaming(lead, 1, mei_first.name)), [ann, bo])
+    tab = ann.open_tab("/corrections/{late}")
+    expect tab.is_visible("It can't be accepted yet. Another tree already has that name.")
+    expect tab.is_visible("2 of 2 approvals") and not tab.is_visible("Accept this change")
+    expect ann.open_tab("/corrections").texts(css("td .badge"))
+      == ["2 of 2 approvals", "Can't be accepted yet"]
+
+    if each(true, false) {
+      author = lead.open_tab("/corrections/{late}")
+      author.click("Withdraw")
+      author.click("Withdraw it")
+    } else {
+      expect ann.send(Server.reviewing.decline(late, "No.")) fails e and e.kind is :forbidden
+      invited("di", :lead).0.send(Server.reviewing.decline(late, "We have that one."))
+    }
+
+    tab.reload()
+    expect tab.texts(css(".tree-sides h2")) == ["When it was proposed", "As proposed"]
+    expect side(tab, 2) == ([], some(mei_first.pairs))
   })
 }

@@ -12,6 +12,7 @@ import ./effect_panel { EffectPanel }
 import ./layout { Shell }
 import ./status_badge { StatusBadge }
 import ./topics { TopicChange, TopicTitle, cell_of, noun_for, obstacle_to }
+import ./tree_change_panel { TreeChangePanel }
 
 view CorrectionScreen(number: Int) at "/corrections/{number}" in Shell {
   live details = await Server.corrections.get(number)
@@ -38,6 +39,9 @@ view CorrectionScreen(number: Int) at "/corrections/{number}" in Shell {
       <WithdrawButton number={number} noun={noun_for(@summary.topic)}/>
     }
   </header>
+  if @details.tree_change is some(change) {
+    <TreeChangePanel change={change} effect={@details.effect} status={@summary.status}/>
+  }
   <div class="with-aside">
     <Discussion details={@details}/>
     <aside class="stack">
