@@ -1,13 +1,15 @@
 import test_tabs { css }
-import server/scenarios { TestClient }
+import server/scenarios { TestClient, becomes_true }
 import ./accepting { accept_as, approved, small_team }
 import ./account { signed_in }
 import ./draft { small_sheet }
 import ./main { play }
 import ./overview { revision, study_seen_by }
-import ./people { researcher }
+import ./people { invited, researcher }
 import ./reviewing { approve }
 import ./sample { Team, foot, sample_team }
+import ./corrections
+import ./outline
 
 const north = WrittenTree { name: "North", pairs: "((Mei, Yi), (Dilong, Zuolong))" }
 const south = WrittenTree { name: "South", pairs: "((Mei, Dilong), (Yi, Zuolong))" }
@@ -215,5 +217,69 @@ test "the lead sees a tree as they type it, and then edits and removes it"
     tab.click("Remove North")
     tab.click("Remove it")
     expect tab.texts(css("article h2")) == ["South", "East"]
+  })
+}
+
+test "once review is open, the same buttons propose a change and make none"
+    with scenarios, test_tabs {
+  set_time_limit(2m)
+  play(() => {
+    (lead, ann, bo) = small_team()
+    tab = lead.open_tab("/trees")
+    tab.click("Propose a tree")
+    tab.type("Name", "East")
+    tab.type("Nested pairs", east.pairs)
+    tab.type("Reason", " ")
+    tab.click("Propose")
+    expect tab.is_visible("Give a reason.")
+    tab.type("Reason", "It's in the new paper.")
+    tab.click("Propose")
+    expect tab.address() == "/corrections/1" and tab.is_visible("It's in the new paper.")
+    carry(1, [ann, bo])
+
+    tab.visit("/trees")
+    tab.click("Edit South")
+    tab.type("Reason", "That's what the paper calls it.")
+    tab.click("Propose")
+    expect tab.has_text(css("dialog"), "That would change nothing.")
+    tab.type("Name", "Southern")
+    tab.click("Propose")
+    expect tab.is_visible("Rename this tree to “Southern”")
+
+    tab.click("Trees")
+    tab.click("Remove North")
+    expect tab.value("Reason") == ""
+    tab.type("Reason", "Nobody argues for it.")
+    tab.click("Propose")
+    expect tab.address() == "/corrections/3" and tab.is_visible("Remove this tree")
+
+    tab.click("Trees")
+    expect tab.texts(css("article h2")) == ["North", "South", "East"]
+    tab.click("Edit South")
+    expect tab.value("Name") == "South" and tab.value("Reason") == ""
+  })
+}
+
+test "a lead is stopped once if the tree changes while they write their proposal"
+    with scenarios, test_tabs {
+  set_time_limit(2m)
+  play(() => {
+    (lead, ann, bo) = small_team()
+    carry(lead.send(addition(east)), [ann, bo])
+    (other, _) = invited("di", :lead)
+    tab = lead.open_tab("/trees")
+    is_removing = each(true, false)
+    tab.click(if is_removing { "Remove South" } else { "Edit South" })
+    if not is_removing { tab.type("Name", "Southern") }
+    tab.type("Reason", "See the paper.")
+    other.send(Server.outline.add_species("Rex", "Yi"))
+    expect becomes_true(15s, () => tab.has_text(css("main"), "Rex"))
+    tab.click("Propose")
+    expect ann.send(Server.corrections.list()).size == 1
+    tab.click("Propose")
+    expect tab.address() == "/corrections/2"
+    carry(2, [ann, bo])
+    expect study_seen_by(ann).candidates.map(it => it.name)
+      == if is_removing { ["North", "East"] } else { ["North", "Southern", "East"] }
   })
 }

@@ -49,7 +49,7 @@ pub view DraftNotice(team: Overview) {
       <button
         class="primary"
         on.click={
-          detail = "This can't be undone. From then on, a mark changes only by a reviewed correction, even for you, and no species or trait can be removed."
+          detail = "This can't be undone. From then on, a mark or a tree changes only by a reviewed proposal, even for you, and no species or trait can be removed."
           if await dialog.confirm("Open the table for review?", detail: detail, accept: "Open it") {
             await Server.draft.open_review(@decision.seen)
           }

@@ -26,7 +26,7 @@ view OutlineScreen() at "/outline" in Shell {
   <div class="columns outline">
     <section>
       <h2>"Species"</h2>
-      <SpeciesForm species={@matrix.species}/>
+      <SpeciesForm species={@matrix.species} is_draft={@is_draft}/>
       <NameList
         names={@matrix.species}
         may_remove={@is_draft}
@@ -45,7 +45,7 @@ view OutlineScreen() at "/outline" in Shell {
   </div>
 }
 
-view SpeciesForm(species: [Text]) {
+view SpeciesForm(species: [Text], is_draft: Bool) {
   <form
     class="card"
     on.submit={
@@ -60,7 +60,12 @@ view SpeciesForm(species: [Text]) {
         for name in species { <option value={name}>{name}</option> }
       </select>
     </label>
-    <p class="muted">"The two are paired in every tree. Edit a tree afterward to move it."</p>
+    <p class="muted">
+      "The two are paired in every tree. Edit a tree afterward to move it."
+      if not is_draft {
+        " Open proposals to add, rewrite or rename a tree will be superseded."
+      }
+    </p>
     <button>"Add the species"</button>
   </form>
 }

@@ -31,7 +31,7 @@ view TreesScreen(edit tracing: Text = "") at "/trees" in Shell {
       </p>
     </hgroup>
     if @team.is_lead and not @study.matrix.species.is_empty() {
-      <AddTreeButton matrix={@study.matrix}/>
+      <AddTreeButton study={@study}/>
     }
   </header>
   if @study.candidates.is_empty() {
@@ -58,7 +58,7 @@ view TreesScreen(edit tracing: Text = "") at "/trees" in Shell {
     for i, candidate in @study.candidates {
       <TreeCard candidate={candidate} standing={@standings[i]} among={@standings} traced={@traced}>
         if @team.is_lead {
-          <TreeButtons candidate={candidate} matrix={@study.matrix}/>
+          <TreeButtons candidate={candidate} study={@study}/>
         }
       </TreeCard>
     }
