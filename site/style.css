@@ -44,7 +44,9 @@ textarea.code { min-height: 6rem; max-height: 40vh; font-family: ui-monospace, m
 .tree-cards .leading { outline: 2px solid var(--success-mark); outline-offset: -1px }
 .tree-sides { display: grid; gap: 1rem; grid-template-columns: repeat(auto-fit, minmax(min(100%, 21rem), 1fr)); overflow-wrap: anywhere }
 .tree-sides > .card { align-content: start }
-.tree-change { overflow-wrap: anywhere }
+.tree-change { color: var(--foreground); overflow-wrap: anywhere }
+hgroup h1 { overflow-wrap: anywhere }
+.reviews .status { white-space: normal; overflow-wrap: anywhere }
 .score { font-family: var(--font-heading); font-size: 1.5rem }
 
 .shift { min-width: 3.75rem; text-align: end; white-space: nowrap }
@@ -63,7 +65,7 @@ textarea.code { min-height: 6rem; max-height: 40vh; font-family: ui-monospace, m
 
 .history > li { padding-top: 1.25rem; border-top: 1px solid var(--border) }
 .scores { --gap: 0.35rem }
-.scores .badge { height: auto; white-space: normal }
+.scores .badge { max-width: 100%; height: auto; white-space: normal }
 .pairs { color: var(--muted-foreground); font-family: ui-monospace, monospace; font-size: 0.85em }
 
 /* On a phone, the scores take a line each, which leaves the screen to the table. */

@@ -4,6 +4,7 @@ import ./accepting { accept_as, approved, details, forget_claws, small_team }
 import ./main { play }
 import ./reviewing { beak, claws, crest, proposed }
 import ./sample { Team, foot, sample_team }
+import ./trees { addition, east }
 import ./people
 
 with scenarios, test_tabs
@@ -267,5 +268,23 @@ test "the list says what each correction needs today, and who has yet to review 
     expect tab.texts(css("td .badge")) == ["Ready to accept"]
     tab.click("Closed (2)")
     expect tab.texts(css("td .badge")) == ["Accepted", "Accepted", "Changed the lead"]
+  })
+}
+
+test "the list's search finds a species, a trait, a specimen or a tree" {
+  set_time_limit(2m)
+  play(() => {
+    (lead, ann, _) = small_team()
+    _ = (proposed(ann, crest()), proposed(ann, beak()), lead.send(addition(east)))
+    tab = ann.open_tab("/corrections")
+    for (typed, found) in [
+      ("Zuolong", "Zuolong: Beak"),
+      ("Crest", "Dilong: Crest"),
+      ("V14243", "Zuolong: Beak, Dilong: Crest"),
+      ("East", "East"),
+    ] {
+      tab.type(css("input[type=search]"), typed)
+      expect becomes_true(5s, () => tab.texts(css(".row-link")).join(", ") == found)
+    }
   })
 }

@@ -6,8 +6,11 @@ import ../share/study { WrittenTree }
 import ./account { signed_in }
 import ./main { play }
 import ./overview { revision }
+import ./reviewing { approve }
+import ./sample { Team, sample_team }
+import ./trees { carry, renaming }
 import ./draft
-import ./trees
+import ./people
 
 with scenarios, test_tabs
 
@@ -72,5 +75,21 @@ test "the longest names are shown whole, beside their marks and their branches" 
       (tab.bounding_box(css(".change circle")), tab.bounding_boxes(css(".cladogram li")))
     expect (loss.y + loss.height / 2.0 - (rows[2].y + rows[2].height / 2.0)).abs() < 1.0
     for i, name in tab.bounding_boxes(css(".cladogram i")) { expect name.height <= rows[i].height }
+  })
+}
+
+test "a proposal's page has room for a tree's longest names, and for why an approval doesn't count" {
+  set_time_limit(5m)
+  (syllable, width) = (syllables[each(0..3)], each(390, 1_280))
+  play(() => {
+    Team { lead, ann, bo, cy, cy_id } = sample_team()
+    carry(lead.send(renaming(lead, 0, "{longest(syllable, 79)}1")), [ann, bo])
+    approve(cy, lead.send(renaming(lead, 0, "{longest(syllable, 79)}2")))
+    lead.send(Server.people.set_disabled(cy_id, true))
+    tab = ann.open_tab("/corrections/2")
+    tab.resize(width, 800)
+    expect_whole(tab, "h1, .tree-sides .card, .tree-sides .list div, .reviews")
+    tab.visit("/history")
+    expect_whole(tab, ".history .row")
   })
 }

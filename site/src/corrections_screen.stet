@@ -62,21 +62,28 @@ view CorrectionsScreen(edit shelf: Shelf = :open) at "/corrections" in Shell {
   </tabs.Panel>
 }
 
-// `name` is the species or the tree, which the first column sorts by.
-data Row { summary: Summary, name: Text }
+// The list sorts by `name`, which is the species or the tree, and its search finds the rest too.
+data Row { summary: Summary, name: Text, detail: Text, specimen: Text = "" }
 Row is fields.Fields
 
 fn row_for(summary: Summary) -> Row {
   match summary.topic {
-    :mark(change, _) => Row { summary, name: change.cell.species }
-    :tree(tree) => Row { summary, name: tree.name }
+    :mark(change, specimen) => Row {
+      summary,
+      name: change.cell.species,
+      detail: change.cell.trait_name,
+      specimen,
+    }
+    :tree(tree) => Row { summary, name: tree.name, detail: tree.description }
   }
 }
 
 view CorrectionsTable(summaries: [Summary], study: Study, empty: Str) {
   live standings = scoring.standings(study)
   live columns = [
-    data_table.column("name", "Mark or tree", cell_class: "wrap"),
+    data_table.column("name", "Mark or tree", cell_class: "wrap", also_shows: [
+      "detail", "specimen",
+    ]),
     data_table.column("change", "Change", cell_class: "wrap", has_data: false),
     data_table.column("summary.author", "Author"),
     data_table.column("summary.proposed_at", "Proposed"),
