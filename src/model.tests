@@ -6,21 +6,34 @@ import ../share/matrix { Mark }
 import ../share/review { Status, Verdict }
 import ../share/study { WrittenTree, cell }
 import ./accepting { details, small_team }
+import ./account { signed_in }
 import ./main { play }
 import ./overview { study_seen_by }
+import ./people { invited }
+import ./trees { addition, removal, rewriting }
+import ./outline
 import ./reviewing
-import ./trees
 import ./corrections
 import ./history
 
-type Person = lead | ann | bo
+// Only Cy is ever disabled.
+type Person = lead | ann | bo | cy
 
 // Four species can be paired in just three ways, which differ in who is beside Mei.
-table Shape | title: Str | beside_mei: Int | pairs: Str {
-  north     | "North"    | 1               | "((Mei, Yi), (Dilong, Zuolong))"
-  south     | "South"    | 2               | "((Mei, Dilong), (Yi, Zuolong))"
-  east      | "East"     | 3               | "((Mei, Zuolong), (Yi, Dilong))"
+table Shape | beside_mei: Int | pairs: Str {
+  north     | 1               | "((Mei, Yi), (Dilong, Zuolong))"
+  south     | 2               | "((Mei, Dilong), (Yi, Zuolong))"
+  east      | 3               | "((Mei, Zuolong), (Yi, Dilong))"
 }
+
+table Name  | text: Str {
+  north     | "North"
+  south     | "South"
+  east      | "East"
+  loud_east | "EAST"
+}
+
+data Drawn { id: Int, name: Name, shape: Shape }
 
 // There are few of these, so that corrections often meet.
 table Spot      | species: Str | row: Int | trait_name: Str | column: Int {
@@ -30,14 +43,23 @@ table Spot      | species: Str | row: Int | trait_name: Str | column: Int {
   dilong_claws  | "Dilong"     | 2        | "Claws"         | 2
 }
 
-data Proposed { author: Person, spot: Spot, to: Mark, status: Status, approvers: List<Person> }
+// `tree` is none for a removal, and `id` isn't in the study for an addition.
+type Wish = mark(spot: Spot, to: Mark) | tree(id: Int, tree: Drawn?)
+
+// Once it's closed, `approvers` has only those who counted.
+data Proposed { author: Person, wish: Wish, status: Status = :open, approvers: List<Person> = [] }
 
 // `codes` has each trait's marks, and `scores` has a row for each entry in the history.
 data Model {
   codes: List<List<u8>> = ["1100", "10?0", "10?0", "000?"],
-  shapes: List<Shape> = [:north, :south],
+  trees: List<Drawn> = [
+    Drawn { id: -1, name: :north, shape: :north },
+    Drawn { id: -2, name: :south, shape: :south },
+  ],
   corrections: List<Proposed> = [],
   scores: List<List<Int>> = [[3, 4]],
+  has_rex: Bool = false,
+  is_cy_disabled: Bool = false,
 }
 
 // A trait needs a change if it has both states, and a second if it splits two pairs.
@@ -49,62 +71,134 @@ fn Model.score(self, shape: Shape) -> Int {
   })
 }
 
-fn Model.leaders(self) -> List<Shape> {
-  @shapes.filter(shape => @shapes.all(rival => @score(rival) >= @score(shape)))
+fn Model.leaders(self) -> List<Drawn> {
+  @trees.filter(it => @trees.all(rival => @score(rival.shape) >= @score(it.shape)))
+}
+
+fn Model.written(self, name: Name, shape: Shape) -> WrittenTree {
+  pairs = if @has_rex { shape.pairs.replace("Yi", "(Yi, Rex)") } else { shape.pairs }
+  WrittenTree { name: name.text, pairs }
 }
 
 fn Model.mark(self, spot: Spot) -> Mark {
   Mark.all.first_where(it => it.code[0] == @codes[spot.column][spot.row]) else never
 }
 
-fn Model.add_to_history(edit self) { @scores.push(@shapes.map(shape => @score(shape))) }
+fn Model.add_to_history(edit self) { @scores.push(@trees.map(it => @score(it.shape))) }
+
+fn Model.is_enabled(self, person: Person) -> Bool { person != :cy or not @is_cy_disabled }
+
+fn Model.counted(self, proposed: Proposed) -> List<Person> {
+  proposed.approvers.filter(it => proposed.status != :open or @is_enabled(it))
+}
+
+fn Model.close(edit self, at: Int, status: Status) {
+  @corrections[at].approvers = @counted(@corrections[at])
+  @corrections[at].status = status
+}
+
+fn Model.supersede(edit self, is_outdated: fn(Wish) -> Bool) {
+  for at, it in copy @corrections {
+    if it.status is :open and is_outdated(it.wish) { @close(at, :superseded) }
+  }
+}
+
+fn Model.granting(self, wish: Wish) -> Model {
+  var after = self
+  match wish {
+    :mark(spot, to) => after.codes[spot.column][spot.row] = to.code[0]
+    :tree(id, none) => after.trees.retain(it => it.id != id)
+    :tree(id, some(tree)) => match @trees.find_where(it => it.id == id) {
+      some(at) => after.trees[at] = tree
+      none => after.trees.push(tree)
+    }
+  }
+
+  after
+}
+
+// There are too few names to reach ten trees.
+fn Model.has_fit_trees(self) -> Bool {
+  @trees.size >= 2 and Set.of(@trees.map(it => it.name.text.lower_ascii())).size == @trees.size
+}
 
 type Act = review(Verdict) | accept | withdraw | decline
 
 // Returns whether the act is allowed.
 fn Model.act(edit self, person: Person, at: Int, act: Act) -> Bool {
-  Proposed { author, spot, to, status, approvers } = copy @corrections[at]
+  Proposed { author, wish, status, .. } = copy @corrections[at]
   if status != :open or (person == author) != (act is :withdraw) { return false }
+  if not @is_enabled(person) { return false }
   match act {
     :review(verdict) => {
       @corrections[at].approvers.retain(it => it != person)
       if verdict is :approve { @corrections[at].approvers.push(person) }
     }
-    :withdraw => @corrections[at].status = :withdrawn
-    :decline => if person is :lead { @corrections[at].status = :declined } else { return false }
+    :withdraw => @close(at, :withdrawn)
+    :decline => if person is :lead { @close(at, :declined) } else { return false }
     :accept => {
-      var after = copy self
-      after.codes[spot.column][spot.row] = to.code[0]
-      if approvers.size < (if after.leaders() == @leaders() { 1 } else { 2 }) { return false }
-      for edit it in after.corrections {
-        if it.status is :open and it.spot == spot { it.status = :superseded }
-      }
-
-      after.corrections[at].status = :accepted
-      after.add_to_history()
+      after = @granting(wish)
+      needed = if wish is :mark(_, _) and after.leaders() == @leaders() { 1 } else { 2 }
+      if @counted(@corrections[at]).size < needed or not after.has_fit_trees() { return false }
       self = after
+      @close(at, :accepted)
+      @supersede(other => match (wish, other) {
+        (:mark(spot, _), :mark(other_spot, _)) => spot == other_spot
+        (:tree(id, _), :tree(other_id, _)) => id == other_id
+        else => false
+      })
+
+      @add_to_history()
     }
   }
 
   true
 }
 
-type Run { team: List<TestClient>, model: Model = Model {} }
+type Run { team: List<TestClient>, cy_id: Text, model: Model = Model {} }
 
-fn Run.expect_call(self, person: Person, call: calls.ExportCall<()>, is_allowed: Bool) {
+fn Run.expect_call<T: Owned>(self, person: Person, call: calls.ExportCall<T>, is_allowed: Bool) {
   status = @team[Int(person)].post_call(call).status()
   expect if is_allowed { 200 <= status < 300 } else { 400 <= status < 500 }
 }
 
-fn Run.propose(edit self, author: Person, spot: Spot, to: Mark) {
-  (at, from) = (cell(spot.species, spot.trait_name), @model.mark(spot))
-  call = Server.reviewing.propose(at, Seen.of(from), to, "IVPP V14243", "")
-  if to == from {
-    expect @team[Int(author)].send(call) fails e and e.message.contains("already marked")
+type Position = Int where 0 <= it <= 2
+
+type Idea =
+  | correct(Person, Spot, Mark)
+  | add(Name, Shape)
+  | rewrite(Position, Name, Shape)
+  | remove(Position)
+
+fn Run.propose(edit self, idea: Idea) {
+  (model, lead) = (copy @model, @team[0])
+  (author, wish, call): (Person, Wish, calls.ExportCall<Int>) = match idea {
+    :correct(person, spot, to) => {
+      (at, from) = (cell(spot.species, spot.trait_name), model.mark(spot))
+      (person, :mark(spot, to), Server.reviewing.propose(at, Seen.of(from), to, "IVPP V14243", ""))
+    }
+    :add(name, shape) => {
+      id = model.corrections.size
+      (:lead, :tree(id, Drawn { id, name, shape }), addition(model.written(name, shape)))
+    }
+    :rewrite(position, name, shape) => {
+      at = position % model.trees.size
+      id = model.trees[at].id
+      (:lead, :tree(id, Drawn { id, name, shape }), rewriting(lead, at, model.written(name, shape)))
+    }
+    :remove(position) => {
+      at = position % model.trees.size
+      (:lead, :tree(model.trees[at].id, none), removal(lead, at))
+    }
+  }
+
+  after = model.granting(wish)
+  if after == model or not after.has_fit_trees() or not model.is_enabled(author) {
+    @expect_call(author, call, false)
     return
   }
 
-  @model.corrections.push(Proposed { author, spot, to, status: :open, approvers: [] })
+  @model.corrections.push(Proposed { author, wish })
   expect @team[Int(author)].send(call) == @model.corrections.size
 }
 
@@ -125,53 +219,71 @@ fn Run.act(edit self, person: Person, age: Int, act: Act) {
   @expect_call(person, call, is_allowed)
 }
 
-fn Run.add_or_remove(self, shape: Shape) {
-  written = WrittenTree { name: shape.title, pairs: shape.pairs }
-  if @model.shapes.find(shape) is some(at) {
-    id = study_seen_by(@team[0]).candidates[at].id
-    @expect_call(:lead, Server.trees.remove(id, Seen.of(written)), false)
-  } else {
-    @expect_call(:lead, Server.trees.add(written), false)
-  }
+fn Run.add_rex(edit self) {
+  @expect_call(:lead, Server.outline.add_species("Rex", "Yi"), not @model.has_rex)
+  if @model.has_rex { return }
+  @model.has_rex = true
+  for edit marks in @model.codes { marks.push('?') }
+  @model.supersede(wish => wish is :tree(_, some(_)))
+  @model.add_to_history()
+}
+
+fn Run.switch_cy(edit self) {
+  @model.is_cy_disabled = not @model.is_cy_disabled
+  @team[0].send(Server.people.set_disabled(@cy_id, @model.is_cy_disabled))
+  if not @model.is_cy_disabled { @team[Int(Person.cy)] = signed_in("cy") }
 }
 
 fn Run.expect_agreement(self) {
   reader = @team[1]
-  matrix = study_seen_by(reader).matrix
-  expect matrix.cells().map(it => matrix.mark(it).code[0]) == @model.codes.flat_map(it => copy it)
+  study = study_seen_by(reader)
+  expect study.matrix.cells().map(it => study.matrix.mark(it).code[0])
+    == @model.codes.flat_map(it => copy it)
+  expect study.candidates.map(it => it.written())
+    == @model.trees.map(it => @model.written(it.name, it.shape))
   expect reader.send(Server.corrections.list()).reversed().map(it => (it.status, it.approvals))
-    == @model.corrections.map(it => (it.status, it.approvers.size))
+    == @model.corrections.map(it => (it.status, @model.counted(it).size))
   expect reader.send(Server.history.list()).map(step => step.standings.map(it => it.score))
     == @model.scores
 }
 
 type Age = Int where 0 <= it <= 2
 
-// Single acts seldom add up to an acceptance, so in `hurry` each person approves and tries one.
+// Single acts seldom add up to an acceptance. So in `hurry` each person approves and tries one, and
+// in `back` two people approve and leave it for a later `settle`.
 type Step =
-  | propose(Person, Spot, Mark)
+  | propose(Idea)
   | act(Person, Age, Act)
-  | hurry(Person, Spot, Mark)
-  | add_or_remove(Shape)
+  | hurry(Idea)
+  | back(Idea)
+  | settle(Age)
+  | add_rex
+  | switch_cy
   | crash
 
-test "the server agrees with a plain model" (steps: [Step; 16]) with scenarios {
+test "the server agrees with a plain model" (steps: [Step; 24]) with scenarios {
   set_time_limit(5m)
   play(() => {
-    (lead, ann, bo) = small_team()
-    var run = Run { team: [lead, ann, bo] }
+    ((lead, ann, bo), (cy, cy_id)) = (small_team(), invited("cy"))
+    var run = Run { team: [lead, ann, bo, cy], cy_id }
     for step in steps {
       match step {
-        :propose(author, spot, to) => run.propose(author, spot, to)
+        :propose(idea) => run.propose(idea)
         :act(person, age, act) => run.act(person, age, act)
-        :hurry(author, spot, to) => {
-          run.propose(author, spot, to)
-          for person in Person.all {
+        :hurry(idea) => {
+          run.propose(idea)
+          for person in Person.all.reversed() {
             run.act(person, 0, :review(:approve))
             run.act(person, 0, :accept)
           }
         }
-        :add_or_remove(shape) => run.add_or_remove(shape)
+        :back(idea) => {
+          run.propose(idea)
+          for person in [Person.bo, :cy] { run.act(person, 0, :review(:approve)) }
+        }
+        :settle(age) => for person in Person.all { run.act(person, age, :accept) }
+        :add_rex => run.add_rex()
+        :switch_cy => run.switch_cy()
         :crash => {
           kill()
           start([])
