@@ -52,6 +52,10 @@ pub fn effect(study: Study, before: [Standing], cell: Cell, mark: Mark) -> Effec
 }
 
 pub fn tree_effect(study: Study, before: [Standing], change: TreeChange) -> Effect {
+  claim if scoring.are_standings_of(before, study) and change.made_in(study) returns changed {
+    result.before == before and scoring.are_standings_of(result.after, changed)
+  }
+
   candidates = change.applied_to(study.candidates)
   scores = candidates.map(candidate => match study.candidates.find(candidate) {
     some(at) => before[at].score

@@ -1,4 +1,5 @@
 // A change to the candidate trees, which has to be proposed and accepted once review is open.
+import ./names
 import ./study { Candidate, Study, max_trees }
 
 // A tree keeps its id when it's rewritten, which includes being renamed.
@@ -70,6 +71,26 @@ pub fn TreeChange.obstacle(self, study: Study) -> Text? {
   }
 
   none
+}
+
+pub proof fn allows_just_the_fair_changes(change: TreeChange, study: Study) {
+  spec is_current = match change {
+    :add(_) => true
+    :rewrite(was, _) => study.candidates.first_where(it => it.id == was.id) == was
+    :remove(was) => study.candidates.any(it => it.id == was.id)
+  }
+
+  spec has_own_name = if change.after() is some(now) {
+    every rival in study.candidates {
+      rival.id == now.id or names.key(rival.name) != names.key(now.name)
+    }
+  }
+
+  claim if 2 <= study.candidates.size <= 10
+      and change.applied_to(study.candidates) returns left
+      and change.obstacle(study) returns obstacle {
+    (obstacle is none) == (is_current and has_own_name and 2 <= left.size <= 10)
+  }
 }
 
 pub fn TreeChange.describe(self) -> Text {

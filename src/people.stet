@@ -75,7 +75,8 @@ export mutation set_role(staff: Staff, edit _db: State, edit tx: Tx, id: Text, r
   members.set_role(edit tx, id, role.rank(), members.as_staff(staff), database)
 }
 
-// For someone who has left. They're signed out and can't sign in, and their rows stay.
+// For someone who has left, or whose account was stolen. They're signed out and can't sign in, and
+// their approvals of open proposals stop counting. Their rows stay.
 export mutation set_disabled(
   staff: Staff,
   edit _db: State,

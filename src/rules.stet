@@ -85,15 +85,11 @@ fn gives_its_reason(now: Remark?) -> Bool {
   added.deed is not (:reviewed(:object) | :closed(:declined)) or visible.shows_anything(added.note)
 }
 
-// `made` is what this save has accepted, if anything.
-fn is_closed_by_right(
-  now: Correction?,
-  user_id: Str,
-  role: Role,
-  made: Subject?,
-  before: Study,
-  after: Study,
-) -> Bool {
+// What a save did that can overtake open proposals: what it accepted, and the species that it
+// added.
+data News { made: Subject?, species: Text? }
+
+fn is_closed_by_right(now: Correction?, user_id: Str, role: Role, news: News) -> Bool {
   later = now else return true
   is_author = later.proposal.author_id == user_id
   match later.status {
@@ -101,22 +97,19 @@ fn is_closed_by_right(
     :accepted => user_id != "" and not is_author
     :withdrawn => is_author
     :declined => role == :lead and not is_author
-    :superseded => is_overtaken(later.proposal.subject, made, before, after)
+    :superseded => is_overtaken(later.proposal.subject, news)
   }
 }
 
-fn is_overtaken(subject: Subject, made: Subject?, before: Study, after: Study) -> Bool {
+fn is_overtaken(subject: Subject, news: News) -> Bool {
   match subject {
-    :mark(change, _) => made is some(:mark(winner, _)) and winner.cell == change.cell
-    :trees(change) => (made is some(:trees(winner)) and winner.target().id == change.target().id)
-      or (change.after() is some(now) and lacks_new_species(now, before, after))
+    :mark(change, _) => news.made is some(:mark(winner, _)) and winner.cell == change.cell
+    :trees(change) => (news.made is some(:trees(winner))
+        and winner.target().id == change.target().id)
+      or (news.species is some(name)
+        and change.after() is some(now)
+        and not now.tree.species().has(name))
   }
-}
-
-fn lacks_new_species(candidate: Candidate, before: Study, after: Study) -> Bool {
-  after.matrix.species.any(
-    name => not before.matrix.species.has(name) and not candidate.tree.species().has(name)
-  )
 }
 
 // A closed correction never changes, so a changed one that's accepted has only just been.
@@ -201,13 +194,14 @@ fn which_lead(study: Study) -> List<Bool> { scoring.standings(study).map(it => i
 // This is the harm that review is there to stop, whichever kind of change would do it.
 fn keeps_its_lead(before: Study, after: Study, accepted: Correction?, accounts: Members) -> Bool {
   not before.is_open
+    or after == before
     or (accepted is some(it) and enabled_approvers(it, accounts) >= 2)
-    or leading_ids(after) == leading_ids(before)
+    or (has_same_ids(before, after) and which_lead(after) == which_lead(before))
 }
 
-fn leading_ids(study: Study) -> List<Text> {
-  leads = which_lead(study)
-  List.filled_by(leads.size, i => i).filter(i => leads[i]).map(i => study.candidates[i].id)
+fn has_same_ids(before: Study, after: Study) -> Bool {
+  after.candidates.size == before.candidates.size
+    and every i in 0..before.candidates.size { after.candidates[i].id == before.candidates[i].id }
 }
 
 // The correction that the history's newest entry names, if this very save accepted it.
@@ -223,17 +217,14 @@ fn just_accepted(before: State, after: State) -> Correction? {
 }
 
 // Whether a proposal is still open that this save has overtaken.
-fn State.has_overtaken(self, made: Subject?, before: Study) -> Bool {
+fn State.has_overtaken(self, news: News) -> Bool {
   claim result == any number: Int {
     @corrections.row(number) is some(it)
       and it.status == :open
-      and is_overtaken(it.proposal.subject, made, before, @study)
+      and is_overtaken(it.proposal.subject, news)
   }
 
-  @corrections
-    .all_by(it => it.open)
-    .values()
-    .any(it => is_overtaken(it.proposal.subject, made, before, @study))
+  @corrections.all_by(it => it.open).values().any(it => is_overtaken(it.proposal.subject, news))
 }
 
 fn scores_of(study: Study) -> List<Int> { scoring.standings(study).map(it => it.score) }

@@ -3,6 +3,7 @@
 part access
 part history_rules
 part rules
+part rules_proofs
 
 import calls
 import server/backend { User }
@@ -180,16 +181,16 @@ pub State is saved_state.Stored {
     kept_cited = tx.keeps_rule("a new proposal has a specimen or a reason", is_cited)
     proved require kept_cited
 
+    news = News { made, species: study.matrix.species.get(before.study.matrix.species.size) }
     is_entitled = corrections.all_changes(
       before.corrections,
-      (_, _, now) => is_closed_by_right(now, tx.user_id, role, made, before.study, study),
+      (_, _, now) => is_closed_by_right(now, tx.user_id, role, news),
     )
     kept_entitled = tx.keeps_rule("a correction is closed only by someone who may", is_entitled)
     proved require kept_entitled
 
-    can_overtake = made is not none or study.matrix.species != before.study.matrix.species
-    has_no_rival =
-      not before.study.is_open or not can_overtake or not after.has_overtaken(made, before.study)
+    has_news = before.study.is_open and (made is not none or news.species is not none)
+    has_no_rival = not has_news or not after.has_overtaken(news)
     kept_no_rival = tx.keeps_rule("a change closes the proposals that it overtakes", has_no_rival)
     proved require kept_no_rival
 
@@ -245,6 +246,8 @@ pub State is saved_state.Stored {
     // These proofs start from a study that has passed the invariants.
     if not tx.skips_proof {
       proved require if is_well_formed(before.study) { keeps_scores }
+      proof review_guards_the_lead(accepted, before.study, study, tx.members)
+      proof scores_decide_the_lead(before.study, study)
       proved require if is_well_formed(before.study) { is_seconded }
       proved require if is_well_formed(before.study) { has_enough_trees(study) }
     }
@@ -292,12 +295,23 @@ pub fn State.add_remark(edit self, edit tx: saved_state.Tx, number: Int, deed: D
 
 // Closes the open proposals that `event` has outdated. `note` tells their readers why.
 pub fn State.supersede(edit self, edit tx: saved_state.Tx, event: Event, note: Note) {
+  claim identical(self, State { ..old self, corrections: @corrections, remarks: @remarks })
+  claim identical(tx.members, (old tx).members)
+  claim every key: (Int, Text) {
+    adds_only_notices((old self).remarks.row(key), @remarks.row(key), tx.user_id)
+  }
+
+  claim every number: Int {
+    is_left_by(event, (old self).corrections.row(number), @corrections.row(number), tx.members)
+  }
+
   numbers = @corrections.all_by(it => it.open).keys()
   for done, number in numbers {
+    invariant identical(tx.members, (old tx).members)
     invariant every other: Int {
-      if @corrections.row(other) is some(left) and left.status == :open {
-        not left.proposal.subject.is_outdated_by(event) or numbers[done..].has(other)
-      }
+      is_left_by(event, (old self).corrections.row(other), @corrections.row(other), tx.members)
+        or (numbers[done..].has(other)
+          and identical(@corrections.row(other), (old self).corrections.row(other)))
     }
 
     rival = @corrections.get(number) else panic("the index has just listed it")
@@ -305,4 +319,27 @@ pub fn State.supersede(edit self, edit tx: saved_state.Tx, event: Event, note: N
     @corrections.put(number, rival.closed_as(:superseded, tx.members))
     @add_remark(edit tx, number, :closed(:superseded), note)
   }
+}
+
+// A row is superseded if it was open and `event` outdates it, and is otherwise left alone.
+spec fn is_left_by(event: Event, was: Correction?, now: Correction?, accounts: Members) -> Bool {
+  if was is some(earlier)
+      and earlier.status == :open
+      and earlier.proposal.subject.is_outdated_by(event) {
+    now is some(later)
+      and later.status == :superseded
+      and identical(later.proposal, earlier.proposal)
+      and identical(later.verdicts, earlier.verdicts)
+      and has_its_count(later, accounts)
+  } else {
+    identical(now, was)
+  }
+}
+
+spec fn adds_only_notices(was: Remark?, now: Remark?, user_id: Str) -> Bool {
+  identical(now, was)
+    or (was is none
+      and now is some(added)
+      and added.person_id == user_id
+      and added.deed == :closed(:superseded))
 }
