@@ -13,8 +13,8 @@ import ./main { play }
 import ./overview { revision, study_seen_by }
 import ./people { researcher }
 import ./reviewing { approve }
+import ./trees { carry, rewriting }
 import ./draft
-import ./trees
 
 with scenarios, test_tabs
 
@@ -117,5 +117,23 @@ test "the largest study's trees are drawn, and a trait is traced on them" {
     column = study.matrix.column(trait_name(99))
     expect tab.count(css(".change"))
       == study.candidates.sum(it => fitch.fewest_changes(it.tree, column))
+  })
+}
+
+test "a proposal to rewrite one of the largest trees is drawn, scored and accepted" {
+  set_time_limit(5m)
+  play(() => {
+    (lead, ann, bo) = (open_largest_study(), researcher("ann"), researcher("bo"))
+    before = scores_shown(study_seen_by(ann))
+    number = lead.send(rewriting(lead, 0, WrittenTree { name: "Tree 23", pairs: ladder(23) }))
+    tab = ann.open_tab("/corrections/{number}")
+    expect tab.count(css(".cladogram li")) == 2 * max_species
+    forecast_shown = tab.texts(css(".tree-sides .shift"))
+
+    carry(number, [ann, bo])
+    after = scores_shown(study_seen_by(ann))
+    expect after != before and forecast_shown == before + after
+    tab.visit("/history")
+    expect tab.texts(css(".pairs")) == [ladder(1), ladder(23)]
   })
 }

@@ -15,6 +15,8 @@ const mark = (s, t) => "01?"[(s * s * 7 + t * t + s * t * 3) % 11 % 3];
 
 // Each tree is a ladder, in which one species branches off at a time.
 const ladders = [1, 3, 7, 9, 11, 13, 17, 19, 21, 23].map(step => listOf(50, i => i * step % 50));
+const newLadder = listOf(50, i => i * 27 % 50);
+const written = (i, ladder) => ({ name: `${i}`.padStart(80, "树"), pairs: ladder.map(s => species[s]).reduce((a, b) => `(${a}, ${b})`) });
 
 function sankoffScore(ladder) {
   const branch = ([absent, present]) => [Math.min(absent, present + 1), Math.min(absent + 1, present)];
@@ -27,7 +29,7 @@ function sankoffScore(ladder) {
 const folder = mkdtempSync(join(tmpdir(), "largest-"));
 const port = process.env.PORT ?? "8080";
 const origin = `http://127.0.0.1:${port}`;
-const lead = { email: "lead@example.com", password: "a-long-password" };
+const [lead, ann, bo] = ["lead", "ann", "bo"].map(name => ({ email: `${name}@example.com`, password: "a-long-password" }));
 let cookie = "";
 
 async function call(name, body = {}) {
@@ -39,8 +41,9 @@ async function call(name, body = {}) {
   return text && JSON.parse(text);
 }
 
-async function withServer(work) {
-  const env = { PORT: port, DATA: join(folder, "data"), ADMIN_EMAIL: lead.email, ADMIN_PASSWORD: lead.password };
+// Each start adds this person's account if it's new, and signs them in.
+async function withServer(person, work) {
+  const env = { PORT: port, DATA: join(folder, "data"), ADMIN_EMAIL: person.email, ADMIN_PASSWORD: person.password };
   const server = spawn(process.argv[2], { env, stdio: "inherit", timeout: 60_000 });
   const exited = once(server, "exit");
   try {
@@ -48,7 +51,7 @@ async function withServer(work) {
       if (await fetch(`${origin}/healthz`).then(reply => reply.ok, () => false)) break;
       await sleep(100);
     }
-    await call("account/sign_in", lead);
+    await call("account/sign_in", person);
     await work();
   } finally {
     server.kill("SIGKILL");
@@ -57,18 +60,34 @@ async function withServer(work) {
 }
 
 try {
-  await withServer(async () => {
+  await withServer(lead, async () => {
     const rows = [["Species", ...traits], ...species.map((name, s) => [name, ...traits.map((_, t) => mark(s, t))])];
     await call("draft/paste_table", { seen: 0, text: rows.map(row => row.join("\t")).join("\n") });
     for (const [i, ladder] of ladders.entries()) {
-      const pairs = ladder.map(s => species[s]).reduce((a, b) => `(${a}, ${b})`);
-      await call("trees/add", { written: { name: `Tree ${i}`, pairs } });
+      await call("trees/add", { written: written(i, ladder) });
     }
   });
-  await withServer(async () => {
+  await withServer(lead, async () => {
     await call("draft/open_review", { seen: (await call("overview/get")).revision });
     const [opening] = await call("history/list");
     assert.deepEqual(opening.standings.map(standing => standing.score), ladders.map(sankoffScore));
+
+    // These fill the lead's allowance for the day. Accepting one supersedes the rest.
+    const { id } = (await call("overview/get")).study.candidates[0];
+    const proposal = { id, seen: written(0, ladders[0]), written: written(0, newLadder), reason: "据".repeat(2000) };
+    for (let i = 0; i < 1000; i++) await call("trees/propose_rewrite", proposal);
+    assert.equal((await call("corrections/list")).length, 1000);
+  });
+  const approve = () => call("reviewing/give_verdict", { number: 1, verdict: "approve", note: "" });
+  await withServer(ann, approve);
+  await withServer(bo, async () => {
+    await approve();
+    await call("accepting/accept", { number: 1, seen: (await call("corrections/get", { number: 1 })).stakes });
+  });
+  await withServer(lead, async () => {
+    const [, rewriting] = await call("history/list");
+    assert.deepEqual(rewriting.standings.map(standing => standing.score), ladders.with(0, newLadder).map(sankoffScore));
+    assert.equal((await call("corrections/list")).filter(it => it.status === "superseded").length, 999);
   });
 } finally {
   rmSync(folder, { recursive: true });
