@@ -28,7 +28,8 @@ Scores:
   the author's, neither disabled at that moment.
 
 Corrections:
-- Every correction cites a specimen, and changes one mark.
+- Every correction cites a specimen, and changes one mark. A proposal is either a correction or a
+  change to a tree.
 - No correction is accepted until someone other than its author has approved it. One approval is
   enough if it leaves the lead alone.
 - A correction that changes which tree leads isn't accepted until two people other than its author
@@ -63,12 +64,12 @@ Trees:
 ## Other rules
 - Accepting is a step of its own, which anyone but the author can take once there are enough
   approvals. They're asked again if the leaders or the number of objections have changed meanwhile.
-- An author is stopped once if the mark changes while they write their proposal.
+- An author is stopped once if the mark or the tree changes while they write their proposal.
 - An objection doesn't block a proposal. Whoever accepts it is warned first.
 - If a tree's proposal would break the limits on trees today, its page says why in place of offering
   to accept it.
 - Swapping the two branches of a pair counts as rewriting a tree, and changing a name's case as
-  renaming it. Changing only a name's spaces or hidden characters changes nothing.
+  renaming it. Changing only hidden characters, or the kind or number of spaces, changes nothing.
 - A tree that's added goes last, and one that's rewritten keeps its place. A removal takes the tree as
   it is when it's accepted, with any species that have joined it since.
 - An older study may have two trees whose names read the same. They stay, but rewriting either means
@@ -77,7 +78,7 @@ Trees:
 - An approval still counts after the table changes.
 - Objecting and declining each need a reason. A reason, a comment, a specimen or a name has to have
   a character that can be seen.
-- A person can propose, review or comment 1,000 times in any 24 hours. Closing a correction is never
+- A person can propose, review or comment 1,000 times in any 24 hours. Closing a proposal is never
   limited.
 - A study has up to 50 species, 100 traits and 10 trees.
 - A species or a trait that's added later starts with every mark unknown. A new species is paired in
