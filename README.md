@@ -25,7 +25,7 @@ These are proved for every mutation, and also checked on every save:
 - Once review is open, no tree is added, rewritten, renamed or removed except by an accepted proposal, or by a new species joining every tree. Accepting one makes just the change that it names, and leaves the table and the other trees as they were.
 - No change gives a tree the name of another. Which names read the same is only tested.
 - Accepting a correction changes its mark from what its author saw to what they proposed. It changes no other mark in the table, and no species, trait or tree.
-- Accepting a proposal supersedes the other open ones about that mark or tree, and adding a species supersedes those whose new tree lacks it. Nothing else supersedes one.
+- Accepting a proposal supersedes the other open ones about that mark or tree, and adding a species supersedes those whose new tree lacks it. Nothing else supersedes one. Telling which tree a proposal is about, and which species that tree has, is only tested.
 - A proposal that closes saves just which approvals were from disabled accounts. That the screens count by that is only tested, and so is that objections always count.
 - A new correction has some text as its specimen. A new proposal about a tree, and a remark that objects or declines, have some as their reason. Telling which characters can be seen is only tested, and so is that each objection and declining gets its remark.
 - A proposal starts out open, in an open study, and would change one mark or one tree. Its author can't accept or decline it, only its author can withdraw it, and only a lead can decline it.

@@ -5,7 +5,7 @@ import server/two_worlds
 import ../share/matrix { Mark }
 import ../share/review { Change }
 import ../share/study { WrittenTree, cell }
-import ./accepting { accept_as, approved }
+import ./accepting { accept_as, approved, forget_claws }
 import ./account { mailed_code, signed_in }
 import ./draft { small_sheet }
 import ./main { play }
@@ -151,6 +151,7 @@ fn set_up_reviews(name: Str) -> Customer {
   lead.send(Server.reviewing.decline(proposed(user, beak()), "Not from that slab."))
   lead.send(Server.reviewing.give_verdict(proposed(user, crest()), :object, "That's a cast."))
   approve(lead, proposed(user, beak()))
+  _ = (proposed(user, Change { ..beak(), to: :absent }), proposed(user, forget_claws()))
   pairs = study_seen_by(lead).candidates[1].written().pairs
   carry(lead.send(addition(WrittenTree { name, pairs })), [user, researcher("second-{name}")])
   _ = (lead.send(renaming(lead, 0, "West")), lead.send(removal(lead, 0)))
