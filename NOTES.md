@@ -28,23 +28,29 @@ Scores:
   the author's, neither disabled at that moment.
 
 Corrections:
-- Every correction cites a specimen, and changes one mark. A proposal is either a correction or a
-  change to a tree.
+- Every correction cites one specimen, and changes one or more of one species' marks. Unchanged
+  marks aren't part of it. A proposal is either a correction or a change to a tree.
+- However many marks it has, a correction has one number, one discussion, one verdict from each
+  reviewer and one entry in the history, and counts once toward the day's allowance.
 - No correction is accepted until someone other than its author has approved it. One approval is
   enough if it leaves the lead alone.
 - A correction that changes which tree leads isn't accepted until two people other than its author
-  have approved it. That's judged on the table and the trees as they stand when it's accepted.
+  have approved it. That's judged by all its marks together, on the table and the trees as they
+  stand when it's accepted. What any part would do alone doesn't matter.
 - An approval counts only if its account isn't disabled at the moment of acceptance, so enabling the
   account restores it. An objection always counts, so that a lead can't silence one.
 - A closed proposal keeps the counts that it closed with.
-- Accepting a correction changes just the mark that it names, and only from the mark that its author
-  saw.
+- A correction is accepted whole or not at all. Exactly its marks change, each from what its author
+  saw, and nobody ever sees a table with only some of them.
+- A pasted unknown or blank never changes a mark, or an entry in a correction's form. A known mark is
+  made unknown only by hand.
 - Once review is open it stays open, no species or trait is removed, and no mark changes except by an
   accepted correction. Even a lead edits marks directly only in a draft.
 - Nobody proposes, reviews or comments in someone else's name, or reviews their own correction.
 - A correction's author can't accept or decline it. Only they can withdraw it, and only a lead can
   decline it.
-- Accepting a correction closes the other open ones for the same mark, as superseded.
+- Accepting a correction supersedes, whole, every other open one that shares a mark with it, even if
+  they agree.
 - What a correction proposes never changes, and nor does a correction that's closed.
 - Every change to the study since review opened is in the history, with who made it and the scores
   that it left. Neither the history nor a discussion is ever rewritten.
@@ -64,7 +70,22 @@ Trees:
 ## Other rules
 - Accepting is a step of its own, which anyone but the author can take once there are enough
   approvals. They're asked again if the leaders or the number of objections have changed meanwhile.
-- An author is stopped once if the mark or the tree changes while they write their proposal.
+- An author is stopped once if a mark that they would change, or the tree, changes while they write
+  their proposal. They're told which marks, and keep their entries. That includes a mark that
+  changed before they set it, or that changed to what they had set. Other changes don't stop them.
+- A correction's form can be filled by pasting a row of headings, for any traits in any order, and
+  one row for its species. A pasted 1 or 0 replaces that trait's entry, even if it agrees with the
+  table. A paste with another species, several species, an unlisted or repeated trait, or an
+  unreadable mark is refused whole. Pasting proposes nothing.
+- An open correction's page shows what each mark alone would do to each score, with those that move
+  the trees by different amounts first. With only one mark, that's the effect of the whole.
+- An open correction's page names those that it would supersede, and they link to it afterward. A
+  new one of those doesn't make whoever accepts look again.
+- The author of a superseded, declined or withdrawn correction can propose it again. The form gets
+  its specimen, its reasoning and those of its marks that still differ from the table, and points
+  out which of those have changed since. The result is a new correction, with no approvals.
+- Every correction's entry in the history, however old, names its marks, its specimen, its author
+  and the approvers who counted.
 - An objection doesn't block a proposal. Whoever accepts it is warned first.
 - If a tree's proposal would break the limits on trees today, its page says why in place of offering
   to accept it.
