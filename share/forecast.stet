@@ -1,12 +1,14 @@
 // A quicker way to find a change's effect, for a screen that weighs many changes at once. It counts
-// only the one trait or tree again. The server never decides by this.
+// only the changed traits or tree again. The server never decides by this.
 part forecast_proofs
 
 import ./fitch
-import ./matrix { Cell, Column, Mark }
+import ./mark_changes { MarkChanges }
+import ./matrix { Cell, Column, Mark, Matrix }
 import ./sankoff
 import ./scoring { Effect, Standing }
 import ./study { Study }
+import ./tree { Tree }
 import ./tree_change { TreeChange }
 
 // `before` has to be the study's standings, and the cell has to be in its table.
@@ -49,6 +51,34 @@ pub fn effect(study: Study, before: [Standing], cell: Cell, mark: Mark) -> Effec
   }
 
   Effect { before, after }
+}
+
+// How far this tree's score would move if just this one mark changed.
+pub fn move_of(tree: Tree, matrix: Matrix, cell: Cell, mark: Mark) -> Int {
+  column = matrix.column(cell.trait_name)
+  var changed = copy column
+  changed.marks[cell.species] = mark
+  Int(fitch.fewest_changes(tree, changed)) - fitch.fewest_changes(tree, column)
+}
+
+// Each trait is counted by itself, so the marks' moves add up.
+pub fn marks_effect(study: Study, before: [Standing], changes: MarkChanges) -> Effect {
+  claim if scoring.are_standings_of(before, study) and changes.made_in(study) returns corrected {
+    result.before == before and scoring.are_standings_of(result.after, corrected)
+  }
+
+  scores = List.filled_by(before.size, i => {
+    before[i].score + total_move(study.candidates[i].tree, study.matrix, changes)
+  })
+
+  Effect { before, after: scoring.ranked(study.candidates, scores) }
+}
+
+fn total_move(tree: Tree, matrix: Matrix, changes: MarkChanges) -> Int {
+  matrix.traits.sum(name => match changes.by_trait.get(name) {
+    some(shift) => move_of(tree, matrix, changes.cell(name), shift.to)
+    none => 0
+  })
 }
 
 pub fn tree_effect(study: Study, before: [Standing], change: TreeChange) -> Effect {

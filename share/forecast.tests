@@ -1,3 +1,4 @@
+import ./mark_changes { Shift }
 import ./study { Sketch, small_study }
 
 test "a forecast agrees with scoring the whole table again" (marks: [Mark; 16], mark: Mark) {
@@ -18,5 +19,23 @@ test "so do a forecast and the shading on a study of any shape" (sketch: Sketch)
     expect Mark.all.map(mark => effect(study, before, cell, mark)) == in_full
     expect is_decisive(study, before, cell)
       == in_full.any(it => scoring.leaders(it.after) != scoring.leaders(before))
+  }
+}
+
+test "so does a forecast for many marks, and for each alone" (sketch: Sketch, wanted: [Mark?; 5]) {
+  study = sketch.study()
+  before = scoring.standings(study)
+  for species in study.matrix.species {
+    var changes = MarkChanges { species, by_trait: Map() }
+    for i, name in study.matrix.traits {
+      (at, to) = (changes.cell(name), wanted[i] else continue)
+      changes.by_trait[name] = Shift { from: study.matrix.mark(at), to }
+      for t, alone in scoring.effect(study, at, to).after {
+        expect move_of(study.candidates[t].tree, study.matrix, at, to)
+          == alone.score - before[t].score
+      }
+    }
+
+    expect marks_effect(study, before, changes) == scoring.marks_effect(study, changes)
   }
 }

@@ -1,8 +1,9 @@
-// Which tree leads, and what a change to a mark or a tree would do to that. The page shows these
+// Which tree leads, and what a change to marks or a tree would do to that. The page shows these
 // answers, and the server works them out again when it decides.
 part scoring_proofs
 
 import ./fitch
+import ./mark_changes { MarkChanges }
 import ./matrix { Cell, Mark, Matrix }
 import ./sankoff
 import ./study { Candidate, Study }
@@ -54,6 +55,13 @@ pub fn effect(study: Study, cell: Cell, mark: Mark) -> Effect {
   claim are_standings_of(result.after, study.with_mark(cell, mark))
 
   Effect { before: standings(study), after: standings(study.with_mark(cell, mark)) }
+}
+
+pub fn marks_effect(study: Study, changes: MarkChanges) -> Effect {
+  claim are_standings_of(result.before, study)
+  claim are_standings_of(result.after, changes.made_in(study))
+
+  Effect { before: standings(study), after: standings(changes.made_in(study)) }
 }
 
 pub fn tree_effect(study: Study, change: TreeChange) -> Effect {
