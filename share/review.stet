@@ -8,8 +8,8 @@ pub type Note = Text where it.char_count() <= 2_000, "Keep this to 2,000 charact
 
 pub data Change { cell: Cell, from: Mark, to: Mark }
 
-// A proposal is superseded when another for the same mark or tree is accepted, or when a species is
-// added that its new tree lacks.
+// A proposal is superseded when another for one of its marks or for its tree is accepted, or when a
+// species is added that its new tree lacks.
 pub type Status = open | accepted | withdrawn | declined | superseded
 
 pub type Verdict = approve | object

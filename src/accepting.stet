@@ -1,4 +1,4 @@
-// Accepting a proposal, which is how a mark or a tree changes once review is open.
+// Accepting a proposal, which is how marks or a tree change once review is open.
 import calls { Seen }
 import server/backend { Tx }
 import ../share/event { Event }
@@ -15,7 +15,7 @@ export mutation accept(edit db: State, edit tx: Tx, number: Int, seen: Seen<Stak
 
   subject = pending.proposal.subject
   event: Event = match subject {
-    :mark(change, _) => :corrected(number, change)
+    :marks(changes, _) => :changed_marks(number, changes)
     :trees(change) => :changed_trees(number, change.as_of(study))
   }
 

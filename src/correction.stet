@@ -4,21 +4,23 @@ import calls
 import server/members { Members }
 import server/store
 import ../share/event { Event }
+import ../share/mark_changes { MarkChanges }
+import ../share/matrix { Cell }
 import ../share/review { Change, Deed, Note, Specimen, Stakes, Status, Verdict }
 import ../share/scoring { Effect }
 import ../share/study { Study }
 import ../share/tree_change { TreeChange }
 
-pub type Subject = mark(change: Change, specimen: Specimen) | trees(TreeChange)
+pub type Subject = marks(changes: MarkChanges, specimen: Specimen) | trees(TreeChange)
 
 // What people call a proposal of this kind.
 pub fn Subject.noun(self) -> Text {
-  if self is :mark(_, _) { "correction" } else { "proposal" }
+  if self is :marks(_, _) { "correction" } else { "proposal" }
 }
 
 pub fn Subject.made_in(self, study: Study) -> Study {
   match self {
-    :mark(change, _) => study.with_mark(change.cell, change.to)
+    :marks(changes, _) => changes.made_in(study)
     :trees(change) => change.made_in(study)
   }
 }
@@ -26,7 +28,7 @@ pub fn Subject.made_in(self, study: Study) -> Study {
 // Whether it was argued against a mark, a tree or a set of species that `event` has replaced.
 pub fn Subject.is_outdated_by(self, event: Event) -> Bool {
   match (self, event) {
-    (:mark(change, _), :corrected(_, made)) => change.cell == made.cell
+    (:marks(changes, _), :changed_marks(_, made)) => changes.shares_a_mark_with(made)
     (:trees(change), :changed_trees(_, made)) => change.target().id == made.target().id
     (:trees(change), :added_species(name, _)) =>
       change.after() is some(now) and not now.tree.species().has(name)
@@ -37,10 +39,27 @@ pub fn Subject.is_outdated_by(self, event: Event) -> Bool {
 pub data Proposal { author_id: Text, at: Moment, subject: Subject, reasoning: Note }
 
 pub Proposal is store.Row {
+  version = 3
+
+  fn upgrade(take old: ProposalV2) -> Proposal {
+    subject: Subject = match old.subject {
+      :mark(change, specimen) => :marks(MarkChanges.only(change), specimen)
+      :trees(change) => :trees(change)
+    }
+
+    Proposal { author_id: old.author_id, at: old.at, subject, reasoning: old.reasoning }
+  }
+}
+
+// A proposal as it was saved when a correction had one mark.
+data ProposalV2 { author_id: Text, at: Moment, subject: SubjectV2, reasoning: Note }
+type SubjectV2 = mark(change: Change, specimen: Specimen) | trees(TreeChange)
+
+pub ProposalV2 is store.Row {
   version = 2
 
-  fn upgrade(take old: ProposalV1) -> Proposal {
-    Proposal {
+  fn upgrade(take old: ProposalV1) -> ProposalV2 {
+    ProposalV2 {
       author_id: old.author_id,
       at: old.at,
       subject: :mark(old.change, old.specimen),
@@ -98,7 +117,7 @@ pub fn Correction.effect_on(self, study: Study) -> Effect {
   claim scoring.are_standings_of(result.after, @proposal.subject.made_in(study))
 
   match @proposal.subject {
-    :mark(change, _) => scoring.effect(study, change.cell, change.to)
+    :marks(changes, _) => scoring.marks_effect(study, changes)
     :trees(change) => scoring.tree_effect(study, change)
   }
 }
@@ -114,8 +133,9 @@ pub fn Correction.judge(self, study: Study, accounts: Members) -> Effect {
 
   // The rules would all hold if every correction were refused, so this says just when one passes.
   claim succeeds == match @proposal.subject {
-    :mark(change, _) => study.matrix.mark(change.cell) == change.from
-      and approvers >= (if @effect_on(study).changes_lead() { 2 } else { 1 })
+    :marks(changes, _) => (every name, shift in changes.by_trait {
+      study.matrix.mark(Cell { species: changes.species, trait_name: name }) == shift.from
+    }) and approvers >= (if @effect_on(study).changes_lead() { 2 } else { 1 })
     :trees(change) => change.obstacle(study) is none and approvers >= 2
   }
 
@@ -130,9 +150,9 @@ pub fn Correction.judge(self, study: Study, accounts: Members) -> Effect {
 
   (effect, approvals) = (@effect_on(study), @approvals(accounts))
   match @proposal.subject {
-    :mark(change, _) => {
-      if study.matrix.mark(change.cell) != change.from {
-        fail calls.invalid("That mark has changed since this was proposed.")
+    :marks(changes, _) => {
+      if changes.by_trait.any((name, it) => study.matrix.mark(changes.cell(name)) != it.from) {
+        fail calls.invalid("A mark has changed since this was proposed.")
       }
 
       if approvals >= effect.reviewers_needed() { return effect }

@@ -3,14 +3,15 @@
 import server/backend { User }
 import server/members { Members }
 import ../share/forecast
-import ../share/review { Action, Change, Deed, Stakes, Status, Verdict }
+import ../share/mark_changes { MarkChanges }
+import ../share/review { Action, Deed, Stakes, Status, Verdict }
 import ../share/scoring { Effect, Standing }
 import ../share/study { Study }
 import ../share/tree_change { TreeChange }
 import ./correction { Correction }
 import ./state { database, State }
 
-pub type Topic = mark(change: Change, specimen: Text) | tree(TreeTopic)
+pub type Topic = marks(changes: MarkChanges, specimen: Text) | tree(TreeTopic)
 
 // A list may be long, so it has this in place of the trees themselves.
 pub data TreeTopic {
@@ -89,7 +90,7 @@ export query get(user: User, number: Int) -> Details {
     stakes: effect.map(it => saved.stakes(it)),
     effect,
     tree_change: match (saved.proposal.subject, saved.status) {
-      (:mark(_, _), _) => none
+      (:marks(_, _), _) => none
       (:trees(change), :open) => change.as_of(db.study_for(user))
       (:trees(_), :accepted) => db.change_made_by(user, number)
       (:trees(change), _) => change
@@ -111,7 +112,7 @@ fn summary(
     author: db.name_of(user, saved.proposal.author_id),
     proposed_at: saved.proposal.at,
     topic: match saved.proposal.subject {
-      :mark(change, specimen) => :mark(change, specimen)
+      :marks(changes, specimen) => :marks(changes, specimen)
       :trees(change) => :tree(tree_topic(change, saved.status, db.study_for(user), standings))
     },
     status: saved.status,

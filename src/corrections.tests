@@ -1,5 +1,7 @@
 import test_tabs { css }
 import server/scenarios { becomes_true, wait }
+import ../share/mark_changes { together }
+import ../share/review { Change }
 import ./accepting { accept_as, approved, details, forget_claws, small_team }
 import ./main { play }
 import ./reviewing { beak, claws, crest, proposed }
@@ -164,7 +166,8 @@ test "a researcher sees a correction's effect before proposing it" {
     tab.type("What it shows (optional)", "The nasals are flat.")
     tab.click("Propose")
     expect tab.address() == "/corrections/1" and tab.is_visible("The nasals are flat.")
-    expect details(ann, 1).summary.topic == :mark(Change { ..crest(), to: :absent }, "IVPP V14243")
+    expect details(ann, 1).summary.topic
+      == :marks(together([Change { ..crest(), to: :absent }]), "IVPP V14243")
 
     tab.click("Table")
     expect tab.count(css("td .flag")) == 1
@@ -186,7 +189,8 @@ test "an author is stopped once if the mark changes while they type" {
     expect tab.has_text(css("dialog form"), "this has changed since you opened it")
     expect ann.send(Server.corrections.list()).size == 1
     tab.click("Propose")
-    expect details(ann, 2).summary.topic == :mark(Change { ..beak(), from: :absent }, "IVPP V15912")
+    expect details(ann, 2).summary.topic
+      == :marks(together([Change { ..beak(), from: :absent }]), "IVPP V15912")
   })
 }
 

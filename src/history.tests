@@ -1,5 +1,6 @@
 import test_tabs { css }
 import server/scenarios
+import ../share/mark_changes { together }
 import ./accepting { accept_as, approved, small_team }
 import ./main { play }
 import ./overview { study_seen_by }
@@ -18,7 +19,7 @@ test "the history has who changed what, and the scores after it" with scenarios 
     expect steps.map(it => it.event) == [
       :opened,
       :changed_trees(1, :add(added)),
-      :corrected(2, beak()),
+      :changed_marks(2, together([beak()])),
       :changed_trees(3, :remove(added)),
     ]
     expect added.written() == east

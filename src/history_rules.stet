@@ -10,9 +10,9 @@ fn is_true_entry(entry: HistoryEntry, before: State, after: State) -> Bool {
     :opened => now.matrix == was.matrix and now.candidates == was.candidates
 
     // Another rule sees that an accepted correction does just what it proposed.
-    :corrected(_, change) => just_accepted(before, after) is some(accepted)
-      and accepted.proposal.subject is :mark(proposed, _)
-      and proposed == change
+    :changed_marks(_, changes) => just_accepted(before, after) is some(accepted)
+      and accepted.proposal.subject is :marks(proposed, _)
+      and proposed == changes
       and has_its_effect(accepted, was, entry)
 
     :changed_trees(_, change) => just_accepted(before, after) is some(accepted)
@@ -20,7 +20,7 @@ fn is_true_entry(entry: HistoryEntry, before: State, after: State) -> Bool {
       and differ_by(was.candidates, now.candidates, change)
       and has_its_effect(accepted, was, entry)
 
-    :added_tree(_) | :edited_tree(_, _) | :removed_tree(_) => false
+    :corrected(_, _) | :added_tree(_) | :edited_tree(_, _) | :removed_tree(_) => false
 
     :added_species(name, sister) => now.matrix.species == was.matrix.species + [name]
       and now.matrix.traits == was.matrix.traits

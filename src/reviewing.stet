@@ -1,6 +1,7 @@
 // Proposing a correction, reviewing it, and closing it one way or another.
 import calls { Seen }
 import server/backend { Tx }
+import ../share/mark_changes { MarkChanges }
 import ../share/matrix { Cell, Mark }
 import ../share/review { Change, Note, Specimen, Status, Verdict }
 import ../share/visible
@@ -30,7 +31,7 @@ export mutation propose(
   proposal = Proposal {
     author_id: tx.user_id,
     at: tx.now,
-    subject: :mark(Change { cell, from, to }, cited),
+    subject: :marks(MarkChanges.only(Change { cell, from, to }), cited),
     reasoning,
   }
 

@@ -1,6 +1,6 @@
 // What `State.rules` tests after every change. These look only at the saved data before and after,
 // so they hold whichever mutation made the change. They don't call the functions that carry a
-// change out, such as `with_mark` and `effect`, since a slip in one would then be in its rule too.
+// change out, such as `made_in` and `effect_on`, since a slip in one would then be in its rule too.
 part of state
 
 // Whether the change is anything other than to the marks or the trees of an open study.
@@ -63,8 +63,11 @@ fn starts_properly(was: Correction?, now: Correction?, study: Study) -> Bool {
   if was is not none { return true }
   added = now else return true
   added.status == :open and study.is_open and match added.proposal.subject {
-    :mark(Change { cell, from, to }, _) =>
-      study.matrix.has(cell) and study.matrix.mark(cell) == from and to != from
+    :marks(MarkChanges { species, by_trait }, _) => not by_trait.is_empty()
+      and by_trait.all((trait_name, shift) => {
+        cell = Cell { species, trait_name }
+        study.matrix.has(cell) and study.matrix.mark(cell) == shift.from and shift.to != shift.from
+      })
     :trees(:add(_)) => true
     :trees(:rewrite(from, to)) => study.candidates.has(from) and to.id == from.id and to != from
     :trees(:remove(removed)) => study.candidates.has(removed)
@@ -75,7 +78,7 @@ fn starts_properly(was: Correction?, now: Correction?, study: Study) -> Bool {
 fn gives_its_grounds(was: Correction?, now: Correction?) -> Bool {
   added = now else return true
   was is not none or match added.proposal.subject {
-    :mark(_, specimen) => visible.shows_anything(specimen)
+    :marks(_, specimen) => visible.shows_anything(specimen)
     :trees(_) => visible.shows_anything(added.proposal.reasoning)
   }
 }
@@ -103,7 +106,9 @@ fn is_closed_by_right(now: Correction?, user_id: Str, role: Role, news: News) ->
 
 fn is_overtaken(subject: Subject, news: News) -> Bool {
   match subject {
-    :mark(change, _) => news.made is some(:mark(winner, _)) and winner.cell == change.cell
+    :marks(changes, _) => news.made is some(:marks(winner, _))
+      and winner.species == changes.species
+      and winner.by_trait.any((name, _) => changes.by_trait.has(name))
     :trees(change) => (news.made is some(:trees(winner))
         and winner.target().id == change.target().id)
       or (news.species is some(name)
@@ -117,7 +122,7 @@ fn is_carried_out(now: Correction?, before: Study, after: Study) -> Bool {
   later = now else return true
   if later.status != :accepted { return true }
   after.is_open == before.is_open and match later.proposal.subject {
-    :mark(change, _) => has_one_new_mark(before, after, change)
+    :marks(changes, _) => has_just_these_marks(before, after, changes)
 
     // A species may have joined the tree since its removal was proposed.
     :trees(:remove(named)) => after.matrix == before.matrix
@@ -144,17 +149,20 @@ fn differ_by(was: [Candidate], now: [Candidate], change: TreeChange) -> Bool {
   }
 }
 
-fn has_one_new_mark(before: Study, after: Study, change: Change) -> Bool {
-  Change { cell, from, to } = change
-  before.matrix.mark(cell) == from
-    and after.matrix.mark(cell) == to
+fn has_just_these_marks(before: Study, after: Study, changes: MarkChanges) -> Bool {
+  has_each = changes.by_trait.all((trait_name, shift) => {
+    cell = Cell { species: changes.species, trait_name }
+    before.matrix.mark(cell) == shift.from and after.matrix.mark(cell) == shift.to
+  })
+
+  has_each
     and has_same_outline(before, after)
     and after.candidates == before.candidates
     and before.matrix.traits.all(trait_name => {
       (was, is_now) = (before.matrix.column(trait_name), after.matrix.column(trait_name))
       before.matrix.species.all(
         species => was.mark(species) == is_now.mark(species)
-          or (species == cell.species and trait_name == cell.trait_name)
+          or (species == changes.species and changes.by_trait.has(trait_name))
       )
     })
 }
@@ -208,7 +216,7 @@ fn has_same_ids(before: Study, after: Study) -> Bool {
 fn just_accepted(before: State, after: State) -> Correction? {
   entry = try after.history.get(after.revision)
   number = match entry.event {
-    :corrected(named, _) | :changed_trees(named, _) => named
+    :changed_marks(named, _) | :changed_trees(named, _) => named
     else => return none
   }
 

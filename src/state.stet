@@ -11,8 +11,10 @@ import server/members { Members }
 import server/saved_state
 import server/store
 import ../share/event { Event }
+import ../share/mark_changes { MarkChanges }
+import ../share/matrix { Cell }
 import ../share/names { reading }
-import ../share/review { Action, Change, Deed, Note }
+import ../share/review { Action, Deed, Note }
 import ../share/scoring { Standing }
 import ../share/study { Candidate, Study }
 import ../share/tree
@@ -133,7 +135,7 @@ pub State is saved_state.Stored {
     is_marked = before.study.is_open and study.matrix.columns != before.study.matrix.columns
     kept_marks = tx.keeps_rule(
       "an open table's marks change only by a correction",
-      not is_marked or made is some(:mark(_, _)),
+      not is_marked or made is some(:marks(_, _)),
     )
     proved require kept_marks
 
@@ -164,7 +166,7 @@ pub State is saved_state.Stored {
       (_, was, now) => starts_properly(was, now, before.study),
     )
     kept_proper =
-      tx.keeps_rule("a new proposal would change one mark or tree of an open study", is_proper)
+      tx.keeps_rule("a new proposal would change marks or a tree of an open study", is_proper)
     proved require kept_proper
 
     is_leads = corrections.all_changes(

@@ -1,10 +1,11 @@
 // These tests break each rule in `State.rules` on purpose. The mutations never do, so nothing else
 // would notice if a rule were weakened or removed.
+import ../share/mark_changes { together }
 import ../share/matrix { Mark }
-import ../share/review { Status }
+import ../share/review { Change, Status }
 import ../share/newick
 import ../share/study { WrittenTree, cell, small_study }
-import ./reviewing { beak, crest }
+import ./reviewing { beak, claws, crest }
 import ./trees { east }
 
 fn draft_state() -> State { State { study: small_study() } }
@@ -132,11 +133,13 @@ test "adding a species or a trait changes no score" {
 
 // ## Corrections
 
-fn anns(change: Change, approvers: [Text]) -> Correction {
+fn anns(change: Change, approvers: [Text]) -> Correction { anns_many([change], approvers) }
+
+fn anns_many(changes: [Change], approvers: [Text]) -> Correction {
   proposal = Proposal {
     author_id: "ann",
     at: Moment.epoch(),
-    subject: :mark(change, "V1"),
+    subject: :marks(together(changes), "V1"),
     reasoning: "",
   }
 
@@ -201,7 +204,7 @@ fn accept_by(edit db: State, user_id: Str) {
   pending = db.corrections.get(1) else never
   subject = pending.proposal.subject
   event: Event = match subject {
-    :mark(change, _) => :corrected(1, change)
+    :marks(changes, _) => :changed_marks(1, changes)
     :trees(change) => :changed_trees(1, change.as_of(db.study))
   }
 
@@ -261,8 +264,8 @@ test "an open table's marks change only by a correction" {
     == "an open table's marks change only by a correction"
 }
 
-test "a new proposal would change one mark or tree of an open study" {
-  rule = "a new proposal would change one mark or tree of an open study"
+test "a new proposal would change marks or a tree of an open study" {
+  rule = "a new proposal would change marks or a tree of an open study"
   expect broken_by(open_state(), "ann", db => db.put_correction(1, anns(beak(), []))) is none
   expect broken_by(draft_state(), "ann", db => db.put_correction(1, anns(beak(), []))) == rule
   for added in [
@@ -277,7 +280,7 @@ test "a new proposal would change one mark or tree of an open study" {
 
 test "a new proposal has a specimen or a reason" {
   var uncited = anns(beak(), [])
-  uncited.proposal.subject = :mark(beak(), "\u{200e}")
+  uncited.proposal.subject = :marks(together([beak()]), "\u{200e}")
   rule = "a new proposal has a specimen or a reason"
   expect broken_by(open_state(), "ann", db => db.put_correction(1, uncited)) == rule
 
@@ -367,6 +370,90 @@ test "the history is complete, and never rewritten" {
   expect broken_by(draft_state(), "lead", db => db.put_draft(open_state().study)) == rule
 }
 
+// ## Corrections of many marks
+
+// Ann has proposed `changes` as correction 1.
+fn with_many(changes: [Change], approvers: [Text]) -> State {
+  var db = open_state()
+  db.put_correction(1, anns_many(changes, approvers))
+  db
+}
+
+// This costs both trees the same.
+fn dilongs_beak() -> Change {
+  Change { cell: cell("Dilong", "Beak"), from: :absent, to: :present }
+}
+
+test "each of a new correction's marks would change, and it has at least one" {
+  rule = "a new proposal would change marks or a tree of an open study"
+  fair = anns_many([crest(), claws()], [])
+  expect broken_by(open_state(), "ann", db => db.put_correction(1, fair)) is none
+  for second in [
+    Change { ..claws(), to: :unknown },
+    Change { ..claws(), from: :absent },
+    Change { ..claws(), cell: cell("Dilong", "Tail") },
+  ] {
+    added = anns_many([crest(), second], [])
+    expect broken_by(open_state(), "ann", db => db.put_correction(1, added)) == rule
+  }
+
+  var empty = fair
+  empty.proposal.subject = :marks(MarkChanges { species: "Dilong", by_trait: Map() }, "V1")
+  expect broken_by(open_state(), "ann", db => db.put_correction(1, empty)) == rule
+}
+
+test "a correction is accepted whole, with no other mark, and from what its author saw" {
+  rule = "an accepted correction does just what it proposed"
+  before = with_many([crest(), claws()], ["bo", "cy"])
+  expect broken_by(before, "bo", force_acceptance) is none
+  for slip in [crest().cell, claws().cell, dilongs_beak().cell, cell("Yi", "Crest")] {
+    broken = broken_by(before, "bo", db => {
+      force_acceptance(edit db)
+      db.study.matrix.set(slip, :unknown)
+    })
+
+    expect broken == rule
+  }
+
+  stale = with_many([crest(), Change { ..claws(), from: :absent }], ["bo", "cy"])
+  expect broken_by(stale, "bo", force_acceptance) == rule
+}
+
+test "the reviewers that a correction needs follow all its marks together" {
+  expect broken_by(with_many([dilongs_beak(), crest()], ["bo"]), "bo", force_acceptance)
+    == "a correction needs a reviewer, or two to change the lead or a tree"
+}
+
+test "one shared mark is enough to be superseded, even if the two agree" {
+  others: List<(List<Change>, Bool)> = [
+    ([dilongs_beak(), claws()], true),
+    ([Change { ..crest(), to: :absent }], true),
+    ([dilongs_beak()], false),
+    ([Change { cell: cell("Yi", "Crest"), from: :absent, to: :present }], false),
+  ]
+  for (changes, shares_one) in others {
+    var before = with_many([crest(), claws()], ["bo", "cy"])
+    before.put_correction(2, anns_many(changes, []))
+    expect_overtaken(before, "bo", shares_one, force_acceptance)
+  }
+}
+
+test "an entry has all of a correction's marks" {
+  for event in [Event.changed_marks(1, together([crest()])), :corrected(1, crest())] {
+    broken = broken_by(with_many([crest(), claws()], ["bo", "cy"]), "bo", db => {
+      force_acceptance(edit db)
+      _ = db.history.update(1, entry => { entry.event = event })
+    })
+
+    expect broken
+      == if event is :corrected(_, _) {
+        "an open table's marks change only by a correction"
+      } else {
+        true_entry
+      }
+  }
+}
+
 // ## Proposals about the trees
 
 fn three_trees() -> Study {
@@ -427,7 +514,7 @@ test "a new proposal about a tree names one that's there, and would change it" {
   ]
   for change in changes {
     expect broken_by(three_tree_state(), "lead", db => db.put_correction(1, leads(change, [])))
-      == "a new proposal would change one mark or tree of an open study"
+      == "a new proposal would change marks or a tree of an open study"
   }
 }
 
@@ -523,7 +610,7 @@ test "a proposal is superseded by another about its tree, or a species that its 
 test "an entry has the change to the trees that was made" {
   for made in tree_changes() {
     var events = tree_changes().filter(it => it != made).map(it => Event.changed_trees(1, it))
-    events.push(:corrected(1, beak()))
+    events.push(:changed_marks(1, together([beak()])))
     for event in events {
       broken = broken_by(with_leads(three_trees(), made, ["bo", "cy"]), "bo", db => {
         force_acceptance(edit db)
@@ -592,7 +679,7 @@ test "an entry has the true scores, time and correction" {
       0 => entry.standings = scoring.standings(small_study())
       1 => entry.standings[1].is_leading = false
       2 => entry.at += 1s
-      3 => entry.event = :corrected(1, Change { ..crest(), to: :absent })
+      3 => entry.event = :changed_marks(1, together([Change { ..crest(), to: :absent }]))
       4 => accepted.final_effect = none
       else => accepted.final_effect = accepted.effect_on(db.study)
     }

@@ -21,11 +21,12 @@ pub view CellDialog(study: Study, cell: Cell, earlier: [Summary], on.close) {
       if not earlier.is_empty() {
         <ul class="list earlier">
           for summary in earlier {
-            :mark(change, specimen) = summary.topic else continue
+            :marks(changes, specimen) = summary.topic else continue
+            shift = changes.at(cell) else continue
             <li>
               <div>
                 <a href="/corrections/{summary.number}">"Correction {summary.number}"</a>
-                " to {change.to.name}, by {summary.author}, citing {specimen}"
+                " to {shift.to.name}, by {summary.author}, citing {specimen}"
               </div>
               <span class="badge">{summary.status.name}</span>
             </li>

@@ -11,7 +11,7 @@ import ./discussion { Discussion }
 import ./effect_panel { EffectPanel }
 import ./layout { Shell }
 import ./status_badge { StatusBadge }
-import ./topics { TopicChange, TopicTitle, cell_of, noun_for, obstacle_to }
+import ./topics { TopicChange, TopicTitle, noun_for, obstacle_to, only_mark_of }
 import ./tree_change_panel { TreeChangePanel }
 
 view CorrectionScreen(number: Int) at "/corrections/{number}" in Shell {
@@ -45,7 +45,7 @@ view CorrectionScreen(number: Int) at "/corrections/{number}" in Shell {
   <div class="with-aside">
     <Discussion details={@details}/>
     <aside class="stack">
-      if @details.effect is some(effect) and cell_of(@summary.topic) is some(cell) {
+      if @details.effect is some(effect) and not @is_about_tree {
         <div class="card stack">
           <h2>
             if @summary.status is :open {
@@ -55,7 +55,9 @@ view CorrectionScreen(number: Int) at "/corrections/{number}" in Shell {
             }
           </h2>
           <EffectPanel effect={effect}/>
-          <a href="/trees?tracing={cell.trait_name}">"Trace this trait on the trees"</a>
+          if only_mark_of(@summary.topic) is some(change) {
+            <a href="/trees?tracing={change.cell.trait_name}">"Trace this trait on the trees"</a>
+          }
         </div>
       }
       <Reviews details={@details} needed={@needed}/>

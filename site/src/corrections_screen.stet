@@ -4,6 +4,7 @@ import extra/data_table
 import widgets/relative_time { RelativeTime }
 import widgets/tabs
 import ../../share/forecast
+import ../../share/review { Status }
 import ../../share/scoring { Standing }
 import ../../share/study { Study }
 import ../../share/tree_change
@@ -62,20 +63,27 @@ view CorrectionsScreen(edit shelf: Shelf = :open) at "/corrections" in Shell {
   </tabs.Panel>
 }
 
-// The list sorts by `name`, which is the species or the tree, and its search finds the rest too.
-data Row { summary: Summary, name: Text, detail: Text, specimen: Text = "" }
+// What the list sorts and searches a summary by. `name` is the species or the tree.
+data Row {
+  number: Int,
+  name: Text,
+  detail: Text,
+  specimen: Text,
+  author: Text,
+  proposed_at: Moment,
+  status: Status,
+}
+
 Row is fields.Fields
 
 fn row_for(summary: Summary) -> Row {
-  match summary.topic {
-    :mark(change, specimen) => Row {
-      summary,
-      name: change.cell.species,
-      detail: change.cell.trait_name,
-      specimen,
-    }
-    :tree(tree) => Row { summary, name: tree.name, detail: tree.description }
+  Summary { number, author, proposed_at, status, .. } = summary
+  (name, detail, specimen): (Text, Text, Text) = match summary.topic {
+    :marks(changes, cited) => (changes.species, changes.by_trait.keys().join("\n"), cited)
+    :tree(tree) => (tree.name, tree.description, "")
   }
+
+  Row { number, name, detail, specimen, author, proposed_at, status }
 }
 
 view CorrectionsTable(summaries: [Summary], study: Study, empty: Str) {
@@ -85,21 +93,21 @@ view CorrectionsTable(summaries: [Summary], study: Study, empty: Str) {
       "detail", "specimen",
     ]),
     data_table.column("change", "Change", cell_class: "wrap", has_data: false),
-    data_table.column("summary.author", "Author"),
-    data_table.column("summary.proposed_at", "Proposed"),
-    data_table.column("summary.status", "Status"),
+    data_table.column("author", "Author"),
+    data_table.column("proposed_at", "Proposed"),
+    data_table.column("status", "Status"),
   ]
   live rows = summaries.map(row_for)
-  live table = data_table.table(@rows, row => "{row.summary.number}", @columns)
+  live table = data_table.table(@rows, row => "{row.number}", @columns)
 
   <data_table.DataTable table={@table} label="List of corrections" empty={empty}>
     view cell(row, field) {
-      summary = row.summary
+      summary = summaries.first_where(it => it.number == row.number) else return
       match field {
         "change" => <TopicChange topic={summary.topic}/>
-        "summary.author" => "{summary.author}"
-        "summary.proposed_at" => <RelativeTime at={summary.proposed_at} is_past={true}/>
-        "summary.status" => <Progress summary={summary} study={study} standings={@standings}/>
+        "author" => "{summary.author}"
+        "proposed_at" => <RelativeTime at={summary.proposed_at} is_past={true}/>
+        "status" => <Progress summary={summary} study={study} standings={@standings}/>
         else => <Subject summary={summary}/>
       }
     }
@@ -111,7 +119,7 @@ view Subject(summary: Summary) {
     <a class="row-link" href="/corrections/{summary.number}"><TopicTitle topic={summary.topic}/></a>
     <small class="muted">
       match summary.topic {
-        :mark(_, specimen) => "No. {summary.number} · {specimen}"
+        :marks(_, specimen) => "No. {summary.number} · {specimen}"
         :tree(_) => "No. {summary.number} · Family tree"
       }
     </small>
@@ -121,8 +129,8 @@ view Subject(summary: Summary) {
 // How many reviewers a proposal takes today, and whether it would change the lead.
 fn outlook(topic: Topic, study: Study, standings: [Standing]) -> (Int, Bool) {
   match topic {
-    :mark(change, _) => {
-      effect = forecast.effect(study, standings, change.cell, change.to)
+    :marks(changes, _) => {
+      effect = forecast.marks_effect(study, standings, changes)
       (effect.reviewers_needed(), effect.changes_lead())
     }
     :tree(tree) => (tree_change.reviewers_needed, tree.changes_lead)
@@ -130,11 +138,16 @@ fn outlook(topic: Topic, study: Study, standings: [Standing]) -> (Int, Bool) {
 }
 
 view Progress(summary: Summary, study: Study, standings: [Standing]) {
-  (needed, changes_lead) = outlook(summary.topic, study, standings)
+  // Only an open one's badges use these.
+  (needed, changes_lead) = if summary.status is :open {
+    outlook(summary.topic, study, standings)
+  } else {
+    (0, false)
+  }
 
   <div class="row progress-badges">
     <StatusBadge summary={summary} needed={needed}/>
-    if summary.status is :open and changes_lead {
+    if changes_lead {
       <span class="badge warning">"Changes the lead"</span>
     } else if summary.changed_lead {
       <span class="badge warning">"Changed the lead"</span>

@@ -14,7 +14,7 @@ pub view Discussion(details: Details) {
   <div class="stack">
     <ol class="thread">
       <Post person={@summary.author} did="proposed this" at={@summary.proposed_at}>
-        if @summary.topic is :mark(_, specimen) {
+        if @summary.topic is :marks(_, specimen) {
           <p class="specimen">
             <Icon name={icons.bone}/><span>"Specimen "<strong>{specimen}</strong></span>
           </p>
@@ -36,7 +36,10 @@ fn describe(deed: Deed, topic: Topic) -> Text {
     :commented => "commented"
     :reviewed(:approve) => "approved"
     :reviewed(:object) => "objected"
-    :closed(:superseded) if topic is :mark(_, _) => "accepted another correction to this mark"
+    :closed(:superseded) if topic is :marks(changes, _) => {
+      which = if changes.by_trait.size == 1 { "this mark" } else { "one of these marks" }
+      "accepted another correction to {which}"
+    }
     :closed(:withdrawn) => "withdrew this"
     :closed(status) => "{status.name} this"
   }
@@ -59,7 +62,11 @@ type Reply = comment | approve | object | decline
 
 view ReplyForm(details: Details) {
   live number = details.summary.number
-  live hint = if details.summary.topic is :mark(_, _) { "What does the specimen show?" } else { "" }
+  live hint = if details.summary.topic is :marks(_, _) {
+    "What does the specimen show?"
+  } else {
+    ""
+  }
 
   // Returns false if the person thought better of it.
   fn send(reply: Reply, note: Note) -> Bool {

@@ -6,6 +6,7 @@ import ../../src/history { Step }
 import ./discussion { Post }
 import ./layout { Shell }
 import ./marks { MarkChange }
+import ./topics { MarksTitle }
 
 view HistoryScreen() at "/history" in Shell {
   live steps = await Server.history.list()
@@ -32,11 +33,13 @@ view HistoryScreen() at "/history" in Shell {
 
 view HistoryStep(step: Step, previous: Step?) {
   <Post person={step.person} did={describe(step.event)} at={step.at}>
-    match step.event {
-      :corrected(number, change) => <p class="row">
-        <a href="/corrections/{number}"><i>{change.cell.species}</i>": {change.cell.trait_name}"</a>
-        <MarkChange change={change}/>
+    if step.event.correction() is some((number, changes)) {
+      <p class="row">
+        <a href="/corrections/{number}"><MarksTitle changes={changes}/></a>
+        if changes.by_trait.size == 1 { <MarkChange change={changes.list()[0]}/> }
       </p>
+    }
+    match step.event {
       :changed_trees(number, change) => {
         <p class="row">
           <a href="/corrections/{number}">{change.target().name}</a>{change.describe()}
@@ -71,7 +74,7 @@ fn has_new_lead(earlier: Step, step: Step) -> Bool {
 fn describe(happened: Event) -> Text {
   match happened {
     :opened => "opened the table for review"
-    :corrected(number, _) => "accepted correction {number}"
+    :changed_marks(number, _) | :corrected(number, _) => "accepted correction {number}"
     :changed_trees(number, _) => "accepted proposal {number}"
     :added_tree(tree) => "added the tree “{tree.name}”"
     :edited_tree(_, tree) => "edited the tree “{tree.name}”"

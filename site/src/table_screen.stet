@@ -2,14 +2,13 @@
 import calls { Seen }
 import ../../share/matrix { Cell, Mark }
 import ../../share/scoring
-import ../../src/corrections
+import ../../src/corrections { Summary }
 import ../../src/draft
 import ../../src/overview
 import ./cell_dialog { CellDialog }
 import ./draft_tools { DraftNotice, EmptyTable, PasteButton }
 import ./layout { Shell }
 import ./standings { Standings }
-import ./topics { cell_of }
 import ./trait_grid { TraitGrid }
 
 view TableScreen() at "/" in Shell {
@@ -18,7 +17,7 @@ view TableScreen() at "/" in Shell {
   live study = @team.study
   live matrix = @study.matrix
   live standings = scoring.standings(@study)
-  live disputed = @summaries.filter(it => it.status is :open).filter_map(it => cell_of(it.topic))
+  live disputed = cells_under_review(@summaries)
   var picked: Cell? = none
 
   action pick(cell: Cell) {
@@ -60,10 +59,23 @@ view TableScreen() at "/" in Shell {
     <CellDialog
       study={@study}
       cell={cell}
-      earlier={@summaries.filter(it => cell_of(it.topic) == cell)}
+      earlier={@summaries.filter(
+        it => it.topic is :marks(changes, _) and changes.at(cell) is not none
+      )}
       on.close={@picked = none}
     />
   }
+}
+
+fn cells_under_review(summaries: [Summary]) -> Set<Cell> {
+  var cells = Set<Cell>()
+  for summary in summaries {
+    if summary.status is :open and summary.topic is :marks(changes, _) {
+      for name, _ in changes.by_trait { cells.add(changes.cell(name)) }
+    }
+  }
+
+  cells
 }
 
 table next_mark(mark: Mark) -> Mark {

@@ -41,7 +41,7 @@ fn cell_at(matrix: Matrix, row: TraitRow, position: Int?) -> Cell? {
 }
 
 // `disputed` has the cells that have an open correction.
-pub view TraitGrid(study: Study, standings: [Standing], disputed: [Cell], on.pick: Cell) {
+pub view TraitGrid(study: Study, standings: [Standing], disputed: Set<Cell>, on.pick: Cell) {
   live rows = study.matrix.traits.map(name => TraitRow { name })
   live columns = columns_for(study.matrix)
   live table = data_table.table(@rows, row => row.name, @columns, is_paged: false)
