@@ -38,7 +38,7 @@ pub fn scores(reader: TestClient) -> List<Int> {
   scoring.standings(study_seen_by(reader)).map(it => it.score)
 }
 
-fn leaders(reader: TestClient) -> List<Text> {
+pub fn leaders(reader: TestClient) -> List<Text> {
   scoring.leaders(scoring.standings(study_seen_by(reader)))
 }
 
@@ -48,7 +48,7 @@ fn approvals_shown(reader: TestClient, number: Int) -> (Int, Int) {
   (listed.approvals, details(reader, number).summary.approvals)
 }
 
-const needs_two =
+pub const needs_two =
   "As the table stands now, this changes which tree leads, so two reviewers have to approve it."
 
 test "a correction that leaves the lead alone needs one reviewer" with scenarios {

@@ -11,7 +11,7 @@ import ./draft { small_sheet }
 import ./main { play }
 import ./overview { revision, study_seen_by }
 import ./people { invited, researcher }
-import ./reviewing { approve, beak, claws, crest, proposed }
+import ./reviewing { approve, beak, claws, crest, proposed, proposed_together }
 import ./trees { addition, carry, east, open_small_study, removal, renaming }
 import ./outline
 import ./reset
@@ -119,7 +119,8 @@ const only_for_members =
 const only_for_leads = """
   /_calls/* except /_calls/account/* /_calls/reset/* /_calls/session /_calls/sign_out
   /_calls/overview/* /_calls/history/* /_calls/reviewing/propose /_calls/reviewing/give_verdict
-  /_calls/reviewing/comment /_calls/reviewing/withdraw /_calls/accepting/* /_calls/corrections/*
+  /_calls/reviewing/propose_marks /_calls/reviewing/comment
+  /_calls/reviewing/withdraw /_calls/accepting/* /_calls/corrections/*
   """
 
 fn with_open_study(scene: fn()) {
@@ -152,6 +153,7 @@ fn set_up_reviews(name: Str) -> Customer {
   lead.send(Server.reviewing.give_verdict(proposed(user, crest()), :object, "That's a cast."))
   approve(lead, proposed(user, beak()))
   _ = (proposed(user, Change { ..beak(), to: :absent }), proposed(user, forget_claws()))
+  _ = proposed_together(user, [crest(), claws()])
   pairs = study_seen_by(lead).candidates[1].written().pairs
   carry(lead.send(addition(WrittenTree { name, pairs })), [user, researcher("second-{name}")])
   _ = (lead.send(renaming(lead, 0, "West")), lead.send(removal(lead, 0)))

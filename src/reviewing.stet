@@ -23,7 +23,40 @@ export mutation propose(
   from = matrix.mark(cell)
   seen.check_unchanged(from, message: "That mark has just been changed to {from.name}. Look again.")
   if from == to { fail calls.invalid("That's already marked {from.name}.") }
+  add(edit db, tx, MarkChanges.only(Change { cell, from, to }), specimen, reasoning)
+}
 
+// `stopped` has the marks that have changed since the author saw them, by trait, as they are now.
+pub type Outcome = proposed(number: Int) | stopped(Map<Text, Mark>)
+
+// Each `from` is the mark as its author saw it. If any has changed, nothing is saved. That isn't a
+// refusal, since the form needs to know which marks its author has been told about.
+export mutation propose_marks(
+  edit db: State,
+  edit tx: Tx,
+  written: MarkChanges,
+  specimen: Specimen,
+  reasoning: Note,
+) -> Outcome {
+  matrix = db.study_to_correct(tx).matrix
+  if written.by_trait.any((name, _) => not matrix.has(written.cell(name))) {
+    fail calls.not_found("That cell isn't in the table.")
+  }
+
+  stale = written.by_trait.filter((name, shift) => matrix.mark(written.cell(name)) != shift.from)
+  if not stale.is_empty() {
+    return :stopped(Map.of(stale.keys(), name => (name, matrix.mark(written.cell(name)))))
+  }
+
+  by_trait = written.by_trait.filter((_, shift) => shift.to != shift.from)
+  if by_trait.is_empty() {
+    fail calls.invalid("That would change nothing. Set a new mark first.")
+  }
+
+  :proposed(add(edit db, tx, MarkChanges { ..written, by_trait }, specimen, reasoning))
+}
+
+fn add(edit db: State, tx: Tx, changes: MarkChanges, specimen: Specimen, reasoning: Note) -> Int {
   cited: Specimen = specimen.trim()
   if not visible.shows_anything(cited) { fail calls.invalid("Cite a specimen.", field: "specimen") }
   db.check_may_post(tx)
@@ -31,7 +64,7 @@ export mutation propose(
   proposal = Proposal {
     author_id: tx.user_id,
     at: tx.now,
-    subject: :marks(MarkChanges.only(Change { cell, from, to }), cited),
+    subject: :marks(changes, cited),
     reasoning,
   }
 

@@ -1,8 +1,11 @@
 import server/scenarios { TestClient, wait }
+import ../share/mark_changes { together }
 import ../share/study { cell }
+import ./accepting { details }
 import ./main { play }
 import ./people { researcher }
 import ./trees { addition, east, enter_small_study, open_small_study }
+import ./corrections
 
 // In `small_study`, a beak leaves North in the lead. A crest or claws makes a tie, and the two
 // together put South ahead.
@@ -19,13 +22,27 @@ pub fn proposed(author: TestClient, change: Change) -> Int {
   )
 }
 
+pub fn proposing(
+  changes: [Change],
+  specimen: Specimen = "LPM B00169",
+) -> calls.ExportCall<Outcome> {
+  Server.reviewing.propose_marks(together(changes), specimen, "")
+}
+
+pub fn proposed_together(author: TestClient, changes: [Change]) -> Int {
+  :proposed(number) = author.send(proposing(changes)) else never
+  number
+}
+
 pub fn approve(reviewer: TestClient, number: Int) {
   reviewer.send(Server.reviewing.give_verdict(number, :approve, ""))
 }
 
 test "a draft can't be corrected" with scenarios {
   play(() => {
-    expect proposed(enter_small_study(), beak()) fails e and e.message.contains("still a draft")
+    lead = enter_small_study()
+    expect proposed(lead, beak()) fails e and e.message.contains("still a draft")
+    expect lead.send(proposing([crest(), claws()])) fails e and e.message.contains("still a draft")
   })
 }
 
@@ -44,6 +61,35 @@ test "a correction cites a specimen, and changes a mark from what it is now" wit
       lead.post("/_calls/reviewing/propose", `{"specimen":" ","reasoning":"",` + change + `}`)
     expect uncited.contains("Cite a specimen")
     expect proposed(lead, beak()) == 1
+  })
+}
+
+test "a correction of many marks has just those that would change, and needs one" with scenarios {
+  play(() => {
+    (lead, unchanged) = (open_small_study(), Change { ..claws(), to: :unknown })
+    nothing =
+      Server.reviewing.propose_marks(MarkChanges { species: "Rex", by_trait: Map() }, "V1", "")
+    for call in [proposing([unchanged]), nothing] {
+      expect lead.send(call) fails e and e.message.starts_with("That would change nothing.")
+    }
+
+    for stray in [cell("Dilong", "Tail"), cell("Rex", "Claws")] {
+      expect lead.send(proposing([Change { ..claws(), cell: stray }, crest()])) fails e
+        and e.kind is :not_found
+    }
+
+    expect proposed_together(lead, [crest(), unchanged]) == 1
+    expect details(lead, 1).summary.topic == :marks(together([crest()]), "LPM B00169")
+  })
+}
+
+test "nothing is proposed if one mark isn't what its author saw" with scenarios {
+  play(() => {
+    lead = open_small_study()
+    stale = Change { ..claws(), from: :absent, to: each(:present, :absent, :unknown) }
+    :stopped(marks) = lead.send(proposing([crest(), stale])) else never
+    expect marks.into_list() == [("Claws", :unknown)]
+    expect lead.send(Server.corrections.list()).is_empty()
   })
 }
 
@@ -81,9 +127,11 @@ test "objecting, declining and commenting all need some words" with scenarios {
 
 test "a specimen that can't be seen isn't a citation" with scenarios {
   play(() => {
-    proposing =
-      Server.reviewing.propose(beak().cell, Seen.of(Mark.unknown), :present, "\u{200e}", "")
-    expect open_small_study().send(proposing) fails e and e.field == "specimen"
+    lead = open_small_study()
+    of_one = Server.reviewing.propose(beak().cell, Seen.of(Mark.unknown), :present, "\u{200e}", "")
+    expect lead.send(of_one) fails e and e.field == "specimen"
+    expect lead.send(proposing([crest(), claws()], specimen: "\u{200e}")) fails e
+      and e.field == "specimen"
   })
 }
 
@@ -94,13 +142,14 @@ test "a person can post 1,000 times in a day, and then only they have to wait" w
     (bos, anns) = (proposed(bo, beak()), proposed(ann, crest()))
     commenting = Server.reviewing.comment(bos, "Again.")
     for _ in 0..333 {
-      _ = proposed(ann, claws())
+      _ = proposed_together(ann, [crest(), claws()])
       approve(ann, bos)
       ann.send(commenting)
     }
 
     wait(23h)
     expect proposed(ann, claws()) fails e and e.message.contains("Try again later")
+    expect proposed_together(ann, [claws()]) fails e and e.message.contains("Try again later")
     expect approve(ann, bos) fails e and e.message.contains("Try again later")
     expect ann.send(commenting) fails e and e.message.contains("Try again later")
     lead.send(commenting)

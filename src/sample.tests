@@ -1,4 +1,5 @@
 import server/scenarios { TestClient }
+import ../share/matrix { Mark }
 import ../share/review { Change }
 import ../share/study { WrittenTree, cell }
 import ./account { signed_in }
@@ -25,4 +26,19 @@ pub const mei_first = WrittenTree {
 // This leaves 20, 21 and 20, so the third tree comes to share the lead.
 pub fn foot() -> Change {
   Change { cell: cell("Anchiornis", "Long feathers on the foot"), from: :present, to: :absent }
+}
+
+pub fn claw() -> Change {
+  Change { cell: cell("Anchiornis", "Sickle claw on second toe"), from: :unknown, to: :present }
+}
+
+pub fn groove() -> Change {
+  Change { ..claw(), cell: cell("Anchiornis", "Groove along the lower jaw") }
+}
+
+// These two cancel out.
+pub fn the_pair() -> List<Change> { [foot(), claw()] }
+
+pub fn meis_foot(to: Mark) -> Change {
+  Change { cell: cell("Mei", "Long feathers on the foot"), from: :unknown, to }
 }
