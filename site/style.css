@@ -60,6 +60,12 @@ hgroup h1 { overflow-wrap: anywhere }
 /* On a phone, a correction's effect comes before the buttons that review it. */
 @media (max-width: 59.99rem) { .with-aside > aside { order: -1 } }
 
+/* Ten trees' names have to share the width, so they wrap. */
+.marks-table th, .marks-table th * { white-space: normal; overflow-wrap: anywhere }
+.marks-table th { min-width: 5.5rem; vertical-align: bottom }
+.marks-table tr > :first-child { min-width: min(13rem, 35vw); overflow-wrap: anywhere }
+.move:not(.muted) { font-weight: 600 }
+
 .subject { display: grid; padding-block: 0.25rem }
 .progress-badges { --gap: 0.35rem }
 

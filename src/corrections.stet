@@ -4,7 +4,7 @@ import server/backend { User }
 import server/members { Members }
 import ../share/forecast
 import ../share/mark_changes { MarkChanges }
-import ../share/review { Action, Deed, Stakes, Status, Verdict }
+import ../share/review { Action, Change, Deed, Stakes, Status, Verdict }
 import ../share/scoring { Effect, Standing }
 import ../share/study { Study }
 import ../share/tree_change { TreeChange }
@@ -51,6 +51,9 @@ pub data Details {
   effect: Effect?,
   stakes: Stakes?,
   tree_change: TreeChange?,
+
+  // By trait, how far that mark alone would move each tree's score. It's empty unless it's open.
+  moves: Map<Text, List<Int>>,
 }
 
 // The newest come first.
@@ -95,7 +98,18 @@ export query get(user: User, number: Int) -> Details {
       (:trees(_), :accepted) => db.change_made_by(user, number)
       (:trees(change), _) => change
     },
+    moves: match (saved.proposal.subject, saved.status) {
+      (:marks(changes, _), :open) => moves_of(changes, db.study_for(user))
+      else => Map()
+    },
   }
+}
+
+fn moves_of(changes: MarkChanges, study: Study) -> Map<Text, List<Int>> {
+  Map.of(changes.list(), change => {
+    Change { cell, to, .. } = change
+    (cell.trait_name, study.candidates.map(it => forecast.move_of(it.tree, study.matrix, cell, to)))
+  })
 }
 
 // `standings` have to be today's if it's an open proposal about a tree, and are otherwise unused.

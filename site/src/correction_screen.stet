@@ -10,6 +10,7 @@ import ../../src/reviewing
 import ./discussion { Discussion }
 import ./effect_panel { EffectPanel }
 import ./layout { Shell }
+import ./marks_table { MarksTable }
 import ./status_badge { StatusBadge }
 import ./topics { TopicChange, TopicTitle, noun_for, obstacle_to, only_mark_of }
 import ./tree_change_panel { TreeChangePanel }
@@ -41,6 +42,10 @@ view CorrectionScreen(number: Int) at "/corrections/{number}" in Shell {
   </header>
   if @details.tree_change is some(change) {
     <TreeChangePanel change={change} effect={@details.effect} status={@summary.status}/>
+  }
+  if @summary.topic is :marks(changes, _) and changes.by_trait.size > 1 {
+    standings = if @summary.status is :open { @details.effect?.before else [] } else { [] }
+    <MarksTable changes={changes} moves={@details.moves} trees={standings.map(it => it.name)}/>
   }
   <div class="with-aside">
     <Discussion details={@details}/>
