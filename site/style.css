@@ -70,6 +70,8 @@ hgroup h1 { overflow-wrap: anywhere }
 .progress-badges { --gap: 0.35rem }
 
 .history > li { padding-top: 1.25rem; border-top: 1px solid var(--border) }
+.corrected { margin: 0 }
+.grounds { color: var(--muted-foreground) }
 .scores { --gap: 0.35rem }
 .scores .badge { max-width: 100%; height: auto; white-space: normal }
 .pairs { color: var(--muted-foreground); font-family: ui-monospace, monospace; font-size: 0.85em }

@@ -104,6 +104,11 @@ pub fn Correction.approvals(self, accounts: Members) -> Int {
   )
 }
 
+// Whose approvals counted when it closed.
+pub fn Correction.final_approvers(self) -> List<Text> {
+  @verdicts.keys().filter(id => @verdicts[id] == :approve and not @final_discounted.has(id))
+}
+
 pub fn Correction.closed_as(self, status: Status, accounts: Members) -> Correction {
   final_discounted = @verdicts.keys().filter(id => @is_discounted(id, accounts))
   Correction { ..self, status, final_discounted }

@@ -3,8 +3,11 @@ import server/scenarios
 import ../share/mark_changes { together }
 import ./accepting { accept_as, approved, small_team }
 import ./main { play }
+import ./many_marks { approved_together }
 import ./overview { study_seen_by }
+import ./people { researcher }
 import ./reviewing { beak, claws, crest }
+import ./sample { Team, foot, sample_team, the_pair }
 import ./trees { addition, carry, east, removal }
 
 test "the history has who changed what, and the scores after it" with scenarios {
@@ -46,5 +49,40 @@ test "the history's screen shows the newest first, and where the lead changed"
       "The lead changed", "North: 3", "South: 4",
     ]
     expect tab.texts(css("nav [aria-current]")) == ["History"]
+  })
+}
+
+test "a correction of two marks has one entry, which names them and all who stand behind it"
+    with scenarios, test_tabs {
+  play(() => {
+    Team { ann, bo, .. } = sample_team()
+    accept_as(bo, approved_together(ann, the_pair(), [bo]))
+    tab = ann.open_tab("/history")
+    expect tab.texts(css(".deed"))
+      == ["bo accepted correction 1", "Team lead opened the table for review"]
+    expect tab.is_visible("Anchiornis: 2 marks")
+      and tab.texts(css(".corrected li")) == [
+        "Long feathers on the foot: present → absent",
+        "Sickle claw on second toe: unknown → present",
+      ]
+    expect tab.texts(css(".grounds")) == ["Specimen LPM B00169, proposed by ann, approved by bo"]
+    expect not tab.is_visible("The lead changed")
+  })
+}
+
+test "an entry names only the approvers who counted, whatever happens to them later"
+    with scenarios, test_tabs {
+  play(() => {
+    Team { lead, ann, bo, cy, cy_id } = sample_team()
+    (dee, was_disabled) = (researcher("dee"), each(true, false))
+    number = approved(ann, foot(), [bo, dee, cy, lead])
+    dee.send(Server.reviewing.give_verdict(number, :object, "Those are scales."))
+    lead.send(Server.people.set_disabled(cy_id, was_disabled))
+    accept_as(bo, number)
+    lead.send(Server.people.set_disabled(cy_id, not was_disabled))
+
+    approvers = if was_disabled { "bo, Team lead" } else { "bo, cy, Team lead" }
+    expect ann.open_tab("/history").texts(css(".grounds"))
+      == ["Specimen IVPP V14243, proposed by ann, approved by {approvers}"]
   })
 }

@@ -1,8 +1,9 @@
 // Every change since review opened, with the scores that it left.
 import icons { Icon }
 import ../../share/event { Event }
+import ../../share/mark_changes { MarkChanges }
 import ../../share/scoring
-import ../../src/history { Step }
+import ../../src/history { Grounds, Step }
 import ./discussion { Post }
 import ./layout { Shell }
 import ./marks { MarkChange }
@@ -34,9 +35,11 @@ view HistoryScreen() at "/history" in Shell {
 view HistoryStep(step: Step, previous: Step?) {
   <Post person={step.person} did={describe(step.event)} at={step.at}>
     if step.event.correction() is some((number, changes)) {
-      <p class="row">
-        <a href="/corrections/{number}"><MarksTitle changes={changes}/></a>
-        if changes.by_trait.size == 1 { <MarkChange change={changes.list()[0]}/> }
+      <CorrectedMarks number={number} changes={changes}/>
+    }
+    if step.grounds is some(Grounds { specimen, author, approvers }) {
+      <p class="grounds">
+        "Specimen {specimen}, proposed by {author}, approved by {approvers.join(", ")}"
       </p>
     }
     match step.event {
@@ -65,6 +68,31 @@ view HistoryStep(step: Step, previous: Step?) {
       }
     </p>
   </Post>
+}
+
+// A longer list is folded, so that it doesn't bury the other entries.
+const most_unfolded = 12
+
+view CorrectedMarks(number: Int, changes: MarkChanges) {
+  live count = changes.by_trait.size
+  var is_unfolded = false
+
+  <p class="row">
+    <a href="/corrections/{number}"><MarksTitle changes={changes}/></a>
+    if @count == 1 { <MarkChange change={changes.list()[0]}/> }
+    if @count > most_unfolded {
+      <button class="small" aria-expanded={@is_unfolded} on.click={@is_unfolded = not @is_unfolded}>
+        if @is_unfolded { "Hide the marks" } else { "Show the marks" }
+      </button>
+    }
+  </p>
+  if 1 < @count <= most_unfolded or @is_unfolded {
+    <ul class="corrected">
+      for change in changes.list() key change.cell.trait_name {
+        <li>"{change.cell.trait_name}: "<MarkChange change={change}/></li>
+      }
+    </ul>
+  }
 }
 
 fn has_new_lead(earlier: Step, step: Step) -> Bool {
