@@ -66,6 +66,8 @@ hgroup h1 { overflow-wrap: anywhere }
 .marks-table tr > :first-child { min-width: min(13rem, 35vw); overflow-wrap: anywhere }
 .move:not(.muted) { font-weight: 600 }
 
+.rivals .list { max-height: 16rem; overflow-y: auto; overflow-wrap: anywhere }
+
 .subject { display: grid; padding-block: 0.25rem }
 .progress-badges { --gap: 0.35rem }
 

@@ -114,6 +114,26 @@ pub fn State.change_made_by(self, _reader: User, number: Int) -> TreeChange? {
   none
 }
 
+pub fn State.open_corrections_for(self, _reader: User) -> List<(Int, Correction)> {
+  @corrections.all_by(it => it.open).to_list()
+}
+
+// The accepted correction that superseded this one, if any did. A save gives its remarks and its
+// entry in the history the same time, so this finds it for an older release's data too.
+pub fn State.superseder_of(self, reader: User, number: Int, changes: MarkChanges) -> Int? {
+  notice = try @remarks_for(reader, number).first_where(it => it.deed == :closed(:superseded))
+  for row in @history.all() {
+    entry = row.value()
+    if entry.at == notice.at
+        and entry.event.correction() is some((winner, made))
+        and made.shares_a_mark_with(changes) {
+      return winner
+    }
+  }
+
+  none
+}
+
 pub fn State.count_to_review(self, user: User) -> Int {
   @corrections.all_by(it => it.open).values().count(saved => awaits_review_by(user, saved))
 }

@@ -39,6 +39,9 @@ pub data Review { reviewer: Text, verdict: Verdict, is_discounted: Bool }
 
 pub data Remark { person: Text, at: Moment, deed: Deed, note: Text }
 
+// An open correction that shares a mark with another.
+pub data Rival { key number: Int, author: Text, specimen: Text }
+
 pub data Details {
   summary: Summary,
   reasoning: Text,
@@ -54,6 +57,10 @@ pub data Details {
 
   // By trait, how far that mark alone would move each tree's score. It's empty unless it's open.
   moves: Map<Text, List<Int>>,
+
+  // These two are only for corrections.
+  would_supersede: List<Rival>,
+  superseded_by: Int?,
 }
 
 // The newest come first.
@@ -102,7 +109,23 @@ export query get(user: User, number: Int) -> Details {
       (:marks(changes, _), :open) => moves_of(changes, db.study_for(user))
       else => Map()
     },
+    would_supersede: match (saved.proposal.subject, saved.status) {
+      (:marks(changes, _), :open) => rivals_of(db, user, number, changes)
+      else => []
+    },
+    superseded_by: match (saved.proposal.subject, saved.status) {
+      (:marks(changes, _), :superseded) => db.superseder_of(user, number, changes)
+      else => none
+    },
   }
+}
+
+fn rivals_of(db: State, user: User, own_number: Int, changes: MarkChanges) -> List<Rival> {
+  db.open_corrections_for(user).filter_map(((number, other)) => {
+    :marks(theirs, specimen) = other.proposal.subject else return none
+    if number == own_number or not theirs.shares_a_mark_with(changes) { return none }
+    Rival { number, author: db.name_of(user, other.proposal.author_id), specimen }
+  })
 }
 
 fn moves_of(changes: MarkChanges, study: Study) -> Map<Text, List<Int>> {

@@ -134,3 +134,18 @@ test "a crash or a failing disk leaves all of a correction's marks, or none" {
     }
   })
 }
+
+test "a superseded correction points to the one that closed it, and not an earlier or a later one" {
+  play(() => {
+    Team { ann, bo, cy, .. } = sample_team()
+    accept_as(bo, approved(cy, groove(), [bo]))
+    forgetting = Change { ..groove(), from: :present, to: :unknown }
+    loser = proposed_together(ann, [claw(), forgetting])
+    winner = approved(cy, claw(), [bo])
+    expect details(ann, loser).would_supersede.map(it => it.number) == [winner]
+    accept_as(bo, winner)
+    accept_as(bo, approved(cy, forgetting, [bo]))
+    expect details(ann, loser).superseded_by == winner
+    expect details(ann, winner).superseded_by is none
+  })
+}

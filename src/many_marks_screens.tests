@@ -4,10 +4,10 @@ import server/scenarios { becomes_true }
 import ../share/matrix { Mark }
 import ../share/review { Change }
 import ../share/study { cell }
-import ./accepting { accept_as, approved }
+import ./accepting { accept_as, approved, details, scores }
 import ./main { play }
-import ./many_marks { approved_together }
-import ./reviewing { proposed_together }
+import ./many_marks { approved_together, marks_at }
+import ./reviewing { proposed, proposed_together }
 import ./sample { Team, claw, foot, groove, meis_foot, sample_team, the_pair }
 
 with scenarios, test_tabs
@@ -105,5 +105,35 @@ test "in the table, each of its marks shows it" {
 
     tab.click("Mei, {foot_name}: unknown")
     expect tab.count(css(".earlier")) == 0
+  })
+}
+
+// Ann's is number 1, the lead's is 2, and Cy's, which shares two marks with Ann's, is 3.
+pub fn propose_three(team: Team) {
+  tail = Change { cell: cell("Anchiornis", "Short tail"), from: :absent, to: :present }
+  _ = approved_together(team.ann, [foot(), claw(), groove()], [team.bo])
+  _ = proposed(team.lead, tail)
+  _ = proposed_together(team.cy, [Change { ..claw(), to: :absent }, groove()])
+}
+
+test "a page names the corrections that it would supersede, and they then link to it" {
+  set_time_limit(2m)
+  play(() => {
+    team = sample_team()
+    propose_three(team)
+    tab = team.bo.open_tab("/corrections/2")
+    expect tab.count(css(".rivals")) == 0
+    tab.visit("/corrections/3")
+    expect tab.texts(css(".rivals li")) == ["Correction 1 by ann, citing LPM B00169"]
+    tab.click("Approve")
+    tab.click("Accept into the table")
+    expect tab.count(css(".rivals")) == 0 and scores(team.bo) == [21, 23, 22]
+    expect marks_at(team.bo, [foot()]) == [:present] and details(team.bo, 2).summary.status == :open
+
+    tab.visit("/corrections/1")
+    expect tab.is_visible("Superseded")
+    expect tab.is_visible("bo accepted another correction to one of these marks")
+    tab.click("correction 3")
+    expect tab.address() == "/corrections/3"
   })
 }

@@ -5,7 +5,7 @@ import widgets/toasts
 import ../../share/review { Stakes }
 import ../../share/tree_change
 import ../../src/accepting
-import ../../src/corrections { Details, Summary }
+import ../../src/corrections { Details, Rival, Summary }
 import ../../src/reviewing
 import ./discussion { Discussion }
 import ./effect_panel { EffectPanel }
@@ -65,8 +65,26 @@ view CorrectionScreen(number: Int) at "/corrections/{number}" in Shell {
           }
         </div>
       }
+      if not @details.would_supersede.is_empty() { <Rivals rivals={@details.would_supersede}/> }
       <Reviews details={@details} needed={@needed}/>
     </aside>
+  </div>
+}
+
+view Rivals(rivals: [Rival]) {
+  <div class="card stack rivals">
+    <h2>"Accepting this would supersede"</h2>
+    <ul class="list">
+      for rival in rivals {
+        <li>
+          <div>
+            <a href="/corrections/{rival.number}">"Correction {rival.number}"</a>
+            " by {rival.author}, citing {rival.specimen}"
+          </div>
+        </li>
+      }
+    </ul>
+    <p class="muted">"Each shares a mark with this one, and would be closed whole."</p>
   </div>
 }
 

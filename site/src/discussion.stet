@@ -23,7 +23,11 @@ pub view Discussion(details: Details) {
       </Post>
       for i, remark in details.remarks key i {
         <Post person={remark.person} did={describe(remark.deed, @summary.topic)} at={remark.at}>
-          if not remark.note.is_blank() { <p class="note">{remark.note}</p> }
+          if remark.deed == :closed(:superseded) and details.superseded_by is some(winner) {
+            <p class="note">"See "<a href="/corrections/{winner}">"correction {winner}"</a>"."</p>
+          } else if not remark.note.is_blank() {
+            <p class="note">{remark.note}</p>
+          }
         </Post>
       }
     </ol>
