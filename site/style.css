@@ -60,6 +60,15 @@ hgroup h1 { overflow-wrap: anywhere }
 /* On a phone, a correction's effect comes before the buttons that review it. */
 @media (max-width: 59.99rem) { .with-aside > aside { order: -1 } }
 
+.species-picker { flex-wrap: nowrap; --gap: 0.5rem }
+.species-picker select { width: 11rem }
+.citation { max-width: none }
+.entries td:first-child { overflow-wrap: anywhere }
+.entries tr:has(.changed) { --row-background: var(--selected) }
+.entries .changed { font-weight: 600 }
+.mark-choice { flex-wrap: nowrap; --gap: 0.75rem }
+.stopped ul { max-height: 12rem; margin: 0; overflow-y: auto; overflow-wrap: anywhere }
+
 /* Ten trees' names have to share the width, so they wrap. */
 .marks-table th, .marks-table th * { white-space: normal; overflow-wrap: anywhere }
 .marks-table th { min-width: 5.5rem; vertical-align: bottom }

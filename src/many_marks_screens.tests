@@ -1,7 +1,6 @@
 // How a correction of many marks is shown.
 import test_tabs { css }
 import server/scenarios { becomes_true }
-import ../share/matrix { Mark }
 import ../share/review { Change }
 import ../share/study { cell }
 import ./accepting { accept_as, approved, details, scores }

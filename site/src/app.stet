@@ -7,6 +7,7 @@ import ./account_screen
 import ./correction_screen
 import ./corrections_screen
 import ./history_screen
+import ./marks_form
 import ./outline_screen
 import ./people_screen
 import ./reset_screens

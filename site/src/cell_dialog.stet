@@ -18,6 +18,7 @@ pub view CellDialog(study: Study, cell: Cell, earlier: [Summary], on.close) {
         <h2><i>{cell.species}</i>": {cell.trait_name}"</h2>
         <p>"Now marked "<MarkLabel mark={study.matrix.mark(cell)}/></p>
       </hgroup>
+      <p><a href="/corrections/new?species={cell.species}">"Correct several of its marks"</a></p>
       if not earlier.is_empty() {
         <ul class="list earlier">
           for summary in earlier {

@@ -8,6 +8,7 @@ import ../../src/overview
 import ./cell_dialog { CellDialog }
 import ./draft_tools { DraftNotice, EmptyTable, PasteButton }
 import ./layout { Shell }
+import ./marks_form { SpeciesPicker }
 import ./standings { Standings }
 import ./trait_grid { TraitGrid }
 
@@ -46,10 +47,11 @@ view TableScreen() at "/" in Shell {
       <p>
         "{@matrix.species.size} species, {@matrix.traits.size.with_noun("trait", "traits")}, "
         "{@matrix.cells().count(cell => @matrix.mark(cell) == :unknown)} unknown"
-        if @study.is_open { ". Choose a mark to propose a correction." }
+        if @study.is_open { ". Choose a mark or a species to propose a correction." }
       </p>
     </hgroup>
     if @team.is_lead and not @study.is_open { <PasteButton revision={@team.revision}/> }
+    if @study.is_open { <SpeciesPicker species={@matrix.species}/> }
     if @team.is_lead { <a class="button" href="/outline">"Species and traits"</a> }
   </header>
   if not @study.is_open { <DraftNotice team={@team}/> }

@@ -1,0 +1,102 @@
+// The form for a correction of any number of one species' marks.
+import router
+import ../../share/forecast
+import ../../share/matrix { Mark }
+import ../../share/scoring
+import ../../share/study { Study }
+import ../../share/worksheet { Worksheet }
+import ../../src/overview
+import ../../src/reviewing
+import ./effect_panel { EffectPanel }
+import ./entries_table { EntriesTable }
+import ./layout { Field, Shell }
+
+// Leads from the table to the form.
+pub view SpeciesPicker(species: [Text]) {
+  fn open(chosen: Text) { router.push("/corrections/new?species={chosen}") }
+
+  <form class="row species-picker" on.submit={open(form)}>
+    <select name="chosen" aria-label="Species to correct">
+      for name in species { <option value={name}>{name}</option> }
+    </select>
+    <button>"Correct its marks"</button>
+  </form>
+}
+
+// A name such as ".." couldn't be part of a path, so the species is in the query string.
+view NewCorrectionScreen(species: Text = "") at "/corrections/new" in Shell {
+  live team = await Server.overview.get()
+
+  <title>"New correction"</title>
+  if @team.study.is_open and @team.study.matrix.species.has(species) {
+    <MarksForm key={species} study={@team.study} species={species}/>
+  } else {
+    <h1>"That species isn't open for review."</h1>
+    <a href="/">"Go to the table"</a>
+  }
+}
+
+view MarksForm(study: Study, species: Str) {
+  var sheet = Worksheet(study.matrix, species)
+  var stopped_by = Map<Text, Mark>()
+  live standings = scoring.standings(study)
+  live changes = @sheet.changes(study.matrix)
+
+  task guard_entries {
+    run while not @changes.by_trait.is_empty()
+
+    await router.ask_before_leaving("Leave without proposing these marks?")
+  }
+
+  <header>
+    <hgroup>
+      <h1>"Correct "<i>{species}</i></h1>
+      <p>"Set the marks that one specimen shows. They're reviewed and accepted together."</p>
+    </hgroup>
+  </header>
+  <div class="with-aside">
+    <div class="stack">
+      <EntriesTable sheet={edit @sheet} matrix={study.matrix} flagged={@stopped_by.keys()}/>
+      <form
+        class="card citation"
+        key={species}
+        on.submit={
+          @stopped_by = Map()
+          match await Server.reviewing.propose_marks(@sheet.as_written(study.matrix), form) {
+            :proposed(number) => router.push("/corrections/{number}")
+            :stopped(marks) => {
+              @sheet.catch_up(marks)
+              @stopped_by = marks
+            }
+          }
+        }
+      >
+        <Field label="Specimen" name="specimen" placeholder="Such as IVPP V12733" required/>
+        <label>"What it shows (optional)" <textarea name="reasoning" rows="3"></textarea></label>
+        if not @stopped_by.is_empty() { <StoppedNotice marks={@stopped_by}/> }
+        <footer>
+          <button type="button" on.click={router.push("/")}>"Cancel"</button>
+          <button class="primary">"Propose"</button>
+        </footer>
+      </form>
+    </div>
+    <aside class="card stack">
+      <h2>"Effect on the scores"</h2>
+      <EffectPanel effect={forecast.marks_effect(study, @standings, @changes)}/>
+    </aside>
+  </div>
+}
+
+view StoppedNotice(marks: Map<Text, Mark>) {
+  <div class="alert warning stopped" role="alert">
+    <div class="stack">
+      <p>
+        <strong>"This hasn't been proposed. "</strong>
+        "The table has changed while you were writing. Check your entries, and press Propose again."
+      </p>
+      <ul>
+        for name, mark in marks { <li>"{name} is now {mark.name}."</li> }
+      </ul>
+    </div>
+  </div>
+}
