@@ -113,3 +113,70 @@ test "a species' row is never taken for the headings, and one real name is enoug
   matrix = read("Species{separator}{headings.join(separator)}\n{rows}")
   expect matrix.species == ["Mei", "Yi"] and matrix.traits == headings
 }
+
+// ## One species' row
+
+fn outline(traits: [Text]) -> Matrix { Matrix { species: ["Mei", "Yi"], traits } }
+
+const four_traits: List<Text> = ["Wings", "Crest", "Claws", "Beak"]
+
+fn meis(text: Str) -> List<(Text, Mark)> { read_row(text, outline(four_traits), "Mei").into_list() }
+
+fn row_refusal(text: Str) -> Text {
+  _ = meis(text) catch e { return e.message }
+  "accepted"
+}
+
+test "a row may have any of the traits, in any order, with names spelled as they may be elsewhere" {
+  pasted = each(
+    "Species,Beak,'wings',CREST\nmei,1,0,",
+    "\t Beak\tWings\u{200b}\tCrest\r\n\r\n'Mei' \tPresent\tabsent\t\r\n",
+    "Mei;Beak;Wings;Crest\nMei;1;0;?\n",
+  )
+
+  expect meis(pasted) == [("Beak", :present), ("Wings", :absent), ("Crest", :unknown)]
+}
+
+test "a mistake in a row is pointed out" {
+  for short in ["", "Species,Beak", "Species\nMei"] {
+    expect row_refusal(short) == "Enter a row of trait names, and a row for Mei."
+  }
+
+  expect row_refusal(",Beak\nYi,1") == "That row is for “Yi”, and not Mei."
+  expect row_refusal(",Beak\nRex,1") == "That row is for “Rex”, and not Mei."
+  expect row_refusal(",Beak\nMei,1\n{each("Yi", "Mei")},1")
+    == "That has 2 rows of marks. Paste just one, for Mei."
+  expect row_refusal(",Beak,Horns\nMei,1,?") == "“Horns” isn't a trait in the table."
+  expect row_refusal(",Beak,\nMei,1,") == "Column 3 needs a trait's name."
+  expect row_refusal(",Beak,beak\nMei,1,1") == "“Beak” is in the headings twice."
+  expect row_refusal(",Beak,Wings\nMei,1,-") == "Mei has “-” for Wings. Use 1, 0 or ?."
+  expect row_refusal(",Beak,Wings\nMei,1") == "Mei has 1 mark, but needs 2."
+  expect row_refusal(",Beak\nMei,1,0") == "Mei has 2 marks, but needs 1."
+  expect row_refusal("Mei,1,0").starts_with("The first row must name the traits")
+}
+
+test "a trait that's called 1 can be pasted alone, but another species' row isn't its heading" {
+  matrix = outline(["Wings", "1"])
+  expect read_row("Species,1\nMei,0", matrix, "Mei").into_list() == [("1", :absent)]
+  expect read_row("Yi,1\nMei,0", matrix, "Mei") fails Unreadable { .. }
+}
+
+test "no text makes a row's reader panic" (text: Text) {
+  _ = (row_refusal(text), row_refusal(",Beak\n{text}"), row_refusal("{text}\nMei,1"))
+}
+
+test "any row reads back, however its marks are spelled and padded" (
+  cells: [(Spelling, Padding); 4],
+) {
+  (separator, traits) = (each(",", "\t", ";"), four_traits.reversed())
+  codes = cells.map(((code, padding)) => "{padding.text}{code.text}")
+  marks = meis("Species{separator}{traits.join(separator)}\nMei{separator}{codes.join(separator)}")
+  expect marks.map(it => copy it.0) == traits
+  for i, (code, _) in cells {
+    expect marks[i].1 == match code {
+      :one | :present => :present
+      :zero | :absent => :absent
+      :query | :blank | :unknown => :unknown
+    }
+  }
+}

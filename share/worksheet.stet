@@ -33,6 +33,34 @@ pub fn Worksheet.set(edit self, matrix: Matrix, trait_name: Str, mark: Mark) {
   }
 }
 
+// How a paste's cells compared with the table.
+pub data Tally { differ: Int, agree: Int, skipped: Int }
+
+// An unknown in `row` means that the specimen doesn't show the trait, so it leaves that entry
+// alone.
+pub fn Worksheet.paste(edit self, matrix: Matrix, row: Map<Text, Mark>) -> Tally {
+  claim every name: Text {
+    if row.get(name) is some(mark) and mark != :unknown {
+      @mark(matrix, name) == mark
+    } else {
+      @entries.get(name) == (old self).entries.get(name)
+    }
+  }
+
+  // The harm to rule out is that a gap in one specimen erases what another has shown.
+  claim every name: Text {
+    if @entries.get(name) == :unknown { (old self).entries.get(name) == :unknown }
+  }
+
+  for name, mark in row {
+    if mark != :unknown { @set(matrix, name, mark) }
+  }
+
+  skipped = row.count((_, mark) => mark == :unknown)
+  agree = row.count((name, mark) => mark != :unknown and mark == @in_table(matrix, name))
+  Tally { differ: row.size - skipped - agree, agree, skipped }
+}
+
 // What it would change in the table as it stands.
 pub fn Worksheet.changes(self, matrix: Matrix) -> MarkChanges {
   var by_trait = Map<Text, Shift>()

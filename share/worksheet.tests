@@ -41,3 +41,12 @@ test "a trait that's added meanwhile can be set too" {
   sheet.set(grown, "Tail", :present)
   expect sheet.as_written(grown).list() == [dilongs("Tail", :unknown, :present)]
 }
+
+test "a paste replaces the entries that it has a known mark for, and is compared with the table" {
+  matrix = small_study().matrix
+  var sheet = Worksheet(matrix, "Dilong")
+  for name in matrix.traits { sheet.set(matrix, name, :present) }
+  row: Map<Text, Mark> = Map.of_pairs([("Wings", :absent), ("Crest", :unknown), ("Beak", :present)])
+  expect sheet.paste(matrix, row) == Tally { differ: 1, agree: 1, skipped: 1 }
+  expect sheet.changes(matrix).by_trait.keys() == ["Crest", "Claws", "Beak"]
+}

@@ -67,10 +67,13 @@ hgroup h1 { overflow-wrap: anywhere }
 .entries tr:has(.changed) { --row-background: var(--selected) }
 .entries .changed { font-weight: 600 }
 .mark-choice { flex-wrap: nowrap; --gap: 0.75rem }
+.mark-choice label { white-space: nowrap }
+@media (max-width: 40rem) { .mark-choice { flex-wrap: wrap; --gap: 0.25rem 0.5rem } .mark-choice label { gap: 0.25rem } }
 .stopped ul { max-height: 12rem; margin: 0; overflow-y: auto; overflow-wrap: anywhere }
 
 /* Ten trees' names have to share the width, so they wrap. */
 .marks-table th, .marks-table th * { white-space: normal; overflow-wrap: anywhere }
+.marks-table { margin-bottom: 1rem }
 .marks-table th { min-width: 5.5rem; vertical-align: bottom }
 .marks-table tr > :first-child { min-width: min(13rem, 35vw); overflow-wrap: anywhere }
 .move:not(.muted) { font-weight: 600 }

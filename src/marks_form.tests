@@ -3,9 +3,12 @@ import test_tabs { BrowserTab, css }
 import server/scenarios { TestClient, becomes_true, wait }
 import ../share/mark_changes { together }
 import ../share/review { Change }
+import ../share/study { cell }
 import ./accepting { accept_as, approved, details, scores }
 import ./main { play }
 import ./many_marks { scores_after }
+import ./overview { study_seen_by }
+import ./reviewing { approve }
 import ./sample { Team, claw, foot, groove, sample_team, the_pair }
 import ./trees { enter_small_study }
 import ./corrections
@@ -162,5 +165,75 @@ test "an author is asked before a link loses their entries" {
     expect has_set(tab, the_pair())
     tab.click("Cancel")
     expect tab.address() == "/"
+  })
+}
+
+// ## Pasting
+
+pub fn paste_row(tab: BrowserTab, text: Str) {
+  tab.click("Paste a row")
+  tab.type("Cells from a spreadsheet, or CSV", text)
+  tab.click("Fill the form")
+}
+
+test "a paste fills the form and skips its gaps, and a faulty one leaves the form as it was" {
+  set_time_limit(2m)
+  play(() => {
+    Team { ann, .. } = sample_team()
+    tab = form_for(ann, "Anchiornis")
+    headings = `Species,Short tail,"Short, deep skull",sickle_claw on second toe,Vaned wing feathers,Serrated teeth`
+    paste_row(tab, "{headings}\nanchiornis,1,0,1,?,")
+    tally = "In that paste, 2 cells differ from the table, 1 agrees with it, and 2 were skipped."
+    tail = Change { cell: cell("Anchiornis", "Short tail"), from: :absent, to: :present }
+    shifts: List<Text> = ["20 → 21", "22 → 24", "21 → 23"]
+    expect tab.is_visible(tally) and has_set(tab, [tail, claw()])
+    expect tab.texts(css(".shift")) == shifts and tab.is_checked("Vaned wing feathers: present")
+
+    vanes = Change { cell: cell("Anchiornis", "Vaned wing feathers"), from: :present, to: :unknown }
+    set(tab, [vanes])
+    for (text, refusal) in [
+      ("Species,Short tail\nMei,1", "That row is for “Mei”, and not Anchiornis."),
+      ("Species,Short tail,Horns\nAnchiornis,0,1", "“Horns” isn't a trait in the table."),
+      ("Species,Short tail,short_tail\nAnchiornis,0,0", "“Short tail” is in the headings twice."),
+      (
+        "Species,Short tail,Serrated teeth\nAnchiornis,0,-",
+        "Anchiornis has “-” for Serrated teeth. Use 1, 0 or ?.",
+      ),
+    ] {
+      paste_row(tab, text)
+      expect tab.is_visible(refusal)
+      tab.click(css("dialog button", text: "Cancel"))
+      expect tab.is_visible(tally) and has_set(tab, [vanes, claw(), tail])
+      expect tab.texts(css(".shift")) == shifts
+    }
+
+    expect count_proposed(ann) == 0
+  })
+}
+
+test "a new species is scored by one paste, one approval and one acceptance" {
+  set_time_limit(2m)
+  play(() => {
+    Team { lead, ann, bo, .. } = sample_team()
+    lead.send(Server.outline.add_species("Yi", "Epidexipteryx"))
+    traits = study_seen_by(ann).matrix.traits
+    tab = form_for(ann, "Yi")
+    headings = traits.map(name => "\"{name}\"").join(",")
+    paste_row(tab, "Species,{headings}\nYi,0,0,?,?,1,0,?,1,?,1,1,0")
+    tab.type("Specimen", "STM 31-2")
+    tab.click("Propose")
+
+    tab.visit("/corrections")
+    expect tab.texts(css(".subject > *")) == ["Yi: 8 marks", "No. 1 · STM 31-2"]
+    for (typed, rows) in [("sickle", 0), ("breastbone", 1)] {
+      tab.type(css("input[type=search]"), typed)
+      expect becomes_true(5s, () => tab.count(css(".row-link")) == rows)
+    }
+
+    approve(bo, 1)
+    accept_as(bo, 1)
+    matrix = study_seen_by(ann).matrix
+    expect scores(ann) == [22, 24, 23]
+    expect traits.map(name => matrix.mark(cell("Yi", name)).code).join("") == "00??10?1?110"
   })
 }

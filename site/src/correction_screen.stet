@@ -19,6 +19,7 @@ view CorrectionScreen(number: Int) at "/corrections/{number}" in Shell {
   live details = await Server.corrections.get(number)
   live summary = @details.summary
   live is_about_tree = @summary.topic is :tree(_)
+  live has_many_marks = not @is_about_tree and only_mark_of(@summary.topic) is none
   live label = if @is_about_tree { "Proposal {number}" } else { "Correction {number}" }
   live needed = if @is_about_tree {
     tree_change.reviewers_needed
@@ -32,7 +33,7 @@ view CorrectionScreen(number: Int) at "/corrections/{number}" in Shell {
       <h1><TopicTitle topic={@summary.topic}/></h1>
       <p class="row">
         <span>{@label}</span>
-        <TopicChange topic={@summary.topic}/>
+        if not @has_many_marks { <TopicChange topic={@summary.topic}/> }
         <StatusBadge summary={@summary} needed={@needed}/>
       </p>
     </hgroup>
@@ -43,7 +44,7 @@ view CorrectionScreen(number: Int) at "/corrections/{number}" in Shell {
   if @details.tree_change is some(change) {
     <TreeChangePanel change={change} effect={@details.effect} status={@summary.status}/>
   }
-  if @summary.topic is :marks(changes, _) and changes.by_trait.size > 1 {
+  if @summary.topic is :marks(changes, _) and @has_many_marks {
     standings = if @summary.status is :open { @details.effect?.before else [] } else { [] }
     <MarksTable changes={changes} moves={@details.moves} trees={standings.map(it => it.name)}/>
   }

@@ -19,7 +19,7 @@ pub view EntriesTable(edit sheet: Worksheet, matrix: Matrix, flagged: [Text]) {
   live columns = [
     data_table.column("name", "Trait", sortable: false, cell_class: "wrap"),
     data_table.column("now", "In the table", has_data: false),
-    data_table.column("new", "This specimen", has_data: false),
+    data_table.column("new", "New mark", has_data: false),
   ]
   live table = data_table.table(@rows, row => row.name, @columns, @query, on.query: @query = value)
 

@@ -4,12 +4,13 @@ import ../../share/forecast
 import ../../share/matrix { Mark }
 import ../../share/scoring
 import ../../share/study { Study }
-import ../../share/worksheet { Worksheet }
+import ../../share/worksheet { Tally, Worksheet }
 import ../../src/overview
 import ../../src/reviewing
 import ./effect_panel { EffectPanel }
 import ./entries_table { EntriesTable }
 import ./layout { Field, Shell }
+import ./paste_row { PasteRowButton, TallyNotice }
 
 // Leads from the table to the form.
 pub view SpeciesPicker(species: [Text]) {
@@ -39,6 +40,7 @@ view NewCorrectionScreen(species: Text = "") at "/corrections/new" in Shell {
 view MarksForm(study: Study, species: Str) {
   var sheet = Worksheet(study.matrix, species)
   var stopped_by = Map<Text, Mark>()
+  var tally: Tally? = none
   live standings = scoring.standings(study)
   live changes = @sheet.changes(study.matrix)
 
@@ -53,9 +55,15 @@ view MarksForm(study: Study, species: Str) {
       <h1>"Correct "<i>{species}</i></h1>
       <p>"Set the marks that one specimen shows. They're reviewed and accepted together."</p>
     </hgroup>
+    <PasteRowButton
+      matrix={study.matrix}
+      species={species}
+      on.read={@tally = @sheet.paste(study.matrix, value)}
+    />
   </header>
   <div class="with-aside">
     <div class="stack">
+      if @tally is some(counts) { <TallyNotice tally={counts}/> }
       <EntriesTable sheet={edit @sheet} matrix={study.matrix} flagged={@stopped_by.keys()}/>
       <form
         class="card citation"
