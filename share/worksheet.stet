@@ -16,6 +16,13 @@ pub fn Worksheet.new(matrix: Matrix, species: Str) -> Worksheet {
   Worksheet { species, seen }
 }
 
+// Starts with those of `earlier`'s marks that still differ from the table.
+pub fn Worksheet.again(matrix: Matrix, earlier: MarkChanges) -> Worksheet {
+  var sheet = Worksheet(matrix, earlier.species)
+  for name, shift in earlier.by_trait { sheet.set(matrix, name, shift.to) }
+  sheet
+}
+
 pub fn Worksheet.in_table(self, matrix: Matrix, trait_name: Str) -> Mark {
   matrix.mark(Cell { species: @species, trait_name })
 }

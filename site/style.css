@@ -69,7 +69,7 @@ hgroup h1 { overflow-wrap: anywhere }
 .mark-choice { flex-wrap: nowrap; --gap: 0.75rem }
 .mark-choice label { white-space: nowrap }
 @media (max-width: 40rem) { .mark-choice { flex-wrap: wrap; --gap: 0.25rem 0.5rem } .mark-choice label { gap: 0.25rem } }
-.stopped ul { max-height: 12rem; margin: 0; overflow-y: auto; overflow-wrap: anywhere }
+.stopped ul, .again ul { max-height: 12rem; margin: 0; overflow-y: auto; overflow-wrap: anywhere }
 
 /* Ten trees' names have to share the width, so they wrap. */
 .marks-table th, .marks-table th * { white-space: normal; overflow-wrap: anywhere }

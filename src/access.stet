@@ -163,6 +163,12 @@ pub fn may(user: User, action: Action, saved: Correction) -> Bool {
   refusal(saved, user.id, user.role, action) is none
 }
 
+pub fn may_propose_again(user: User, saved: Correction) -> Bool {
+  saved.proposal.author_id == user.id
+    and saved.proposal.subject is :marks(_, _)
+    and saved.status is :superseded | :declined | :withdrawn
+}
+
 pub fn awaits_review_by(user: User, saved: Correction) -> Bool {
   may(user, :review, saved) and not saved.verdicts.has(user.id)
 }

@@ -49,6 +49,7 @@ pub data Details {
   remarks: List<Remark>,
   my_verdict: Verdict?,
   allowed: List<Action>,
+  may_propose_again: Bool,
 
   // What it would do today if it's open, or what it did if it was accepted.
   effect: Effect?,
@@ -97,6 +98,7 @@ export query get(user: User, number: Int) -> Details {
     }),
     my_verdict: saved.verdicts.get(user.id),
     allowed: Action.all.filter(action => state.may(user, action, saved)),
+    may_propose_again: state.may_propose_again(user, saved),
     stakes: effect.map(it => saved.stakes(it)),
     effect,
     tree_change: match (saved.proposal.subject, saved.status) {

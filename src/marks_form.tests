@@ -7,10 +7,11 @@ import ../share/study { cell }
 import ./accepting { accept_as, approved, details, scores }
 import ./main { play }
 import ./many_marks { scores_after }
+import ./many_marks_screens { propose_three }
 import ./overview { study_seen_by }
-import ./reviewing { approve }
-import ./sample { Team, claw, foot, groove, sample_team, the_pair }
-import ./trees { enter_small_study }
+import ./reviewing { approve, proposed }
+import ./sample { Team, claw, foot, groove, mei_first, sample_team, the_pair }
+import ./trees { addition, enter_small_study }
 import ./corrections
 import ./outline
 
@@ -235,5 +236,71 @@ test "a new species is scored by one paste, one approval and one acceptance" {
     matrix = study_seen_by(ann).matrix
     expect scores(ann) == [22, 24, 23]
     expect traits.map(name => matrix.mark(cell("Yi", name)).code).join("") == "00??10?1?110"
+  })
+}
+
+// ## Proposing again
+
+test "a superseded correction's author starts again from the marks that still differ" {
+  set_time_limit(2m)
+  play(() => {
+    team = sample_team()
+    propose_three(team)
+    approve(team.bo, 3)
+    accept_as(team.bo, 3)
+    for other in [team.lead, team.bo, team.cy] {
+      page = other.open_tab("/corrections/1")
+      expect page.is_visible("Superseded") and not page.is_visible("Propose again")
+      page.visit("/corrections/1/again")
+      expect page.is_visible("You can't propose that again.")
+    }
+
+    tab = team.ann.open_tab("/corrections/1")
+    tab.click("Propose again")
+    expect has_set(tab, the_pair()) and tab.is_checked("Groove along the lower jaw: present")
+    expect tab.texts(css(".again li"))
+      == ["Sickle claw on second toe has since changed from unknown to absent."]
+    expect tab.texts(css("tr:has(.badge) .changed")) == ["Sickle claw on second toe"]
+    expect tab.count(css(".entries .badge")) == 1
+
+    tab.click("Propose")
+    expect tab.address() == "/corrections/4" and tab.is_visible("0 of 1 approval")
+    expect details(team.ann, 4).summary.topic
+      == :marks(together([foot(), Change { ..claw(), from: :absent }]), "LPM B00169")
+    expect scores_after(team.ann, 4) == [20, 23, 22]
+    expect details(team.ann, 1).summary.status == :superseded
+  })
+}
+
+test "a withdrawn or declined correction comes back with its specimen and its reasoning" {
+  set_time_limit(2m)
+  play(() => {
+    Team { lead, ann, .. } = sample_team()
+    reasoning = "The foot is whole.\nIt has scales."
+    _ = ann.send(Server.reviewing.propose_marks(together([foot()]), "BMNHC PH828", reasoning))
+    if each(true, false) {
+      ann.send(Server.reviewing.withdraw(1))
+    } else {
+      lead.send(Server.reviewing.decline(1, "That's a cast."))
+    }
+
+    tab = ann.open_tab("/corrections/1")
+    tab.click("Propose again")
+    expect has_set(tab, [foot()]) and tab.count(css(".again li")) == 0
+    expect tab.value("Specimen") == "BMNHC PH828"
+    tab.click("Propose")
+    expect details(ann, 2).summary.topic == details(ann, 1).summary.topic
+    expect details(ann, 2).reasoning == reasoning
+  })
+}
+
+test "nothing else is offered again" {
+  play(() => {
+    Team { lead, bo, .. } = sample_team()
+    (open, accepted) = (proposed(lead, foot()), approved(lead, claw(), [bo]))
+    accept_as(bo, accepted)
+    tree = lead.send(addition(mei_first))
+    lead.send(Server.reviewing.withdraw(tree))
+    for number in [open, accepted, tree] { expect not details(lead, number).may_propose_again }
   })
 }

@@ -40,6 +40,9 @@ view CorrectionScreen(number: Int) at "/corrections/{number}" in Shell {
     if @details.allowed.has(:withdraw) {
       <WithdrawButton number={number} noun={noun_for(@summary.topic)}/>
     }
+    if @details.may_propose_again {
+      <a class="button" href="/corrections/{number}/again">"Propose again"</a>
+    }
   </header>
   if @details.tree_change is some(change) {
     <TreeChangePanel change={change} effect={@details.effect} status={@summary.status}/>

@@ -1,10 +1,13 @@
 // The form for a correction of any number of one species' marks.
 import router
 import ../../share/forecast
-import ../../share/matrix { Mark }
+import ../../share/mark_changes { MarkChanges }
+import ../../share/matrix { Mark, Matrix }
+import ../../share/review { Change }
 import ../../share/scoring
 import ../../share/study { Study }
 import ../../share/worksheet { Tally, Worksheet }
+import ../../src/corrections
 import ../../src/overview
 import ../../src/reviewing
 import ./effect_panel { EffectPanel }
@@ -37,12 +40,43 @@ view NewCorrectionScreen(species: Text = "") at "/corrections/new" in Shell {
   }
 }
 
-view MarksForm(study: Study, species: Str) {
-  var sheet = Worksheet(study.matrix, species)
+// A closed correction that its author is proposing again.
+data Earlier { number: Int, changes: MarkChanges, specimen: Text, reasoning: Text }
+
+view ProposeAgainScreen(number: Int) at "/corrections/{number}/again" in Shell {
+  live team = await Server.overview.get()
+  live details = await Server.corrections.get(number)
+
+  <title>"New correction"</title>
+  if @details.may_propose_again and @details.summary.topic is :marks(changes, specimen) {
+    <MarksForm
+      study={@team.study}
+      species={changes.species}
+      earlier={Earlier { number, changes, specimen, reasoning: @details.reasoning }}
+    />
+  } else {
+    <h1>"You can't propose that again."</h1>
+    <a href="/corrections/{number}">"Go back to it"</a>
+  }
+}
+
+// Its marks that the table has since changed, though not to what it proposed.
+fn Earlier.changed_in(self, matrix: Matrix) -> List<Change> {
+  @changes.list().filter(it => matrix.mark(it.cell) != it.from and matrix.mark(it.cell) != it.to)
+}
+
+view MarksForm(study: Study, species: Str, earlier: Earlier? = none) {
+  var sheet = match earlier {
+    some(closed) => Worksheet.again(study.matrix, closed.changes)
+    none => Worksheet(study.matrix, species)
+  }
+
   var stopped_by = Map<Text, Mark>()
   var tally: Tally? = none
   live standings = scoring.standings(study)
   live changes = @sheet.changes(study.matrix)
+  live changed_since = earlier?.changed_in(study.matrix) else []
+  live flagged = @stopped_by.keys() + @changed_since.map(it => it.cell.trait_name)
 
   task guard_entries {
     run while not @changes.by_trait.is_empty()
@@ -63,8 +97,9 @@ view MarksForm(study: Study, species: Str) {
   </header>
   <div class="with-aside">
     <div class="stack">
+      if earlier is some(closed) { <EarlierNotice earlier={closed} matrix={study.matrix}/> }
       if @tally is some(counts) { <TallyNotice tally={counts}/> }
-      <EntriesTable sheet={edit @sheet} matrix={study.matrix} flagged={@stopped_by.keys()}/>
+      <EntriesTable sheet={edit @sheet} matrix={study.matrix} flagged={@flagged}/>
       <form
         class="card citation"
         key={species}
@@ -79,8 +114,17 @@ view MarksForm(study: Study, species: Str) {
           }
         }
       >
-        <Field label="Specimen" name="specimen" placeholder="Such as IVPP V12733" required/>
-        <label>"What it shows (optional)" <textarea name="reasoning" rows="3"></textarea></label>
+        <Field
+          label="Specimen"
+          name="specimen"
+          value={earlier?.specimen else ""}
+          placeholder="Such as IVPP V12733"
+          required
+        />
+        <label>
+          "What it shows (optional)"
+          <textarea name="reasoning" rows="3" value={earlier?.reasoning else ""}></textarea>
+        </label>
         if not @stopped_by.is_empty() { <StoppedNotice marks={@stopped_by}/> }
         <footer>
           <button type="button" on.click={router.push("/")}>"Cancel"</button>
@@ -92,6 +136,31 @@ view MarksForm(study: Study, species: Str) {
       <h2>"Effect on the scores"</h2>
       <EffectPanel effect={forecast.marks_effect(study, @standings, @changes)}/>
     </aside>
+  </div>
+}
+
+view EarlierNotice(earlier: Earlier, matrix: Matrix) {
+  live changed = earlier.changed_in(matrix)
+  live agreed = earlier.changes.list().count(it => matrix.mark(it.cell) == it.to)
+
+  <div class="alert again" class.warning={not @changed.is_empty()}>
+    <div class="stack">
+      <p>
+        "This starts from "<a href="/corrections/{earlier.number}">"correction {earlier.number}"</a>
+        ", and will need its own approvals."
+        if @agreed > 0 { " The table already has {@agreed} of its marks." }
+      </p>
+      if not @changed.is_empty() {
+        <ul>
+          for change in @changed key change.cell.trait_name {
+            now = matrix.mark(change.cell)
+            <li>
+              "{change.cell.trait_name} has since changed from {change.from.name} to {now.name}."
+            </li>
+          }
+        </ul>
+      }
+    </div>
   </div>
 }
 
