@@ -3,16 +3,16 @@
 import calls { Seen }
 import server/scenarios { TestClient, kill, start }
 import ../share/matrix { Mark }
-import ../share/review { Status, Verdict }
+import ../share/review { Change, Status, Verdict }
 import ../share/study { WrittenTree, cell }
 import ./accepting { details, small_team }
 import ./account { signed_in }
 import ./main { play }
 import ./overview { study_seen_by }
 import ./people { invited }
+import ./reviewing { proposing }
 import ./trees { addition, removal, rewriting }
 import ./outline
-import ./reviewing
 import ./corrections
 import ./history
 
@@ -38,13 +38,14 @@ data Drawn { id: Int, name: Name, shape: Shape }
 // There are few of these, so that corrections often meet.
 table Spot      | species: Str | row: Int | trait_name: Str | column: Int {
   yi_wings      | "Yi"         | 1        | "Wings"         | 0
+  dilong_wings  | "Dilong"     | 2        | "Wings"         | 0
   dilong_crest  | "Dilong"     | 2        | "Crest"         | 1
   zuolong_crest | "Zuolong"    | 3        | "Crest"         | 1
   dilong_claws  | "Dilong"     | 2        | "Claws"         | 2
 }
 
 // `tree` is none for a removal, and `id` isn't in the study for an addition.
-type Wish = mark(spot: Spot, to: Mark) | tree(id: Int, tree: Drawn?)
+type Wish = marks(List<(Spot, Mark)>) | tree(id: Int, tree: Drawn?)
 
 // Once it's closed, `approvers` has only those who counted.
 data Proposed { author: Person, wish: Wish, status: Status = :open, approvers: List<Person> = [] }
@@ -106,7 +107,7 @@ fn Model.supersede(edit self, is_outdated: fn(Wish) -> Bool) {
 fn Model.granting(self, wish: Wish) -> Model {
   var after = self
   match wish {
-    :mark(spot, to) => after.codes[spot.column][spot.row] = to.code[0]
+    :marks(wanted) => for (spot, to) in wanted { after.codes[spot.column][spot.row] = to.code[0] }
     :tree(id, none) => after.trees.retain(it => it.id != id)
     :tree(id, some(tree)) => match @trees.find_where(it => it.id == id) {
       some(at) => after.trees[at] = tree
@@ -138,12 +139,12 @@ fn Model.act(edit self, person: Person, at: Int, act: Act) -> Bool {
     :decline => if person is :lead { @close(at, :declined) } else { return false }
     :accept => {
       after = @granting(wish)
-      needed = if wish is :mark(_, _) and after.leaders() == @leaders() { 1 } else { 2 }
+      needed = if wish is :marks(_) and after.leaders() == @leaders() { 1 } else { 2 }
       if @counted(@corrections[at]).size < needed or not after.has_fit_trees() { return false }
       self = after
       @close(at, :accepted)
       @supersede(other => match (wish, other) {
-        (:mark(spot, _), :mark(other_spot, _)) => spot == other_spot
+        (:marks(ours), :marks(theirs)) => ours.any(one => theirs.any(it => it.0 == one.0))
         (:tree(id, _), :tree(other_id, _)) => id == other_id
         else => false
       })
@@ -166,6 +167,7 @@ type Position = Int where 0 <= it <= 2
 
 type Idea =
   | correct(Person, Spot, Mark)
+  | correct_dilong(Person, [Mark; 3])
   | add(Name, Shape)
   | rewrite(Position, Name, Shape)
   | remove(Position)
@@ -175,8 +177,10 @@ fn Run.propose(edit self, idea: Idea) {
   (author, wish, call): (Person, Wish, calls.ExportCall<Int>) = match idea {
     :correct(person, spot, to) => {
       (at, from) = (cell(spot.species, spot.trait_name), model.mark(spot))
-      (person, :mark(spot, to), Server.reviewing.propose(at, Seen.of(from), to, "IVPP V14243", ""))
+      call = Server.reviewing.propose(at, Seen.of(from), to, "IVPP V14243", "")
+      (person, :marks([(spot, to)]), call)
     }
+    :correct_dilong(person, marks) => return @correct_dilong(person, marks)
     :add(name, shape) => {
       id = model.corrections.size
       (:lead, :tree(id, Drawn { id, name, shape }), addition(model.written(name, shape)))
@@ -200,6 +204,26 @@ fn Run.propose(edit self, idea: Idea) {
 
   @model.corrections.push(Proposed { author, wish })
   expect @team[Int(author)].send(call) == @model.corrections.size
+}
+
+// All three marks are sent, whether or not they would change.
+fn Run.correct_dilong(edit self, author: Person, marks: [Mark]) {
+  spots = [Spot.dilong_wings, :dilong_crest, :dilong_claws]
+  entries = List.filled_by(3, i => (spots[i], marks[i]))
+  call = proposing(entries.map(((spot, to)) => Change {
+    cell: cell(spot.species, spot.trait_name),
+    from: @model.mark(spot),
+    to,
+  }))
+
+  wanted = entries.filter(((spot, to)) => to != @model.mark(spot))
+  if wanted.is_empty() or not @model.is_enabled(author) {
+    @expect_call(author, call, false)
+    return
+  }
+
+  @model.corrections.push(Proposed { author, wish: :marks(wanted) })
+  expect @team[Int(author)].send(call) == :proposed(@model.corrections.size)
 }
 
 // `age` counts back from the newest correction.

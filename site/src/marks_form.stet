@@ -100,6 +100,7 @@ view MarksForm(study: Study, species: Str, earlier: Earlier? = none) {
       if earlier is some(closed) { <EarlierNotice earlier={closed} matrix={study.matrix}/> }
       if @tally is some(counts) { <TallyNotice tally={counts}/> }
       <EntriesTable sheet={edit @sheet} matrix={study.matrix} flagged={@flagged}/>
+      // allow(unchecked-edit): It makes a new correction, and leaves an earlier one as it is.
       <form
         class="card citation"
         key={species}
