@@ -22,7 +22,7 @@
 nav .badge { background: var(--primary); color: var(--primary-foreground) }
 .outline form { max-width: none }
 .empty .row { margin-top: 1rem }
-.standings { margin-bottom: 1rem }
+.standings { margin-bottom: 1rem; overflow-wrap: anywhere }
 .notice { display: flex; flex-wrap: wrap; align-items: center; justify-content: space-between; gap: 0.75rem }
 dialog.roomy { width: 40rem }
 dialog.two-sided { width: 54rem }
@@ -66,15 +66,16 @@ hgroup h1 { overflow-wrap: anywhere }
 .entries td:first-child { overflow-wrap: anywhere }
 .entries tr:has(.changed) { --row-background: var(--selected) }
 .entries .changed { font-weight: 600 }
-.mark-choice { flex-wrap: nowrap; --gap: 0.75rem }
+.mark-choice { width: max-content; --gap: 0.75rem }
 .mark-choice label { white-space: nowrap }
-@media (max-width: 40rem) { .mark-choice { flex-wrap: wrap; --gap: 0.25rem 0.5rem } .mark-choice label { gap: 0.25rem } }
+@media (max-width: 40rem) { .mark-choice { width: auto; --gap: 0.25rem 0.5rem } .mark-choice label { gap: 0.25rem } }
 .stopped ul, .again ul { max-height: 12rem; margin: 0; overflow-y: auto; overflow-wrap: anywhere }
 
 /* Ten trees' names have to share the width, so they wrap. */
 .marks-table th, .marks-table th * { white-space: normal; overflow-wrap: anywhere }
 .marks-table { margin-bottom: 1rem }
-.marks-table th { min-width: 5.5rem; vertical-align: bottom }
+.marks-table th { min-width: 4.5rem; vertical-align: bottom }
+.marks-table tr > :nth-child(n + 3) { padding-inline: 0.25rem }
 .marks-table tr > :first-child { min-width: min(13rem, 35vw); overflow-wrap: anywhere }
 .move:not(.muted) { font-weight: 600 }
 

@@ -1,20 +1,22 @@
 // Opens the largest study that's allowed on the page. It has the longest names and the deepest
 // trees.
 import test_tabs { css }
-import server/scenarios { TestClient }
+import server/scenarios { TestClient, becomes_true, kill, start }
 import ../share/fitch
 import ../share/forecast
 import ../share/matrix { Cell, Mark, max_species, max_traits }
 import ../share/scoring
 import ../share/study { Study, WrittenTree }
-import ./accepting { accept_as }
+import ./accepting { accept_as, details }
 import ./account { signed_in }
 import ./main { play }
+import ./marks_form { paste_row }
 import ./overview { revision, study_seen_by }
 import ./people { researcher }
 import ./reviewing { approve }
 import ./trees { carry, rewriting }
 import ./draft
+import ./history
 
 with scenarios, test_tabs
 
@@ -135,5 +137,64 @@ test "a proposal to rewrite one of the largest trees is drawn, scored and accept
     expect after != before and forecast_shown == before + after
     tab.visit("/history")
     expect tab.texts(css(".pairs")) == [ladder(1), ladder(23)]
+  })
+}
+
+// A row for the largest study that changes every mark. No paste can make one unknown.
+fn opposite_row(study: Study, species: Str) -> (Text, Study) {
+  var after = study, row = "Species\t{study.matrix.traits.join("\t")}\n{species}"
+  for name in study.matrix.traits {
+    at = Cell { species, trait_name: name }
+    to: Mark = if study.matrix.mark(at) is :present { :absent } else { :present }
+    after.matrix.set(at, to)
+    row.add("\t{to.code}")
+  }
+
+  (row, after)
+}
+
+test "all 100 of a species' marks are pasted, reviewed and accepted as one, and outlast a restart" {
+  set_time_limit(5m)
+  play(() => {
+    (lead, ann, bo) = (open_largest_study(), researcher("ann"), researcher("bo"))
+    study = study_seen_by(ann)
+    species = study.candidates[9].tree.species()[3]
+    (row, corrected) = opposite_row(study, species)
+    (before, after) = (scoring.standings(study), scoring.standings(corrected))
+    shifts = List.filled_by(10, i => {
+      (was, now) = (before[i].score, after[i].score)
+      if was == now { "stays {now}" } else { "{was} → {now}" }
+    })
+
+    tab = ann.open_tab("/corrections/new?species={species}")
+    expect tab.count(css("input[type=radio]:checked")) == max_traits
+    paste_row(tab, row)
+    expect tab.is_visible("100 marks would change") and tab.is_visible("Two reviewers.")
+    expect tab.texts(css(".shift")) == shifts
+    tab.type("Specimen", "IVPP V14243")
+    tab.click("Propose")
+    expect tab.count(css(".marks-table a")) == max_traits
+    expect tab.count(css(".move")) == 10 * max_traits
+
+    tab.visit("/corrections")
+    for (typed, rows) in [("Rex", 0), (trait_name(99), 1)] {
+      tab.type(css("input[type=search]"), typed)
+      expect becomes_true(5s, () => tab.count(css(".row-link")) == rows)
+    }
+
+    approve(bo, 1)
+    expect accept_as(bo, 1) fails e and e.message.contains("two reviewers")
+    approve(lead, 1)
+    accept_as(bo, 1)
+    kill()
+    start([])
+    expect study_seen_by(ann) == corrected
+    expect details(ann, 1).summary.topic is :marks(changes, _)
+      and changes.by_trait.size == max_traits
+    expect ann.send(Server.history.list()).size == 2
+
+    history = ann.open_tab("/history")
+    history.click("Show the marks")
+    expect history.count(css(".corrected li")) == max_traits
   })
 }

@@ -11,6 +11,7 @@ import ./sample { Team, sample_team }
 import ./trees { carry, renaming }
 import ./draft
 import ./people
+import ./outline
 
 with scenarios, test_tabs
 
@@ -91,5 +92,32 @@ test "a proposal's page has room for a tree's longest names, and for why an appr
     expect_whole(tab, "h1, .tree-sides .card, .tree-sides .list div, .reviews")
     tab.visit("/history")
     expect_whole(tab, ".history .row")
+  })
+}
+
+test "the screens for many marks have room for the longest names" {
+  set_time_limit(5m)
+  (syllable, width) = (syllables[each(0..3)], each(390, 1_280))
+  play(() => {
+    Team { lead, ann, bo, .. } = sample_team()
+    (species, trait_name) = (longest(syllable, 40), longest(syllable, 80))
+    lead.send(Server.outline.add_species(species, "Mei"))
+    lead.send(Server.outline.add_trait(trait_name))
+    carry(lead.send(renaming(lead, 0, longest(syllable, 80))), [ann, bo])
+
+    tab = ann.open_tab("/")
+    tab.resize(width, 800)
+    tab.type("Species to correct", species)
+    expect_whole(tab, ".species-picker")
+    tab.click("Correct its marks")
+    for name in [trait_name, "Short tail"] { tab.click("{name}: present") }
+    expect_whole(tab, "h1, .entries, .entries td, .effect")
+    tab.type("Specimen", longest(syllable, 80))
+    tab.click("Propose")
+    expect_whole(tab, "h1, .marks-table th, .marks-table td, .effect")
+
+    carry(2, [bo, lead])
+    tab.visit("/history")
+    expect_whole(tab, ".history .row, .corrected li, .grounds")
   })
 }

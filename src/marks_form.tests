@@ -157,6 +157,25 @@ test "an author is told if the table has come to agree with one of their marks" 
   })
 }
 
+test "a species or a trait can have a name that means something else in an address or in JSON" {
+  set_time_limit(2m)
+  play(() => {
+    Team { lead, ann, .. } = sample_team()
+    species = each("..", "cf. Yi & Mei #2 + 5%/?")
+    traits: List<Text> = ["__proto__", "12", "3"]
+    lead.send(Server.outline.add_species(species, "Mei"))
+    for name in traits { lead.send(Server.outline.add_trait(name)) }
+    tab = ann.open_tab("/")
+    tab.type("Species to correct", species)
+    tab.click("Correct its marks")
+    for name in traits { tab.click("{name}: present") }
+    tab.type("Specimen", "LPM B00169")
+    tab.click("Propose")
+    expect tab.texts(css("h1")) == ["{species}: 3 marks"]
+    expect tab.texts(css(".marks-table a")) == traits
+  })
+}
+
 test "an author is asked before a link loses their entries" {
   set_time_limit(2m)
   play(() => {
