@@ -1,12 +1,8 @@
 // The study has 50 species, 100 traits and 10 trees, with the longest names and the deepest nesting.
 // Its scores are checked against Sankoff's method, which shares no code with the server.
 import assert from "node:assert/strict";
-import { spawn } from "node:child_process";
-import { once } from "node:events";
-import { mkdtempSync, rmSync } from "node:fs";
-import { tmpdir } from "node:os";
-import { join } from "node:path";
-import { setTimeout as sleep } from "node:timers/promises";
+import { rmSync } from "node:fs";
+import { accept, ann, approve, bo, call, cy, folder, lead, withServer } from "./server.mjs";
 
 const listOf = (count, make) => Array.from({ length: count }, (_, i) => make(i));
 const species = listOf(50, i => `${i}`.padStart(40, "龙"));
@@ -32,39 +28,6 @@ function sankoffScore(ladder, markOf) {
   return counts.reduce((a, b) => a + b);
 }
 
-const folder = mkdtempSync(join(tmpdir(), "largest-"));
-const port = process.env.PORT ?? "8080";
-const origin = `http://127.0.0.1:${port}`;
-const [lead, ann, bo, cy] = ["lead", "ann", "bo", "cy"].map(name => ({ email: `${name}@example.com`, password: "a-long-password" }));
-let cookie = "";
-
-async function call(name, body = {}) {
-  const headers = { "content-type": "application/json", "idempotency-key": crypto.randomUUID(), origin, cookie };
-  const reply = await fetch(`${origin}/_calls/${name}`, { method: "POST", headers, body: JSON.stringify(body) });
-  const text = await reply.text();
-  assert(reply.ok, `${name} got ${reply.status}: ${text}`);
-  cookie = reply.headers.getSetCookie().map(line => line.split(";")[0]).join("; ") || cookie;
-  return text && JSON.parse(text);
-}
-
-// Each start adds this person's account if it's new, and signs them in.
-async function withServer(person, work) {
-  const env = { PORT: port, DATA: join(folder, "data"), ADMIN_EMAIL: person.email, ADMIN_PASSWORD: person.password };
-  const server = spawn(process.argv[2], { env, stdio: "inherit", timeout: 60_000 });
-  const exited = once(server, "exit");
-  try {
-    for (let tries = 0; tries < 300; tries++) {
-      if (await fetch(`${origin}/healthz`).then(reply => reply.ok, () => false)) break;
-      await sleep(100);
-    }
-    await call("account/sign_in", person);
-    await work();
-  } finally {
-    server.kill("SIGKILL");
-    await exited;
-  }
-}
-
 try {
   await withServer(lead, async () => {
     const rows = [["Species", ...traits], ...species.map((name, s) => [name, ...traits.map((_, t) => mark(s, t))])];
@@ -84,8 +47,6 @@ try {
     for (let i = 0; i < 1000; i++) await call("trees/propose_rewrite", proposal);
     assert.equal((await call("corrections/list")).length, 1000);
   });
-  const approve = number => call("reviewing/give_verdict", { number, verdict: "approve", note: "" });
-  const accept = async number => call("accepting/accept", { number, seen: (await call("corrections/get", { number })).stakes });
   await withServer(ann, () => approve(1));
   await withServer(bo, async () => {
     await approve(1);
