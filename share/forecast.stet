@@ -55,9 +55,23 @@ pub fn effect(study: Study, before: [Standing], cell: Cell, mark: Mark) -> Effec
 
 // How far this tree's score would move if just this one mark changed.
 pub fn move_of(tree: Tree, matrix: Matrix, cell: Cell, mark: Mark) -> Int {
+  claim every now: Column {
+    if is_column_with(now, matrix, cell, mark) {
+      result == sankoff.count(tree, now) - sankoff.count(tree, matrix.column(cell.trait_name))
+    }
+  }
+
   column = matrix.column(cell.trait_name)
   var changed = copy column
   changed.marks[cell.species] = mark
+  prove every now: Column {
+    if is_column_with(now, matrix, cell, mark) {
+      sankoff.count(tree, now) == sankoff.count(tree, changed)
+    }
+  } by {
+    sankoff.same_marks_count_alike(tree, now, changed)
+  }
+
   Int(fitch.fewest_changes(tree, changed)) - fitch.fewest_changes(tree, column)
 }
 
@@ -75,10 +89,27 @@ pub fn marks_effect(study: Study, before: [Standing], changes: MarkChanges) -> E
 }
 
 fn total_move(tree: Tree, matrix: Matrix, changes: MarkChanges) -> Int {
-  matrix.traits.sum(name => match changes.by_trait.get(name) {
-    some(shift) => move_of(tree, matrix, changes.cell(name), shift.to)
-    none => 0
-  })
+  claim every now: Matrix {
+    if is_matrix_with(now, matrix, changes) {
+      result == sankoff.score(tree, now) - sankoff.score(tree, matrix)
+    }
+  }
+
+  matrix.traits.sum(name => move_for(tree, matrix, changes, name))
+}
+
+fn move_for(tree: Tree, matrix: Matrix, changes: MarkChanges, trait_name: Str) -> Int {
+  claim every now: Matrix {
+    if is_matrix_with(now, matrix, changes) {
+      result
+        == sankoff.count(tree, now.column(trait_name))
+          - sankoff.count(tree, matrix.column(trait_name))
+    }
+  }
+
+  proof other_traits_count_alike(tree, matrix, changes, trait_name)
+  shift = changes.by_trait.get(trait_name) else return 0
+  move_of(tree, matrix, changes.cell(trait_name), shift.to)
 }
 
 pub fn tree_effect(study: Study, before: [Standing], change: TreeChange) -> Effect {

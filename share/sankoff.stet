@@ -154,7 +154,7 @@ pub proof fn only_its_trait_is_recounted(
   }
 }
 
-proof fn same_marks_count_alike(tree: Tree, one: Column, other: Column) {
+pub proof fn same_marks_count_alike(tree: Tree, one: Column, other: Column) {
   require every species: Text { one.mark(species) == other.mark(species) }
   claim count(tree, one) == count(tree, other)
 

@@ -16,3 +16,19 @@ pub proof fn forgetting_raises_no_score(study: Study, cell: Cell) {
     }
   }
 }
+
+// Nor does one that makes any number of marks unknown.
+pub proof fn forgetting_many_raises_no_score(study: Study, changes: MarkChanges) {
+  require every _, shift in changes.by_trait { shift.to == :unknown }
+  claim if marks_effect(study, changes) returns outcome {
+    every i in 0..outcome.before.size { outcome.after[i].score <= outcome.before[i].score }
+  }
+
+  if changes.made_in(study) returns forgotten {
+    prove every candidate in study.candidates {
+      sankoff.score(candidate.tree, forgotten.matrix) <= sankoff.score(candidate.tree, study.matrix)
+    } by {
+      sankoff.gaps_raise_no_score(candidate.tree, study.matrix, forgotten.matrix)
+    }
+  }
+}

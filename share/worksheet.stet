@@ -81,6 +81,10 @@ pub fn Worksheet.changes(self, matrix: Matrix) -> MarkChanges {
 
 // Each entry, from the mark that its author saw, so that the server can tell which have changed.
 pub fn Worksheet.as_written(self, matrix: Matrix) -> MarkChanges {
+  claim result.species == @species
+  claim every name, shift in result.by_trait { @entries.get(name) == shift.to }
+  claim every name in matrix.traits { result.by_trait.has(name) == @entries.has(name) }
+
   var by_trait = Map<Text, Shift>()
   for name in matrix.traits {
     to = @entries.get(name) else continue
