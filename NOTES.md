@@ -76,7 +76,11 @@ Trees:
 - A correction's form can be filled by pasting a row of headings, for any traits in any order, and
   one row for its species. A pasted 1 or 0 replaces that trait's entry, even if it agrees with the
   table. A paste with another species, several species, an unlisted or repeated trait, or an
-  unreadable mark is refused whole. Pasting proposes nothing.
+  unreadable mark is refused whole. Pasting proposes nothing. Its headings have to be listed traits,
+  so unlike a whole table's they may all read as marks, unless that row starts with a species.
+- The form's marks aren't kept after a reload or a link, so its author is asked before they leave.
+- The list and the history show a correction of one mark by its trait, and any other by its number of
+  marks. The history folds a list of more than twelve.
 - An open correction's page shows what each mark alone would do to each score, with those that move
   the trees by different amounts first. With only one mark, that's the effect of the whole.
 - An open correction's page names those that it would supersede, and they link to it afterward. A

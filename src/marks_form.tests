@@ -188,6 +188,27 @@ test "an author is asked before a link loses their entries" {
   })
 }
 
+// The page puts back some of what was typed by itself, which mustn't get out of step with the form.
+test "once its author has chosen to leave, the form starts afresh" {
+  set_time_limit(2m)
+  play(() => {
+    Team { ann, .. } = sample_team()
+    tab = form_for(ann, "Anchiornis")
+    tab.set_allowed(:dialogs, true)
+    set(tab, the_pair())
+    match each(0..3) {
+      0 => tab.reload()
+      1 => {
+        tab.click("Trees")
+        tab.back()
+      }
+      else => tab.visit("/corrections/new?species=Mei")
+    }
+
+    expect has_set(tab, []) and not tab.is_checked("Long feathers on the foot: absent")
+  })
+}
+
 // ## Pasting
 
 pub fn paste_row(tab: BrowserTab, text: Str) {
