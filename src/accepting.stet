@@ -3,6 +3,7 @@ import calls { Seen }
 import server/backend { Tx }
 import ../share/event { Event }
 import ../share/review { Stakes }
+import ../share/scoring
 import ./correction { Correction }
 import ./state { State }
 
@@ -19,7 +20,11 @@ export mutation accept(edit db: State, edit tx: Tx, number: Int, seen: Seen<Stak
     :trees(change) => :changed_trees(number, change.as_of(study))
   }
 
-  db.put_study(tx, subject.made_in(study), event)
+  // The history's rule needs the effect that was judged to be the one that's saved.
+  changed = subject.made_in(study)
+  prove if scoring.standings(study) returns was { effect.before == was }
+  prove if scoring.standings(changed) returns now { effect.after == now }
+  db.put_study(tx, changed, event)
   accepted = Correction { ..pending.closed_as(:accepted, tx.members), final_effect: effect }
   db.put_correction(number, accepted)
   db.add_remark(edit tx, number, :closed(:accepted), "")
