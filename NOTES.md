@@ -1,7 +1,11 @@
 # Notes
 
 ## Open questions for the owner
-None.
+- **Should an undo be able to change which tree leads?** The ticket on undoing doesn't say, and an undo
+  is one person's act, while the lead never changes without two approvals. That rule is kept, so such
+  an undo is refused, even if it would only restore the lead from before the correction. Two people
+  approved making that change, and nobody has approved reversing it. Its marks have to be put back by
+  a new correction, with two reviewers.
 
 ## Rules that always hold
 Who may see and do what:
@@ -9,7 +13,7 @@ Who may see and do what:
   author who could make accounts could be their own reviewers.
 - A **researcher** sees the table, the trees, every correction and the history. They propose
   corrections, withdraw their own, review and accept other people's proposals, and comment on open
-  ones.
+  ones. They can undo a correction that they accepted.
 - A **lead** is a researcher who also enters the draft's table and trees, proposes changes to the
   trees, declines proposals, and invites people. Only a lead sees email addresses.
 - A lead is trusted to invite each person once, since reviewers are counted by their accounts.
@@ -31,7 +35,8 @@ Corrections:
 - Every correction cites one specimen, and changes one or more of one species' marks. Unchanged
   marks aren't part of it. A proposal is either a correction or a change to a tree.
 - However many marks it has, a correction has one number, one discussion, one verdict from each
-  reviewer and one entry in the history, and counts once toward the day's allowance.
+  reviewer and one entry in the history for its acceptance, and counts once toward the day's
+  allowance.
 - No correction is accepted until someone other than its author has approved it. One approval is
   enough if it leaves the lead alone.
 - A correction that changes which tree leads isn't accepted until two people other than its author
@@ -43,9 +48,9 @@ Corrections:
 - A correction is accepted whole or not at all. Exactly its marks change, each from what its author
   saw, and nobody ever sees a table with only some of them.
 - A pasted unknown or blank never changes a mark, or an entry in a correction's form. A known mark is
-  made unknown only by hand.
+  made unknown only by hand, or by undoing the correction that made it known.
 - Once review is open it stays open, no species or trait is removed, and no mark changes except by an
-  accepted correction. Even a lead edits marks directly only in a draft.
+  accepted correction or its undo. Even a lead edits marks directly only in a draft.
 - Nobody proposes, reviews or comments in someone else's name, or reviews their own correction.
 - A correction's author can't accept or decline it. Only they can withdraw it, and only a lead can
   decline it.
@@ -54,6 +59,21 @@ Corrections:
 - What a correction proposes never changes, and nor does a correction that's closed.
 - Every change to the study since review opened is in the history, with who made it and the scores
   that it left. Neither the history nor a discussion is ever rewritten.
+
+Undoing:
+- Only the person who accepted a correction can undo it, less than 24 hours after they did, and with a
+  reason. A change to a tree can't be undone.
+- An undo puts all of that correction's marks back to what they were, unknown included, or none of
+  them. It changes no other mark.
+- A correction can't be undone once any of its marks has changed again, even if that mark was then
+  changed back. So it's undone once at most.
+- An undo never changes which trees lead, judged on the table and the trees as they stand then.
+- The history keeps the acceptance, and gains one entry with who undid it, why, the marks and the
+  scores that it left.
+- An undone correction doesn't reopen, and keeps its reviews and its effect when it was accepted.
+- An undo supersedes, whole, every open correction that shares a mark with it. Those that the
+  acceptance superseded stay closed.
+- A refused undo says why, and changes nothing.
 
 Trees:
 - Once review is open, no tree is added, rewritten, renamed or removed except exactly as an accepted
@@ -83,13 +103,19 @@ Trees:
   marks. The history folds a list of more than twelve.
 - An open correction's page shows what each mark alone would do to each score, with those that move
   the trees by different amounts first. With only one mark, that's the effect of the whole.
+- A correction's table of marks says when more follow than it shows. A move of 0 is faint beside any
+  other, and no heading breaks inside a word.
 - An open correction's page names those that it would supersede, and they link to it afterward. A
   new one of those doesn't make whoever accepts look again.
-- The author of a superseded, declined or withdrawn correction can propose it again. The form gets
-  its specimen, its reasoning and those of its marks that still differ from the table, and points
+- An undone correction is shown as “Undone” everywhere, and its discussion ends with who undid it and
+  why. Those that the undo superseded link to it.
+- If whoever accepted a correction can no longer undo it, its page tells them why in place of offering
+  “Undo”. That names up to three of the marks that have changed again, and counts the rest.
+- The author of a superseded, declined, withdrawn or undone correction can propose it again. The form
+  gets its specimen, its reasoning and those of its marks that still differ from the table, and points
   out which of those have changed since. The result is a new correction, with no approvals.
-- Every correction's entry in the history, however old, names its marks, its specimen, its author
-  and the approvers who counted.
+- Every acceptance of a correction in the history, however old, names its marks, its specimen, its
+  author and the approvers who counted. An undo's entry shows each mark going back, and no approvers.
 - An objection doesn't block a proposal. Whoever accepts it is warned first.
 - If a tree's proposal would break the limits on trees today, its page says why in place of offering
   to accept it.
@@ -103,8 +129,8 @@ Trees:
 - An approval still counts after the table changes.
 - Objecting and declining each need a reason. A reason, a comment, a specimen or a name has to have
   a character that can be seen.
-- A person can propose, review or comment 1,000 times in any 24 hours. Closing a proposal is never
-  limited.
+- A person can propose, review or comment 1,000 times in any 24 hours. Closing a proposal or undoing
+  a correction is never limited, and doesn't count.
 - A study has up to 50 species, 100 traits and 10 trees.
 - A species or a trait that's added later starts with every mark unknown. A new species is paired in
   every tree with a relative that the lead picks. Neither can be renamed once review is open.
