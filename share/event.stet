@@ -1,6 +1,6 @@
 // The ways that a study can change once it's open for review.
 import ./mark_changes { MarkChanges }
-import ./review { Change }
+import ./review { Change, Note }
 import ./study { WrittenTree }
 import ./tree_change { TreeChange }
 
@@ -10,6 +10,9 @@ pub type Event =
   | changed_trees(number: Int, change: TreeChange)
   | added_species(name: Text, sister: Text)
   | added_trait(Text)
+
+  // `changes` has that correction's marks going back.
+  | undid_marks(number: Int, changes: MarkChanges, reason: Note)
 
   // This is only in an older history, from when a correction had one mark.
   | corrected(number: Int, change: Change)
@@ -26,4 +29,9 @@ pub fn Event.correction(self) -> (Int, MarkChanges)? {
     :corrected(number, change) => (number, MarkChanges.only(change))
     else => none
   }
+}
+
+// The number of the correction that it accepted or undid, and what that did to the marks.
+pub fn Event.marks(self) -> (Int, MarkChanges)? {
+  if self is :undid_marks(number, changes, _) { (number, changes) } else { @correction() }
 }

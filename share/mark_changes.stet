@@ -29,6 +29,13 @@ pub fn MarkChanges.shares_a_mark_with(self, other: MarkChanges) -> Bool {
   @species == other.species and @by_trait.any((name, _) => other.by_trait.has(name))
 }
 
+// The changes that would put each of these marks back.
+pub fn MarkChanges.reversed(self) -> MarkChanges {
+  var by_trait = Map<Text, Shift>()
+  for name, shift in @by_trait { by_trait[name] = Shift { from: shift.to, to: shift.from } }
+  MarkChanges { species: @species, by_trait }
+}
+
 pub fn MarkChanges.made_in(self, study: Study) -> Study {
   claim every name, shift in @by_trait {
     result.matrix.mark(Cell { species: @species, trait_name: name }) == shift.to

@@ -8,9 +8,10 @@ pub type Note = Text where it.char_count() <= 2_000, "Keep this to 2,000 charact
 
 pub data Change { cell: Cell, from: Mark, to: Mark }
 
-// A proposal is superseded when another for one of its marks or for its tree is accepted, or when a
-// species is added that its new tree lacks.
-pub type Status = open | accepted | withdrawn | declined | superseded
+// A proposal is superseded when another for one of its marks or for its tree is accepted or undone,
+// or when a species is added that its new tree lacks. One that's shown as undone is still saved as
+// accepted, since a closed correction never changes.
+pub type Status = open | accepted | withdrawn | declined | superseded | undone
 
 pub type Verdict = approve | object
 

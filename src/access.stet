@@ -187,3 +187,36 @@ table refusal_while_open(action: Action, is_author: Bool, by_lead: Bool, noun: S
   :decline  | true  | _     | _ => "This is your own {noun}, so withdraw it instead."
   _         | _     | _     | _ => none
 }
+
+// ## Undoing
+
+pub fn State.status_of(self, _reader: User, number: Int, saved: Correction) -> Status {
+  if @is_undone(number) { :undone } else { saved.status }
+}
+
+// Returns the acceptance if it's the caller's to undo. Otherwise they're told why not.
+pub fn State.acceptance_to_undo(self, tx: saved_state.Tx, number: Int) -> Acceptance {
+  if tx.user_id == "" { fail calls.forbidden("Sign in first.") }
+  saved = @corrections.get(number) else fail no_such_correction()
+  @standing_acceptance(tx.user_id, number) else fail calls.forbidden(
+    refusal_to_undo(saved.proposal.subject, saved.status, @is_undone(number))
+  )
+}
+
+table refusal_to_undo(subject: Subject, status: Status, is_undone: Bool) -> Text {
+  :trees(_) | _         | _    => "A change to a tree can't be undone."
+  _         | _         | true => "This correction has already been undone."
+  _         | :accepted | _    => "Only the person who accepted a correction can undo it."
+  _         | _         | _    => "Only an accepted correction can be undone."
+}
+
+// None unless this person accepted that correction, and hasn't undone it.
+fn State.standing_acceptance(self, person_id: Str, number: Int) -> Acceptance? {
+  (revision, entry) = try @history.all_with_key(it => it.accepted, number).to_list().first()
+  if entry.person_id != person_id or @is_undone(number) { return none }
+  (_, changes) = try entry.event.correction()
+  later = @history.all().after(revision).values().filter_map(it => it.event.marks()?.1)
+  Acceptance { at: entry.at, changes, later }
+}
+
+fn State.is_undone(self, number: Int) -> Bool { @history.count_by(it => it.undone, number) > 0 }

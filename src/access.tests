@@ -15,6 +15,7 @@ import ./reviewing { approve, beak, claws, crest, proposed, proposed_together }
 import ./trees { addition, carry, east, open_small_study, removal, renaming }
 import ./outline
 import ./reset
+import ./undoing
 
 // This finds each export by itself, so it also covers those that are added later.
 test "each route refuses those who may not use it" with scenarios {
@@ -44,6 +45,7 @@ test "each of a draft's routes refuses those who may not use it" with scenarios 
     :untested("/_calls/trees/propose_addition"),
     :untested("/_calls/trees/propose_rewrite"),
     :untested("/_calls/trees/propose_removal"),
+    :untested("/_calls/undoing/*"),
   ])
 }
 
@@ -120,7 +122,7 @@ const only_for_leads = """
   /_calls/* except /_calls/account/* /_calls/reset/* /_calls/session /_calls/sign_out
   /_calls/overview/* /_calls/history/* /_calls/reviewing/propose /_calls/reviewing/give_verdict
   /_calls/reviewing/propose_marks /_calls/reviewing/comment
-  /_calls/reviewing/withdraw /_calls/accepting/* /_calls/corrections/*
+  /_calls/reviewing/withdraw /_calls/accepting/* /_calls/corrections/* /_calls/undoing/*
   """
 
 fn with_open_study(scene: fn()) {
@@ -149,6 +151,9 @@ fn set_up_reviews(name: Str) -> Customer {
   (user, lead) = (customer.people[0], customer.staff[0])
   lead.send(Server.outline.add_trait(name))
   accept_as(lead, approved(user, Change { ..beak(), cell: cell("Mei", name) }, [lead]))
+  mistake = approved(user, Change { ..beak(), cell: cell("Yi", name) }, [lead])
+  accept_as(lead, mistake)
+  lead.send(Server.undoing.undo(mistake, "Wrong tab"))
   lead.send(Server.reviewing.decline(proposed(user, beak()), "Not from that slab."))
   lead.send(Server.reviewing.give_verdict(proposed(user, crest()), :object, "That's a cast."))
   approve(lead, proposed(user, beak()))

@@ -28,7 +28,8 @@ pub fn Subject.made_in(self, study: Study) -> Study {
 // Whether it was argued against a mark, a tree or a set of species that `event` has replaced.
 pub fn Subject.is_outdated_by(self, event: Event) -> Bool {
   match (self, event) {
-    (:marks(changes, _), :changed_marks(_, made)) => changes.shares_a_mark_with(made)
+    (:marks(changes, _), :changed_marks(_, made) | :undid_marks(_, made, _)) =>
+      changes.shares_a_mark_with(made)
     (:trees(change), :changed_trees(_, made)) => change.target().id == made.target().id
     (:trees(change), :added_species(name, _)) =>
       change.after() is some(now) and not now.tree.species().has(name)

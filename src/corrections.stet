@@ -154,7 +154,7 @@ fn summary(
       :marks(changes, specimen) => :marks(changes, specimen)
       :trees(change) => :tree(tree_topic(change, saved.status, db.study_for(user), standings))
     },
-    status: saved.status,
+    status: db.status_of(user, number, saved),
     approvals: saved.approvals(accounts),
     objections: saved.objections(),
     awaits_my_review: state.awaits_review_by(user, saved),

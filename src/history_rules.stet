@@ -20,6 +20,8 @@ fn is_true_entry(entry: HistoryEntry, before: State, after: State) -> Bool {
       and differ_by(was.candidates, now.candidates, change)
       and has_its_effect(accepted, was, entry)
 
+    :undid_marks(_, back, _) => has_just_these_marks(was, now, back)
+
     :corrected(_, _) | :added_tree(_) | :edited_tree(_, _) | :removed_tree(_) => false
 
     :added_species(name, sister) => now.matrix.species == was.matrix.species + [name]

@@ -14,6 +14,7 @@ import ./reset
 import ./reviewing
 import ./state { database }
 import ./trees
+import ./undoing
 
 // To keep one user from filling the server, add `calls_per_tenant` (`stet doc OVERLOAD`).
 pub fn config() -> http.Config {
@@ -35,6 +36,7 @@ pub fn add(edit router: backend.Router) {
   reset.add_routes(edit router)
   reviewing.add_routes(edit router)
   trees.add_routes(edit router)
+  undoing.add_routes(edit router)
   backend.add_sign_out(edit router, database)
   router.background(() => account_mail.send_links(database))
 }

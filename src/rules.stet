@@ -88,9 +88,9 @@ fn gives_its_reason(now: Remark?) -> Bool {
   added.deed is not (:reviewed(:object) | :closed(:declined)) or visible.shows_anything(added.note)
 }
 
-// What a save did that can overtake open proposals: what it accepted, and the species that it
-// added.
-data News { made: Subject?, species: Text? }
+// What a save did that can overtake open proposals: what it accepted, the marks that it put back,
+// and the species that it added.
+data News { made: Subject?, undone: MarkChanges?, species: Text? }
 
 fn is_closed_by_right(now: Correction?, user_id: Str, role: Role, news: News) -> Bool {
   later = now else return true
@@ -101,20 +101,24 @@ fn is_closed_by_right(now: Correction?, user_id: Str, role: Role, news: News) ->
     :withdrawn => is_author
     :declined => role == :lead and not is_author
     :superseded => is_overtaken(later.proposal.subject, news)
+    :undone => false  // Only the history says that.
   }
 }
 
 fn is_overtaken(subject: Subject, news: News) -> Bool {
   match subject {
-    :marks(changes, _) => news.made is some(:marks(winner, _))
-      and winner.species == changes.species
-      and winner.by_trait.any((name, _) => changes.by_trait.has(name))
+    :marks(changes, _) => (news.made is some(:marks(winner, _)) and overlap(winner, changes))
+      or (news.undone is some(back) and overlap(back, changes))
     :trees(change) => (news.made is some(:trees(winner))
         and winner.target().id == change.target().id)
       or (news.species is some(name)
         and change.after() is some(now)
         and not now.tree.species().has(name))
   }
+}
+
+fn overlap(one: MarkChanges, other: MarkChanges) -> Bool {
+  one.species == other.species and one.by_trait.any((name, _) => other.by_trait.has(name))
 }
 
 // A closed correction never changes, so a changed one that's accepted has only just been.
@@ -222,6 +226,13 @@ fn just_accepted(before: State, after: State) -> Correction? {
 
   (earlier, later) = (try before.corrections.get(number), try after.corrections.get(number))
   if earlier.status == :open and later.status == :accepted { later } else { none }
+}
+
+// The marks that the history's newest entry puts back, if this very save added it.
+fn just_undone(before: State, after: State) -> MarkChanges? {
+  if before.history.has(after.revision) { return none }
+  :undid_marks(_, back, _) = (try after.history.get(after.revision)).event else return none
+  back
 }
 
 // Whether a proposal is still open that this save has overtaken.

@@ -14,12 +14,13 @@ import ../share/event { Event }
 import ../share/mark_changes { MarkChanges }
 import ../share/matrix { Cell }
 import ../share/names { reading }
-import ../share/review { Action, Deed, Note }
+import ../share/review { Action, Deed, Note, Status }
 import ../share/scoring { Standing }
 import ../share/study { Candidate, Study }
 import ../share/tree
 import ../share/tree_change { TreeChange }
 import ../share/visible
+import ./acceptance { Acceptance }
 import ./correction { Correction, Proposal, Remark, Subject }
 import ./roles { Role }
 
@@ -40,7 +41,7 @@ pub data RemarkIndexes { posted: store.Index<(Text, Moment)> }
 
 pub RemarkIndexes is store.Indexes<(Int, Text), Remark> {
   fn add_keys(edit self, _key: (Int, Text), remark: Remark) {
-    // A correction closes only once, so those remarks can't pile up.
+    // A correction closes only once, and is undone once at most, so those remarks can't pile up.
     if remark.deed is not :closed(_) { @posted.add((remark.person_id, remark.at)) }
   }
 }
@@ -58,6 +59,19 @@ fn State.recent_posts(self, tx: saved_state.Tx) -> Int {
 // `standings` are as the event left them.
 pub data HistoryEntry { person_id: Text, at: Moment, event: Event, standings: List<Standing> }
 
+// Both are by the correction's number.
+pub data HistoryIndexes { accepted: store.Index<Int>, undone: store.Index<Int> }
+
+pub HistoryIndexes is store.Indexes<Int, HistoryEntry> {
+  fn add_keys(edit self, _revision: Int, entry: HistoryEntry) {
+    match entry.event {
+      :changed_marks(number, _) | :corrected(number, _) => @accepted.add(number)
+      :undid_marks(number, _, _) => @undone.add(number)
+      else => {}
+    }
+  }
+}
+
 pub type State {
   // By user id. Show these to others, and not email addresses.
   names: store.Table<Text, UserName> = store.Table(),
@@ -67,7 +81,9 @@ pub type State {
 
   // By correction, and then in order.
   remarks: store.Table<(Int, Text), Remark, store.InMemory, RemarkIndexes> = store.Table(),
-  history: store.Table<Int, HistoryEntry> = store.Table(),  // by revision
+
+  // By revision.
+  history: store.Table<Int, HistoryEntry, store.InMemory, HistoryIndexes> = store.Table(),
 }
 
 pub State is store.Tables
@@ -132,10 +148,11 @@ pub State is saved_state.Stored {
 
     accepted = just_accepted(before, after)
     made = accepted.map(it => it.proposal.subject)
+    undone = just_undone(before, after)
     is_marked = before.study.is_open and study.matrix.columns != before.study.matrix.columns
     kept_marks = tx.keeps_rule(
-      "an open table's marks change only by a correction",
-      not is_marked or made is some(:marks(_, _)),
+      "an open table's marks change only by a correction or its undo",
+      not is_marked or made is some(:marks(_, _)) or undone is not none,
     )
     proved require kept_marks
 
@@ -183,7 +200,12 @@ pub State is saved_state.Stored {
     kept_cited = tx.keeps_rule("a new proposal has a specimen or a reason", is_cited)
     proved require kept_cited
 
-    news = News { made, species: study.matrix.species.get(before.study.matrix.species.size) }
+    news = News {
+      made,
+      undone,
+      species: study.matrix.species.get(before.study.matrix.species.size),
+    }
+
     is_entitled = corrections.all_changes(
       before.corrections,
       (_, _, now) => is_closed_by_right(now, tx.user_id, role, news),
@@ -191,7 +213,8 @@ pub State is saved_state.Stored {
     kept_entitled = tx.keeps_rule("a correction is closed only by someone who may", is_entitled)
     proved require kept_entitled
 
-    has_news = before.study.is_open and (made is not none or news.species is not none)
+    has_news =
+      before.study.is_open and (made is not none or undone is not none or news.species is not none)
     has_no_rival = not has_news or not after.has_overtaken(news)
     kept_no_rival = tx.keeps_rule("a change closes the proposals that it overtakes", has_no_rival)
     proved require kept_no_rival

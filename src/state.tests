@@ -2,7 +2,7 @@
 // would notice if a rule were weakened or removed.
 import ../share/mark_changes { together }
 import ../share/matrix { Mark }
-import ../share/review { Change, Status }
+import ../share/review { Change }
 import ../share/newick
 import ../share/study { WrittenTree, cell, small_study }
 import ./reviewing { beak, claws, crest }
@@ -259,9 +259,9 @@ test "a correction to unknown can't leave its mark absent, or as it was" {
   expect broken == "an accepted correction does just what it proposed"
 }
 
-test "an open table's marks change only by a correction" {
+test "an open table's marks change only by a correction or its undo" {
   expect broken_by(open_state(), "lead", db => db.study.matrix.set(beak().cell, :present))
-    == "an open table's marks change only by a correction"
+    == "an open table's marks change only by a correction or its undo"
 }
 
 test "a new proposal would change marks or a tree of an open study" {
@@ -447,7 +447,7 @@ test "an entry has all of a correction's marks" {
 
     expect broken
       == if event is :corrected(_, _) {
-        "an open table's marks change only by a correction"
+        "an open table's marks change only by a correction or its undo"
       } else {
         true_entry
       }

@@ -45,6 +45,7 @@ fn describe(deed: Deed, topic: Topic) -> Text {
       "accepted another correction to {which}"
     }
     :closed(:withdrawn) => "withdrew this"
+    :closed(:undone) => "undid this"
     :closed(status) => "{status.name} this"
   }
 }

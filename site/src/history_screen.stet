@@ -34,7 +34,7 @@ view HistoryScreen() at "/history" in Shell {
 
 view HistoryStep(step: Step, previous: Step?) {
   <Post person={step.person} did={describe(step.event)} at={step.at}>
-    if step.event.correction() is some((number, changes)) {
+    if step.event.marks() is some((number, changes)) {
       <CorrectedMarks number={number} changes={changes}/>
     }
     if step.grounds is some(Grounds { specimen, author, approvers }) {
@@ -50,6 +50,7 @@ view HistoryStep(step: Step, previous: Step?) {
         if change.before() is some(was) { <p class="pairs"><del>{was.written().pairs}</del></p> }
         if change.after() is some(now) { <p class="pairs">{now.written().pairs}</p> }
       }
+      :undid_marks(_, _, reason) => <p class="note">{reason}</p>
       :added_tree(tree) | :removed_tree(tree) => <p class="pairs">{tree.pairs}</p>
       :edited_tree(was, now) => {
         <p class="pairs"><del>"{was.name}: {was.pairs}"</del></p>
@@ -103,6 +104,7 @@ fn describe(happened: Event) -> Text {
   match happened {
     :opened => "opened the table for review"
     :changed_marks(number, _) | :corrected(number, _) => "accepted correction {number}"
+    :undid_marks(number, _, _) => "undid correction {number}"
     :changed_trees(number, _) => "accepted proposal {number}"
     :added_tree(tree) => "added the tree “{tree.name}”"
     :edited_tree(_, tree) => "edited the tree “{tree.name}”"

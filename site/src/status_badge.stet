@@ -17,6 +17,7 @@ pub view StatusBadge(summary: Summary, needed: Int) {
     :declined => <span class="badge danger">"Declined"</span>
     :withdrawn => <span class="badge">"Withdrawn"</span>
     :superseded => <span class="badge">"Superseded"</span>
+    :undone => <span class="badge">"Undone"</span>
   }
   if @is_blocked { <span class="badge warning">"Can't be accepted yet"</span> }
   if summary.objections > 0 {

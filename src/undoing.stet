@@ -1,0 +1,23 @@
+// Undoing a correction that was accepted by mistake.
+import calls
+import server/backend { Tx }
+import ../share/event { Event }
+import ../share/review { Note }
+import ../share/visible
+import ./state { State }
+
+// The correction itself is left as it closed. It's the history that says that it has been undone.
+export mutation undo(edit db: State, edit tx: Tx, number: Int, reason: Note) {
+  accepted = db.acceptance_to_undo(tx, number)
+  study = db.study_to_correct(tx)
+  if accepted.obstacle_to_undo(study, tx.now) is some(obstacle) { fail calls.invalid(obstacle) }
+  if not visible.shows_anything(reason) {
+    fail calls.invalid("Say why you're undoing it.", field: "reason")
+  }
+
+  back = accepted.changes.reversed()
+  event = Event.undid_marks(number, back, reason)
+  db.put_study(tx, back.made_in(study), event)
+  db.add_remark(edit tx, number, :closed(:undone), reason)
+  db.supersede(edit tx, event, "See correction {number}.")
+}
