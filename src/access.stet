@@ -212,7 +212,7 @@ table refusal_to_undo(subject: Subject, status: Status, is_undone: Bool) -> Text
 
 // None unless this person accepted that correction, and hasn't undone it.
 fn State.standing_acceptance(self, person_id: Str, number: Int) -> Acceptance? {
-  (revision, entry) = try @history.all_with_key(it => it.accepted, number).to_list().first()
+  (revision, entry) = try @acceptance_entry(number)
   if entry.person_id != person_id or @is_undone(number) { return none }
   (_, changes) = try entry.event.correction()
   later = @history.all().after(revision).values().filter_map(it => it.event.marks()?.1)

@@ -4,6 +4,7 @@ part access
 part history_rules
 part rules
 part rules_proofs
+part undo_rules
 
 import calls
 import server/backend { User }
@@ -87,6 +88,11 @@ pub type State {
 }
 
 pub State is store.Tables
+
+// The entry for accepting this correction, and its revision.
+fn State.acceptance_entry(self, number: Int) -> (Int, HistoryEntry)? {
+  try @history.all_with_key(it => it.accepted, number).to_list().first()
+}
 
 pub const database = saved_state.Database<State>.new()
 
@@ -253,6 +259,28 @@ pub State is saved_state.Stored {
     )
     kept_true = tx.keeps_rule("an entry has the change that was made, and its scores", is_true)
     proved require kept_true
+
+    is_by_right = history.all_changes(
+      before.history,
+      (_, _, now) => undoes_only(now, before, undo => undo.is_by_right()),
+    )
+    kept_by_right =
+      tx.keeps_rule("an undo is by the accepter, within 24 hours and with a reason", is_by_right)
+    proved require kept_by_right
+
+    is_whole = history.all_changes(
+      before.history,
+      (_, _, now) => undoes_only(now, before, undo => undo.is_whole()),
+    )
+    kept_whole = tx.keeps_rule("an undo puts back just its correction's marks", is_whole)
+    proved require kept_whole
+
+    is_next = history.all_changes(
+      before.history,
+      (_, _, now) => undoes_only(now, before, undo => undo.is_next_change(before)),
+    )
+    kept_next = tx.keeps_rule("no mark is put back once it has changed again", is_next)
+    proved require kept_next
 
     // This keeps the history in order, and lets a mutation tell that a screen is behind.
     is_counted =

@@ -336,6 +336,7 @@ test "a correction is closed only by someone who may" {
   expect who_may_close(:withdrawn) == ["ann"]
   expect who_may_close(:declined) == ["lead"]
   expect who_may_close(:superseded) == []
+  expect who_may_close(:undone) == []
 
   var before = with_proposal(beak(), [])
   _ = before.corrections.update(1, it => { it.proposal.author_id = "lead" })
@@ -454,6 +455,133 @@ test "an entry has all of a correction's marks" {
   }
 }
 
+// ## Undoing
+
+// Neither of these changes the lead.
+fn dilongs_marks() -> List<Change> { [dilongs_beak(), Change { ..crest(), to: :absent }] }
+
+fn back(changes: [Change]) -> List<Change> {
+  changes.map(it => Change { ..it, from: it.to, to: it.from })
+}
+
+// Bo accepted `changes` as correction 1, `age` before the time that the rules are run at.
+fn with_accepted(changes: [Change], age: Duration = 1h) -> State {
+  var db = with_many(changes, ["bo", "cy"])
+  force_acceptance(edit db)
+  _ = db.history.update(1, entry => { entry.at -= age })
+  db
+}
+
+// Undoes correction 1 with none of the mutation's checks.
+fn force_undo(edit db: State, changes: [Change], user_id: Str = "bo", reason: Note = "Wrong tab") {
+  made = together(changes)
+  tx = saved_state.fake_tx(user_id, Moment.epoch())
+  db.put_study(tx, made.made_in(db.study), :undid_marks(1, made, reason))
+}
+
+test "an undo is by the accepter, within 24 hours and with a reason" {
+  (rule, undo) =
+    ("an undo is by the accepter, within 24 hours and with a reason", back(dilongs_marks()))
+  (recent, stale) =
+    (with_accepted(dilongs_marks(), age: 24h - 1ms), with_accepted(dilongs_marks(), age: 24h))
+  expect broken_by(recent, "bo", db => force_undo(edit db, undo)) is none
+  expect broken_by(stale, "bo", db => force_undo(edit db, undo)) == rule
+  expect broken_by(recent, "bo", db => force_undo(edit db, undo, reason: "\u{200e}")) == rule
+  for user_id in ["ann", "cy", "lead", ""] {
+    expect broken_by(recent, user_id, db => force_undo(edit db, undo, user_id: user_id)) == rule
+  }
+
+  var unaccepted = with_many(dilongs_marks(), ["bo"])
+  close(edit unaccepted, :withdrawn)
+  expect broken_by(unaccepted, "bo", db => force_undo(edit db, dilongs_marks())) == rule
+}
+
+test "an undo puts back all of its correction's marks, and no other" {
+  before = with_accepted(dilongs_marks())
+  [first, second] = back(dilongs_marks())[..] else never
+  slips: List<List<Change>> = [
+    [first],
+    [first, second, Change { ..claws(), to: :absent }],
+    [first, Change { ..second, to: :present }],
+  ]
+  for slip in slips {
+    expect broken_by(before, "bo", db => force_undo(edit db, slip))
+      == "an undo puts back just its correction's marks"
+  }
+
+  // Here the entry is right, and the table isn't.
+  for slip in [first.cell, second.cell, claws().cell, cell("Yi", "Crest")] {
+    broken = broken_by(before, "bo", db => {
+      force_undo(edit db, [first, second])
+      db.study.matrix.set(slip, :present)
+      db.history.put(2, HistoryEntry {
+        ..(db.history.get(2) else never),
+        standings: scoring.standings(db.study),
+      })
+    })
+
+    expect broken == true_entry
+  }
+}
+
+test "no mark is put back once it has changed again" {
+  (there, again) = (back([dilongs_beak()]), together([dilongs_beak()]))
+  detours: List<List<Event>> = [
+    [:changed_marks(2, together(there)), :changed_marks(3, again)],
+    [:changed_marks(2, together(there)), :undid_marks(2, again, "Wrong tab")],
+    [:corrected(2, there[0]), :corrected(3, dilongs_beak())],
+    [:undid_marks(1, together(back(dilongs_marks())), "Wrong tab"), :changed_marks(2, again)],
+  ]
+  for events in detours {
+    var before = with_accepted(dilongs_marks())
+    for event in events { record(edit before, copy before.study, event) }
+    expect broken_by(before, "bo", db => force_undo(edit db, back(dilongs_marks())))
+      == "no mark is put back once it has changed again"
+  }
+}
+
+test "a correction from when each had one mark can be undone too" {
+  var before = with_accepted([dilongs_beak()])
+  _ = before.history.update(1, entry => { entry.event = :corrected(1, dilongs_beak()) })
+  expect before.standing_acceptance("bo", 1)?.changes == together([dilongs_beak()])
+  expect broken_by(before, "bo", db => force_undo(edit db, back([dilongs_beak()]))) is none
+}
+
+test "an undo leaves the lead, the acceptance and its correction as they were" {
+  expect broken_by(with_accepted([crest()]), "bo", db => force_undo(edit db, back([crest()])))
+    == "the lead never changes without two approvals"
+
+  slip = each(0..3)
+  broken = broken_by(with_accepted(dilongs_marks()), "bo", db => {
+    force_undo(edit db, back(dilongs_marks()))
+    if slip == 0 {
+      db.history.remove(1)
+    } else {
+      close(edit db, if slip == 1 { :open } else { :undone })
+    }
+  })
+
+  expect broken
+    == if slip == 0 {
+      "the history is complete, and never rewritten"
+    } else {
+      "a proposal never changes, nor does a closed correction"
+    }
+}
+
+test "an undo closes the corrections that share a mark with it, and no others" {
+  others: List<(List<Change>, Bool)> = [
+    (back([dilongs_beak()]) + [claws()], true),
+    ([claws()], false),
+    ([beak()], false),
+  ]
+  for (changes, shares_one) in others {
+    var before = with_accepted(dilongs_marks())
+    before.put_correction(2, anns_many(changes, []))
+    expect_overtaken(before, "bo", shares_one, db => force_undo(edit db, back(dilongs_marks())))
+  }
+}
+
 // ## Proposals about the trees
 
 fn three_trees() -> Study {
@@ -542,7 +670,7 @@ test "any change to the trees needs two reviewers who are enabled, and aren't it
   }
 }
 
-// Another rule always refuses these first, so this asks the rule's own function.
+// Another rule refuses these first, so this asks the rule's own function.
 test "the lead never changes without two approvals" {
   (was, (accounts, cy)) = (three_trees(), one_disabled())
   swapped = Study {
