@@ -47,6 +47,7 @@ textarea.code { min-height: 6rem; max-height: 40vh; font-family: ui-monospace, m
 .tree-change { color: var(--foreground); overflow-wrap: anywhere }
 hgroup h1 { overflow-wrap: anywhere }
 .reviews .status { white-space: normal; overflow-wrap: anywhere }
+.no-undo { overflow-wrap: anywhere }
 .score { font-family: var(--font-heading); font-size: 1.5rem }
 
 .shift { min-width: 3.75rem; text-align: end; white-space: nowrap }

@@ -194,6 +194,10 @@ pub fn State.status_of(self, _reader: User, number: Int, saved: Correction) -> S
   if @is_undone(number) { :undone } else { saved.status }
 }
 
+pub fn State.acceptance_by(self, user: User, number: Int) -> Acceptance? {
+  @standing_acceptance(user.id, number)
+}
+
 // Returns the acceptance if it's the caller's to undo. Otherwise they're told why not.
 pub fn State.acceptance_to_undo(self, tx: saved_state.Tx, number: Int) -> Acceptance {
   if tx.user_id == "" { fail calls.forbidden("Sign in first.") }

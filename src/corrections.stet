@@ -1,6 +1,6 @@
 // Corrections as the page shows them. Their counts depend on the accounts, which a query that takes
 // `db` can't read, so these get both from `database`.
-import server/backend { User }
+import server/backend { Now, User }
 import server/members { Members }
 import ../share/forecast
 import ../share/mark_changes { MarkChanges }
@@ -42,6 +42,9 @@ pub data Remark { person: Text, at: Moment, deed: Deed, note: Text }
 // An open correction that shares a mark with another.
 pub data Rival { key number: Int, author: Text, specimen: Text }
 
+// `blocked` is for whoever accepted it, if they can't undo it now.
+pub type Undoing = not_offered | offered | blocked(why: Text)
+
 pub data Details {
   summary: Summary,
   reasoning: Text,
@@ -50,6 +53,7 @@ pub data Details {
   my_verdict: Verdict?,
   allowed: List<Action>,
   may_propose_again: Bool,
+  undoing: Undoing,
 
   // What it would do today if it's open, or what it did if it was accepted.
   effect: Effect?,
@@ -73,7 +77,7 @@ export query list(user: User) -> List<Summary> {
   all.reversed().map(((number, saved)) => summary(db, accounts, standings, user, number, saved))
 }
 
-export query get(user: User, number: Int) -> Details {
+export query get(user: User, now: Now, number: Int) -> Details {
   (db, accounts) = (database.state(), database.members())
   saved = db.correction_for(user, number)
   effect: Effect? = if saved.status is :open {
@@ -99,6 +103,7 @@ export query get(user: User, number: Int) -> Details {
     my_verdict: saved.verdicts.get(user.id),
     allowed: Action.all.filter(action => state.may(user, action, saved)),
     may_propose_again: state.may_propose_again(user, saved),
+    undoing: undoing_for(db, user, now, number),
     stakes: effect.map(it => saved.stakes(it)),
     effect,
     tree_change: match (saved.proposal.subject, saved.status) {
@@ -120,6 +125,11 @@ export query get(user: User, number: Int) -> Details {
       else => none
     },
   }
+}
+
+fn undoing_for(db: State, user: User, now: Moment, number: Int) -> Undoing {
+  accepted = db.acceptance_by(user, number) else return :not_offered
+  :blocked(accepted.obstacle_to_undo(db.study_for(user), now) else return :offered)
 }
 
 fn rivals_of(db: State, user: User, own_number: Int, changes: MarkChanges) -> List<Rival> {

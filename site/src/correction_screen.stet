@@ -14,6 +14,7 @@ import ./marks_table { MarksTable }
 import ./status_badge { StatusBadge }
 import ./topics { TopicChange, TopicTitle, noun_for, obstacle_to, only_mark_of }
 import ./tree_change_panel { TreeChangePanel }
+import ./undo_button { UndoButton }
 
 view CorrectionScreen(number: Int) at "/corrections/{number}" in Shell {
   live details = await Server.corrections.get(number)
@@ -39,6 +40,13 @@ view CorrectionScreen(number: Int) at "/corrections/{number}" in Shell {
     </hgroup>
     if @details.allowed.has(:withdraw) {
       <WithdrawButton number={number} noun={noun_for(@summary.topic)}/>
+    }
+    if @details.undoing is not :not_offered and @summary.topic is :marks(changes, _) {
+      <UndoButton
+        number={number}
+        mark_count={changes.by_trait.size}
+        is_offered={@details.undoing is :offered}
+      />
     }
     if @details.may_propose_again {
       <a class="button" href="/corrections/{number}/again">"Propose again"</a>
@@ -111,6 +119,7 @@ view Reviews(details: Details, needed: Int) {
         :object => <p class="status danger">"{review.reviewer} objects"</p>
       }
     }
+    if details.undoing is :blocked(why) { <p class="muted no-undo">{why}</p> }
     if details.summary.status is :open and details.stakes is some(stakes) {
       if obstacle_to(details.summary.topic) is some(obstacle) {
         <div class="alert warning"><p>"It can't be accepted yet. {obstacle}"</p></div>
