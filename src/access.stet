@@ -118,16 +118,16 @@ pub fn State.open_corrections_for(self, _reader: User) -> List<(Int, Correction)
   @corrections.all_by(it => it.open).to_list()
 }
 
-// The accepted correction that superseded this one, if any did. A save gives its remarks and its
-// entry in the history the same time, so this finds it for an older release's data too.
-pub fn State.superseder_of(self, reader: User, number: Int, changes: MarkChanges) -> Int? {
+// The acceptance or the undo that superseded this correction, if any did. A save gives its remarks
+// and its entry in the history the same time, so this finds it for an older release's data too.
+pub fn State.superseder_of(self, reader: User, number: Int, changes: MarkChanges) -> Event? {
   notice = try @remarks_for(reader, number).first_where(it => it.deed == :closed(:superseded))
   for row in @history.all() {
     entry = row.value()
     if entry.at == notice.at
-        and entry.event.correction() is some((winner, made))
+        and entry.event.marks() is some((_, made))
         and made.shares_a_mark_with(changes) {
-      return winner
+      return entry.event
     }
   }
 
@@ -163,10 +163,10 @@ pub fn may(user: User, action: Action, saved: Correction) -> Bool {
   refusal(saved, user.id, user.role, action) is none
 }
 
-pub fn may_propose_again(user: User, saved: Correction) -> Bool {
+pub fn State.may_propose_again(self, user: User, number: Int, saved: Correction) -> Bool {
   saved.proposal.author_id == user.id
     and saved.proposal.subject is :marks(_, _)
-    and saved.status is :superseded | :declined | :withdrawn
+    and @status_of(user, number, saved) is :superseded | :declined | :withdrawn | :undone
 }
 
 pub fn awaits_review_by(user: User, saved: Correction) -> Bool {

@@ -2,6 +2,7 @@
 // `db` can't read, so these get both from `database`.
 import server/backend { Now, User }
 import server/members { Members }
+import ../share/event { Event }
 import ../share/forecast
 import ../share/mark_changes { MarkChanges }
 import ../share/review { Action, Change, Deed, Stakes, Status, Verdict }
@@ -63,9 +64,10 @@ pub data Details {
   // By trait, how far that mark alone would move each tree's score. It's empty unless it's open.
   moves: Map<Text, List<Int>>,
 
-  // These two are only for corrections.
+  // These three are only for corrections.
   would_supersede: List<Rival>,
   superseded_by: Int?,
+  is_superseded_by_undo: Bool,
 }
 
 // The newest come first.
@@ -86,6 +88,11 @@ export query get(user: User, now: Now, number: Int) -> Details {
     saved.final_effect
   }
 
+  superseder: Event? = match (saved.proposal.subject, saved.status) {
+    (:marks(changes, _), :superseded) => db.superseder_of(user, number, changes)
+    else => none
+  }
+
   Details {
     summary: summary(db, accounts, effect?.before else [], user, number, saved),
     reasoning: saved.proposal.reasoning,
@@ -102,7 +109,7 @@ export query get(user: User, now: Now, number: Int) -> Details {
     }),
     my_verdict: saved.verdicts.get(user.id),
     allowed: Action.all.filter(action => state.may(user, action, saved)),
-    may_propose_again: state.may_propose_again(user, saved),
+    may_propose_again: db.may_propose_again(user, number, saved),
     undoing: undoing_for(db, user, now, number),
     stakes: effect.map(it => saved.stakes(it)),
     effect,
@@ -120,10 +127,8 @@ export query get(user: User, now: Now, number: Int) -> Details {
       (:marks(changes, _), :open) => rivals_of(db, user, number, changes)
       else => []
     },
-    superseded_by: match (saved.proposal.subject, saved.status) {
-      (:marks(changes, _), :superseded) => db.superseder_of(user, number, changes)
-      else => none
-    },
+    superseded_by: superseder?.marks()?.0,
+    is_superseded_by_undo: superseder is some(:undid_marks(_, _, _)),
   }
 }
 

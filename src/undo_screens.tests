@@ -1,16 +1,18 @@
 // Undoing a correction from its page, and how that's then shown.
 import test_tabs { BrowserTab, css }
 import server/scenarios { becomes_true, wait }
-import ./accepting { accept_as, approved, scores }
+import ../share/review { Change }
+import ./accepting { accept_as, approved, details, scores }
 import ./main { play }
 import ./many_marks { approved_together }
-import ./sample { Team, foot, sample_team }
+import ./reviewing { proposed, proposed_together }
+import ./sample { Team, claw, foot, groove, sample_team }
 import ./trees { carry, renaming }
 import ./undoing { after_anns, anns_marks, forget_tail }
 
 with scenarios, test_tabs
 
-pub fn undo_in(tab: BrowserTab, reason: Str) {
+fn undo_in(tab: BrowserTab, reason: Str) {
   tab.click("Undo")
   tab.type("Reason", reason)
   tab.click("Undo it")
@@ -111,5 +113,50 @@ test "the page says when an undo would change the lead" {
     tab = bo.open_tab("/corrections/1")
     expect tab.has_text(css(".no-undo"), "would change which tree leads, and that needs two")
     expect not tab.is_visible("Undo")
+  })
+}
+
+test "the corrections that an undo supersedes link to it, and earlier ones keep their link" {
+  set_time_limit(2m)
+  play(() => {
+    Team { lead, ann, bo, cy, .. } = sample_team()
+    cys_first = proposed(cy, Change { ..claw(), to: :absent })
+    accept_as(bo, approved_together(ann, anns_marks(), [bo]))
+    (leads, cys_second) =
+      (proposed_together(lead, [forget_tail(), groove()]), proposed(cy, groove()))
+    tab = bo.open_tab("/corrections/2")
+    undo_in(tab, "Wrong tab")
+    expect details(bo, cys_second).summary.status == :open
+
+    for (number, deed) in [
+      (cys_first, "bo accepted another correction to this mark"),
+      (leads, "bo undid another correction to one of these marks"),
+    ] {
+      tab.visit("/corrections/{number}")
+      expect tab.is_visible("Superseded") and tab.is_visible(deed)
+      tab.click("correction 2")
+      expect tab.address() == "/corrections/2" and tab.is_visible("Undone")
+    }
+  })
+}
+
+test "only its author can propose an undone correction again, and that has no approvals" {
+  set_time_limit(2m)
+  play(() => {
+    Team { lead, ann, bo, cy, .. } = after_anns()
+    expect not details(ann, 1).may_propose_again
+    bos = bo.open_tab("/corrections/1")
+    undo_in(bos, "Wrong tab")
+    expect not bos.is_visible("Propose again")
+    for other in [lead, cy] { expect not details(other, 1).may_propose_again }
+
+    tab = ann.open_tab("/corrections/1")
+    tab.click("Propose again")
+    expect tab.is_visible("2 marks would change") and tab.value("Specimen") == "LPM B00169"
+    for change in anns_marks() { expect tab.is_checked("{change.cell.trait_name}: present") }
+    tab.click("Propose")
+    expect tab.address() == "/corrections/2" and tab.is_visible("0 of 1 approval")
+    expect details(ann, 2).summary.topic == details(ann, 1).summary.topic
+    expect details(ann, 1).summary.status == :undone
   })
 }

@@ -4,7 +4,7 @@ import icons { Icon }
 import widgets/dialog
 import widgets/relative_time { RelativeTime }
 import ../../share/review { Deed, Note }
-import ../../src/corrections { Details, Topic }
+import ../../src/corrections { Details }
 import ../../src/reviewing
 import ./topics { noun_for }
 
@@ -22,7 +22,7 @@ pub view Discussion(details: Details) {
         if not details.reasoning.is_blank() { <p class="note">{details.reasoning}</p> }
       </Post>
       for i, remark in details.remarks key i {
-        <Post person={remark.person} did={describe(remark.deed, @summary.topic)} at={remark.at}>
+        <Post person={remark.person} did={describe(remark.deed, details)} at={remark.at}>
           if remark.deed == :closed(:superseded) and details.superseded_by is some(winner) {
             <p class="note">"See "<a href="/corrections/{winner}">"correction {winner}"</a>"."</p>
           } else if not remark.note.is_blank() {
@@ -35,14 +35,15 @@ pub view Discussion(details: Details) {
   </div>
 }
 
-fn describe(deed: Deed, topic: Topic) -> Text {
+fn describe(deed: Deed, details: Details) -> Text {
   match deed {
     :commented => "commented"
     :reviewed(:approve) => "approved"
     :reviewed(:object) => "objected"
-    :closed(:superseded) if topic is :marks(changes, _) => {
+    :closed(:superseded) if details.summary.topic is :marks(changes, _) => {
       which = if changes.by_trait.size == 1 { "this mark" } else { "one of these marks" }
-      "accepted another correction to {which}"
+      did = if details.is_superseded_by_undo { "undid" } else { "accepted" }
+      "{did} another correction to {which}"
     }
     :closed(:withdrawn) => "withdrew this"
     :closed(:undone) => "undid this"
