@@ -1,7 +1,7 @@
 // Runs generated steps on both the server and a plain model of NOTES.md. The rules on saved data
 // would all hold if every call were refused, so this also expects each fair one to work.
 import calls { Seen }
-import server/scenarios { TestClient, kill, start }
+import server/scenarios { TestClient, kill, start, wait }
 import ../share/matrix { Mark }
 import ../share/review { Change, Status, Verdict }
 import ../share/study { WrittenTree, cell }
@@ -12,6 +12,7 @@ import ./overview { study_seen_by }
 import ./people { invited }
 import ./reviewing { proposing }
 import ./trees { addition, removal, rewriting }
+import ./undoing { undoing }
 import ./outline
 import ./corrections
 import ./history
@@ -47,8 +48,18 @@ table Spot      | species: Str | row: Int | trait_name: Str | column: Int {
 // `tree` is none for a removal, and `id` isn't in the study for an addition.
 type Wish = marks(List<(Spot, Mark)>) | tree(id: Int, tree: Drawn?)
 
-// Once it's closed, `approvers` has only those who counted.
-data Proposed { author: Person, wish: Wish, status: Status = :open, approvers: List<Person> = [] }
+// What it would take to undo a correction. `was` has the marks that it replaced.
+data Receipt { accepter: Person, hour: Int, was: List<(Spot, Mark)> }
+
+// Once it's closed, `approvers` has only those who counted. An accepted correction has a `receipt`
+// until one of its marks changes again.
+data Proposed {
+  author: Person,
+  wish: Wish,
+  status: Status = :open,
+  approvers: List<Person> = [],
+  receipt: Receipt? = none,
+}
 
 // `codes` has each trait's marks, and `scores` has a row for each entry in the history.
 data Model {
@@ -61,6 +72,7 @@ data Model {
   scores: List<List<Int>> = [[3, 4]],
   has_rex: Bool = false,
   is_cy_disabled: Bool = false,
+  hour: Int = 0,
 }
 
 // A trait needs a change if it has both states, and a second if it splits two pairs.
@@ -104,6 +116,24 @@ fn Model.supersede(edit self, is_outdated: fn(Wish) -> Bool) {
   }
 }
 
+fn clash(wish: Wish, other: Wish) -> Bool {
+  match (wish, other) {
+    (:marks(ours), :marks(theirs)) => ours.any(one => theirs.any(it => it.0 == one.0))
+    (:tree(id, _), :tree(other_id, _)) => id == other_id
+    else => false
+  }
+}
+
+// What follows when the marks or the tree of this wish have changed.
+fn Model.follow_up(edit self, wish: Wish) {
+  @supersede(other => clash(wish, other))
+  for edit it in @corrections {
+    if clash(wish, it.wish) { it.receipt = none }
+  }
+
+  @add_to_history()
+}
+
 fn Model.granting(self, wish: Wish) -> Model {
   var after = self
   match wish {
@@ -123,10 +153,11 @@ fn Model.has_fit_trees(self) -> Bool {
   @trees.size >= 2 and Set.of(@trees.map(it => it.name.text.lower_ascii())).size == @trees.size
 }
 
-type Act = review(Verdict) | accept | withdraw | decline
+type Act = review(Verdict) | accept | withdraw | decline | undo
 
 // Returns whether the act is allowed.
 fn Model.act(edit self, person: Person, at: Int, act: Act) -> Bool {
+  if act is :undo { return @undo(person, at) }
   Proposed { author, wish, status, .. } = copy @corrections[at]
   if status != :open or (person == author) != (act is :withdraw) { return false }
   if not @is_enabled(person) { return false }
@@ -141,18 +172,28 @@ fn Model.act(edit self, person: Person, at: Int, act: Act) -> Bool {
       after = @granting(wish)
       needed = if wish is :marks(_) and after.leaders() == @leaders() { 1 } else { 2 }
       if @counted(@corrections[at]).size < needed or not after.has_fit_trees() { return false }
-      self = after
+      before = replace(edit self, after)
       @close(at, :accepted)
-      @supersede(other => match (wish, other) {
-        (:marks(ours), :marks(theirs)) => ours.any(one => theirs.any(it => it.0 == one.0))
-        (:tree(id, _), :tree(other_id, _)) => id == other_id
-        else => false
-      })
-
-      @add_to_history()
+      @follow_up(wish)
+      if wish is :marks(wanted) {
+        was = wanted.map(((spot, _)) => (spot, before.mark(spot)))
+        @corrections[at].receipt = Receipt { accepter: person, hour: @hour, was }
+      }
     }
+    :undo => never
   }
 
+  true
+}
+
+fn Model.undo(edit self, person: Person, at: Int) -> Bool {
+  Receipt { accepter, hour, was } = copy @corrections[at].receipt else return false
+  if person != accepter or not @is_enabled(person) or @hour - hour >= 24 { return false }
+  after = @granting(:marks(was))
+  if after.leaders() != @leaders() { return false }
+  self = after
+  @corrections[at].status = :undone
+  @follow_up(:marks(was))
   true
 }
 
@@ -237,6 +278,7 @@ fn Run.act(edit self, person: Person, age: Int, act: Act) {
     :accept => Server.accepting.accept(number, Seen.of(stakes))
     :withdraw => Server.reviewing.withdraw(number)
     :decline => Server.reviewing.decline(number, "That's a cast.")
+    :undo => undoing(number)
   }
 
   is_allowed = @model.act(person, number - 1, act)
@@ -274,13 +316,16 @@ fn Run.expect_agreement(self) {
 type Age = Int where 0 <= it <= 2
 
 // Single acts seldom add up to an acceptance. So in `hurry` each person approves and tries one, and
-// in `back` two people approve and leave it for a later `settle`.
+// in `back` two people approve and leave it for a later `settle`. In `regret` each person tries a
+// few undos, so that a mark can change and change back.
 type Step =
   | propose(Idea)
   | act(Person, Age, Act)
   | hurry(Idea)
   | back(Idea)
   | settle(Age)
+  | regret([Age; 3])
+  | wait_12_hours
   | add_rex
   | switch_cy
   | crash
@@ -306,6 +351,13 @@ test "the server agrees with a plain model" (steps: [Step; 24]) with scenarios {
           for person in [Person.bo, :cy] { run.act(person, 0, :review(:approve)) }
         }
         :settle(age) => for person in Person.all { run.act(person, age, :accept) }
+        :regret(ages) => for age in ages {
+          for person in Person.all { run.act(person, age, :undo) }
+        }
+        :wait_12_hours => {
+          wait(12h)
+          run.model.hour += 12
+        }
         :add_rex => run.add_rex()
         :switch_cy => run.switch_cy()
         :crash => {
