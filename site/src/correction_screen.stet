@@ -52,6 +52,7 @@ view CorrectionScreen(number: Int) at "/corrections/{number}" in Shell {
       <a class="button" href="/corrections/{number}/again">"Propose again"</a>
     }
   </header>
+  if @details.undoing is :blocked(why) { <p class="muted no-undo">{why}</p> }
   if @details.tree_change is some(change) {
     <TreeChangePanel change={change} effect={@details.effect} status={@summary.status}/>
   }
@@ -119,7 +120,6 @@ view Reviews(details: Details, needed: Int) {
         :object => <p class="status danger">"{review.reviewer} objects"</p>
       }
     }
-    if details.undoing is :blocked(why) { <p class="muted no-undo">{why}</p> }
     if details.summary.status is :open and details.stakes is some(stakes) {
       if obstacle_to(details.summary.topic) is some(obstacle) {
         <div class="alert warning"><p>"It can't be accepted yet. {obstacle}"</p></div>
