@@ -72,13 +72,19 @@ hgroup h1 { overflow-wrap: anywhere }
 @media (max-width: 40rem) { .mark-choice { width: auto; --gap: 0.25rem 0.5rem } .mark-choice label { gap: 0.25rem } }
 .stopped ul, .again ul { max-height: 12rem; margin: 0; overflow-y: auto; overflow-wrap: anywhere }
 
-/* Ten trees' names have to share the width, so they wrap. */
-.marks-table th, .marks-table th * { white-space: normal; overflow-wrap: anywhere }
-.marks-table { margin-bottom: 1rem }
-.marks-table th { min-width: 4.5rem; vertical-align: bottom }
-.marks-table tr > :nth-child(n + 3) { padding-inline: 0.25rem }
+/* Ten trees' names have to share the width, so they wrap between words. If that isn't enough, the table scrolls sideways. */
+.marks-table th, .marks-table th * { white-space: normal; overflow-wrap: normal }
+.marks-table th { vertical-align: bottom }
+.marks-table tr > :nth-child(n + 3) { min-width: 3.5rem; padding-inline: 0.25rem }
+.marks-table th:nth-child(n + 3) { font-size: 0.75rem }
 .marks-table tr > :first-child { min-width: min(13rem, 35vw); overflow-wrap: anywhere }
-.move:not(.muted) { font-weight: 600 }
+.move { padding: 0.15rem 0.35rem; border-radius: var(--radius) }
+.move:not(.muted) { font-weight: 700; background: var(--selected) }
+
+/* This line keeps its height at the table's end, so that the page doesn't jump. */
+p.more-marks { min-height: 1lh; margin-block: -0.75rem 1rem; font-weight: 600; color: var(--primary-text) }
+.more-marks > span { display: flex; align-items: center; gap: 0.35rem }
+@media print { p.more-marks { display: none } }
 
 .rivals .list { max-height: 16rem; overflow-y: auto; overflow-wrap: anywhere }
 
