@@ -2,16 +2,18 @@
 // them.
 import test_tabs { BrowserTab, css }
 import server/scenarios { TestClient }
-import ../share/study { WrittenTree }
+import ../share/review { Change }
+import ../share/study { WrittenTree, cell }
 import ./account { signed_in }
 import ./main { play }
 import ./overview { revision }
-import ./reviewing { approve }
+import ./reviewing { approve, proposed }
 import ./sample { Team, sample_team }
 import ./trees { carry, renaming }
 import ./draft
 import ./people
 import ./outline
+import ./undoing
 
 with scenarios, test_tabs
 
@@ -119,5 +121,14 @@ test "the screens for many marks have room for the longest names" {
     carry(2, [bo, lead])
     tab.visit("/history")
     expect_whole(tab, ".history .row, .corrected li, .grounds")
+
+    forgetting = Change { cell: cell(species, trait_name), from: :present, to: :unknown }
+    carry(proposed(ann, forgetting), [bo])
+    bo.send(Server.undoing.undo(3, longest(syllable, 2_000)))
+    bos = bo.open_tab("/corrections/2")
+    bos.resize(width, 800)
+    expect_whole(bos, ".no-undo")
+    bos.visit("/history")
+    expect_whole(bos, ".history .row, .history .note")
   })
 }

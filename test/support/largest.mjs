@@ -2,7 +2,7 @@
 // Its scores are checked against Sankoff's method, which shares no code with the server.
 import assert from "node:assert/strict";
 import { rmSync } from "node:fs";
-import { accept, ann, approve, bo, call, cy, folder, lead, withServer } from "./server.mjs";
+import { accept, ann, approve, bo, call, cy, dee, folder, lead, withServer } from "./server.mjs";
 
 const listOf = (count, make) => Array.from({ length: count }, (_, i) => make(i));
 const species = listOf(50, i => `${i}`.padStart(40, "龙"));
@@ -14,6 +14,7 @@ const corrected = (s, t) => s === 1 ? { 0: "1", 1: "?", "?": "0" }[mark(s, t)] :
 const markNames = { 0: "absent", 1: "present", "?": "unknown" };
 const shifts = traits.map((name, t) => [name, { from: markNames[mark(1, t)], to: markNames[corrected(1, t)] }]);
 const correction = { species: species[1], by_trait: Object.fromEntries(shifts) };
+const reversal = { ...correction, by_trait: Object.fromEntries(shifts.map(([name, { from, to }]) => [name, { from: to, to: from }])) };
 
 // Each tree is a ladder, in which one species branches off at a time.
 const ladders = [1, 3, 7, 9, 11, 13, 17, 19, 21, 23].map(step => listOf(50, i => i * step % 50));
@@ -26,6 +27,13 @@ function sankoffScore(ladder, markOf) {
   const tip = code => [code === "1" ? Infinity : 0, code === "0" ? Infinity : 0];
   const counts = traits.map((_, t) => Math.min(...ladder.map(s => tip(markOf(s, t))).reduce(pair)));
   return counts.reduce((a, b) => a + b);
+}
+
+async function expectMarks(markOf) {
+  const { columns } = (await call("overview/get")).study.matrix;
+  for (const [t, name] of traits.entries()) {
+    assert.deepEqual(species.map(it => columns[name].marks[it]), species.map((_, s) => markNames[markOf(s, t)]));
+  }
 }
 
 try {
@@ -75,11 +83,25 @@ try {
     assert.deepEqual(later, []);
     assert.deepEqual(correcting.event, { changed_marks: [1001, correction] });
     assert.deepEqual(correcting.standings.map(standing => standing.score), ladders.with(0, newLadder).map(it => sankoffScore(it, corrected)));
-    const { columns } = (await call("overview/get")).study.matrix;
-    for (const [t, name] of traits.entries()) {
-      assert.deepEqual(species.map(it => columns[name].marks[it]), species.map((_, s) => markNames[corrected(s, t)]));
-    }
+    await expectMarks(corrected);
     assert.equal((await call("corrections/get", { number: 2000 })).superseded_by, 1001);
+  });
+
+  // Undoing it supersedes a day's worth of corrections that would have put its marks back.
+  const reason = "误".repeat(2000);
+  await withServer(dee, async () => {
+    const proposal = { written: reversal, specimen: "标".repeat(80), reasoning: "据".repeat(2000) };
+    for (let i = 0; i < 1000; i++) await call("reviewing/propose_marks", proposal);
+  });
+  await withServer(bo, () => call("undoing/undo", { number: 1001, reason }));
+  await withServer(lead, async () => {
+    const [, rewriting, , undoing, ...later] = await call("history/list");
+    assert.deepEqual(later, []);
+    assert.deepEqual(undoing.event, { undid_marks: [1001, reversal, reason] });
+    assert.deepEqual(undoing.standings, rewriting.standings);
+    await expectMarks(mark);
+    assert.equal((await call("corrections/get", { number: 1001 })).summary.status, "undone");
+    assert.equal((await call("corrections/get", { number: 3000 })).superseded_by, 1001);
   });
 } finally {
   rmSync(folder, { recursive: true });

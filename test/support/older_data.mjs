@@ -43,6 +43,13 @@ try {
     assert.deepEqual((await call("history/list")).map(it => scoresOf(it.standings)), [[20, 22, 21], [20, 23, 22], [21, 23, 22]]);
     assert.equal((await call("corrections/get", { number: 2 })).may_propose_again, true);
   });
+  await withServer(bo, async () => {
+    // Whether the first is still less than a day old depends on this machine's clock.
+    assert.notEqual((await call("corrections/get", { number: 1 })).undoing, "not_offered");
+    await call("undoing/undo", { number: 3, reason: "Wrong tab" });
+    await expectClosedOnesKept();
+    assert.deepEqual(scoresOf((await call("history/list"))[3].standings), [20, 23, 22]);
+  });
 } finally {
   rmSync(folder, { recursive: true });
 }

@@ -10,7 +10,7 @@ import { setTimeout as sleep } from "node:timers/promises";
 export const folder = mkdtempSync(join(tmpdir(), "fossils-"));
 const port = process.env.PORT ?? "8080";
 const origin = `http://127.0.0.1:${port}`;
-export const [lead, ann, bo, cy] = ["lead", "ann", "bo", "cy"].map(name => ({ email: `${name}@example.com`, password: "a-long-password" }));
+export const [lead, ann, bo, cy, dee] = ["lead", "ann", "bo", "cy", "dee"].map(name => ({ email: `${name}@example.com`, password: "a-long-password" }));
 let cookie = "";
 
 export async function call(name, body = {}) {
