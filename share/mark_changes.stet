@@ -31,6 +31,12 @@ pub fn MarkChanges.shares_a_mark_with(self, other: MarkChanges) -> Bool {
 
 // The changes that would put each of these marks back.
 pub fn MarkChanges.reversed(self) -> MarkChanges {
+  claim result.species == @species
+  claim every name: Text { result.by_trait.has(name) == @by_trait.has(name) }
+  claim every name, shift in @by_trait {
+    result.by_trait.get(name) == Shift { from: shift.to, to: shift.from }
+  }
+
   var by_trait = Map<Text, Shift>()
   for name, shift in @by_trait { by_trait[name] = Shift { from: shift.to, to: shift.from } }
   MarkChanges { species: @species, by_trait }

@@ -1,5 +1,6 @@
 // An accepted correction as the history has it, and whether it can still be taken back.
 import ../share/mark_changes { MarkChanges }
+import ../share/matrix { Cell }
 import ../share/scoring
 import ../share/study { Study }
 
@@ -8,7 +9,16 @@ pub data Acceptance { at: Moment, changes: MarkChanges, later: List<MarkChanges>
 
 // Why it can't be undone now, even by the person who accepted it.
 pub fn Acceptance.obstacle_to_undo(self, study: Study, now: Moment) -> Text? {
-  if now - @at >= 24h {
+  // The rules would all hold if every undo were refused, so this says just when one passes.
+  claim (result is none)
+    == (now < @at + 24h
+      and (every name, shift in @changes.by_trait {
+        study.matrix.mark(Cell { species: @changes.species, trait_name: name }) == shift.to
+      })
+      and (every made in @later { not @changes.shares_a_mark_with(made) })
+      and not scoring.marks_effect(study, @changes.reversed()).changes_lead())
+
+  if now >= @at + 24h {
     return "A correction can be undone only for 24 hours after it's accepted, and those have passed."
   }
 

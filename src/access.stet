@@ -219,8 +219,17 @@ fn State.standing_acceptance(self, person_id: Str, number: Int) -> Acceptance? {
   (revision, entry) = try @acceptance_entry(number)
   if entry.person_id != person_id or @is_undone(number) { return none }
   (_, changes) = try entry.event.correction()
-  later = @history.all().after(revision).values().filter_map(it => it.event.marks()?.1)
-  Acceptance { at: entry.at, changes, later }
+  Acceptance { at: entry.at, changes, later: @marks_changed_after(revision) }
+}
+
+fn State.marks_changed_after(self, revision: Int) -> List<MarkChanges> {
+  claim every key: Int {
+    if key > revision and @history.row(key)?.event.marks() is some((_, changes)) {
+      any listed in result { identical(listed, changes) }
+    }
+  }
+
+  @history.all().after(revision).values().filter_map(it => it.event.marks()?.1)
 }
 
 fn State.is_undone(self, number: Int) -> Bool { @history.count_by(it => it.undone, number) > 0 }

@@ -108,7 +108,7 @@ fn is_closed_by_right(now: Correction?, user_id: Str, role: Role, news: News) ->
 fn is_overtaken(subject: Subject, news: News) -> Bool {
   match subject {
     :marks(changes, _) => (news.made is some(:marks(winner, _)) and overlap(winner, changes))
-      or (news.undone is some(back) and overlap(back, changes))
+      or (news.undone is some(back) and overlap(changes, back))
     :trees(change) => (news.made is some(:trees(winner))
         and winner.target().id == change.target().id)
       or (news.species is some(name)

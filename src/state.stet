@@ -91,6 +91,13 @@ pub State is store.Tables
 
 // The entry for accepting this correction, and its revision.
 fn State.acceptance_entry(self, number: Int) -> (Int, HistoryEntry)? {
+  // An undo and its rules both start from this, so it's tied to the rows and not just the index.
+  claim match result {
+    some((revision, entry)) =>
+      identical(@history.row(revision), some(entry)) and entry.event.correction()?.0 == number
+    none => every key: Int { @history.row(key)?.event.correction()?.0 != number }
+  }
+
   try @history.all_with_key(it => it.accepted, number).to_list().first()
 }
 

@@ -37,9 +37,22 @@ fn Undo.is_whole(self) -> Bool {
 // This is the harm to rule out: that an undo erases someone's later work.
 fn Undo.is_next_change(self, before: State) -> Bool {
   before.history.count_by(it => it.undone, @number) == 0
-    and before.history.all().after(@revision).values().all(later => match later.event {
-      :changed_marks(_, changes) | :undid_marks(_, changes, _) => not overlap(@made, changes)
-      :corrected(_, change) => @made.at(change.cell) is none
-      else => true
-    })
+    and not before.has_touched(@made, @revision)
+}
+
+// Whether an entry after `revision` has changed one of these marks.
+fn State.has_touched(self, marks: MarkChanges, revision: Int) -> Bool {
+  claim result == any key: Int {
+    key > revision and @history.row(key) is some(later) and touches(later.event, marks)
+  }
+
+  @history.all().after(revision).values().any(later => touches(later.event, marks))
+}
+
+fn touches(event: Event, marks: MarkChanges) -> Bool {
+  match event {
+    :changed_marks(_, changes) | :undid_marks(_, changes, _) => overlap(marks, changes)
+    :corrected(_, change) => marks.at(change.cell) is not none
+    else => false
+  }
 }
