@@ -103,8 +103,9 @@ Trees:
   marks. The history folds a list of more than twelve.
 - An open correction's page shows what each mark alone would do to each score, with those that move
   the trees by different amounts first. With only one mark, that's the effect of the whole.
-- A correction's table of marks says when more follow than it shows. A move of 0 is faint beside any
-  other, and no heading breaks inside a word.
+- A correction's table of marks says how many more are below, and when more columns are to the side. A
+  move stands out only if it isn't 0 and the trees move by different amounts. No heading breaks inside
+  a word.
 - An open correction's page names those that it would supersede, and they link to it afterward. A
   new one of those doesn't make whoever accepts look again.
 - An undone correction is shown as “Undone” everywhere, and its discussion ends with who undid it and
