@@ -13,33 +13,45 @@ Open http://127.0.0.1:8081, and sign in with those details, as the team's lead. 
 - Each person can propose, review or comment 1,000 times in 24 hours. That only slows a flood, since nothing is deleted and the lists aren't paged. They carry every correction's marks, so 1,000 corrections of 100 marks with the longest names come to 28 MB before compression, and the table then takes about 3 s to open.
 
 ## What's proved
-- A trait's count on a tree is exact. The gains and losses that Fitch's method finds explain the marks with just that many changes, and nothing explains them with fewer. A tree's score is the sum of those counts, and it leads unless another's is lower.
-- Scoring never reads an unknown mark as absent. It allows either state, and a correction that only makes marks unknown never raises a score. A mark that nobody has entered is unknown.
-- A correction's effect has the exact scores of the table as it is, and with just its marks changed, all together. The effect of a change to a tree has the exact scores before and after it too.
-- The page's quick forecast for one mark gives the same effect as scoring the whole table again, and calls a mark decisive exactly when some correction to it alone would change the lead. That's if it's given the study's own standings and a cell of its table. The quick forecasts for many marks and for a tree have exact scores too, given the study's own standings. What one mark alone would do is the exact change in its trait's count. That the screens pass in the right standings and marks is only tested.
-- A paste leaves a form's entry alone wherever it has an unknown or nothing, never makes an entry unknown, and sets each trait that it has a known mark for. What the form sends has just its entries. Reading a blank as unknown, and counting a paste's cells, are only tested.
-- An open correction passes the test for acceptance exactly when each of its marks is still the one that its author saw and it has enough approvals for their effect together. With only one approval, no tree gains, loses or comes to share the lead.
-- An accepted correction passes the test for an undo exactly when it's less than 24 hours old, its marks are as it left them, no later change that the test is given shares one, and putting them back leaves the same trees leading. The test is given every later change to the marks. That it's given no others, and that the page offers “Undo” by it, is only tested.
-- In a study of two to ten trees, an open proposal about a tree passes that test exactly when it has two approvals, a tree to remove is still there or a tree to rewrite is unchanged, no rival has the name that it gives, and it leaves two to ten trees. Both tests leave out approvals from the author and from disabled accounts.
+Scores:
+- A tree's score is exactly the fewest gains and losses that could explain the table on that tree. A tree leads unless another's score is lower.
+- An unknown mark is never scored as absent. It allows either state, so making marks unknown never raises a score. A mark that nobody has entered is unknown.
+- A proposal's effect has the exact scores before and after it, with all its marks changed together. The page's forecasts are exact too, including what one mark alone would do, and which marks could change the lead.
+- Adding a species or a trait to an open study changes no score.
 
-These are proved for every mutation, and also checked on every save:
-- Once review is open, which trees lead never changes unless that save accepts a proposal with two approvals, from accounts other than its author's that aren't disabled at that moment. Any other correction needs one such approval, and any change to a tree needs two. That counts accounts and not people (see Limits).
-- Once review is open, no tree is added, rewritten, renamed or removed except by an accepted proposal, or by a new species joining every tree. Accepting one makes just the change that it names, and leaves the table and the other trees as they were.
-- No change gives a tree the name of another. Which names read the same is only tested.
-- Accepting a correction changes every one of its marks in the same save, each from the mark that it was proposed against to what was proposed. It changes no other mark in the table, and no species, trait or tree. That its author was shown those marks, and is stopped once if one changes, is only tested.
-- An undo puts every one of its correction's marks back in the same save, and changes no other mark, and no species, trait or tree. It never changes which trees lead.
-- Only the person who accepted a correction undoes it, less than 24 hours later by the server's clock, and with some text as their reason. It isn't undone twice, or once the history has a later change to one of its marks. The history keeps both entries, and the saved correction stays as it closed. Showing it as “Undone” is only tested, and so is that an undo is outside the day's allowance.
-- Accepting a proposal supersedes the other open ones that share a mark with it or are about its tree, undoing a correction supersedes those that share a mark with it, and adding a species supersedes those whose new tree lacks it. Nothing else supersedes one. Telling which tree a proposal is about, and which species that tree has, is only tested. So are naming them beforehand, and their link afterward.
-- A proposal that closes saves just which approvals were from disabled accounts. That the screens count by that is only tested, and so is that objections always count.
-- A new correction has some text as its specimen. A new proposal about a tree, and a remark that objects or declines, have some as their reason. Telling which characters can be seen is only tested, and so is that each objection and declining gets its remark.
-- A proposal starts out open, in an open study, and would change one tree, or one or more marks of one species. Each of those marks is in the table and would change. Its author can't accept or decline it, only its author can withdraw it, and only a lead can decline it.
-- Once review is open, it stays open, keeps at least two trees (which may be alike), loses no species or trait, and has no mark changed except by a correction or its undo. Adding a species or a trait then changes no score.
-- Opening review and each later change to the study add an entry to the history. The entry names all that changed, who saved it and when, and has the exact scores that it left. An accepted proposal keeps its true effect. The specimen, author and approvers that are shown with an entry are read from its correction, which is only tested.
-- Only a lead changes a draft, the species or the traits, or proposes a change to a tree.
+Proposing, where a proposal is either a correction or a change to a tree:
+- A proposal starts out open, in an open study. It would change one tree, or one or more of one species' marks in the table.
+- A correction cites a specimen. A proposal about a tree gives a reason, and only a lead makes one.
+- Pasting a row into a correction's form sets each trait that the row has a known mark for, and leaves the rest alone. It never makes a mark unknown. The form sends just the marks that were set.
 - Nobody proposes, reviews or comments in another's name, or reviews their own proposal, or reviews without signing in.
-- What's proposed never changes, and nor does a closed proposal, a remark or an entry in the history.
+- A remark that objects or declines has a reason. It's only tested that every objection and every declining comes with such a remark.
 
-The proofs are about calls that return. They take Stet's store on trust, that no two trees are given one id, and that sign-in has found the right person and role. They cover this release's saves, so an older study may have trees that were changed without review, or two whose names read the same. A rule on saved data can't see a request or a reply, so it's only tested that a fair call works, saves what was asked for, and is shown rightly.
+Accepting, where an approval counts unless it's the author's or its account is disabled at that moment:
+- Once review is open, which trees lead never changes without two approvals. Any change to a tree needs two, and any other correction needs one. That counts accounts and not people (see Limits).
+- An open correction passes the test for acceptance exactly when it has enough approvals and each of its marks is still what it was proposed against.
+- An open proposal about a tree passes that test with two approvals, unless the tree to remove has gone, the tree to rewrite has changed, another tree has the name that it gives, or it wouldn't leave two to ten trees.
+- Accepting a correction changes all of its marks at once, and nothing else in the table or the trees. Accepting a change to a tree makes just that change.
+- A proposal's author can't accept or decline it. Only its author can withdraw it, and only a lead can decline it.
+- A proposal that closes records which approvals didn't count. That objections always count is only tested.
+- An open proposal is superseded when a correction that shares a mark with it is accepted or undone, when another proposal about its tree is accepted, or when a species is added that its new tree lacks. Nothing else supersedes one. Telling which tree a proposal is about, and which species that tree has, is only tested.
+
+Undoing:
+- Only the person who accepted a correction can undo it. They give a reason, and do it less than 24 hours after accepting, by the server's clock.
+- It can't be undone twice, or once one of its marks has changed again, even if that was changed back, or if undoing would change which trees lead. It's only tested that nothing else, such as an earlier change or the day's allowance, stops an undo.
+- An undo puts all of its correction's marks back at once, and changes nothing else in the table or the trees.
+
+The study and its history:
+- Only a lead changes a draft, or adds a species or a trait.
+- Once review is open, it stays open, keeps at least two trees (which may be alike), and loses no species or trait. Its marks change only by an accepted correction or its undo. Its trees change only by an accepted proposal, or by a new species joining them all.
+- No change gives a tree the name of another.
+- Opening review and each later change to the study add an entry to the history, with all that changed, whose account saved it, when, and the exact scores that it left. An undo leaves the acceptance's entry in place. An accepted proposal keeps its true effect.
+- What's proposed never changes, and nor does a closed proposal, a remark or an entry in the history. The names beside them can, since each person is shown under the name that they have today.
+
+Every rule here about what may be saved is proved for every way of changing the data, and is also checked on every save. These gaps apply to all of the above:
+- **The screens and the requests are only tested.** That covers whether a click picks the right mark, whether the page gives the proved code the right table and marks, and whether a fair request goes through and saves what was asked for. It also covers what's shown: the counts of approvals, “Undo” and “Undone”, the links between proposals, an entry's specimen, author and approvers, and stopping an author when a mark changes as they write.
+- **Reading text is only tested.** That covers turning a paste into marks, with a blank as unknown, telling whether two names are the same, and telling whether a specimen or a reason has anything that can be seen.
+- **The proofs don't rule out a crash.** They also trust Stet's store, that no two trees are given one id, and that sign-in has found the right person and role.
+- **They cover what this release saves.** An older study may have trees that were changed without review, or two whose names read the same.
 
 ## What's checked on every save, and isn't proved
 - Every tree names each species once, the table lists each name once, and it has marks for no other names. A new release checks those as it starts, too. The proofs about adding a species or a trait, about the lead, and about the forecast, rest on the last two.
