@@ -1,12 +1,5 @@
 # Notes
 
-## Open questions for the owner
-- **Should an undo be able to change which tree leads?** The ticket on undoing doesn't say, and an undo
-  is one person's act, while the lead never changes without two approvals. That rule is kept, so such
-  an undo is refused, even if it would only restore the lead from before the correction. Two people
-  approved making that change, and nobody has approved reversing it. Its marks have to be put back by
-  a new correction, with two reviewers.
-
 ## Rules that always hold
 Who may see and do what:
 - A **visitor** sees only the sign-in screens. Nobody joins without a lead's invitation, because an
@@ -67,7 +60,8 @@ Undoing:
   them. It changes no other mark.
 - A correction can't be undone once any of its marks has changed again, even if that mark was then
   changed back. So it's undone once at most.
-- An undo never changes which trees lead, judged on the table and the trees as they stand then.
+- An undo never changes which trees lead, even to restore an earlier lead. That's judged on the table
+  and the trees as they stand then.
 - The history keeps the acceptance, and gains one entry with who undid it, why, the marks and the
   scores that it left.
 - An undone correction doesn't reopen, and keeps its reviews and its effect when it was accepted.
@@ -143,3 +137,4 @@ Trees:
 - People choose their own names. Nobody can take, or be invited under, a name that a colleague has,
   or one with a mark that reorders its letters. A lead who's added by the server's settings is called
   “Team lead”, with a number if that's taken.
+- The history shows each person under the name that they have today.
