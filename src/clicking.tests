@@ -1,14 +1,17 @@
 // Clicks and taps on the table's marks. A tab's own `click` first scrolls to its target and aims
 // afresh, so these press a point of the window, as a person does.
+import random
 import test_tabs { BoundingBox, BrowserTab, css, wait }
 import server/scenarios { TestClient }
-import ../share/matrix { Cell }
-import ../share/study { cell }
+import ../share/matrix { Cell, Mark }
+import ../share/study { WrittenTree, cell }
 import ./account { signed_in }
 import ./main { play }
-import ./overview { study_seen_by }
-import ./sample { claw, sample_team }
+import ./overview { revision, study_seen_by }
+import ./sample { claw, mei_first, sample_team }
 import ./draft
+import ./outline
+import ./trees
 
 with scenarios, test_tabs
 
@@ -76,4 +79,142 @@ test "the first click on an open study's mark opens its form" {
     press(tab, :mouse, middle_of(tab.bounding_box(button_for(cell("Mei", "Vaned wing feathers")))))
     expect tab.texts(css("dialog h2")) == ["Mei: Vaned wing feathers"]
   })
+}
+
+test "a second tap doesn't drag the table to a mark that's partly out of view" {
+  set_time_limit(2m)
+  play(() => {
+    lead = sample_draft()
+    (tab, before) = (lead.open_tab("/"), study_seen_by(lead))
+    (first, second) =
+      (cell("Beipiaosaurus", "Short tail"), cell("Sinosauropteryx", "Fused tail tip"))
+    tab.resize(390, 1_200)
+    tab.scroll_by(css(".trait-grid"), 20.0, 0.0)
+    was = tab.bounding_box(button_for(second))
+    for at in [first, second] {
+      press(tab, :finger, middle_of(tab.bounding_box(button_for(at))))
+    }
+
+    wait(1s)
+    expect tab.bounding_box(button_for(second)) == was
+    expect study_seen_by(lead) == before.with_mark(first, :unknown).with_mark(second, :unknown)
+  })
+}
+
+// ## Any click, anywhere
+
+table Screen | width: Int | height: Int {
+  phone      | 390        | 800
+  tablet     | 768        | 900
+  laptop     | 1_280      | 800
+  short      | 1_366      | 650
+}
+
+// Returns a point in the part of the window where marks can be seen, clear of the names that stay
+// in view, the scroll bars and a phone's row of links. `across` and `down` are from 0 to 1.
+fn point_among_marks(tab: BrowserTab, screen: Screen, across: F64, down: F64) -> Point {
+  (box, corner) =
+    (tab.bounding_box(css(".trait-grid")), tab.bounding_box(css(".trait-grid th:first-child")))
+  links = tab.bounding_box(css("nav"))
+  foot = if links.y > 100.0 { links.y } else { F64(screen.height) }
+  (left, right) = (corner.x + corner.width + 3.0, box.x + box.width - 18.0)
+  (top, bottom) =
+    (max(corner.y + corner.height, 56.0) + 3.0, min(box.y + box.height - 18.0, foot - 3.0))
+  Point { x: left + (right - left) * across, y: top + (bottom - top) * down }
+}
+
+// None on the line between two cells.
+fn cell_under(tab: BrowserTab, point: Point) -> Cell? {
+  row = try tab.bounding_boxes(css("td:first-child"))
+    .find_where(it => it.y + 1.5 < point.y < it.y + it.height - 1.5)
+  column = try tab.bounding_boxes(css("th:not(:first-child)"))
+    .find_where(it => it.x + 1.5 < point.x < it.x + it.width - 1.5)
+  cell(tab.texts(css("th:not(:first-child)"))[column], tab.texts(css("td:first-child"))[row])
+}
+
+fn one_step_on(mark: Mark) -> Mark {
+  steps = [Mark.unknown, :present, :absent, :unknown]
+  steps[(steps.find(mark) else never) + 1]
+}
+
+// This table scrolls both ways on each screen, and its added rows are taller than a mark.
+fn big_draft() -> TestClient {
+  lead = sample_draft()
+  for i in 0..8 {
+    lead.send(Server.outline.add_trait("{i}: {"羽".repeat(i * 10)}".trim()))
+    lead.send(Server.outline.add_species("Specimen {i}", "Mei"))
+  }
+
+  lead
+}
+
+// It presses the middle, the edges and the corners, where a mark is usually only partly in view,
+// and scrolls at random before each. Generated inputs would take too long in a browser.
+test "a press acts once on the mark that's under it, and moves nothing" {
+  set_time_limit(5m)
+  (screen, pointer) = (Screen.all[each(0..4)], each(Pointer.mouse, :finger))
+  play(() => {
+    lead = big_draft()
+    tab = lead.open_tab("/")
+    tab.resize(screen.width, screen.height)
+    var rng = random.new(u64(screen.width)), pressed = 0
+    for i in 0..18 {
+      if i == 9 {
+        lead.send(Server.draft.open_review(revision(lead)))
+        tab.reload()
+      }
+
+      tab.scroll_by(css(".trait-grid"), rng.float() * 500.0 - 200.0, rng.float() * 500.0 - 200.0)
+      tab.scroll_by(css(".grid-tools"), 0.0, rng.float() * -200.0)
+      point = point_among_marks(tab, screen, F64(i % 3) / 2.0, F64(i / 3 % 3) / 2.0)
+      aimed = cell_under(tab, point) else continue
+      (before, place) = (study_seen_by(lead), tab.bounding_box(button_for(aimed)))
+      press(tab, pointer, point)
+      pressed += 1
+      wait(1s)
+      if before.is_open {
+        expect tab.texts(css("dialog h2")) == ["{aimed.species}: {aimed.trait_name}"]
+        tab.press("escape")
+      } else {
+        expect study_seen_by(lead)
+          == before.with_mark(aimed, one_step_on(before.matrix.mark(aimed)))
+      }
+
+      expect tab.bounding_box(button_for(aimed)) == place
+    }
+
+    expect pressed >= 12
+  })
+}
+
+// A click in a draft changes the scores and the count of unknowns, which are above the table.
+test "the table is in the same place whatever its marks are, at any width" {
+  set_time_limit(5m)
+  added_trees = each(0, 7)
+  play(() => {
+    lead = sample_draft()
+    for i in 0..added_trees {
+      lead.send(Server.trees.add(WrittenTree { ..mei_first, name: "Mei branches off first, {i}" }))
+    }
+
+    (tab, matrix) = (lead.open_tab("/"), study_seen_by(lead).matrix)
+    usual = table_tops(tab)
+    for code in ["?", "1"] {
+      rows = matrix.species.map(name => name + "\t{code}".repeat(matrix.traits.size))
+      sheet = "\t{matrix.traits.join("\t")}\n{rows.join("\n")}"
+      lead.send(Server.draft.paste_table(revision(lead), sheet))
+      tab.reload()
+      expect table_tops(tab) == usual
+    }
+  })
+}
+
+fn table_tops(tab: BrowserTab) -> List<(Int, F64)> {
+  var tops = List<(Int, F64)>()
+  for width in 320..1_280 by 20 {
+    tab.resize(width, 800)
+    tops.push((width, tab.bounding_box(css(".trait-grid")).y))
+  }
+
+  tops
 }
