@@ -24,6 +24,10 @@ Scores:
 - Once review is open, which trees lead never changes without two approvals from accounts other than
   the author's, neither disabled at that moment.
 
+The table on the screen:
+- A click or a tap acts on the mark whose cell is under it, and on no other. It scrolls nothing, even
+  if that mark is partly out of view, and the scores that it changes don't move the table.
+
 Corrections:
 - Every correction cites one specimen, and changes one or more of one species' marks. Unchanged
   marks aren't part of it. A proposal is either a correction or a change to a tree.

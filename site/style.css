@@ -31,10 +31,10 @@ textarea.code { min-height: 6rem; max-height: 40vh; font-family: ui-monospace, m
 .trait-grid th:not(:first-child) { padding-inline: 0.25rem; text-align: center; font-style: italic }
 .trait-grid th, .trait-grid th *, .trait-grid td:first-child { white-space: normal; overflow-wrap: anywhere }
 .trait-grid tr > :first-child { padding-inline-start: 0.5rem }
-.trait-grid td.mark-cell { padding: 0 }
-.mark-cell button { position: relative; display: grid; place-items: center; width: 100%; height: 2.25rem; cursor: pointer }
+.trait-grid td.mark-cell { position: relative; box-sizing: content-box; height: 2.25rem; padding: 0 }
+.mark-cell button { position: absolute; inset: 0; display: grid; place-items: center; width: 100%; height: 100%; cursor: pointer }
 .mark-cell .decisive { background: color-mix(in oklab, var(--warning-mark) 24%, transparent) }
-.mark-cell .flag { position: absolute; top: 0.4rem; left: calc(50% + 0.7rem) }
+.mark-cell .flag { position: absolute; top: calc(50% - 0.725rem); left: calc(50% + 0.7rem) }
 .flag { display: inline-block; width: 0.5rem; height: 0.5rem; background: light-dark(#1f6fb5, #7db8f0); rotate: 45deg }
 .grid-tools { --gap: 1rem }
 .mark-cell button:hover { background: var(--selected) }
@@ -98,12 +98,16 @@ p.more-marks { min-height: 1lh; margin-block: -0.75rem 1rem; font-weight: 600; c
 .scores .badge { max-width: 100%; height: auto; white-space: normal }
 .pairs { color: var(--muted-foreground); font-family: ui-monospace, monospace; font-size: 0.85em }
 
-/* On a phone, the scores take a line each, which leaves the screen to the table. */
+/* A click in a draft changes the count of unknowns and the scores. Nothing may wrap differently for that, or the table would move. */
+hgroup.counts { min-width: min(100%, 18rem) }
+.standings dd { white-space: nowrap }
+
+/* On a phone, each score is beside its tree's name, which leaves the screen to the table. */
 @media (max-width: 40rem) {
   .standings { display: grid; grid-template-columns: 1fr; gap: 0 }
-  .standings > div { display: flex; flex-direction: row; align-items: center; gap: 0.5rem; padding-block: 0.5rem }
-  .standings dt { flex: 1 }
-  .standings dd { font-size: 1rem; white-space: nowrap }
+  .standings > div { display: grid; grid-template-columns: 1fr 7.5rem; align-items: center; gap: 0 0.5rem; padding-block: 0.25rem }
+  .standings dt { grid-row: span 2 }
+  .standings dd { margin: 0; font-size: 1rem; text-align: end }
 }
 
 /* The traits' names stay in view as the table scrolls, so on a phone they have to leave room for the marks. */

@@ -42,7 +42,7 @@ view TableScreen() at "/" in Shell {
   }
 
   <header>
-    <hgroup>
+    <hgroup class="counts">
       <h1>"Trait table"</h1>
       <p>
         "{@matrix.species.size} species, {@matrix.traits.size.with_noun("trait", "traits")}, "

@@ -1,4 +1,5 @@
 // The table itself, with a row for each trait and a column for each species.
+import browser
 import fields
 import extra/data_table
 import extra/data_table/grid
@@ -40,6 +41,18 @@ fn cell_at(matrix: Matrix, row: TraitRow, position: Int?) -> Cell? {
   Cell { species: try matrix.species.get(try position), trait_name: row.name }
 }
 
+// How far the page and the table's own box are scrolled, across and down.
+data Scroll { page: (F64, F64) = (0.0, 0.0), box: (F64, F64) = (0.0, 0.0) }
+
+fn scroll_of(box: HTMLElement) -> Scroll {
+  Scroll { page: (window.scroll_x, window.scroll_y), box: (box.scroll_left, box.scroll_top) }
+}
+
+fn Scroll.restore(self, box: HTMLElement) {
+  window.scroll_to(@page.0, @page.1)
+  box.scroll_to(@box.0, @box.1)
+}
+
 // `disputed` has the cells that have an open correction.
 pub view TraitGrid(study: Study, standings: [Standing], disputed: Set<Cell>, on.pick: Cell) {
   live rows = study.matrix.traits.map(name => TraitRow { name })
@@ -47,11 +60,23 @@ pub view TraitGrid(study: Study, standings: [Standing], disputed: Set<Cell>, on.
   live table = data_table.table(@rows, row => row.name, @columns, is_paged: false)
   live cursor = grid.cursor(@table, can_edit: (_, _) => false, on.open: pick_current(value))
   var shows_decisive = false
+  var pressed_at = Scroll {}
 
   fn pick_current(row: TraitRow) {
     if cell_at(study.matrix, row, @cursor.cell.map(it => Int(it.column) - 1)) is some(cell) {
       on.pick(cell)
     }
+  }
+
+  // The grid scrolls to its cursor as soon as the pointer is pressed, which would have the click end
+  // on another mark. So this undoes that, before it's drawn.
+  fn hold_still(box: HTMLElement) {
+    box.on_mousedown(_ => @pressed_at = scroll_of(box), capture: true)
+    box.on_mousedown(_ => @pressed_at.restore(box))
+
+    // A tap's mousedown comes after its finger has lifted, so the grid would take the next tap for
+    // the rest of a drag, and scroll to that.
+    box.on_mouseup(_ => @cursor.end_drag())
   }
 
   <div class="row grid-tools">
@@ -71,6 +96,7 @@ pub view TraitGrid(study: Study, standings: [Standing], disputed: Set<Cell>, on.
     label="Traits"
     class="trait-grid pin-first"
     style.max-height="75vh"
+    on.mount={hold_still(element)}
   >
     view cell(row, field) {
       if cell_at(study.matrix, row, field.to_int()) is some(cell) {
