@@ -101,6 +101,33 @@ test "a second tap doesn't drag the table to a mark that's partly out of view" {
   })
 }
 
+test "a double click moves a draft's mark two steps" {
+  set_time_limit(2m)
+  play(() => {
+    lead = sample_draft()
+    (tab, before) = (lead.open_tab("/"), study_seen_by(lead))
+    for mark in [Mark.absent, :present] {
+      tab.double_click(button_for(claw().cell))
+      wait(1s)
+      expect study_seen_by(lead) == before.with_mark(claw().cell, mark)
+    }
+  })
+}
+
+// The form opens over the first of these marks, and beside the second.
+test "a double click on an open study's mark leaves its form open" {
+  set_time_limit(2m)
+  at = each(claw().cell, cell("Confuciusornis", "Serrated teeth"))
+  play(() => {
+    tab = sample_team().ann.open_tab("/")
+    tab.double_click(button_for(at))
+    wait(1s)
+    expect tab.texts(css("dialog h2")) == ["{at.species}: {at.trait_name}"]
+    tab.click("Cancel")
+    expect tab.count(css("dialog[open]")) == 0
+  })
+}
+
 // ## Any click, anywhere
 
 table Screen | width: Int | height: Int {
