@@ -8,7 +8,7 @@ import ../share/study { WrittenTree, cell }
 import ./account { signed_in }
 import ./main { play }
 import ./overview { revision, study_seen_by }
-import ./sample { claw, mei_first, sample_team }
+import ./sample { claw, foot, groove, mei_first, sample_team }
 import ./draft
 import ./outline
 import ./trees
@@ -211,6 +211,47 @@ test "a press acts once on the mark that's under it, and moves nothing" {
     }
 
     expect pressed >= 12
+  })
+}
+
+type Gesture = click | double_click | tap | double_tap | enter
+
+// Returns how many steps it should move the mark. Enter needs the cursor to be there already.
+fn perform(tab: BrowserTab, gesture: Gesture, target: Str) -> Int {
+  match gesture {
+    :click => tab.click(target)
+    :double_click => tab.double_click(target)
+    :tap => tab.tap(target)
+    :double_tap => for _ in 0..2 { tab.tap(target) }
+    :enter => tab.press("enter")
+  }
+
+  if gesture is :double_click | :double_tap { 2 } else { 1 }
+}
+
+// Three steps too many would leave a mark looking right, so this counts the saves too.
+test "each press is one step, whatever it follows and however late the last is answered" {
+  set_time_limit(5m)
+  is_slow = each(false, true)
+  play(() => {
+    lead = sample_draft()
+    (tab, targets) = (lead.open_tab("/"), [claw().cell, groove().cell, foot().cell])
+    var study = study_seen_by(lead), saves = revision(lead).value
+    for i, first in Gesture.all {
+      for j, second in Gesture.all {
+        if is_slow { tab.set_network(:late_reply(1s)) }
+        at = targets[(i + j) % 3]
+        for gesture in [Gesture.click, first, second] {
+          for _ in 0..perform(tab, gesture, button_for(at)) {
+            study = study.with_mark(at, one_step_on(study.matrix.mark(at)))
+            saves += 1
+          }
+        }
+
+        wait(3s)
+        expect revision(lead).value == saves and study_seen_by(lead) == study
+      }
+    }
   })
 }
 
