@@ -27,6 +27,8 @@ Scores:
 The table on the screen:
 - A click or a tap acts on the mark whose cell is under it, and on no other. It scrolls nothing, even
   if that mark is partly out of view, and the scores that it changes don't move the table.
+- Each click or tap acts once, however quickly it follows the last. So a double click moves a draft's
+  mark two steps, and in an open study it leaves one form open.
 
 Corrections:
 - Every correction cites one specimen, and changes one or more of one species' marks. Unchanged

@@ -32,7 +32,7 @@ textarea.code { min-height: 6rem; max-height: 40vh; font-family: ui-monospace, m
 .trait-grid th, .trait-grid th *, .trait-grid td:first-child { white-space: normal; overflow-wrap: anywhere }
 .trait-grid tr > :first-child { padding-inline-start: 0.5rem }
 .trait-grid td.mark-cell { position: relative; box-sizing: content-box; height: 2.25rem; padding: 0 }
-.mark-cell button { position: absolute; inset: 0; display: grid; place-items: center; width: 100%; height: 100%; cursor: pointer }
+.mark-cell button { position: absolute; inset: 0; display: grid; place-items: center; width: 100%; height: 100%; cursor: pointer; touch-action: manipulation }
 .mark-cell .decisive { background: color-mix(in oklab, var(--warning-mark) 24%, transparent) }
 .mark-cell .flag { position: absolute; top: calc(50% - 0.725rem); left: calc(50% + 0.7rem) }
 .flag { display: inline-block; width: 0.5rem; height: 0.5rem; background: light-dark(#1f6fb5, #7db8f0); rotate: 45deg }

@@ -68,15 +68,18 @@ pub view TraitGrid(study: Study, standings: [Standing], disputed: Set<Cell>, on.
     }
   }
 
-  // The grid scrolls to its cursor as soon as the pointer is pressed, which would have the click end
-  // on another mark. So this undoes that, before it's drawn.
-  fn hold_still(box: HTMLElement) {
+  fn adapt_pointer(box: HTMLElement) {
+    // The grid scrolls to its cursor as soon as the pointer is pressed, which would have the click
+    // end on another mark. So this undoes that, before it's drawn.
     box.on_mousedown(_ => @pressed_at = scroll_of(box), capture: true)
     box.on_mousedown(_ => @pressed_at.restore(box))
 
     // A tap's mousedown comes after its finger has lifted, so the grid would take the next tap for
     // the rest of a drag, and scroll to that.
     box.on_mouseup(_ => @cursor.end_drag())
+
+    // The grid takes a double click for Enter, but the mark's button has already had both clicks.
+    box.on_dblclick(event => event.stop_propagation(), capture: true)
   }
 
   <div class="row grid-tools">
@@ -96,7 +99,7 @@ pub view TraitGrid(study: Study, standings: [Standing], disputed: Set<Cell>, on.
     label="Traits"
     class="trait-grid pin-first"
     style.max-height="75vh"
-    on.mount={hold_still(element)}
+    on.mount={adapt_pointer(element)}
   >
     view cell(row, field) {
       if cell_at(study.matrix, row, field.to_int()) is some(cell) {
