@@ -1,6 +1,8 @@
 // Copying from the table to a spreadsheet.
+import random
 import test_tabs { BrowserTab, css }
 import server/scenarios
+import ../share/matrix { max_species, max_traits }
 import ./account { signed_in }
 import ./main { play }
 import ./overview { revision, study_seen_by }
@@ -32,5 +34,57 @@ test "the sample is copied with its marks, whole or in part" {
     for key in ["shift+arrowright", "shift+arrowright", "shift+arrowdown"] { tab.press(key) }
     expect copied_rows(tab) == [["?", "1", "0"], ["1", "?", "?"]]
     expect study_seen_by(lead) == before
+  })
+}
+
+// Moves the cursor by `count` cells, which is negative for the first of the two keys.
+fn move_by(tab: BrowserTab, count: Int, back: Str, forward: Str) {
+  for _ in 0..count.abs() {
+    tab.press(if count < 0 { back } else { forward })
+  }
+}
+
+// Most of the largest table's rows aren't drawn. A search for a digit mustn't find the marks.
+test "any block is copied as it was entered, in the order that's shown" {
+  set_time_limit(5m)
+  (species, traits) = each((2, 1), (12, 25), (max_species, max_traits))
+  play(() => {
+    var rng = random.new(u64(species)), entered = List<List<Text>>()
+    for t in 0..traits {
+      codes = List.filled_by(species, _ => Text(["1", "0", "?"][rng.below(3)]))
+      entered.push(["Trait {t.zero_pad(2)}"] + codes)
+    }
+
+    sheet = List.filled_by(species + 1, s => "Rex {s}\t{entered.map(it => copy it[s]).join("\t")}")
+    lead = signed_in("lead")
+    lead.send(Server.draft.paste_table(revision(lead), sheet.join("\n")))
+    (tab, before) = (lead.open_tab("/"), revision(lead).value)
+    for (search, is_reversed) in [("", false), ("", true), ("0", true)] {
+      tab.reload()
+      tab.type("Find a trait", search)
+      if is_reversed {
+        for _ in 0..2 { tab.click(css("th button")) }
+      }
+
+      var shown = entered.filter(row => row[0].contains(search))
+      if is_reversed { shown.reverse() }
+      tab.press_in(css("[role=grid]"), "ctrl+a")
+      expect copied_rows(tab) == shown
+
+      (rows, columns) = (min(shown.size, 6), min(species + 1, 6))
+      for _ in 0..3 {
+        (y, x, to_y, to_x) =
+          (rng.below(rows), rng.below(columns), rng.below(rows), rng.below(columns))
+        tab.press("ctrl+home")
+        move_by(tab, y, "arrowup", "arrowdown")
+        move_by(tab, x, "arrowleft", "arrowright")
+        move_by(tab, to_y - y, "shift+arrowup", "shift+arrowdown")
+        move_by(tab, to_x - x, "shift+arrowleft", "shift+arrowright")
+        block = shown[min(y, to_y)..=max(y, to_y)]
+        expect copied_rows(tab) == block.map(row => row[min(x, to_x)..=max(x, to_x)].list())
+      }
+    }
+
+    expect revision(lead).value == before
   })
 }
