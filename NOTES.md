@@ -29,6 +29,8 @@ The table on the screen:
   if that mark is partly out of view, and the scores that it changes don't move the table.
 - Each click or tap acts once, however quickly it follows the last. So a double click moves a draft's
   mark two steps, and in an open study it leaves one form open.
+- A copied mark is 1, 0 or ?, as the table says, in the rows and columns as they're shown. None is
+  copied as a blank. Copying and selecting by the keyboard change no mark.
 
 Corrections:
 - Every correction cites one specimen, and changes one or more of one species' marks. Unchanged

@@ -88,3 +88,29 @@ test "any block is copied as it was entered, in the order that's shown" {
     expect revision(lead).value == before
   })
 }
+
+test "each shortcut copies marks, and a trait's name can't run as a formula" {
+  set_time_limit(2m)
+  play(() => {
+    lead = signed_in("lead")
+    lead.send(Server.draft.paste_table(revision(lead), ",=1+1,Beak\nMei,1,?\nYi,?,0"))
+    tab = lead.open_tab("/")
+    tab.press_in(css("[role=grid]"), "ctrl+a")
+    for shortcut in ["ctrl+c", "meta+c", "ctrl+shift+c"] {
+      tab.set_clipboard("")
+      tab.press(shortcut)
+      expect tab.copied() == "\"'=1+1\"\t1\t?\r\nBeak\t?\t0\r\n"
+    }
+  })
+}
+
+test "a mark that has just changed is copied as it is now" {
+  set_time_limit(2m)
+  play(() => {
+    lead = signed_in("lead")
+    lead.send(Server.draft.load_sample())
+    tab = lead.open_tab("/")
+    tab.click("Mei, Vaned wing feathers: unknown")
+    expect copied_rows(tab) == [["1"]] and tab.is_visible("Copied 1 cell")
+  })
+}

@@ -2,7 +2,9 @@
 import browser
 import fields
 import extra/data_table
+import extra/data_table/clipboard_text
 import extra/data_table/grid
+import widgets/toasts
 import ../../share/forecast
 import ../../share/matrix { Cell, Mark, Matrix }
 import ../../share/scoring { Standing }
@@ -39,6 +41,13 @@ fn width_for(name: Str, most: Int) -> data_table.Width { (name.size * 6 + 24).cl
 
 fn cell_at(matrix: Matrix, row: TraitRow, position: Int?) -> Cell? {
   Cell { species: try matrix.species.get(try position), trait_name: row.name }
+}
+
+// What's copied for each of a row's columns. `write` keeps a spreadsheet from running the name as a
+// formula. It isn't given the marks, since it puts quotes round every cell of a row that has a "?".
+fn texts_of(matrix: Matrix, row: TraitRow) -> List<Text> {
+  (name, column) = (clipboard_text.write([[row.name]]).replace("\r\n", ""), matrix.column(row.name))
+  [name] + matrix.species.map(species => Text(column.mark(species).code))
 }
 
 // How far the page and the table's own box are scrolled, across and down.
@@ -82,6 +91,32 @@ pub view TraitGrid(study: Study, standings: [Standing], disputed: Set<Cell>, on.
     box.on_dblclick(event => event.stop_propagation(), capture: true)
   }
 
+  // The grid would copy only a row's fields, and marks can't be those, since the species vary.
+  fn take_over_copying(box: HTMLElement) {
+    box.on_keydown(
+      event => {
+        if event.key is "c" | "C" and (event.ctrl_key or event.meta_key) and not event.alt_key {
+          event.prevent_default()
+          event.stop_propagation()
+          copy_block()
+        }
+      },
+      capture: true,
+    )
+  }
+
+  action copy_block() {
+    overlap if running
+
+    block = @cursor.block else return
+    positions = @cursor.lines[block.top..=block.bottom].filter_map(line => line.position())
+    lines = @table.rows_at(positions)
+      .map(row => texts_of(study.matrix, row)[block.left..=block.right].join("\t") + "\r\n")
+    count = (lines.size * (block.right - block.left + 1)).with_noun("cell", "cells")
+    is_copied = await Clipboard.write(lines.join(""))
+    toasts.show(if is_copied { "Copied {count}" } else { "This browser wouldn't copy it." })
+  }
+
   <div class="row grid-tools">
     <data_table.Search table={@table} label="Find a trait"/>
     <label>
@@ -99,7 +134,7 @@ pub view TraitGrid(study: Study, standings: [Standing], disputed: Set<Cell>, on.
     label="Traits"
     class="trait-grid pin-first"
     style.max-height="75vh"
-    on.mount={adapt_pointer(element)}
+    on.mount={adapt_pointer(element); take_over_copying(element)}
   >
     view cell(row, field) {
       if cell_at(study.matrix, row, field.to_int()) is some(cell) {
