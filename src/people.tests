@@ -1,5 +1,5 @@
 import test_tabs { open_tab }
-import server/scenarios { TestClient, anonymous, checkpoint, start }
+import server/scenarios { TestClient, anonymous, checkpoint, kill, start, wait }
 import ./account { mailed_code, signed_in }
 import ./main { play }
 import ./people
@@ -88,5 +88,62 @@ test "a lead who's added by the settings doesn't get a colleague's name" with sc
     for name in ["second", "third"] { start(["ADMIN_EMAIL={name}@example.com"]) }
     expect signed_in("third").send(Server.people.list()).map(it => it.name).sorted()
       == ["Team lead", "Team lead 2", "Team lead 3"]
+  })
+}
+
+// ## Invitations from a lead who's disabled or demoted
+
+// Returns the code in the link that's mailed.
+pub fn invite_as(sender: TestClient, name: Str, role: Role = :researcher) -> Text {
+  since = checkpoint()
+  sender.send(Server.people.invite(name, "{name}@example.com", role))
+  mailed_code(name, since)
+}
+
+pub fn can_join_by(code: Str) -> Bool {
+  reply = anonymous().post_call(Server.reset.set_password(code, "a-password"))
+  expect reply.status() < 300 or reply.contains("This link has been used or has expired.")
+  reply.status() < 300
+}
+
+fn names_listed(lead: TestClient) -> List<Text> {
+  lead.send(Server.people.list()).map(it => it.name).sorted()
+}
+
+test "disabling a lead ends their unused invitations for good, and no others" with scenarios {
+  play(() => {
+    (lead, (dee, dee_id)) = (signed_in("lead"), invited("dee", :lead))
+    expect can_join_by(invite_as(dee, "gus"))
+    (eve, fay, hal) = (invite_as(dee, "eve", :lead), invite_as(dee, "fay"), invite_as(lead, "hal"))
+    lead.send(Server.people.set_disabled(dee_id, true))
+    expect not can_join_by(eve) and not can_join_by(fay)
+    expect names_listed(lead) == ["Team lead", "dee", "gus", "hal"]
+
+    wait(1h)  // Nobody is sent a second link soon after their first.
+    since = checkpoint()
+    for name in ["eve", "fay"] {
+      anonymous().send(Server.reset.send_link("{name}@example.com"))
+    }
+
+    wait(1m)
+    expect since.outgoing_calls("MAIL").is_empty()
+    expect can_join_by(hal) and signed_in("gus").send(Server.account.my_name()) == "gus"
+
+    kill()
+    start([])
+    expect not can_join_by(eve)
+    lead.send(Server.people.set_disabled(dee_id, false))
+    expect not can_join_by(eve) and can_join_by(invite_as(lead, "fay"))
+  })
+}
+
+test "demoting a lead ends the invitations that they were the last to send" with scenarios {
+  play(() => {
+    (lead, (dee, dee_id)) = (signed_in("lead"), invited("dee", :lead))
+    (eve, _, fay) = (invite_as(dee, "eve"), invite_as(dee, "fay"), invite_as(lead, "fay"))
+    lead.send(Server.people.set_role(dee_id, :researcher))
+    expect not can_join_by(eve) and can_join_by(fay)
+    lead.send(Server.people.set_role(dee_id, :lead))
+    expect not can_join_by(eve)
   })
 }
