@@ -10,6 +10,7 @@ Who may see and do what:
 - A **lead** is a researcher who also enters the draft's table and trees, proposes changes to the
   trees, declines proposals, and invites people. Only a lead sees email addresses.
 - A lead is trusted to invite each person once, since reviewers are counted by their accounts.
+- An invitation belongs to whoever sent it last. People says who that was, even once it's been used.
 
 Scores:
 - A tree's score is exactly the fewest changes that could explain the table on that tree.

@@ -8,6 +8,10 @@ pub fn State.name_of(self, _reader: User, person_id: Str) -> UserName {
   @names.get(person_id) else panic("every account is given a name")
 }
 
+pub fn State.inviter_name_of(self, reader: Staff, person_id: Str) -> UserName? {
+  @name_of(User.of_staff(reader), try @inviters.get(person_id))
+}
+
 // Reviews are shown under people's names, so nobody may pass for a colleague.
 pub fn State.check_name_is_free(self, _reader: User, name: Str, person_id: Str) {
   if not visible.shows_anything(name) { fail calls.invalid("Enter a name.") }

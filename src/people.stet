@@ -29,6 +29,7 @@ pub data Person {
   name: Text,
   email: Text,
   role: Role,
+  invited_by: Text?,  // None for a lead from the server's settings, and for an older invitation.
   is_invited: Bool,
   is_disabled: Bool,
   may_change: Bool,
@@ -40,6 +41,7 @@ export query list(staff: Staff) -> List<Person> {
     name: database.state().name_of(User.of_staff(staff), member.id),
     email: member.name,
     role: roles.with_rank(member.role),
+    invited_by: database.state().inviter_name_of(staff, member.id),
     is_invited: member.invited,
     is_disabled: member.disabled,
     may_change: member.id != staff.id,
@@ -62,13 +64,14 @@ Invitation is backend.Change {
     members.set_role(edit tx, member.id, @role.rank(), members.as_staff(staff), database)
     db.check_name_is_free(User.of_staff(staff), @name, member.id)
     db.put_name(member.id, @name)
+    db.put_inviter(tx, member.id)
   }
 }
 
 // Removes someone who hasn't accepted, which ends their link and frees their address.
 export mutation withdraw(staff: Staff, edit db: State, edit tx: Tx, id: Text) {
   members.withdraw_invitation(edit tx, id, members.as_staff(staff), database)
-  db.remove_name(id)
+  db.forget_invitee(id)
 }
 
 export mutation set_role(staff: Staff, edit _db: State, edit tx: Tx, id: Text, role: Role) {

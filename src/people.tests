@@ -1,4 +1,4 @@
-import test_tabs { open_tab }
+import test_tabs { css, open_tab }
 import server/scenarios { TestClient, anonymous, checkpoint, kill, start, wait }
 import ./account { mailed_code, signed_in }
 import ./main { play }
@@ -104,6 +104,22 @@ pub fn can_join_by(code: Str) -> Bool {
   reply = anonymous().post_call(Server.reset.set_password(code, "a-password"))
   expect reply.status() < 300 or reply.contains("This link has been used or has expired.")
   reply.status() < 300
+}
+
+test "People says who last invited each person, whether or not they've joined"
+    with scenarios, test_tabs {
+  play(() => {
+    (lead, (dee, _)) = (signed_in("lead"), invited("dee", :lead))
+    expect can_join_by(invite_as(dee, "gus"))
+    _ = (invite_as(dee, "eve"), invite_as(dee, "fay"), invite_as(lead, "fay"))
+    expect lead.open_tab("/people").texts(css("li small")) == [
+      "lead@example.com · lead",
+      "dee@example.com · lead", "Invited by Team lead",
+      "gus@example.com · researcher", "Invited by dee",
+      "eve@example.com · researcher · invited", "Invited by dee",
+      "fay@example.com · researcher · invited", "Invited by Team lead",
+    ]
+  })
 }
 
 fn names_listed(lead: TestClient) -> List<Text> {

@@ -3,6 +3,12 @@
 // change out, such as `made_in` and `effect_on`, since a slip in one would then be in its rule too.
 part of state
 
+// `inviter_id` is none if the row is being removed, which goes with removing the account.
+fn is_true_inviter(person_id: Str, inviter_id: Text?, tx: saved_state.Tx) -> Bool {
+  account = tx.members.get(person_id) else return inviter_id is none
+  account.invited and inviter_id == tx.user_id
+}
+
 // Whether the change is anything other than to the marks or the trees of an open study.
 fn is_leads_work(before: Study, after: Study) -> Bool {
   before.matrix.species != after.matrix.species

@@ -7,7 +7,7 @@ part rules_proofs
 part undo_rules
 
 import calls
-import server/backend { User }
+import server/backend { Staff, User }
 import server/members { Members }
 import server/saved_state
 import server/store
@@ -76,6 +76,9 @@ pub HistoryIndexes is store.Indexes<Int, HistoryEntry> {
 pub type State {
   // By user id. Show these to others, and not email addresses.
   names: store.Table<Text, UserName> = store.Table(),
+
+  // By user id, the lead who last invited them. An older release didn't save that.
+  inviters: store.Table<Text, Text> = store.Table(),
   study: Study = Study {},
   pub readonly revision: Int = 0,  // This goes up whenever the study changes.
   corrections: store.Table<Int, Correction, store.InMemory, CorrectionIndexes> = store.Table(),
@@ -122,13 +125,16 @@ pub State is saved_state.Stored {
   // nothing is saved. To add a rule, copy one of these, and test it in state.tests.
   fn rules(before: State, after: State, edit tx: saved_state.Tx) {
     // A new table won't compile until it's listed here. Give it a rule, or write `name: _`.
-    State { names, study, revision, corrections, remarks, history } = after
+    State { names, inviters, study, revision, corrections, remarks, history } = after
 
     only_own_name = names.all_changes(before.names, (member_id, _, _) => member_id == tx.user_id)
     tx.guard_rule(
       "only a lead can set someone else's name",
       only_own_name or tx.role >= Role.lead.rank(),
     )
+
+    is_signed = inviters.all_changes(before.inviters, (id, _, now) => is_true_inviter(id, now, tx))
+    tx.guard_rule("an invitation names its sender, who stays named once it's used", is_signed)
 
     role = roles.with_rank(tx.role)
     by_lead = not is_leads_work(before.study, study) or role == :lead
@@ -323,7 +329,15 @@ pub State is saved_state.Stored {
 // ## Changing what's saved
 
 pub fn State.put_name(edit self, person_id: Str, name: UserName) { @names.put(person_id, name) }
-pub fn State.remove_name(edit self, person_id: Str) { @names.remove(person_id) }
+
+pub fn State.put_inviter(edit self, tx: saved_state.Tx, person_id: Str) {
+  @inviters.put(person_id, tx.user_id)
+}
+
+pub fn State.forget_invitee(edit self, person_id: Str) {
+  @names.remove(person_id)
+  @inviters.remove(person_id)
+}
 
 pub fn State.put_draft(edit self, take study: Study) {
   @study = study

@@ -54,6 +54,7 @@ view PersonRow(person: Person) {
         if person.is_invited { " · invited" }
         if person.is_disabled { " · disabled" }
       </small>
+      if person.invited_by is some(name) { <small>"Invited by {name}"</small> }
     </div>
     if person.may_change {
       for role in Role.all.filter(it => it != person.role) key role {
