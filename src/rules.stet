@@ -9,6 +9,13 @@ fn is_true_inviter(person_id: Str, inviter_id: Text?, tx: saved_state.Tx) -> Boo
   account.invited and inviter_id == tx.user_id
 }
 
+fn is_backed_by(person_id: Str, inviter_id: Str, accounts: Members) -> Bool {
+  accounts.get(person_id)?.invited != true
+    or (accounts.get(inviter_id) is some(inviter)
+      and not inviter.disabled
+      and is_lead(inviter.role))
+}
+
 // Whether the change is anything other than to the marks or the trees of an open study.
 fn is_leads_work(before: Study, after: Study) -> Bool {
   before.matrix.species != after.matrix.species

@@ -136,6 +136,11 @@ pub State is saved_state.Stored {
     is_signed = inviters.all_changes(before.inviters, (id, _, now) => is_true_inviter(id, now, tx))
     tx.guard_rule("an invitation names its sender, who stays named once it's used", is_signed)
 
+    // A change to an account can break this too, so it looks at every row.
+    is_backed =
+      inviters.all().to_list().all(((id, inviter_id)) => is_backed_by(id, inviter_id, tx.members))
+    tx.guard_rule("an unused invitation's sender is an enabled lead", is_backed)
+
     role = roles.with_rank(tx.role)
     by_lead = not is_leads_work(before.study, study) or role == :lead
     kept_lead = tx.keeps_rule("only a lead enters the table and the trees", by_lead)

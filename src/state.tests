@@ -76,6 +76,25 @@ test "an invitation names its sender, who stays named once it's used" {
   expect broken_among(tx.members, before, dee, db => db.inviters.remove(eve)) == rule
 }
 
+test "an unused invitation's sender is an enabled lead" {
+  var tx = saved_state.fake_tx("lead", Moment.epoch()), db = State {}
+  (dee, eve) = (invitee_in(edit tx, "dee"), invitee_in(edit tx, "eve"))
+  members.set_role(edit tx, dee, Role.lead.rank(), members.allowed_by_app(), database)
+  db.inviters.put(eve, dee)
+  expect broken_among(tx.members, db, "lead", _ => {}) is none
+
+  match each(0..3) {
+    0 => members.disable(edit tx, dee, members.allowed_by_app(), database)
+    1 => members.set_role(edit tx, dee, Role.researcher.rank(), members.allowed_by_app(), database)
+    else => members.remove_account(edit tx, dee, members.allowed_by_app(), database)
+  }
+
+  expect broken_among(tx.members, db, "lead", _ => {})
+    == "an unused invitation's sender is an enabled lead"
+  let_join(edit tx, eve)
+  expect broken_among(tx.members, db, "lead", _ => {}) is none
+}
+
 test "only a lead enters the table and the trees" {
   var changed = small_study()
   match each(0..4) {
