@@ -11,6 +11,9 @@ Who may see and do what:
   trees, declines proposals, and invites people. Only a lead sees email addresses.
 - A lead is trusted to invite each person once, since reviewers are counted by their accounts.
 - An invitation belongs to whoever sent it last. People says who that was, even once it's been used.
+- Nobody joins by an invitation whose known sender has since been disabled or made a researcher. It
+  ends then, as if deleted, and enabling or promoting the sender doesn't revive it. People who have
+  joined stay, and so does an invitation from before senders were recorded.
 
 Scores:
 - A tree's score is exactly the fewest changes that could explain the table on that tree.

@@ -12,6 +12,11 @@ pub fn State.inviter_name_of(self, reader: Staff, person_id: Str) -> UserName? {
   @name_of(User.of_staff(reader), try @inviters.get(person_id))
 }
 
+// The ids of those whom this person was the last to invite, whether or not they've joined.
+pub fn State.invitees_of(self, _reader: Staff, inviter_id: Str) -> List<Text> {
+  @inviters.all().keys().filter(id => @inviters.get(id) == inviter_id)
+}
+
 // Reviews are shown under people's names, so nobody may pass for a colleague.
 pub fn State.check_name_is_free(self, _reader: User, name: Str, person_id: Str) {
   if not visible.shows_anything(name) { fail calls.invalid("Enter a name.") }

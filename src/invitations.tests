@@ -94,6 +94,11 @@ fn Team.join(edit self, name: Str, link: Str) {
 
 fn Team.expect_agreement(self) {
   listed = @session(@leads()[0]).send(Server.people.list())
+  for person in listed {
+    sender = @accounts.get(person.email.cut('@').0)?.sender else ""
+    expect (person.invited_by else "") == (if sender == "lead" { "Team lead" } else { sender })
+  }
+
   expect listed.map(it => (copy it.email, it.role == :lead, it.is_invited, it.is_disabled)).sorted()
     == @accounts
       .map(

@@ -68,27 +68,41 @@ Invitation is backend.Change {
   }
 }
 
-// Removes someone who hasn't accepted, which ends their link and frees their address.
 export mutation withdraw(staff: Staff, edit db: State, edit tx: Tx, id: Text) {
+  end_invitation(staff, edit db, edit tx, id)
+}
+
+// Removes someone who hasn't accepted, which ends their link and frees their address.
+fn end_invitation(staff: Staff, edit db: State, edit tx: Tx, id: Str) {
   members.withdraw_invitation(edit tx, id, members.as_staff(staff), database)
   db.forget_invitee(id)
 }
 
-export mutation set_role(staff: Staff, edit _db: State, edit tx: Tx, id: Text, role: Role) {
-  members.set_role(edit tx, id, role.rank(), members.as_staff(staff), database)
+// Otherwise whoever had stolen a lead's account could come back by an address of their own.
+fn end_invitations_from(staff: Staff, edit db: State, edit tx: Tx, inviter_id: Str) {
+  for id in db.invitees_of(staff, inviter_id) {
+    if tx.members.get(id)?.invited == true { end_invitation(staff, edit db, edit tx, id) }
+  }
 }
 
-// For someone who has left, or whose account was stolen. They're signed out and can't sign in, and
-// their approvals of open proposals stop counting. Their rows stay.
+export mutation set_role(staff: Staff, edit db: State, edit tx: Tx, id: Text, role: Role) {
+  members.set_role(edit tx, id, role.rank(), members.as_staff(staff), database)
+  if role != :lead { end_invitations_from(staff, edit db, edit tx, id) }
+}
+
+// For someone who has left, or whose account was stolen. They're signed out and can't sign in,
+// their approvals of open proposals stop counting, and their unused invitations end. Their rows
+// stay.
 export mutation set_disabled(
   staff: Staff,
-  edit _db: State,
+  edit db: State,
   edit tx: Tx,
   id: Text,
   is_disabled: Bool,
 ) {
   if is_disabled {
     members.disable(edit tx, id, members.as_staff(staff), database)
+    end_invitations_from(staff, edit db, edit tx, id)
   } else {
     members.enable(edit tx, id, members.as_staff(staff), database)
   }

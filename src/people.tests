@@ -1,3 +1,4 @@
+import tasks
 import test_tabs { css, open_tab }
 import server/scenarios { TestClient, anonymous, checkpoint, kill, start, wait }
 import ./account { mailed_code, signed_in }
@@ -144,6 +145,7 @@ test "disabling a lead ends their unused invitations for good, and no others" wi
     wait(1m)
     expect since.outgoing_calls("MAIL").is_empty()
     expect can_join_by(hal) and signed_in("gus").send(Server.account.my_name()) == "gus"
+    expect lead.send(Server.people.list()).first_where(it => it.name == "gus")?.invited_by == "dee"
 
     kill()
     start([])
@@ -161,5 +163,35 @@ test "demoting a lead ends the invitations that they were the last to send" with
     expect not can_join_by(eve) and can_join_by(fay)
     lead.send(Server.people.set_role(dee_id, :lead))
     expect not can_join_by(eve)
+  })
+}
+
+test "a lead who's being shut out can't slip an invitation through" with scenarios {
+  is_demoted = each(false, true)
+  play(() => {
+    (lead, (dee, dee_id)) = (signed_in("lead"), invited("dee", :lead))
+    eve = invite_as(dee, "eve", :lead)
+    racing = [
+      (
+        lead,
+        if is_demoted {
+          Server.people.set_role(dee_id, :researcher)
+        } else {
+          Server.people.set_disabled(dee_id, true)
+        },
+      ),
+      (dee, Server.people.invite("fay", "fay@example.com", :lead)),
+      (anonymous(), Server.reset.set_password(eve, "a-password")),
+    ]
+
+    simulate(only: [], () => {
+      statuses = tasks.map_index(3, i => racing[i].0.post_call(racing[i].1).status())
+      expect statuses[0] < 300 and statuses.all(it => it < 500)
+      expect lead.send(Server.people.list()).all(it => not it.is_invited)
+
+      // Eve is in only if she joined first, and then the lead can see who invited her.
+      expect lead.send(Server.people.list()).first_where(it => it.name == "eve")?.invited_by
+        == (if statuses[2] < 300 { some("dee") } else { none })
+    })
   })
 }
