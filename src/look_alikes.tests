@@ -1,18 +1,21 @@
 // Text that people type is judged by what a reader would see of it. These tests draw characters
 // from Unicode's own lists, and try them wherever such text comes in.
 import calls { Edit, Seen }
+import test_tabs
 import unicode
 import server/scenarios { TestClient }
 import ../share/matrix { Mark }
 import ../share/sheet
 import ../share/study { WrittenTree }
 import ./accepting { small_team }
+import ./account { signed_in }
 import ./main { play }
+import ./marks_form { paste_row }
 import ./overview { revision, study_seen_by }
 import ./people { researcher }
 import ./reviewing { beak, proposed }
+import ./sample { mei_first }
 import ./trees { addition, east, enter_small_study, renaming }
-import ./account
 import ./draft
 import ./outline
 
@@ -107,6 +110,52 @@ test "nobody spells a colleague's name backward and has it turned round" with sc
       and e.kind is :invalid
   })
 }
+
+// ## Apostrophes, and marks that reorder letters
+
+fn meckels_draft() -> TestClient {
+  lead = signed_in("lead")
+  lead.send(Server.draft.load_sample())
+  lead.send(Server.outline.add_trait("Meckel's groove"))
+  lead.send(Server.trees.add(WrittenTree { ..mei_first, name: "Xu's tree" }))
+  lead
+}
+
+test "a trait or a tree can't differ from another only in its apostrophe, or by being turned round"
+    with scenarios {
+  play(() => {
+    lead = meckels_draft()
+    twins =
+      ["Xu’s tree", "Xu‘s tree", "\u{202e}eert s'uX"].map(name => WrittenTree { ..mei_first, name })
+    expect lead.send(Server.outline.add_trait("Meckel’s groove")) fails e and e.field == "name"
+    for twin in twins {
+      expect lead.send(Server.trees.add(twin)) fails e and e.field == "name"
+    }
+
+    both = ",Meckel's groove,Meckel’s groove\nMei,1,1\nYi,0,0"
+    expect lead.send(Server.draft.paste_table(revision(lead), both)) fails e
+      and e.message == "“Meckel’s groove” is in the table twice."
+
+    lead.send(Server.draft.open_review(revision(lead)))
+    expect lead.send(Server.outline.add_trait("Meckel’s groove")) fails e and e.field == "name"
+    for twin in twins {
+      expect lead.send(addition(twin)) fails e and e.field == "name"
+    }
+  })
+}
+
+test "a pasted row finds a trait whose apostrophe is of another kind" with scenarios, test_tabs {
+  set_time_limit(2m)
+  play(() => {
+    lead = meckels_draft()
+    lead.send(Server.draft.open_review(revision(lead)))
+    tab = lead.open_tab("/corrections/new?species=Mei")
+    paste_row(tab, "Species,Meckel’s groove\nMei,1")
+    expect tab.is_checked("Meckel's groove: present")
+  })
+}
+
+// ## Text that can't be seen
 
 test "where words are needed, some have to be seen" (picks: [Pick; 4]) with scenarios {
   set_time_limit(2m)
