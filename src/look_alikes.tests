@@ -5,6 +5,7 @@ import test_tabs
 import unicode
 import server/scenarios { TestClient }
 import ../share/matrix { Mark }
+import ../share/newick
 import ../share/sheet
 import ../share/study { WrittenTree }
 import ./accepting { small_team }
@@ -152,6 +153,98 @@ test "a pasted row finds a trait whose apostrophe is of another kind" with scena
     tab = lead.open_tab("/corrections/new?species=Mei")
     paste_row(tab, "Species,Meckel’s groove\nMei,1")
     expect tab.is_checked("Meckel's groove: present")
+  })
+}
+
+// Characters to put into a name. Each is picked from a list, and goes at any place.
+data Insertions { first: (u8, u8), second: (u8, u8)? }
+
+fn Insertions.into(self, name: Str, choices: [Str]) -> Text {
+  var parts = name.chars.list().map(c => "{c}")
+  for (choice, place) in [some(@first), @second].filter_map(it => it) {
+    parts.insert(Int(place) % (parts.size + 1), choices[Int(choice) % choices.size])
+  }
+
+  parts.join("")
+}
+
+// Tries the name in every way that a species, a trait or a tree can be given one, and counts how
+// many took it. A pasted table has `other` beside it.
+fn study_uses_of(lead: TestClient, name: Str, other: Str) -> Int {
+  study = study_seen_by(lead)
+  (id, was) = (study.candidates[0].id, study.candidates[0].written())
+  written = WrittenTree { ..was, name }
+  var outcomes: List<Bool> = if study.is_open {
+    [takes(lead, addition(written)), takes(lead, renaming(lead, 0, name))]
+  } else {
+    [
+      takes(lead, Server.trees.update(id, Edit.of(was, written))),
+      takes(lead, Server.trees.add(written)),
+    ]
+  }
+
+  outcomes.push(takes(lead, Server.outline.add_trait(name)))
+  outcomes.push(takes(lead, Server.outline.add_species(name, "Yi")))
+  if not study.is_open {
+    lead.send(Server.draft.start_over(revision(lead)))
+    for table in [",{other},{name}\nMei,1,1\nYi,0,0", ",Wings\n{other},1\n{name},0"] {
+      outcomes.push(takes(lead, Server.draft.paste_table(revision(lead), table)))
+    }
+  }
+
+  outcomes.count(it => it)
+}
+
+const apostrophes: [Str] = ["'", "\u{2018}", "\u{2019}", "\u{2bc}"]
+
+test "no apostrophe of any kind, anywhere, makes a name a new one" (
+  theirs: Insertions?,
+  ours: Insertions,
+  is_open: Bool,
+) with scenarios {
+  play(() => {
+    (lead, taken) = (enter_small_study(), theirs?.into("Xu Li", apostrophes) else "Xu Li")
+    expect uses_of(lead, taken, "xu") == 4
+    name = ours.into("Xu Li", apostrophes)
+    species = study_seen_by(lead).matrix.species
+    expect newick.read("(((Mei, Yi), {name}), (Dilong, Zuolong))", species).species().has(taken)
+    expect sheet.read_row(",{name}\n{name},1", study_seen_by(lead).matrix, taken).get(taken)
+      == :present
+    if is_open { lead.send(Server.draft.open_review(revision(lead))) }
+    expect study_uses_of(lead, name, taken) == 0
+  })
+}
+
+// These are Unicode's embeddings, overrides and isolates, and the two marks that end them.
+const reordering_marks: [Str] = [
+  "\u{202a}",
+  "\u{202b}",
+  "\u{202c}",
+  "\u{202d}",
+  "\u{202e}",
+  "\u{2066}",
+  "\u{2067}",
+  "\u{2068}",
+  "\u{2069}",
+]
+
+test "no new name has a mark that reorders its letters, anywhere" (marks: Insertions, is_open: Bool)
+    with scenarios {
+  play(() => {
+    lead = enter_small_study()
+    if is_open { lead.send(Server.draft.open_review(revision(lead))) }
+    expect study_uses_of(lead, marks.into("Xu Li", reordering_marks), "Rex") == 0
+  })
+}
+
+test "a name that's written from right to left, or has an apostrophe, is free" with scenarios {
+  (name, is_open) = (each("ריש", "Xu’s"), each(false, true))
+  play(() => {
+    lead = enter_small_study()
+    if is_open { lead.send(Server.draft.open_review(revision(lead))) }
+
+    // In a draft, the tree that's renamed leaves the name taken for the one that's added.
+    expect study_uses_of(lead, name, "Rex") == (if is_open { 4 } else { 5 })
   })
 }
 

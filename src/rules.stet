@@ -52,6 +52,20 @@ fn keeps_names_apart(before: Study, after: Study) -> Bool {
   )
 }
 
+// An older study may have such a name, so this too tests only those that are new.
+fn adds_no_reordered_name(before: Study, after: Study) -> Bool {
+  after.matrix.species.all(
+    name => not visible.is_reordered(name) or before.matrix.species.has(name)
+  )
+    and after.matrix.traits.all(
+      name => not visible.is_reordered(name) or before.matrix.traits.has(name)
+    )
+    and after.candidates.all(
+      named => not visible.is_reordered(named.name)
+        or before.candidates.any(it => it.id == named.id and it.name == named.name)
+    )
+}
+
 // `was` is none for a correction that's being added, and `now` for one that's being removed.
 fn stays_fixed(was: Correction?, now: Correction?) -> Bool {
   earlier = was else return true

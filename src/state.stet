@@ -153,6 +153,10 @@ pub State is saved_state.Stored {
     kept_distinct = tx.keeps_rule("no change gives two trees the same name", is_distinct)
     proved require kept_distinct
 
+    is_in_order = adds_no_reordered_name(before.study, study)
+    kept_order = tx.keeps_rule("no new name in the study reorders its letters", is_in_order)
+    proved require kept_order
+
     is_faithful = corrections.all_changes(
       before.corrections,
       (_, _, now) => is_carried_out(now, before.study, study),
