@@ -22,6 +22,7 @@ Scores:
 - The lead is the set of trees with the lowest score, so making or breaking a tie changes it.
 - Every tree names each species in the table exactly once, in nested pairs.
 - No change gives two trees the same name.
+- No change gives a species, a trait or a tree a name with a mark that reorders its letters.
 - The table lists each species and each trait once, and has marks for no others.
 - Adding a species or a trait changes no score.
 - A study that's open has at least two trees.
@@ -132,6 +133,9 @@ Trees:
   it is when it's accepted, with any species that have joined it since.
 - An older study may have two trees whose names read the same. They stay, but rewriting either means
   giving it a name of its own.
+- Two such species or traits stay too, and a pasted name means the one that it's spelled more like. An
+  older name that reorders its letters can be kept, but a proposal that would bring one in can't be
+  accepted.
 - A reviewer can change their verdict while the correction is open, and only the latest counts.
 - An approval still counts after the table changes.
 - Objecting and declining each need a reason. A reason, a comment, a specimen or a name has to have
@@ -144,7 +148,7 @@ Trees:
 - In a pasted table a blank cell is unknown, and a dash is refused. Its first row must name the
   traits, so it's refused if every trait's heading would read as a mark, blanks included.
 - Names are compared without regard to case, the kind or number of spaces, or characters that aren't
-  drawn. Those of species, traits and trees also ignore single quotes, and take an underscore for a
+  drawn. Those of species, traits and trees also ignore ', ‘, ’ and ʼ, and take an underscore for a
   space. A tree's branch lengths are ignored.
 - People choose their own names. Nobody can take, or be invited under, a name that a colleague has,
   or one with a mark that reorders its letters. A lead who's added by the server's settings is called

@@ -20,20 +20,29 @@ fn is_one_line(name: Str, max_length: Int) -> Bool {
 // Two people's names are the same if they read the same, in any case.
 pub fn reading(name: Str) -> Text { unicode.name_key(visible.words(name)) }
 
-// Two names in a study are the same if their keys are. Programs that write trees put an underscore
-// for a space, or put the name in quotes.
-pub fn key(name: Str) -> Text { reading(name.replace("_", " ").replace("'", "")) }
+// Two names in a study are the same if their keys are. Phones and word processors curl apostrophes.
+pub fn key(name: Str) -> Text {
+  spelling(name.replace("‘", "").replace("’", "").replace("ʼ", ""))
+}
+
+// Programs that write trees put an underscore for a space, or put the name in quotes.
+fn spelling(name: Str) -> Text { reading(name.replace("_", " ").replace("'", "")) }
+
+pub const reordered_refusal =
+  "That name has a hidden mark that reorders its letters. Type it afresh."
 
 // Returns `typed` as it's spelled in `names`, or none if it isn't there.
 pub fn find(names: [Text], typed: Str) -> Text? {
-  // An older study may have two names with one key, and its trees have to tell them apart.
+  // An older study may have two names with one key, so this takes the closer of them.
   if names.has(typed) { return typed }
   wanted = key(typed)
-  names.first_where(name => key(name) == wanted)
+  alike = names.filter(name => key(name) == wanted)
+  alike.first_where(name => spelling(name) == spelling(typed)) else try alike.first()
 }
 
 expect find(["Mei", "Yi qi"], " YI_QI") == "Yi qi"
 expect find(["Mei", "Yi qi"], "Yi") is none
 expect find(["Yi qi", "Yi  qi"], "Yi  qi") == "Yi  qi"
+expect find(["Xu's", "Xu’s"], "XU’S") == "Xu’s" and find(["Xu’s", "Xu's"], "XU'S") == "Xu's"
 expect SpeciesName.of("Mei (juvenile)") is none
 expect Title.of("\u{3000}") is none

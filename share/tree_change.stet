@@ -1,6 +1,7 @@
 // A change to the candidate trees, which has to be proposed and accepted once review is open.
 import ./names
 import ./study { Candidate, Study, max_trees }
+import ./visible
 
 // A tree keeps its id when it's rewritten, which includes being renamed.
 pub type TreeChange = add(Candidate) | rewrite(was: Candidate, now: Candidate) | remove(Candidate)
@@ -70,6 +71,10 @@ pub fn TreeChange.obstacle(self, study: Study) -> Text? {
     return "Another tree already has that name."
   }
 
+  if @after() is some(now) and study.is_newly_reordered(now.id, now.name) {
+    return "Its name has a hidden mark that reorders its letters."
+  }
+
   none
 }
 
@@ -86,10 +91,15 @@ pub proof fn allows_just_the_fair_changes(change: TreeChange, study: Study) {
     }
   }
 
+  spec reads_in_order = if change.after() is some(now) {
+    not visible.is_reordered(now.name)
+      or any was in study.candidates { was.id == now.id and was.name == now.name }
+  }
+
   claim if 2 <= study.candidates.size <= 10
       and change.applied_to(study.candidates) returns left
       and change.obstacle(study) returns obstacle {
-    (obstacle is none) == (is_current and has_own_name and 2 <= left.size <= 10)
+    (obstacle is none) == (is_current and has_own_name and reads_in_order and 2 <= left.size <= 10)
   }
 }
 

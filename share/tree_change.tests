@@ -16,6 +16,19 @@ test "a change touches only its own tree, and leaves the others in their places"
   expect names_after(:remove(north), study.with_species("Rex", "Yi")) == ["South"]
 }
 
+test "no tree takes a name that reorders its letters, though an older one may keep its own" {
+  var study = small_study()
+  north = copy study.candidates[0]
+  turned = Candidate { ..north, name: "\u{202e}tseW" }
+  for change in [TreeChange.add(Candidate { ..turned, id: "3" }), :rewrite(north, turned)] {
+    expect change.obstacle(study) == "Its name has a hidden mark that reorders its letters."
+  }
+
+  study.candidates[0] = turned
+  redrawn = Candidate { ..turned, tree: study.candidates[1].tree }
+  expect TreeChange.rewrite(turned, redrawn).obstacle(study) is none
+}
+
 test "the lead changes when a leader comes or goes, and not when it's renamed" {
   study = small_study()
   (north, south) = (study.candidates[0], study.candidates[1])

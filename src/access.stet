@@ -20,10 +20,7 @@ pub fn State.invitees_of(self, _reader: Staff, inviter_id: Str) -> List<Text> {
 // Reviews are shown under people's names, so nobody may pass for a colleague.
 pub fn State.check_name_is_free(self, _reader: User, name: Str, person_id: Str) {
   if not visible.shows_anything(name) { fail calls.invalid("Enter a name.") }
-  if visible.is_reordered(name) {
-    fail calls.invalid("That name has a hidden mark that reorders its letters. Type it afresh.")
-  }
-
+  if visible.is_reordered(name) { fail calls.invalid(reordered_refusal) }
   if @is_anothers_name(name, person_id) {
     fail calls.invalid("Someone on the team already has that name. Add an initial.")
   }

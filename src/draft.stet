@@ -5,6 +5,7 @@ import server/backend { Tx }
 import ../share/matrix { Cell, Mark }
 import ../share/sheet
 import ../share/study { Study }
+import ../share/visible
 import ./sample
 import ./state { State }
 
@@ -20,7 +21,10 @@ export mutation load_sample(edit db: State, edit tx: Tx) {
 export mutation paste_table(edit db: State, edit tx: Tx, seen: Seen<Int>, text: Text) {
   var study = db.draft_to_edit(tx)
   seen.check_unchanged(db.revision)
-  study.matrix = sheet.read(text) catch e { fail calls.invalid(e.message, field: "text") }
+  pasted = sheet.read(text) catch e { fail calls.invalid(e.message, field: "text") }
+  check_new_names(pasted.species, study.matrix.species)
+  check_new_names(pasted.traits, study.matrix.traits)
+  study.matrix = pasted
   if not study.trees_fit_table() {
     fail calls.invalid(
       "These aren't the species that the trees have. Remove the trees first, or add and remove species one at a time.",
@@ -29,6 +33,16 @@ export mutation paste_table(edit db: State, edit tx: Tx, seen: Seen<Int>, text: 
   }
 
   db.put_draft(study)
+}
+
+// An older draft may have a name that reorders its letters, and can be pasted again with it.
+fn check_new_names(pasted: [Text], listed: [Text]) {
+  if pasted.first_where(it => visible.is_reordered(it) and not listed.has(it)) is some(name) {
+    fail calls.invalid(
+      "“{visible.words(name)}” has a hidden mark that reorders its letters. Type it afresh.",
+      field: "text",
+    )
+  }
 }
 
 export mutation start_over(edit db: State, edit tx: Tx, seen: Seen<Int>) {

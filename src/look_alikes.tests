@@ -271,8 +271,13 @@ test "where words are needed, some have to be seen" (picks: [Pick; 4]) with scen
 
       expect lead.send(Server.trees.propose_addition(east, nothing)) fails e and e.field == "reason"
       expect lead.send(renaming(lead, 0, nothing)) fails e and e.field == "name"
-      expect lead.send(renaming(lead, 0, "North{nothing}")) fails e
-        and e.message.contains("change nothing")
+      why = if reordering_marks.has(pick.unseen()) {
+        "reorders its letters"
+      } else {
+        "change nothing"
+      }
+
+      expect lead.send(renaming(lead, 0, "North{nothing}")) fails e and e.message.contains(why)
 
       (at, seen) = (beak().cell, Seen.of(Mark.unknown))
       expect bo.send(Server.reviewing.propose(at, seen, :present, nothing, "")) fails e

@@ -50,6 +50,7 @@ export mutation remove_species(edit db: State, edit tx: Tx, name: Text, seen: Se
 
 fn check_has_room(listed: [Text], name: Str, limit: Int) {
   if not visible.shows_anything(name) { fail calls.invalid("Enter a name.", field: "name") }
+  if visible.is_reordered(name) { fail calls.invalid(names.reordered_refusal, field: "name") }
   if names.find(listed, name) is some(taken) {
     fail calls.invalid("“{taken}” is already in the table.", field: "name")
   }

@@ -3,6 +3,7 @@
 import ../share/matrix { Cell, Mark, Matrix }
 import ../share/newick
 import ../share/study { Candidate, Study }
+import ../share/visible
 
 const species: List<Text> = [
   "Sinosauropteryx", "Beipiaosaurus", "Caudipteryx", "Epidexipteryx", "Microraptor", "Mei",
@@ -51,10 +52,15 @@ pub fn study() -> Study {
     }
   }
 
+  if matrix.species.any(visible.is_reordered) or matrix.traits.any(visible.is_reordered) {
+    panic("the sample's names are plain")
+  }
+
   var sample = Study { matrix }
   for i, row in trees {
     (id, (name, text)) = ("sample-{i}", row)
     if sample.is_rivals_name(id, name) { panic("the sample's trees have different names") }
+    if visible.is_reordered(name) { panic("the sample's names are plain") }
     tree = newick.read(text, species) catch _ { panic("the sample's trees are well formed") }
     sample.candidates.push(Candidate { id, name, tree })
   }

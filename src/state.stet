@@ -14,7 +14,7 @@ import server/store
 import ../share/event { Event }
 import ../share/mark_changes { MarkChanges }
 import ../share/matrix { Cell }
-import ../share/names { reading }
+import ../share/names { reading, reordered_refusal }
 import ../share/review { Action, Deed, Note, Status }
 import ../share/scoring { Standing }
 import ../share/study { Candidate, Study }
