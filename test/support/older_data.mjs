@@ -2,10 +2,8 @@
 // and three of Ann's corrections. Bo accepted the first, which superseded the second, and approved
 // the third.
 import assert from "node:assert/strict";
-import { mkdirSync, readFileSync, rmSync, writeFileSync } from "node:fs";
-import { join } from "node:path";
-import { gunzipSync } from "node:zlib";
-import { accept, ann, bo, call, folder, withServer } from "./server.mjs";
+import { rmSync } from "node:fs";
+import { accept, ann, bo, call, folder, unpack, withServer } from "./server.mjs";
 
 const scoresOf = standings => standings.map(it => it.score);
 const oneMark = (species, trait, from, to, specimen) => ({ marks: [{ species, by_trait: { [trait]: { from, to } } }, specimen] });
@@ -26,11 +24,7 @@ async function expectClosedOnesKept() {
 }
 
 try {
-  mkdirSync(join(folder, "data"));
-  for (const name of ["state.0", "state.1"]) {
-    writeFileSync(join(folder, "data", name), gunzipSync(readFileSync(join(import.meta.dirname, "older_data", `${name}.gz`))));
-  }
-
+  unpack("older_data");
   await withServer(bo, async () => {
     await expectClosedOnesKept();
     const { summary } = await call("corrections/get", { number: 3 });

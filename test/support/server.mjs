@@ -2,10 +2,11 @@
 import assert from "node:assert/strict";
 import { spawn } from "node:child_process";
 import { once } from "node:events";
-import { mkdtempSync } from "node:fs";
+import { mkdirSync, mkdtempSync, readFileSync, writeFileSync } from "node:fs";
 import { tmpdir } from "node:os";
 import { join } from "node:path";
 import { setTimeout as sleep } from "node:timers/promises";
+import { gunzipSync } from "node:zlib";
 
 export const folder = mkdtempSync(join(tmpdir(), "fossils-"));
 const port = process.env.PORT ?? "8080";
@@ -20,6 +21,14 @@ export async function call(name, body = {}) {
   assert(reply.ok, `${name} got ${reply.status}: ${text}`);
   cookie = reply.headers.getSetCookie().map(line => line.split(";")[0]).join("; ") || cookie;
   return text && JSON.parse(text);
+}
+
+// Has the server start on the saved data in this folder of test/support.
+export function unpack(saved) {
+  mkdirSync(join(folder, "data"));
+  for (const name of ["state.0", "state.1"]) {
+    writeFileSync(join(folder, "data", name), gunzipSync(readFileSync(join(import.meta.dirname, saved, `${name}.gz`))));
+  }
 }
 
 // Each start adds this person's account if it's new, and signs them in.
