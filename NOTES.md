@@ -22,7 +22,7 @@ Scores:
 - The lead is the set of trees with the lowest score, so making or breaking a tie changes it.
 - Every tree names each species in the table exactly once, in nested pairs.
 - No change gives two trees the same name.
-- No change gives a species, a trait or a tree a name with a mark that reorders its letters.
+- No change gives a species, a trait or a tree a new name with a mark that reorders its letters.
 - The table lists each species and each trait once, and has marks for no others.
 - Adding a species or a trait changes no score.
 - A study that's open has at least two trees.

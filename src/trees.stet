@@ -120,7 +120,10 @@ fn checked(study: Study, id: Str, written: WrittenTree) -> Candidate {
     fail calls.invalid("Another tree already has that name.", field: "name")
   }
 
-  if study.is_newly_reordered(id, name) { fail calls.invalid(names.reordered_refusal, field: "name") }
+  if study.is_newly_reordered(id, name) {
+    fail calls.invalid(names.reordered_refusal, field: "name")
+  }
+
   tree = newick.read(written.pairs, study.matrix.species) catch e {
     fail calls.invalid(e.message, field: "pairs")
   }

@@ -39,7 +39,9 @@ view InvitationForm() {
         for role in Role.all key role { <option value={role}>{role.name}</option> }
       </select>
     </label>
-    <p class="muted">"A lead can demote or disable any other lead, including you. That ends their unused invitations."</p>
+    <p class="muted">
+      "A lead can demote or disable any other lead, including you. That ends their unused invitations."
+    </p>
     <button class="primary">"Invite"</button>
   </form>
 }

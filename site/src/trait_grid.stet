@@ -93,16 +93,13 @@ pub view TraitGrid(study: Study, standings: [Standing], disputed: Set<Cell>, on.
 
   // The grid would copy only a row's fields, and marks can't be those, since the species vary.
   fn take_over_copying(box: HTMLElement) {
-    box.on_keydown(
-      event => {
-        if event.key is "c" | "C" and (event.ctrl_key or event.meta_key) and not event.alt_key {
-          event.prevent_default()
-          event.stop_propagation()
-          copy_block()
-        }
-      },
-      capture: true,
-    )
+    box.on_keydown(event => {
+      if event.key is "c" | "C" and (event.ctrl_key or event.meta_key) and not event.alt_key {
+        event.prevent_default()
+        event.stop_propagation()
+        copy_block()
+      }
+    }, capture: true)
   }
 
   action copy_block() {
@@ -134,7 +131,10 @@ pub view TraitGrid(study: Study, standings: [Standing], disputed: Set<Cell>, on.
     label="Traits"
     class="trait-grid pin-first"
     style.max-height="75vh"
-    on.mount={adapt_pointer(element); take_over_copying(element)}
+    on.mount={
+      adapt_pointer(element)
+      take_over_copying(element)
+    }
   >
     view cell(row, field) {
       if cell_at(study.matrix, row, field.to_int()) is some(cell) {
