@@ -7,11 +7,21 @@ A research team shares one table of fossil traits and a few candidate family tre
 Open http://127.0.0.1:8081, and sign in with those details, as the team's lead. Paste a table or load the sample, add the trees, and open it for review. To correct many marks at once, choose a species above the table, and set them by hand or paste its row. Invite your colleagues at People: with no mail settings, each invitation's link is printed. A server holds one study, and opening it is final, so try the sample with a DATA folder that you can throw away. `stet test` runs the tests, which need Node 22.15 or later and Chromium.
 
 ## Limits
+- A study has up to 50 species, 100 traits and 10 trees.
 - A lead is trusted to invite each person once. Reviewers are counted by their accounts, so a lead who invites two addresses of their own can accept anything alone.
 - Disabling or demoting a lead ends their unused invitations, but anyone who has already joined by one stays, so check “Invited by” in People. An invitation from before senders were recorded has no known sender, and stays until it's deleted or sent again.
 - People choose their own names. A name can't read as a colleague's by its spaces or hidden characters, but a letter from another alphabet, such as a Cyrillic А, can imitate one.
-- A pasted table's first row must name the traits. It's refused if every trait's heading would read as a mark (1, 0, ?, present, absent, unknown or a blank), so at least one trait needs some other name.
-- Each person can propose, review or comment 1,000 times in 24 hours. That only slows a flood, since nothing is deleted and the lists aren't paged. They carry every correction's marks, so 1,000 corrections of 100 marks with the longest names come to 28 MB before compression, and the table then takes about 3 s to open.
+- In a pasted table a blank cell is unknown, and a dash is refused. Its first row must name the traits. It's refused if every trait's heading would read as a mark (1, 0, ?, present, absent, unknown or a blank), so at least one trait needs some other name.
+- Each person can propose, review or comment 1,000 times in any 24 hours. Closing a proposal and undoing a correction are never limited, and don't count. That only slows a flood, since nothing is deleted and the lists aren't paged. They carry every correction's marks, so 1,000 corrections of 100 marks with the longest names come to 28 MB before compression, and the table then takes about 3 s to open.
+
+## Known faults
+- The keyboard's cursor can hide behind a long trait's name, and Enter then changes a draft's mark unseen.
+- Shift-clicking to select changes a draft's mark.
+- Closing a proposal's dialog, or Cancel in the form for many marks, drops what was entered without asking.
+- A draft that has trees can't be pasted again with `MEI` for `Mei`.
+- A lead can be stopped once by a change to a tree that came before they opened its form.
+- “Paste a row” needs a cell before the first heading, and doesn't say so.
+- On a phone, People can cut off addresses and “Invited by”.
 
 ## What's proved
 Scores:
