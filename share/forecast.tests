@@ -1,5 +1,6 @@
+import ./examples { small_study }
 import ./mark_changes { Shift }
-import ./study { Sketch, small_study }
+import ./sketch { Sketch }
 
 test "a forecast agrees with scoring the whole table again" (marks: [Mark; 16], mark: Mark) {
   var study = small_study()

@@ -1,12 +1,4 @@
-import ./study { cell, small_study }
-
-// These all have to be about one species.
-pub fn together(changes: [Change]) -> MarkChanges {
-  MarkChanges {
-    species: changes[0].cell.species,
-    by_trait: Map.of(changes, it => (it.cell.trait_name, Shift { from: it.from, to: it.to })),
-  }
-}
+import ./examples { cell, small_study, together }
 
 fn found(species: Str, traits: [Text]) -> MarkChanges {
   together(traits.map(name => Change { cell: cell(species, name), from: :unknown, to: :present }))

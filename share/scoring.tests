@@ -1,4 +1,4 @@
-import ./study { cell, small_study }
+import ./examples { cell, small_study }
 
 test "the tree that needs the fewest changes leads" {
   expect standings(small_study()) == [

@@ -1,4 +1,5 @@
-import ./study { Sketch, cell }
+import ./examples { cell }
+import ./sketch { Sketch }
 
 fn refusal(text: Str) -> Text {
   _ = read(text) catch e { return e.message }

@@ -1,6 +1,7 @@
+import ./examples { small_study }
 import ./forecast
 import ./scoring
-import ./study { Sketch, small_study }
+import ./sketch { Sketch }
 
 fn names_after(change: TreeChange, study: Study) -> List<Text> {
   change.made_in(study).candidates.map(it => it.name)

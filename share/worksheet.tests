@@ -1,5 +1,5 @@
+import ./examples { cell, small_study }
 import ./review { Change }
-import ./study { cell, small_study }
 
 fn dilongs(trait_name: Str, from: Mark, to: Mark) -> Change {
   Change { cell: cell("Dilong", trait_name), from, to }

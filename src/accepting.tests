@@ -1,16 +1,18 @@
 import tasks
 import server/scenarios { TestClient, kill, start }
+import ../share/examples { beak, cell, claws, crest, east, forget_claws }
+import ../share/matrix { Cell }
 import ../share/review { Change }
 import ../share/scoring
-import ../share/study { WrittenTree, cell }
+import ../share/study { WrittenTree }
 import ./corrections { Details }
+import ./helpers/sample_changes { foot }
 import ./main { play }
 import ./overview { study_seen_by }
 import ./people { researcher }
-import ./reviewing { approve, beak, claws, crest, proposed }
-import ./sample { Team, foot, sample_team }
-import ./trees { addition, carry, east, open_small_study, rewriting }
-import ../share/matrix { Cell }
+import ./reviewing { approve, proposed }
+import ./sample { Team, sample_team }
+import ./trees { addition, carry, open_small_study, rewriting }
 
 // Opens `small_study`, and returns its lead and the researchers Ann and Bo.
 pub fn small_team() -> (TestClient, TestClient, TestClient) {
@@ -78,11 +80,6 @@ test "a correction that changes the lead needs two different reviewers, who stil
     accept_as(lead, number)
     expect scores(ann) == [4, 4]
   })
-}
-
-// Without Mei's claws, Dilong's cost both trees the same.
-pub fn forget_claws() -> Change {
-  Change { cell: Cell { species: "Mei", trait_name: "Claws" }, from: :present, to: :unknown }
 }
 
 test "the reviewers that are needed follow the table, down and up again" with scenarios {

@@ -2,19 +2,20 @@ import calls { Seen }
 import server/access_test { Customer }
 import server/scenarios { Reply, TestClient, anonymous, checkpoint }
 import server/two_worlds
+import ../share/examples { beak, cell, claws, crest, east, forget_claws, small_sheet }
 import ../share/matrix { Mark }
 import ../share/review { Change }
-import ../share/study { WrittenTree, cell }
-import ./accepting { accept_as, approved, forget_claws }
+import ../share/study { WrittenTree }
+import ./accepting { accept_as, approved }
 import ./account { mailed_code, signed_in }
-import ./draft { small_sheet }
+import ./draft
 import ./main { play }
+import ./outline
 import ./overview { revision, study_seen_by }
 import ./people { invited, researcher }
-import ./reviewing { approve, beak, claws, crest, proposed, proposed_together }
-import ./trees { addition, carry, east, open_small_study, removal, renaming }
-import ./outline
 import ./reset
+import ./reviewing { approve, proposed, proposed_together }
+import ./trees { addition, carry, open_small_study, removal, renaming }
 import ./undoing
 
 // This finds each export by itself, so it also covers those that are added later.

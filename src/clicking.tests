@@ -3,14 +3,16 @@
 import random
 import test_tabs { BoundingBox, BrowserTab, css, wait }
 import server/scenarios { TestClient }
+import ../share/examples { cell }
 import ../share/matrix { Cell, Mark }
-import ../share/study { WrittenTree, cell }
+import ../share/study { WrittenTree }
 import ./account { signed_in }
-import ./main { play }
-import ./overview { revision, study_seen_by }
-import ./sample { claw, foot, groove, mei_first, sample_team }
 import ./draft
+import ./helpers/sample_changes { claw, foot, groove, mei_first }
+import ./main { play }
 import ./outline
+import ./overview { revision, study_seen_by }
+import ./sample { sample_team }
 import ./trees
 
 with scenarios, test_tabs

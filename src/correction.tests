@@ -1,6 +1,4 @@
-import ../share/mark_changes { together }
-import ../share/study { small_study }
-import ./reviewing { beak }
+import ../share/examples { beak, small_study, together }
 
 test "a correction that was saved before trees had proposals keeps all that it said" {
   (at, specimen, reasoning) = (Moment.epoch() + 1h, "IVPP V14243", "The snout is whole.")

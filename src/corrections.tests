@@ -1,13 +1,14 @@
 import test_tabs { css }
 import server/scenarios { becomes_true, wait }
-import ../share/mark_changes { together }
+import ../share/examples { beak, claws, crest, east, forget_claws, together }
 import ../share/review { Change }
-import ./accepting { accept_as, approved, details, forget_claws, small_team }
+import ./accepting { accept_as, approved, details, small_team }
+import ./helpers/sample_changes { foot }
 import ./main { play }
-import ./reviewing { beak, claws, crest, proposed }
-import ./sample { Team, foot, sample_team }
-import ./trees { addition, east }
 import ./people
+import ./reviewing { proposed }
+import ./sample { Team, sample_team }
+import ./trees { addition }
 
 with scenarios, test_tabs
 

@@ -1,19 +1,10 @@
 import test_tabs { css }
 import server/scenarios { TestClient }
-import ../share/study { cell }
+import ../share/examples { cell, small_sheet }
 import ./account { signed_in }
 import ./main { play }
 import ./overview { revision, study_seen_by }
 import ./people { invited, researcher }
-
-// This is the table of `small_study`.
-pub const small_sheet = """
-  Species,Wings,Crest,Claws,Beak
-  Mei,1,1,1,0
-  Yi,1,0,0,0
-  Dilong,0,?,?,0
-  Zuolong,0,0,0,?
-  """
 
 test "a lead enters a table and changes a mark, which a researcher can't" with scenarios {
   play(() => {

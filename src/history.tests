@@ -1,14 +1,15 @@
 import test_tabs { css }
 import server/scenarios
-import ../share/mark_changes { together }
+import ../share/examples { beak, claws, crest, east, together }
 import ./accepting { accept_as, approved, small_team }
+import ./helpers/sample_changes { foot, the_pair }
 import ./main { play }
 import ./many_marks { approved_together }
 import ./overview { study_seen_by }
 import ./people { researcher }
-import ./reviewing { beak, claws, crest }
-import ./sample { Team, foot, sample_team, the_pair }
-import ./trees { addition, carry, east, removal }
+import ./reviewing
+import ./sample { Team, sample_team }
+import ./trees { addition, carry, removal }
 
 test "the history has who changed what, and the scores after it" with scenarios {
   play(() => {

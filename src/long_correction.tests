@@ -1,14 +1,15 @@
 // The table of marks on a correction's page, when it has more rows than fit, and ten trees.
 import test_tabs { BrowserTab, css }
 import server/scenarios { becomes_true }
+import ../share/examples { cell }
 import ../share/review { Change }
-import ../share/study { WrittenTree, cell }
+import ../share/study { WrittenTree }
 import ./account { signed_in }
+import ./draft
 import ./main { play }
 import ./overview { revision }
 import ./people { researcher }
 import ./reviewing { proposed_together }
-import ./draft
 import ./trees
 
 with scenarios, test_tabs

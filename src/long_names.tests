@@ -2,17 +2,18 @@
 // them.
 import test_tabs { BrowserTab, css }
 import server/scenarios { TestClient }
+import ../share/examples { cell }
 import ../share/review { Change }
-import ../share/study { WrittenTree, cell }
+import ../share/study { WrittenTree }
 import ./account { signed_in }
+import ./draft
 import ./main { play }
+import ./outline
 import ./overview { revision }
+import ./people
 import ./reviewing { approve, proposed }
 import ./sample { Team, sample_team }
 import ./trees { carry, renaming }
-import ./draft
-import ./people
-import ./outline
 import ./undoing
 
 with scenarios, test_tabs

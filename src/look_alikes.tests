@@ -4,21 +4,22 @@ import calls { Edit, Seen }
 import test_tabs
 import unicode
 import server/scenarios { TestClient }
+import ../share/examples { beak, east }
 import ../share/matrix { Mark }
 import ../share/newick
 import ../share/sheet
 import ../share/study { WrittenTree }
 import ./accepting { small_team }
 import ./account { signed_in }
+import ./draft
+import ./helpers/sample_changes { mei_first }
 import ./main { play }
 import ./marks_form { paste_row }
+import ./outline
 import ./overview { revision, study_seen_by }
 import ./people { researcher }
-import ./reviewing { beak, proposed }
-import ./sample { mei_first }
-import ./trees { addition, east, enter_small_study, renaming }
-import ./draft
-import ./outline
+import ./reviewing { proposed }
+import ./trees { addition, enter_small_study, renaming }
 
 // Picks one of a property's ranges, and then a character in it.
 data Pick { range: u8, offset: u16 }

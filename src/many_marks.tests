@@ -1,16 +1,17 @@
 // Reviewing and accepting a correction of many marks.
 import tasks
 import server/scenarios { TestClient, kill, start }
+import ../share/examples { cell }
 import ../share/matrix { Mark }
 import ../share/review { Change, Status }
-import ../share/study { cell }
 import ./accepting { accept_as, acceptance, approved, details, leaders, needs_two, scores }
+import ./corrections
+import ./helpers/sample_changes { claw, foot, groove, meis_foot, the_pair }
+import ./history
 import ./main { play }
 import ./overview { study_seen_by }
 import ./reviewing { approve, proposed, proposed_together }
-import ./sample { Team, claw, foot, groove, meis_foot, sample_team, the_pair }
-import ./corrections
-import ./history
+import ./sample { Team, sample_team }
 
 with scenarios
 

@@ -1,13 +1,14 @@
 // How a correction of many marks is shown.
 import test_tabs { css }
 import server/scenarios { becomes_true }
+import ../share/examples { cell }
 import ../share/review { Change }
-import ../share/study { cell }
 import ./accepting { accept_as, approved, details, scores }
+import ./helpers/sample_changes { claw, foot, groove, meis_foot, tail, the_pair }
 import ./main { play }
 import ./many_marks { approved_together, marks_at }
 import ./reviewing { proposed, proposed_together }
-import ./sample { Team, claw, foot, groove, meis_foot, sample_team, the_pair }
+import ./sample { Team, sample_team }
 
 with scenarios, test_tabs
 
@@ -109,9 +110,8 @@ test "in the table, each of its marks shows it" {
 
 // Ann's is number 1, the lead's is 2, and Cy's, which shares two marks with Ann's, is 3.
 pub fn propose_three(team: Team) {
-  tail = Change { cell: cell("Anchiornis", "Short tail"), from: :absent, to: :present }
   _ = approved_together(team.ann, [foot(), claw(), groove()], [team.bo])
-  _ = proposed(team.lead, tail)
+  _ = proposed(team.lead, tail())
   _ = proposed_together(team.cy, [Change { ..claw(), to: :absent }, groove()])
 }
 

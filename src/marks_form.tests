@@ -1,19 +1,19 @@
 // Writing a correction of many marks.
 import test_tabs { BrowserTab, css }
 import server/scenarios { TestClient, becomes_true, wait }
-import ../share/mark_changes { together }
+import ../share/examples { cell, together }
 import ../share/review { Change }
-import ../share/study { cell }
 import ./accepting { accept_as, approved, details, scores }
+import ./corrections
+import ./helpers/sample_changes { claw, foot, groove, mei_first, tail, the_pair }
 import ./main { play }
 import ./many_marks { scores_after }
 import ./many_marks_screens { propose_three }
+import ./outline
 import ./overview { study_seen_by }
 import ./reviewing { approve, proposed }
-import ./sample { Team, claw, foot, groove, mei_first, sample_team, the_pair }
+import ./sample { Team, sample_team }
 import ./trees { addition, enter_small_study }
-import ./corrections
-import ./outline
 
 with scenarios, test_tabs
 
@@ -225,9 +225,8 @@ test "a paste fills the form and skips its gaps, and a faulty one leaves the for
     headings = `Species,Short tail,"Short, deep skull",sickle_claw on second toe,Vaned wing feathers,Serrated teeth`
     paste_row(tab, "{headings}\nanchiornis,1,0,1,?,")
     tally = "In that paste, 2 cells differ from the table, 1 agrees with it, and 2 were skipped."
-    tail = Change { cell: cell("Anchiornis", "Short tail"), from: :absent, to: :present }
     shifts: List<Text> = ["20 → 21", "22 → 24", "21 → 23"]
-    expect tab.is_visible(tally) and has_set(tab, [tail, claw()])
+    expect tab.is_visible(tally) and has_set(tab, [tail(), claw()])
     expect tab.texts(css(".shift")) == shifts and tab.is_checked("Vaned wing feathers: present")
 
     vanes = Change { cell: cell("Anchiornis", "Vaned wing feathers"), from: :present, to: :unknown }
@@ -244,7 +243,7 @@ test "a paste fills the form and skips its gaps, and a faulty one leaves the for
       paste_row(tab, text)
       expect tab.is_visible(refusal)
       tab.click(css("dialog button", text: "Cancel"))
-      expect tab.is_visible(tally) and has_set(tab, [vanes, claw(), tail])
+      expect tab.is_visible(tally) and has_set(tab, [vanes, claw(), tail()])
       expect tab.texts(css(".shift")) == shifts
     }
 

@@ -2,20 +2,21 @@
 // would all hold if every call were refused, so this also expects each fair one to work.
 import calls { Seen }
 import server/scenarios { TestClient, kill, start, wait }
+import ../share/examples { cell, east }
 import ../share/matrix { Mark }
 import ../share/review { Change, Status, Verdict }
-import ../share/study { WrittenTree, cell }
+import ../share/study { WrittenTree }
 import ./accepting { details, small_team }
 import ./account { signed_in }
+import ./corrections
+import ./history
 import ./main { play }
+import ./outline
 import ./overview { study_seen_by }
 import ./people { invited }
 import ./reviewing { proposing }
 import ./trees { addition, removal, rewriting }
 import ./undoing { undoing }
-import ./outline
-import ./corrections
-import ./history
 
 // Only Cy is ever disabled.
 type Person = lead | ann | bo | cy

@@ -1,12 +1,12 @@
 import test_tabs { css }
 import server/scenarios
-import ../share/study { cell }
+import ../share/examples { cell }
 import ./accepting { small_team }
 import ./account { signed_in }
+import ./draft
 import ./main { play }
 import ./overview { revision, study_seen_by }
 import ./trees { enter_small_study }
-import ./draft
 
 test "a species and a trait can join an open table, and change no score" with scenarios, test_tabs {
   play(() => {

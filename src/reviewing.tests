@@ -1,20 +1,10 @@
 import server/scenarios { TestClient, wait }
-import ../share/mark_changes { together }
-import ../share/study { cell }
+import ../share/examples { beak, cell, claws, crest, east, together }
 import ./accepting { details }
+import ./corrections
 import ./main { play }
 import ./people { researcher }
-import ./trees { addition, east, enter_small_study, open_small_study }
-import ./corrections
-
-// In `small_study`, a beak leaves North in the lead. A crest or claws makes a tie, and the two
-// together put South ahead.
-pub fn beak() -> Change {
-  Change { cell: cell("Zuolong", "Beak"), from: :unknown, to: :present }
-}
-
-pub fn crest() -> Change { Change { ..beak(), cell: cell("Dilong", "Crest") } }
-pub fn claws() -> Change { Change { ..beak(), cell: cell("Dilong", "Claws") } }
+import ./trees { addition, enter_small_study, open_small_study }
 
 pub fn proposed(author: TestClient, change: Change) -> Int {
   author.send(

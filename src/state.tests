@@ -1,13 +1,10 @@
 // These tests break each rule in `State.rules` on purpose. The mutations never do, so nothing else
 // would notice if a rule were weakened or removed.
 import system
-import ../share/mark_changes { together }
+import ../share/examples { beak, cell, claws, crest, dilongs_beak, east, small_study, together }
 import ../share/matrix { Mark }
-import ../share/review { Change }
 import ../share/newick
-import ../share/study { WrittenTree, cell, small_study }
-import ./reviewing { beak, claws, crest }
-import ./trees { east }
+import ../share/review { Change }
 
 fn draft_state() -> State { State { study: small_study() } }
 fn open_state() -> State { State { study: Study { ..small_study(), is_open: true } } }
@@ -441,11 +438,6 @@ fn with_many(changes: [Change], approvers: [Text]) -> State {
   var db = open_state()
   db.put_correction(1, anns_many(changes, approvers))
   db
-}
-
-// This costs both trees the same.
-fn dilongs_beak() -> Change {
-  Change { cell: cell("Dilong", "Beak"), from: :absent, to: :present }
 }
 
 test "each of a new correction's marks would change, and it has at least one" {

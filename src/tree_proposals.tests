@@ -7,15 +7,16 @@ import server/scenarios { TestClient, kill, start }
 import ../share/review { Status }
 import ../share/study { WrittenTree }
 import ./accepting { accept_as, acceptance, approved, details, scores }
+import ./corrections
+import ./helpers/sample_changes { foot, mei_first }
+import ./history
 import ./main { play }
+import ./outline
 import ./overview { study_seen_by }
 import ./people { invited }
 import ./reviewing { approve }
-import ./sample { Team, foot, mei_first, sample_team }
+import ./sample { Team, sample_team }
 import ./trees { addition, carry, removal, renaming, rewriting }
-import ./corrections
-import ./history
-import ./outline
 
 with scenarios, test_tabs
 

@@ -1,21 +1,17 @@
 import test_tabs { css }
 import server/scenarios { TestClient, becomes_true }
+import ../share/examples { east, north, small_sheet, south }
 import ./accepting { accept_as, approved, small_team }
 import ./account { signed_in }
-import ./draft { small_sheet }
+import ./corrections
+import ./draft
+import ./helpers/sample_changes { foot }
 import ./main { play }
+import ./outline
 import ./overview { revision, study_seen_by }
 import ./people { invited, researcher }
 import ./reviewing { approve }
-import ./sample { Team, foot, sample_team }
-import ./corrections
-import ./outline
-
-const north = WrittenTree { name: "North", pairs: "((Mei, Yi), (Dilong, Zuolong))" }
-const south = WrittenTree { name: "South", pairs: "((Mei, Dilong), (Yi, Zuolong))" }
-
-// This needs 2 changes for wings, 1 for a crest and 1 for claws.
-pub const east = WrittenTree { name: "East", pairs: "(Yi, (Dilong, (Mei, Zuolong)))" }
+import ./sample { Team, sample_team }
 
 // Has the lead enter `small_study` as a draft, and returns the lead.
 pub fn enter_small_study() -> TestClient {

@@ -3,12 +3,13 @@ import test_tabs { BrowserTab, css }
 import server/scenarios { becomes_true, wait }
 import ../share/review { Change }
 import ./accepting { accept_as, approved, details, scores }
+import ./helpers/sample_changes { anns_marks, claw, foot, forget_tail, groove }
 import ./main { play }
 import ./many_marks { approved_together }
 import ./reviewing { proposed, proposed_together }
-import ./sample { Team, claw, foot, groove, sample_team }
+import ./sample { Team, sample_team }
 import ./trees { carry, renaming }
-import ./undoing { after_anns, anns_marks, forget_tail }
+import ./undoing { after_anns }
 
 with scenarios, test_tabs
 

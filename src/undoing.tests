@@ -1,29 +1,22 @@
 // Undoing an accepted correction. These start from the sample, whose trees score 20, 22 and 21.
 import tasks
 import server/scenarios { TestClient, kill, start, wait }
-import ../share/mark_changes { together }
+import ../share/examples { cell, together }
 import ../share/matrix { Mark }
 import ../share/review { Change, Status }
-import ../share/study { cell }
 import ./accepting { accept_as, acceptance, approved, details, scores }
+import ./corrections
+import ./helpers/sample_changes { anns_marks, claw, foot, forget_tail, groove, tail }
+import ./history
 import ./main { play }
 import ./many_marks { approved_together, marks_at, scores_after }
+import ./outline
 import ./overview { study_seen_by }
 import ./reviewing { approve, proposed, proposed_together }
-import ./sample { Team, claw, foot, groove, sample_team }
+import ./sample { Team, sample_team }
 import ./trees { carry, renaming }
-import ./corrections
-import ./history
-import ./outline
 
 with scenarios
-
-pub fn tail() -> Change {
-  Change { cell: cell("Anchiornis", "Short tail"), from: :absent, to: :present }
-}
-
-pub fn forget_tail() -> Change { Change { ..tail(), from: :present, to: :unknown } }
-pub fn anns_marks() -> List<Change> { [claw(), tail()] }
 
 // Bo approves and accepts Ann's correction as number 1, which leaves 21, 24 and 23.
 pub fn after_anns() -> Team {
