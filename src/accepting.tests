@@ -3,55 +3,24 @@ import server/scenarios { TestClient, kill, start }
 import ../share/examples { beak, cell, claws, crest, east, forget_claws }
 import ../share/matrix { Cell }
 import ../share/review { Change }
-import ../share/scoring
 import ../share/study { WrittenTree }
-import ./corrections { Details }
+import ./corrections
+import ./helpers/proposals {
+  accept_as, acceptance, addition, approve, approved, carry, needs_two_for_lead, proposed,
+  rewriting,
+}
+import ./helpers/readings { details, leaders, scores }
 import ./helpers/sample_changes { foot }
+import ./helpers/teams { Team, sample_team, small_team }
 import ./main { play }
-import ./overview { study_seen_by }
-import ./people { researcher }
-import ./reviewing { approve, proposed }
-import ./sample { Team, sample_team }
-import ./trees { addition, carry, open_small_study, rewriting }
-
-// Opens `small_study`, and returns its lead and the researchers Ann and Bo.
-pub fn small_team() -> (TestClient, TestClient, TestClient) {
-  (open_small_study(), researcher("ann"), researcher("bo"))
-}
-
-pub fn details(reader: TestClient, number: Int) -> Details {
-  reader.send(Server.corrections.get(number))
-}
-
-// The call that this person's screen would make, as things stand now.
-pub fn acceptance(person: TestClient, number: Int) -> calls.ExportCall<()> {
-  Server.accepting.accept(number, Seen.of(details(person, number).stakes else never))
-}
-
-pub fn accept_as(person: TestClient, number: Int) { person.send(acceptance(person, number)) }
-
-pub fn approved(author: TestClient, change: Change, reviewers: [TestClient]) -> Int {
-  number = proposed(author, change)
-  for reviewer in reviewers { approve(reviewer, number) }
-  number
-}
-
-pub fn scores(reader: TestClient) -> List<Int> {
-  scoring.standings(study_seen_by(reader)).map(it => it.score)
-}
-
-pub fn leaders(reader: TestClient) -> List<Text> {
-  scoring.leaders(scoring.standings(study_seen_by(reader)))
-}
+import ./people
+import ./reviewing
 
 // As the list counts them, and as the proposal's own page does.
 fn approvals_shown(reader: TestClient, number: Int) -> (Int, Int) {
   listed = reader.send(Server.corrections.list()).first_where(it => it.number == number) else never
   (listed.approvals, details(reader, number).summary.approvals)
 }
-
-pub const needs_two =
-  "As the table stands now, this changes which tree leads, so two reviewers have to approve it."
 
 test "a correction that leaves the lead alone needs one reviewer" with scenarios {
   play(() => {
@@ -72,10 +41,10 @@ test "a correction that changes the lead needs two different reviewers, who stil
   play(() => {
     (lead, ann, bo) = small_team()
     number = approved(ann, crest(), [bo, bo])
-    expect accept_as(lead, number) fails e and e.message == needs_two
+    expect accept_as(lead, number) fails e and e.message == needs_two_for_lead
     approve(lead, number)
     bo.send(Server.reviewing.give_verdict(number, :object, "I misread the slab."))
-    expect accept_as(lead, number) fails e and e.message == needs_two
+    expect accept_as(lead, number) fails e and e.message == needs_two_for_lead
     approve(bo, number)
     accept_as(lead, number)
     expect scores(ann) == [4, 4]
@@ -94,7 +63,7 @@ test "the reviewers that are needed follow the table, down and up again" with sc
       accept_as(lead, approved(ann, Change { ..forget_claws(), from: :unknown, to: :present }, [
         bo,
       ]))
-      expect bo.send(from_old_screen) fails e and e.message == needs_two
+      expect bo.send(from_old_screen) fails e and e.message == needs_two_for_lead
     } else {
       bo.send(from_old_screen)
       expect details(ann, number).summary.status == :accepted
@@ -143,8 +112,8 @@ test "a tree that's added or edited after the review can call for a second revie
     ])
 
     expect details(ann, number).effect?.reviewers_needed() == 2
-    expect bo.send(from_old_screen) fails e and e.message == needs_two
-    expect accept_as(bo, number) fails e and e.message == needs_two
+    expect bo.send(from_old_screen) fails e and e.message == needs_two_for_lead
+    expect accept_as(bo, number) fails e and e.message == needs_two_for_lead
     expect leaders(ann) == ["North"]
 
     approve(lead, number)
@@ -160,7 +129,7 @@ test "an approval counts only while its account is enabled, until the correction
     number = approved(ann, foot(), [bo, cy])
     from_old_screen = acceptance(bo, number)
     lead.send(Server.people.set_disabled(cy_id, true))
-    expect bo.send(from_old_screen) fails e and e.message == needs_two
+    expect bo.send(from_old_screen) fails e and e.message == needs_two_for_lead
     expect approvals_shown(bo, number) == (1, 1)
 
     lead.send(Server.people.set_disabled(cy_id, false))
@@ -203,7 +172,7 @@ test "an acceptance that races a disabling counts the approval, or is refused" w
       if replies[0].status() == 200 {
         expect approvals_shown(ann, number) == (2, 2) and scores(ann) == [20, 21, 20]
       } else {
-        expect replies[0].contains(needs_two)
+        expect replies[0].contains(needs_two_for_lead)
         expect approvals_shown(ann, number) == (1, 1) and scores(ann) == [20, 22, 21]
       }
     })
@@ -221,7 +190,7 @@ test "of two corrections that only change the lead together, one waits, even in 
     simulate(only: [], () => {
       replies = tasks.map_index(2, i => racing[i].0.post_call(racing[i].1))
       expect replies.count(reply => reply.status() == 200) == 1
-      expect replies.count(reply => reply.contains(needs_two)) == 1
+      expect replies.count(reply => reply.contains(needs_two_for_lead)) == 1
     })
 
     expect scores(ann) == [3, 4]

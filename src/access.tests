@@ -6,16 +6,20 @@ import ../share/examples { beak, cell, claws, crest, east, forget_claws, small_s
 import ../share/matrix { Mark }
 import ../share/review { Change }
 import ../share/study { WrittenTree }
-import ./accepting { accept_as, approved }
-import ./account { mailed_code, signed_in }
+import ./account
 import ./draft
+import ./helpers/accounts { invited, mailed_code, researcher, signed_in }
+import ./helpers/proposals {
+  accept_as, addition, approve, approved, carry, proposed, proposed_together, removal, renaming,
+}
+import ./helpers/readings { revision, study_seen_by }
+import ./helpers/teams { open_small_study }
 import ./main { play }
 import ./outline
-import ./overview { revision, study_seen_by }
-import ./people { invited, researcher }
+import ./people
 import ./reset
-import ./reviewing { approve, proposed, proposed_together }
-import ./trees { addition, carry, open_small_study, removal, renaming }
+import ./reviewing
+import ./trees
 import ./undoing
 
 // This finds each export by itself, so it also covers those that are added later.

@@ -6,13 +6,12 @@ import server/scenarios { TestClient }
 import ../share/examples { cell }
 import ../share/matrix { Cell, Mark }
 import ../share/study { WrittenTree }
-import ./account { signed_in }
 import ./draft
+import ./helpers/readings { revision, study_seen_by }
 import ./helpers/sample_changes { claw, foot, groove, mei_first }
+import ./helpers/teams { sample_draft, sample_team }
 import ./main { play }
 import ./outline
-import ./overview { revision, study_seen_by }
-import ./sample { sample_team }
 import ./trees
 
 with scenarios, test_tabs
@@ -44,12 +43,6 @@ fn press(tab: BrowserTab, pointer: Pointer, point: Point) {
       tab.finger_up()
     }
   }
-}
-
-fn sample_draft() -> TestClient {
-  lead = signed_in("lead")
-  lead.send(Server.draft.load_sample())
-  lead
 }
 
 test "two clicks or taps in one place move that mark on twice, and no other" {

@@ -3,10 +3,11 @@ import random
 import test_tabs { BrowserTab, css }
 import server/scenarios
 import ../share/matrix { max_species, max_traits }
-import ./account { signed_in }
-import ./main { play }
-import ./overview { revision, study_seen_by }
 import ./draft
+import ./helpers/accounts { signed_in }
+import ./helpers/readings { revision, study_seen_by }
+import ./helpers/teams { sample_draft }
+import ./main { play }
 
 with scenarios, test_tabs
 
@@ -19,8 +20,7 @@ test "the sample is copied with its marks, whole or in part" {
   set_time_limit(2m)
   is_open = each(false, true)
   play(() => {
-    lead = signed_in("lead")
-    lead.send(Server.draft.load_sample())
+    lead = sample_draft()
     if is_open { lead.send(Server.draft.open_review(revision(lead))) }
     (tab, before) = (lead.open_tab("/"), study_seen_by(lead))
     tab.press_in(css("[role=grid]"), "ctrl+a")
@@ -107,8 +107,7 @@ test "each shortcut copies marks, and a trait's name can't run as a formula" {
 test "a mark that has just changed is copied as it is now" {
   set_time_limit(2m)
   play(() => {
-    lead = signed_in("lead")
-    lead.send(Server.draft.load_sample())
+    lead = sample_draft()
     tab = lead.open_tab("/")
     tab.click("Mei, Vaned wing feathers: unknown")
     expect copied_rows(tab) == [["1"]] and tab.is_visible("Copied 1 cell")

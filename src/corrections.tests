@@ -2,13 +2,13 @@ import test_tabs { css }
 import server/scenarios { becomes_true, wait }
 import ../share/examples { beak, claws, crest, east, forget_claws, together }
 import ../share/review { Change }
-import ./accepting { accept_as, approved, details, small_team }
+import ./helpers/proposals { accept_as, addition, approved, proposed }
+import ./helpers/readings { details }
 import ./helpers/sample_changes { foot }
+import ./helpers/teams { Team, sample_team, small_team }
 import ./main { play }
 import ./people
-import ./reviewing { proposed }
-import ./sample { Team, sample_team }
-import ./trees { addition }
+import ./reviewing
 
 with scenarios, test_tabs
 

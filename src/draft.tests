@@ -1,10 +1,10 @@
 import test_tabs { css }
-import server/scenarios { TestClient }
+import server/scenarios
 import ../share/examples { cell, small_sheet }
-import ./account { signed_in }
+import ./helpers/accounts { invited, researcher, signed_in }
+import ./helpers/readings { revision, study_seen_by }
+import ./helpers/teams { sample_draft }
 import ./main { play }
-import ./overview { revision, study_seen_by }
-import ./people { invited, researcher }
 
 test "a lead enters a table and changes a mark, which a researcher can't" with scenarios {
   play(() => {
@@ -54,8 +54,7 @@ test "a lead whose screen is behind can't overwrite or open another's work" with
 
 test "a pasted table has to have the species that the trees have" with scenarios {
   play(() => {
-    lead = signed_in("lead")
-    lead.send(Server.draft.load_sample())
+    lead = sample_draft()
     expect lead.send(Server.draft.paste_table(revision(lead), small_sheet)) fails e
       and e.message.contains("Remove the trees first")
   })
@@ -69,8 +68,7 @@ test "a paste may keep an older name that reorders its letters, but not add one"
 
 test "once review is open, not even a lead can edit the marks" with scenarios {
   play(() => {
-    lead = signed_in("lead")
-    lead.send(Server.draft.load_sample())
+    lead = sample_draft()
     lead.send(Server.draft.open_review(revision(lead)))
     marking = Server.draft.set_mark(cell("Mei", "Short tail"), Seen.of(Mark.absent), :present)
     for call in [

@@ -1,15 +1,14 @@
 import test_tabs { css }
 import server/scenarios
 import ../share/examples { beak, claws, crest, east, together }
-import ./accepting { accept_as, approved, small_team }
+import ./helpers/accounts { researcher }
+import ./helpers/proposals { accept_as, addition, approved, approved_together, carry, removal }
+import ./helpers/readings { study_seen_by }
 import ./helpers/sample_changes { foot, the_pair }
+import ./helpers/teams { Team, sample_team, small_team }
 import ./main { play }
-import ./many_marks { approved_together }
-import ./overview { study_seen_by }
-import ./people { researcher }
+import ./people
 import ./reviewing
-import ./sample { Team, sample_team }
-import ./trees { addition, carry, removal }
 
 test "the history has who changed what, and the scores after it" with scenarios {
   play(() => {

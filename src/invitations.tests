@@ -1,9 +1,9 @@
 // Runs generated steps on both the server's accounts and a plain model of NOTES.md's rules for
 // invitations.
 import server/scenarios { TestClient, kill, start }
-import ./account { signed_in }
+import ./helpers/accounts { can_join_by, invite_as, signed_in }
 import ./main { play }
-import ./people { can_join_by, invite_as }
+import ./people
 import ./roles { Role }
 
 type Name = dee | eve | fay | gus

@@ -7,16 +7,13 @@ import ../share/forecast
 import ../share/matrix { Cell, Mark, max_species, max_traits }
 import ../share/scoring
 import ../share/study { Study, WrittenTree }
-import ./accepting { accept_as, details }
-import ./account { signed_in }
-import ./main { play }
-import ./marks_form { paste_row }
-import ./overview { revision, study_seen_by }
-import ./people { researcher }
-import ./reviewing { approve }
-import ./trees { carry, rewriting }
 import ./draft
+import ./helpers/accounts { researcher, signed_in }
+import ./helpers/proposals { accept_as, approve, carry, paste_row, rewriting }
+import ./helpers/readings { details, revision, study_seen_by }
 import ./history
+import ./main { play }
+import ./trees
 
 with scenarios, test_tabs
 

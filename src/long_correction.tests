@@ -4,12 +4,11 @@ import server/scenarios { becomes_true }
 import ../share/examples { cell }
 import ../share/review { Change }
 import ../share/study { WrittenTree }
-import ./account { signed_in }
 import ./draft
+import ./helpers/accounts { researcher, signed_in }
+import ./helpers/proposals { proposed_together }
+import ./helpers/readings { revision }
 import ./main { play }
-import ./overview { revision }
-import ./people { researcher }
-import ./reviewing { proposed_together }
 import ./trees
 
 with scenarios, test_tabs

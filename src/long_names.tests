@@ -5,15 +5,15 @@ import server/scenarios { TestClient }
 import ../share/examples { cell }
 import ../share/review { Change }
 import ../share/study { WrittenTree }
-import ./account { signed_in }
 import ./draft
+import ./helpers/accounts { signed_in }
+import ./helpers/proposals { approve, carry, proposed, renaming }
+import ./helpers/readings { revision }
+import ./helpers/teams { Team, sample_team }
 import ./main { play }
 import ./outline
-import ./overview { revision }
 import ./people
-import ./reviewing { approve, proposed }
-import ./sample { Team, sample_team }
-import ./trees { carry, renaming }
+import ./trees
 import ./undoing
 
 with scenarios, test_tabs

@@ -9,17 +9,18 @@ import ../share/matrix { Mark }
 import ../share/newick
 import ../share/sheet
 import ../share/study { WrittenTree }
-import ./accepting { small_team }
-import ./account { signed_in }
+import ./account
 import ./draft
+import ./helpers/accounts { researcher }
+import ./helpers/proposals { addition, paste_row, proposed, renaming }
+import ./helpers/readings { revision, study_seen_by }
 import ./helpers/sample_changes { mei_first }
+import ./helpers/teams { enter_small_study, sample_draft, small_team }
 import ./main { play }
-import ./marks_form { paste_row }
 import ./outline
-import ./overview { revision, study_seen_by }
-import ./people { researcher }
-import ./reviewing { proposed }
-import ./trees { addition, enter_small_study, renaming }
+import ./people
+import ./reviewing
+import ./trees
 
 // Picks one of a property's ranges, and then a character in it.
 data Pick { range: u8, offset: u16 }
@@ -116,8 +117,7 @@ test "nobody spells a colleague's name backward and has it turned round" with sc
 // ## Apostrophes, and marks that reorder letters
 
 fn meckels_draft() -> TestClient {
-  lead = signed_in("lead")
-  lead.send(Server.draft.load_sample())
+  lead = sample_draft()
   lead.send(Server.outline.add_trait("Meckel's groove"))
   lead.send(Server.trees.add(WrittenTree { ..mei_first, name: "Xu's tree" }))
   lead

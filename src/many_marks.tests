@@ -1,39 +1,20 @@
 // Reviewing and accepting a correction of many marks.
 import tasks
-import server/scenarios { TestClient, kill, start }
+import server/scenarios { kill, start }
 import ../share/examples { cell }
 import ../share/matrix { Mark }
-import ../share/review { Change, Status }
-import ./accepting { accept_as, acceptance, approved, details, leaders, needs_two, scores }
-import ./corrections
+import ../share/review { Change }
+import ./helpers/proposals {
+  accept_as, acceptance, approve, approved, approved_together, needs_two_for_lead, proposed,
+  proposed_together,
+}
+import ./helpers/readings { details, leaders, marks_at, scores, scores_after, statuses }
 import ./helpers/sample_changes { claw, foot, groove, meis_foot, the_pair }
+import ./helpers/teams { Team, sample_team }
 import ./history
 import ./main { play }
-import ./overview { study_seen_by }
-import ./reviewing { approve, proposed, proposed_together }
-import ./sample { Team, sample_team }
 
 with scenarios
-
-pub fn approved_together(author: TestClient, changes: [Change], reviewers: [TestClient]) -> Int {
-  number = proposed_together(author, changes)
-  for reviewer in reviewers { approve(reviewer, number) }
-  number
-}
-
-// What the table has now in each of these cells.
-pub fn marks_at(reader: TestClient, changes: [Change]) -> List<Mark> {
-  matrix = study_seen_by(reader).matrix
-  changes.map(it => matrix.mark(it.cell))
-}
-
-pub fn scores_after(reader: TestClient, number: Int) -> List<Int> {
-  (details(reader, number).effect else never).after.map(it => it.score)
-}
-
-fn statuses(reader: TestClient) -> List<Status> {
-  reader.send(Server.corrections.list()).reversed().map(it => it.status)
-}
 
 test "two marks that cancel out need one reviewer, though either alone may need two" {
   play(() => {
@@ -58,7 +39,7 @@ test "two marks that change the lead only together need two reviewers" {
 
     number = approved_together(ann, both, [bo])
     expect scores_after(ann, number) == [22, 23, 22]
-    expect accept_as(bo, number) fails e and e.message == needs_two
+    expect accept_as(bo, number) fails e and e.message == needs_two_for_lead
     expect marks_at(ann, both) == [:unknown, :absent]
 
     approve(cy, number)
@@ -76,8 +57,8 @@ test "the whole is judged on the table as it stands when it's accepted" {
     accept_as(bo, approved(cy, meis_foot(:present), [bo]))
     expect scores(ann) == [20, 22, 21] and statuses(ann) == [:open, :accepted]
     expect scores_after(ann, number) == [21, 22, 21]
-    expect bo.send(from_old_screen) fails e and e.message == needs_two
-    expect accept_as(bo, number) fails e and e.message == needs_two
+    expect bo.send(from_old_screen) fails e and e.message == needs_two_for_lead
+    expect accept_as(bo, number) fails e and e.message == needs_two_for_lead
 
     approve(cy, number)
     accept_as(bo, number)

@@ -3,12 +3,11 @@ import test_tabs { css }
 import server/scenarios { becomes_true }
 import ../share/examples { cell }
 import ../share/review { Change }
-import ./accepting { accept_as, approved, details, scores }
-import ./helpers/sample_changes { claw, foot, groove, meis_foot, tail, the_pair }
+import ./helpers/proposals { accept_as, approved, approved_together, proposed_together }
+import ./helpers/readings { details, marks_at, scores }
+import ./helpers/sample_changes { claw, foot, groove, meis_foot, the_pair }
+import ./helpers/teams { Team, propose_three, sample_team }
 import ./main { play }
-import ./many_marks { approved_together, marks_at }
-import ./reviewing { proposed, proposed_together }
-import ./sample { Team, sample_team }
 
 with scenarios, test_tabs
 
@@ -106,13 +105,6 @@ test "in the table, each of its marks shows it" {
     tab.click("Mei, {foot_name}: unknown")
     expect tab.count(css(".earlier")) == 0
   })
-}
-
-// Ann's is number 1, the lead's is 2, and Cy's, which shares two marks with Ann's, is 3.
-pub fn propose_three(team: Team) {
-  _ = approved_together(team.ann, [foot(), claw(), groove()], [team.bo])
-  _ = proposed(team.lead, tail())
-  _ = proposed_together(team.cy, [Change { ..claw(), to: :absent }, groove()])
 }
 
 test "a page names the corrections that it would supersede, and they then link to it" {

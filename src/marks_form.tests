@@ -3,17 +3,14 @@ import test_tabs { BrowserTab, css }
 import server/scenarios { TestClient, becomes_true, wait }
 import ../share/examples { cell, together }
 import ../share/review { Change }
-import ./accepting { accept_as, approved, details, scores }
 import ./corrections
+import ./helpers/proposals { accept_as, addition, approve, approved, paste_row, proposed }
+import ./helpers/readings { details, scores, scores_after, study_seen_by }
 import ./helpers/sample_changes { claw, foot, groove, mei_first, tail, the_pair }
+import ./helpers/teams { Team, enter_small_study, propose_three, sample_team }
 import ./main { play }
-import ./many_marks { scores_after }
-import ./many_marks_screens { propose_three }
 import ./outline
-import ./overview { study_seen_by }
-import ./reviewing { approve, proposed }
-import ./sample { Team, sample_team }
-import ./trees { addition, enter_small_study }
+import ./reviewing
 
 with scenarios, test_tabs
 
@@ -210,12 +207,6 @@ test "once its author has chosen to leave, the form starts afresh" {
 }
 
 // ## Pasting
-
-pub fn paste_row(tab: BrowserTab, text: Str) {
-  tab.click("Paste a row")
-  tab.type("Cells from a spreadsheet, or CSV", text)
-  tab.click("Fill the form")
-}
 
 test "a paste fills the form and skips its gaps, and a faulty one leaves the form as it was" {
   set_time_limit(2m)

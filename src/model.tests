@@ -6,17 +6,17 @@ import ../share/examples { cell, east }
 import ../share/matrix { Mark }
 import ../share/review { Change, Status, Verdict }
 import ../share/study { WrittenTree }
-import ./accepting { details, small_team }
-import ./account { signed_in }
+import ./accepting
 import ./corrections
+import ./helpers/accounts { invited, signed_in }
+import ./helpers/proposals { addition, proposing, removal, rewriting, undoing }
+import ./helpers/readings { details, study_seen_by }
+import ./helpers/teams { small_team }
 import ./history
 import ./main { play }
 import ./outline
-import ./overview { study_seen_by }
-import ./people { invited }
-import ./reviewing { proposing }
-import ./trees { addition, removal, rewriting }
-import ./undoing { undoing }
+import ./people
+import ./reviewing
 
 // Only Cy is ever disabled.
 type Person = lead | ann | bo | cy

@@ -1,12 +1,11 @@
 import test_tabs { css }
 import server/scenarios
 import ../share/examples { cell }
-import ./accepting { small_team }
-import ./account { signed_in }
 import ./draft
+import ./helpers/accounts { signed_in }
+import ./helpers/readings { revision, study_seen_by }
+import ./helpers/teams { enter_small_study, small_team }
 import ./main { play }
-import ./overview { revision, study_seen_by }
-import ./trees { enter_small_study }
 
 test "a species and a trait can join an open table, and change no score" with scenarios, test_tabs {
   play(() => {

@@ -1,14 +1,7 @@
-import calls { Seen }
 import test_tabs
-import server/scenarios { TestClient, anonymous }
+import server/scenarios { anonymous }
+import ./helpers/accounts { researcher }
 import ./main { play }
-import ./people { researcher }
-
-pub fn study_seen_by(person: TestClient) -> Study { person.send(Server.overview.get()).study }
-
-pub fn revision(person: TestClient) -> Seen<Int> {
-  Seen.of(person.send(Server.overview.get()).revision)
-}
 
 test "a new server shows its members an empty study, and a visitor nothing"
     with scenarios, test_tabs {

@@ -1,26 +1,13 @@
 import tasks
 import test_tabs { css, open_tab }
 import server/scenarios { TestClient, anonymous, checkpoint, kill, start, wait }
-import ./account { mailed_code, signed_in }
+import ./account
+import ./helpers/accounts {
+  can_join_by, id_of, invite_as, invited, mailed_code, researcher, signed_in,
+}
 import ./main { play }
 import ./people
 import ./reset
-import ./roles { Role }
-
-// Returns someone whom the lead has invited, and their account's id.
-pub fn invited(name: Str, role: Role = :researcher) -> (TestClient, Text) {
-  (lead, since) = (signed_in("lead"), checkpoint())
-  lead.send(Server.people.invite(name, "{name}@example.com", role))
-  anonymous().send(Server.reset.set_password(mailed_code(name, since), "a-password"))
-  (signed_in(name), id_of(lead, name))
-}
-
-pub fn researcher(name: Str) -> TestClient { invited(name).0 }
-
-fn id_of(lead: TestClient, name: Str) -> Text {
-  everyone = lead.send(Server.people.list())
-  copy (everyone.first_where(it => it.email == "{name}@example.com") else panic("not listed")).id
-}
 
 test "a lead invites another, demotes them, and disables them" with scenarios, test_tabs {
   play(() => {
@@ -93,19 +80,6 @@ test "a lead who's added by the settings doesn't get a colleague's name" with sc
 }
 
 // ## Invitations from a lead who's disabled or demoted
-
-// Returns the code in the link that's mailed.
-pub fn invite_as(sender: TestClient, name: Str, role: Role = :researcher) -> Text {
-  since = checkpoint()
-  sender.send(Server.people.invite(name, "{name}@example.com", role))
-  mailed_code(name, since)
-}
-
-pub fn can_join_by(code: Str) -> Bool {
-  reply = anonymous().post_call(Server.reset.set_password(code, "a-password"))
-  expect reply.status() < 300 or reply.contains("This link has been used or has expired.")
-  reply.status() < 300
-}
 
 test "People says who last invited each person, whether or not they've joined"
     with scenarios, test_tabs {

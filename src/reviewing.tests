@@ -1,32 +1,11 @@
-import server/scenarios { TestClient, wait }
+import server/scenarios { wait }
 import ../share/examples { beak, cell, claws, crest, east, together }
-import ./accepting { details }
 import ./corrections
+import ./helpers/accounts { researcher }
+import ./helpers/proposals { addition, approve, proposed, proposed_together, proposing }
+import ./helpers/readings { details }
+import ./helpers/teams { enter_small_study, open_small_study }
 import ./main { play }
-import ./people { researcher }
-import ./trees { addition, enter_small_study, open_small_study }
-
-pub fn proposed(author: TestClient, change: Change) -> Int {
-  author.send(
-    Server.reviewing.propose(change.cell, Seen.of(change.from), change.to, "IVPP V14243", "")
-  )
-}
-
-pub fn proposing(
-  changes: [Change],
-  specimen: Specimen = "LPM B00169",
-) -> calls.ExportCall<Outcome> {
-  Server.reviewing.propose_marks(together(changes), specimen, "")
-}
-
-pub fn proposed_together(author: TestClient, changes: [Change]) -> Int {
-  :proposed(number) = author.send(proposing(changes)) else never
-  number
-}
-
-pub fn approve(reviewer: TestClient, number: Int) {
-  reviewer.send(Server.reviewing.give_verdict(number, :approve, ""))
-}
 
 test "a draft can't be corrected" with scenarios {
   play(() => {

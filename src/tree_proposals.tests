@@ -3,29 +3,25 @@
 import calls { Seen }
 import tasks
 import test_tabs { BrowserTab, css }
-import server/scenarios { TestClient, kill, start }
+import server/scenarios { kill, start }
 import ../share/review { Status }
 import ../share/study { WrittenTree }
-import ./accepting { accept_as, acceptance, approved, details, scores }
-import ./corrections
+import ./helpers/accounts { invited }
+import ./helpers/proposals {
+  accept_as, acceptance, addition, approve, approved, carry, needs_two_for_tree, removal, renaming,
+  rewriting,
+}
+import ./helpers/readings { details, scores, statuses, study_seen_by }
 import ./helpers/sample_changes { foot, mei_first }
+import ./helpers/teams { Team, sample_team }
 import ./history
 import ./main { play }
 import ./outline
-import ./overview { study_seen_by }
-import ./people { invited }
-import ./reviewing { approve }
-import ./sample { Team, sample_team }
-import ./trees { addition, carry, removal, renaming, rewriting }
+import ./people
+import ./reviewing
+import ./trees
 
 with scenarios, test_tabs
-
-const needs_two = "Two reviewers have to approve any change to the trees."
-
-// The oldest come first.
-fn statuses(reader: TestClient) -> List<Status> {
-  reader.send(Server.corrections.list()).reversed().map(it => it.status)
-}
 
 test "only a lead proposes a change to a tree, with a reason, and it has to change something" {
   play(() => {
@@ -57,7 +53,7 @@ test "it takes two reviewers to remove a rival, and two to put it back" {
     (correcting, removing) = (approved(lead, foot(), [ann]), lead.send(removal(lead, 2)))
     approve(ann, removing)
     expect accept_as(ann, correcting) fails e and e.message.contains("two reviewers")
-    expect accept_as(ann, removing) fails e and e.message == needs_two
+    expect accept_as(ann, removing) fails e and e.message == needs_two_for_tree
     expect scores(ann) == [20, 22, 21]
     expect ann.send(Server.history.list()).map(it => it.event) == [:opened]
 
@@ -71,7 +67,7 @@ test "it takes two reviewers to remove a rival, and two to put it back" {
     restoring = lead.send(addition(third))
     after = copy (details(ann, restoring).effect else never).after
     expect after.map(it => (it.score, it.is_leading)) == [(20, true), (21, false), (20, true)]
-    expect carry(restoring, [ann]) fails e and e.message == needs_two
+    expect carry(restoring, [ann]) fails e and e.message == needs_two_for_tree
     carry(restoring, [bo])
     expect scores(ann) == [20, 21, 20]
   })
@@ -170,7 +166,7 @@ test "a disabled account's approval doesn't count for a tree either" {
     number = lead.send(renaming(lead, 1, "Early bird"))
     approve(cy, number)
     lead.send(Server.people.set_disabled(cy_id, true))
-    expect carry(number, [bo]) fails e and e.message == needs_two
+    expect carry(number, [bo]) fails e and e.message == needs_two_for_tree
     lead.send(Server.people.set_disabled(cy_id, false))
     accept_as(bo, number)
   })

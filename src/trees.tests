@@ -1,56 +1,15 @@
 import test_tabs { css }
-import server/scenarios { TestClient, becomes_true }
-import ../share/examples { east, north, small_sheet, south }
-import ./accepting { accept_as, approved, small_team }
-import ./account { signed_in }
+import server/scenarios { becomes_true }
+import ../share/examples { east, north, south }
 import ./corrections
 import ./draft
+import ./helpers/accounts { invited, researcher, signed_in }
+import ./helpers/proposals { accept_as, addition, approved, carry, removal, renaming }
+import ./helpers/readings { revision, study_seen_by }
 import ./helpers/sample_changes { foot }
+import ./helpers/teams { Team, enter_small_study, sample_draft, sample_team, small_team }
 import ./main { play }
 import ./outline
-import ./overview { revision, study_seen_by }
-import ./people { invited, researcher }
-import ./reviewing { approve }
-import ./sample { Team, sample_team }
-
-// Has the lead enter `small_study` as a draft, and returns the lead.
-pub fn enter_small_study() -> TestClient {
-  lead = signed_in("lead")
-  lead.send(Server.draft.paste_table(revision(lead), small_sheet))
-  for written in [north, south] { lead.send(Server.trees.add(written)) }
-  lead
-}
-
-pub fn open_small_study() -> TestClient {
-  lead = enter_small_study()
-  lead.send(Server.draft.open_review(revision(lead)))
-  lead
-}
-
-// These are the calls that propose a change. `at` is a tree's position as things stand now.
-pub fn addition(written: WrittenTree) -> calls.ExportCall<Int> {
-  Server.trees.propose_addition(written, "It's in the new paper.")
-}
-
-pub fn rewriting(reader: TestClient, at: Int, written: WrittenTree) -> calls.ExportCall<Int> {
-  was = study_seen_by(reader).candidates[at]
-  Server.trees.propose_rewrite(was.id, Seen.of(was.written()), written, "It was miscopied.")
-}
-
-pub fn renaming(reader: TestClient, at: Int, name: Str) -> calls.ExportCall<Int> {
-  rewriting(reader, at, WrittenTree { ..study_seen_by(reader).candidates[at].written(), name })
-}
-
-pub fn removal(reader: TestClient, at: Int) -> calls.ExportCall<Int> {
-  was = study_seen_by(reader).candidates[at]
-  Server.trees.propose_removal(was.id, Seen.of(was.written()), "Nobody argues for it.")
-}
-
-// Has them all approve a proposal, and the first of them accept it.
-pub fn carry(number: Int, reviewers: [TestClient]) {
-  for reviewer in reviewers { approve(reviewer, number) }
-  accept_as(reviewers[0], number)
-}
 
 test "only a lead adds, edits or removes a tree" with scenarios {
   play(() => {
@@ -82,8 +41,7 @@ test "a tree needs a table, every species and a name of its own" with scenarios 
 
 test "a draft's tree can't be renamed to its rival's name, but can respell its own" with scenarios {
   play(() => {
-    lead = signed_in("lead")
-    lead.send(Server.draft.load_sample())
+    lead = sample_draft()
     second = study_seen_by(lead).candidates[1]
     was = second.written()
     taken = WrittenTree { ..was, name: "anchiornis_as a Troodontid" }

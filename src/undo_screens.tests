@@ -2,14 +2,13 @@
 import test_tabs { BrowserTab, css }
 import server/scenarios { becomes_true, wait }
 import ../share/review { Change }
-import ./accepting { accept_as, approved, details, scores }
+import ./helpers/proposals {
+  accept_as, approved, approved_together, carry, proposed, proposed_together, renaming,
+}
+import ./helpers/readings { details, scores }
 import ./helpers/sample_changes { anns_marks, claw, foot, forget_tail, groove }
+import ./helpers/teams { Team, after_anns, sample_team }
 import ./main { play }
-import ./many_marks { approved_together }
-import ./reviewing { proposed, proposed_together }
-import ./sample { Team, sample_team }
-import ./trees { carry, renaming }
-import ./undoing { after_anns }
 
 with scenarios, test_tabs
 

@@ -3,29 +3,21 @@ import tasks
 import server/scenarios { TestClient, kill, start, wait }
 import ../share/examples { cell, together }
 import ../share/matrix { Mark }
-import ../share/review { Change, Status }
-import ./accepting { accept_as, acceptance, approved, details, scores }
+import ../share/review { Change }
 import ./corrections
+import ./helpers/proposals {
+  accept_as, acceptance, approved, approved_together, carry, proposed, proposed_together, renaming,
+  undoing,
+}
+import ./helpers/readings { details, marks_at, scores, scores_after, statuses, study_seen_by }
 import ./helpers/sample_changes { anns_marks, claw, foot, forget_tail, groove, tail }
+import ./helpers/teams { Team, after_anns, sample_team }
 import ./history
 import ./main { play }
-import ./many_marks { approved_together, marks_at, scores_after }
 import ./outline
-import ./overview { study_seen_by }
-import ./reviewing { approve, proposed, proposed_together }
-import ./sample { Team, sample_team }
-import ./trees { carry, renaming }
+import ./reviewing
 
 with scenarios
-
-// Bo approves and accepts Ann's correction as number 1, which leaves 21, 24 and 23.
-pub fn after_anns() -> Team {
-  team = sample_team()
-  accept_as(team.bo, approved_together(team.ann, anns_marks(), [team.bo]))
-  team
-}
-
-pub fn undoing(number: Int) -> calls.ExportCall<()> { Server.undoing.undo(number, "Wrong tab") }
 
 // Expects the call to be refused and to change nothing, and returns why.
 fn refusal(person: TestClient, call: calls.ExportCall<()>) -> Text {
@@ -38,11 +30,6 @@ fn refusal(person: TestClient, call: calls.ExportCall<()>) -> Text {
   }
 
   panic("it wasn't refused")
-}
-
-// The oldest come first.
-fn statuses(reader: TestClient) -> List<Status> {
-  reader.send(Server.corrections.list()).reversed().map(it => it.status)
 }
 
 test "an undo puts the marks back, once, and the history keeps it and the acceptance" {
