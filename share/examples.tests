@@ -75,6 +75,8 @@ pub fn forget_claws() -> Change {
   Change { cell: cell("Mei", "Claws"), from: :present, to: :unknown }
 }
 
+pub fn restore_claws() -> Change { Change { ..forget_claws(), from: :unknown, to: :present } }
+
 // This costs both trees the same.
 pub fn dilongs_beak() -> Change {
   Change { cell: cell("Dilong", "Beak"), from: :absent, to: :present }

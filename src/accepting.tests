@@ -1,6 +1,6 @@
 import tasks
 import server/scenarios { TestClient, kill, start }
-import ../share/examples { beak, cell, claws, crest, east, forget_claws }
+import ../share/examples { beak, cell, claws, crest, east, forget_claws, restore_claws }
 import ../share/matrix { Cell }
 import ../share/review { Change }
 import ../share/study { WrittenTree }
@@ -24,8 +24,8 @@ fn approvals_shown(reader: TestClient, number: Int) -> (Int, Int) {
 
 test "a correction that leaves the lead alone needs one reviewer" with scenarios {
   play(() => {
-    (lead, ann, bo) = small_team()
-    number = proposed(ann, beak())
+    Team { lead, ann, bo, .. } = small_team()
+    number = proposed(ann, [beak()])
     expect accept_as(lead, number) fails e and e.message == "A reviewer has to approve this first."
     approve(bo, number)
     expect scores(ann) == [3, 4]
@@ -39,8 +39,8 @@ test "a correction that leaves the lead alone needs one reviewer" with scenarios
 test "a correction that changes the lead needs two different reviewers, who still approve"
     with scenarios {
   play(() => {
-    (lead, ann, bo) = small_team()
-    number = approved(ann, crest(), [bo, bo])
+    Team { lead, ann, bo, .. } = small_team()
+    number = approved(ann, [crest()], [bo, bo])
     expect accept_as(lead, number) fails e and e.message == needs_two_for_lead
     approve(lead, number)
     bo.send(Server.reviewing.give_verdict(number, :object, "I misread the slab."))
@@ -53,16 +53,14 @@ test "a correction that changes the lead needs two different reviewers, who stil
 
 test "the reviewers that are needed follow the table, down and up again" with scenarios {
   play(() => {
-    (lead, ann, bo) = small_team()
-    number = approved(ann, claws(), [bo])
+    Team { lead, ann, bo, .. } = small_team()
+    number = approved(ann, [claws()], [bo])
     expect details(ann, number).effect?.reviewers_needed() == 2
-    accept_as(lead, approved(ann, forget_claws(), [bo]))
+    accept_as(lead, approved(ann, [forget_claws()], [bo]))
     from_old_screen = acceptance(bo, number)
 
     if each(true, false) {
-      accept_as(lead, approved(ann, Change { ..forget_claws(), from: :unknown, to: :present }, [
-        bo,
-      ]))
+      accept_as(lead, approved(ann, [restore_claws()], [bo]))
       expect bo.send(from_old_screen) fails e and e.message == needs_two_for_lead
     } else {
       bo.send(from_old_screen)
@@ -73,14 +71,14 @@ test "the reviewers that are needed follow the table, down and up again" with sc
 
 test "a tree that's added after the review counts too" with scenarios {
   play(() => {
-    (lead, ann, bo) = small_team()
+    Team { lead, ann, bo, .. } = small_team()
     change = Change {
       ..crest(),
       cell: Cell { species: "Zuolong", trait_name: "Crest" },
       from: :absent,
     }
 
-    number = approved(ann, change, [bo])
+    number = approved(ann, [change], [bo])
     from_old_screen = acceptance(bo, number)
     expect details(ann, number).effect?.reviewers_needed() == 1
 
@@ -97,12 +95,12 @@ test "a tree that's added after the review counts too" with scenarios {
 test "a tree that's added or edited after the review can call for a second reviewer"
     with scenarios {
   play(() => {
-    (lead, ann, bo) = small_team()
+    Team { lead, ann, bo, .. } = small_team()
     crested = Change { cell: cell("Zuolong", "Crest"), from: :absent, to: :present }
-    accept_as(lead, approved(ann, crested, [bo]))
+    accept_as(lead, approved(ann, [crested], [bo]))
 
     // This leaves a crest on just Mei and Zuolong, which only East pairs.
-    number = approved(ann, Change { ..crest(), to: :absent }, [bo])
+    number = approved(ann, [Change { ..crest(), to: :absent }], [bo])
     from_old_screen = acceptance(bo, number)
     expect details(ann, number).effect?.reviewers_needed() == 1
 
@@ -126,7 +124,7 @@ test "an approval counts only while its account is enabled, until the correction
     with scenarios {
   play(() => {
     Team { lead, ann, bo, cy, cy_id } = sample_team()
-    number = approved(ann, foot(), [bo, cy])
+    number = approved(ann, [foot()], [bo, cy])
     from_old_screen = acceptance(bo, number)
     lead.send(Server.people.set_disabled(cy_id, true))
     expect bo.send(from_old_screen) fails e and e.message == needs_two_for_lead
@@ -147,13 +145,13 @@ test "an approval counts only while its account is enabled, until the correction
 test "however a correction closes, it keeps the count that it closed with" with scenarios {
   play(() => {
     Team { lead, ann, bo, cy, cy_id } = sample_team()
-    number = approved(ann, foot(), [lead, bo, cy])
+    number = approved(ann, [foot()], [lead, bo, cy])
     lead.send(Server.people.set_disabled(cy_id, true))
     match each(0..4) {
       0 => accept_as(bo, number)
       1 => ann.send(Server.reviewing.withdraw(number))
       2 => lead.send(Server.reviewing.decline(number, "That's a cast."))
-      else => accept_as(bo, approved(ann, foot(), [lead, bo]))
+      else => accept_as(bo, approved(ann, [foot()], [lead, bo]))
     }
 
     lead.send(Server.people.set_disabled(cy_id, false))
@@ -165,7 +163,7 @@ test "however a correction closes, it keeps the count that it closed with" with 
 test "an acceptance that races a disabling counts the approval, or is refused" with scenarios {
   play(() => {
     Team { lead, ann, bo, cy, cy_id } = sample_team()
-    number = approved(ann, foot(), [bo, cy])
+    number = approved(ann, [foot()], [bo, cy])
     racing = [(bo, acceptance(bo, number)), (lead, Server.people.set_disabled(cy_id, true))]
     simulate(only: [], () => {
       replies = tasks.map_index(2, i => racing[i].0.post_call(racing[i].1))
@@ -182,10 +180,10 @@ test "an acceptance that races a disabling counts the approval, or is refused" w
 test "of two corrections that only change the lead together, one waits, even in a race"
     with scenarios {
   play(() => {
-    (lead, ann, bo) = small_team()
-    accept_as(lead, approved(ann, forget_claws(), [bo]))
-    first = approved(ann, claws(), [bo])
-    second = approved(ann, Change { ..forget_claws(), from: :unknown, to: :present }, [lead])
+    Team { lead, ann, bo, .. } = small_team()
+    accept_as(lead, approved(ann, [forget_claws()], [bo]))
+    first = approved(ann, [claws()], [bo])
+    second = approved(ann, [restore_claws()], [lead])
     racing = [(bo, acceptance(bo, first)), (lead, acceptance(lead, second))]
     simulate(only: [], () => {
       replies = tasks.map_index(2, i => racing[i].0.post_call(racing[i].1))
@@ -199,8 +197,8 @@ test "of two corrections that only change the lead together, one waits, even in 
 
 test "nobody accepts over an objection that they haven't seen" with scenarios {
   play(() => {
-    (lead, ann, bo) = small_team()
-    number = approved(ann, beak(), [bo])
+    Team { lead, ann, bo, .. } = small_team()
+    number = approved(ann, [beak()], [bo])
     from_old_screen = acceptance(bo, number)
     lead.send(Server.reviewing.give_verdict(number, :object, "That's a cast."))
     expect bo.send(from_old_screen) fails e and e.code == "changed_elsewhere"
@@ -210,9 +208,9 @@ test "nobody accepts over an objection that they haven't seen" with scenarios {
 
 test "accepting a correction supersedes the others for that mark, and no more" with scenarios {
   play(() => {
-    (lead, ann, bo) = small_team()
-    (winner, unrelated) = (approved(ann, beak(), [bo]), proposed(ann, crest()))
-    rival = approved(bo, Change { ..beak(), to: :absent }, [ann])
+    Team { lead, ann, bo, .. } = small_team()
+    (winner, unrelated) = (approved(ann, [beak()], [bo]), proposed(ann, [crest()]))
+    rival = approved(bo, [Change { ..beak(), to: :absent }], [ann])
     from_old_screen = acceptance(ann, rival)
     accept_as(lead, winner)
     expect ann.send(from_old_screen) fails e and e.message.contains("already been superseded")
@@ -224,8 +222,8 @@ test "an acceptance is saved whole and once, even if the server crashes or its d
     with scenarios {
   set_time_limit(5m)
   play(() => {
-    (_, ann, bo) = small_team()
-    number = approved(ann, beak(), [bo])
+    Team { ann, bo, .. } = small_team()
+    number = approved(ann, [beak()], [bo])
     (same_call, call) = (bo.with_header("idempotency-key", "once"), acceptance(bo, number))
     _ = simulate(() => same_call.post_call(call))
     same_call.send(call)

@@ -10,7 +10,7 @@ import ./account
 import ./draft
 import ./helpers/accounts { invited, mailed_code, researcher, signed_in }
 import ./helpers/proposals {
-  accept_as, addition, approve, approved, carry, proposed, proposed_together, removal, renaming,
+  accept_as, addition, approve, approved, carry, proposed, removal, renaming,
 }
 import ./helpers/readings { revision, study_seen_by }
 import ./helpers/teams { open_small_study }
@@ -78,7 +78,7 @@ test "nor does a member's work give their address away" with scenarios {
   // The outsiders would be handed Ann's own password. `guess_address` tries a wrong one instead.
   two_worlds.run(play, except: ["POST /_calls/account/sign_in"], worlds => {
     (lead, bo) = (open_small_study(), researcher("bo"))
-    _ = (proposed(bo, crest()), approved(bo, beak(), [lead]))
+    _ = (proposed(bo, [crest()]), approved(bo, [beak()], [lead]))
     _ = worlds.secretly_either(
       owner: lead,
       outsiders: [bo, anonymous()],
@@ -98,7 +98,7 @@ fn take_part_as(lead: TestClient, mailbox: Str) -> Reply {
   ann = signed_in(mailbox)
   approve(ann, 1)
   accept_as(ann, 2)
-  _ = proposed(ann, claws())
+  _ = proposed(ann, [claws()])
   reply
 }
 
@@ -155,15 +155,15 @@ fn set_up_reviews(name: Str) -> Customer {
   customer = set_up_users(name)
   (user, lead) = (customer.people[0], customer.staff[0])
   lead.send(Server.outline.add_trait(name))
-  accept_as(lead, approved(user, Change { ..beak(), cell: cell("Mei", name) }, [lead]))
-  mistake = approved(user, Change { ..beak(), cell: cell("Yi", name) }, [lead])
+  accept_as(lead, approved(user, [Change { ..beak(), cell: cell("Mei", name) }], [lead]))
+  mistake = approved(user, [Change { ..beak(), cell: cell("Yi", name) }], [lead])
   accept_as(lead, mistake)
   lead.send(Server.undoing.undo(mistake, "Wrong tab"))
-  lead.send(Server.reviewing.decline(proposed(user, beak()), "Not from that slab."))
-  lead.send(Server.reviewing.give_verdict(proposed(user, crest()), :object, "That's a cast."))
-  approve(lead, proposed(user, beak()))
-  _ = (proposed(user, Change { ..beak(), to: :absent }), proposed(user, forget_claws()))
-  _ = proposed_together(user, [crest(), claws()])
+  lead.send(Server.reviewing.decline(proposed(user, [beak()]), "Not from that slab."))
+  lead.send(Server.reviewing.give_verdict(proposed(user, [crest()]), :object, "That's a cast."))
+  approve(lead, proposed(user, [beak()]))
+  _ = (proposed(user, [Change { ..beak(), to: :absent }]), proposed(user, [forget_claws()]))
+  _ = proposed(user, [crest(), claws()])
   pairs = study_seen_by(lead).candidates[1].written().pairs
   carry(lead.send(addition(WrittenTree { name, pairs })), [user, researcher("second-{name}")])
   _ = (lead.send(renaming(lead, 0, "West")), lead.send(removal(lead, 0)))

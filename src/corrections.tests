@@ -1,6 +1,6 @@
 import test_tabs { css }
 import server/scenarios { becomes_true, wait }
-import ../share/examples { beak, claws, crest, east, forget_claws, together }
+import ../share/examples { beak, claws, crest, east, forget_claws, restore_claws, together }
 import ../share/review { Change }
 import ./helpers/proposals { accept_as, addition, approved, proposed }
 import ./helpers/readings { details }
@@ -14,10 +14,10 @@ with scenarios, test_tabs
 
 test "two people review a correction that makes a tie, and one of them accepts it" {
   play(() => {
-    (lead, ann, bo) = small_team()
-    _ = proposed(ann, crest())
+    Team { lead, ann, bo, .. } = small_team()
+    _ = proposed(ann, [crest()])
     first = bo.open_tab("/corrections/1")
-    expect first.is_visible("Dilong: Crest") and first.is_visible("Specimen IVPP V14243")
+    expect first.is_visible("Dilong: Crest") and first.is_visible("Specimen LPM B00169")
     expect first.texts(css(".shift")) == ["3 → 4", "stays 4"]
     expect first.is_visible(
       "Two reviewers. The lead goes from “North” to a tie between “North” and “South”."
@@ -38,7 +38,7 @@ test "two people review a correction that makes a tie, and one of them accepts i
     expect becomes_true(15s, () => author.is_visible("Accepted"))
 
     // Later changes don't alter what it's shown to have done.
-    accept_as(bo, approved(ann, beak(), [bo]))
+    accept_as(bo, approved(ann, [beak()], [bo]))
     author.reload()
     expect author.texts(css(".shift")) == ["3 → 4", "stays 4"]
   })
@@ -46,10 +46,10 @@ test "two people review a correction that makes a tie, and one of them accepts i
 
 test "someone whose Accept is overtaken is told that it now takes two reviewers" {
   play(() => {
-    (lead, ann, bo) = small_team()
-    accept_as(lead, approved(ann, forget_claws(), [bo]))
-    restoring = approved(ann, Change { ..forget_claws(), from: :unknown, to: :present }, [bo])
-    tab = bo.open_tab("/corrections/{approved(ann, claws(), [bo])}")
+    Team { lead, ann, bo, .. } = small_team()
+    accept_as(lead, approved(ann, [forget_claws()], [bo]))
+    restoring = approved(ann, [restore_claws()], [bo])
+    tab = bo.open_tab("/corrections/{approved(ann, [claws()], [bo])}")
     expect tab.is_visible("One reviewer. The lead doesn't change.")
     tab.set_network(:late_request(2s))
     tab.click("Accept into the table")
@@ -61,8 +61,8 @@ test "someone whose Accept is overtaken is told that it now takes two reviewers"
 
 test "an objection needs a reason, and whoever accepts is asked about it" {
   play(() => {
-    (lead, ann, bo) = small_team()
-    tab = bo.open_tab("/corrections/{approved(ann, beak(), [lead])}")
+    Team { lead, ann, bo, .. } = small_team()
+    tab = bo.open_tab("/corrections/{approved(ann, [beak()], [lead])}")
     tab.click("Object")
     expect tab.is_visible("Say why you object.")
     tab.type("Your note", "The snout is crushed.")
@@ -80,7 +80,7 @@ test "open screens drop a disabled account's approval, and say why" {
   set_time_limit(2m)
   play(() => {
     Team { lead, ann, bo, cy, cy_id } = sample_team()
-    page = bo.open_tab("/corrections/{approved(ann, foot(), [bo, cy])}")
+    page = bo.open_tab("/corrections/{approved(ann, [foot()], [bo, cy])}")
     list = ann.open_tab("/corrections")
     lead.send(Server.people.set_disabled(cy_id, true))
     for tab in [page, list] {
@@ -106,7 +106,7 @@ test "open screens drop a disabled account's approval, and say why" {
 test "disabling an account doesn't silence its objection" {
   play(() => {
     Team { lead, ann, bo, cy, cy_id } = sample_team()
-    number = approved(ann, foot(), [lead, bo])
+    number = approved(ann, [foot()], [lead, bo])
     cy.send(Server.reviewing.give_verdict(number, :object, "Those are scales."))
     lead.send(Server.people.set_disabled(cy_id, true))
     tab = bo.open_tab("/corrections/{number}")
@@ -120,13 +120,13 @@ test "disabling an account doesn't silence its objection" {
 
 test "an author withdraws one correction, and the lead declines another" {
   play(() => {
-    (lead, ann, _) = small_team()
-    author = ann.open_tab("/corrections/{proposed(ann, beak())}")
+    Team { lead, ann, .. } = small_team()
+    author = ann.open_tab("/corrections/{proposed(ann, [beak()])}")
     author.click("Withdraw")
     author.click("Withdraw it")
     expect author.is_visible("Withdrawn") and not author.is_visible("Comment")
 
-    tab = lead.open_tab("/corrections/{proposed(ann, crest())}")
+    tab = lead.open_tab("/corrections/{proposed(ann, [crest()])}")
     tab.type("Your note", "That specimen is a Guanlong.")
     tab.click("Decline")
     tab.click("Decline it")
@@ -138,8 +138,8 @@ test "an author withdraws one correction, and the lead declines another" {
 
 test "a comment is saved once, whatever the network does" {
   play(() => {
-    (_, ann, _) = small_team()
-    tab = ann.open_tab("/corrections/{proposed(ann, beak())}")
+    Team { ann, .. } = small_team()
+    tab = ann.open_tab("/corrections/{proposed(ann, [beak()])}")
     tab.type("Your note", "See the counterslab too.")
     tab.set_network(each(:lost_request(1), :lost_reply(1)))
     tab.click("Comment")
@@ -153,7 +153,7 @@ test "a comment is saved once, whatever the network does" {
 test "a researcher sees a correction's effect before proposing it" {
   set_time_limit(2m)
   play(() => {
-    (_, ann, _) = small_team()
+    Team { ann, .. } = small_team()
     tab = ann.open_tab("/")
     tab.click("Dilong, Crest: unknown")
     expect tab.texts(css(".shift")) == ["3 → 4", "stays 4"] and tab.is_visible("Two reviewers.")
@@ -180,11 +180,11 @@ test "a researcher sees a correction's effect before proposing it" {
 test "an author is stopped once if the mark changes while they type" {
   set_time_limit(2m)
   play(() => {
-    (lead, ann, bo) = small_team()
+    Team { lead, ann, bo, .. } = small_team()
     tab = ann.open_tab("/")
     tab.click("Zuolong, Beak: unknown")
     tab.type("Specimen", "IVPP V15912")
-    accept_as(lead, approved(bo, Change { ..beak(), to: :absent }, [lead]))
+    accept_as(lead, approved(bo, [Change { ..beak(), to: :absent }], [lead]))
     expect becomes_true(15s, () => tab.is_visible("Correction 1"))
     tab.click("Propose")
     expect tab.has_text(css("dialog form"), "this has changed since you opened it")
@@ -198,8 +198,8 @@ test "an author is stopped once if the mark changes while they type" {
 test "an author is stopped if the mark changes while their proposal is on its way" {
   set_time_limit(2m)
   play(() => {
-    (lead, ann, bo) = small_team()
-    rival = approved(bo, Change { ..beak(), to: :absent }, [lead])
+    Team { lead, ann, bo, .. } = small_team()
+    rival = approved(bo, [Change { ..beak(), to: :absent }], [lead])
     tab = ann.open_tab("/")
     tab.click("Zuolong, Beak: unknown, under review")
     tab.type("Specimen", "IVPP V15912")
@@ -215,7 +215,7 @@ test "an author is stopped if the mark changes while their proposal is on its wa
 test "a specimen that was typed for one mark isn't offered for another" {
   set_time_limit(2m)
   play(() => {
-    tab = small_team().1.open_tab("/")
+    tab = small_team().ann.open_tab("/")
     tab.click("Zuolong, Beak: unknown")
     tab.type("Specimen", "IVPP V15912")
     if each(true, false) { tab.click("Cancel") } else { tab.reload() }
@@ -227,7 +227,7 @@ test "a specimen that was typed for one mark isn't offered for another" {
 test "the keys reach a mark too" {
   set_time_limit(2m)
   play(() => {
-    tab = small_team().1.open_tab("/")
+    tab = small_team().ann.open_tab("/")
     tab.press_in(css("[role=grid]"), "enter")
     for key in ["arrowright", "arrowright", "arrowdown", "enter"] { tab.press(key) }
     expect tab.texts(css("dialog h2")) == ["Yi: Crest"]
@@ -237,7 +237,7 @@ test "the keys reach a mark too" {
 test "the shaded marks are those where a correction could change the lead" {
   set_time_limit(2m)
   play(() => {
-    tab = small_team().1.open_tab("/")
+    tab = small_team().ann.open_tab("/")
     tab.click("Shade marks that could change the lead")
 
     // Wings are North's only advantage, so each of those four counts, as do Dilong's two gaps.
@@ -252,10 +252,10 @@ test "the shaded marks are those where a correction could change the lead" {
 test "the list says what each correction needs today, and who has yet to review it" {
   set_time_limit(2m)
   play(() => {
-    (lead, ann, bo) = small_team()
+    Team { lead, ann, bo, .. } = small_team()
     expect bo.open_tab("/corrections").has_text(css("main"), "Nothing is open.")
-    tying = approved(ann, crest(), [bo, lead])
-    _ = (approved(ann, claws(), [lead]), proposed(bo, beak()))
+    tying = approved(ann, [crest()], [bo, lead])
+    _ = (approved(ann, [claws()], [lead]), proposed(bo, [beak()]))
     tab = bo.open_tab("/corrections")
     expect tab.texts(css("[role=tab]")) == ["Open (3)", "For you to review (1)", "Closed (0)"]
     expect tab.texts(css("nav .badge")) == ["1"]
@@ -265,7 +265,7 @@ test "the list says what each correction needs today, and who has yet to review 
       "Changes the lead",
     ]
 
-    accept_as(lead, approved(ann, forget_claws(), [lead]))
+    accept_as(lead, approved(ann, [forget_claws()], [lead]))
     accept_as(lead, tying)
     expect becomes_true(15s, () => tab.is_visible("Closed (2)"))
     tab.click("For you to review (1)")
@@ -279,13 +279,13 @@ test "the list says what each correction needs today, and who has yet to review 
 test "the list's search finds a species, a trait, a specimen or a tree" {
   set_time_limit(2m)
   play(() => {
-    (lead, ann, _) = small_team()
-    _ = (proposed(ann, crest()), proposed(ann, beak()), lead.send(addition(east)))
+    Team { lead, ann, .. } = small_team()
+    _ = (proposed(ann, [crest()]), proposed(ann, [beak()]), lead.send(addition(east)))
     tab = ann.open_tab("/corrections")
     for (typed, found) in [
       ("Zuolong", "Zuolong: Beak"),
       ("Crest", "Dilong: Crest"),
-      ("V14243", "Zuolong: Beak, Dilong: Crest"),
+      ("B00169", "Zuolong: Beak, Dilong: Crest"),
       ("East", "East"),
     ] {
       tab.type(css("input[type=search]"), typed)

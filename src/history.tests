@@ -2,7 +2,7 @@ import test_tabs { css }
 import server/scenarios
 import ../share/examples { beak, claws, crest, east, together }
 import ./helpers/accounts { researcher }
-import ./helpers/proposals { accept_as, addition, approved, approved_together, carry, removal }
+import ./helpers/proposals { accept_as, addition, approved, carry, removal }
 import ./helpers/readings { study_seen_by }
 import ./helpers/sample_changes { foot, the_pair }
 import ./helpers/teams { Team, sample_team, small_team }
@@ -12,10 +12,10 @@ import ./reviewing
 
 test "the history has who changed what, and the scores after it" with scenarios {
   play(() => {
-    (lead, ann, bo) = small_team()
+    Team { lead, ann, bo, .. } = small_team()
     carry(lead.send(addition(east)), [ann, bo])
     added = study_seen_by(lead).candidates[2]
-    accept_as(bo, approved(ann, beak(), [lead]))
+    accept_as(bo, approved(ann, [beak()], [lead]))
     carry(lead.send(removal(lead, 2)), [ann, bo])
 
     steps = ann.send(Server.history.list())
@@ -35,8 +35,8 @@ test "the history has who changed what, and the scores after it" with scenarios 
 test "the history's screen shows the newest first, and where the lead changed"
     with scenarios, test_tabs {
   play(() => {
-    (lead, ann, bo) = small_team()
-    for change in [crest(), claws(), beak()] { accept_as(bo, approved(ann, change, [lead, bo])) }
+    Team { lead, ann, bo, .. } = small_team()
+    for change in [crest(), claws(), beak()] { accept_as(bo, approved(ann, [change], [lead, bo])) }
     tab = ann.open_tab("/history")
     expect tab.texts(css(".deed")) == [
       "bo accepted correction 3",
@@ -56,7 +56,7 @@ test "a correction of two marks has one entry, which names them and all who stan
     with scenarios, test_tabs {
   play(() => {
     Team { ann, bo, .. } = sample_team()
-    accept_as(bo, approved_together(ann, the_pair(), [bo]))
+    accept_as(bo, approved(ann, the_pair(), [bo]))
     tab = ann.open_tab("/history")
     expect tab.texts(css(".deed"))
       == ["bo accepted correction 1", "Team lead opened the table for review"]
@@ -75,7 +75,7 @@ test "an entry names only the approvers who counted, whatever happens to them la
   play(() => {
     Team { lead, ann, bo, cy, cy_id } = sample_team()
     (dee, was_disabled) = (researcher("dee"), each(true, false))
-    number = approved(ann, foot(), [bo, dee, cy, lead])
+    number = approved(ann, [foot()], [bo, dee, cy, lead])
     dee.send(Server.reviewing.give_verdict(number, :object, "Those are scales."))
     lead.send(Server.people.set_disabled(cy_id, was_disabled))
     accept_as(bo, number)
@@ -83,6 +83,6 @@ test "an entry names only the approvers who counted, whatever happens to them la
 
     approvers = if was_disabled { "bo, Team lead" } else { "bo, cy, Team lead" }
     expect ann.open_tab("/history").texts(css(".grounds"))
-      == ["Specimen IVPP V14243, proposed by ann, approved by {approvers}"]
+      == ["Specimen LPM B00169, proposed by ann, approved by {approvers}"]
   })
 }

@@ -6,7 +6,7 @@ import ../share/review { Change }
 import ../share/study { WrittenTree }
 import ./draft
 import ./helpers/accounts { researcher, signed_in }
-import ./helpers/proposals { proposed_together }
+import ./helpers/proposals { proposed }
 import ./helpers/readings { revision }
 import ./main { play }
 import ./trees
@@ -43,7 +43,7 @@ fn reviewers_tab(count: Int) -> BrowserTab {
   lead.send(Server.draft.open_review(revision(lead)))
   marks =
     traits[..count].map(name => Change { cell: cell("Yi", name), from: :unknown, to: :present })
-  tab = researcher("bo").open_tab("/corrections/{proposed_together(lead, marks)}")
+  tab = researcher("bo").open_tab("/corrections/{proposed(lead, marks)}")
   tab.resize(1_280, 800)
   tab
 }

@@ -124,7 +124,7 @@ test "the screens for many marks have room for the longest names" {
     expect_whole(tab, ".history .row, .corrected li, .grounds")
 
     forgetting = Change { cell: cell(species, trait_name), from: :present, to: :unknown }
-    carry(proposed(ann, forgetting), [bo])
+    carry(proposed(ann, [forgetting]), [bo])
     bo.send(Server.undoing.undo(3, longest(syllable, 2_000)))
     bos = bo.open_tab("/corrections/2")
     bos.resize(width, 800)

@@ -15,7 +15,7 @@ import ./helpers/accounts { researcher }
 import ./helpers/proposals { addition, paste_row, proposed, renaming }
 import ./helpers/readings { revision, study_seen_by }
 import ./helpers/sample_changes { mei_first }
-import ./helpers/teams { enter_small_study, sample_draft, small_team }
+import ./helpers/teams { Team, enter_small_study, sample_draft, small_team }
 import ./main { play }
 import ./outline
 import ./people
@@ -254,8 +254,8 @@ test "a name that's written from right to left, or has an apostrophe, is free" w
 test "where words are needed, some have to be seen" (picks: [Pick; 4]) with scenarios {
   set_time_limit(2m)
   play(() => {
-    (lead, ann, bo) = small_team()
-    number = proposed(ann, beak())
+    Team { lead, ann, bo, .. } = small_team()
+    number = proposed(ann, [beak()])
     for pick in picks {
       // Types refuse blank text before it's sent, and they don't count this direction mark as
       // blank.

@@ -5,8 +5,7 @@ import ../share/examples { cell }
 import ../share/matrix { Mark }
 import ../share/review { Change }
 import ./helpers/proposals {
-  accept_as, acceptance, approve, approved, approved_together, needs_two_for_lead, proposed,
-  proposed_together,
+  accept_as, acceptance, approve, approved, needs_two_for_lead, proposed,
 }
 import ./helpers/readings { details, leaders, marks_at, scores, scores_after, statuses }
 import ./helpers/sample_changes { claw, foot, groove, meis_foot, the_pair }
@@ -20,7 +19,7 @@ test "two marks that cancel out need one reviewer, though either alone may need 
   play(() => {
     Team { ann, bo, .. } = sample_team()
     changes = if each(true, false) { the_pair() } else { the_pair().reversed() }
-    accept_as(bo, approved_together(ann, changes, [bo]))
+    accept_as(bo, approved(ann, changes, [bo]))
     expect marks_at(ann, the_pair()) == [:absent, :present] and scores(ann) == [20, 22, 21]
     expect ann.send(Server.history.list()).size == 2
   })
@@ -29,15 +28,15 @@ test "two marks that cancel out need one reviewer, though either alone may need 
 test "two marks that change the lead only together need two reviewers" {
   play(() => {
     Team { ann, bo, cy, .. } = sample_team()
-    accept_as(bo, approved(ann, claw(), [bo]))
+    accept_as(bo, approved(ann, [claw()], [bo]))
     expect scores(ann) == [20, 23, 22]
     teeth = Change { cell: cell("Mei", "Serrated teeth"), from: :absent, to: :present }
     both = [meis_foot(:absent), teeth]
     for alone in both {
-      expect scores_after(ann, proposed(cy, alone)) == [21, 23, 22]
+      expect scores_after(ann, proposed(cy, [alone])) == [21, 23, 22]
     }
 
-    number = approved_together(ann, both, [bo])
+    number = approved(ann, both, [bo])
     expect scores_after(ann, number) == [22, 23, 22]
     expect accept_as(bo, number) fails e and e.message == needs_two_for_lead
     expect marks_at(ann, both) == [:unknown, :absent]
@@ -52,9 +51,9 @@ test "two marks that change the lead only together need two reviewers" {
 test "the whole is judged on the table as it stands when it's accepted" {
   play(() => {
     Team { ann, bo, cy, .. } = sample_team()
-    number = approved_together(ann, the_pair(), [bo])
+    number = approved(ann, the_pair(), [bo])
     from_old_screen = acceptance(bo, number)
-    accept_as(bo, approved(cy, meis_foot(:present), [bo]))
+    accept_as(bo, approved(cy, [meis_foot(:present)], [bo]))
     expect scores(ann) == [20, 22, 21] and statuses(ann) == [:open, :accepted]
     expect scores_after(ann, number) == [21, 22, 21]
     expect bo.send(from_old_screen) fails e and e.message == needs_two_for_lead
@@ -69,8 +68,8 @@ test "the whole is judged on the table as it stands when it's accepted" {
 test "a correction that shares one mark is superseded whole, even if it agrees" {
   play(() => {
     Team { lead, ann, bo, cy, .. } = sample_team()
-    _ = (proposed_together(ann, the_pair()), proposed(lead, groove()), proposed(cy, claw()))
-    accept_as(bo, approved(cy, claw(), [bo]))
+    _ = (proposed(ann, the_pair()), proposed(lead, [groove()]), proposed(cy, [claw()]))
+    accept_as(bo, approved(cy, [claw()], [bo]))
     expect statuses(ann) == [:superseded, :open, :superseded, :accepted]
     expect marks_at(ann, the_pair()) == [:present, :present]
   })
@@ -79,8 +78,8 @@ test "a correction that shares one mark is superseded whole, even if it agrees" 
 test "of two that share a mark and race, one is accepted, and no reader sees part of either" {
   play(() => {
     Team { lead, ann, bo, cy, .. } = sample_team()
-    first = approved_together(ann, the_pair(), [bo, lead])
-    second = approved_together(cy, [Change { ..claw(), to: :absent }, groove()], [bo, lead])
+    first = approved(ann, the_pair(), [bo, lead])
+    second = approved(cy, [Change { ..claw(), to: :absent }, groove()], [bo, lead])
     racing = [(bo, acceptance(bo, first)), (lead, acceptance(lead, second))]
     watched = [foot(), claw(), groove()]
     wholes: List<List<Mark>> = [[:absent, :present, :unknown], [:present, :absent, :present]]
@@ -102,7 +101,7 @@ test "a crash or a failing disk leaves all of a correction's marks, or none" {
   set_time_limit(5m)
   play(() => {
     Team { ann, bo, .. } = sample_team()
-    number = approved_together(ann, the_pair(), [bo])
+    number = approved(ann, the_pair(), [bo])
     call = acceptance(bo, number)
     _ = simulate(() => bo.post_call(call))
     kill()
@@ -120,13 +119,13 @@ test "a crash or a failing disk leaves all of a correction's marks, or none" {
 test "a superseded correction points to the one that closed it, and not an earlier or a later one" {
   play(() => {
     Team { ann, bo, cy, .. } = sample_team()
-    accept_as(bo, approved(cy, groove(), [bo]))
+    accept_as(bo, approved(cy, [groove()], [bo]))
     forgetting = Change { ..groove(), from: :present, to: :unknown }
-    loser = proposed_together(ann, [claw(), forgetting])
-    winner = approved(cy, claw(), [bo])
+    loser = proposed(ann, [claw(), forgetting])
+    winner = approved(cy, [claw()], [bo])
     expect details(ann, loser).would_supersede.map(it => it.number) == [winner]
     accept_as(bo, winner)
-    accept_as(bo, approved(cy, forgetting, [bo]))
+    accept_as(bo, approved(cy, [forgetting], [bo]))
     expect details(ann, loser).superseded_by == winner
     expect details(ann, winner).superseded_by is none
   })

@@ -3,7 +3,7 @@ import test_tabs { css }
 import server/scenarios { becomes_true }
 import ../share/examples { cell }
 import ../share/review { Change }
-import ./helpers/proposals { accept_as, approved, approved_together, proposed_together }
+import ./helpers/proposals { accept_as, approved, proposed }
 import ./helpers/readings { details, marks_at, scores }
 import ./helpers/sample_changes { claw, foot, groove, meis_foot, the_pair }
 import ./helpers/teams { Team, propose_three, sample_team }
@@ -18,7 +18,7 @@ test "the page has each mark, what it alone would do, and the scores of the whol
   set_time_limit(2m)
   play(() => {
     Team { ann, bo, .. } = sample_team()
-    tab = bo.open_tab("/corrections/{proposed_together(ann, the_pair())}")
+    tab = bo.open_tab("/corrections/{proposed(ann, the_pair())}")
     expect tab.texts(css("h1")) == ["Anchiornis: 2 marks"]
     expect tab.texts(css(".shift")) == ["stays 20", "stays 22", "stays 21"]
     expect tab.texts(css(".marks-table th")) == [
@@ -48,7 +48,7 @@ test "the marks that move the trees by different amounts come first" {
     Team { ann, .. } = sample_team()
     tail = Change { cell: cell("Anchiornis", "Fused tail tip"), from: :absent, to: :unknown }
     teeth = Change { cell: cell("Anchiornis", "Serrated teeth"), from: :absent, to: :present }
-    tab = ann.open_tab("/corrections/{proposed_together(ann, [tail, foot(), teeth, claw()])}")
+    tab = ann.open_tab("/corrections/{proposed(ann, [tail, foot(), teeth, claw()])}")
     expect tab.texts(css(".marks-table a"))
       == [foot_name, claw_name, "Fused tail tip", "Serrated teeth"]
     expect tab.texts(css(".move")).join(" ") == "0 −1 −1 0 +1 +1 0 0 0 +1 +1 +1"
@@ -59,11 +59,11 @@ test "open screens follow the table, and ask for a second reviewer when the whol
   set_time_limit(2m)
   play(() => {
     Team { ann, bo, cy, .. } = sample_team()
-    page = bo.open_tab("/corrections/{approved_together(ann, the_pair(), [bo])}")
+    page = bo.open_tab("/corrections/{approved(ann, the_pair(), [bo])}")
     list = ann.open_tab("/corrections")
     expect list.texts(css("td .badge")) == ["Ready to accept"]
 
-    accept_as(bo, approved(cy, meis_foot(:present), [bo]))
+    accept_as(bo, approved(cy, [meis_foot(:present)], [bo]))
     for tab in [page, list] {
       expect becomes_true(15s, () => tab.is_visible("1 of 2 approvals"))
     }
@@ -78,7 +78,7 @@ test "the list has one row for it, which any of its traits finds" {
   set_time_limit(2m)
   play(() => {
     Team { ann, .. } = sample_team()
-    _ = proposed_together(ann, [foot(), claw(), groove()])
+    _ = proposed(ann, [foot(), claw(), groove()])
     tab = ann.open_tab("/corrections")
     expect tab.texts(css(".subject > *")) == ["Anchiornis: 3 marks", "No. 1 · LPM B00169"]
     expect tab.is_visible("2 to present, 1 to absent")
@@ -93,7 +93,7 @@ test "in the table, each of its marks shows it" {
   set_time_limit(2m)
   play(() => {
     Team { ann, .. } = sample_team()
-    _ = proposed_together(ann, the_pair())
+    _ = proposed(ann, the_pair())
     tab = ann.open_tab("/")
     expect tab.count(css("td .flag")) == 2
     for Change { cell: at, from, to } in the_pair() {

@@ -96,11 +96,11 @@ test "an author is stopped once by a mark that they would change, whether or not
   set_time_limit(2m)
   play(() => {
     Team { ann, bo, cy, .. } = sample_team()
-    rival = approved(cy, Change { ..claw(), to: :absent }, [bo])
+    rival = approved(cy, [Change { ..claw(), to: :absent }], [bo])
     tab = form_for(ann, "Anchiornis")
     set(tab, the_pair())
     tab.type("Specimen", "LPM B00169")
-    accept_as(bo, approved(cy, groove(), [bo]))
+    accept_as(bo, approved(cy, [groove()], [bo]))
     if each(true, false) {
       accept_as(bo, rival)
       expect becomes_true(15s, () => tab.is_visible("21 → 20"))
@@ -131,7 +131,7 @@ test "other changes don't stop an author, and aren't undone by them" {
     tab = form_for(ann, "Anchiornis")
     set(tab, [foot(), claw(), groove(), Change { ..groove(), to: :unknown }])
     tab.type("Specimen", "LPM B00169")
-    accept_as(bo, approved(cy, groove(), [bo]))
+    accept_as(bo, approved(cy, [groove()], [bo]))
     lead.send(Server.outline.add_trait("Horns"))
     wait(each(0s, 15s))
     tab.click("Propose")
@@ -146,7 +146,7 @@ test "an author is told if the table has come to agree with one of their marks" 
     tab = form_for(ann, "Anchiornis")
     set(tab, the_pair())
     tab.type("Specimen", "LPM B00169")
-    accept_as(bo, approved(cy, claw(), [bo]))
+    accept_as(bo, approved(cy, [claw()], [bo]))
     tab.click("Propose")
     expect tab.texts(css(".stopped li")) == ["Sickle claw on second toe is now present."]
     tab.click("Propose")
@@ -327,7 +327,7 @@ test "a withdrawn or declined correction comes back with its specimen and its re
 test "nothing else is offered again" {
   play(() => {
     Team { lead, bo, .. } = sample_team()
-    (open, accepted) = (proposed(lead, foot()), approved(lead, claw(), [bo]))
+    (open, accepted) = (proposed(lead, [foot()]), approved(lead, [claw()], [bo]))
     accept_as(bo, accepted)
     tree = lead.send(addition(mei_first))
     lead.send(Server.reviewing.withdraw(tree))

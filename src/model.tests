@@ -8,10 +8,10 @@ import ../share/review { Change, Status, Verdict }
 import ../share/study { WrittenTree }
 import ./accepting
 import ./corrections
-import ./helpers/accounts { invited, signed_in }
+import ./helpers/accounts { signed_in }
 import ./helpers/proposals { addition, proposing, removal, rewriting, undoing }
 import ./helpers/readings { details, study_seen_by }
-import ./helpers/teams { small_team }
+import ./helpers/teams { Team, small_team }
 import ./history
 import ./main { play }
 import ./outline
@@ -334,7 +334,7 @@ type Step =
 test "the server agrees with a plain model" (steps: [Step; 24]) with scenarios {
   set_time_limit(5m)
   play(() => {
-    ((lead, ann, bo), (cy, cy_id)) = (small_team(), invited("cy"))
+    Team { lead, ann, bo, cy, cy_id } = small_team()
     var run = Run { team: [lead, ann, bo, cy], cy_id }
     for step in steps {
       match step {

@@ -4,12 +4,12 @@ import ../share/examples { cell }
 import ./draft
 import ./helpers/accounts { signed_in }
 import ./helpers/readings { revision, study_seen_by }
-import ./helpers/teams { enter_small_study, small_team }
+import ./helpers/teams { Team, enter_small_study, small_team }
 import ./main { play }
 
 test "a species and a trait can join an open table, and change no score" with scenarios, test_tabs {
   play(() => {
-    (lead, ann, _) = small_team()
+    Team { lead, ann, .. } = small_team()
     tab = lead.open_tab("/outline")
     expect not tab.is_visible("Remove Mei")
     tab.type("New species", "Ambopteryx")
@@ -33,7 +33,7 @@ test "a species and a trait can join an open table, and change no score" with sc
 
 test "a researcher adds nothing, and nobody removes anything from an open table" with scenarios {
   play(() => {
-    (lead, ann, _) = small_team()
+    Team { lead, ann, .. } = small_team()
     for call in [Server.outline.add_trait("Tail"), Server.outline.add_species("Rex", "Yi")] {
       expect ann.send(call) fails e and e.kind is :forbidden
     }

@@ -2,15 +2,15 @@ import server/scenarios { wait }
 import ../share/examples { beak, cell, claws, crest, east, together }
 import ./corrections
 import ./helpers/accounts { researcher }
-import ./helpers/proposals { addition, approve, proposed, proposed_together, proposing }
+import ./helpers/proposals { addition, approve, proposed, proposing }
 import ./helpers/readings { details }
-import ./helpers/teams { enter_small_study, open_small_study }
+import ./helpers/teams { Team, enter_small_study, open_small_study, small_team }
 import ./main { play }
 
 test "a draft can't be corrected" with scenarios {
   play(() => {
     lead = enter_small_study()
-    expect proposed(lead, beak()) fails e and e.message.contains("still a draft")
+    expect proposed(lead, [beak()]) fails e and e.message.contains("still a draft")
     expect lead.send(proposing([crest(), claws()])) fails e and e.message.contains("still a draft")
   })
 }
@@ -18,18 +18,18 @@ test "a draft can't be corrected" with scenarios {
 test "a correction cites a specimen, and changes a mark from what it is now" with scenarios {
   play(() => {
     lead = open_small_study()
-    expect proposed(lead, Change { ..beak(), to: :unknown }) fails e
+    expect proposed(lead, [Change { ..beak(), to: :unknown }]) fails e
       and e.message == "That's already marked unknown."
-    expect proposed(lead, Change { ..beak(), from: :absent }) fails e
+    expect proposed(lead, [Change { ..beak(), from: :absent }]) fails e
       and e.message.contains("Look again")
-    expect proposed(lead, Change { ..beak(), cell: cell("Rex", "Beak") }) fails e
+    expect proposed(lead, [Change { ..beak(), cell: cell("Rex", "Beak") }]) fails e
       and e.kind is :not_found
 
     change = `"cell":{"species":"Mei","trait_name":"Beak"},"seen":"absent","to":"present"`
     uncited =
       lead.post("/_calls/reviewing/propose", `{"specimen":" ","reasoning":"",` + change + `}`)
     expect uncited.contains("Cite a specimen")
-    expect proposed(lead, beak()) == 1
+    expect proposed(lead, [beak()]) == 1
   })
 }
 
@@ -47,7 +47,7 @@ test "a correction of many marks has just those that would change, and needs one
         and e.kind is :not_found
     }
 
-    expect proposed_together(lead, [crest(), unchanged]) == 1
+    expect proposed(lead, [crest(), unchanged]) == 1
     expect details(lead, 1).summary.topic == :marks(together([crest()]), "LPM B00169")
   })
 }
@@ -64,13 +64,13 @@ test "nothing is proposed if one mark isn't what its author saw" with scenarios 
 
 test "each person can do only their own part" with scenarios {
   play(() => {
-    (lead, ann, bo) = (open_small_study(), researcher("ann"), researcher("bo"))
-    number = proposed(ann, beak())
+    Team { lead, ann, bo, .. } = small_team()
+    number = proposed(ann, [beak()])
     expect approve(ann, number) fails e and e.message == "You can't review your own correction."
-    expect approve(lead, proposed(lead, claws())) fails e and e.kind is :forbidden
+    expect approve(lead, proposed(lead, [claws()])) fails e and e.kind is :forbidden
     expect lead.send(Server.reviewing.withdraw(number)) fails e and e.kind is :forbidden
     expect bo.send(Server.reviewing.decline(number, "No.")) fails e and e.kind is :forbidden
-    expect lead.send(Server.reviewing.decline(proposed(lead, crest()), "No.")) fails e
+    expect lead.send(Server.reviewing.decline(proposed(lead, [crest()]), "No.")) fails e
       and e.message.contains("withdraw it instead")
     expect approve(bo, 99) fails e and e.kind is :not_found
 
@@ -83,7 +83,7 @@ test "each person can do only their own part" with scenarios {
 test "objecting, declining and commenting all need some words" with scenarios {
   play(() => {
     lead = open_small_study()
-    number = proposed(researcher("ann"), beak())
+    number = proposed(researcher("ann"), [beak()])
     for call in [
       Server.reviewing.give_verdict(number, :object, " "),
       Server.reviewing.decline(number, ""),
@@ -107,18 +107,18 @@ test "a specimen that can't be seen isn't a citation" with scenarios {
 test "a person can post 1,000 times in a day, and then only they have to wait" with scenarios {
   set_time_limit(5m)
   play(() => {
-    (lead, ann, bo) = (open_small_study(), researcher("ann"), researcher("bo"))
-    (bos, anns) = (proposed(bo, beak()), proposed(ann, crest()))
+    Team { lead, ann, bo, .. } = small_team()
+    (bos, anns) = (proposed(bo, [beak()]), proposed(ann, [crest()]))
     commenting = Server.reviewing.comment(bos, "Again.")
     for _ in 0..333 {
-      _ = proposed_together(ann, [crest(), claws()])
+      _ = proposed(ann, [crest(), claws()])
       approve(ann, bos)
       ann.send(commenting)
     }
 
     wait(23h)
-    expect proposed(ann, claws()) fails e and e.message.contains("Try again later")
-    expect proposed_together(ann, [claws()]) fails e and e.message.contains("Try again later")
+    expect proposed(ann, [claws()]) fails e and e.message.contains("Try again later")
+    expect ann.send(proposing([claws()])) fails e and e.message.contains("Try again later")
     expect approve(ann, bos) fails e and e.message.contains("Try again later")
     expect ann.send(commenting) fails e and e.message.contains("Try again later")
     lead.send(commenting)
@@ -136,7 +136,7 @@ test "proposals about the trees come out of the same allowance" with scenarios {
     first = lead.send(addition(east))
     for _ in 0..999 { lead.send(Server.reviewing.comment(first, "Again.")) }
     expect lead.send(addition(east)) fails e and e.message.contains("Try again later")
-    expect proposed(lead, beak()) fails e and e.message.contains("Try again later")
+    expect proposed(lead, [beak()]) fails e and e.message.contains("Try again later")
     lead.send(Server.reviewing.withdraw(first))
   })
 }

@@ -193,9 +193,7 @@ test "adding a species or a trait changes no score" {
 
 // ## Corrections
 
-fn anns(change: Change, approvers: [Text]) -> Correction { anns_many([change], approvers) }
-
-fn anns_many(changes: [Change], approvers: [Text]) -> Correction {
+fn anns(changes: [Change], approvers: [Text]) -> Correction {
   proposal = Proposal {
     author_id: "ann",
     at: Moment.epoch(),
@@ -206,35 +204,36 @@ fn anns_many(changes: [Change], approvers: [Text]) -> Correction {
   Correction { proposal, verdicts: Map.of(approvers, id => (id, :approve)) }
 }
 
-// Ann has proposed `change` as correction 1.
-fn with_proposal(change: Change, approvers: [Text]) -> State {
+// Ann has proposed `changes` as correction 1.
+fn with_proposal(changes: [Change], approvers: [Text]) -> State {
   var db = open_state()
-  db.put_correction(1, anns(change, approvers))
+  db.put_correction(1, anns(changes, approvers))
   db
 }
 
 test "a proposal never changes, nor does a closed correction" {
   rule = "a proposal never changes, nor does a closed correction"
-  var before = with_proposal(crest(), ["bo"])
-  swapped = anns(Change { ..crest(), to: :absent }, ["bo"])
+  var before = with_proposal([crest()], ["bo"])
+  swapped = anns([Change { ..crest(), to: :absent }], ["bo"])
   expect broken_by(before, "ann", db => db.put_correction(1, swapped)) == rule
   expect broken_by(before, "ann", db => db.corrections.remove(1)) == rule
 
-  before.put_correction(1, Correction { ..anns(crest(), []), status: :declined })
-  expect broken_by(before, "ann", db => db.put_correction(1, anns(crest(), []))) == rule
+  before.put_correction(1, Correction { ..anns([crest()], []), status: :declined })
+  expect broken_by(before, "ann", db => db.put_correction(1, anns([crest()], []))) == rule
 }
 
 test "people propose and review only as themselves, and never both" {
   rule = "people propose and review only as themselves, and never both"
-  before = with_proposal(crest(), ["bo"])
-  expect broken_by(before, "cy", db => db.put_correction(1, anns(crest(), ["bo", "cy"]))) is none
-  expect broken_by(before, "bo", db => db.put_correction(1, anns(crest(), ["bo", "cy"]))) == rule
-  expect broken_by(before, "ann", db => db.put_correction(1, anns(crest(), ["bo", "ann"]))) == rule
-  expect broken_by(before, "cy", db => db.put_correction(each(1, 2), anns(crest(), []))) == rule
-  expect broken_by(before, "ann", db => db.put_correction(2, anns(crest(), ["bo"]))) == rule
+  before = with_proposal([crest()], ["bo"])
+  expect broken_by(before, "cy", db => db.put_correction(1, anns([crest()], ["bo", "cy"]))) is none
+  expect broken_by(before, "bo", db => db.put_correction(1, anns([crest()], ["bo", "cy"]))) == rule
+  expect broken_by(before, "ann", db => db.put_correction(1, anns([crest()], ["bo", "ann"])))
+    == rule
+  expect broken_by(before, "cy", db => db.put_correction(each(1, 2), anns([crest()], []))) == rule
+  expect broken_by(before, "ann", db => db.put_correction(2, anns([crest()], ["bo"]))) == rule
 
   // A visitor or a job has no id.
-  expect broken_by(before, "", db => db.put_correction(1, anns(crest(), ["bo", ""]))) == rule
+  expect broken_by(before, "", db => db.put_correction(1, anns([crest()], ["bo", ""]))) == rule
 }
 
 test "a remark is its writer's own, and never changes" {
@@ -248,12 +247,12 @@ test "a remark is its writer's own, and never changes" {
 
 test "nobody posts more than a day's allowance" {
   remark = Remark { person_id: "ann", at: Moment.epoch(), deed: :commented, note: "Again." }
-  var before = with_proposal(beak(), [])
+  var before = with_proposal([beak()], [])
   for i in 0..each(999, 1_500) { before.remarks.put((1, "{i}"), remark) }
 
   rule = "nobody posts more than a day's allowance"
   expect broken_by(before, "ann", db => db.remarks.put((1, "more"), remark)) == rule
-  expect broken_by(before, "ann", db => db.put_correction(2, anns(crest(), []))) == rule
+  expect broken_by(before, "ann", db => db.put_correction(2, anns([crest()], []))) == rule
   expect broken_by(before, "ann", db => close(edit db, :withdrawn)) is none
 }
 
@@ -275,16 +274,16 @@ fn accept_by(edit db: State, user_id: Str) {
 
 test "a correction needs a reviewer, or two to change the lead or a tree" {
   rule = "a correction needs a reviewer, or two to change the lead or a tree"
-  expect broken_by(with_proposal(beak(), ["bo"]), "bo", force_acceptance) is none
-  expect broken_by(with_proposal(crest(), ["bo", "cy"]), "bo", force_acceptance) is none
-  expect broken_by(with_proposal(beak(), []), "lead", force_acceptance) == rule
-  expect broken_by(with_proposal(crest(), ["bo"]), "lead", force_acceptance) == rule
-  expect broken_by(with_proposal(crest(), ["bo", "ann"]), "bo", force_acceptance) == rule
+  expect broken_by(with_proposal([beak()], ["bo"]), "bo", force_acceptance) is none
+  expect broken_by(with_proposal([crest()], ["bo", "cy"]), "bo", force_acceptance) is none
+  expect broken_by(with_proposal([beak()], []), "lead", force_acceptance) == rule
+  expect broken_by(with_proposal([crest()], ["bo"]), "lead", force_acceptance) == rule
+  expect broken_by(with_proposal([crest()], ["bo", "ann"]), "bo", force_acceptance) == rule
 }
 
 test "a disabled account isn't a reviewer" {
   (accounts, cy) = one_disabled()
-  for before in [with_proposal(beak(), [cy]), with_proposal(crest(), ["bo", cy])] {
+  for before in [with_proposal([beak()], [cy]), with_proposal([crest()], ["bo", cy])] {
     expect broken_by(before, "bo", force_acceptance) is none
     expect broken_among(accounts, before, "bo", force_acceptance)
       == "a correction needs a reviewer, or two to change the lead or a tree"
@@ -292,14 +291,14 @@ test "a disabled account isn't a reviewer" {
 }
 
 test "an accepted correction does just what it proposed" {
-  broken = broken_by(with_proposal(beak(), ["bo"]), "bo", db => {
+  broken = broken_by(with_proposal([beak()], ["bo"]), "bo", db => {
     force_acceptance(edit db)
     db.study.matrix.set(crest().cell, :present)
   })
 
   expect broken == "an accepted correction does just what it proposed"
   expect broken_by(
-    with_proposal(Change { ..beak(), from: :absent }, ["bo"]),
+    with_proposal([Change { ..beak(), from: :absent }], ["bo"]),
     "bo",
     force_acceptance,
   ) == broken
@@ -307,7 +306,7 @@ test "an accepted correction does just what it proposed" {
 
 test "a correction to unknown can't leave its mark absent, or as it was" {
   change = Change { cell: cell("Mei", "Claws"), from: :present, to: :unknown }
-  before = with_proposal(change, ["bo", "cy"])
+  before = with_proposal([change], ["bo", "cy"])
   expect broken_by(before, "bo", force_acceptance) is none
 
   left: Mark = each(:absent, :present)
@@ -326,20 +325,20 @@ test "an open table's marks change only by a correction or its undo" {
 
 test "a new proposal would change marks or a tree of an open study" {
   rule = "a new proposal would change marks or a tree of an open study"
-  expect broken_by(open_state(), "ann", db => db.put_correction(1, anns(beak(), []))) is none
-  expect broken_by(draft_state(), "ann", db => db.put_correction(1, anns(beak(), []))) == rule
+  expect broken_by(open_state(), "ann", db => db.put_correction(1, anns([beak()], []))) is none
+  expect broken_by(draft_state(), "ann", db => db.put_correction(1, anns([beak()], []))) == rule
   for added in [
-    anns(Change { ..beak(), to: :unknown }, []),
-    anns(Change { ..beak(), from: :absent }, []),
-    anns(Change { ..beak(), cell: cell("Rex", "Beak") }, []),
-    Correction { ..anns(beak(), []), status: :withdrawn },
+    anns([Change { ..beak(), to: :unknown }], []),
+    anns([Change { ..beak(), from: :absent }], []),
+    anns([Change { ..beak(), cell: cell("Rex", "Beak") }], []),
+    Correction { ..anns([beak()], []), status: :withdrawn },
   ] {
     expect broken_by(open_state(), "ann", db => db.put_correction(1, added)) == rule
   }
 }
 
 test "a new proposal has a specimen or a reason" {
-  var uncited = anns(beak(), [])
+  var uncited = anns([beak()], [])
   uncited.proposal.subject = :marks(together([beak()]), "\u{200e}")
   rule = "a new proposal has a specimen or a reason"
   expect broken_by(open_state(), "ann", db => db.put_correction(1, uncited)) == rule
@@ -360,7 +359,7 @@ test "a correction closes with the approvals that counted" {
   (accounts, cy) = one_disabled()
   choices: List<List<Text>> = [[cy], [], [cy, "bo"]]
   for discounted in choices {
-    broken = broken_among(accounts, with_proposal(beak(), ["bo", cy]), "ann", db => {
+    broken = broken_among(accounts, with_proposal([beak()], ["bo", cy]), "ann", db => {
       close(edit db, :withdrawn)
       _ = db.corrections.update(1, it => { it.final_discounted = discounted })
     })
@@ -382,7 +381,7 @@ fn close(edit db: State, status: Status) {
 fn who_may_close(status: Status) -> List<Text> {
   people: List<Text> = ["ann", "bo", "lead", ""]
   people.filter(user_id => {
-    broken = broken_by(with_proposal(beak(), ["bo"]), user_id, db => {
+    broken = broken_by(with_proposal([beak()], ["bo"]), user_id, db => {
       if status is :accepted { accept_by(edit db, user_id) } else { close(edit db, status) }
     })
 
@@ -398,7 +397,7 @@ test "a correction is closed only by someone who may" {
   expect who_may_close(:superseded) == []
   expect who_may_close(:undone) == []
 
-  var before = with_proposal(beak(), [])
+  var before = with_proposal([beak()], [])
   _ = before.corrections.update(1, it => { it.proposal.author_id = "lead" })
   expect broken_by(before, "lead", db => close(edit db, :declined))
     == "a correction is closed only by someone who may"
@@ -406,11 +405,11 @@ test "a correction is closed only by someone who may" {
 
 // Has Bo accept correction 1, which is for a beak, and leave correction 2 with this status.
 fn broken_by_leaving(other: Change, status: Status) -> Text? {
-  var before = with_proposal(beak(), ["bo"])
-  before.put_correction(2, anns(other, []))
+  var before = with_proposal([beak()], ["bo"])
+  before.put_correction(2, anns([other], []))
   broken_by(before, "bo", db => {
     force_acceptance(edit db)
-    db.put_correction(2, Correction { ..anns(other, []), status })
+    db.put_correction(2, Correction { ..anns([other], []), status })
   })
 }
 
@@ -433,23 +432,16 @@ test "the history is complete, and never rewritten" {
 
 // ## Corrections of many marks
 
-// Ann has proposed `changes` as correction 1.
-fn with_many(changes: [Change], approvers: [Text]) -> State {
-  var db = open_state()
-  db.put_correction(1, anns_many(changes, approvers))
-  db
-}
-
 test "each of a new correction's marks would change, and it has at least one" {
   rule = "a new proposal would change marks or a tree of an open study"
-  fair = anns_many([crest(), claws()], [])
+  fair = anns([crest(), claws()], [])
   expect broken_by(open_state(), "ann", db => db.put_correction(1, fair)) is none
   for second in [
     Change { ..claws(), to: :unknown },
     Change { ..claws(), from: :absent },
     Change { ..claws(), cell: cell("Dilong", "Tail") },
   ] {
-    added = anns_many([crest(), second], [])
+    added = anns([crest(), second], [])
     expect broken_by(open_state(), "ann", db => db.put_correction(1, added)) == rule
   }
 
@@ -460,7 +452,7 @@ test "each of a new correction's marks would change, and it has at least one" {
 
 test "a correction is accepted whole, with no other mark, and from what its author saw" {
   rule = "an accepted correction does just what it proposed"
-  before = with_many([crest(), claws()], ["bo", "cy"])
+  before = with_proposal([crest(), claws()], ["bo", "cy"])
   expect broken_by(before, "bo", force_acceptance) is none
   for slip in [crest().cell, claws().cell, dilongs_beak().cell, cell("Yi", "Crest")] {
     broken = broken_by(before, "bo", db => {
@@ -471,12 +463,12 @@ test "a correction is accepted whole, with no other mark, and from what its auth
     expect broken == rule
   }
 
-  stale = with_many([crest(), Change { ..claws(), from: :absent }], ["bo", "cy"])
+  stale = with_proposal([crest(), Change { ..claws(), from: :absent }], ["bo", "cy"])
   expect broken_by(stale, "bo", force_acceptance) == rule
 }
 
 test "the reviewers that a correction needs follow all its marks together" {
-  expect broken_by(with_many([dilongs_beak(), crest()], ["bo"]), "bo", force_acceptance)
+  expect broken_by(with_proposal([dilongs_beak(), crest()], ["bo"]), "bo", force_acceptance)
     == "a correction needs a reviewer, or two to change the lead or a tree"
 }
 
@@ -488,15 +480,15 @@ test "one shared mark is enough to be superseded, even if the two agree" {
     ([Change { cell: cell("Yi", "Crest"), from: :absent, to: :present }], false),
   ]
   for (changes, shares_one) in others {
-    var before = with_many([crest(), claws()], ["bo", "cy"])
-    before.put_correction(2, anns_many(changes, []))
+    var before = with_proposal([crest(), claws()], ["bo", "cy"])
+    before.put_correction(2, anns(changes, []))
     expect_overtaken(before, "bo", shares_one, force_acceptance)
   }
 }
 
 test "an entry has all of a correction's marks" {
   for event in [Event.changed_marks(1, together([crest()])), :corrected(1, crest())] {
-    broken = broken_by(with_many([crest(), claws()], ["bo", "cy"]), "bo", db => {
+    broken = broken_by(with_proposal([crest(), claws()], ["bo", "cy"]), "bo", db => {
       force_acceptance(edit db)
       _ = db.history.update(1, entry => { entry.event = event })
     })
@@ -521,7 +513,7 @@ fn back(changes: [Change]) -> List<Change> {
 
 // Bo accepted `changes` as correction 1, `age` before the time that the rules are run at.
 fn with_accepted(changes: [Change], age: Duration = 1h) -> State {
-  var db = with_many(changes, ["bo", "cy"])
+  var db = with_proposal(changes, ["bo", "cy"])
   force_acceptance(edit db)
   _ = db.history.update(1, entry => { entry.at -= age })
   db
@@ -546,7 +538,7 @@ test "an undo is by the accepter, within 24 hours and with a reason" {
     expect broken_by(recent, user_id, db => force_undo(edit db, undo, user_id: user_id)) == rule
   }
 
-  var unaccepted = with_many(dilongs_marks(), ["bo"])
+  var unaccepted = with_proposal(dilongs_marks(), ["bo"])
   close(edit unaccepted, :withdrawn)
   expect broken_by(unaccepted, "bo", db => force_undo(edit db, dilongs_marks())) == rule
 }
@@ -632,7 +624,7 @@ test "an undo closes the corrections that share a mark with it, and no others" {
   ]
   for (changes, shares_one) in others {
     var before = with_accepted(dilongs_marks())
-    before.put_correction(2, anns_many(changes, []))
+    before.put_correction(2, anns(changes, []))
     expect_overtaken(before, "bo", shares_one, db => force_undo(edit db, back(dilongs_marks())))
   }
 }
@@ -734,9 +726,9 @@ test "the lead never changes without two approvals" {
   }
 
   for now in [was.with_mark(crest().cell, :present), tree_changes()[4].made_in(was), swapped] {
-    expect keeps_its_lead(was, now, anns(crest(), ["bo", "lead"]), accounts)
+    expect keeps_its_lead(was, now, anns([crest()], ["bo", "lead"]), accounts)
     expect not keeps_its_lead(was, now, none, accounts)
-    expect not keeps_its_lead(was, now, anns(crest(), ["bo", "ann", cy]), accounts)
+    expect not keeps_its_lead(was, now, anns([crest()], ["bo", "ann", cy]), accounts)
   }
 }
 
@@ -855,7 +847,7 @@ test "an entry can't cover for a second change, or for none" {
 
 test "an entry has the true scores, time and correction" {
   slip = each(0..6)
-  broken = broken_by(with_proposal(crest(), ["bo", "cy"]), "bo", db => {
+  broken = broken_by(with_proposal([crest()], ["bo", "cy"]), "bo", db => {
     force_acceptance(edit db)
     var entry = db.history.get(1) else never, accepted = db.corrections.get(1) else never
     match slip {

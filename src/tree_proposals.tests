@@ -50,7 +50,7 @@ test "it takes two reviewers to remove a rival, and two to put it back" {
   play(() => {
     Team { lead, ann, bo, .. } = sample_team()
     third = study_seen_by(lead).candidates[2].written()
-    (correcting, removing) = (approved(lead, foot(), [ann]), lead.send(removal(lead, 2)))
+    (correcting, removing) = (approved(lead, [foot()], [ann]), lead.send(removal(lead, 2)))
     approve(ann, removing)
     expect accept_as(ann, correcting) fails e and e.message.contains("two reviewers")
     expect accept_as(ann, removing) fails e and e.message == needs_two_for_tree
@@ -96,7 +96,7 @@ test "a new species supersedes the proposals whose new tree lacks it, and no oth
       _ = lead.send(call)
     }
 
-    _ = approved(ann, foot(), [])
+    _ = approved(ann, [foot()], [])
     lead.send(Server.outline.add_trait("Wing membrane"))
     expect statuses(ann) == [:open, :open, :open, :open]
     lead.send(Server.outline.add_species("Yi", "Epidexipteryx"))
@@ -143,7 +143,7 @@ test "accepting a proposal supersedes the others about that tree, and no more" {
       removal(lead, 1),
     ]
     for call in about_second { _ = lead.send(call) }
-    _ = (lead.send(removal(lead, 2)), lead.send(addition(mei_first)), approved(ann, foot(), []))
+    _ = (lead.send(removal(lead, 2)), lead.send(addition(mei_first)), approved(ann, [foot()], []))
 
     winner = each(1..4)
     carry(winner, [ann, bo])
@@ -224,7 +224,7 @@ test "a proposal's page draws the tree before and after, with the scores and the
     approve(bo, 1)
     tab.reload()
     tab.click("Accept this change")
-    carry(approved(lead, foot(), []), [ann])
+    carry(approved(lead, [foot()], []), [ann])
 
     // The correction doesn't alter what the removal is shown to have done.
     tab.reload()

@@ -68,7 +68,7 @@ test "a draft has up to ten trees" with scenarios {
 
 test "an open study has from two to ten trees, both on proposing and on accepting" with scenarios {
   play(() => {
-    (lead, ann, bo) = small_team()
+    Team { lead, ann, bo, .. } = small_team()
     expect lead.send(removal(lead, 0)) fails e and e.message.contains("two trees must be left")
     late = lead.send(addition(east))
     for number in 3..=10 {
@@ -106,7 +106,7 @@ test "a draft's trees are changed directly, and an open study's only by a propos
 test "a lead can't hide a rival tree while their correction is accepted" with scenarios {
   play(() => {
     Team { lead, ann, .. } = sample_team()
-    (number, rival) = (approved(lead, foot(), [ann]), study_seen_by(lead).candidates[2])
+    (number, rival) = (approved(lead, [foot()], [ann]), study_seen_by(lead).candidates[2])
     expect lead.send(Server.trees.remove(rival.id, Seen.of(rival.written()))) fails e
       and e.kind is :forbidden
     expect accept_as(ann, number) fails e and e.message.contains("two reviewers")
@@ -178,7 +178,7 @@ test "once review is open, the same buttons propose a change and make none"
     with scenarios, test_tabs {
   set_time_limit(2m)
   play(() => {
-    (lead, ann, bo) = small_team()
+    Team { lead, ann, bo, .. } = small_team()
     tab = lead.open_tab("/trees")
     tab.click("Propose a tree")
     tab.type("Name", "East")
@@ -218,7 +218,7 @@ test "a lead is stopped once if the tree changes while they write their proposal
     with scenarios, test_tabs {
   set_time_limit(2m)
   play(() => {
-    (lead, ann, bo) = small_team()
+    Team { lead, ann, bo, .. } = small_team()
     carry(lead.send(addition(east)), [ann, bo])
     (other, _) = invited("di", :lead)
     tab = lead.open_tab("/trees")

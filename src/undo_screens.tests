@@ -2,9 +2,7 @@
 import test_tabs { BrowserTab, css }
 import server/scenarios { becomes_true, wait }
 import ../share/review { Change }
-import ./helpers/proposals {
-  accept_as, approved, approved_together, carry, proposed, proposed_together, renaming,
-}
+import ./helpers/proposals { accept_as, approved, carry, proposed, renaming }
 import ./helpers/readings { details, scores }
 import ./helpers/sample_changes { anns_marks, claw, foot, forget_tail, groove }
 import ./helpers/teams { Team, after_anns, sample_team }
@@ -65,7 +63,7 @@ test "nobody else is offered it, a reason is needed, and a tree's page has none"
   set_time_limit(2m)
   play(() => {
     Team { lead, ann, bo, cy, .. } = sample_team()
-    accept_as(bo, approved_together(ann, anns_marks(), [bo, cy]))
+    accept_as(bo, approved(ann, anns_marks(), [bo, cy]))
     for other in [ann, cy, lead] {
       theirs = other.open_tab("/corrections/1")
       expect theirs.is_visible("Accepted") and not theirs.is_visible("Undo")
@@ -90,7 +88,7 @@ test "an undo that comes too late is told why, and the page then says so in its 
     tab.click("Undo")
     tab.type("Reason", "Wrong tab")
     why = if each(true, false) {
-      accept_as(bo, approved(cy, forget_tail(), [bo]))
+      accept_as(bo, approved(cy, [forget_tail()], [bo]))
       expect becomes_true(15s, () => tab.count(css(".no-undo")) == 1)
       "This can't be undone, since “Short tail” changed again after it was accepted."
     } else {
@@ -109,7 +107,7 @@ test "the page says when an undo would change the lead" {
   set_time_limit(2m)
   play(() => {
     Team { ann, bo, cy, .. } = sample_team()
-    accept_as(bo, approved(ann, foot(), [bo, cy]))
+    accept_as(bo, approved(ann, [foot()], [bo, cy]))
     tab = bo.open_tab("/corrections/1")
     expect tab.has_text(css(".no-undo"), "would change which tree leads, and that needs two")
     expect not tab.is_visible("Undo")
@@ -120,10 +118,9 @@ test "the corrections that an undo supersedes link to it, and earlier ones keep 
   set_time_limit(2m)
   play(() => {
     Team { lead, ann, bo, cy, .. } = sample_team()
-    cys_first = proposed(cy, Change { ..claw(), to: :absent })
-    accept_as(bo, approved_together(ann, anns_marks(), [bo]))
-    (leads, cys_second) =
-      (proposed_together(lead, [forget_tail(), groove()]), proposed(cy, groove()))
+    cys_first = proposed(cy, [Change { ..claw(), to: :absent }])
+    accept_as(bo, approved(ann, anns_marks(), [bo]))
+    (leads, cys_second) = (proposed(lead, [forget_tail(), groove()]), proposed(cy, [groove()]))
     tab = bo.open_tab("/corrections/2")
     undo_in(tab, "Wrong tab")
     expect details(bo, cys_second).summary.status == :open

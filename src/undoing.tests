@@ -5,10 +5,7 @@ import ../share/examples { cell, together }
 import ../share/matrix { Mark }
 import ../share/review { Change }
 import ./corrections
-import ./helpers/proposals {
-  accept_as, acceptance, approved, approved_together, carry, proposed, proposed_together, renaming,
-  undoing,
-}
+import ./helpers/proposals { accept_as, acceptance, approved, carry, proposed, renaming, undoing }
 import ./helpers/readings { details, marks_at, scores, scores_after, statuses, study_seen_by }
 import ./helpers/sample_changes { anns_marks, claw, foot, forget_tail, groove, tail }
 import ./helpers/teams { Team, after_anns, sample_team }
@@ -64,7 +61,7 @@ test "an undo puts the marks back, once, and the history keeps it and the accept
 test "only the person who accepted it can undo it, and they give a reason" {
   play(() => {
     Team { lead, ann, bo, cy, .. } = sample_team()
-    accept_as(bo, approved_together(ann, anns_marks(), [bo, cy]))
+    accept_as(bo, approved(ann, anns_marks(), [bo, cy]))
     for other in [ann, cy, lead] {
       expect refusal(other, undoing(1)) == "Only the person who accepted a correction can undo it."
     }
@@ -80,7 +77,7 @@ test "only the person who accepted it can undo it, and they give a reason" {
 test "there's less than 24 hours to undo it, from when it was accepted" {
   play(() => {
     Team { ann, bo, .. } = sample_team()
-    number = approved_together(ann, anns_marks(), [bo])
+    number = approved(ann, anns_marks(), [bo])
     wait(2h)
     accept_as(bo, number)
     if each(true, false) {
@@ -97,7 +94,7 @@ test "there's less than 24 hours to undo it, from when it was accepted" {
 test "later changes to other marks stay" {
   play(() => {
     Team { ann, bo, cy, .. } = after_anns()
-    accept_as(bo, approved(cy, groove(), [bo]))
+    accept_as(bo, approved(cy, [groove()], [bo]))
     expect scores(ann) == [21, 25, 24]
     bo.send(undoing(1))
     expect marks_at(ann, [groove()]) == [:present] and scores(ann) == [20, 23, 22]
@@ -107,7 +104,7 @@ test "later changes to other marks stay" {
 test "it can't be undone once a mark has changed again, even if that was changed back" {
   play(() => {
     Team { ann, bo, cy, .. } = after_anns()
-    accept_as(bo, approved(cy, forget_tail(), [bo]))
+    accept_as(bo, approved(cy, [forget_tail()], [bo]))
     why = "This can't be undone, since “Short tail” changed again after it was accepted."
     expect scores(ann) == [20, 23, 22] and refusal(bo, undoing(1)) == why
     expect marks_at(ann, [claw()]) == [:present]
@@ -115,7 +112,7 @@ test "it can't be undone once a mark has changed again, even if that was changed
     if each(true, false) {
       bo.send(undoing(2))
     } else {
-      accept_as(bo, approved(cy, Change { ..tail(), from: :unknown }, [bo]))
+      accept_as(bo, approved(cy, [Change { ..tail(), from: :unknown }], [bo]))
     }
 
     expect scores(ann) == [21, 24, 23] and refusal(bo, undoing(1)) == why
@@ -133,7 +130,7 @@ test "a newly scored species goes back to unknown, and stays in the table and th
       to: Mark.all.first_where(it => it.code[0] == "00??10?1?110"[i]) else never,
     })
 
-    accept_as(bo, approved_together(ann, row, [bo]))
+    accept_as(bo, approved(ann, row, [bo]))
     expect scores(ann) == [22, 24, 23]
     bo.send(undoing(1))
     after = study_seen_by(ann)
@@ -148,7 +145,7 @@ test "a change to a tree can't be undone, nor can a correction that wasn't accep
     carry(lead.send(renaming(lead, 1, "Early bird")), [bo, cy])
     expect refusal(bo, undoing(1)) == "A change to a tree can't be undone."
 
-    (open, withdrawn) = (approved(ann, claw(), [bo]), approved(ann, tail(), [bo]))
+    (open, withdrawn) = (approved(ann, [claw()], [bo]), approved(ann, [tail()], [bo]))
     ann.send(Server.reviewing.withdraw(withdrawn))
     for number in [open, withdrawn] {
       expect refusal(bo, undoing(number)) == "Only an accepted correction can be undone."
@@ -162,11 +159,11 @@ test "an undo can't change which tree leads, judged on the table as it stands" {
   play(() => {
     Team { ann, bo, cy, .. } = sample_team()
     why = "Undoing this would change which tree leads"
-    accept_as(bo, approved(ann, foot(), [bo, cy]))
+    accept_as(bo, approved(ann, [foot()], [bo, cy]))
     expect scores(ann) == [20, 21, 20] and refusal(bo, undoing(1)).starts_with(why)
 
     // With a claw, the first tree leads alone whatever the foot is.
-    accept_as(bo, approved(ann, claw(), [bo, cy]))
+    accept_as(bo, approved(ann, [claw()], [bo, cy]))
     bo.send(undoing(1))
     expect scores(ann) == [20, 23, 22]
   })
@@ -175,7 +172,7 @@ test "an undo can't change which tree leads, judged on the table as it stands" {
 test "a correction that left the lead alone may come to decide it, and then can't be undone" {
   play(() => {
     Team { ann, bo, .. } = sample_team()
-    for change in [claw(), foot()] { accept_as(bo, approved(ann, change, [bo])) }
+    for change in [claw(), foot()] { accept_as(bo, approved(ann, [change], [bo])) }
     expect refusal(bo, undoing(1)).starts_with("Undoing this would change which tree leads")
   })
 }
@@ -183,9 +180,9 @@ test "a correction that left the lead alone may come to decide it, and then can'
 test "an undo supersedes the open corrections that share a mark, and reopens none" {
   play(() => {
     Team { lead, ann, bo, cy, .. } = sample_team()
-    _ = proposed(cy, Change { ..claw(), to: :absent })
-    accept_as(bo, approved_together(ann, anns_marks(), [bo]))
-    _ = (proposed_together(lead, [forget_tail(), groove()]), proposed(cy, groove()))
+    _ = proposed(cy, [Change { ..claw(), to: :absent }])
+    accept_as(bo, approved(ann, anns_marks(), [bo]))
+    _ = (proposed(lead, [forget_tail(), groove()]), proposed(cy, [groove()]))
     bo.send(undoing(2))
     expect statuses(ann) == [:superseded, :undone, :superseded, :open]
   })
@@ -195,8 +192,8 @@ test "undoing isn't limited by the day's allowance, and doesn't count toward it"
   set_time_limit(5m)
   play(() => {
     Team { ann, bo, .. } = after_anns()
-    accept_as(bo, approved(ann, groove(), [bo]))
-    commenting = Server.reviewing.comment(proposed(ann, foot()), "Again.")
+    accept_as(bo, approved(ann, [groove()], [bo]))
+    commenting = Server.reviewing.comment(proposed(ann, [foot()]), "Again.")
     for _ in 2..999 { bo.send(commenting) }
     bo.send(undoing(2))
     bo.send(commenting)
@@ -209,7 +206,7 @@ test "undoing isn't limited by the day's allowance, and doesn't count toward it"
 test "an undo that races an acceptance of one of its marks wins or loses whole" {
   play(() => {
     Team { lead, ann, bo, cy, .. } = after_anns()
-    rival = approved(cy, forget_tail(), [lead])
+    rival = approved(cy, [forget_tail()], [lead])
     racing = [(bo, undoing(1)), (bo, undoing(1)), (lead, acceptance(lead, rival))]
     simulate(only: [], () => {
       replies = tasks.map_index(3, i => racing[i].0.post_call(racing[i].1))
@@ -230,7 +227,7 @@ test "a crash or a failing disk leaves all of an undo, or none" {
   set_time_limit(5m)
   play(() => {
     Team { ann, bo, cy, .. } = after_anns()
-    _ = proposed(cy, forget_tail())
+    _ = proposed(cy, [forget_tail()])
     _ = simulate(() => bo.post_call(undoing(1)))
     kill()
     start([])

@@ -14,32 +14,28 @@ import ./readings { details, study_seen_by }
 
 // ## Corrections
 
-pub fn proposed(author: TestClient, change: Change) -> Int {
-  author.send(
-    Server.reviewing.propose(change.cell, Seen.of(change.from), change.to, "IVPP V14243", "")
-  )
-}
+const usual_specimen: Specimen = "LPM B00169"
 
+// The call that the form for many marks makes.
 pub fn proposing(
   changes: [Change],
-  specimen: Specimen = "LPM B00169",
+  specimen: Specimen = usual_specimen,
 ) -> calls.ExportCall<Outcome> {
   Server.reviewing.propose_marks(together(changes), specimen, "")
 }
 
-pub fn proposed_together(author: TestClient, changes: [Change]) -> Int {
+// Returns the correction's number. A single mark is sent as its own dialog would send it.
+pub fn proposed(author: TestClient, changes: [Change]) -> Int {
+  if changes is [Change { cell, from, to }] {
+    return author.send(Server.reviewing.propose(cell, Seen.of(from), to, usual_specimen, ""))
+  }
+
   :proposed(number) = author.send(proposing(changes)) else never
   number
 }
 
-pub fn approved(author: TestClient, change: Change, reviewers: [TestClient]) -> Int {
-  number = proposed(author, change)
-  for reviewer in reviewers { approve(reviewer, number) }
-  number
-}
-
-pub fn approved_together(author: TestClient, changes: [Change], reviewers: [TestClient]) -> Int {
-  number = proposed_together(author, changes)
+pub fn approved(author: TestClient, changes: [Change], reviewers: [TestClient]) -> Int {
+  number = proposed(author, changes)
   for reviewer in reviewers { approve(reviewer, number) }
   number
 }

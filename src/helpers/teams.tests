@@ -5,11 +5,16 @@ import ../../share/review { Change }
 import ../draft
 import ../trees
 import ./accounts { invited, researcher, signed_in }
-import ./proposals { accept_as, approved_together, proposed, proposed_together }
+import ./proposals { accept_as, approved, proposed }
 import ./readings { revision }
 import ./sample_changes { anns_marks, claw, foot, groove, tail }
 
 pub data Team { lead: TestClient, ann: TestClient, bo: TestClient, cy: TestClient, cy_id: Text }
+
+fn team_of(lead: TestClient) -> Team {
+  (cy, cy_id) = invited("cy")
+  Team { lead, ann: researcher("ann"), bo: researcher("bo"), cy, cy_id }
+}
 
 // ## The small study
 
@@ -27,10 +32,8 @@ pub fn open_small_study() -> TestClient {
   lead
 }
 
-// Opens `small_study`, and returns its lead and the researchers Ann and Bo.
-pub fn small_team() -> (TestClient, TestClient, TestClient) {
-  (open_small_study(), researcher("ann"), researcher("bo"))
-}
+// Opens `small_study` for review. Its trees score 3 and 4.
+pub fn small_team() -> Team { team_of(open_small_study()) }
 
 // ## The sample
 
@@ -42,21 +45,21 @@ pub fn sample_draft() -> TestClient {
 
 // Opens the sample for review. Its trees score 20, 22 and 21.
 pub fn sample_team() -> Team {
-  (lead, (cy, cy_id)) = (sample_draft(), invited("cy"))
+  lead = sample_draft()
   lead.send(Server.draft.open_review(revision(lead)))
-  Team { lead, ann: researcher("ann"), bo: researcher("bo"), cy, cy_id }
+  team_of(lead)
 }
 
 // Bo approves and accepts Ann's correction as number 1, which leaves 21, 24 and 23.
 pub fn after_anns() -> Team {
   team = sample_team()
-  accept_as(team.bo, approved_together(team.ann, anns_marks(), [team.bo]))
+  accept_as(team.bo, approved(team.ann, anns_marks(), [team.bo]))
   team
 }
 
 // Ann's is number 1, the lead's is 2, and Cy's, which shares two marks with Ann's, is 3.
 pub fn propose_three(team: Team) {
-  _ = approved_together(team.ann, [foot(), claw(), groove()], [team.bo])
-  _ = proposed(team.lead, tail())
-  _ = proposed_together(team.cy, [Change { ..claw(), to: :absent }, groove()])
+  _ = approved(team.ann, [foot(), claw(), groove()], [team.bo])
+  _ = proposed(team.lead, [tail()])
+  _ = proposed(team.cy, [Change { ..claw(), to: :absent }, groove()])
 }
