@@ -37,6 +37,17 @@ test "the sample is copied with its marks, whole or in part" {
   })
 }
 
+test "dragging over a draft's marks selects them to copy, and changes none" {
+  set_time_limit(2m)
+  play(() => {
+    lead = sample_draft()
+    (tab, before) = (lead.open_tab("/"), revision(lead).value)
+    tab.drag("Mei, Vaned wing feathers: unknown", "Jeholornis, Long feathers on the foot: absent")
+    expect copied_rows(tab) == [["?", "1", "1"], ["?", "0", "1"], ["?", "1", "0"]]
+    expect revision(lead).value == before
+  })
+}
+
 // Moves the cursor by `count` cells, which is negative for the first of the two keys.
 fn move_by(tab: BrowserTab, count: Int, back: Str, forward: Str) {
   for _ in 0..count.abs() {

@@ -146,6 +146,33 @@ test "a trait or a tree can't differ from another only in its apostrophe, or by 
   })
 }
 
+test "a name that reorders its letters and is also taken gets each form's own refusal"
+    with scenarios {
+  play(() => {
+    (lead, turn) = (sample_draft(), "\u{202e}")
+    before = study_seen_by(lead)
+    hidden_mark = "has a hidden mark that reorders its letters. Type it afresh."
+    tree_named = ["Anchiornis as a troodontid", "Mei first"].map(
+      name => Server.trees.add(WrittenTree { ..mei_first, name: turn + name })
+    )
+    pasting = ["Crest", "Beak"].map(
+      name => Server.draft.paste_table(revision(lead), ",Crest,{turn}{name}\nMei,1,1\nYi,0,0")
+    )
+    for (call, refusal) in [
+      (Server.outline.add_trait("{turn}Short tail"), "That name {hidden_mark}"),
+      (Server.outline.add_species("{turn}Mei", "Anchiornis"), "That name {hidden_mark}"),
+      (tree_named[0], "Another tree already has that name."),
+      (tree_named[1], "That name {hidden_mark}"),
+      (pasting[0], "“{turn}Crest” is in the table twice."),
+      (pasting[1], "“Beak” {hidden_mark}"),
+    ] {
+      expect lead.send(call) fails e and e.message == refusal
+    }
+
+    expect study_seen_by(lead) == before
+  })
+}
+
 test "a pasted row finds a trait whose apostrophe is of another kind" with scenarios, test_tabs {
   set_time_limit(2m)
   play(() => {

@@ -4,7 +4,7 @@ import server/scenarios { TestClient, becomes_true, wait }
 import ../share/examples { cell, together }
 import ../share/review { Change }
 import ./corrections
-import ./helpers/proposals { accept_as, addition, approve, approved, paste_row, proposed }
+import ./helpers/proposals { accept_as, addition, approve, approved, carry, paste_row, proposed }
 import ./helpers/readings { details, scores, scores_after, study_seen_by }
 import ./helpers/sample_changes { claw, foot, groove, mei_first, tail, the_pair }
 import ./helpers/teams { Team, enter_small_study, propose_three, sample_team }
@@ -59,6 +59,34 @@ test "a researcher sets a species' marks, and sees the count and the scores as t
     tab.click("Propose")
     expect tab.address() == "/corrections/1" and tab.is_visible("Both feet are whole.")
     expect details(ann, 1).summary.topic == :marks(together(the_pair()), "LPM B00169")
+  })
+}
+
+test "one mark makes the same correction from its own dialog as from the form" {
+  set_time_limit(2m)
+  play(() => {
+    Team { ann, bo, .. } = sample_team()
+    (dialog, form) = (ann.open_tab("/"), form_for(ann, "Anchiornis"))
+    dialog.click("Anchiornis, Sickle claw on second toe: unknown")
+    set(form, [claw()])
+    for tab in [dialog, form] {
+      expect tab.texts(css(".shift")) == ["stays 20", "22 → 23", "21 → 22"]
+      tab.type("Specimen", " LPM B00169 ")
+      tab.click("Propose")
+    }
+
+    for (number, other) in [(1, 2), (2, 1)] {
+      page = details(bo, number)
+      expect page.summary.topic == :marks(together([claw()]), "LPM B00169")
+      expect scores_after(bo, number) == [20, 23, 22] and page.effect?.reviewers_needed() == 1
+      expect page.would_supersede.map(it => it.number) == [other]
+    }
+
+    carry(2, [bo])
+    loser = bo.open_tab("/corrections/1")
+    expect loser.is_visible("Superseded")
+    loser.click("correction 2")
+    expect loser.address() == "/corrections/2"
   })
 }
 

@@ -129,6 +129,21 @@ test "disabling a lead ends their unused invitations for good, and no others" wi
   })
 }
 
+test "disabling a lead doesn't end the invitations of a lead whom they invited"
+    with scenarios, test_tabs {
+  play(() => {
+    (lead, (dee, dee_id)) = (signed_in("lead"), invited("dee", :lead))
+    expect can_join_by(invite_as(dee, "eve", :lead))
+    fay = invite_as(signed_in("eve"), "fay")
+    lead.send(Server.people.set_disabled(dee_id, true))
+    expect can_join_by(fay)
+    expect lead.open_tab("/people").texts(css("li small"))[3..] == [
+      "eve@example.com · lead", "Invited by dee",
+      "fay@example.com · researcher", "Invited by eve",
+    ]
+  })
+}
+
 test "demoting a lead ends the invitations that they were the last to send" with scenarios {
   play(() => {
     (lead, (dee, dee_id)) = (signed_in("lead"), invited("dee", :lead))

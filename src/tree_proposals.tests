@@ -5,7 +5,7 @@ import tasks
 import test_tabs { BrowserTab, css }
 import server/scenarios { kill, start }
 import ../share/review { Status }
-import ../share/study { WrittenTree }
+import ../share/study { Candidate, WrittenTree }
 import ./helpers/accounts { invited }
 import ./helpers/proposals {
   accept_as, acceptance, addition, approve, approved, carry, needs_two_for_tree, removal, renaming,
@@ -157,6 +157,26 @@ test "accepting a proposal supersedes the others about that tree, and no more" {
     for call in about_second {
       expect lead.send(call) fails e and (e.code == "changed_elsewhere" or e.kind is :not_found)
     }
+  })
+}
+
+test "swapping a tree's branches rewrites it, a capital renames it, and a space does nothing" {
+  play(() => {
+    Team { lead, ann, bo, .. } = sample_team()
+    first = study_seen_by(lead).candidates[0]
+    expect lead.send(renaming(lead, 0, "Anchiornis  as a troodontid")) fails e
+      and e.message.starts_with("That would change nothing.")
+
+    :pair(upper, lower) = first.tree else never
+    swapped = Candidate { ..first, tree: :pair(lower, upper) }
+    expect lead.send(rewriting(lead, 0, swapped.written())) == 1
+    expect lead.send(renaming(lead, 0, "Anchiornis as a Troodontid")) == 2
+    expect ann.open_tab("/corrections").texts(css(".tree-change"))
+      == ["Rename this tree to “Anchiornis as a Troodontid”", "Rewrite this tree"]
+
+    expect carry(1, [ann]) fails e and e.message == needs_two_for_tree
+    carry(1, [bo])
+    expect scores(ann) == [20, 22, 21] and statuses(ann) == [:accepted, :superseded]
   })
 }
 

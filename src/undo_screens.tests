@@ -2,11 +2,12 @@
 import test_tabs { BrowserTab, css }
 import server/scenarios { becomes_true, wait }
 import ../share/review { Change }
-import ./helpers/proposals { accept_as, approved, carry, proposed, renaming }
+import ./helpers/proposals { accept_as, approved, carry, proposed, removal, renaming }
 import ./helpers/readings { details, scores }
 import ./helpers/sample_changes { anns_marks, claw, foot, forget_tail, groove }
 import ./helpers/teams { Team, after_anns, sample_team }
 import ./main { play }
+import ./outline
 
 with scenarios, test_tabs
 
@@ -111,6 +112,24 @@ test "the page says when an undo would change the lead" {
     tab = bo.open_tab("/corrections/1")
     expect tab.has_text(css(".no-undo"), "would change which tree leads, and that needs two")
     expect not tab.is_visible("Undo")
+  })
+}
+
+test "a correction is undone after a tree has gone, and each page keeps what it did" {
+  set_time_limit(2m)
+  play(() => {
+    Team { lead, ann, bo, cy, .. } = sample_team()
+    accept_as(bo, approved(ann, [claw()], [bo]))
+    removing = lead.send(removal(lead, 1))
+    lead.send(Server.outline.add_species("Yi", "Epidexipteryx"))
+    carry(removing, [cy, ann])
+    expect scores(ann) == [20, 22]
+    expect ann.open_tab("/corrections/{removing}").texts(css(".cladogram li")).has("Yi")
+
+    tab = bo.open_tab("/corrections/1")
+    undo_in(tab, "Wrong tab")
+    expect scores(ann) == [20, 21]
+    expect tab.texts(css(".shift")) == ["stays 20", "22 → 23", "21 → 22"]
   })
 }
 
