@@ -1,5 +1,6 @@
 // A quicker way to find a change's effect, for a screen that weighs many changes at once. It counts
-// only the changed traits or tree again. The server never decides by this.
+// only the changed traits or tree again. The server never decides by this, but by scoring.stet, and
+// the two are proved to agree. `before` always has to be the study's standings.
 part forecast_proofs
 
 import ./fitch
@@ -11,40 +12,81 @@ import ./study { Study }
 import ./tree { Tree }
 import ./tree_change { TreeChange }
 
-// `before` has to be the study's standings, and the cell has to be in its table.
-spec fn can_forecast(study: Study, before: [Standing], cell: Cell) -> Bool {
-  scoring.are_standings_of(before, study)
-    and study.matrix.has(cell)
-    and study.matrix.has_no_repeats()
-}
-
-pub fn effect(study: Study, before: [Standing], cell: Cell, mark: Mark) -> Effect {
-  claim if can_forecast(study, before, cell) and scoring.effect(study, cell, mark) returns in_full {
-    result == in_full
+pub fn marks_effect(study: Study, before: [Standing], changes: MarkChanges) -> Effect {
+  claim if scoring.are_standings_of(before, study) and changes.made_in(study) returns corrected {
+    result.before == before and scoring.are_standings_of(result.after, corrected)
   }
 
-  column = study.matrix.column(cell.trait_name)
-  var changed = copy column
-  changed.marks[cell.species] = mark
-  scores = List.filled_by(before.size, i => {
-    tree = study.candidates[i].tree
-    before[i].score - fitch.fewest_changes(tree, column) + fitch.fewest_changes(tree, changed)
-  })
+  recount(study, before, changes, study.matrix.traits.filter(name => changes.by_trait.has(name)))
+}
 
-  after = scoring.ranked(study.candidates, scores)
-  prove if can_forecast(study, before, cell) and study.with_mark(cell, mark) returns corrected {
-    scoring.are_standings_of(after, corrected)
-  } by {
-    if study.with_mark(cell, mark) returns corrected {
-      recounts_one_trait(study, corrected, cell.trait_name, changed)
+// Whether some correction to this one cell would change the lead.
+pub fn is_decisive(study: Study, before: [Standing], cell: Cell) -> Bool {
+  spec can_score = every mark in Mark.all {
+    scoring.marks_effect(study, MarkChanges.setting(study.matrix, cell, mark)) returns _
+  }
+
+  claim if scoring.are_standings_of(before, study)
+      and study.matrix.has(cell)
+      and study.matrix.has_no_repeats()
+      and can_score {
+    result == any mark in Mark.all {
+      mark != study.matrix.mark(cell)
+        and scoring.marks_effect(study, MarkChanges.setting(study.matrix, cell, mark))
+          .changes_lead()
     }
   }
 
-  prove if can_forecast(study, before, cell) and scoring.effect(study, cell, mark) returns in_full {
+  current = study.matrix.mark(cell)
+  Mark.all.any(mark => {
+    if mark == current { return false }
+    changes = MarkChanges.setting(study.matrix, cell, mark)
+    proof finds_its_only_trait(study.matrix, changes, cell.trait_name)
+
+    // Shading asks this of every cell, so it names the trait in place of having `marks_effect` look
+    // for it. That search would triple the time for a table of 100 traits and few species.
+    recount(study, before, changes, [cell.trait_name]).changes_lead()
+  })
+}
+
+// `traits` has to list those that change. Each is counted by itself, so their moves add up.
+fn recount(study: Study, before: [Standing], changes: MarkChanges, traits: [Text]) -> Effect {
+  spec can_forecast =
+    scoring.are_standings_of(before, study) and traits == changed_traits(study.matrix, changes)
+  claim if can_forecast and changes.made_in(study) returns corrected {
+    result.before == before and scoring.are_standings_of(result.after, corrected)
+  }
+
+  claim if can_forecast and scoring.marks_effect(study, changes) returns in_full {
+    result == in_full
+  }
+
+  var scores = before.map(it => it.score)
+  for done, name in traits {
+    invariant scores.size == before.size
+    invariant every now: Matrix {
+      if can_forecast and is_matrix_with(now, study.matrix, changes) {
+        every i, it in study.candidates {
+          scores[i] == before[i].score + move_over(traits[..done], it.tree, study.matrix, now)
+        }
+      }
+    }
+
+    moves = moves_of(study, changes.cell(name), changes.by_trait[name].to)
+    scores = List.filled_by(scores.size, i => scores[i] + moves[i])
+  }
+
+  proof only_changed_traits_move(study.matrix, changes)
+  after = scoring.ranked(study.candidates, scores)
+  prove if can_forecast and changes.made_in(study) returns corrected {
+    scoring.are_standings_of(after, corrected)
+  }
+
+  prove if can_forecast and scoring.marks_effect(study, changes) returns in_full {
     before == in_full.before and after == in_full.after
   } by {
-    if scoring.effect(study, cell, mark) returns in_full
-        and study.with_mark(cell, mark) returns corrected {
+    if scoring.marks_effect(study, changes) returns in_full
+        and changes.made_in(study) returns corrected {
       standings_are_unique(before, in_full.before, study)
       standings_are_unique(after, in_full.after, corrected)
     }
@@ -53,63 +95,33 @@ pub fn effect(study: Study, before: [Standing], cell: Cell, mark: Mark) -> Effec
   Effect { before, after }
 }
 
-// How far this tree's score would move if just this one mark changed.
-pub fn move_of(tree: Tree, matrix: Matrix, cell: Cell, mark: Mark) -> Int {
+// How far each tree's score would move if just this one mark changed.
+pub fn moves_of(study: Study, cell: Cell, mark: Mark) -> List<Int> {
+  claim result.size == study.candidates.size
   claim every now: Column {
-    if is_column_with(now, matrix, cell, mark) {
-      result == sankoff.count(tree, now) - sankoff.count(tree, matrix.column(cell.trait_name))
+    if is_column_with(now, study.matrix, cell, mark) {
+      every i, it in study.candidates {
+        result[i]
+          == sankoff.count(it.tree, now)
+            - sankoff.count(it.tree, study.matrix.column(cell.trait_name))
+      }
     }
   }
 
-  column = matrix.column(cell.trait_name)
+  column = study.matrix.column(cell.trait_name)
   var changed = copy column
   changed.marks[cell.species] = mark
-  prove every now: Column {
-    if is_column_with(now, matrix, cell, mark) {
+  prove every now: Column, tree: Tree {
+    if is_column_with(now, study.matrix, cell, mark) {
       sankoff.count(tree, now) == sankoff.count(tree, changed)
     }
   } by {
     sankoff.same_marks_count_alike(tree, now, changed)
   }
 
-  Int(fitch.fewest_changes(tree, changed)) - fitch.fewest_changes(tree, column)
-}
-
-// Each trait is counted by itself, so the marks' moves add up.
-pub fn marks_effect(study: Study, before: [Standing], changes: MarkChanges) -> Effect {
-  claim if scoring.are_standings_of(before, study) and changes.made_in(study) returns corrected {
-    result.before == before and scoring.are_standings_of(result.after, corrected)
-  }
-
-  scores = List.filled_by(before.size, i => {
-    before[i].score + total_move(study.candidates[i].tree, study.matrix, changes)
-  })
-
-  Effect { before, after: scoring.ranked(study.candidates, scores) }
-}
-
-fn total_move(tree: Tree, matrix: Matrix, changes: MarkChanges) -> Int {
-  claim every now: Matrix {
-    if is_matrix_with(now, matrix, changes) {
-      result == sankoff.score(tree, now) - sankoff.score(tree, matrix)
-    }
-  }
-
-  matrix.traits.sum(name => move_for(tree, matrix, changes, name))
-}
-
-fn move_for(tree: Tree, matrix: Matrix, changes: MarkChanges, trait_name: Str) -> Int {
-  claim every now: Matrix {
-    if is_matrix_with(now, matrix, changes) {
-      result
-        == sankoff.count(tree, now.column(trait_name))
-          - sankoff.count(tree, matrix.column(trait_name))
-    }
-  }
-
-  proof other_traits_count_alike(tree, matrix, changes, trait_name)
-  shift = changes.by_trait.get(trait_name) else return 0
-  move_of(tree, matrix, changes.cell(trait_name), shift.to)
+  study.candidates.map(
+    it => Int(fitch.fewest_changes(it.tree, changed)) - fitch.fewest_changes(it.tree, column)
+  )
 }
 
 pub fn tree_effect(study: Study, before: [Standing], change: TreeChange) -> Effect {
@@ -124,17 +136,4 @@ pub fn tree_effect(study: Study, before: [Standing], change: TreeChange) -> Effe
   })
 
   Effect { before, after: scoring.ranked(candidates, scores) }
-}
-
-// Whether some correction to this one cell would change the lead.
-pub fn is_decisive(study: Study, standings: [Standing], cell: Cell) -> Bool {
-  spec can_score = every mark in Mark.all { scoring.effect(study, cell, mark) returns _ }
-  claim if can_forecast(study, standings, cell) and can_score {
-    result == any mark in Mark.all {
-      mark != study.matrix.mark(cell) and scoring.effect(study, cell, mark).changes_lead()
-    }
-  }
-
-  current = study.matrix.mark(cell)
-  Mark.all.any(mark => mark != current and effect(study, standings, cell, mark).changes_lead())
 }

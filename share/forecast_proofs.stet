@@ -1,20 +1,6 @@
 // Why counting only the changed traits again gives the same standings as scoring the whole table.
 part of forecast
 
-proof fn recounts_one_trait(study: Study, corrected: Study, trait_name: Str, changed: Column) {
-  require sankoff.differ_in_one_trait(study.matrix, corrected.matrix, trait_name, changed)
-  claim every it in study.candidates {
-    sankoff.score(it.tree, corrected.matrix)
-      == sankoff.score(it.tree, study.matrix)
-        - sankoff.count(it.tree, study.matrix.column(trait_name))
-        + sankoff.count(it.tree, changed)
-  } by {
-    sankoff.only_its_trait_is_recounted(
-      it.tree, study.matrix, corrected.matrix, trait_name, changed,
-    )
-  }
-}
-
 proof fn standings_are_unique(one: [Standing], other: [Standing], study: Study) {
   require scoring.are_standings_of(one, study) and scoring.are_standings_of(other, study)
   claim one == other
@@ -42,12 +28,35 @@ spec fn is_matrix_with(now: Matrix, was: Matrix, changes: MarkChanges) -> Bool {
   }
 }
 
-proof fn other_traits_count_alike(tree: Tree, was: Matrix, changes: MarkChanges, name: Str) {
-  claim every now: Matrix {
-    if is_matrix_with(now, was, changes) and not changes.by_trait.has(name) {
-      sankoff.count(tree, now.column(name)) == sankoff.count(tree, was.column(name))
+// How far the count of just these traits moves on this tree.
+spec fn move_over(traits: [Text], tree: Tree, was: Matrix, now: Matrix) -> Int {
+  traits.sum(name => sankoff.count(tree, now.column(name)) - sankoff.count(tree, was.column(name)))
+}
+
+spec fn changed_traits(matrix: Matrix, changes: MarkChanges) -> [Text] {
+  matrix.traits.filter(name => changes.by_trait.has(name))
+}
+
+proof fn only_changed_traits_move(was: Matrix, changes: MarkChanges) {
+  claim every now: Matrix, tree: Tree {
+    if is_matrix_with(now, was, changes) {
+      sankoff.score(tree, now)
+        == sankoff.score(tree, was) + move_over(changed_traits(was, changes), tree, was, now)
     }
   } by {
-    sankoff.same_marks_count_alike(tree, now.column(name), was.column(name))
+    prove every name in was.traits {
+      if is_matrix_with(now, was, changes) and not changes.by_trait.has(name) {
+        sankoff.count(tree, now.column(name)) == sankoff.count(tree, was.column(name))
+      }
+    } by {
+      sankoff.same_marks_count_alike(tree, now.column(name), was.column(name))
+    }
+  }
+}
+
+proof fn finds_its_only_trait(matrix: Matrix, changes: MarkChanges, only: Text) {
+  require every name: Text { changes.by_trait.has(name) == (name == only) }
+  claim if matrix.traits.has(only) and matrix.has_no_repeats() {
+    changed_traits(matrix, changes) == [only]
   }
 }

@@ -1,5 +1,5 @@
 // What a correction changes. Its shape allows only one species, and each trait only once.
-import ./matrix { Cell, Mark }
+import ./matrix { Cell, Mark, Matrix }
 import ./review { Change }
 import ./study { Study }
 
@@ -7,10 +7,19 @@ pub data Shift { from: Mark, to: Mark }
 
 pub data MarkChanges { species: Text, by_trait: Map<Text, Shift> }
 
+// A correction of one mark is just the smallest case of a correction.
 pub fn MarkChanges.only(change: Change) -> MarkChanges {
   var by_trait = Map<Text, Shift>()
   by_trait[change.cell.trait_name] = Shift { from: change.from, to: change.to }
   MarkChanges { species: change.cell.species, by_trait }
+}
+
+// The correction that would give this one cell of the table that mark.
+pub fn MarkChanges.setting(matrix: Matrix, cell: Cell, to: Mark) -> MarkChanges {
+  claim result.at(cell) == Shift { from: matrix.mark(cell), to }
+  claim every other: Cell { other == cell or result.at(other) is none }
+
+  MarkChanges.only(Change { cell, from: matrix.mark(cell), to })
 }
 
 pub fn MarkChanges.cell(self, trait_name: Str) -> Cell { Cell { species: @species, trait_name } }

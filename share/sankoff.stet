@@ -61,6 +61,14 @@ proof fn gaps_raise_no_cost(tree: Tree, known: Column, with_gaps: Column) {
 
 // ## What can't change a score
 
+pub proof fn same_marks_count_alike(tree: Tree, one: Column, other: Column) {
+  require every species: Text { one.mark(species) == other.mark(species) }
+  claim count(tree, one) == count(tree, other)
+
+  gaps_raise_no_cost(tree, one, other)
+  gaps_raise_no_cost(tree, other, one)
+}
+
 pub proof fn new_trait_adds_nothing(tree: Tree, was: Matrix, now: Matrix, added: Str) {
   require was.is_blank_outside() and not was.traits.has(added)
   require now.traits == was.traits + [added] and identical(now.columns, was.columns)
@@ -114,50 +122,4 @@ proof fn unknown_sister_costs_nothing(
     unknown_sister_costs_nothing(upper, grown_upper, column, sister, added)
     unknown_sister_costs_nothing(lower, grown_lower, column, sister, added)
   }
-}
-
-// ## Changing one trait
-
-// `column` has the trait's new marks.
-pub spec fn differ_in_one_trait(was: Matrix, now: Matrix, changed: Str, column: Column) -> Bool {
-  now.traits == was.traits
-    and was.traits.has(changed)
-    and was.has_no_repeats()
-    and every cell: Cell {
-      now.mark(cell)
-        == if cell.trait_name == changed { column.mark(cell.species) } else { was.mark(cell) }
-    }
-}
-
-pub proof fn only_its_trait_is_recounted(
-  tree: Tree,
-  was: Matrix,
-  now: Matrix,
-  changed: Str,
-  column: Column,
-) {
-  require differ_in_one_trait(was, now, changed, column)
-  claim score(tree, now)
-    == score(tree, was) - count(tree, was.column(changed)) + count(tree, column)
-
-  same_marks_count_alike(tree, now.column(changed), column)
-  prove every name in was.traits {
-    if name != changed {
-      count(tree, now.column(name)) == count(tree, was.column(name))
-    }
-  } by {
-    same_marks_count_alike(tree, now.column(name), was.column(name))
-  }
-
-  if was.traits.find(changed) is some(at) {
-    prove every i in 0..was.traits.size { i == at or was.traits[i] != changed }
-  }
-}
-
-pub proof fn same_marks_count_alike(tree: Tree, one: Column, other: Column) {
-  require every species: Text { one.mark(species) == other.mark(species) }
-  claim count(tree, one) == count(tree, other)
-
-  gaps_raise_no_cost(tree, one, other)
-  gaps_raise_no_cost(tree, other, one)
 }

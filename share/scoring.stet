@@ -4,7 +4,7 @@ part scoring_proofs
 
 import ./fitch
 import ./mark_changes { MarkChanges }
-import ./matrix { Cell, Mark, Matrix }
+import ./matrix { Matrix }
 import ./sankoff
 import ./study { Candidate, Study }
 import ./tree { Tree }
@@ -49,13 +49,6 @@ pub fn leaders(among: [Standing]) -> List<Text> {
 
 // The standings on either side of a change.
 pub data Effect { before: List<Standing>, after: List<Standing> }
-
-pub fn effect(study: Study, cell: Cell, mark: Mark) -> Effect {
-  claim are_standings_of(result.before, study)
-  claim are_standings_of(result.after, study.with_mark(cell, mark))
-
-  Effect { before: standings(study), after: standings(study.with_mark(cell, mark)) }
-}
 
 pub fn marks_effect(study: Study, changes: MarkChanges) -> Effect {
   claim are_standings_of(result.before, study)

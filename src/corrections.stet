@@ -5,7 +5,7 @@ import server/members { Members }
 import ../share/event { Event }
 import ../share/forecast
 import ../share/mark_changes { MarkChanges }
-import ../share/review { Action, Change, Deed, Stakes, Status, Verdict }
+import ../share/review { Action, Deed, Stakes, Status, Verdict }
 import ../share/scoring { Effect, Standing }
 import ../share/study { Study }
 import ../share/tree_change { TreeChange }
@@ -146,10 +146,7 @@ fn rivals_of(db: State, user: User, own_number: Int, changes: MarkChanges) -> Li
 }
 
 fn moves_of(changes: MarkChanges, study: Study) -> Map<Text, List<Int>> {
-  Map.of(changes.list(), change => {
-    Change { cell, to, .. } = change
-    (cell.trait_name, study.candidates.map(it => forecast.move_of(it.tree, study.matrix, cell, to)))
-  })
+  Map.of(changes.list(), it => (it.cell.trait_name, forecast.moves_of(study, it.cell, it.to)))
 }
 
 // `standings` have to be today's if it's an open proposal about a tree, and are otherwise unused.

@@ -4,6 +4,7 @@ import test_tabs { css }
 import server/scenarios { TestClient, becomes_true, kill, start }
 import ../share/fitch
 import ../share/forecast
+import ../share/mark_changes { MarkChanges }
 import ../share/matrix { Cell, Mark, max_species, max_traits }
 import ../share/scoring
 import ../share/study { Study, WrittenTree }
@@ -84,7 +85,10 @@ test "the largest table is scored, shaded and corrected on the page" {
     expect tab.count(css("td button")) == max_species and tab.count(css(".decisive")) == in_its_row
 
     from = study.matrix.mark(decisive)
-    to = Mark.all.first_where(it => scoring.effect(study, decisive, it).changes_lead()) else never
+    to = Mark.all.first_where(
+      it => scoring.marks_effect(study, MarkChanges.setting(study.matrix, decisive, it))
+        .changes_lead()
+    ) else never
     tab.click("{decisive.species}, {decisive.trait_name}: {from.name}")
     tab.click("Mark {to.name}")
     expect tab.count(css(".shift")) == 10 and tab.is_visible("Two reviewers.")

@@ -2,6 +2,7 @@
 import calls
 import router
 import widgets/dialog
+import ../../share/mark_changes { MarkChanges }
 import ../../share/matrix { Cell, Mark }
 import ../../share/scoring
 import ../../share/study { Study }
@@ -42,6 +43,7 @@ pub view CellDialog(study: Study, cell: Cell, earlier: [Summary], on.close) {
 view ProposalForm(study: Study, cell: Cell, on.cancel) {
   live current = study.matrix.mark(cell)
   var chosen: Mark = if @current is :present { :absent } else { :present }
+  live changes = MarkChanges.setting(study.matrix, cell, @chosen)
   live decision = calls.deciding_on(@current)
 
   <form
@@ -79,7 +81,7 @@ view ProposalForm(study: Study, cell: Cell, on.cancel) {
       </div>
       <div class="stack">
         <h3>"Effect on the scores"</h3>
-        <EffectPanel effect={scoring.effect(study, cell, @chosen)}/>
+        <EffectPanel effect={scoring.marks_effect(study, @changes)}/>
       </div>
     </div>
     <footer>
