@@ -2,29 +2,11 @@
 import calls { Seen }
 import server/backend { Tx }
 import ../share/mark_changes { MarkChanges }
-import ../share/matrix { Cell, Mark }
+import ../share/matrix { Cell, Mark, Matrix }
 import ../share/review { Change, Note, Specimen, Status, Verdict }
 import ../share/visible
 import ./correction { Correction, Proposal }
 import ./state { State }
-
-// `seen` is the mark as its author saw it. Returns the correction's number.
-export mutation propose(
-  edit db: State,
-  edit tx: Tx,
-  cell: Cell,
-  seen: Seen<Mark>,
-  to: Mark,
-  specimen: Specimen,
-  reasoning: Note,
-) -> Int {
-  matrix = db.study_to_correct(tx).matrix
-  if not matrix.has(cell) { fail calls.not_found("That cell isn't in the table.") }
-  from = matrix.mark(cell)
-  seen.check_unchanged(from, message: "That mark has just been changed to {from.name}. Look again.")
-  if from == to { fail calls.invalid("That's already marked {from.name}.") }
-  add(edit db, tx, MarkChanges.only(Change { cell, from, to }), specimen, reasoning)
-}
 
 // `stopped` has the marks that have changed since the author saw them, by trait, as they are now.
 pub type Outcome = proposed(number: Int) | stopped(Map<Text, Mark>)
@@ -38,37 +20,71 @@ export mutation propose_marks(
   specimen: Specimen,
   reasoning: Note,
 ) -> Outcome {
-  matrix = db.study_to_correct(tx).matrix
-  if written.by_trait.any((name, _) => not matrix.has(written.cell(name))) {
-    fail calls.not_found("That cell isn't in the table.")
-  }
-
-  stale = written.by_trait.filter((name, shift) => matrix.mark(written.cell(name)) != shift.from)
-  if not stale.is_empty() {
-    return :stopped(Map.of(stale.keys(), name => (name, matrix.mark(written.cell(name)))))
-  }
-
-  by_trait = written.by_trait.filter((_, shift) => shift.to != shift.from)
-  if by_trait.is_empty() {
-    fail calls.invalid("That would change nothing. Set a new mark first.")
-  }
-
-  :proposed(add(edit db, tx, MarkChanges { ..written, by_trait }, specimen, reasoning))
+  stale = stale_marks(db.study_to_correct(tx).matrix, written)
+  if not stale.is_empty() { return :stopped(stale) }
+  number = save_correction(edit db, tx, written, specimen, reasoning)
+    else fail calls.invalid("That would change nothing. Set a new mark first.")
+  :proposed(number)
 }
 
-fn add(edit db: State, tx: Tx, changes: MarkChanges, specimen: Specimen, reasoning: Note) -> Int {
-  cited: Specimen = specimen.trim()
-  if not visible.shows_anything(cited) { fail calls.invalid("Cite a specimen.", field: "specimen") }
-  db.check_may_post(tx)
+// This is `propose_marks` for a mark's own dialog, and differs only in its answers. That dialog has
+// no entries to keep, so a stale mark is an ordinary refusal, and it can say what the mark is.
+export mutation propose(
+  edit db: State,
+  edit tx: Tx,
+  cell: Cell,
+  seen: Seen<Mark>,
+  to: Mark,
+  specimen: Specimen,
+  reasoning: Note,
+) -> Int {
+  written = MarkChanges.only(Change { cell, from: seen.value, to })
+  if stale_marks(db.study_to_correct(tx).matrix, written).get(cell.trait_name) is some(now) {
+    seen.check_unchanged(now, message: "That mark has just been changed to {now.name}. Look again.")
+  }
 
+  save_correction(edit db, tx, written, specimen, reasoning)
+    else fail calls.invalid("That's already marked {to.name}.")
+}
+
+// Those of the marks that aren't what their author saw, by trait, as they are now.
+fn stale_marks(matrix: Matrix, written: MarkChanges) -> Map<Text, Mark> {
+  var stale = Map<Text, Mark>()
+  for name, shift in written.by_trait {
+    cell = written.cell(name)
+    if not matrix.has(cell) { fail calls.not_found("That cell isn't in the table.") }
+    if matrix.mark(cell) != shift.from { stale[name] = matrix.mark(cell) }
+  }
+
+  stale
+}
+
+// Returns the correction's number, or none if none of its marks would change.
+fn save_correction(
+  edit db: State,
+  tx: Tx,
+  written: MarkChanges,
+  specimen: Specimen,
+  reasoning: Note,
+) -> Int? {
+  by_trait = written.by_trait.filter((_, shift) => shift.to != shift.from)
+  if by_trait.is_empty() { return none }
+  cited = citation(specimen) else fail calls.invalid("Cite a specimen.", field: "specimen")
+  db.check_may_post(tx)
   proposal = Proposal {
     author_id: tx.user_id,
     at: tx.now,
-    subject: :marks(changes, cited),
+    subject: :marks(MarkChanges { ..written, by_trait }, cited),
     reasoning,
   }
 
   db.add_correction(Correction { proposal })
+}
+
+// The specimen without the spaces around it, or none if nothing in it can be seen.
+fn citation(typed: Specimen) -> Specimen? {
+  trimmed = typed.trim()
+  if visible.shows_anything(trimmed) { Specimen.of(trimmed) } else { none }
 }
 
 // A second review takes the place of the person's first, though both stay in the discussion.
