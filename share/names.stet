@@ -1,4 +1,5 @@
-// The names that a lead gives to species, traits and trees. A form shows each `where`'s message.
+// What a name looks like, and when two are the same. A form shows each `where`'s message. Whether a
+// new one may be given is for new_names.stet.
 import unicode
 import ./visible
 
@@ -27,9 +28,6 @@ pub fn key(name: Str) -> Text {
 
 // Programs that write trees put an underscore for a space, or put the name in quotes.
 fn spelling(name: Str) -> Text { reading(name.replace("_", " ").replace("'", "")) }
-
-pub const reordered_refusal =
-  "That name has a hidden mark that reorders its letters. Type it afresh."
 
 // Returns `typed` as it's spelled in `names`, or none if it isn't there.
 pub fn find(names: [Text], typed: Str) -> Text? {

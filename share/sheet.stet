@@ -3,6 +3,7 @@
 import csv
 import ./matrix { Cell, Mark, Matrix, max_species, max_traits }
 import ./names { SpeciesName, Title }
+import ./new_names
 import ./visible
 
 pub data Unreadable { message: Text }
@@ -103,7 +104,7 @@ fn read_traits(headings: [Text]) -> List<Text> {
       message: "Column {i + 2} needs a trait's name, of up to 80 characters.",
     }
 
-    check_name(traits, name)
+    check_name(name, traits)
     traits.push(name)
   }
 
@@ -115,7 +116,7 @@ fn add_row(edit matrix: Matrix, row: [Text]) {
     message: "“{row[0].first_bytes(80)}” can't name a species. Use up to 40 characters, with no brackets, commas, colons or semicolons.",
   }
 
-  check_name(matrix.species, species)
+  check_name(species, matrix.species)
   marks = read_marks(species, matrix.traits, row[1..])
   matrix.species.push(species)
   for trait_name, mark in marks { matrix.set(Cell { species, trait_name }, mark) }
@@ -148,12 +149,6 @@ table mark_for(code: Str) -> Mark? {
   else                   => none
 }
 
-fn check_name(earlier: [Text], name: Str) {
-  if not visible.shows_anything(name) {
-    fail Unreadable { message: "A species or a trait has a name that can't be seen." }
-  }
-
-  if names.find(earlier, name) is not none {
-    fail Unreadable { message: "“{name}” is in the table twice." }
-  }
+fn check_name(name: Str, earlier: [Text]) {
+  if new_names.refusal(:pasted_cell, name, earlier) is some(message) { fail Unreadable { message } }
 }

@@ -5,7 +5,6 @@ import ./names { Title }
 import ./newick
 import ./sankoff
 import ./tree { Tree }
-import ./visible
 
 pub const max_trees = 10
 
@@ -27,16 +26,6 @@ pub data Study {
 
 // Every member may see the whole study, so the page gets it as it's saved.
 pub Study is Json
-
-// Whether a tree other than the one with this id is already called `name`.
-pub fn Study.is_rivals_name(self, id: Str, name: Str) -> Bool {
-  @candidates.any(it => it.id != id and names.key(it.name) == names.key(name))
-}
-
-// Whether `name` reorders its letters. An older tree may keep such a name, but none may take one.
-pub fn Study.is_newly_reordered(self, id: Str, name: Str) -> Bool {
-  visible.is_reordered(name) and not @candidates.any(it => it.id == id and it.name == name)
-}
 
 pub fn Study.with_mark(self, cell: Cell, mark: Mark) -> Study {
   claim result.matrix.mark(cell) == mark

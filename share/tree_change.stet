@@ -1,5 +1,6 @@
 // A change to the candidate trees, which has to be proposed and accepted once review is open.
 import ./names
+import ./new_names
 import ./study { Candidate, Study, max_trees }
 import ./visible
 
@@ -67,15 +68,8 @@ pub fn TreeChange.obstacle(self, study: Study) -> Text? {
     else => {}
   }
 
-  if @after() is some(now) and study.is_rivals_name(now.id, now.name) {
-    return "Another tree already has that name."
-  }
-
-  if @after() is some(now) and study.is_newly_reordered(now.id, now.name) {
-    return "Its name has a hidden mark that reorders its letters."
-  }
-
-  none
+  now = try @after()
+  new_names.refusal_for_tree(:tree_proposal, now.name, now.id, study)
 }
 
 pub proof fn allows_just_the_fair_changes(change: TreeChange, study: Study) {

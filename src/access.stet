@@ -17,34 +17,6 @@ pub fn State.invitees_of(self, _reader: Staff, inviter_id: Str) -> List<Text> {
   @inviters.all().keys().filter(id => @inviters.get(id) == inviter_id)
 }
 
-// Reviews are shown under people's names, so nobody may pass for a colleague.
-pub fn State.check_name_is_free(self, _reader: User, name: Str, person_id: Str) {
-  if not visible.shows_anything(name) { fail calls.invalid("Enter a name.") }
-  if visible.is_reordered(name) { fail calls.invalid(reordered_refusal) }
-  if @is_anothers_name(name, person_id) {
-    fail calls.invalid("Someone on the team already has that name. Add an initial.")
-  }
-}
-
-// A lead who's added by the server's settings has no chance to choose a name.
-pub fn State.name_new_lead(edit self, person_id: Str) {
-  var name: UserName = "Team lead", number = 1
-  while @is_anothers_name(name, person_id) {
-    number += 1
-    name = "Team lead {number}"
-  }
-
-  @put_name(person_id, name)
-}
-
-fn State.is_anothers_name(self, name: Str, person_id: Str) -> Bool {
-  for row in @names.all() {
-    if row.key() != person_id and reading(row.value()) == reading(name) { return true }
-  }
-
-  false
-}
-
 pub fn State.study_for(self, _reader: User) -> read Study {
   from self
 

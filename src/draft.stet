@@ -3,18 +3,30 @@
 import calls { Seen }
 import server/backend { Tx }
 import ../share/matrix { Cell, Mark }
+import ../share/new_names
 import ../share/sheet
 import ../share/study { Study }
 import ../share/visible
 import ./sample
 import ./state { State }
+import ./trees
 
 export mutation load_sample(edit db: State, edit tx: Tx) {
   if not db.draft_to_edit(tx).matrix.species.is_empty() {
     fail calls.invalid("The sample can only be loaded while the table is empty.")
   }
 
-  db.put_draft(sample.study())
+  // The sample is checked as anything that a lead enters would be. The rules on names are proved
+  // from those checks, since the prover can't tell how a text reads.
+  var study = Study { matrix: sample.matrix() }
+  check_names(study.matrix.species, [])
+  check_names(study.matrix.traits, [])
+  for i, written in sample.trees {
+    added = trees.read_candidate(study, "sample-{i}", written)
+    study.candidates.push(added)
+  }
+
+  db.put_draft(study)
 }
 
 // `seen` is the study's revision, so that a paste can't replace work that the lead hasn't seen.
@@ -22,8 +34,8 @@ export mutation paste_table(edit db: State, edit tx: Tx, seen: Seen<Int>, text: 
   var study = db.draft_to_edit(tx)
   seen.check_unchanged(db.revision)
   pasted = sheet.read(text) catch e { fail calls.invalid(e.message, field: "text") }
-  check_new_names(pasted.species, study.matrix.species)
-  check_new_names(pasted.traits, study.matrix.traits)
+  check_names(pasted.species, study.matrix.species)
+  check_names(pasted.traits, study.matrix.traits)
   study.matrix = pasted
   if not study.trees_fit_table() {
     fail calls.invalid(
@@ -35,13 +47,14 @@ export mutation paste_table(edit db: State, edit tx: Tx, seen: Seen<Int>, text: 
   db.put_draft(study)
 }
 
-// An older draft may have a name that reorders its letters, and can be pasted again with it.
-fn check_new_names(pasted: [Text], listed: [Text]) {
-  if pasted.first_where(it => visible.is_reordered(it) and not listed.has(it)) is some(name) {
-    fail calls.invalid(
-      "“{visible.words(name)}” has a hidden mark that reorders its letters. Type it afresh.",
-      field: "text",
-    )
+// `former` has the species or the traits that these would replace.
+fn check_names(listed: [Text], former: [Text]) {
+  claim succeeds == every name in listed { not visible.is_reordered(name) or former.has(name) }
+
+  for name in listed {
+    if new_names.refusal(:whole_table, name, former: former) is some(why) {
+      fail calls.invalid(why, field: "text")
+    }
   }
 }
 

@@ -61,8 +61,8 @@ test "a pasted table has to have the species that the trees have" with scenarios
 }
 
 test "a paste may keep an older name that reorders its letters, but not add one" {
-  check_new_names(["Crest", "\u{202e}kaeB"], ["\u{202e}kaeB"])
-  expect check_new_names(["Crest", "\u{202e}kaeB"], ["Crest"]) fails e
+  check_names(["Crest", "\u{202e}kaeB"], ["\u{202e}kaeB"])
+  expect check_names(["Crest", "\u{202e}kaeB"], ["Crest"]) fails e
     and e.message == "“kaeB” has a hidden mark that reorders its letters. Type it afresh."
 }
 

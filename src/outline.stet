@@ -5,19 +5,21 @@ import server/backend { Tx }
 import ../share/event { Event }
 import ../share/matrix { max_species, max_traits }
 import ../share/names { SpeciesName, Title }
-import ../share/visible
+import ../share/new_names
 import ./state { State }
 
 export mutation add_trait(edit db: State, edit tx: Tx, name: Title) {
   (study, added) = (db.study_to_edit(tx), name.trim())
   if study.matrix.species.is_empty() { fail calls.invalid("Paste a table first.") }
-  check_has_room(study.matrix.traits, added, max_traits)
+  check_name(added, study.matrix.traits)
+  check_has_room(study.matrix.traits, max_traits)
   db.put_study(tx, study.with_trait(added), :added_trait(added))
 }
 
 export mutation add_species(edit db: State, edit tx: Tx, name: SpeciesName, sister: Text) {
   (study, added) = (db.study_to_edit(tx), name.trim())
-  check_has_room(study.matrix.species, added, max_species)
+  check_name(added, study.matrix.species)
+  check_has_room(study.matrix.species, max_species)
   check_is_listed(study.matrix.species, sister)
   event = Event.added_species(added, sister)
   db.put_study(tx, study.with_species(added, sister), event)
@@ -48,13 +50,13 @@ export mutation remove_species(edit db: State, edit tx: Tx, name: Text, seen: Se
   db.put_draft(study)
 }
 
-fn check_has_room(listed: [Text], name: Str, limit: Int) {
-  if not visible.shows_anything(name) { fail calls.invalid("Enter a name.", field: "name") }
-  if visible.is_reordered(name) { fail calls.invalid(names.reordered_refusal, field: "name") }
-  if names.find(listed, name) is some(taken) {
-    fail calls.invalid("“{taken}” is already in the table.", field: "name")
+fn check_name(name: Str, listed: [Text]) {
+  if new_names.refusal(:outline, name, listed) is some(why) {
+    fail calls.invalid(why, field: "name")
   }
+}
 
+fn check_has_room(listed: [Text], limit: Int) {
   if listed.size >= limit {
     fail calls.invalid("The table already has {limit} of those, which is its limit.")
   }

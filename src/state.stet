@@ -2,6 +2,7 @@
 // synced to a log on disk before the reply is sent.
 part access
 part history_rules
+part member_names
 part rules
 part rules_proofs
 part undo_rules
@@ -14,7 +15,8 @@ import server/store
 import ../share/event { Event }
 import ../share/mark_changes { MarkChanges }
 import ../share/matrix { Cell }
-import ../share/names { reading, reordered_refusal }
+import ../share/names
+import ../share/new_names
 import ../share/review { Action, Deed, Note, Status }
 import ../share/scoring { Standing }
 import ../share/study { Candidate, Study }

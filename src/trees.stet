@@ -3,6 +3,7 @@
 import calls { Edit, Seen }
 import server/backend { Tx }
 import ../share/names { Title }
+import ../share/new_names
 import ../share/newick
 import ../share/review { Note }
 import ../share/study { Candidate, Study, WrittenTree, max_trees }
@@ -18,7 +19,7 @@ export mutation add(edit db: State, edit tx: Tx, written: WrittenTree) {
     fail calls.invalid("A study can compare up to {max_trees} trees. Remove one first.")
   }
 
-  added = checked(study, tx.new_id(), written)
+  added = read_candidate(study, tx.new_id(), written)
   study.candidates.push(added)
   db.put_draft(study)
 }
@@ -31,7 +32,7 @@ export mutation update(
 ) -> WrittenTree {
   var study = db.trees_to_edit(tx)
   at = position_of(study, id)
-  edited = checked(study, id, change.over(study.candidates[at].written()))
+  edited = read_candidate(study, id, change.over(study.candidates[at].written()))
   if edited != study.candidates[at] {
     study.candidates[at] = edited
     db.put_draft(study)
@@ -58,7 +59,7 @@ export mutation propose_addition(
   reason: Note,
 ) -> Int {
   study = db.trees_to_propose_for(tx)
-  added = checked(study, tx.new_id(), written)
+  added = read_candidate(study, tx.new_id(), written)
   propose(edit db, tx, study, :add(added), reason)
 }
 
@@ -73,7 +74,7 @@ export mutation propose_rewrite(
   study = db.trees_to_propose_for(tx)
   was = study.candidates[position_of(study, id)]
   seen.check_unchanged(was.written())
-  now = checked(study, id, written)
+  now = read_candidate(study, id, written)
   if now.tree == was.tree and visible.words(now.name) == visible.words(was.name) {
     fail calls.invalid("That would change nothing. Give the tree a new name or new pairs.")
   }
@@ -113,15 +114,11 @@ fn position_of(study: Study, id: Str) -> Int {
     else fail calls.not_found("That tree has been removed.")
 }
 
-fn checked(study: Study, id: Str, written: WrittenTree) -> Candidate {
-  if not visible.shows_anything(written.name) { fail calls.invalid("Enter a name.", field: "name") }
+// Fails unless what's written can be this study's tree with that id.
+pub fn read_candidate(study: Study, id: Str, written: WrittenTree) -> Candidate {
   name: Title = written.name.trim()
-  if study.is_rivals_name(id, name) {
-    fail calls.invalid("Another tree already has that name.", field: "name")
-  }
-
-  if study.is_newly_reordered(id, name) {
-    fail calls.invalid(names.reordered_refusal, field: "name")
+  if new_names.refusal_for_tree(:tree_form, name, id, study) is some(why) {
+    fail calls.invalid(why, field: "name")
   }
 
   tree = newick.read(written.pairs, study.matrix.species) catch e {
