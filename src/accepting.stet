@@ -10,7 +10,7 @@ import ./state { State }
 // A mutation is one transaction, so nothing can change the table between judging and saving.
 export mutation accept(edit db: State, edit tx: Tx, number: Int, seen: Seen<Stakes>) {
   pending = db.correction_to(tx, number, :accept)
-  study = db.study_to_correct(tx)
+  study = db.open_study(tx)
   effect = pending.judge(study, tx.members)
   seen.check_unchanged(pending.stakes(effect))
 

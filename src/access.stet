@@ -2,6 +2,8 @@
 // read a row. A visitor doesn't have one, so a query that's open to visitors can't leak them.
 part of state
 
+// ## People
+
 pub fn is_lead(rank: Int) -> Bool { rank >= Role.lead.rank() }
 
 pub fn State.name_of(self, _reader: User, person_id: Str) -> UserName {
@@ -17,6 +19,8 @@ pub fn State.invitees_of(self, _reader: Staff, inviter_id: Str) -> List<Text> {
   @inviters.all().keys().filter(id => @inviters.get(id) == inviter_id)
 }
 
+// ## The study
+
 pub fn State.study_for(self, _reader: User) -> read Study {
   from self
 
@@ -27,7 +31,8 @@ pub fn State.history_for(self, _reader: User) -> List<(Int, HistoryEntry)> {
   @history.all().map(row => (row.key(), row.value()))
 }
 
-pub fn State.study_to_correct(self, _tx: saved_state.Tx) -> Study {
+// Each of these returns the study for a mutation to work on, or tells the caller why they can't.
+pub fn State.open_study(self, _tx: saved_state.Tx) -> Study {
   if not @study.is_open {
     fail calls.forbidden("The table is still a draft, so it can't be corrected yet.")
   }
@@ -35,33 +40,14 @@ pub fn State.study_to_correct(self, _tx: saved_state.Tx) -> Study {
   @study
 }
 
-pub fn State.study_to_edit(self, tx: saved_state.Tx) -> Study {
+// It may be either a draft or open.
+pub fn State.any_study_for_lead(self, tx: saved_state.Tx) -> Study {
   if not is_lead(tx.role) { fail calls.forbidden("Only the team's lead can do that.") }
   @study
 }
 
-pub fn State.draft_to_edit(self, tx: saved_state.Tx) -> Study {
-  study = @study_to_edit(tx)
-  if study.is_open {
-    fail calls.forbidden(
-      "The table is open for review, so what's in it changes only by a correction."
-    )
-  }
-
-  study
-}
-
-pub fn State.trees_to_edit(self, tx: saved_state.Tx) -> Study {
-  study = @study_to_edit(tx)
-  if study.is_open {
-    fail calls.forbidden("The table is open for review, so its trees change only by a proposal.")
-  }
-
-  study
-}
-
-pub fn State.trees_to_propose_for(self, tx: saved_state.Tx) -> Study {
-  study = @study_to_edit(tx)
+pub fn State.open_study_for_lead(self, tx: saved_state.Tx) -> Study {
+  study = @any_study_for_lead(tx)
   if not study.is_open {
     fail calls.forbidden("The table is still a draft, so change its trees directly.")
   }
@@ -69,7 +55,18 @@ pub fn State.trees_to_propose_for(self, tx: saved_state.Tx) -> Study {
   study
 }
 
-// ## Corrections
+pub fn State.draft_for_lead(self, tx: saved_state.Tx, to_change: DraftPart) -> Study {
+  study = @any_study_for_lead(tx)
+  if study.is_open { fail calls.forbidden(to_change.refusal_once_open) }
+  study
+}
+
+pub table DraftPart | refusal_once_open: Str {
+  matrix            | "The table is open for review, so what's in it changes only by a correction."
+  trees             | "The table is open for review, so its trees change only by a proposal."
+}
+
+// ## Proposals
 
 pub fn State.corrections_for(self, _reader: User) -> List<(Int, Correction)> {
   @corrections.all().map(row => (row.key(), row.value()))
@@ -83,33 +80,8 @@ pub fn State.remarks_for(self, _reader: User, number: Int) -> List<Remark> {
   @remarks.all().under(number).values()
 }
 
-// The change to the trees that was made by accepting this proposal, if any was.
-pub fn State.change_made_by(self, _reader: User, number: Int) -> TreeChange? {
-  for row in @history.all() {
-    if row.value().event is :changed_trees(named, change) and named == number { return change }
-  }
-
-  none
-}
-
 pub fn State.open_corrections_for(self, _reader: User) -> List<(Int, Correction)> {
   @corrections.all_by(it => it.open).to_list()
-}
-
-// The acceptance or the undo that superseded this correction, if any did. A save gives its remarks
-// and its entry in the history the same time, so this finds it for an older release's data too.
-pub fn State.superseder_of(self, reader: User, number: Int, changes: MarkChanges) -> Event? {
-  notice = try @remarks_for(reader, number).first_where(it => it.deed == :closed(:superseded))
-  for row in @history.all() {
-    entry = row.value()
-    if entry.at == notice.at
-        and entry.event.marks() is some((_, made))
-        and made.shares_a_mark_with(changes) {
-      return entry.event
-    }
-  }
-
-  none
 }
 
 pub fn State.count_to_review(self, user: User) -> Int {
@@ -168,10 +140,6 @@ table refusal_while_open(action: Action, is_author: Bool, by_lead: Bool, noun: S
 
 // ## Undoing
 
-pub fn State.status_of(self, _reader: User, number: Int, saved: Correction) -> Status {
-  if @is_undone(number) { :undone } else { saved.status }
-}
-
 pub fn State.acceptance_by(self, user: User, number: Int) -> Acceptance? {
   @standing_acceptance(user.id, number)
 }
@@ -196,18 +164,5 @@ table refusal_to_undo(subject: Subject, status: Status, is_undone: Bool) -> Text
 fn State.standing_acceptance(self, person_id: Str, number: Int) -> Acceptance? {
   (revision, entry) = try @acceptance_entry(number)
   if entry.person_id != person_id or @is_undone(number) { return none }
-  (_, changes) = try entry.event.correction()
-  Acceptance { at: entry.at, changes, later: @marks_changed_after(revision) }
+  @acceptance_at(revision, entry)
 }
-
-fn State.marks_changed_after(self, revision: Int) -> List<MarkChanges> {
-  claim every key: Int {
-    if key > revision and @history.row(key)?.event.marks() is some((_, changes)) {
-      any listed in result { identical(listed, changes) }
-    }
-  }
-
-  @history.all().after(revision).values().filter_map(it => it.event.marks()?.1)
-}
-
-fn State.is_undone(self, number: Int) -> Bool { @history.count_by(it => it.undone, number) > 0 }

@@ -12,7 +12,7 @@ import ./state { State }
 import ./trees
 
 export mutation load_sample(edit db: State, edit tx: Tx) {
-  if not db.draft_to_edit(tx).matrix.species.is_empty() {
+  if not db.draft_for_lead(tx, :matrix).matrix.species.is_empty() {
     fail calls.invalid("The sample can only be loaded while the table is empty.")
   }
 
@@ -31,7 +31,7 @@ export mutation load_sample(edit db: State, edit tx: Tx) {
 
 // `seen` is the study's revision, so that a paste can't replace work that the lead hasn't seen.
 export mutation paste_table(edit db: State, edit tx: Tx, seen: Seen<Int>, text: Text) {
-  var study = db.draft_to_edit(tx)
+  var study = db.draft_for_lead(tx, :matrix)
   seen.check_unchanged(db.revision)
   pasted = sheet.read(text) catch e { fail calls.invalid(e.message, field: "text") }
   check_names(pasted.species, study.matrix.species)
@@ -59,20 +59,20 @@ fn check_names(listed: [Text], former: [Text]) {
 }
 
 export mutation start_over(edit db: State, edit tx: Tx, seen: Seen<Int>) {
-  _ = db.draft_to_edit(tx)
+  _ = db.draft_for_lead(tx, :matrix)
   seen.check_unchanged(db.revision)
   db.put_draft(Study {})
 }
 
 export mutation set_mark(edit db: State, edit tx: Tx, cell: Cell, seen: Seen<Mark>, mark: Mark) {
-  study = db.draft_to_edit(tx)
+  study = db.draft_for_lead(tx, :matrix)
   if not study.matrix.has(cell) { fail calls.not_found("That cell isn't in the table.") }
   seen.check_unchanged(study.matrix.mark(cell))
   db.put_draft(study.with_mark(cell, mark))
 }
 
 export mutation open_review(edit db: State, edit tx: Tx, seen: Seen<Int>) {
-  var study = db.draft_to_edit(tx)
+  var study = db.draft_for_lead(tx, :matrix)
   seen.check_unchanged(db.revision)
   if study.candidates.size < 2 {
     fail calls.invalid("Add at least two trees to compare first.")

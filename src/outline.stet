@@ -9,7 +9,7 @@ import ../share/new_names
 import ./state { State }
 
 export mutation add_trait(edit db: State, edit tx: Tx, name: Title) {
-  (study, added) = (db.study_to_edit(tx), name.trim())
+  (study, added) = (db.any_study_for_lead(tx), name.trim())
   if study.matrix.species.is_empty() { fail calls.invalid("Paste a table first.") }
   check_name(added, study.matrix.traits)
   check_has_room(study.matrix.traits, max_traits)
@@ -17,7 +17,7 @@ export mutation add_trait(edit db: State, edit tx: Tx, name: Title) {
 }
 
 export mutation add_species(edit db: State, edit tx: Tx, name: SpeciesName, sister: Text) {
-  (study, added) = (db.study_to_edit(tx), name.trim())
+  (study, added) = (db.any_study_for_lead(tx), name.trim())
   check_name(added, study.matrix.species)
   check_has_room(study.matrix.species, max_species)
   check_is_listed(study.matrix.species, sister)
@@ -27,7 +27,7 @@ export mutation add_species(edit db: State, edit tx: Tx, name: SpeciesName, sist
 }
 
 export mutation remove_trait(edit db: State, edit tx: Tx, name: Text, seen: Seen<Int>) {
-  var study = db.draft_to_edit(tx)
+  var study = db.draft_for_lead(tx, :matrix)
   seen.check_unchanged(db.revision)
   check_is_listed(study.matrix.traits, name)
   if study.matrix.traits.size <= 1 { fail calls.invalid("A table needs at least one trait.") }
@@ -37,7 +37,7 @@ export mutation remove_trait(edit db: State, edit tx: Tx, name: Text, seen: Seen
 }
 
 export mutation remove_species(edit db: State, edit tx: Tx, name: Text, seen: Seen<Int>) {
-  var study = db.draft_to_edit(tx)
+  var study = db.draft_for_lead(tx, :matrix)
   seen.check_unchanged(db.revision)
   check_is_listed(study.matrix.species, name)
   if study.matrix.species.size <= 2 { fail calls.invalid("A table needs at least two species.") }

@@ -20,7 +20,7 @@ export mutation propose_marks(
   specimen: Specimen,
   reasoning: Note,
 ) -> Outcome {
-  stale = stale_marks(db.study_to_correct(tx).matrix, written)
+  stale = stale_marks(db.open_study(tx).matrix, written)
   if not stale.is_empty() { return :stopped(stale) }
   number = save_correction(edit db, tx, written, specimen, reasoning)
     else fail calls.invalid("That would change nothing. Set a new mark first.")
@@ -39,7 +39,7 @@ export mutation propose(
   reasoning: Note,
 ) -> Int {
   written = MarkChanges.only(Change { cell, from: seen.value, to })
-  if stale_marks(db.study_to_correct(tx).matrix, written).get(cell.trait_name) is some(now) {
+  if stale_marks(db.open_study(tx).matrix, written).get(cell.trait_name) is some(now) {
     seen.check_unchanged(now, message: "That mark has just been changed to {now.name}. Look again.")
   }
 

@@ -2,6 +2,7 @@
 // synced to a log on disk before the reply is sent.
 part access
 part history_rules
+part history_search
 part member_names
 part rules
 part rules_proofs
@@ -93,18 +94,6 @@ pub type State {
 }
 
 pub State is store.Tables
-
-// The entry for accepting this correction, and its revision.
-fn State.acceptance_entry(self, number: Int) -> (Int, HistoryEntry)? {
-  // An undo and its rules both start from this, so it's tied to the rows and not just the index.
-  claim match result {
-    some((revision, entry)) =>
-      identical(@history.row(revision), some(entry)) and entry.event.correction()?.0 == number
-    none => every key: Int { @history.row(key)?.event.correction()?.0 != number }
-  }
-
-  try @history.all_with_key(it => it.accepted, number).to_list().first()
-}
 
 pub const database = saved_state.Database<State>.new()
 

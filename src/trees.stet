@@ -13,7 +13,7 @@ import ./correction { Correction, Proposal }
 import ./state { State }
 
 export mutation add(edit db: State, edit tx: Tx, written: WrittenTree) {
-  var study = db.trees_to_edit(tx)
+  var study = db.draft_for_lead(tx, :trees)
   if study.matrix.species.is_empty() { fail calls.invalid("Enter the table before its trees.") }
   if study.candidates.size >= max_trees {
     fail calls.invalid("A study can compare up to {max_trees} trees. Remove one first.")
@@ -30,7 +30,7 @@ export mutation update(
   id: Text,
   change: Edit<WrittenTree>,
 ) -> WrittenTree {
-  var study = db.trees_to_edit(tx)
+  var study = db.draft_for_lead(tx, :trees)
   at = position_of(study, id)
   edited = read_candidate(study, id, change.over(study.candidates[at].written()))
   if edited != study.candidates[at] {
@@ -42,7 +42,7 @@ export mutation update(
 }
 
 export mutation remove(edit db: State, edit tx: Tx, id: Text, seen: Seen<WrittenTree>) {
-  var study = db.trees_to_edit(tx)
+  var study = db.draft_for_lead(tx, :trees)
   at = position_of(study, id)
   seen.check_unchanged(study.candidates[at].written())
   _ = study.candidates.remove(at)
@@ -58,7 +58,7 @@ export mutation propose_addition(
   written: WrittenTree,
   reason: Note,
 ) -> Int {
-  study = db.trees_to_propose_for(tx)
+  study = db.open_study_for_lead(tx)
   added = read_candidate(study, tx.new_id(), written)
   propose(edit db, tx, study, :add(added), reason)
 }
@@ -71,7 +71,7 @@ export mutation propose_rewrite(
   written: WrittenTree,
   reason: Note,
 ) -> Int {
-  study = db.trees_to_propose_for(tx)
+  study = db.open_study_for_lead(tx)
   was = study.candidates[position_of(study, id)]
   seen.check_unchanged(was.written())
   now = read_candidate(study, id, written)
@@ -89,7 +89,7 @@ export mutation propose_removal(
   seen: Seen<WrittenTree>,
   reason: Note,
 ) -> Int {
-  study = db.trees_to_propose_for(tx)
+  study = db.open_study_for_lead(tx)
   was = study.candidates[position_of(study, id)]
   seen.check_unchanged(was.written())
   propose(edit db, tx, study, :remove(was), reason)

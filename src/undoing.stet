@@ -10,7 +10,7 @@ import ./state { State }
 // The correction itself is left as it closed. It's the history that says that it has been undone.
 export mutation undo(edit db: State, edit tx: Tx, number: Int, reason: Note) {
   accepted = db.acceptance_to_undo(tx, number)
-  study = db.study_to_correct(tx)
+  study = db.open_study(tx)
   if accepted.obstacle_to_undo(study, tx.now) is some(obstacle) { fail calls.invalid(obstacle) }
   if not visible.shows_anything(reason) {
     fail calls.invalid("Say why you're undoing it.", field: "reason")
