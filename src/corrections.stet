@@ -2,7 +2,6 @@
 // `db` can't read, so these get both from `database`.
 import server/backend { Now, User }
 import server/members { Members }
-import ../share/event { Event }
 import ../share/forecast
 import ../share/mark_changes { MarkChanges }
 import ../share/review { Action, Deed, Stakes, Status, Verdict }
@@ -54,47 +53,83 @@ pub data Details {
   my_verdict: Verdict?,
   allowed: List<Action>,
   may_propose_again: Bool,
-  undoing: Undoing,
+  undoing: Undoing = :not_offered,
 
   // What it would do today if it's open, or what it did if it was accepted.
   effect: Effect?,
-  stakes: Stakes?,
-  tree_change: TreeChange?,
+  stakes: Stakes? = none,
+  tree_change: TreeChange? = none,
 
   // By trait, how far that mark alone would move each tree's score. It's empty unless it's open.
-  moves: Map<Text, List<Int>>,
+  moves: Map<Text, List<Int>> = Map(),
 
   // These three are only for corrections.
-  would_supersede: List<Rival>,
-  superseded_by: Int?,
-  is_superseded_by_undo: Bool,
+  would_supersede: List<Rival> = [],
+  superseded_by: Int? = none,
+  is_superseded_by_undo: Bool = false,
 }
 
 // The newest come first.
 export query list(user: User) -> List<Summary> {
   (db, accounts) = (database.state(), database.members())
-  all = db.corrections_for(user)
-  has_open_tree = all.any(((_, it)) => it.status is :open and it.proposal.subject is :trees(_))
-  standings = if has_open_tree { scoring.standings(db.study_for(user)) } else { [] }
-  all.reversed().map(((number, saved)) => summary(db, accounts, standings, user, number, saved))
+  study = db.study_for(user)
+
+  // Scoring the study is slow, so that waits for the first proposal that needs it.
+  var summaries = List<Summary>(), standings = List<Standing>()
+  for _, (number, saved) in reverse db.corrections_for(user) {
+    var summary = summary_of(db, accounts, user, number, saved)
+    if saved.status is :open and saved.proposal.subject is :trees(change) {
+      if standings.is_empty() { standings = scoring.standings(study) }
+      summary.topic = open_tree_topic(change, study, forecast.tree_effect(study, standings, change))
+    }
+
+    summaries.push(summary)
+  }
+
+  summaries
 }
 
 export query get(user: User, now: Now, number: Int) -> Details {
   (db, accounts) = (database.state(), database.members())
-  saved = db.correction_for(user, number)
-  effect: Effect? = if saved.status is :open {
-    saved.effect_on(db.study_for(user))
-  } else {
-    saved.final_effect
+  (saved, study) = (db.correction_for(user, number), db.study_for(user))
+  var details = common_details(db, accounts, user, number, saved)
+  match (saved.proposal.subject, saved.status) {
+    (:marks(changes, _), :open) => {
+      details.effect = saved.effect_on(study)
+      details.moves = moves_by_trait(changes, study)
+      details.would_supersede = rivals_of(db, user, number, changes)
+    }
+    (:marks(_, _), :accepted) => details.undoing = undoing_for(db, user, now, number)
+    (:marks(changes, _), :superseded) => {
+      superseder = db.superseder_of(user, number, changes)
+      details.superseded_by = superseder?.marks()?.0
+      details.is_superseded_by_undo = superseder is some(:undid_marks(_, _, _))
+    }
+    (:marks(_, _), _) => {}
+    (:trees(change), :open) => {
+      effect = saved.effect_on(study)
+      details.summary.topic = open_tree_topic(change, study, effect)
+      details.effect = effect
+      details.tree_change = change.as_of(study)
+    }
+    (:trees(_), :accepted) => details.tree_change = db.change_made_by(user, number)
+    (:trees(change), _) => details.tree_change = change
   }
 
-  superseder: Event? = match (saved.proposal.subject, saved.status) {
-    (:marks(changes, _), :superseded) => db.superseder_of(user, number, changes)
-    else => none
-  }
+  details.stakes = details.effect.map(it => saved.stakes(it))
+  details
+}
 
+// What every proposal's page has, whatever its kind and its status.
+fn common_details(
+  db: State,
+  accounts: Members,
+  user: User,
+  number: Int,
+  saved: Correction,
+) -> Details {
   Details {
-    summary: summary(db, accounts, effect?.before else [], user, number, saved),
+    summary: summary_of(db, accounts, user, number, saved),
     reasoning: saved.proposal.reasoning,
     reviews: saved.verdicts.map((id, verdict) => Review {
       reviewer: db.name_of(user, id),
@@ -110,25 +145,7 @@ export query get(user: User, now: Now, number: Int) -> Details {
     my_verdict: saved.verdicts.get(user.id),
     allowed: Action.all.filter(action => state.may(user, action, saved)),
     may_propose_again: db.may_propose_again(user, number, saved),
-    undoing: undoing_for(db, user, now, number),
-    stakes: effect.map(it => saved.stakes(it)),
-    effect,
-    tree_change: match (saved.proposal.subject, saved.status) {
-      (:marks(_, _), _) => none
-      (:trees(change), :open) => change.as_of(db.study_for(user))
-      (:trees(_), :accepted) => db.change_made_by(user, number)
-      (:trees(change), _) => change
-    },
-    moves: match (saved.proposal.subject, saved.status) {
-      (:marks(changes, _), :open) => moves_of(changes, db.study_for(user))
-      else => Map()
-    },
-    would_supersede: match (saved.proposal.subject, saved.status) {
-      (:marks(changes, _), :open) => rivals_of(db, user, number, changes)
-      else => []
-    },
-    superseded_by: superseder?.marks()?.0,
-    is_superseded_by_undo: superseder is some(:undid_marks(_, _, _)),
+    effect: saved.final_effect,
   }
 }
 
@@ -145,26 +162,18 @@ fn rivals_of(db: State, user: User, own_number: Int, changes: MarkChanges) -> Li
   })
 }
 
-fn moves_of(changes: MarkChanges, study: Study) -> Map<Text, List<Int>> {
+fn moves_by_trait(changes: MarkChanges, study: Study) -> Map<Text, List<Int>> {
   Map.of(changes.list(), it => (it.cell.trait_name, forecast.moves_of(study, it.cell, it.to)))
 }
 
-// `standings` have to be today's if it's an open proposal about a tree, and are otherwise unused.
-fn summary(
-  db: State,
-  accounts: Members,
-  standings: [Standing],
-  user: User,
-  number: Int,
-  saved: Correction,
-) -> Summary {
+fn summary_of(db: State, accounts: Members, user: User, number: Int, saved: Correction) -> Summary {
   Summary {
     number,
     author: db.name_of(user, saved.proposal.author_id),
     proposed_at: saved.proposal.at,
     topic: match saved.proposal.subject {
       :marks(changes, specimen) => :marks(changes, specimen)
-      :trees(change) => :tree(tree_topic(change, saved.status, db.study_for(user), standings))
+      :trees(change) => :tree(tree_topic(change))
     },
     status: db.status_of(user, number, saved),
     approvals: saved.approvals(accounts),
@@ -174,17 +183,15 @@ fn summary(
   }
 }
 
-fn tree_topic(
-  change: TreeChange,
-  status: Status,
-  study: Study,
-  standings: [Standing],
-) -> TreeTopic {
-  topic = TreeTopic { name: change.target().name, description: change.describe() }
-  if status != :open { return topic }
-  TreeTopic {
-    ..topic,
-    changes_lead: forecast.tree_effect(study, standings, change).changes_lead(),
+fn tree_topic(change: TreeChange) -> TreeTopic {
+  TreeTopic { name: change.target().name, description: change.describe() }
+}
+
+// `effect` is what it would do to `study`.
+fn open_tree_topic(change: TreeChange, study: Study, effect: Effect) -> Topic {
+  :tree(TreeTopic {
+    ..tree_topic(change),
+    changes_lead: effect.changes_lead(),
     obstacle: change.obstacle(study),
-  }
+  })
 }
