@@ -83,7 +83,7 @@ Reading pasted tables, rows and trees, proposing again, everything that the page
 
 ## Reading the code
 - share/ is used by both sides. Start at fitch.stet, fitch_proofs.stet and scoring.stet. sankoff.stet defines a score a second way, for the proofs. mark_changes.stet is what a correction changes, and worksheet.stet is one that's still being written.
-- src/ is the server. state.stet, rules.stet, history_rules.stet and undo_rules.stet have the data and its rules, and access.stet says who may do what. A proposal of either kind is saved as a `Correction`. An undo is an entry in the history that leaves its `Correction` alone, and acceptance.stet says when it's too late for one. The tables are private to that module. They aren't `Private` rows, since every member may read every row.
+- src/ is the server. state.stet, rules.stet, history_rules.stet and undo_rules.stet have the data and its rules, and access.stet says who may do what. A proposal of either kind is saved as a `Correction`. An undo is an entry in the history that leaves its `Correction` alone, and undo_obstacles.stet says when it's too late for one. The tables are private to that module. They aren't `Private` rows, since every member may read every row.
 - site/src/ is the page. It uses Stet's look, data_table and its grid, dialogs, tabs, toasts and icons. trait_grid.stet does the grid's copying itself, and keeps it from scrolling under a click. It doesn't use tree_view, which draws an outline to fold and not a family tree, or zoomable, since each tree is drawn whole at a size that can be read, or diff_view, which compares text where a proposal's page draws two trees. Traits and species are picked with a plain select and not a combobox, since there are few. The form for many marks is a data_table of radio buttons and not its grid, whose paste goes by position and not by heading. A correction's own table of marks scrolls under its headings and counts the rows below, in place of data_table's pages, so that a reviewer can run down all of them.
 
 ## Putting it online

@@ -28,5 +28,5 @@ export mutation accept(edit db: State, edit tx: Tx, number: Int, seen: Seen<Stak
   accepted = Correction { ..pending.closed_as(:accepted, tx.members), final_effect: effect }
   db.put_correction(number, accepted)
   db.add_remark(edit tx, number, :closed(:accepted), "")
-  db.supersede(edit tx, event, "See {subject.noun()} {number}.")
+  db.supersede(edit tx, event, "See {subject.kind().noun} {number}.")
 }

@@ -124,7 +124,7 @@ pub fn awaits_review_by(user: User, saved: Correction) -> Bool {
 }
 
 fn refusal(saved: Correction, user_id: Str, rank: Int, action: Action) -> Text? {
-  noun = saved.proposal.subject.noun()
+  noun = saved.proposal.subject.kind().noun
   if saved.status != :open { return "This {noun} has already been {saved.status.name}." }
   refusal_while_open(action, saved.proposal.author_id == user_id, is_lead(rank), noun)
 }

@@ -6,17 +6,14 @@ import server/store
 import ../share/event { Event }
 import ../share/mark_changes { MarkChanges }
 import ../share/matrix { Cell }
-import ../share/review { Change, Deed, Note, Specimen, Stakes, Status, Verdict }
+import ../share/review { Change, Deed, Kind, Note, Specimen, Stakes, Status, Verdict }
 import ../share/scoring { Effect }
 import ../share/study { Study }
 import ../share/tree_change { TreeChange }
 
 pub type Subject = marks(changes: MarkChanges, specimen: Specimen) | trees(TreeChange)
 
-// What people call a proposal of this kind.
-pub fn Subject.noun(self) -> Text {
-  if self is :marks(_, _) { "correction" } else { "proposal" }
-}
+pub fn Subject.kind(self) -> Kind { if self is :marks(_, _) { :marks } else { :trees } }
 
 pub fn Subject.made_in(self, study: Study) -> Study {
   match self {

@@ -24,9 +24,9 @@ import ../share/study { Candidate, Study }
 import ../share/tree
 import ../share/tree_change { TreeChange }
 import ../share/visible
-import ./acceptance { Acceptance }
 import ./correction { Correction, Proposal, Remark, Subject }
 import ./roles { Role }
+import ./undo_obstacles { Acceptance }
 
 // A form shows the message that follows each `where`.
 pub type UserName = Text

@@ -7,21 +7,22 @@ import ../../share/tree_change
 import ../../src/accepting
 import ../../src/corrections { Details, Rival, Summary }
 import ../../src/reviewing
+import ./correction_marks { CorrectionMarks }
 import ./discussion { Discussion }
 import ./effect_panel { EffectPanel }
 import ./layout { Shell }
-import ./marks_table { MarksTable }
 import ./status_badge { StatusBadge }
-import ./topics { TopicChange, TopicTitle, noun_for, obstacle_to, only_mark_of }
+import ./topics { TopicChange, TopicTitle, kind_of, obstacle_to, only_mark_of }
 import ./tree_change_panel { TreeChangePanel }
 import ./undo_button { UndoButton }
 
 view CorrectionScreen(number: Int) at "/corrections/{number}" in Shell {
   live details = await Server.corrections.get(number)
   live summary = @details.summary
-  live is_about_tree = @summary.topic is :tree(_)
+  live kind = kind_of(@summary.topic)
+  live is_about_tree = @kind is :trees
   live has_many_marks = not @is_about_tree and only_mark_of(@summary.topic) is none
-  live label = if @is_about_tree { "Proposal {number}" } else { "Correction {number}" }
+  live label = "{@kind.title} {number}"
   live needed = if @is_about_tree {
     tree_change.reviewers_needed
   } else {
@@ -39,7 +40,7 @@ view CorrectionScreen(number: Int) at "/corrections/{number}" in Shell {
       </p>
     </hgroup>
     if @details.allowed.has(:withdraw) {
-      <WithdrawButton number={number} noun={noun_for(@summary.topic)}/>
+      <WithdrawButton number={number} noun={@kind.noun}/>
     }
     if @details.undoing is not :not_offered and @summary.topic is :marks(changes, _) {
       <UndoButton
@@ -58,7 +59,7 @@ view CorrectionScreen(number: Int) at "/corrections/{number}" in Shell {
   }
   if @summary.topic is :marks(changes, _) and @has_many_marks {
     standings = if @summary.status is :open { @details.effect?.before else [] } else { [] }
-    <MarksTable changes={changes} moves={@details.moves} trees={standings.map(it => it.name)}/>
+    <CorrectionMarks changes={changes} moves={@details.moves} trees={standings.map(it => it.name)}/>
   }
   <div class="with-aside">
     <Discussion details={@details}/>

@@ -6,7 +6,7 @@ import widgets/relative_time { RelativeTime }
 import ../../share/review { Deed, Note }
 import ../../src/corrections { Details }
 import ../../src/reviewing
-import ./topics { noun_for }
+import ./topics { kind_of }
 
 pub view Discussion(details: Details) {
   live summary = details.summary
@@ -82,7 +82,7 @@ view ReplyForm(details: Details) {
       :object => await Server.reviewing.give_verdict(@number, :object, note)
       :decline => {
         is_sure = await dialog.confirm(
-          "Decline this {noun_for(details.summary.topic)}?",
+          "Decline this {kind_of(details.summary.topic).noun}?",
           accept: "Decline it",
           is_destructive: true,
         )

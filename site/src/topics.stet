@@ -1,7 +1,7 @@
 // How a proposal is named, whether it's about marks or a tree.
 import ../../share/mark_changes { MarkChanges }
 import ../../share/matrix { Mark }
-import ../../share/review { Change }
+import ../../share/review { Change, Kind }
 import ../../src/corrections { Topic }
 import ./marks { MarkChange }
 
@@ -32,8 +32,8 @@ pub view TopicChange(topic: Topic) {
   }
 }
 
-pub fn noun_for(topic: Topic) -> Text {
-  if topic is :marks(_, _) { "correction" } else { "proposal" }
+pub fn kind_of(topic: Topic) -> Kind {
+  if topic is :marks(_, _) { :marks } else { :trees }
 }
 
 // Such as "5 to present, 3 to absent".

@@ -5,9 +5,9 @@ import ../../share/matrix { Column }
 import ../../share/scoring { Standing }
 import ../../share/study { Candidate }
 import ../../src/overview
-import ./changes_table { ChangesTable }
 import ./cladogram { Cladogram }
 import ./layout { Shell }
+import ./scores_by_trait { ScoresByTrait }
 import ./standings { Place, changes }
 import ./tree_forms { AddTreeButton, TreeButtons }
 
@@ -65,7 +65,7 @@ view TreesScreen(edit tracing: Text = "") at "/trees" in Shell {
   </div>
   <section>
     <h2>"Changes needed, trait by trait"</h2>
-    <ChangesTable study={@study}/>
+    <ScoresByTrait study={@study}/>
   </section>
 }
 

@@ -52,7 +52,7 @@ fn out_of_view(box: HTMLElement) -> OutOfView {
 }
 
 // `moves` is by trait, and `trees` names the trees that it has a number for.
-pub view MarksTable(changes: MarkChanges, moves: Map<Text, List<Int>>, trees: [Text]) {
+pub view CorrectionMarks(changes: MarkChanges, moves: Map<Text, List<Int>>, trees: [Text]) {
   live rows = rows_for(changes, moves)
   live columns = columns_for(trees)
   live table = data_table.table(@rows, row => row.name, @columns, Query { page_size: max_traits })

@@ -1,13 +1,14 @@
-// An accepted correction as the history has it, and whether it can still be taken back.
+// What can stop an undo, even by the person who accepted the correction.
 import ../share/mark_changes { MarkChanges }
 import ../share/matrix { Cell }
 import ../share/scoring
 import ../share/study { Study }
 
-// `later` has every change to the table's marks since, whether by a correction or an undo.
+// An accepted correction as the history has it. `later` has every change to the table's marks since,
+// whether by a correction or an undo.
 pub data Acceptance { at: Moment, changes: MarkChanges, later: List<MarkChanges> }
 
-// Why it can't be undone now, even by the person who accepted it.
+// Says why it can't be undone now, if it can't.
 pub fn Acceptance.obstacle_to_undo(self, study: Study, now: Moment) -> Text? {
   // The rules would all hold if every undo were refused, so this says just when one passes.
   claim (result is none)

@@ -24,7 +24,7 @@ fn columns_for(study: Study) -> List<data_table.Column> {
   columns
 }
 
-pub view ChangesTable(study: Study) {
+pub view ScoresByTrait(study: Study) {
   live rows = study.matrix.traits.map(name => counts_for(study, name))
   live columns = columns_for(study)
   live table = data_table.table(@rows, row => row.name, @columns, default_sort: "-spread")
