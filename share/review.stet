@@ -7,9 +7,9 @@ pub type Specimen = Text
 pub type Note = Text where it.char_count() <= 2_000, "Keep this to 2,000 characters."
 
 // What people call a proposal, by what it would change.
-pub table Kind | noun: Str | title: Str {
-  marks | "correction" | "Correction"
-  trees | "proposal" | "Proposal"
+pub table Kind | noun: Str    | title: Str {
+  marks        | "correction" | "Correction"
+  trees        | "proposal"   | "Proposal"
 }
 
 pub data Change { cell: Cell, from: Mark, to: Mark }

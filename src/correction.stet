@@ -13,7 +13,9 @@ import ../share/tree_change { TreeChange }
 
 pub type Subject = marks(changes: MarkChanges, specimen: Specimen) | trees(TreeChange)
 
-pub fn Subject.kind(self) -> Kind { if self is :marks(_, _) { :marks } else { :trees } }
+pub fn Subject.kind(self) -> Kind {
+  if self is :marks(_, _) { :marks } else { :trees }
+}
 
 pub fn Subject.made_in(self, study: Study) -> Study {
   match self {

@@ -3,19 +3,6 @@
 // change out, such as `made_in` and `effect_on`, since a slip in one would then be in its rule too.
 part of state
 
-// `inviter_id` is none if the row is being removed, which goes with removing the account.
-fn is_true_inviter(person_id: Str, inviter_id: Text?, tx: saved_state.Tx) -> Bool {
-  account = tx.members.get(person_id) else return inviter_id is none
-  account.invited and inviter_id == tx.user_id
-}
-
-fn is_backed_by(person_id: Str, inviter_id: Str, accounts: Members) -> Bool {
-  accounts.get(person_id)?.invited != true
-    or (accounts.get(inviter_id) is some(inviter)
-      and not inviter.disabled
-      and is_lead(inviter.role))
-}
-
 // Whether the change is anything other than to the marks or the trees of an open study.
 fn is_leads_work(before: Study, after: Study) -> Bool {
   before.matrix.species != after.matrix.species
@@ -39,30 +26,6 @@ fn keeps_its_trees(before: Study, after: Study) -> Bool {
   after.matrix.species == before.matrix.species + [added]
     and before.matrix.species.any(
       sister => all_gain_sister(before.candidates, after.candidates, sister, added)
-    )
-}
-
-// An older study may have two names that now read the same, so this tests only a name that's new.
-fn keeps_names_apart(before: Study, after: Study) -> Bool {
-  after.candidates.all(
-    named => before.candidates.any(it => it.id == named.id and it.name == named.name)
-      or after.candidates.all(
-        it => it.id == named.id or names.key(it.name) != names.key(named.name)
-      )
-  )
-}
-
-// An older study may have such a name, so this too tests only those that are new.
-fn adds_no_reordered_name(before: Study, after: Study) -> Bool {
-  after.matrix.species.all(
-    name => not visible.is_reordered(name) or before.matrix.species.has(name)
-  )
-    and after.matrix.traits.all(
-      name => not visible.is_reordered(name) or before.matrix.traits.has(name)
-    )
-    and after.candidates.all(
-      named => not visible.is_reordered(named.name)
-        or before.candidates.any(it => it.id == named.id and it.name == named.name)
     )
 }
 

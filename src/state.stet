@@ -5,6 +5,8 @@ part history_rules
 part history_search
 part member_names
 part rules
+part rules/names
+part rules/people
 part rules_proofs
 part undo_rules
 
@@ -116,21 +118,9 @@ pub State is saved_state.Stored {
   // nothing is saved. To add a rule, copy one of these, and test it in state.tests.
   fn rules(before: State, after: State, edit tx: saved_state.Tx) {
     // A new table won't compile until it's listed here. Give it a rule, or write `name: _`.
-    State { names, inviters, study, revision, corrections, remarks, history } = after
+    State { names: _, inviters: _, study, revision, corrections, remarks, history } = after
 
-    only_own_name = names.all_changes(before.names, (member_id, _, _) => member_id == tx.user_id)
-    tx.guard_rule(
-      "only a lead can set someone else's name",
-      only_own_name or tx.role >= Role.lead.rank(),
-    )
-
-    is_signed = inviters.all_changes(before.inviters, (id, _, now) => is_true_inviter(id, now, tx))
-    tx.guard_rule("an invitation names its sender, who stays named once it's used", is_signed)
-
-    // A change to an account can break this too, so it looks at every row.
-    is_backed =
-      inviters.all().to_list().all(((id, inviter_id)) => is_backed_by(id, inviter_id, tx.members))
-    tx.guard_rule("an unused invitation's sender is an enabled lead", is_backed)
+    check_people(before, after, edit tx)
 
     role = roles.with_rank(tx.role)
     by_lead = not is_leads_work(before.study, study) or role == :lead
@@ -140,13 +130,7 @@ pub State is saved_state.Stored {
     kept_open = tx.keeps_rule("an open table stays open and whole", stays_open(before.study, study))
     proved require kept_open
 
-    is_distinct = keeps_names_apart(before.study, study)
-    kept_distinct = tx.keeps_rule("no change gives two trees the same name", is_distinct)
-    proved require kept_distinct
-
-    is_in_order = adds_no_reordered_name(before.study, study)
-    kept_order = tx.keeps_rule("no new name in the study reorders its letters", is_in_order)
-    proved require kept_order
+    check_names(before.study, study, edit tx)
 
     is_faithful = corrections.all_changes(
       before.corrections,

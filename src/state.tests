@@ -1,6 +1,5 @@
 // These tests break each rule in `State.rules` on purpose. The mutations never do, so nothing else
 // would notice if a rule were weakened or removed.
-import system
 import ../share/examples { beak, cell, claws, crest, dilongs_beak, east, small_study, together }
 import ../share/matrix { Mark }
 import ../share/newick
@@ -38,60 +37,6 @@ fn broken_among(
   tx.broken_rule.map(rule => "{rule.text()}")
 }
 
-test "only a lead can set someone else's name" {
-  expect broken_by(State {}, each("ann", "lead"), db => db.put_name("ann", "Ann")) is none
-  expect broken_by(State {}, "bo", db => db.put_name("ann", "Ann"))
-    == "only a lead can set someone else's name"
-}
-
-// Returns the id of a new account, which hasn't joined yet.
-fn invitee_in(edit tx: saved_state.Tx, name: Str) -> Text {
-  members.add_account(edit tx, "{name}@example.com", members.no_password(), database).id
-}
-
-// Hashing a password reads the store's options, so this opens one on a disk of its own.
-fn let_join(edit tx: saved_state.Tx, id: Str) {
-  with Fs, Disk = system.FakeDisk() {
-    with saved_state.Store = database.open_in("data") {
-      password = members.hash_password("a-password", database)
-      members.set_password(edit tx, id, password, members.allowed_by_app(), database)
-    }
-  }
-}
-
-test "an invitation names its sender, who stays named once it's used" {
-  rule = "an invitation names its sender, who stays named once it's used"
-  var tx = saved_state.fake_tx("lead", Moment.epoch()), before = State {}
-  (dee, eve) = (invitee_in(edit tx, "dee"), invitee_in(edit tx, "eve"))
-  members.set_role(edit tx, dee, Role.lead.rank(), members.allowed_by_app(), database)
-  expect broken_among(tx.members, before, dee, db => db.inviters.put(eve, dee)) is none
-  expect broken_among(tx.members, before, "bo", db => db.inviters.put(eve, dee)) == rule
-
-  before.inviters.put(eve, "bo")
-  let_join(edit tx, eve)
-  expect broken_among(tx.members, before, dee, db => db.inviters.put(eve, dee)) == rule
-  expect broken_among(tx.members, before, dee, db => db.inviters.remove(eve)) == rule
-}
-
-test "an unused invitation's sender is an enabled lead" {
-  var tx = saved_state.fake_tx("lead", Moment.epoch()), db = State {}
-  (dee, eve) = (invitee_in(edit tx, "dee"), invitee_in(edit tx, "eve"))
-  members.set_role(edit tx, dee, Role.lead.rank(), members.allowed_by_app(), database)
-  db.inviters.put(eve, dee)
-  expect broken_among(tx.members, db, "lead", _ => {}) is none
-
-  match each(0..3) {
-    0 => members.disable(edit tx, dee, members.allowed_by_app(), database)
-    1 => members.set_role(edit tx, dee, Role.researcher.rank(), members.allowed_by_app(), database)
-    else => members.remove_account(edit tx, dee, members.allowed_by_app(), database)
-  }
-
-  expect broken_among(tx.members, db, "lead", _ => {})
-    == "an unused invitation's sender is an enabled lead"
-  let_join(edit tx, eve)
-  expect broken_among(tx.members, db, "lead", _ => {}) is none
-}
-
 test "only a lead enters the table and the trees" {
   var changed = small_study()
   match each(0..4) {
@@ -110,35 +55,6 @@ test "an open table stays open and whole" {
   rule = "an open table stays open and whole"
   expect broken_by(open_state(), "lead", db => { db.study.is_open = false }) == rule
   expect broken_by(open_state(), "lead", db => db.study.matrix.traits.truncate(3)) == rule
-}
-
-test "no change gives two trees the same name" {
-  (rule, name) =
-    ("no change gives two trees the same name", each("North", " 'NORTH'\u{200b}", "‘North’"))
-  var renamed = small_study(), added = small_study()
-  renamed.candidates[1].name = name
-  added.candidates.push(Candidate { ..renamed.candidates[1], id: "3" })
-  for twins in [renamed, added] {
-    expect broken_by(draft_state(), "lead", db => db.put_draft(twins)) == rule
-    expect broken_by(State {}, "lead", db => db.put_draft(twins)) == rule
-
-    // A study that already has such a pair can still be worked on.
-    expect broken_by(State { study: twins }, "lead", db => db.put_draft(twins.with_trait("Tail")))
-      is none
-  }
-}
-
-test "no new name in the study reorders its letters" {
-  name = "\u{202e}tseW"
-  var renamed = small_study()
-  renamed.candidates[1].name = name
-  for study in [renamed, small_study().with_trait(name), small_study().with_species(name, "Yi")] {
-    expect broken_by(draft_state(), "lead", db => db.put_draft(study))
-      == "no new name in the study reorders its letters"
-
-    // A study that already has such a name can still be worked on.
-    expect broken_by(State { study }, "lead", db => db.put_draft(study.with_trait("Tail"))) is none
-  }
 }
 
 test "every tree names each species once" {

@@ -4,8 +4,8 @@ import ../share/matrix { Cell }
 import ../share/scoring
 import ../share/study { Study }
 
-// An accepted correction as the history has it. `later` has every change to the table's marks since,
-// whether by a correction or an undo.
+// An accepted correction as the history has it. `later` has every change to the table's marks
+// since, whether by a correction or an undo.
 pub data Acceptance { at: Moment, changes: MarkChanges, later: List<MarkChanges> }
 
 // Says why it can't be undone now, if it can't.
