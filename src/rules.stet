@@ -29,87 +29,9 @@ fn keeps_its_trees(before: Study, after: Study) -> Bool {
     )
 }
 
-// `was` is none for a correction that's being added, and `now` for one that's being removed.
-fn stays_fixed(was: Correction?, now: Correction?) -> Bool {
-  earlier = was else return true
-  later = now else return false
-  earlier.status == :open and later.proposal == earlier.proposal
-}
-
-fn is_own_work(was: Correction?, now: Correction?, user_id: Str) -> Bool {
-  later = now else return true
-  is_author = later.proposal.author_id == user_id
-  earlier = was else return is_author and later.verdicts.is_empty()
-
-  // A visitor has no id, and could be the author signed out.
-  may_review = user_id != "" and not is_author
-  earlier.verdicts.all((id, _) => later.verdicts.has(id))
-    and later.verdicts.all(
-      (id, verdict) => earlier.verdicts.get(id) == verdict or (id == user_id and may_review)
-    )
-}
-
-fn starts_properly(was: Correction?, now: Correction?, study: Study) -> Bool {
-  if was is not none { return true }
-  added = now else return true
-  added.status == :open and study.is_open and match added.proposal.subject {
-    :marks(MarkChanges { species, by_trait }, _) => not by_trait.is_empty()
-      and by_trait.all((trait_name, shift) => {
-        cell = Cell { species, trait_name }
-        study.matrix.has(cell) and study.matrix.mark(cell) == shift.from and shift.to != shift.from
-      })
-    :trees(:add(_)) => true
-    :trees(:rewrite(from, to)) => study.candidates.has(from) and to.id == from.id and to != from
-    :trees(:remove(removed)) => study.candidates.has(removed)
-  }
-}
-
-// A specimen's type lets through some text that draws as nothing.
-fn gives_its_grounds(was: Correction?, now: Correction?) -> Bool {
-  added = now else return true
-  was is not none or match added.proposal.subject {
-    :marks(_, specimen) => visible.shows_anything(specimen)
-    :trees(_) => visible.shows_anything(added.proposal.reasoning)
-  }
-}
-
-fn gives_its_reason(now: Remark?) -> Bool {
-  added = now else return true
-  added.deed is not (:reviewed(:object) | :closed(:declined)) or visible.shows_anything(added.note)
-}
-
 // What a save did that can overtake open proposals: what it accepted, the marks that it put back,
 // and the species that it added.
 data News { made: Subject?, undone: MarkChanges?, species: Text? }
-
-fn is_closed_by_right(now: Correction?, user_id: Str, role: Role, news: News) -> Bool {
-  later = now else return true
-  is_author = later.proposal.author_id == user_id
-  match later.status {
-    :open => true
-    :accepted => user_id != "" and not is_author
-    :withdrawn => is_author
-    :declined => role == :lead and not is_author
-    :superseded => is_overtaken(later.proposal.subject, news)
-    :undone => false  // Only the history says that.
-  }
-}
-
-fn is_overtaken(subject: Subject, news: News) -> Bool {
-  match subject {
-    :marks(changes, _) => (news.made is some(:marks(winner, _)) and overlap(winner, changes))
-      or (news.undone is some(back) and overlap(changes, back))
-    :trees(change) => (news.made is some(:trees(winner))
-        and winner.target().id == change.target().id)
-      or (news.species is some(name)
-        and change.after() is some(now)
-        and not now.tree.species().has(name))
-  }
-}
-
-fn overlap(one: MarkChanges, other: MarkChanges) -> Bool {
-  one.species == other.species and one.by_trait.any((name, _) => other.by_trait.has(name))
-}
 
 // A closed correction never changes, so a changed one that's accepted has only just been.
 fn is_carried_out(now: Correction?, before: Study, after: Study) -> Bool {
@@ -182,15 +104,6 @@ fn enabled_approvers(saved: Correction, accounts: Members) -> Int {
   )
 }
 
-fn has_its_count(now: Correction?, accounts: Members) -> Bool {
-  later = now else return true
-  later.status == :open
-    or later.verdicts.all(
-      (id, verdict) => later.final_discounted.has(id)
-        == (verdict == :approve and accounts.get(id)?.disabled == true)
-    )
-}
-
 fn which_lead(study: Study) -> List<Bool> { scoring.standings(study).map(it => it.is_leading) }
 
 // This is the harm that review is there to stop, whichever kind of change would do it.
@@ -223,17 +136,6 @@ fn just_undone(before: State, after: State) -> MarkChanges? {
   if before.history.has(after.revision) { return none }
   :undid_marks(_, back, _) = (try after.history.get(after.revision)).event else return none
   back
-}
-
-// Whether a proposal is still open that this save has overtaken.
-fn State.has_overtaken(self, news: News) -> Bool {
-  claim result == any number: Int {
-    @corrections.row(number) is some(it)
-      and it.status == :open
-      and is_overtaken(it.proposal.subject, news)
-  }
-
-  @corrections.all_by(it => it.open).values().any(it => is_overtaken(it.proposal.subject, news))
 }
 
 fn scores_of(study: Study) -> List<Int> { scoring.standings(study).map(it => it.score) }

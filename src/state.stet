@@ -5,8 +5,11 @@ part history_rules
 part history_search
 part member_names
 part rules
+part rules/closing
+part rules/discussion
 part rules/names
 part rules/people
+part rules/proposing
 part rules_proofs
 part undo_rules
 
@@ -50,16 +53,6 @@ pub RemarkIndexes is store.Indexes<(Int, Text), Remark> {
     // A correction closes only once, and is undone once at most, so those remarks can't pile up.
     if remark.deed is not :closed(_) { @posted.add((remark.person_id, remark.at)) }
   }
-}
-
-// Corrections, reviews and comments are never deleted, and a screen loads all of its own. So one
-// person can add only this many in 24 hours, which gives a lead time to disable a runaway account.
-const daily_posts = 1_000
-
-fn State.recent_posts(self, tx: saved_state.Tx) -> Int {
-  since = (tx.user_id, tx.now - 24h)
-  @corrections.all_by(it => it.posted).under(tx.user_id).after(since).count()
-    + @remarks.all_by(it => it.posted).under(tx.user_id).after(since).count()
 }
 
 // `standings` are as the event left them.
@@ -118,7 +111,7 @@ pub State is saved_state.Stored {
   // nothing is saved. To add a rule, copy one of these, and test it in state.tests.
   fn rules(before: State, after: State, edit tx: saved_state.Tx) {
     // A new table won't compile until it's listed here. Give it a rule, or write `name: _`.
-    State { names: _, inviters: _, study, revision, corrections, remarks, history } = after
+    State { names: _, inviters: _, study, revision, corrections, remarks: _, history } = after
 
     check_people(before, after, edit tx)
 
@@ -165,43 +158,7 @@ pub State is saved_state.Stored {
     )
     proved require kept_trees
 
-    is_final = corrections.all_changes(before.corrections, (_, was, now) => stays_fixed(was, now))
-    kept_final = tx.keeps_rule("a proposal never changes, nor does a closed correction", is_final)
-    proved require kept_final
-
-    is_tallied =
-      corrections.all_changes(before.corrections, (_, _, now) => has_its_count(now, tx.members))
-    kept_tally = tx.keeps_rule("a correction closes with the approvals that counted", is_tallied)
-    proved require kept_tally
-
-    is_own = corrections.all_changes(
-      before.corrections,
-      (_, was, now) => is_own_work(was, now, tx.user_id),
-    )
-    kept_own = tx.keeps_rule("people propose and review only as themselves, and never both", is_own)
-    proved require kept_own
-
-    is_proper = corrections.all_changes(
-      before.corrections,
-      (_, was, now) => starts_properly(was, now, before.study),
-    )
-    kept_proper =
-      tx.keeps_rule("a new proposal would change marks or a tree of an open study", is_proper)
-    proved require kept_proper
-
-    is_leads = corrections.all_changes(
-      before.corrections,
-      (_, was, now) => was is not none
-        or now?.proposal.subject is not some(:trees(_))
-        or role == :lead,
-    )
-    kept_leads = tx.keeps_rule("only a lead proposes a change to the trees", is_leads)
-    proved require kept_leads
-
-    is_cited =
-      corrections.all_changes(before.corrections, (_, was, now) => gives_its_grounds(was, now))
-    kept_cited = tx.keeps_rule("a new proposal has a specimen or a reason", is_cited)
-    proved require kept_cited
+    check_proposing(before, after, edit tx)
 
     news = News {
       made,
@@ -209,32 +166,8 @@ pub State is saved_state.Stored {
       species: study.matrix.species.get(before.study.matrix.species.size),
     }
 
-    is_entitled = corrections.all_changes(
-      before.corrections,
-      (_, _, now) => is_closed_by_right(now, tx.user_id, role, news),
-    )
-    kept_entitled = tx.keeps_rule("a correction is closed only by someone who may", is_entitled)
-    proved require kept_entitled
-
-    has_news =
-      before.study.is_open and (made is not none or undone is not none or news.species is not none)
-    has_no_rival = not has_news or not after.has_overtaken(news)
-    kept_no_rival = tx.keeps_rule("a change closes the proposals that it overtakes", has_no_rival)
-    proved require kept_no_rival
-
-    is_fair_record = remarks.all_changes(
-      before.remarks,
-      (_, was, now) => was is none and now?.person_id == tx.user_id,
-    )
-    kept_record = tx.keeps_rule("a remark is its writer's own, and never changes", is_fair_record)
-    proved require kept_record
-
-    is_explained = remarks.all_changes(before.remarks, (_, _, now) => gives_its_reason(now))
-    kept_explained = tx.keeps_rule("a remark that objects or declines says why", is_explained)
-    proved require kept_explained
-
-    is_sparing = after.recent_posts(tx) <= max(daily_posts, before.recent_posts(tx))
-    tx.guard_rule("nobody posts more than a day's allowance", is_sparing)
+    check_closing(before, after, news, edit tx)
+    check_discussion(before, after, edit tx)
 
     is_recorded = not study.is_open
       or study == before.study

@@ -127,51 +127,6 @@ fn with_proposal(changes: [Change], approvers: [Text]) -> State {
   db
 }
 
-test "a proposal never changes, nor does a closed correction" {
-  rule = "a proposal never changes, nor does a closed correction"
-  var before = with_proposal([crest()], ["bo"])
-  swapped = anns([Change { ..crest(), to: :absent }], ["bo"])
-  expect broken_by(before, "ann", db => db.put_correction(1, swapped)) == rule
-  expect broken_by(before, "ann", db => db.corrections.remove(1)) == rule
-
-  before.put_correction(1, Correction { ..anns([crest()], []), status: :declined })
-  expect broken_by(before, "ann", db => db.put_correction(1, anns([crest()], []))) == rule
-}
-
-test "people propose and review only as themselves, and never both" {
-  rule = "people propose and review only as themselves, and never both"
-  before = with_proposal([crest()], ["bo"])
-  expect broken_by(before, "cy", db => db.put_correction(1, anns([crest()], ["bo", "cy"]))) is none
-  expect broken_by(before, "bo", db => db.put_correction(1, anns([crest()], ["bo", "cy"]))) == rule
-  expect broken_by(before, "ann", db => db.put_correction(1, anns([crest()], ["bo", "ann"])))
-    == rule
-  expect broken_by(before, "cy", db => db.put_correction(each(1, 2), anns([crest()], []))) == rule
-  expect broken_by(before, "ann", db => db.put_correction(2, anns([crest()], ["bo"]))) == rule
-
-  // A visitor or a job has no id.
-  expect broken_by(before, "", db => db.put_correction(1, anns([crest()], ["bo", ""]))) == rule
-}
-
-test "a remark is its writer's own, and never changes" {
-  rule = "a remark is its writer's own, and never changes"
-  remark = Remark { person_id: "ann", at: Moment.epoch(), deed: :commented, note: "Look again." }
-  var before = open_state()
-  before.remarks.put((1, "a"), remark)
-  expect broken_by(before, "bo", db => db.remarks.put((1, "b"), remark)) == rule
-  expect broken_by(before, "ann", db => db.remarks.remove((1, "a"))) == rule
-}
-
-test "nobody posts more than a day's allowance" {
-  remark = Remark { person_id: "ann", at: Moment.epoch(), deed: :commented, note: "Again." }
-  var before = with_proposal([beak()], [])
-  for i in 0..each(999, 1_500) { before.remarks.put((1, "{i}"), remark) }
-
-  rule = "nobody posts more than a day's allowance"
-  expect broken_by(before, "ann", db => db.remarks.put((1, "more"), remark)) == rule
-  expect broken_by(before, "ann", db => db.put_correction(2, anns([crest()], []))) == rule
-  expect broken_by(before, "ann", db => close(edit db, :withdrawn)) is none
-}
-
 fn force_acceptance(edit db: State) { accept_by(edit db, "bo") }
 
 // Accepts correction 1 with none of the mutation's checks.
@@ -239,102 +194,8 @@ test "an open table's marks change only by a correction or its undo" {
     == "an open table's marks change only by a correction or its undo"
 }
 
-test "a new proposal would change marks or a tree of an open study" {
-  rule = "a new proposal would change marks or a tree of an open study"
-  expect broken_by(open_state(), "ann", db => db.put_correction(1, anns([beak()], []))) is none
-  expect broken_by(draft_state(), "ann", db => db.put_correction(1, anns([beak()], []))) == rule
-  for added in [
-    anns([Change { ..beak(), to: :unknown }], []),
-    anns([Change { ..beak(), from: :absent }], []),
-    anns([Change { ..beak(), cell: cell("Rex", "Beak") }], []),
-    Correction { ..anns([beak()], []), status: :withdrawn },
-  ] {
-    expect broken_by(open_state(), "ann", db => db.put_correction(1, added)) == rule
-  }
-}
-
-test "a new proposal has a specimen or a reason" {
-  var uncited = anns([beak()], [])
-  uncited.proposal.subject = :marks(together([beak()]), "\u{200e}")
-  rule = "a new proposal has a specimen or a reason"
-  expect broken_by(open_state(), "ann", db => db.put_correction(1, uncited)) == rule
-
-  var unexplained = leads(tree_changes()[0], [])
-  unexplained.proposal.reasoning = "\u{200e}"
-  expect broken_by(three_tree_state(), "lead", db => db.put_correction(1, unexplained)) == rule
-}
-
-test "a remark that objects or declines says why" {
-  deed: Deed = each(:reviewed(:object), :closed(:declined))
-  remark = Remark { person_id: "lead", at: Moment.epoch(), deed, note: each("", "\u{200e}") }
-  expect broken_by(open_state(), "lead", db => db.remarks.put((1, "a"), remark))
-    == "a remark that objects or declines says why"
-}
-
-test "a correction closes with the approvals that counted" {
-  (accounts, cy) = one_disabled()
-  choices: List<List<Text>> = [[cy], [], [cy, "bo"]]
-  for discounted in choices {
-    broken = broken_among(accounts, with_proposal([beak()], ["bo", cy]), "ann", db => {
-      close(edit db, :withdrawn)
-      _ = db.corrections.update(1, it => { it.final_discounted = discounted })
-    })
-
-    expect broken
-      == if discounted == [cy] {
-        none
-      } else {
-        some("a correction closes with the approvals that counted")
-      }
-  }
-}
-
 fn close(edit db: State, status: Status) {
   _ = db.corrections.update(1, it => { it.status = status })
-}
-
-// Lists who can give a correction of Ann's this status. A visitor or a job has no id.
-fn who_may_close(status: Status) -> List<Text> {
-  people: List<Text> = ["ann", "bo", "lead", ""]
-  people.filter(user_id => {
-    broken = broken_by(with_proposal([beak()], ["bo"]), user_id, db => {
-      if status is :accepted { accept_by(edit db, user_id) } else { close(edit db, status) }
-    })
-
-    expect broken is none or broken == "a correction is closed only by someone who may"
-    broken is none
-  })
-}
-
-test "a correction is closed only by someone who may" {
-  expect who_may_close(:accepted) == ["bo", "lead"]
-  expect who_may_close(:withdrawn) == ["ann"]
-  expect who_may_close(:declined) == ["lead"]
-  expect who_may_close(:superseded) == []
-  expect who_may_close(:undone) == []
-
-  var before = with_proposal([beak()], [])
-  _ = before.corrections.update(1, it => { it.proposal.author_id = "lead" })
-  expect broken_by(before, "lead", db => close(edit db, :declined))
-    == "a correction is closed only by someone who may"
-}
-
-// Has Bo accept correction 1, which is for a beak, and leave correction 2 with this status.
-fn broken_by_leaving(other: Change, status: Status) -> Text? {
-  var before = with_proposal([beak()], ["bo"])
-  before.put_correction(2, anns([other], []))
-  broken_by(before, "bo", db => {
-    force_acceptance(edit db)
-    db.put_correction(2, Correction { ..anns([other], []), status })
-  })
-}
-
-test "accepting a correction closes its rivals, and no others" {
-  rival = Change { ..beak(), to: :absent }
-  expect broken_by_leaving(rival, :superseded) is none
-  expect broken_by_leaving(rival, :open) == "a change closes the proposals that it overtakes"
-  expect broken_by_leaving(crest(), :open) is none
-  expect broken_by_leaving(crest(), :superseded) == "a correction is closed only by someone who may"
 }
 
 test "the history is complete, and never rewritten" {
@@ -347,24 +208,6 @@ test "the history is complete, and never rewritten" {
 }
 
 // ## Corrections of many marks
-
-test "each of a new correction's marks would change, and it has at least one" {
-  rule = "a new proposal would change marks or a tree of an open study"
-  fair = anns([crest(), claws()], [])
-  expect broken_by(open_state(), "ann", db => db.put_correction(1, fair)) is none
-  for second in [
-    Change { ..claws(), to: :unknown },
-    Change { ..claws(), from: :absent },
-    Change { ..claws(), cell: cell("Dilong", "Tail") },
-  ] {
-    added = anns([crest(), second], [])
-    expect broken_by(open_state(), "ann", db => db.put_correction(1, added)) == rule
-  }
-
-  var empty = fair
-  empty.proposal.subject = :marks(MarkChanges { species: "Dilong", by_trait: Map() }, "V1")
-  expect broken_by(open_state(), "ann", db => db.put_correction(1, empty)) == rule
-}
 
 test "a correction is accepted whole, with no other mark, and from what its author saw" {
   rule = "an accepted correction does just what it proposed"
@@ -386,20 +229,6 @@ test "a correction is accepted whole, with no other mark, and from what its auth
 test "the reviewers that a correction needs follow all its marks together" {
   expect broken_by(with_proposal([dilongs_beak(), crest()], ["bo"]), "bo", force_acceptance)
     == "a correction needs a reviewer, or two to change the lead or a tree"
-}
-
-test "one shared mark is enough to be superseded, even if the two agree" {
-  others: List<(List<Change>, Bool)> = [
-    ([dilongs_beak(), claws()], true),
-    ([Change { ..crest(), to: :absent }], true),
-    ([dilongs_beak()], false),
-    ([Change { cell: cell("Yi", "Crest"), from: :absent, to: :present }], false),
-  ]
-  for (changes, shares_one) in others {
-    var before = with_proposal([crest(), claws()], ["bo", "cy"])
-    before.put_correction(2, anns(changes, []))
-    expect_overtaken(before, "bo", shares_one, force_acceptance)
-  }
 }
 
 test "an entry has all of a correction's marks" {
@@ -532,19 +361,6 @@ test "an undo leaves the lead, the acceptance and its correction as they were" {
     }
 }
 
-test "an undo closes the corrections that share a mark with it, and no others" {
-  others: List<(List<Change>, Bool)> = [
-    (back([dilongs_beak()]) + [claws()], true),
-    ([claws()], false),
-    ([beak()], false),
-  ]
-  for (changes, shares_one) in others {
-    var before = with_accepted(dilongs_marks())
-    before.put_correction(2, anns(changes, []))
-    expect_overtaken(before, "bo", shares_one, db => force_undo(edit db, back(dilongs_marks())))
-  }
-}
-
 // ## Proposals about the trees
 
 fn three_trees() -> Study {
@@ -584,29 +400,6 @@ fn with_leads(study: Study, change: TreeChange, approvers: [Text]) -> State {
   var db = State { study }
   db.put_correction(1, leads(change, approvers))
   db
-}
-
-test "only a lead proposes a change to the trees" {
-  var proposed = leads(tree_changes()[each(0..5)], [])
-  expect broken_by(three_tree_state(), "lead", db => db.put_correction(1, proposed)) is none
-  proposed.proposal.author_id = "ann"
-  expect broken_by(three_tree_state(), "ann", db => db.put_correction(1, proposed))
-    == "only a lead proposes a change to the trees"
-}
-
-test "a new proposal about a tree names one that's there, and would change it" {
-  north = three_trees().candidates[0]
-  west = Candidate { ..north, id: "4", name: "West" }
-  changes: List<TreeChange> = [
-    :rewrite(north, north),
-    :rewrite(north, west),
-    :rewrite(Candidate { ..north, name: "Old" }, north),
-    :remove(west),
-  ]
-  for change in changes {
-    expect broken_by(three_tree_state(), "lead", db => db.put_correction(1, leads(change, [])))
-      == "a new proposal would change marks or a tree of an open study"
-  }
 }
 
 test "an open study's trees change only by a proposal or a new species" {
@@ -666,36 +459,6 @@ test "an accepted proposal makes its own change to the trees, and no other" {
       expect broken == "an accepted correction does just what it proposed"
     }
   }
-}
-
-// Expects the rules to allow `make_edit` to leave number 2 open or superseded, but not both.
-fn expect_overtaken(before: State, user_id: Str, is_overtaken: Bool, make_edit: fn(edit State)) {
-  left_open = broken_by(before, user_id, make_edit)
-  superseded = broken_by(before, user_id, db => {
-    make_edit(edit db)
-    _ = db.corrections.update(2, it => { it.status = :superseded })
-  })
-
-  if is_overtaken {
-    expect left_open == "a change closes the proposals that it overtakes" and superseded is none
-  } else {
-    expect left_open is none and superseded == "a correction is closed only by someone who may"
-  }
-}
-
-test "a proposal is superseded by another about its tree, or a species that its new tree lacks" {
-  at = each(0..5)
-  var before = with_leads(three_trees(), tree_changes()[4], ["bo", "cy"])
-  before.put_correction(2, leads(tree_changes()[at], []))
-  expect_overtaken(before, "bo", at >= 3, force_acceptance)
-
-  grown = three_trees().with_species("Rex", "Yi")
-  expect_overtaken(
-    before,
-    "lead",
-    at is 0 | 1 | 3,
-    db => record(edit db, grown, :added_species("Rex", "Yi")),
-  )
 }
 
 test "an entry has the change to the trees that was made" {
