@@ -1,17 +1,17 @@
 // What the server saves, and the rules that it follows. Rows are held in memory, and each change is
 // synced to a log on disk before the reply is sent.
 part access
-part history_rules
 part history_search
 part member_names
 part rules
 part rules/closing
 part rules/discussion
+part rules/history
 part rules/names
 part rules/people
 part rules/proposing
+part rules/undoing
 part rules_proofs
-part undo_rules
 
 import calls
 import server/backend { Staff, User }
@@ -111,7 +111,7 @@ pub State is saved_state.Stored {
   // nothing is saved. To add a rule, copy one of these, and test it in state.tests.
   fn rules(before: State, after: State, edit tx: saved_state.Tx) {
     // A new table won't compile until it's listed here. Give it a rule, or write `name: _`.
-    State { names: _, inviters: _, study, revision, corrections, remarks: _, history } = after
+    State { names: _, inviters: _, study, revision: _, corrections, remarks: _, history: _ } = after
 
     check_people(before, after, edit tx)
 
@@ -169,54 +169,8 @@ pub State is saved_state.Stored {
     check_closing(before, after, news, edit tx)
     check_discussion(before, after, edit tx)
 
-    is_recorded = not study.is_open
-      or study == before.study
-      or (history.has(revision) and not before.history.has(revision))
-    only_grows = history.all_changes(
-      before.history,
-      (_, was, now) => was is none and now?.person_id == tx.user_id,
-    )
-    kept_history =
-      tx.keeps_rule("the history is complete, and never rewritten", is_recorded and only_grows)
-    proved require kept_history
-
-    is_true = history.all_changes(
-      before.history,
-      (key, _, now) => key == revision
-        and now is some(entry)
-        and entry.at == tx.now
-        and is_true_entry(entry, before, after),
-    )
-    kept_true = tx.keeps_rule("an entry has the change that was made, and its scores", is_true)
-    proved require kept_true
-
-    is_by_right = history.all_changes(
-      before.history,
-      (_, _, now) => undoes_only(now, before, undo => undo.is_by_right()),
-    )
-    kept_by_right =
-      tx.keeps_rule("an undo is by the accepter, within 24 hours and with a reason", is_by_right)
-    proved require kept_by_right
-
-    is_whole = history.all_changes(
-      before.history,
-      (_, _, now) => undoes_only(now, before, undo => undo.is_whole()),
-    )
-    kept_whole = tx.keeps_rule("an undo puts back just its correction's marks", is_whole)
-    proved require kept_whole
-
-    is_next = history.all_changes(
-      before.history,
-      (_, _, now) => undoes_only(now, before, undo => undo.is_next_change(before)),
-    )
-    kept_next = tx.keeps_rule("no mark is put back once it has changed again", is_next)
-    proved require kept_next
-
-    // This keeps the history in order, and lets a mutation tell that a screen is behind.
-    is_counted =
-      revision > before.revision or (revision == before.revision and study == before.study)
-    kept_count = tx.keeps_rule("each change to the study has a higher revision", is_counted)
-    proved require kept_count
+    check_history(before, after, edit tx)
+    check_undoing(before, after, edit tx)
 
     keeps_scores = not before.study.is_open
       or has_same_outline(before.study, study)

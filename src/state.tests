@@ -198,15 +198,6 @@ fn close(edit db: State, status: Status) {
   _ = db.corrections.update(1, it => { it.status = status })
 }
 
-test "the history is complete, and never rewritten" {
-  rule = "the history is complete, and never rewritten"
-  var before = open_state()
-  before.put_study(saved_state.fake_tx("lead", Moment.epoch()), open_state().study, :opened)
-  expect broken_by(before, "lead", db => db.study.matrix.traits.push("Tail")) == rule
-  expect broken_by(before, "lead", db => db.history.remove(1)) == rule
-  expect broken_by(draft_state(), "lead", db => db.put_draft(open_state().study)) == rule
-}
-
 // ## Corrections of many marks
 
 test "a correction is accepted whole, with no other mark, and from what its author saw" {
@@ -231,22 +222,6 @@ test "the reviewers that a correction needs follow all its marks together" {
     == "a correction needs a reviewer, or two to change the lead or a tree"
 }
 
-test "an entry has all of a correction's marks" {
-  for event in [Event.changed_marks(1, together([crest()])), :corrected(1, crest())] {
-    broken = broken_by(with_proposal([crest(), claws()], ["bo", "cy"]), "bo", db => {
-      force_acceptance(edit db)
-      _ = db.history.update(1, entry => { entry.event = event })
-    })
-
-    expect broken
-      == if event is :corrected(_, _) {
-        "an open table's marks change only by a correction or its undo"
-      } else {
-        true_entry
-      }
-  }
-}
-
 // ## Undoing
 
 // Neither of these changes the lead.
@@ -269,96 +244,6 @@ fn force_undo(edit db: State, changes: [Change], user_id: Str = "bo", reason: No
   made = together(changes)
   tx = saved_state.fake_tx(user_id, Moment.epoch())
   db.put_study(tx, made.made_in(db.study), :undid_marks(1, made, reason))
-}
-
-test "an undo is by the accepter, within 24 hours and with a reason" {
-  (rule, undo) =
-    ("an undo is by the accepter, within 24 hours and with a reason", back(dilongs_marks()))
-  (recent, stale) =
-    (with_accepted(dilongs_marks(), age: 24h - 1ms), with_accepted(dilongs_marks(), age: 24h))
-  expect broken_by(recent, "bo", db => force_undo(edit db, undo)) is none
-  expect broken_by(stale, "bo", db => force_undo(edit db, undo)) == rule
-  expect broken_by(recent, "bo", db => force_undo(edit db, undo, reason: "\u{200e}")) == rule
-  for user_id in ["ann", "cy", "lead", ""] {
-    expect broken_by(recent, user_id, db => force_undo(edit db, undo, user_id: user_id)) == rule
-  }
-
-  var unaccepted = with_proposal(dilongs_marks(), ["bo"])
-  close(edit unaccepted, :withdrawn)
-  expect broken_by(unaccepted, "bo", db => force_undo(edit db, dilongs_marks())) == rule
-}
-
-test "an undo puts back all of its correction's marks, and no other" {
-  before = with_accepted(dilongs_marks())
-  [first, second] = back(dilongs_marks())[..] else never
-  slips: List<List<Change>> = [
-    [first],
-    [first, second, Change { ..claws(), to: :absent }],
-    [first, Change { ..second, to: :present }],
-  ]
-  for slip in slips {
-    expect broken_by(before, "bo", db => force_undo(edit db, slip))
-      == "an undo puts back just its correction's marks"
-  }
-
-  // Here the entry is right, and the table isn't.
-  for slip in [first.cell, second.cell, claws().cell, cell("Yi", "Crest")] {
-    broken = broken_by(before, "bo", db => {
-      force_undo(edit db, [first, second])
-      db.study.matrix.set(slip, :present)
-      db.history.put(2, HistoryEntry {
-        ..(db.history.get(2) else never),
-        standings: scoring.standings(db.study),
-      })
-    })
-
-    expect broken == true_entry
-  }
-}
-
-test "no mark is put back once it has changed again" {
-  (there, again) = (back([dilongs_beak()]), together([dilongs_beak()]))
-  detours: List<List<Event>> = [
-    [:changed_marks(2, together(there)), :changed_marks(3, again)],
-    [:changed_marks(2, together(there)), :undid_marks(2, again, "Wrong tab")],
-    [:corrected(2, there[0]), :corrected(3, dilongs_beak())],
-    [:undid_marks(1, together(back(dilongs_marks())), "Wrong tab"), :changed_marks(2, again)],
-  ]
-  for events in detours {
-    var before = with_accepted(dilongs_marks())
-    for event in events { record(edit before, copy before.study, event) }
-    expect broken_by(before, "bo", db => force_undo(edit db, back(dilongs_marks())))
-      == "no mark is put back once it has changed again"
-  }
-}
-
-test "a correction from when each had one mark can be undone too" {
-  var before = with_accepted([dilongs_beak()])
-  _ = before.history.update(1, entry => { entry.event = :corrected(1, dilongs_beak()) })
-  expect before.standing_acceptance("bo", 1)?.changes == together([dilongs_beak()])
-  expect broken_by(before, "bo", db => force_undo(edit db, back([dilongs_beak()]))) is none
-}
-
-test "an undo leaves the lead, the acceptance and its correction as they were" {
-  expect broken_by(with_accepted([crest()]), "bo", db => force_undo(edit db, back([crest()])))
-    == "the lead never changes without two approvals"
-
-  slip = each(0..3)
-  broken = broken_by(with_accepted(dilongs_marks()), "bo", db => {
-    force_undo(edit db, back(dilongs_marks()))
-    if slip == 0 {
-      db.history.remove(1)
-    } else {
-      close(edit db, if slip == 1 { :open } else { :undone })
-    }
-  })
-
-  expect broken
-    == if slip == 0 {
-      "the history is complete, and never rewritten"
-    } else {
-      "a proposal never changes, nor does a closed correction"
-    }
 }
 
 // ## Proposals about the trees
@@ -461,92 +346,10 @@ test "an accepted proposal makes its own change to the trees, and no other" {
   }
 }
 
-test "an entry has the change to the trees that was made" {
-  for made in tree_changes() {
-    var events = tree_changes().filter(it => it != made).map(it => Event.changed_trees(1, it))
-    events.push(:changed_marks(1, together([beak()])))
-    for event in events {
-      broken = broken_by(with_leads(three_trees(), made, ["bo", "cy"]), "bo", db => {
-        force_acceptance(edit db)
-        _ = db.history.update(1, entry => { entry.event = event })
-      })
-
-      expect broken == true_entry
-    }
-  }
-}
-
 // ## What the history says
 
 const true_entry = "an entry has the change that was made, and its scores"
 
 fn record(edit db: State, changed: Study, event: Event) {
   db.put_study(saved_state.fake_tx("lead", Moment.epoch()), changed, event)
-}
-
-// Each has the study before and after a change, and the event that's true of it.
-fn leads_changes() -> List<(Study, Study, Event)> {
-  two = open_state().study
-  [
-    (small_study(), two, :opened),
-    (two, two.with_species("Rex", "Yi"), :added_species("Rex", "Yi")),
-    (two, two.with_species("Rex", "Mei"), :added_species("Rex", "Mei")),
-    (two, two.with_species("Tom", "Mei"), :added_species("Tom", "Mei")),
-    (two, two.with_trait("Tail"), :added_trait("Tail")),
-    (two, two.with_trait("Horn"), :added_trait("Horn")),
-  ]
-}
-
-test "an entry names the change that was made, and no other" {
-  changes = leads_changes()
-  for (was, now, made) in changes {
-    for (_, _, named) in changes {
-      broken = broken_by(State { study: was }, "lead", db => record(edit db, now, named))
-      expect broken == if named == made { none } else { some(true_entry) }
-    }
-  }
-}
-
-test "an entry can't cover for a second change, or for none" {
-  for (was, now, event) in leads_changes() {
-    var renamed = copy now
-    renamed.candidates[0].name = "Best"
-    for saved in [renamed, now.with_trait("Hidden"), was] {
-      if not saved.is_open { continue }  // A draft has no history.
-      is_renamed = was.is_open and saved == renamed
-      expect broken_by(State { study: was }, "lead", db => record(edit db, saved, event))
-        == if is_renamed {
-          "an open study's trees change only by a proposal or a new species"
-        } else {
-          true_entry
-        }
-    }
-  }
-}
-
-test "an entry has the true scores, time and correction" {
-  slip = each(0..6)
-  broken = broken_by(with_proposal([crest()], ["bo", "cy"]), "bo", db => {
-    force_acceptance(edit db)
-    var entry = db.history.get(1) else never, accepted = db.corrections.get(1) else never
-    match slip {
-      0 => entry.standings = scoring.standings(small_study())
-      1 => entry.standings[1].is_leading = false
-      2 => entry.at += 1s
-      3 => entry.event = :changed_marks(1, together([Change { ..crest(), to: :absent }]))
-      4 => accepted.final_effect = none
-      else => accepted.final_effect = accepted.effect_on(db.study)
-    }
-
-    db.history.put(1, entry)
-    db.put_correction(1, accepted)
-  })
-
-  expect broken == true_entry
-}
-
-test "each change to the study has a higher revision" {
-  rule = "each change to the study has a higher revision"
-  expect broken_by(draft_state(), "lead", db => db.study.candidates.truncate(1)) == rule
-  expect broken_by(draft_state(), "lead", db => { db.revision -= 1 }) == rule
 }

@@ -1,5 +1,38 @@
-// What makes an entry in the history true. It has to name all that its save did to the study.
+// The rules on the history. An entry has to name all that its save did to the study.
 part of state
+
+fn check_history(before: State, after: State, edit tx: saved_state.Tx) {
+  is_recorded = not after.study.is_open
+    or after.study == before.study
+    or (after.history.has(after.revision) and not before.history.has(after.revision))
+  only_grows = after.history.all_changes(
+    before.history,
+    (_, was, now) => was is none and now?.person_id == tx.user_id,
+  )
+  history_is_complete =
+    tx.keeps_rule("the history is complete, and never rewritten", is_recorded and only_grows)
+  proved require history_is_complete
+
+  entries_match_their_changes = tx.keeps_rule(
+    "an entry has the change that was made, and its scores",
+    after.history.all_changes(
+      before.history,
+      (key, _, now) => key == after.revision
+        and now is some(entry)
+        and entry.at == tx.now
+        and is_true_entry(entry, before, after),
+    ),
+  )
+  proved require entries_match_their_changes
+
+  // This keeps the history in order, and lets a mutation tell that a screen is behind.
+  revision_counts_changes = tx.keeps_rule(
+    "each change to the study has a higher revision",
+    after.revision > before.revision
+      or (after.revision == before.revision and after.study == before.study),
+  )
+  proved require revision_counts_changes
+}
 
 fn is_true_entry(entry: HistoryEntry, before: State, after: State) -> Bool {
   (was, now) = (before.study, after.study)
@@ -9,7 +42,7 @@ fn is_true_entry(entry: HistoryEntry, before: State, after: State) -> Bool {
   match entry.event {
     :opened => now.matrix == was.matrix and now.candidates == was.candidates
 
-    // Another rule sees that an accepted correction does just what it proposed.
+    // A rule in accepting.stet sees that an accepted correction does just what it proposed.
     :changed_marks(_, changes) => just_accepted(before, after) is some(accepted)
       and accepted.proposal.subject is :marks(proposed, _)
       and proposed == changes

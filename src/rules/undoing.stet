@@ -1,6 +1,35 @@
 // What an undo has to be, by its entry in the history and the acceptance that's already there. That
-// the entry has all that changed in the study is for history_rules.stet.
+// the entry has all that changed in the study is for history.stet.
 part of state
+
+fn check_undoing(before: State, after: State, edit tx: saved_state.Tx) {
+  accepter_undoes_in_time = tx.keeps_rule(
+    "an undo is by the accepter, within 24 hours and with a reason",
+    after.history.all_changes(
+      before.history,
+      (_, _, now) => undoes_only(now, before, undo => undo.is_by_right()),
+    ),
+  )
+  proved require accepter_undoes_in_time
+
+  undo_puts_back_its_marks = tx.keeps_rule(
+    "an undo puts back just its correction's marks",
+    after.history.all_changes(
+      before.history,
+      (_, _, now) => undoes_only(now, before, undo => undo.is_whole()),
+    ),
+  )
+  proved require undo_puts_back_its_marks
+
+  undo_spares_later_work = tx.keeps_rule(
+    "no mark is put back once it has changed again",
+    after.history.all_changes(
+      before.history,
+      (_, _, now) => undoes_only(now, before, undo => undo.is_next_change(before)),
+    ),
+  )
+  proved require undo_spares_later_work
+}
 
 // Whether `test` holds of the acceptance that `now` undoes. It's true if `now` isn't an undo.
 fn undoes_only(now: HistoryEntry?, before: State, test: fn(Undo) -> Bool) -> Bool {
