@@ -4,12 +4,14 @@ part access
 part history_search
 part member_names
 part rules
+part rules/accepting
 part rules/closing
 part rules/discussion
 part rules/history
 part rules/names
 part rules/people
 part rules/proposing
+part rules/study
 part rules/undoing
 part rules_proofs
 
@@ -111,88 +113,35 @@ pub State is saved_state.Stored {
   // nothing is saved. To add a rule, copy one of these, and test it in state.tests.
   fn rules(before: State, after: State, edit tx: saved_state.Tx) {
     // A new table won't compile until it's listed here. Give it a rule, or write `name: _`.
-    State { names: _, inviters: _, study, revision: _, corrections, remarks: _, history: _ } = after
-
-    check_people(before, after, edit tx)
-
-    role = roles.with_rank(tx.role)
-    by_lead = not is_leads_work(before.study, study) or role == :lead
-    kept_lead = tx.keeps_rule("only a lead enters the table and the trees", by_lead)
-    proved require kept_lead
-
-    kept_open = tx.keeps_rule("an open table stays open and whole", stays_open(before.study, study))
-    proved require kept_open
-
-    check_names(before.study, study, edit tx)
-
-    is_faithful = corrections.all_changes(
-      before.corrections,
-      (_, _, now) => is_carried_out(now, before.study, study),
-    )
-    kept_faithful = tx.keeps_rule("an accepted correction does just what it proposed", is_faithful)
-    proved require kept_faithful
-
-    is_reviewed = corrections.all_changes(
-      before.corrections,
-      (_, _, now) => has_its_reviewers(now, before.study, study, tx.members),
-    )
-    kept_reviewed = tx.keeps_rule(
-      "a correction needs a reviewer, or two to change the lead or a tree",
-      is_reviewed,
-    )
-    proved require kept_reviewed
+    State { names: _, inviters: _, study, revision: _, corrections: _, remarks: _, history: _ } =
+      after
 
     accepted = just_accepted(before, after)
-    made = accepted.map(it => it.proposal.subject)
-    undone = just_undone(before, after)
-    is_marked = before.study.is_open and study.matrix.columns != before.study.matrix.columns
-    kept_marks = tx.keeps_rule(
-      "an open table's marks change only by a correction or its undo",
-      not is_marked or made is some(:marks(_, _)) or undone is not none,
-    )
-    proved require kept_marks
-
-    kept_trees = tx.keeps_rule(
-      "an open study's trees change only by a proposal or a new species",
-      keeps_its_trees(before.study, study) or made is some(:trees(_)),
-    )
-    proved require kept_trees
-
+    news = news_of(before, after, accepted)
+    check_accepting(before, after, edit tx)
+    check_study(before.study, study, news, edit tx)
+    check_names(before.study, study, edit tx)
     check_proposing(before, after, edit tx)
-
-    news = News {
-      made,
-      undone,
-      species: study.matrix.species.get(before.study.matrix.species.size),
-    }
-
     check_closing(before, after, news, edit tx)
     check_discussion(before, after, edit tx)
-
     check_history(before, after, edit tx)
     check_undoing(before, after, edit tx)
-
-    keeps_scores = not before.study.is_open
-      or has_same_outline(before.study, study)
-      or scores_of(study) == scores_of(before.study)
-    tx.guard_rule("adding a species or a trait changes no score", keeps_scores)
+    check_people(before, after, edit tx)
 
     is_seconded = keeps_its_lead(before.study, study, accepted, tx.members)
     tx.guard_rule("the lead never changes without two approvals", is_seconded)
 
     // These proofs start from a study that has passed the invariants.
     if not tx.skips_proof {
-      proved require if is_well_formed(before.study) { keeps_scores }
       proof review_guards_the_lead(accepted, before.study, study, tx.members)
       proof scores_decide_the_lead(before.study, study)
       proved require if is_well_formed(before.study) { is_seconded }
-      proved require if is_well_formed(before.study) { has_enough_trees(study) }
     }
   }
 
   // These run after every change too, and on all that's saved when a new release starts.
   fn invariants(_before: State, after: State, edit checks: saved_state.Checks) {
-    check_study(after.study, edit checks)
+    check_well_formed(after.study, edit checks)
     proved require if checks.have_passed() { is_well_formed(after.study) }
   }
 }
