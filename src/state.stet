@@ -3,17 +3,17 @@
 part access
 part history_search
 part member_names
-part rules
 part rules/accepting
 part rules/closing
 part rules/discussion
 part rules/history
+part rules/lead
 part rules/names
+part rules/news
 part rules/people
 part rules/proposing
 part rules/study
 part rules/undoing
-part rules_proofs
 
 import calls
 import server/backend { Staff, User }
@@ -110,13 +110,21 @@ pub State is saved_state.Stored {
   staff_role = Role.lead.rank()  // The lowest rank for an export that takes `Staff`.
 
   // This runs after every change, whichever mutation, job or sign-up made it. If a rule is broken,
-  // nothing is saved. To add a rule, copy one of these, and test it in state.tests.
+  // nothing is saved. Each subject has a file in rules/, with its tests beside it.
+  //
+  // The rules look only at the saved data before and after. They don't call the functions that
+  // carry a change out, such as `made_in` and `effect_on`, since a slip in one would then be in its
+  // rule too.
   fn rules(before: State, after: State, edit tx: saved_state.Tx) {
-    // A new table won't compile until it's listed here. Give it a rule, or write `name: _`.
-    State { names: _, inviters: _, study, revision: _, corrections: _, remarks: _, history: _ } =
+    // A new table won't compile until it's listed here. Give it a rule too.
+    State { study, names: _, inviters: _, revision: _, corrections: _, remarks: _, history: _ } =
       after
 
+    // This is the rule that the program exists for.
     accepted = just_accepted(before, after)
+    lead_has_its_reviewers = keeps_its_lead(before.study, study, accepted, tx.members)
+    tx.guard_rule("the lead never changes without two approvals", lead_has_its_reviewers)
+
     news = news_of(before, after, accepted)
     check_accepting(before, after, edit tx)
     check_study(before.study, study, news, edit tx)
@@ -128,14 +136,11 @@ pub State is saved_state.Stored {
     check_undoing(before, after, edit tx)
     check_people(before, after, edit tx)
 
-    is_seconded = keeps_its_lead(before.study, study, accepted, tx.members)
-    tx.guard_rule("the lead never changes without two approvals", is_seconded)
-
-    // These proofs start from a study that has passed the invariants.
+    // The lead's rule is proved from those above, for a study that has passed the invariants.
     if not tx.skips_proof {
       proof review_guards_the_lead(accepted, before.study, study, tx.members)
       proof scores_decide_the_lead(before.study, study)
-      proved require if is_well_formed(before.study) { is_seconded }
+      proved require if is_well_formed(before.study) { lead_has_its_reviewers }
     }
   }
 

@@ -1,15 +1,52 @@
-// These tests break each rule in `State.rules` on purpose. The mutations never do, so nothing else
-// would notice if a rule were weakened or removed.
+// What the tests in rules/ share. Those break each rule in `State.rules` on purpose. The mutations
+// never do, so nothing else would notice if a rule were weakened or removed.
 import ../share/examples { crest, dilongs_beak, east, small_study, together }
 import ../share/newick
 import ../share/review { Change }
 
-fn draft_state() -> State { State { study: small_study() } }
-fn open_state() -> State { State { study: Study { ..small_study(), is_open: true } } }
+// ## Running the rules
 
-// Returns the name of the first rule that this edit breaks, if any.
+// Returns the name of the rule that this edit breaks, if any.
 fn broken_by(before: State, user_id: Str, make_edit: fn(edit State)) -> Text? {
   broken_among(no_accounts(), before, user_id, make_edit)
+}
+
+// Many slips change the lead too, and that rule is run first. So this then runs the subjects whose
+// rules it could hide, and names it only if those hold.
+fn broken_among(
+  accounts: Members,
+  before: State,
+  user_id: Str,
+  make_edit: fn(edit State),
+) -> Text? {
+  var after = copy before
+  make_edit(edit after)
+  first = first_broken(before, after, tx_for(user_id, accounts))
+  if first != lead_rule { return first }
+
+  var tx = tx_for(user_id, accounts)
+  tx.skip_proof()
+  news = news_of(before, after, just_accepted(before, after))
+  check_accepting(before, after, edit tx)
+  check_study(before.study, after.study, news, edit tx)
+  check_history(before, after, edit tx)
+  check_undoing(before, after, edit tx)
+  tx.broken_rule.map(rule => "{rule.text()}") else first
+}
+
+const lead_rule = "the lead never changes without two approvals"
+const true_entry = "an entry has the change that was made, and its scores"
+
+fn first_broken(before: State, after: State, take tx: saved_state.Tx) -> Text? {
+  saved_state.run_rules(before, after, edit tx)
+  tx.broken_rule.map(rule => "{rule.text()}")
+}
+
+fn tx_for(user_id: Str, accounts: Members) -> saved_state.Tx {
+  role: Role = if user_id == "lead" { :lead } else { :researcher }
+  var tx = saved_state.fake_tx(user_id, Moment.epoch(), role.rank())
+  tx.members = copy accounts
+  tx
 }
 
 fn no_accounts() -> Members { saved_state.fake_tx("", Moment.epoch()).members }
@@ -22,21 +59,10 @@ fn one_disabled() -> (Members, Text) {
   (tx.members, member.id)
 }
 
-fn broken_among(
-  accounts: Members,
-  before: State,
-  user_id: Str,
-  make_edit: fn(edit State),
-) -> Text? {
-  role: Role = if user_id == "lead" { :lead } else { :researcher }
-  var after = copy before, tx = saved_state.fake_tx(user_id, Moment.epoch(), role.rank())
-  tx.members = copy accounts
-  make_edit(edit after)
-  saved_state.run_rules(before, after, edit tx)
-  tx.broken_rule.map(rule => "{rule.text()}")
-}
+// ## States to start from
 
-// ## Corrections
+fn draft_state() -> State { State { study: small_study() } }
+fn open_state() -> State { State { study: Study { ..small_study(), is_open: true } } }
 
 fn anns(changes: [Change], approvers: [Text]) -> Correction {
   proposal = Proposal {
@@ -56,30 +82,6 @@ fn with_proposal(changes: [Change], approvers: [Text]) -> State {
   db
 }
 
-fn force_acceptance(edit db: State) { accept_by(edit db, "bo") }
-
-// Accepts correction 1 with none of the mutation's checks.
-fn accept_by(edit db: State, user_id: Str) {
-  pending = db.corrections.get(1) else never
-  subject = pending.proposal.subject
-  event: Event = match subject {
-    :marks(changes, _) => :changed_marks(1, changes)
-    :trees(change) => :changed_trees(1, change.as_of(db.study))
-  }
-
-  final_effect = pending.effect_on(db.study)
-  db.put_study(saved_state.fake_tx(user_id, Moment.epoch()), subject.made_in(db.study), event)
-  db.put_correction(1, Correction { ..pending, status: :accepted, final_effect })
-}
-
-fn close(edit db: State, status: Status) {
-  _ = db.corrections.update(1, it => { it.status = status })
-}
-
-// ## Corrections of many marks
-
-// ## Undoing
-
 // Neither of these changes the lead.
 fn dilongs_marks() -> List<Change> { [dilongs_beak(), Change { ..crest(), to: :absent }] }
 
@@ -94,15 +96,6 @@ fn with_accepted(changes: [Change], age: Duration = 1h) -> State {
   _ = db.history.update(1, entry => { entry.at -= age })
   db
 }
-
-// Undoes correction 1 with none of the mutation's checks.
-fn force_undo(edit db: State, changes: [Change], user_id: Str = "bo", reason: Note = "Wrong tab") {
-  made = together(changes)
-  tx = saved_state.fake_tx(user_id, Moment.epoch())
-  db.put_study(tx, made.made_in(db.study), :undid_marks(1, made, reason))
-}
-
-// ## Proposals about the trees
 
 fn three_trees() -> Study {
   var study = open_state().study
@@ -143,25 +136,35 @@ fn with_leads(study: Study, change: TreeChange, approvers: [Text]) -> State {
   db
 }
 
-// Another rule refuses these first, so this asks the rule's own function.
-test "the lead never changes without two approvals" {
-  (was, (accounts, cy)) = (three_trees(), one_disabled())
-  swapped = Study {
-    ..was,
-    candidates: was.candidates.map(it => Candidate { ..it, id: "new-{it.id}" }),
-  }
-
-  for now in [was.with_mark(crest().cell, :present), tree_changes()[4].made_in(was), swapped] {
-    expect keeps_its_lead(was, now, anns([crest()], ["bo", "lead"]), accounts)
-    expect not keeps_its_lead(was, now, none, accounts)
-    expect not keeps_its_lead(was, now, anns([crest()], ["bo", "ann", cy]), accounts)
-  }
-}
-
-// ## What the history says
-
-const true_entry = "an entry has the change that was made, and its scores"
+// ## Changes that skip the mutations' checks
 
 fn record(edit db: State, changed: Study, event: Event) {
   db.put_study(saved_state.fake_tx("lead", Moment.epoch()), changed, event)
+}
+
+fn force_acceptance(edit db: State) { accept_by(edit db, "bo") }
+
+// Accepts correction 1 with none of the mutation's checks.
+fn accept_by(edit db: State, user_id: Str) {
+  pending = db.corrections.get(1) else never
+  subject = pending.proposal.subject
+  event: Event = match subject {
+    :marks(changes, _) => :changed_marks(1, changes)
+    :trees(change) => :changed_trees(1, change.as_of(db.study))
+  }
+
+  final_effect = pending.effect_on(db.study)
+  db.put_study(saved_state.fake_tx(user_id, Moment.epoch()), subject.made_in(db.study), event)
+  db.put_correction(1, Correction { ..pending, status: :accepted, final_effect })
+}
+
+fn close(edit db: State, status: Status) {
+  _ = db.corrections.update(1, it => { it.status = status })
+}
+
+// Undoes correction 1 with none of the mutation's checks.
+fn force_undo(edit db: State, changes: [Change], user_id: Str = "bo", reason: Note = "Wrong tab") {
+  made = together(changes)
+  tx = saved_state.fake_tx(user_id, Moment.epoch())
+  db.put_study(tx, made.made_in(db.study), :undid_marks(1, made, reason))
 }

@@ -71,7 +71,7 @@ test "a correction from when each had one mark can be undone too" {
 
 test "an undo leaves the lead, the acceptance and its correction as they were" {
   expect broken_by(with_accepted([crest()]), "bo", db => force_undo(edit db, back([crest()])))
-    == "the lead never changes without two approvals"
+    == lead_rule
 
   slip = each(0..3)
   broken = broken_by(with_accepted(dilongs_marks()), "bo", db => {
