@@ -49,6 +49,14 @@ export mutation propose(
 
 // Those of the marks that aren't what their author saw, by trait, as they are now.
 fn stale_marks(matrix: Matrix, written: MarkChanges) -> Map<Text, Mark> {
+  claim if succeeds {
+    every name, shift in written.by_trait {
+      matrix.has(written.cell(name))
+        and (matrix.mark(written.cell(name)) == shift.from
+          or result.get(name) == matrix.mark(written.cell(name)))
+    }
+  }
+
   var stale = Map<Text, Mark>()
   for name, shift in written.by_trait {
     cell = written.cell(name)

@@ -65,7 +65,7 @@ fn State.has_overtaken(self, news: News) -> Bool {
 
 fn is_overtaken(subject: Subject, news: News) -> Bool {
   match subject {
-    :marks(changes, _) => (news.made is some(:marks(winner, _)) and overlap(winner, changes))
+    :marks(changes, _) => (news.made is some(:marks(winner, _)) and overlap(changes, winner))
       or (news.undone is some(back) and overlap(changes, back))
     :trees(change) => (news.made is some(:trees(winner))
         and winner.target().id == change.target().id)
