@@ -1,10 +1,53 @@
 # Fossil Trait Review
 
-A research team shares one table of fossil traits and a few candidate family trees. The app draws the trees and scores them by Fitch's method. Researchers propose corrections, each of which cites one specimen for any number of a species' marks. They see what each would do to the scores, and review one another's. A correction that would change which tree leads needs two reviewers, and so does any change to the trees once review is open. Whoever accepts a correction by mistake can undo it within 24 hours, unless one of its marks has changed again or the undo would change which tree leads. NOTES.md has the rules.
+This is a web app for a research team that shares one table of fossil traits and a few candidate family trees. The table marks each species' traits as present, absent or unknown. The app draws each tree and scores it by Fitch's method, which counts the fewest gains and losses of traits that would explain the table. The tree with the lowest score leads.
 
-    ADMIN_EMAIL=you@example.com ADMIN_PASSWORD=a-long-password stet run --watch
+Researchers correct the table by citing a specimen, and they review one another's corrections. Most corrections need one reviewer. **A correction that would change which tree leads needs two.**
 
-Open http://127.0.0.1:8081, and sign in with those details, as the team's lead. Paste a table or load the sample, add the trees, and open it for review. To correct many marks at once, choose a species above the table, and set them by hand or paste its row. Invite your colleagues at People: with no mail settings, each invitation's link is printed. A server holds one study, and opening it is final, so try the sample with a DATA folder that you can throw away. `stet test` runs the tests, which need Node 22.15 or later and Chromium.
+## A first review
+This example takes three people: you as the team's lead, and two researchers, Ann and Bo. To play all three yourself, give each a browser profile of their own.
+
+1. **Start the server.** A server holds one study, and opening it for review is final, so this trial keeps its data in a folder that you can delete afterwards.
+
+       DATA=tmp/trial ADMIN_EMAIL=you@example.com ADMIN_PASSWORD=a-long-password stet run
+
+   Open http://127.0.0.1:8080, and sign in with that address and password.
+
+2. **Enter the table.** Press “Paste a table”, paste these lines, and press “Save the table”. A 1 is present, a 0 is absent, and a ? is unknown. Cells copied from a spreadsheet work too.
+
+       Species,Vaned feathers,Short tail,Serrated teeth
+       Dilong,0,0,1
+       Caudipteryx,1,1,0
+       Mei,?,0,0
+       Confuciusornis,1,1,?
+
+3. **Add the trees.** Go to Trees, and press “Add a tree” for each of these two. A tree is written as nested pairs, and names every species once.
+
+   | Name | Nested pairs |
+   |---|---|
+   | Caudipteryx with birds | `((Dilong, Mei), (Caudipteryx, Confuciusornis))` |
+   | Mei with birds | `((Dilong, Caudipteryx), (Mei, Confuciusornis))` |
+
+   The first tree scores **3** and leads. The second scores **4**, because on it a short tail takes two changes to explain, and not one.
+
+4. **Open the review.** Go back to Table, press “Open for review”, and then “Open it”. From now on a mark changes only by a reviewed correction, even for you.
+
+5. **Invite Ann and Bo** at People. Until the server has mail settings, it prints each invitation's link in your terminal. They each open their link and choose a password.
+
+6. **Ann proposes a correction.** She clicks Confuciusornis's mark for “Short tail”, and chooses unknown. The form shows that the scores would be **3 and 3**. A tie changes the lead, so it also says that this needs two reviewers. She cites the specimen `IVPP V11308`, and presses “Propose”.
+
+7. **Two people review it.** Bo opens it from Corrections, and presses “Approve”. That makes 1 of 2 approvals, so nobody can accept it yet. You then approve it too.
+
+8. **Bo accepts it,** by pressing “Accept into the table”. Anyone but its author could have done that. The mark is now unknown, the two trees are tied for the lead at 3, and History records the change.
+
+## What else you can do
+- “Load the sample” fills an empty draft with nine feathered dinosaurs and three trees, which score 20, 22 and 21.
+- One correction can change many of a species' marks. Choose the species above the table, and then set its marks by hand or paste its row.
+- The table can shade the marks that could change the lead.
+- Once review is open, a lead can still add a species or a trait, and can propose adding, rewriting or removing a tree. A change to a tree always needs two reviewers.
+- If you accept a correction by mistake, you can undo it within 24 hours, unless one of its marks has changed again or the undo would change which tree leads.
+
+NOTES.md has the rules in full.
 
 ## Limits
 - A study has up to 50 species, 100 traits and 10 trees.
@@ -24,67 +67,47 @@ Open http://127.0.0.1:8081, and sign in with those details, as the team's lead. 
 - On a phone, People can cut off addresses and “Invited by”.
 
 ## What's proved
-Scores:
-- A tree's score is exactly the fewest gains and losses that could explain the table on that tree. A tree leads unless another's score is lower.
-- An unknown mark is never scored as absent. It allows either state, so making marks unknown never raises a score. A mark that nobody has entered is unknown.
-- A proposal's effect has the exact scores before and after it, with all its marks changed together. The page's forecasts are exact too, including what one mark alone would do, and which marks could change the lead.
-- Adding a species or a trait to an open study changes no score.
+A proposal is either a correction or a change to a tree. `stet prove` proves all of these:
+- **Scores are exact.** A tree's score is the fewest gains and losses that could explain the table, and a tree leads unless another's score is lower. The scores forecast for a proposal are exact too, and so is the choice of marks to shade. Adding a species or a trait to an open study changes no score.
+- **Unknown is never scored as absent.** Making marks unknown never raises a score. A mark that nobody has entered is unknown, and pasting a row into a correction's form sets only the marks that the row knows.
+- **Once review is open, which trees lead never changes without two approvals.** A change to a tree needs two as well, and any other correction needs one. An approval doesn't count if it's the author's, or if its account is disabled.
+- **Accepting makes just the change that was proposed,** all at once, and a correction starts from the marks that it was proposed against. An open study otherwise changes only by an undo, or by gaining a species or a trait. It stays open, and keeps at least two trees.
+- **People do only what they may.** Nobody proposes, reviews or comments in another's name, or reviews, accepts or declines their own proposal. Only its author withdraws one. Only a lead changes a draft, adds a species or a trait, proposes a change to a tree, or declines a proposal.
+- **An open proposal is superseded in just the three cases** that NOTES.md lists. Telling which tree it's about, and which species that tree has, is only tested.
+- **An undo puts back just its correction's marks.** Only whoever accepted the correction can undo it, with a reason, in less than 24 hours. They can't once one of its marks has changed again, or if that would change which trees lead.
+- **The history is complete.** Opening review and each later change to the study add an entry, with what changed, who saved it, when, and the exact scores that it left. No entry, remark or closed proposal is ever rewritten.
+- **No tree is given another's name,** and no species, trait or tree is given a new name with a hidden mark that reorders its letters.
 
-Proposing, where a proposal is either a correction or a change to a tree:
-- A proposal starts out open, in an open study. It would change one tree, or one or more of one species' marks in the table.
-- A correction cites a specimen. A proposal about a tree gives a reason, and only a lead makes one.
-- Pasting a row into a correction's form sets each trait that the row has a known mark for, and leaves the rest alone. It never makes a mark unknown. The form sends just the marks that were set.
-- Nobody proposes, reviews or comments in another's name, or reviews their own proposal, or reviews without signing in.
-- A remark that objects or declines has a reason. It's only tested that every objection and every declining comes with such a remark.
-
-Accepting, where an approval counts unless it's the author's or its account is disabled at that moment:
-- Once review is open, which trees lead never changes without two approvals. Any change to a tree needs two, and any other correction needs one. That counts accounts and not people (see Limits).
-- An open correction passes the test for acceptance exactly when it has enough approvals and each of its marks is still what it was proposed against.
-- An open proposal about a tree passes that test with two approvals, unless the tree to remove has gone, the tree to rewrite has changed, another tree has the name that it gives, that name is new and has a mark that reorders its letters, or it wouldn't leave two to ten trees.
-- Accepting a correction changes all of its marks at once, and nothing else in the table or the trees. Accepting a change to a tree makes just that change.
-- A proposal's author can't accept or decline it. Only its author can withdraw it, and only a lead can decline it.
-- A proposal that closes records which approvals didn't count. That objections always count is only tested.
-- An open proposal is superseded when a correction that shares a mark with it is accepted or undone, when another proposal about its tree is accepted, or when a species is added that its new tree lacks. Nothing else supersedes one. Telling which tree a proposal is about, and which species that tree has, is only tested.
-
-Undoing:
-- Only the person who accepted a correction can undo it. They give a reason, and do it less than 24 hours after accepting, by the server's clock.
-- It can't be undone twice, or once one of its marks has changed again, even if that was changed back, or if undoing would change which trees lead. It's only tested that nothing else, such as an earlier change or the day's allowance, stops an undo.
-- An undo puts all of its correction's marks back at once, and changes nothing else in the table or the trees.
-
-The study and its history:
-- Only a lead changes a draft, or adds a species or a trait.
-- Once review is open, it stays open, keeps at least two trees (which may be alike), and loses no species or trait. Its marks change only by an accepted correction or its undo. Its trees change only by an accepted proposal, or by a new species joining them all.
-- No change gives a tree the name of another, or gives a species, a trait or a tree a new name with a mark that reorders its letters. That two species or two traits never get names that read the same is only tested.
-- Opening review and each later change to the study add an entry to the history, with all that changed, whose account saved it, when, and the exact scores that it left. An undo leaves the acceptance's entry in place. An accepted proposal keeps its true effect.
-- What's proposed never changes, and nor does a closed proposal, a remark or an entry in the history. The names beside them can, since each person is shown under the name that they have today.
-
-Every rule here about what may be saved is proved for every way of changing the data, and is also checked on every save. These gaps apply to all of the above:
-- **The screens and the requests are only tested.** That covers whether a click picks the right mark, what's copied, whether the page gives the proved code the right table and marks, and whether a fair request goes through and saves what was asked for. It also covers what's shown: the counts of approvals, “Undo” and “Undone”, the links between proposals, an entry's specimen, author and approvers, and stopping an author when a mark changes as they write.
-- **Reading text is only tested.** That covers turning a paste into marks, with a blank as unknown, telling whether two names are the same, telling which marks reorder letters, and telling whether a specimen or a reason has anything that can be seen.
-- **The proofs don't rule out a crash.** They also trust Stet's store, that no two trees are given one id, and that sign-in has found the right person and role.
-- **They cover what this release saves.** An older study may have trees that were changed without review, or names that read the same or reorder their letters.
+The rules on what may be saved are proved for every way of changing the data, and are also checked on every save. The proofs don't rule out a crash. They trust Stet's store, that no two trees are given one id, and that sign-in has found the right person and role. They cover what this release saves, so an older study may have unreviewed changes to its trees, or names that it would now refuse.
 
 ## What's checked on every save, and isn't proved
-- Every tree names each species once, the table lists each name once, and it has marks for no other names. A new release checks those as it starts, too. The proofs about adding a species or a trait, about the lead, and about the forecast, rest on the last two.
-- Only a lead sets someone else's name.
-- If an unused invitation has a known sender, they're a lead and aren't disabled. The sender that's recorded is whoever saved it, and doesn't change once it's been used. That sending one always records them, and that a deleted one's link is refused, are only tested.
+- Every tree names each species once. The table lists each name once, and has marks for no other names. Some proofs rest on those two rules for the table, such as those about the lead, shading and adding a species or a trait.
+- Only a lead sets someone else's name. An invitation's recorded sender is whoever saved it, and is an enabled lead for as long as it's unused.
 - Nobody proposes, reviews or comments more than 1,000 times in 24 hours.
 
 ## What's only tested
-Reading pasted tables, rows and trees, proposing again, everything that the page draws, accounts and who may see what, telling names apart, upgrading older proposals, and the other limits on a study's size.
-- src/model.tests compares the server with a plain model, on generated reviews of one mark, several marks and trees, undos, disabled accounts and restarts. Those seldom change a mark and change it back before an undo, so src/undoing.tests does that by hand. Other tests have races, stale screens, lost replies and crashes.
-- src/invitations.tests compares accounts and invitations with a plain model, and tries every link that was mailed.
-- src/clicking.tests presses marks by mouse and finger at four sizes of window, and src/copying.tests copies blocks of tables up to the largest. Both run in Chromium alone.
-- src/access.tests plays two worlds that differ only in a member's email address, and expects a researcher and a visitor to be sent the same in both. It doesn't compare timing.
-- src/look_alikes.tests tries invisible and look-alike text wherever it can be entered, and src/long_names.tests measures the longest names in the table, the trees, a proposal and the form for many marks.
-- src/long_correction.tests measures the table of a correction's marks, with 68 marks and ten trees.
-- src/largest.tests opens the largest study on the page and corrects all 100 of a species' marks. test/largest.sh runs both through the built server, and then undoes that correction.
-- test/older_data.sh starts the built server on data from the last release in which a correction had one mark, and test/older_names.sh on data whose names differ only in their apostrophe.
+- **The screens are only tested.** That covers everything that's shown, which mark a click picks, what's copied, and whether the page gives the proved code the right table and marks. The tests that need a real browser use Chromium alone.
+- **The requests are only tested.** The proofs stop a bad change from being saved, but don't show that a fair proposal, acceptance or undo goes through and saves what was asked for. It's also only tested that an objection always counts, and that objecting and declining always come with a reason.
+- **Reading text is only tested.** That covers pasted tables, rows and trees, and telling whether text can be seen, reorders its letters or reads the same as another name. It also covers keeping two species, traits or people from having the same name.
+- **Accounts, invitations and who may see what are only tested,** and so are the limits on a study's size and opening older data.
+
+`stet test --scripts` runs the tests, which need Node 22.15 or later and Chromium. src/first_review.tests plays the example above. src/model.tests and src/invitations.tests compare the server with plain models on generated runs, and other tests have races, stale screens, lost replies and crashes. The scripts in test/ run the built server on the largest study and on older releases' data.
 
 ## Reading the code
-- share/ is used by both sides. Start at fitch.stet, fitch_proofs.stet and scoring.stet. sankoff.stet defines a score a second way, for the proofs. mark_changes.stet is what a correction changes, and worksheet.stet is one that's still being written.
-- src/ is the server. state.stet, rules.stet, history_rules.stet and undo_rules.stet have the data and its rules, and access.stet says who may do what. A proposal of either kind is saved as a `Correction`. An undo is an entry in the history that leaves its `Correction` alone, and undo_obstacles.stet says when it's too late for one. The tables are private to that module. They aren't `Private` rows, since every member may read every row.
-- site/src/ is the page. It uses Stet's look, data_table and its grid, dialogs, tabs, toasts and icons. trait_grid.stet does the grid's copying itself, and keeps it from scrolling under a click. It doesn't use tree_view, which draws an outline to fold and not a family tree, or zoomable, since each tree is drawn whole at a size that can be read, or diff_view, which compares text where a proposal's page draws two trees. Traits and species are picked with a plain select and not a combobox, since there are few. The form for many marks is a data_table of radio buttons and not its grid, whose paste goes by position and not by heading. A correction's own table of marks scrolls under its headings and counts the rows below, in place of data_table's pages, so that a reviewer can run down all of them.
+**share/ is used by both the server and the page.** Start at fitch.stet and scoring.stet. A correction is a `MarkChanges`, from mark_changes.stet, whether it changes one mark or many. new_names.stet checks every new name. Two things are worked out twice on purpose. sankoff.stet defines a score a second way, for the proofs, and forecast.stet is a quicker way to get what scoring.stet counts in full.
+
+**src/ is the server.** Each file that has an `export` is a group of routes.
+- state.stet has the saved tables. A proposal of either kind is saved as a `Correction`. An undo is an entry in the history, and leaves its `Correction` alone.
+- rules/ has what every save has to pass, with a file and its tests for each subject. Start at rules/lead.stet.
+- access.stet says who may do what. The tables are private to the state's module, and aren't `Private` rows, since every member may read every row.
+- helpers/ has what the server's tests share, and share/examples.tests has the small study that most of them start from.
+
+**site/src/ is the page.** It uses Stet's look, data_table and its grid, dialogs, tabs, toasts and icons. trait_grid.stet does the grid's copying itself, and keeps it from scrolling under a click. The page leaves out these parts:
+- tree_view draws an outline to fold, and not a family tree. zoomable isn't needed, since each tree is drawn whole at a size that can be read.
+- diff_view compares text, where a proposal's page draws two trees.
+- A combobox isn't needed to pick from so few traits or species, so those use a plain select.
+- data_table's grid pastes by position and not by heading, so the form for many marks is a plain data_table of radio buttons.
+- data_table's pages would keep a reviewer from running down all of a correction's marks, so that table scrolls under its headings.
 
 ## Putting it online
 Stet's pages are experimental, and `stet doc KNOWN.pages` lists their known bugs.
