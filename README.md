@@ -53,7 +53,7 @@ NOTES.md has the rules in full.
 - A study has up to 50 species, 100 traits and 10 trees.
 - A lead is trusted to invite each person once. Reviewers are counted by their accounts, so a lead who invites two addresses of their own can accept anything alone.
 - Disabling or demoting a lead ends their unused invitations, but anyone who has already joined by one stays, so check “Invited by” in People. An invitation from before senders were recorded has no known sender, and stays until it's deleted or sent again.
-- People choose their own names. A name can't read as a colleague's by its spaces or hidden characters, but a letter from another alphabet, such as a Cyrillic А, can imitate one.
+- People choose their own names, and the history shows each person under the name that they have today. A name can't read as a colleague's by its spaces or hidden characters, but a letter from another alphabet, such as a Cyrillic А, can imitate one.
 - In a pasted table a blank cell is unknown, and a dash is refused. Its first row must name the traits. It's refused if every trait's heading would read as a mark (1, 0, ?, present, absent, unknown or a blank), so at least one trait needs some other name.
 - Each person can propose, review or comment 1,000 times in any 24 hours. Closing a proposal and undoing a correction are never limited, and don't count. That only slows a flood, since nothing is deleted and the lists aren't paged. They carry every correction's marks, so 1,000 corrections of 100 marks with the longest names come to 28 MB before compression, and the table then takes about 3 s to open.
 
